@@ -1,0 +1,16 @@
+// A structure for tests, in which any lost, repeated or reordered write shows.
+
+import ./structure { Structure }
+
+pub data Journal { items: List<Int> = [] }
+
+pub Journal is Structure {
+  // Returns the item's index.
+  fn apply(edit self, item: Int) -> Int {
+    @items.push(item)
+    @items.size - 1
+  }
+
+  // Returns the items from an index on.
+  fn answer(self, start: Int) -> List<Int> { copy @items[start..] }
+}

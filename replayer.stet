@@ -1,0 +1,46 @@
+// One copy of the structure, and how far through the log it is. There are no locks here: each
+// method is one step that a thread takes while it holds its replica's lock.
+
+import ./log { Batch }
+import ./structure { Structure }
+
+// A write, and the replica whose thread made it. It's frozen so that fetching it costs the same
+// however large it is, since that happens under the log's lock.
+pub data Entry<Write: Copy + Owned> { write: Frozen<Write>, origin: Size }
+
+pub type Replayer<S: Structure> {
+  structure: S,
+  pub readonly applied: Size = 0,
+
+  // The longest that the log is known to be.
+  known_tail: Size = 0,
+
+  // The outcomes of this replica's own writes, by position, until their writers collect them.
+  outcomes: Map<Size, S.Outcome> = Map(),
+}
+
+pub fn Replayer.new(take structure: S) -> Replayer<S> { Replayer { structure } }
+
+// Whether a read has to visit the log first.
+pub fn Replayer.is_behind(self) -> Bool { @applied < @known_tail }
+
+pub fn Replayer.answer(self, query: S.Query) -> S.Answer { @structure.answer(query) }
+
+pub fn Replayer.notify(edit self, tail: Size) { @known_tail = max(@known_tail, tail) }
+
+// Applies the batch's entries in order. Several threads may have fetched the same ones, so it skips
+// those that are applied already.
+pub fn Replayer.replay(edit self, replica: Size, batch: Batch<Entry<S.Write>>) {
+  require batch.start <= @applied
+
+  @notify(batch.tail)
+  while @applied - batch.start < batch.entries.size {
+    entry = batch.entries[@applied - batch.start]
+    outcome = @structure.apply(entry.write)
+    if entry.origin == replica { @outcomes[@applied] = outcome }
+    @applied += 1
+  }
+}
+
+// Returns the outcome of one of this replica's own writes, once.
+pub fn Replayer.collect(edit self, position: Size) -> S.Outcome? { @outcomes.swap_remove(position) }

@@ -1,0 +1,43 @@
+import ./journal { Journal }
+
+// The write at position p is 10 + p, and comes from replica p % 2.
+fn batch(start: Size, end: Size, tail: Size) -> Batch<Entry<Int>> {
+  var entries = List<Entry<Int>>()
+  for position in start..end {
+    entries.push(Entry { write: Frozen.of(10 + position), origin: position % 2 })
+  }
+
+  Batch { start, entries, tail }
+}
+
+test "batches that overlap or come late apply each write once" {
+  var replayer = Replayer.new(Journal {})
+  for (start, end) in [(0, 2), (1, 4), (0, 3), (4, 4), (4, 5)] {
+    replayer.replay(0, batch(start, end, tail: end))
+  }
+
+  expect replayer.answer(0) == [10, 11, 12, 13, 14]
+  expect replayer.applied == 5 and not replayer.is_behind()
+}
+
+test "a replica is behind until it has applied all that it has heard of" {
+  var replayer = Replayer.new(Journal {})
+  expect not replayer.is_behind()
+  replayer.notify(2)
+  replayer.notify(1)
+  replayer.replay(0, batch(0, 1, tail: 1))
+  expect replayer.is_behind()
+  replayer.replay(0, batch(1, 2, tail: 3))
+  expect replayer.is_behind()
+  replayer.replay(0, batch(2, 3, tail: 3))
+  expect not replayer.is_behind()
+}
+
+test "a replica keeps only its own writes' outcomes, until they're collected" {
+  var replayer = Replayer.new(Journal {})
+  replayer.replay(1, batch(0, 4, tail: 4))
+  expect replayer.collect(3) == 3
+  expect replayer.collect(1) == 1
+  expect replayer.collect(1) is none
+  expect replayer.outcomes.is_empty()
+}
