@@ -44,3 +44,8 @@ pub fn Replayer.replay(edit self, replica: Size, batch: Batch<Entry<S.Write>>) {
 
 // Returns the outcome of one of this replica's own writes, once.
 pub fn Replayer.collect(edit self, position: Size) -> S.Outcome? { @outcomes.swap_remove(position) }
+
+// A copy for a new replica to start from. The outcomes stay here, where their writers will look.
+pub fn Replayer.snapshot(self) -> Replayer<S> {
+  Replayer { structure: @structure, applied: @applied, known_tail: @known_tail }
+}
