@@ -11,6 +11,7 @@ internal type Appended = added(Notice) | full(Laggard, Notice)
 internal port SharedLog<S: Structure> {
   add_replica() -> Size?
   append(entry: Entry<S.Write>) -> Appended
+  report(replica: Size, applied: Size)
 
   // Publishes the entries before `publish`, and returns what a replica needs after `applied`.
   fetch(replica: Size, applied: Size, publish: Size) -> Batch<Entry<S.Write>>
@@ -34,6 +35,8 @@ pub LockedLog<S> is SharedLog<S> {
     }
   }
 
+  fn report(edit self, replica: Size, applied: Size) { @log.report(replica, applied) }
+
   fn fetch(edit self, replica: Size, applied: Size, publish: Size) -> Batch<Entry<S.Write>> {
     @log.publish(publish)
     @log.report(replica, applied)
@@ -46,6 +49,7 @@ internal port Slots<S: Structure> {
   // These only read, so a group's threads run them side by side.
   answer_unless_behind(replica: Int, query: S.Query) -> answered(S.Answer) | behind(Size)
   answer(replica: Int, query: S.Query) -> S.Answer
+  is_empty(replica: Int) -> Bool
   applied(replica: Int) -> Size
   snapshot(replica: Int) -> Replayer<S>
 
@@ -80,11 +84,16 @@ pub Slot<S> is Slots<S> {
     replayer.answer(query)
   }
 
+  fn is_empty(self, _replica: Int) -> Bool { @replayer is none }
+
   fn applied(self, _replica: Int) -> Size { @replayer?.applied else not_joined() }
 
   fn snapshot(self, _replica: Int) -> Replayer<S> { @replayer?.snapshot() else not_joined() }
 
-  fn install(edit self, _replica: Int, take snapshot: Replayer<S>) { @replayer = snapshot }
+  // A helper may have got here first, and then moved the replica on past this snapshot.
+  fn install(edit self, _replica: Int, take snapshot: Replayer<S>) {
+    if @replayer is none { @replayer = snapshot }
+  }
 
   // An empty slot can ignore this, since a replica fetches before its first read.
   fn notify(edit self, _replica: Int, tail: Size) {

@@ -12,7 +12,7 @@
 pub module
 
 import ./locks { LockedLog, SharedLog, Slot, Slots }
-import ./log { Batch, Notice }
+import ./log { Batch, Laggard, Notice }
 import ./replayer { Entry }
 import ./structure
 
@@ -56,15 +56,11 @@ TooManyReplicas is Shown {
   }
 }
 
-pub data LogFull {}
-
 // Adds a replica, from any thread and at any time. The first one gets the initial structure, and
 // each later one starts as a copy of the first.
 pub fn join<S: Structure>() -> Replica<S> fails TooManyReplicas uses SharedLog, Slots {
   number = SharedLog<S>.add_replica() else fail TooManyReplicas {}
-
-  // The log is already keeping entries for this replica, so none after the snapshot can be lost.
-  if number > 0 { Slots<S>.install(number, Slots<S>.snapshot(0)) }
+  fill_slot<S>(number)
   catch_up<S>(number, Slots<S>.applied(number))
   Replica { number }
 }
@@ -81,12 +77,40 @@ pub fn Replica.read(self, query: S.Query) -> S.Answer uses SharedLog, Slots {
   }
 }
 
-// Puts a write in the log, applies it to this replica, and returns its outcome.
-pub fn Replica.write(self, take write: S.Write) -> S.Outcome fails LogFull uses SharedLog, Slots {
+// Puts a write in the log, applies it to this replica, and returns its outcome. If the log is full,
+// this thread first catches up the replicas that are holding it up, furthest behind first.
+pub fn Replica.write(self, take write: S.Write) -> S.Outcome uses SharedLog, Slots {
   entry = Entry { write: Frozen.of(write), origin: @number }
-  :added(notice) = SharedLog<S>.append(entry) else fail LogFull {}
-  batch = publish_and_fetch<S>(notice, @number)
-  Slots<S>.replay_and_collect(@number, batch, notice.end - 1) else panic("a write lost its outcome")
+  loop {
+    match SharedLog<S>.append(entry) {
+      :added(notice) =>
+        return finish_write<S>(@number, notice) else panic("a write lost its outcome")
+      :full(laggard, notice) => help<S>(laggard, notice)
+    }
+  }
+}
+
+fn finish_write<S: Structure>(replica: Size, notice: Notice) -> S.Outcome? {
+  Slots<S>.replay_and_collect(replica, publish_and_fetch<S>(notice, replica), notice.end - 1)
+}
+
+// Does whatever the laggard's own threads or other writers have left undone, and so never has to
+// wait for them to come back.
+fn help<S: Structure>(laggard: Laggard, notice: Notice) {
+  replica = laggard.replica
+  fill_slot<S>(replica)
+
+  // If it has moved since it last reported, another replica may be further behind.
+  if Slots<S>.applied(replica) == laggard.reported {
+    Slots<S>.replay(replica, publish_and_fetch<S>(notice, replica))
+  }
+
+  SharedLog<S>.report(replica, Slots<S>.applied(replica))
+}
+
+// The log is already keeping entries for the replica, so none after the snapshot can be lost.
+fn fill_slot<S: Structure>(replica: Size) {
+  if Slots<S>.is_empty(replica) { Slots<S>.install(replica, Slots<S>.snapshot(0)) }
 }
 
 fn catch_up<S: Structure>(replica: Size, applied: Size) {

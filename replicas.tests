@@ -43,3 +43,96 @@ test "a replica past the limit is refused, and the others carry on" {
     expect b.read(0) == [1]
   }
 }
+
+test "an idle replica never stops a writer, and misses nothing" {
+  log_size = each(1, 2, 3, 16)
+  with Shared = new(Journal {}, log_size) {
+    idle = join<Journal>()
+    busy = join<Journal>()
+    for item in 0..50 { expect busy.write(item) == item }
+    expect idle.read(0) == List.filled_by(50, item => item)
+  }
+}
+
+test "only the replica that's furthest behind is helped, and only once the log is full" {
+  with Shared = new(Journal {}, log_size: 4) {
+    // The log hasn't heard that `near` has moved, so to the log it looks as far behind as `far`.
+    near = join<Journal>()
+    far = join<Journal>()
+    writer = join<Journal>()
+    for item in 0..2 { _ = writer.write(item) }
+    _ = near.read(0)
+    for item in 2..4 { _ = writer.write(item) }
+    expect (applied(near), applied(far)) == (2, 0)
+
+    for item in 4..6 {
+      _ = writer.write(item)
+      expect (applied(near), applied(far)) == (2, 4)
+    }
+
+    _ = writer.write(6)
+    expect (applied(near), applied(far)) == (6, 4)
+  }
+}
+
+test "writers finish a join that has stalled, and its late snapshot is ignored" {
+  with Shared = new(Journal {}, log_size: 2) {
+    writer = join<Journal>()
+    expect SharedLog<Journal>.add_replica() == 1
+    snapshot = Slots<Journal>.snapshot(0)
+    for item in 0..5 { _ = writer.write(item) }
+
+    Slots<Journal>.install(1, snapshot)
+    expect Slots<Journal>.answer(1, 0) == [0, 1, 2, 3]
+  }
+}
+
+test "a writer that stalls after its append stops nobody, and still gets its outcome" {
+  with Shared = new(Journal {}, log_size: 1) {
+    slow = join<Journal>()
+    quick = join<Journal>()
+    appended = SharedLog<Journal>.append(Entry { write: Frozen.of(7), origin: slow.number })
+    :added(notice) = appended else panic("the log is empty")
+    expect quick.read(0) == []
+
+    for item in [8, 9] { _ = quick.write(item) }
+    expect slow.read(0) == [7, 8, 9]
+    expect finish_write<Journal>(slow.number, notice) == 0
+  }
+}
+
+type Step = join | read(u8) | write(u8)
+
+test "any steps agree with one plain list, and move replicas only when they must" (
+  steps: List<Step>,
+  size: u8,
+) {
+  log_size = 1 + Int(size) % 5
+  with Shared = new(Journal {}, log_size, max_replicas: steps.size + 1) {
+    var joined: List<Replica<Journal>> = [join<Journal>()]
+    var items = List<Int>(), positions: List<Int> = [0]
+    for item, step in steps {
+      match step {
+        :join => {
+          joined.push(join<Journal>())
+          positions.push(items.size)
+        }
+        :read(pick) => {
+          expect joined[pick % joined.size].read(0) == items
+          positions[pick % joined.size] = items.size
+        }
+        :write(pick) => {
+          for edit position in positions {
+            if items.size - position == log_size { position = items.size }
+          }
+
+          expect joined[pick % joined.size].write(item) == items.size
+          items.push(item)
+          positions[pick % joined.size] = items.size
+        }
+      }
+
+      expect joined.map(applied) == positions
+    }
+  }
+}
