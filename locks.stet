@@ -5,12 +5,17 @@ import ./log { Batch, Capacity, Laggard, Log, Notice }
 import ./replayer { Entry, Replayer }
 import ./structure { Structure }
 
+// While a write is announced but not published, each read visits the log. That normally lasts for a
+// few reads. After this many, the writer is taken to have been descheduled or stopped.
+internal const patience = 100
+
 // The new entry is the notice's last. If the log is full, the notice is for other writers' entries.
 internal type Appended = added(Notice) | full(Laggard, Notice)
 
 internal port SharedLog<S: Structure> {
   add_replica() -> Size?
   append(entry: Entry<S.Write>) -> Appended
+  notice() -> Notice
   report(replica: Size, applied: Size)
 
   // Publishes the entries before `publish`, and returns what a replica needs after `applied`.
@@ -35,6 +40,8 @@ pub LockedLog<S> is SharedLog<S> {
     }
   }
 
+  fn notice(self) -> Notice { @log.notice() }
+
   fn report(edit self, replica: Size, applied: Size) { @log.report(replica, applied) }
 
   fn fetch(edit self, replica: Size, applied: Size, publish: Size) -> Batch<Entry<S.Write>> {
@@ -47,7 +54,7 @@ pub LockedLog<S> is SharedLog<S> {
 // Each operation's first argument picks the slot, and so the lock.
 internal port Slots<S: Structure> {
   // These only read, so a group's threads run them side by side.
-  answer_unless_behind(replica: Int, query: S.Query) -> answered(S.Answer) | behind(Size)
+  answer_unless_behind(replica: Int, query: S.Query) -> answered(S.Answer) | behind(Size) | stalled
   answer(replica: Int, query: S.Query) -> S.Answer
   is_empty(replica: Int) -> Bool
   applied(replica: Int) -> Size
@@ -76,7 +83,8 @@ internal fn Slot.holding(take structure: S) -> Slot<S> {
 pub Slot<S> is Slots<S> {
   fn answer_unless_behind(self, _replica: Int, query: S.Query) -> Slots.answer_unless_behind<S> {
     replayer = @replayer else not_joined()
-    if replayer.is_behind() { :behind(replayer.applied) } else { :answered(replayer.answer(query)) }
+    if not replayer.is_behind() { return :answered(replayer.answer(query)) }
+    if replayer.wasted_batches < patience { :behind(replayer.applied) } else { :stalled }
   }
 
   fn answer(self, _replica: Int, query: S.Query) -> S.Answer {

@@ -1,12 +1,19 @@
 // One copy of the structure, and how far through the log it is. There are no locks here: each
 // method is one step that a thread takes while it holds its replica's lock.
 
+import tasks
 import ./log { Batch }
 import ./structure { Structure }
 
-// A write, and the replica whose thread made it. It's frozen so that fetching it costs the same
-// however large it is, since that happens under the log's lock.
-pub data Entry<Write: Copy + Owned> { write: Frozen<Write>, origin: Size }
+// A write, with the replica and the request that made it. It's frozen so that fetching it costs the
+// same however large it is, since that happens under the log's lock.
+pub data Entry<Write: Copy + Owned> { write: Frozen<Write>, origin: Size, writer: tasks.UnitId }
+
+pub fn Entry.new(take write: Write, origin: Size) -> Entry<Write> {
+  Entry { write: Frozen.of(write), origin, writer: tasks.current_unit() }
+}
+
+data Uncollected<Outcome: Copy + Owned> { outcome: Outcome, writer: tasks.UnitId }
 
 pub type Replayer<S: Structure> {
   structure: S,
@@ -15,8 +22,11 @@ pub type Replayer<S: Structure> {
   // The longest that the log is known to be.
   known_tail: Size = 0,
 
+  // How many batches in a row have had nothing new in them.
+  pub readonly wasted_batches: Size = 0,
+
   // The outcomes of this replica's own writes, by position, until their writers collect them.
-  outcomes: Map<Size, S.Outcome> = Map(),
+  outcomes: Map<Size, Uncollected<S.Outcome>> = Map(),
 }
 
 pub fn Replayer.new(take structure: S) -> Replayer<S> { Replayer { structure } }
@@ -34,18 +44,29 @@ pub fn Replayer.replay(edit self, replica: Size, batch: Batch<Entry<S.Write>>) {
   require batch.start <= @applied
 
   @notify(batch.tail)
+  @wasted_batches += 1
   while @applied - batch.start < batch.entries.size {
     entry = batch.entries[@applied - batch.start]
     outcome = @structure.apply(entry.write)
-    if entry.origin == replica { @outcomes[@applied] = outcome }
+    if entry.origin == replica {
+      @outcomes[@applied] = Uncollected { outcome, writer: entry.writer }
+    }
+
     @applied += 1
+    @wasted_batches = 0
   }
 }
 
 // Returns the outcome of one of this replica's own writes, once.
-pub fn Replayer.collect(edit self, position: Size) -> S.Outcome? { @outcomes.swap_remove(position) }
+pub fn Replayer.collect(edit self, position: Size) -> S.Outcome? {
+  found = try @outcomes.swap_remove(position)
+
+  // A request that was stopped partway through a write will never come for its outcome.
+  if not @outcomes.is_empty() { @outcomes.retain((_, other) => not other.writer.has_ended()) }
+  found.outcome
+}
 
 // A copy for a new replica to start from. The outcomes stay here, where their writers will look.
 pub fn Replayer.snapshot(self) -> Replayer<S> {
-  Replayer { structure: @structure, applied: @applied, known_tail: @known_tail }
+  Replayer { structure: @structure, applied: @applied }
 }

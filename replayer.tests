@@ -3,9 +3,7 @@ import ./journal { Journal }
 // The write at position p is 10 + p, and comes from replica p % 2.
 fn batch(start: Size, end: Size, tail: Size) -> Batch<Entry<Int>> {
   var entries = List<Entry<Int>>()
-  for position in start..end {
-    entries.push(Entry { write: Frozen.of(10 + position), origin: position % 2 })
-  }
+  for position in start..end { entries.push(Entry.new(10 + position, origin: position % 2)) }
 
   Batch { start, entries, tail }
 }
@@ -40,4 +38,13 @@ test "a replica keeps only its own writes' outcomes, until they're collected" {
   expect replayer.collect(1) == 1
   expect replayer.collect(1) is none
   expect replayer.outcomes.is_empty()
+}
+
+test "an outcome is dropped once its request has ended, and not before" {
+  abandoned = tasks.isolated(() => batch(0, 1, tail: 1))
+  var replayer = Replayer.new(Journal {})
+  replayer.replay(0, abandoned)
+  replayer.replay(0, batch(1, 5, tail: 5))
+  expect replayer.collect(4) == 4
+  expect replayer.outcomes.keys() == [2]
 }

@@ -11,6 +11,7 @@
 
 pub module
 
+import tasks
 import ./locks { LockedLog, SharedLog, Slot, Slots }
 import ./log { Batch, Laggard, Notice }
 import ./replayer { Entry }
@@ -68,19 +69,19 @@ pub fn join<S: Structure>() -> Replica<S> fails TooManyReplicas uses SharedLog, 
 // Answers a query from a state that has every write that finished before this call began.
 pub fn Replica.read(self, query: S.Query) -> S.Answer uses SharedLog, Slots {
   match Slots<S>.answer_unless_behind(@number, query) {
-    :answered(answer) => answer
-    :behind(applied) => {
-      // Once is enough. A write that this misses hadn't finished when the read began.
-      catch_up<S>(@number, applied)
-      Slots<S>.answer(@number, query)
-    }
+    :answered(answer) => return answer
+    :behind(applied) => catch_up<S>(@number, applied)
+    :stalled => Slots<S>.replay(@number, publish_and_fetch<S>(SharedLog<S>.notice(), @number))
   }
+
+  // The replica may be behind again, but only by writes that hadn't finished when the read began.
+  Slots<S>.answer(@number, query)
 }
 
 // Puts a write in the log, applies it to this replica, and returns its outcome. If the log is full,
 // this thread first catches up the replicas that are holding it up, furthest behind first.
-pub fn Replica.write(self, take write: S.Write) -> S.Outcome uses SharedLog, Slots {
-  entry = Entry { write: Frozen.of(write), origin: @number }
+pub fn Replica.write(self, take write: S.Write) -> S.Outcome uses SharedLog, Slots, tasks {
+  entry = Entry.new(write, origin: @number)
   loop {
     match SharedLog<S>.append(entry) {
       :added(notice) =>

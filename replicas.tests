@@ -1,3 +1,4 @@
+import cores
 import ./journal { Journal }
 
 fn applied(replica: Replica<Journal>) -> Int { Slots<Journal>.applied(replica.number) }
@@ -91,13 +92,49 @@ test "a writer that stalls after its append stops nobody, and still gets its out
   with Shared = new(Journal {}, log_size: 1) {
     slow = join<Journal>()
     quick = join<Journal>()
-    appended = SharedLog<Journal>.append(Entry { write: Frozen.of(7), origin: slow.number })
+    appended = SharedLog<Journal>.append(Entry.new(7, origin: slow.number))
     :added(notice) = appended else panic("the log is empty")
     expect quick.read(0) == []
 
     for item in [8, 9] { _ = quick.write(item) }
     expect slow.read(0) == [7, 8, 9]
     expect finish_write<Journal>(slow.number, notice) == 0
+  }
+}
+
+test "reads leave an unfinished write alone, until its writer seems to have stopped" {
+  with Shared = new(Journal {}) {
+    reader = join<Journal>()
+    stopped = join<Journal>()
+    expect SharedLog<Journal>.append(Entry.new(7, origin: stopped.number)) is :added(_)
+    Slots<Journal>.notify(reader.number, 1)
+
+    // The batch that it fetched as it joined was the first with nothing in it.
+    for _ in 1..locks.patience { expect reader.read(0) == [] }
+    expect reader.read(0) == [7]
+    expect Slots<Journal>.answer_unless_behind(reader.number, 0) is :answered(_)
+    expect stopped.read(0) == [7]
+  }
+}
+
+test "a write is applied once, even if its writer wakes as a reader takes over" {
+  with Shared = new(Journal {}, log_size: 1) {
+    reader = join<Journal>()
+    slow = join<Journal>()
+    appended = SharedLog<Journal>.append(Entry.new(7, origin: slow.number))
+    :added(notice) = appended else panic("the log is empty")
+    Slots<Journal>.notify(reader.number, 1)
+    for _ in 1..locks.patience { _ = reader.read(0) }
+
+    simulate(only: [], () => cores.each(3, core => {
+      match core {
+        0 => expect finish_write<Journal>(slow.number, notice) == 0
+        1 => expect reader.read(0).first() == 7 and slow.read(0).first() == 7
+        else => expect reader.write(8) == 1
+      }
+    }))
+
+    expect reader.read(0) == [7, 8] and slow.read(0) == [7, 8]
   }
 }
 
