@@ -1,25 +1,19 @@
 // Puts the log behind one lock, and each replica behind its own. Each operation here is one atomic
 // step, and no thread ever holds two of these locks.
 
-import ./log { Batch, Capacity, Laggard, Log, Notice }
+import ./log { Batch, Capacity, Laggard, Log }
 import ./replayer { Entry, Replayer }
 import ./structure { Structure }
 
-// While a write is announced but not published, each read visits the log. That normally lasts for a
-// few reads. After this many, the writer is taken to have been descheduled or stopped.
-internal const patience = 100
-
-// The new entry is the notice's last. If the log is full, the notice is for other writers' entries.
-internal type Appended = added(Notice) | full(Laggard, Notice)
-
 internal port SharedLog<S: Structure> {
   add_replica() -> Size?
-  append(entry: Entry<S.Write>) -> Appended
-  notice() -> Notice
+
+  // `applied` is where the entry's own replica is. The batch goes from there to the new entry.
+  append(take entry: Entry<S.Write>, applied: Size) -> added(Batch<Entry<S.Write>>) | full(Laggard)
   report(replica: Size, applied: Size)
 
-  // Publishes the entries before `publish`, and returns what a replica needs after `applied`.
-  fetch(replica: Size, applied: Size, publish: Size) -> Batch<Entry<S.Write>>
+  // This only reads, so replicas fetch side by side.
+  fetch(replica: Size, applied: Size, end: Size) -> Batch<Entry<S.Write>>
 }
 
 internal locked type LockedLog<S: Structure> { log: Log<Entry<S.Write>>, max_replicas: Size }
@@ -33,37 +27,38 @@ pub LockedLog<S> is SharedLog<S> {
     if @log.replica_count() < @max_replicas { @log.add_replica() } else { none }
   }
 
-  fn append(edit self, entry: Entry<S.Write>) -> Appended {
-    match @log.append(entry) {
-      none => :added(@log.notice())
-      some(laggard) => :full(laggard, @log.notice())
-    }
+  fn append(edit self, take entry: Entry<S.Write>, applied: Size) -> SharedLog.append<S> {
+    origin = entry.origin
+    if @log.append(entry) is some(laggard) { return :full(laggard) }
+    :added(@log.fetch(origin, applied, @log.tail))
   }
-
-  fn notice(self) -> Notice { @log.notice() }
 
   fn report(edit self, replica: Size, applied: Size) { @log.report(replica, applied) }
 
-  fn fetch(edit self, replica: Size, applied: Size, publish: Size) -> Batch<Entry<S.Write>> {
-    @log.publish(publish)
-    @log.report(replica, applied)
-    @log.fetch(replica)
+  fn fetch(self, replica: Size, applied: Size, end: Size) -> Batch<Entry<S.Write>> {
+    @log.fetch(replica, applied, end)
   }
 }
 
 // Each operation's first argument picks the slot, and so the lock.
 internal port Slots<S: Structure> {
   // These only read, so a group's threads run them side by side.
-  answer_unless_behind(replica: Int, query: S.Query) -> answered(S.Answer) | behind(Size) | stalled
+  answer_unless_behind(
+    replica: Int,
+    needed: Size,
+    query: S.Query,
+  ) -> answered(S.Answer) | behind(Size)
+
   answer(replica: Int, query: S.Query) -> S.Answer
   is_empty(replica: Int) -> Bool
   applied(replica: Int) -> Size
   snapshot(replica: Int) -> Replayer<S>
 
   install(replica: Int, take snapshot: Replayer<S>)
-  notify(replica: Int, tail: Size)
   replay(replica: Int, batch: Batch<Entry<S.Write>>)
-  replay_and_collect(replica: Int, batch: Batch<Entry<S.Write>>, position: Size) -> S.Outcome?
+
+  // Returns the outcome of the batch's last entry, which is the caller's own write.
+  replay_and_collect(replica: Int, batch: Batch<Entry<S.Write>>) -> S.Outcome
 }
 
 // The place for one replica, which is empty until that replica has joined.
@@ -81,10 +76,15 @@ internal fn Slot.holding(take structure: S) -> Slot<S> {
 }
 
 pub Slot<S> is Slots<S> {
-  fn answer_unless_behind(self, _replica: Int, query: S.Query) -> Slots.answer_unless_behind<S> {
+  fn answer_unless_behind(
+    self,
+    _replica: Int,
+    needed: Size,
+    query: S.Query,
+  ) -> Slots.answer_unless_behind<S> {
     replayer = @replayer else not_joined()
-    if not replayer.is_behind() { return :answered(replayer.answer(query)) }
-    if replayer.wasted_batches < patience { :behind(replayer.applied) } else { :stalled }
+    if replayer.applied < needed { return :behind(replayer.applied) }
+    :answered(replayer.answer(query))
   }
 
   fn answer(self, _replica: Int, query: S.Query) -> S.Answer {
@@ -103,25 +103,15 @@ pub Slot<S> is Slots<S> {
     if @replayer is none { @replayer = snapshot }
   }
 
-  // An empty slot can ignore this, since a replica fetches before its first read.
-  fn notify(edit self, _replica: Int, tail: Size) {
-    if edit @replayer is some(replayer) { replayer.notify(tail) }
-  }
-
   fn replay(edit self, replica: Int, batch: Batch<Entry<S.Write>>) {
     edit replayer = @replayer else not_joined()
     replayer.replay(replica, batch)
   }
 
-  fn replay_and_collect(
-    edit self,
-    replica: Int,
-    batch: Batch<Entry<S.Write>>,
-    position: Size,
-  ) -> S.Outcome? {
+  fn replay_and_collect(edit self, replica: Int, batch: Batch<Entry<S.Write>>) -> S.Outcome {
     edit replayer = @replayer else not_joined()
     replayer.replay(replica, batch)
-    replayer.collect(position)
+    replayer.collect(batch.end() - 1) else panic("a write lost its outcome")
   }
 }
 

@@ -19,33 +19,20 @@ pub type Replayer<S: Structure> {
   structure: S,
   pub readonly applied: Size = 0,
 
-  // The longest that the log is known to be.
-  known_tail: Size = 0,
-
-  // How many batches in a row have had nothing new in them.
-  pub readonly wasted_batches: Size = 0,
-
   // The outcomes of this replica's own writes, by position, until their writers collect them.
   outcomes: Map<Size, Uncollected<S.Outcome>> = Map(),
 }
 
 pub fn Replayer.new(take structure: S) -> Replayer<S> { Replayer { structure } }
 
-// Whether a read has to visit the log first.
-pub fn Replayer.is_behind(self) -> Bool { @applied < @known_tail }
-
 pub fn Replayer.answer(self, query: S.Query) -> S.Answer { @structure.answer(query) }
-
-pub fn Replayer.notify(edit self, tail: Size) { @known_tail = max(@known_tail, tail) }
 
 // Applies the batch's entries in order. Several threads may have fetched the same ones, so it skips
 // those that are applied already.
 pub fn Replayer.replay(edit self, replica: Size, batch: Batch<Entry<S.Write>>) {
   require batch.start <= @applied
 
-  @notify(batch.tail)
-  @wasted_batches += 1
-  while @applied - batch.start < batch.entries.size {
+  while @applied < batch.end() {
     entry = batch.entries[@applied - batch.start]
     outcome = @structure.apply(entry.write)
     if entry.origin == replica {
@@ -53,7 +40,6 @@ pub fn Replayer.replay(edit self, replica: Size, batch: Batch<Entry<S.Write>>) {
     }
 
     @applied += 1
-    @wasted_batches = 0
   }
 }
 

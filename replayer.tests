@@ -1,39 +1,26 @@
 import ./journal { Journal }
 
 // The write at position p is 10 + p, and comes from replica p % 2.
-fn batch(start: Size, end: Size, tail: Size) -> Batch<Entry<Int>> {
+fn batch(start: Size, end: Size) -> Batch<Entry<Int>> {
   var entries = List<Entry<Int>>()
   for position in start..end { entries.push(Entry.new(10 + position, origin: position % 2)) }
 
-  Batch { start, entries, tail }
+  Batch { start, entries }
 }
 
 test "batches that overlap or come late apply each write once" {
   var replayer = Replayer.new(Journal {})
   for (start, end) in [(0, 2), (1, 4), (0, 3), (4, 4), (4, 5)] {
-    replayer.replay(0, batch(start, end, tail: end))
+    replayer.replay(0, batch(start, end))
   }
 
   expect replayer.answer(0) == [10, 11, 12, 13, 14]
-  expect replayer.applied == 5 and not replayer.is_behind()
-}
-
-test "a replica is behind until it has applied all that it has heard of" {
-  var replayer = Replayer.new(Journal {})
-  expect not replayer.is_behind()
-  replayer.notify(2)
-  replayer.notify(1)
-  replayer.replay(0, batch(0, 1, tail: 1))
-  expect replayer.is_behind()
-  replayer.replay(0, batch(1, 2, tail: 3))
-  expect replayer.is_behind()
-  replayer.replay(0, batch(2, 3, tail: 3))
-  expect not replayer.is_behind()
+  expect replayer.applied == 5
 }
 
 test "a replica keeps only its own writes' outcomes, until they're collected" {
   var replayer = Replayer.new(Journal {})
-  replayer.replay(1, batch(0, 4, tail: 4))
+  replayer.replay(1, batch(0, 4))
   expect replayer.collect(3) == 3
   expect replayer.collect(1) == 1
   expect replayer.collect(1) is none
@@ -41,10 +28,10 @@ test "a replica keeps only its own writes' outcomes, until they're collected" {
 }
 
 test "an outcome is dropped once its request has ended, and not before" {
-  abandoned = tasks.isolated(() => batch(0, 1, tail: 1))
+  abandoned = tasks.isolated(() => batch(0, 1))
   var replayer = Replayer.new(Journal {})
   replayer.replay(0, abandoned)
-  replayer.replay(0, batch(1, 5, tail: 5))
+  replayer.replay(0, batch(1, 5))
   expect replayer.collect(4) == 4
   expect replayer.outcomes.keys() == [2]
 }

@@ -1,10 +1,9 @@
-import cores
 import ./journal { Journal }
 
 fn applied(replica: Replica<Journal>) -> Int { Slots<Journal>.applied(replica.number) }
 
 test "a write returns its outcome, and every replica's next read sees it" {
-  with Shared = new(Journal { items: [7] }) {
+  with Shared = new(Journal { items: [7] }, words: none) {
     a = join<Journal>()
     b = join<Journal>()
     expect b.read(0) == [7]
@@ -16,7 +15,7 @@ test "a write returns its outcome, and every replica's next read sees it" {
 }
 
 test "a replica does no work until it's read" {
-  with Shared = new(Journal {}) {
+  with Shared = new(Journal {}, words: none) {
     busy = join<Journal>()
     idle = join<Journal>()
     for item in 0..3 { _ = busy.write(item) }
@@ -26,7 +25,7 @@ test "a replica does no work until it's read" {
 }
 
 test "a late replica gets every write, even if the one that it copies is behind" {
-  with Shared = new(Journal {}) {
+  with Shared = new(Journal {}, words: none) {
     first = join<Journal>()
     _ = first.write(1)
     _ = join<Journal>().write(2)
@@ -36,7 +35,7 @@ test "a late replica gets every write, even if the one that it copies is behind"
 }
 
 test "a replica past the limit is refused, and the others carry on" {
-  with Shared = new(Journal {}, max_replicas: 2) {
+  with Shared = new(Journal {}, words: none, max_replicas: 2) {
     a = join<Journal>()
     b = join<Journal>()
     expect join<Journal>() fails TooManyReplicas {}
@@ -47,7 +46,7 @@ test "a replica past the limit is refused, and the others carry on" {
 
 test "an idle replica never stops a writer, and misses nothing" {
   log_size = each(1, 2, 3, 16)
-  with Shared = new(Journal {}, log_size) {
+  with Shared = new(Journal {}, words: none, log_size: log_size) {
     idle = join<Journal>()
     busy = join<Journal>()
     for item in 0..50 { expect busy.write(item) == item }
@@ -56,7 +55,7 @@ test "an idle replica never stops a writer, and misses nothing" {
 }
 
 test "only the replica that's furthest behind is helped, and only once the log is full" {
-  with Shared = new(Journal {}, log_size: 4) {
+  with Shared = new(Journal {}, words: none, log_size: 4) {
     // The log hasn't heard that `near` has moved, so to the log it looks as far behind as `far`.
     near = join<Journal>()
     far = join<Journal>()
@@ -77,7 +76,7 @@ test "only the replica that's furthest behind is helped, and only once the log i
 }
 
 test "writers finish a join that has stalled, and its late snapshot is ignored" {
-  with Shared = new(Journal {}, log_size: 2) {
+  with Shared = new(Journal {}, words: none, log_size: 2) {
     writer = join<Journal>()
     expect SharedLog<Journal>.add_replica() == 1
     snapshot = Slots<Journal>.snapshot(0)
@@ -88,53 +87,33 @@ test "writers finish a join that has stalled, and its late snapshot is ignored" 
   }
 }
 
+// Takes a write's first step, and returns the batch that its last step would replay.
+fn begin_write(replica: Replica<Journal>, item: Int) -> log.Batch<Entry<Int>> {
+  appended = SharedLog<Journal>.append(Entry.new(item, origin: replica.number), applied(replica))
+  :added(batch) = appended else panic("the log is full")
+  batch
+}
+
 test "a writer that stalls after its append stops nobody, and still gets its outcome" {
-  with Shared = new(Journal {}, log_size: 1) {
+  with Shared = new(Journal {}, words: none, log_size: 1) {
     slow = join<Journal>()
     quick = join<Journal>()
-    appended = SharedLog<Journal>.append(Entry.new(7, origin: slow.number))
-    :added(notice) = appended else panic("the log is empty")
+    batch = begin_write(slow, 7)
     expect quick.read(0) == []
 
     for item in [8, 9] { _ = quick.write(item) }
     expect slow.read(0) == [7, 8, 9]
-    expect finish_write<Journal>(slow.number, notice) == 0
+    expect Slots<Journal>.replay_and_collect(slow.number, batch) == 0
   }
 }
 
-test "reads leave an unfinished write alone, until its writer seems to have stopped" {
-  with Shared = new(Journal {}) {
+test "a read that's catching up leaves an unpublished write alone" {
+  with Shared = new(Journal {}, words: none) {
     reader = join<Journal>()
-    stopped = join<Journal>()
-    expect SharedLog<Journal>.append(Entry.new(7, origin: stopped.number)) is :added(_)
-    Slots<Journal>.notify(reader.number, 1)
-
-    // The batch that it fetched as it joined was the first with nothing in it.
-    for _ in 1..locks.patience { expect reader.read(0) == [] }
+    writer = join<Journal>()
+    _ = writer.write(7)
+    _ = begin_write(writer, 8)
     expect reader.read(0) == [7]
-    expect Slots<Journal>.answer_unless_behind(reader.number, 0) is :answered(_)
-    expect stopped.read(0) == [7]
-  }
-}
-
-test "a write is applied once, even if its writer wakes as a reader takes over" {
-  with Shared = new(Journal {}, log_size: 1) {
-    reader = join<Journal>()
-    slow = join<Journal>()
-    appended = SharedLog<Journal>.append(Entry.new(7, origin: slow.number))
-    :added(notice) = appended else panic("the log is empty")
-    Slots<Journal>.notify(reader.number, 1)
-    for _ in 1..locks.patience { _ = reader.read(0) }
-
-    simulate(only: [], () => cores.each(3, core => {
-      match core {
-        0 => expect finish_write<Journal>(slow.number, notice) == 0
-        1 => expect reader.read(0).first() == 7 and slow.read(0).first() == 7
-        else => expect reader.write(8) == 1
-      }
-    }))
-
-    expect reader.read(0) == [7, 8] and slow.read(0) == [7, 8]
   }
 }
 
@@ -145,7 +124,7 @@ test "any steps agree with one plain list, and move replicas only when they must
   size: u8,
 ) {
   log_size = 1 + Int(size) % 5
-  with Shared = new(Journal {}, log_size, max_replicas: steps.size + 1) {
+  with Shared = new(Journal {}, words: none, log_size: log_size, max_replicas: steps.size + 1) {
     var joined: List<Replica<Journal>> = [join<Journal>()]
     var items = List<Int>(), positions: List<Int> = [0]
     for item, step in steps {

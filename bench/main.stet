@@ -2,6 +2,7 @@
 
 import cores
 import replicas
+import shared_memory
 import ../demo/routes { Change, Page, Routes }
 
 const calls_per_core = 100_000
@@ -49,7 +50,8 @@ fn Load.behind_one_lock(self) -> F64 {
 }
 
 fn Load.on_replicas(self, group_size: Size) -> F64 {
-  with replicas.Shared = replicas.new(@routes, max_replicas: cores.count()) {
+  with replicas.Shared =
+      replicas.new(@routes, shared_memory.new_words(1), max_replicas: cores.count()) {
     groups = List.filled_by(cores.count().ceil_div(group_size), _ => replicas.join<Routes>())
     by_core = List.filled_by(cores.count(), core => groups[core / group_size])
     @rate(

@@ -39,7 +39,7 @@ fn expect_every_write(replica: Replica<Journal>, writes: Size) {
 
 test "threads that read and write agree on one order" {
   (log_size, groups) = each((1, 2), (2, 2), (2, 3), (16, 1), (16, 3))
-  with Shared = replicas.new(Journal {}, log_size), Seen = Sightings {} {
+  with Shared = replicas.new(Journal {}, words: none, log_size: log_size), Seen = Sightings {} {
     joined = List.filled_by(groups, _ => replicas.join<Journal>())
     simulate(only: [], () => cores.each(3, core => {
       for round in 0..3 {
@@ -53,7 +53,7 @@ test "threads that read and write agree on one order" {
 }
 
 test "a write that one replica has shown is never missing from another" {
-  with Shared = replicas.new(Journal {}), Seen = Sightings {} {
+  with Shared = replicas.new(Journal {}, words: none), Seen = Sightings {} {
     joined = List.filled_by(3, _ => replicas.join<Journal>())
     simulate(only: [], () => cores.each(3, core => {
       for round in 0..3 {
@@ -70,7 +70,8 @@ test "a write that one replica has shown is never missing from another" {
 }
 
 test "replicas that join while the log wraps miss nothing" {
-  with Shared = replicas.new(Journal {}, log_size: each(1, 2, 16)), Seen = Sightings {} {
+  with Shared = replicas.new(Journal {}, words: none, log_size: each(1, 2, 16)),
+      Seen = Sightings {} {
     joined = simulate(only: [], () => cores.map([0, 1, 2], core => {
       replica = replicas.join<Journal>()
       for round in 0..3 {
