@@ -117,6 +117,39 @@ test "a read that's catching up leaves an unpublished write alone" {
   }
 }
 
+// Stands in front of the log, and fails the test if anything but a fetch reaches it.
+type WatchedLog { fetches: List<(Size, Size)> = [] }
+
+WatchedLog is SharedLog<Journal> {
+  fn add_replica(self) -> Size? { panic("a read added a replica") }
+  fn report(self, _replica: Size, _applied: Size) { panic("a read changed the log") }
+
+  fn append(self, take _entry: Entry<Int>, _applied: Size) -> SharedLog.append<Journal> {
+    panic("a read changed the log")
+  }
+
+  fn fetch(edit self, replica: Size, applied: Size, end: Size) -> log.Batch<Entry<Int>> {
+    @fetches.push((applied, end))
+    SharedLog<Journal>.fetch(replica, applied, end)
+  }
+}
+
+test "reads visit the log only when they're behind, and only for what they lack" {
+  with Shared = new(Journal {}, words: none) {
+    reader = join<Journal>()
+    writer = join<Journal>()
+    _ = reader.write(7)
+    for item in [8, 9] { _ = writer.write(item) }
+
+    var watched = WatchedLog {}
+    with SharedLog = edit watched {
+      for replica in [writer, reader, reader] { expect replica.read(0) == [7, 8, 9] }
+    }
+
+    expect watched.fetches == [(1, 3)]
+  }
+}
+
 type Step = join | read(u8) | write(u8)
 
 test "any steps agree with one plain list, and move replicas only when they must" (
