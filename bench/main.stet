@@ -1,83 +1,128 @@
-// Times the demo's routes on every core, behind one lock and as replicas.
+// Times a table of routes on every core, behind one lock and as replicas.
 
 import cores
-import replicas
+import replicas { Structure }
 import shared_memory
-import ../demo/routes { Change, Page, Routes }
 
-const calls_per_core = 100_000
-const rounds = 11
+const rounds = 7
+const round_time = 100ms
 
-locked port OneLock = Routes { change, find }
+data Site { pages: Map<Text, Int> }
+data Route { path: Text, page: Int }
+type Query = page(Text) | count_under(Text)
 
-// Each core makes `writes` writes in every 10,000 calls.
-data Load { routes: Routes = Routes.new(), paths: List<Text> = [], writes: Size = 0 }
+fn Site.set(edit self, route: Route) -> Int { replace(edit @pages[route.path], route.page) }
+
+fn Site.look_up(self, query: Query) -> Int {
+  match query {
+    :page(path) => @pages[path]
+    :count_under(folder) => @pages.count((path, _) => path.starts_with(folder))
+  }
+}
+
+Site is Structure {
+  fn apply(edit self, route: Route) -> Int { @set(route) }
+  fn answer(self, query: Query) -> Int { @look_up(query) }
+}
+
+locked port OneLock = Site { set, look_up }
+
+type Tally { calls: Int = 0 }
+
+fn Tally.add(edit self, calls: Int) { @calls += calls }
+fn Tally.total(self) -> Int { @calls }
+
+locked port Calls = Tally { add, total }
+
+// `writes` is out of every 10,000 calls. If `has_scan`, core 0 does nothing but scan the whole
+// table.
+table Load    | title: Str        | writes: Int | has_scan: Bool {
+  reads       | "only reads"      | 0           | false
+  rare_writes | "0.1% writes"     | 10          | false
+  some_writes | "1% writes"       | 100         | false
+  many_writes | "10% writes"      | 1000        | false
+  scan        | "0.1% and a scan" | 10          | true
+}
+
+data Trial { site: read Site, paths: [Text], load: Load }
 
 fn main() {
   for route_count in [1000, 100_000] {
-    var load = Load {}
-    for page in 0..route_count {
-      load.paths.push("/section-{page % 100}/page-{page}")
-      _ = load.routes.change(:set(load.paths[page], page))
-    }
+    paths = List.filled_by(route_count, page => "/section-{page % 100}/page-{page}")
+    site = Site { pages: Map.of(paths, path => (path, 0)) }
 
     Console.print("Millions of calls a second, on {cores.count()} cores with {route_count} routes")
-    print_row(["writes", "one lock", "2 cores/replica", "1 core/replica"])
-    for writes in [0, 1, 10, 100, 1000] {
-      load.writes = writes
-      print_row(["{F64(writes) / 100.0}%"] + load.median_rates().map(rate => rate.to_fixed(1)))
+    print_row("", ["one lock", "2 cores/replica", "1 core/replica"])
+    for load in Load.all {
+      print_row(
+        load.title,
+        Trial { site, paths, load }.median_rates().map(rate => rate.to_fixed(1)),
+      )
     }
   }
 }
 
-fn print_row(cells: [Text]) {
-  Console.print(cells.map(cell => cell.pad_start(16)).join(" "))
+fn print_row(title: Str, cells: [Text]) {
+  Console.print(title.pad_end(16) + cells.map(cell => cell.pad_start(17)).join(""))
 }
 
 // The ways take turns, so that a change in the machine's load affects them all.
-fn Load.median_rates(self) -> List<F64> {
+fn Trial.median_rates(self) -> List<F64> {
   results = List.filled_by(rounds, _ => [@behind_one_lock(), @on_replicas(2), @on_replicas(1)])
-  List.filled_by(
-    results[0].size,
-    way => results.map(round => round[way]).sorted_by(rate => rate)[rounds / 2],
-  )
+  List.filled_by(3, way => results.map(round => round[way]).sorted_by(rate => rate)[rounds / 2])
 }
 
-fn Load.behind_one_lock(self) -> F64 {
-  with OneLock = copy @routes {
-    @rate((_, path) => OneLock.find(path), (_, take change) => OneLock.change(change))
+fn Trial.behind_one_lock(self) -> F64 {
+  with OneLock = Site { pages: @site.pages } {
+    @rate((_, query) => OneLock.look_up(query), (_, take route) => OneLock.set(route))
   }
 }
 
-fn Load.on_replicas(self, group_size: Size) -> F64 {
-  with replicas.Shared =
-      replicas.new(@routes, shared_memory.new_words(1), max_replicas: cores.count()) {
-    groups = List.filled_by(cores.count().ceil_div(group_size), _ => replicas.join<Routes>())
-    by_core = List.filled_by(cores.count(), core => groups[core / group_size])
-    @rate(
-      (core, path) => by_core[core].read(path),
-      (core, take change) => by_core[core].write(change),
-    )
+fn Trial.on_replicas(self, group_size: Size) -> F64 {
+  words = shared_memory.new_words(1)
+  with replicas.Shared = replicas.new<Site>(@site, words, max_replicas: cores.count()) {
+    groups = List.filled_by(cores.count().ceil_div(group_size), _ => replicas.join<Site>())
+    own = List.filled_by(cores.count(), core => groups[core / group_size])
+    @rate((core, query) => own[core].read(query), (core, take route) => own[core].write(route))
   }
 }
 
-// Returns the calls per microsecond.
-fn Load.rate(
+// Returns the calls per microsecond, not counting scans.
+fn Trial.rate(
   self,
-  find: concurrent fn(Int, Text) -> Page?,
-  change: concurrent fn(Int, take Change) -> Page?,
+  look_up: concurrent fn(Int, Query) -> Int,
+  set: concurrent fn(Int, take Route) -> Int,
 ) -> F64 {
   start = Clock.monotonic()
-  cores.each(cores.count(), core => {
-    for call in 0..calls_per_core {
-      // Multiplying by a prime scatters the paths, and spreads out the writes.
-      scattered = (call + core * 1237) * 7919
-      path = @paths[scattered % @paths.size]
-      is_write = scattered % 10_000 < @writes
-      page = if is_write { change(core, :set(path, call)) } else { find(core, path) }
-      if page is none { panic("a route went missing") }
-    }
-  })
+  with Calls = Tally {} {
+    cores.each(cores.count(), core => {
+      var calls = 0
+      while Clock.monotonic() - start < round_time {
+        if @load.has_scan and core == 0 {
+          if look_up(core, :count_under("/section-7/")) == 0 { panic("a section went missing") }
+          continue
+        }
 
-  F64(calls_per_core * cores.count()) / F64((Clock.monotonic() - start).micros())
+        for call in calls..calls + 500 {
+          // Multiplying by a prime scatters the paths, and spreads out the writes.
+          scattered = (call + core * 1237) * 7919
+          path = @paths[scattered % @paths.size]
+          is_write = scattered % 10_000 < @load.writes
+          page = if is_write {
+            set(core, Route { path, page: call })
+          } else {
+            look_up(core, :page(path))
+          }
+
+          if page < 0 { panic("nobody wrote this page") }
+        }
+
+        calls += 500
+      }
+
+      Calls.add(calls)
+    })
+
+    F64(Calls.total()) / F64((Clock.monotonic() - start).micros())
+  }
 }
