@@ -17,7 +17,18 @@ pub type Log<T: Copy + Owned> {
   // How many entries each replica is known to have applied. It may have applied more, since readers
   // don't stop to tell the log.
   reported: List<Size> = [],
+
+  // Every entry that was ever appended.
+  history: ProofOnly<List<T>> = proof_only([]),
 }
+  claim @history.size == @tail and @ring.size == min(@tail, @capacity)
+
+  // The ring has the latest entries, and no replica needs an earlier one.
+  claim every position in @tail - @ring.size..@tail {
+    identical(@ring[position % @capacity], @history[position])
+  }
+
+  claim every applied in @reported { @tail - @capacity <= applied <= @tail }
 
 // Entries of the log, from the position `start` on.
 pub data Batch<T> { start: Size, entries: List<T> }
@@ -34,6 +45,10 @@ pub fn Log.replica_count(self) -> Size { @reported.size }
 // Returns the new replica's number. It will start as a copy of replica 0, so until it reports, the
 // log keeps all that replica 0 may need now.
 pub fn Log.add_replica(edit self) -> Size {
+  claim result == old @reported.size
+  claim @reported == old @reported + [(old @reported).first() else @tail]
+  claim identical(@history, old @history)
+
   start: Size = @reported.first() else @tail
   @reported.push(start)
   @reported.size - 1
@@ -42,10 +57,21 @@ pub fn Log.add_replica(edit self) -> Size {
 // Adds an entry and returns none. If that would overwrite one that a replica may need, it changes
 // nothing, and returns the replica that's furthest behind.
 pub fn Log.append(edit self, take entry: T) -> Laggard? {
+  claim (result is none) == (old @reported).all(applied => old @tail - applied < @capacity)
+  claim if result is some(laggard) {
+    identical(self, old self)
+      and laggard.tail == @tail
+      and @reported.get(laggard.replica) == laggard.reported
+      and every applied in @reported { laggard.reported <= applied }
+  } else {
+    identical(@history, old @history + [old entry]) and @reported == old @reported
+  }
+
   if @reported.find_where(applied => @tail - applied >= @capacity) is some(replica) {
     return Laggard { replica, reported: @reported[replica], tail: @tail }
   }
 
+  @history = proof_only(@history + [entry])
   if @tail < @capacity { @ring.push(entry) } else { @ring[@tail % @capacity] = entry }
   @tail += 1
   none
@@ -55,6 +81,10 @@ pub fn Log.append(edit self, take entry: T) -> Laggard? {
 // order, since a replica has many threads.
 pub fn Log.report(edit self, replica: Size, applied: Size) {
   require replica < @replica_count(), applied <= @tail
+  claim @reported.size == old @reported.size and identical(@history, old @history)
+  claim every other, before in old @reported {
+    @reported[other] == if other == replica { max(before, applied) } else { before }
+  }
 
   @reported[replica] = max(@reported[replica], applied)
 }
@@ -64,6 +94,10 @@ pub fn Log.report(edit self, replica: Size, applied: Size) {
 // gone.
 pub fn Log.fetch(self, replica: Size, applied: Size, end: Size) -> Batch<T> {
   require replica < @replica_count(), end <= @tail
+
+  // Nothing that the replica may need is left out, and each entry is the one that was appended.
+  claim result.start <= max(applied, @reported[replica]) and result.end() == end
+  claim every offset, entry in result.entries { identical(entry, @history[result.start + offset]) }
 
   start = min(max(applied, @reported[replica]), end)
   Batch {

@@ -28,7 +28,7 @@ test "a full log changes nothing, and names the replica that's furthest behind" 
   log.report(2, 1)
   before = log
   expect log.append(13) == Laggard { replica: 1, reported: 0, tail: 3 }
-  expect log == before
+  expect log.ring == before.ring and log.tail == before.tail and log.reported == before.reported
 
   log.report(1, 3)
   log.append_all([13])

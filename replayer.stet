@@ -31,6 +31,7 @@ pub fn Replayer.answer(self, query: S.Query) -> S.Answer { @structure.answer(que
 // those that are applied already.
 pub fn Replayer.replay(edit self, replica: Size, batch: Batch<Entry<S.Write>>) {
   require batch.start <= @applied
+  claim @applied == max(old @applied, batch.start + batch.entries.size)
 
   while @applied < batch.end() {
     entry = batch.entries[@applied - batch.start]
