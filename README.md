@@ -2,11 +2,10 @@
 Makes an ordinary single-threaded data structure shareable, by keeping a copy of it for each group of threads. Writes go into one bounded circular log, and each copy, or *replica*, replays them when it's next used. A read sees every write that finished before it began.
 
 ## Using it
-Add the package with `stet add DIR local/replicas`, and put `may use SharedWords, tasks`, indented, under its entry in package.stet.
+Add the package with `stet add DIR local/replicas`, and put `may use tasks`, indented, under its entry in package.stet.
 
 ```stet
 import cores
-import shared_memory
 import local/replicas { Structure }
 
 data Routes { pages: Map<Text, Int> = Map() }
@@ -24,7 +23,7 @@ Routes is Structure {
 }
 
 fn main() {
-  with replicas.Shared = replicas.new(Routes {}, shared_memory.new_words(1)) {
+  with replicas.Shared = replicas.new(Routes {}) {
     cores.each(4, core => {
       routes = replicas.join<Routes>()
       _ = routes.write(Route { path: "/page/{core}", page: core })
@@ -36,8 +35,7 @@ fn main() {
 }
 
 test "one replica sees another's write" {
-  // Tests have no atomic words, so pass none, and a lock is used instead.
-  with replicas.Shared = replicas.new(Routes {}, none) {
+  with replicas.Shared = replicas.new(Routes {}) {
     (a, b) = (replicas.join<Routes>(), replicas.join<Routes>())
     expect a.write(Route { path: "/tea", page: 7 }) == 1
     expect b.read("/tea") == 7
@@ -47,7 +45,7 @@ test "one replica sees another's write" {
 
 | Call | What it does |
 |-|-|
-| `new(initial, words, log_size = 1024, max_replicas = 128)` | Returns the provider for `Shared`. Put its `with` around the call that starts the threads. |
+| `new(initial, log_size = 1024, max_replicas = 128)` | Returns the provider for `Shared`. Put its `with` around the call that starts the threads. |
 | `join<S>()` | Adds a replica, from any thread at any time, or fails with `TooManyReplicas`. Threads that use the same replica are a group. |
 | `replica.read(query)` | Returns what your `answer` does. |
 | `replica.write(write)` | Returns what your `apply` did for this write. |
@@ -55,29 +53,30 @@ test "one replica sees another's write" {
 For several kinds of write or query, use a variant, as demo/ does. Build that with `stet build demo/main.stet -o tmp/demo`.
 
 - **A panic in `apply` ends the process,** as in any method that edits a locked value. Refuse a bad write by its outcome.
+- **A write that hasn't returned yet may show on one replica before another.** No replica ever goes backward.
 - **Structures of different types can be shared at once.** A replica reaches the nearest `with` for its type, so to share two of one type, wrap one in a type of its own.
 - **Join once for each group, and not for each request.** A replica lasts until the `with` block ends. Joining copies the first replica, which can't catch up meanwhile.
 
 ## How it works
-- **A read** loads one atomic count of published writes, and takes its own replica's lock in shared mode. If the replica is behind that count, it first replays up to there, and no further.
-- **A write** appends to the log, raises the count, and replays its own replica up to that entry.
+- **A read** looks at its replica's *notice*, which says how much of the log it has to see, and then queries the replica. Both locks belong to its group, and are taken in shared mode. Only a replica that's behind its notice visits the log, and it replays up to there and no further.
+- **A write** appends to the log, raises the other replicas' notices, and replays its own replica up to that entry. So it costs more as replicas are added.
 - **If the log is full,** the writer catches up the furthest-behind replica itself, even one that's still joining. A thread only ever waits for a lock, and never for an idle or stopped thread.
 
-replicas.stet has those steps, log.stet the ring, and replayer.stet one copy. locks.stet and published.stet share them between threads.
+replicas.stet has those steps, log.stet the ring, and replayer.stet one copy. locks.stet and notices.stet share them between threads.
 
 ## Speed
 These are millions of calls a second on a table of routes, from bench/main.stet on a noisy virtual machine with four cores. Build it with `stet build bench/main.stet -o tmp/bench`.
 
 | Routes | Load | One lock | 2 cores a replica | 1 core a replica |
 |-:|-|-:|-:|-:|
-| 1,000 | only reads | 107 | 86 | 89 |
-| 1,000 | 1% writes | 35 | 22 | 41 |
-| 100,000 | only reads | 17 | 16 | 12 |
-| 100,000 | 1% writes | 12 | 7.0 | 7.7 |
-| 100,000 | 10% writes | 2.2 | 3.2 | 4.7 |
-| 100,000 | 0.1% writes, while one core scans the table | 1.8 | 8.4 | 9.6 |
+| 1,000 | only reads | 90 | 51 | 52 |
+| 1,000 | 1% writes | 31 | 20 | 27 |
+| 100,000 | only reads | 20 | 13 | 10 |
+| 100,000 | 1% writes | 13 | 7.0 | 8.2 |
+| 100,000 | 10% writes | 2.4 | 2.8 | 4.1 |
+| 100,000 | 0.1% writes, while one core scans the table | 2.3 | 5.2 | 7.6 |
 
-Stet's own lock already lets readers run side by side, so measure before you switch. Replicas win where writers and slow readers hold everyone else up. Where they don't, a read costs about 8 ns more, and large copies compete for the cache. Start with a replica for each core. More than four cores haven't been timed.
+Stet's own lock already lets readers run side by side, so measure before you switch. Replicas win where writers and slow readers hold everyone else up. Elsewhere one lock is faster, since a read here costs about 30 ns more, and the copies need more cache. Start with a replica for each core. More than four cores haven't been timed.
 
 ## What's proved, and what's tested
 These are proved of the log, for any size and any number of replicas, at the types of entry that this project uses:
@@ -87,4 +86,4 @@ These are proved of the log, for any size and any number of replicas, at the typ
 
 It's also proved that replaying a batch moves a replica's position to the batch's end, and never back. That a batch leaves no gap is checked on every call.
 
-How threads combine those steps is only tested. That includes that a read sees every finished write, that every replica applies the same writes once each in the same order, that reports are true, that a writer gets its own outcome, and that reads stay local. The tests compare generated steps with a plain list, and simulate three threads in many orders. Only test/stress.stet, with eight real threads, tests the real atomic word.
+How threads combine those steps is only tested. That includes that a read sees every finished write, that every replica applies the same writes once each in the same order, that reports are true, that a writer gets its own outcome, and that reads stay local. The tests compare generated steps with a plain list, and simulate three threads in many orders. test/stress.stet runs eight real ones.

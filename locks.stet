@@ -6,10 +6,16 @@ import ./replayer { Entry, Replayer }
 import ./structure { Structure }
 
 internal port SharedLog<S: Structure> {
-  add_replica() -> Size?
+  // Returns the new replica's number, and the log's tail.
+  add_replica() -> (Size, Size)?
 
-  // `applied` is where the entry's own replica is. The batch goes from there to the new entry.
-  append(take entry: Entry<S.Write>, applied: Size) -> added(Batch<Entry<S.Write>>) | full(Laggard)
+  // `applied` is where the entry's own replica is. The batch goes from there to the new entry, and
+  // comes with the number of replicas.
+  append(
+    take entry: Entry<S.Write>,
+    applied: Size,
+  ) -> added(Batch<Entry<S.Write>>, Size) | full(Laggard)
+
   report(replica: Size, applied: Size)
 
   // This only reads, so replicas fetch side by side.
@@ -23,14 +29,16 @@ internal fn LockedLog.new(capacity: Capacity, max_replicas: Size) -> LockedLog<S
 }
 
 pub LockedLog<S> is SharedLog<S> {
-  fn add_replica(edit self) -> Size? {
-    if @log.replica_count() < @max_replicas { @log.add_replica() } else { none }
+  fn add_replica(edit self) -> (Size, Size)? {
+    if @log.replica_count() >= @max_replicas { return none }
+    number = @log.add_replica()
+    (number, @log.tail)
   }
 
   fn append(edit self, take entry: Entry<S.Write>, applied: Size) -> SharedLog.append<S> {
     origin = entry.origin
     if @log.append(entry) is some(laggard) { return :full(laggard) }
-    :added(@log.fetch(origin, applied, @log.tail))
+    :added(@log.fetch(origin, applied, @log.tail), @log.replica_count())
   }
 
   fn report(edit self, replica: Size, applied: Size) { @log.report(replica, applied) }
@@ -40,15 +48,13 @@ pub LockedLog<S> is SharedLog<S> {
   }
 }
 
+// A replica that's behind says how many entries it has applied.
+internal type Attempt<Answer> = answered(Answer) | behind(Size)
+
 // Each operation's first argument picks the slot, and so the lock.
 internal port Slots<S: Structure> {
   // These only read, so a group's threads run them side by side.
-  answer_unless_behind(
-    replica: Int,
-    needed: Size,
-    query: S.Query,
-  ) -> answered(S.Answer) | behind(Size)
-
+  answer_unless_behind(replica: Int, needed: Size, query: S.Query) -> Attempt<S.Answer>
   answer(replica: Int, query: S.Query) -> S.Answer
   is_empty(replica: Int) -> Bool
   applied(replica: Int) -> Size
@@ -76,12 +82,7 @@ internal fn Slot.holding(take structure: S) -> Slot<S> {
 }
 
 pub Slot<S> is Slots<S> {
-  fn answer_unless_behind(
-    self,
-    _replica: Int,
-    needed: Size,
-    query: S.Query,
-  ) -> Slots.answer_unless_behind<S> {
+  fn answer_unless_behind(self, _replica: Int, needed: Size, query: S.Query) -> Attempt<S.Answer> {
     replayer = @replayer else not_joined()
     if replayer.applied < needed { return :behind(replayer.applied) }
     :answered(replayer.answer(query))

@@ -1,7 +1,7 @@
 // Makes an ordinary data structure shareable, by keeping a copy of it for each group of threads.
 // All the copies are updated from one bounded log of writes.
 //
-//     with replicas.Shared = replicas.new(Routes.new(), shared_memory.new_words(1)) {
+//     with replicas.Shared = replicas.new(Routes.new()) {
 //       cores.each(cores.count(), _ => {
 //         routes = replicas.join<Routes>()
 //         _ = routes.write(:set("/tea", 7))
@@ -11,11 +11,10 @@
 
 pub module
 
-import shared_memory { Words }
 import tasks
 import ./locks { LockedLog, SharedLog, Slot, Slots }
 import ./log { Laggard }
-import ./published { AtomicCount, LockedCount, Published }
+import ./notices { Notice, Notices }
 import ./replayer { Entry }
 import ./structure
 
@@ -28,37 +27,36 @@ pub trait Structure = structure.Structure
 pub port Shared<S: Structure> {}
 
 pub type State<S: Structure> {
-  pub published: AtomicCount<S>,
   pub log: LockedLog<S>,
   pub slots: List<Slot<S>>,
+  pub notices: List<Notice<S>>,
 }
 
 pub State<S> is Shared<S> {
-  with Published = LockedCount<S>.new()
-  with Published = @published
   with SharedLog = edit @log
   with Slots = edit @slots
+  with Notices = edit @notices
 }
 
 // Returns a provider for `Shared`, in which every replica starts from `initial`.
-// - `words` is the result of `shared_memory.new_words(1)`, which only a program may call. A test
-//   passes none, which works the same, but has every read take a lock that all threads share.
 // - `log_size` is how many writes a replica can fall behind.
 // - `max_replicas` is how many can join. Past 128, two of them may have to share a lock.
 pub fn new<S: Structure>(
   take initial: S,
-  take words: Words?,
   log_size: Capacity = 1024,
   max_replicas: Capacity = 128,
-) -> State<S> uses tasks {
+) -> State<S> {
   var slots = List.filled_by(max_replicas, _ => Slot<S>.empty())
   slots[0] = Slot.holding(initial)
-  State { published: AtomicCount.new(words), log: LockedLog.new(log_size, max_replicas), slots }
+  notices = List.filled_by(max_replicas, _ => Notice<S>.new())
+  State { log: LockedLog.new(log_size, max_replicas), slots, notices }
 }
 
 // Refers to one replica. It's only a number, so give a copy to each thread of the group, and use it
 // only inside the `with` block that it joined.
 pub type Replica<S: Structure> { number: Size }
+
+Replica is Equal
 
 pub data TooManyReplicas {}
 
@@ -70,16 +68,18 @@ TooManyReplicas is Shown {
 
 // Adds a replica, from any thread and at any time. The first one gets the initial structure, and
 // each later one starts as a copy of the first.
-pub fn join<S: Structure>() -> Replica<S> fails TooManyReplicas uses Published, SharedLog, Slots {
-  number = SharedLog<S>.add_replica() else fail TooManyReplicas {}
+pub fn join<S: Structure>() -> Replica<S> fails TooManyReplicas uses SharedLog, Slots {
+  (number, tail) = SharedLog<S>.add_replica() else fail TooManyReplicas {}
+
+  // Writers will announce the entries from `tail` on, but not the earlier ones.
   fill_slot<S>(number)
-  catch_up<S>(number, Slots<S>.applied(number), Published<S>.count())
+  catch_up<S>(number, Slots<S>.applied(number), tail)
   Replica { number }
 }
 
 // Answers a query from a state that has every write that finished before this call began.
-pub fn Replica.read(self, query: S.Query) -> S.Answer uses Published, SharedLog, Slots {
-  needed = Published<S>.count()
+pub fn Replica.read(self, query: S.Query) -> S.Answer uses Notices, SharedLog, Slots {
+  needed = Notices<S>.needed(@number)
   match Slots<S>.answer_unless_behind(@number, needed, query) {
     :answered(answer) => answer
     :behind(applied) => {
@@ -92,13 +92,16 @@ pub fn Replica.read(self, query: S.Query) -> S.Answer uses Published, SharedLog,
 
 // Puts a write in the log, applies it to this replica, and returns its outcome. If the log is full,
 // this thread first catches up the replicas that are holding it up, furthest behind first.
-pub fn Replica.write(self, take write: S.Write) -> S.Outcome
-    uses Published, SharedLog, Slots, tasks {
+pub fn Replica.write(self, take write: S.Write) -> S.Outcome uses Notices, SharedLog, Slots, tasks {
   entry = Entry.new(write, origin: @number)
   loop {
     match SharedLog<S>.append(entry, Slots<S>.applied(@number)) {
-      :added(batch) => {
-        Published<S>.raise(batch.end())
+      :added(batch, replica_count) => {
+        // Telling each replica now is what spares their reads from ever asking the log.
+        for other in 0..replica_count {
+          if other != @number { Notices<S>.announce(other, batch.end()) }
+        }
+
         return Slots<S>.replay_and_collect(@number, batch)
       }
       :full(laggard) => help<S>(laggard)
@@ -114,11 +117,7 @@ fn help<S: Structure>(laggard: Laggard) {
 
   // If it has moved since it last reported, another replica may be further behind.
   applied = Slots<S>.applied(replica)
-  if applied == laggard.reported {
-    Published<S>.raise(laggard.tail)
-    catch_up<S>(replica, applied, laggard.tail)
-  }
-
+  if applied == laggard.reported { catch_up<S>(replica, applied, laggard.tail) }
   SharedLog<S>.report(replica, Slots<S>.applied(replica))
 }
 

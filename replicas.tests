@@ -3,7 +3,7 @@ import ./journal { Journal }
 fn applied(replica: Replica<Journal>) -> Int { Slots<Journal>.applied(replica.number) }
 
 test "a write returns its outcome, and every replica's next read sees it" {
-  with Shared = new(Journal { items: [7] }, words: none) {
+  with Shared = new(Journal { items: [7] }) {
     a = join<Journal>()
     b = join<Journal>()
     expect b.read(0) == [7]
@@ -15,7 +15,7 @@ test "a write returns its outcome, and every replica's next read sees it" {
 }
 
 test "a replica does no work until it's read" {
-  with Shared = new(Journal {}, words: none) {
+  with Shared = new(Journal {}) {
     busy = join<Journal>()
     idle = join<Journal>()
     for item in 0..3 { _ = busy.write(item) }
@@ -25,7 +25,7 @@ test "a replica does no work until it's read" {
 }
 
 test "a late replica gets every write, even if the one that it copies is behind" {
-  with Shared = new(Journal {}, words: none) {
+  with Shared = new(Journal {}) {
     first = join<Journal>()
     _ = first.write(1)
     _ = join<Journal>().write(2)
@@ -35,7 +35,7 @@ test "a late replica gets every write, even if the one that it copies is behind"
 }
 
 test "a replica past the limit is refused, and the others carry on" {
-  with Shared = new(Journal {}, words: none, max_replicas: 2) {
+  with Shared = new(Journal {}, max_replicas: 2) {
     a = join<Journal>()
     b = join<Journal>()
     expect join<Journal>() fails TooManyReplicas {}
@@ -46,7 +46,7 @@ test "a replica past the limit is refused, and the others carry on" {
 
 test "an idle replica never stops a writer, and misses nothing" {
   log_size = each(1, 2, 3, 16)
-  with Shared = new(Journal {}, words: none, log_size: log_size) {
+  with Shared = new(Journal {}, log_size) {
     idle = join<Journal>()
     busy = join<Journal>()
     for item in 0..50 { expect busy.write(item) == item }
@@ -55,7 +55,7 @@ test "an idle replica never stops a writer, and misses nothing" {
 }
 
 test "only the replica that's furthest behind is helped, and only once the log is full" {
-  with Shared = new(Journal {}, words: none, log_size: 4) {
+  with Shared = new(Journal {}, log_size: 4) {
     // The log hasn't heard that `near` has moved, so to the log it looks as far behind as `far`.
     near = join<Journal>()
     far = join<Journal>()
@@ -76,9 +76,9 @@ test "only the replica that's furthest behind is helped, and only once the log i
 }
 
 test "writers finish a join that has stalled, and its late snapshot is ignored" {
-  with Shared = new(Journal {}, words: none, log_size: 2) {
+  with Shared = new(Journal {}, log_size: 2) {
     writer = join<Journal>()
-    expect SharedLog<Journal>.add_replica() == 1
+    expect SharedLog<Journal>.add_replica() == (1, 0)
     snapshot = Slots<Journal>.snapshot(0)
     for item in 0..5 { _ = writer.write(item) }
 
@@ -90,12 +90,12 @@ test "writers finish a join that has stalled, and its late snapshot is ignored" 
 // Takes a write's first step, and returns the batch that its last step would replay.
 fn begin_write(replica: Replica<Journal>, item: Int) -> log.Batch<Entry<Int>> {
   appended = SharedLog<Journal>.append(Entry.new(item, origin: replica.number), applied(replica))
-  :added(batch) = appended else panic("the log is full")
+  :added(batch, _) = appended else panic("the log is full")
   batch
 }
 
 test "a writer that stalls after its append stops nobody, and still gets its outcome" {
-  with Shared = new(Journal {}, words: none, log_size: 1) {
+  with Shared = new(Journal {}, log_size: 1) {
     slow = join<Journal>()
     quick = join<Journal>()
     batch = begin_write(slow, 7)
@@ -107,8 +107,8 @@ test "a writer that stalls after its append stops nobody, and still gets its out
   }
 }
 
-test "a read that's catching up leaves an unpublished write alone" {
-  with Shared = new(Journal {}, words: none) {
+test "a read that's catching up leaves an unannounced write alone" {
+  with Shared = new(Journal {}) {
     reader = join<Journal>()
     writer = join<Journal>()
     _ = writer.write(7)
@@ -121,7 +121,7 @@ test "a read that's catching up leaves an unpublished write alone" {
 type WatchedLog { fetches: List<(Size, Size)> = [] }
 
 WatchedLog is SharedLog<Journal> {
-  fn add_replica(self) -> Size? { panic("a read added a replica") }
+  fn add_replica(self) -> (Size, Size)? { panic("a read added a replica") }
   fn report(self, _replica: Size, _applied: Size) { panic("a read changed the log") }
 
   fn append(self, take _entry: Entry<Int>, _applied: Size) -> SharedLog.append<Journal> {
@@ -135,7 +135,7 @@ WatchedLog is SharedLog<Journal> {
 }
 
 test "reads visit the log only when they're behind, and only for what they lack" {
-  with Shared = new(Journal {}, words: none) {
+  with Shared = new(Journal {}) {
     reader = join<Journal>()
     writer = join<Journal>()
     _ = reader.write(7)
@@ -157,7 +157,7 @@ test "any steps agree with one plain list, and move replicas only when they must
   size: u8,
 ) {
   log_size = 1 + Int(size) % 5
-  with Shared = new(Journal {}, words: none, log_size: log_size, max_replicas: steps.size + 1) {
+  with Shared = new(Journal {}, log_size, max_replicas: steps.size + 1) {
     var joined: List<Replica<Journal>> = [join<Journal>()]
     var items = List<Int>(), positions: List<Int> = [0]
     for item, step in steps {

@@ -2,7 +2,6 @@
 
 import cores
 import replicas { Structure }
-import shared_memory
 
 const rounds = 7
 const round_time = 100ms
@@ -34,14 +33,15 @@ fn Tally.total(self) -> Int { @calls }
 
 locked port Calls = Tally { add, total }
 
-// `writes` is out of every 10,000 calls. If `has_scan`, core 0 does nothing but scan the whole
-// table.
-table Load    | title: Str        | writes: Int | has_scan: Bool {
-  reads       | "only reads"      | 0           | false
-  rare_writes | "0.1% writes"     | 10          | false
-  some_writes | "1% writes"       | 100         | false
-  many_writes | "10% writes"      | 1000        | false
-  scan        | "0.1% and a scan" | 10          | true
+// `writes` is out of every 10,000 calls of each core, or only of core 1 if `has_one_writer`. If
+// `has_scan`, the last core does nothing but scan the whole table.
+table Load        | title: Str         | writes: Int | has_scan: Bool | has_one_writer: Bool {
+  reads           | "only reads"       | 0           | false          | false
+  rare_writes     | "0.1% writes"      | 10          | false          | false
+  some_writes     | "1% writes"        | 100         | false          | false
+  many_writes     | "10% writes"       | 1000        | false          | false
+  scan            | "scan, all write"  | 10          | true           | false
+  scan_and_editor | "scan, one writes" | 10          | true           | true
 }
 
 data Trial { site: read Site, paths: [Text], load: Load }
@@ -79,8 +79,7 @@ fn Trial.behind_one_lock(self) -> F64 {
 }
 
 fn Trial.on_replicas(self, group_size: Size) -> F64 {
-  words = shared_memory.new_words(1)
-  with replicas.Shared = replicas.new<Site>(@site, words, max_replicas: cores.count()) {
+  with replicas.Shared = replicas.new<Site>(@site, max_replicas: cores.count()) {
     groups = List.filled_by(cores.count().ceil_div(group_size), _ => replicas.join<Site>())
     own = List.filled_by(cores.count(), core => groups[core / group_size])
     @rate((core, query) => own[core].read(query), (core, take route) => own[core].write(route))
@@ -93,12 +92,14 @@ fn Trial.rate(
   look_up: concurrent fn(Int, Query) -> Int,
   set: concurrent fn(Int, take Route) -> Int,
 ) -> F64 {
+  last_core = cores.count() - 1
   start = Clock.monotonic()
   with Calls = Tally {} {
     cores.each(cores.count(), core => {
+      writes = if @load.has_one_writer and core != 1 { 0 } else { @load.writes }
       var calls = 0
       while Clock.monotonic() - start < round_time {
-        if @load.has_scan and core == 0 {
+        if @load.has_scan and core == last_core {
           if look_up(core, :count_under("/section-7/")) == 0 { panic("a section went missing") }
           continue
         }
@@ -107,7 +108,7 @@ fn Trial.rate(
           // Multiplying by a prime scatters the paths, and spreads out the writes.
           scattered = (call + core * 1237) * 7919
           path = @paths[scattered % @paths.size]
-          is_write = scattered % 10_000 < @load.writes
+          is_write = scattered % 10_000 < writes
           page = if is_write {
             set(core, Route { path, page: call })
           } else {

@@ -3,13 +3,12 @@
 
 import cores
 import replicas { Replica }
-import shared_memory
 import ./routes { Routes }
 
 const posts_per_thread = 1000
 
 fn main() {
-  with replicas.Shared = replicas.new(Routes.new(), shared_memory.new_words(1), log_size: 64) {
+  with replicas.Shared = replicas.new(Routes.new(), log_size: 64) {
     groups = [replicas.join<Routes>(), replicas.join<Routes>()]
     _ = groups[0].write(:set("/blog", 1))
 

@@ -1,9 +1,8 @@
-// Real threads and the real atomic word, neither of which a test has. Each thread joins, writes and
+// Real threads and real locks, which tests only simulate. Each thread joins, writes and
 // reads as fast as it can, and then the outcomes are checked against one plain copy.
 
 import cores
 import replicas { Replica, Structure }
-import shared_memory { Words }
 import tasks
 
 const threads = 8
@@ -39,18 +38,24 @@ fn Results.all(self) -> Results { self }
 
 locked port Collected = Results { add, all }
 
+// The length that a thread's latest finished write made. Each thread's has its own lock.
+type Latest { length: Size = 0 }
+
+fn Latest.set(edit self, _thread: Int, length: Size) { @length = length }
+fn Latest.get(self, _thread: Int) -> Size { @length }
+
+locked port Finished = Latest { set, get }
+
 fn main() {
   for log_size in [1, 7, 1024] { run(log_size) }
 }
 
-fn new_words(size: Size) -> Words { shared_memory.new_words(size) else panic("no atomic words") }
-
 fn run(log_size: Int) {
-  // Each thread's word has the length that its latest finished write made.
-  finished = new_words(threads)
-  with replicas.Shared = replicas.new(Chain {}, new_words(1), log_size), Collected = Results {} {
+  with replicas.Shared = replicas.new(Chain {}, log_size),
+      Collected = Results {},
+      Finished = List.filled_by(threads, _ => Latest {}) {
     groups = List.filled_by(threads / 2, _ => replicas.join<Chain>())
-    cores.each(threads, thread => Collected.add(work(thread, groups[thread / 2], finished)))
+    cores.each(threads, thread => Collected.add(work(thread, groups[thread / 2])))
 
     results = Collected.all()
     var plain = Chain {}
@@ -66,7 +71,7 @@ fn run(log_size: Int) {
   }
 }
 
-fn work(thread: Int, group: Replica<Chain>, finished: Words) -> Results {
+fn work(thread: Int, group: Replica<Chain>) -> Results {
   var results = Results {}
   for round in 0..writes_per_thread {
     if round % 4000 == thread { results.joined.push(replicas.join<Chain>()) }
@@ -79,10 +84,10 @@ fn work(thread: Int, group: Replica<Chain>, finished: Words) -> Results {
       group.write(text)
     }
 
-    finished.set(thread, u64(outcome.length))
+    Finished.set(thread, outcome.length)
     results.written.push(Written { text, outcome })
 
-    seen = finished.get(round % threads)
+    seen = Finished.get(round % threads)
     reader = if round % 3 == 0 { results.joined.last() else group } else { group }
     if reader.read(true).length < seen { panic("a read missed a finished write") }
   }

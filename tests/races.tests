@@ -6,23 +6,47 @@ import replicas { Replica, Shared }
 import ../journal { Journal }
 
 // What the calls that have finished say is in the journal, whichever replica they used.
-type Sightings { items: Map<Int, Int> = Map(), size: Int = 0 }
+type Sightings {
+  items: Map<Int, Int> = Map(),
+  written: Int = 0,
+  reads: List<(Replica<Journal>, Int)> = [],
+}
 
-fn Sightings.count(self) -> Int { @size }
+// How many items the finished writes account for.
+fn Sightings.count(self) -> Int { @written }
 
-// Returns false if another call saw a different item at this index.
-fn Sightings.add(edit self, index: Int, item: Int) -> Bool {
-  @size = max(@size, index + 1)
+// A replica also has to show all that it has shown before.
+fn Sightings.count_on(self, replica: Replica<Journal>) -> Int {
+  var count = @written
+  for (other, size) in @reads {
+    if other == replica { count = max(count, size) }
+  }
+
+  count
+}
+
+// These two return false if another call saw a different item at the same index.
+fn Sightings.add_write(edit self, index: Int, item: Int) -> Bool {
+  @written = max(@written, index + 1)
   @items.get_or_insert(index, item) == item
 }
 
-locked port Seen = Sightings { count, add }
+fn Sightings.add_read(edit self, replica: Replica<Journal>, items: [Int]) -> Bool {
+  @reads.push((replica, items.size))
+  for index, item in items {
+    if @items.get_or_insert(index, item) != item { return false }
+  }
+
+  true
+}
+
+locked port Seen = Sightings { count, count_on, add_write, add_read }
 
 fn checked_read(replica: Replica<Journal>) -> List<Int> {
-  finished = Seen.count()
+  finished = Seen.count_on(replica)
   items = replica.read(0)
   expect items.size >= finished
-  for index, item in reverse items { expect Seen.add(index, item) }
+  expect Seen.add_read(replica, items)
   items
 }
 
@@ -30,7 +54,7 @@ fn checked_write(replica: Replica<Journal>, item: Int) {
   finished = Seen.count()
   index = replica.write(item)
   expect index >= finished
-  expect Seen.add(index, item)
+  expect Seen.add_write(index, item)
 }
 
 fn expect_every_write(replica: Replica<Journal>, writes: Size) {
@@ -39,7 +63,7 @@ fn expect_every_write(replica: Replica<Journal>, writes: Size) {
 
 test "threads that read and write agree on one order" {
   (log_size, groups) = each((1, 2), (2, 2), (2, 3), (16, 1), (16, 3))
-  with Shared = replicas.new(Journal {}, words: none, log_size: log_size), Seen = Sightings {} {
+  with Shared = replicas.new(Journal {}, log_size: log_size), Seen = Sightings {} {
     joined = List.filled_by(groups, _ => replicas.join<Journal>())
     simulate(only: [], () => cores.each(3, core => {
       for round in 0..3 {
@@ -52,8 +76,8 @@ test "threads that read and write agree on one order" {
   }
 }
 
-test "a write that one replica has shown is never missing from another" {
-  with Shared = replicas.new(Journal {}, words: none), Seen = Sightings {} {
+test "readers that overlap a write never go backward on a replica" {
+  with Shared = replicas.new(Journal {}), Seen = Sightings {} {
     joined = List.filled_by(3, _ => replicas.join<Journal>())
     simulate(only: [], () => cores.each(3, core => {
       for round in 0..3 {
@@ -70,8 +94,7 @@ test "a write that one replica has shown is never missing from another" {
 }
 
 test "replicas that join while the log wraps miss nothing" {
-  with Shared = replicas.new(Journal {}, words: none, log_size: each(1, 2, 16)),
-      Seen = Sightings {} {
+  with Shared = replicas.new(Journal {}, log_size: each(1, 2, 16)), Seen = Sightings {} {
     joined = simulate(only: [], () => cores.map([0, 1, 2], core => {
       replica = replicas.join<Journal>()
       for round in 0..3 {
