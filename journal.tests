@@ -1,6 +1,10 @@
 // A structure for tests, in which any lost, repeated or reordered write shows.
 
+import ./notices
 import ./structure { Structure }
+
+// For the tests in tests/, which can't import a private module.
+pub const quiet_reads = notices.quiet_reads
 
 pub data Journal { items: List<Int> = [] }
 

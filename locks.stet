@@ -48,17 +48,21 @@ pub LockedLog<S> is SharedLog<S> {
   }
 }
 
-// A replica that's behind says how many entries it has applied.
-internal type Attempt<Answer> = answered(Answer) | behind(Size)
+// A replica that may be behind says how many entries it has applied.
+internal type Attempt<Answer> = answered(Answer) | unsure(Size)
 
 // Each operation's first argument picks the slot, and so the lock.
 internal port Slots<S: Structure> {
   // These only read, so a group's threads run them side by side.
-  answer_unless_behind(replica: Int, needed: Size, query: S.Query) -> Attempt<S.Answer>
+  answer_if_current(replica: Int, query: S.Query) -> Attempt<S.Answer>
   answer(replica: Int, query: S.Query) -> S.Answer
   is_empty(replica: Int) -> Bool
   applied(replica: Int) -> Size
   snapshot(replica: Int) -> Replayer<S>
+
+  // Follows the advice of a notice that the replica has subscribed to, once it has caught up.
+  mark_current(replica: Int, needed: Size)
+  alert(replica: Int, end: Size)
 
   install(replica: Int, take snapshot: Replayer<S>)
   replay(replica: Int, batch: Batch<Entry<S.Write>>)
@@ -71,6 +75,12 @@ internal port Slots<S: Structure> {
 internal locked type Slot<S: Structure> {
   replayer: Replayer<S>?,
 
+  // Whether the replica is known to have every finished write, with no need to look at its notice.
+  is_current: Bool = false,
+
+  // The end of the latest write that it has been alerted to.
+  alerted: Size = 0,
+
   // Slots are side by side in a list. This keeps them out of each other's cache lines.
   padding: [u8; 128] = [0; 128],
 }
@@ -82,9 +92,9 @@ internal fn Slot.holding(take structure: S) -> Slot<S> {
 }
 
 pub Slot<S> is Slots<S> {
-  fn answer_unless_behind(self, _replica: Int, needed: Size, query: S.Query) -> Attempt<S.Answer> {
+  fn answer_if_current(self, _replica: Int, query: S.Query) -> Attempt<S.Answer> {
     replayer = @replayer else not_joined()
-    if replayer.applied < needed { return :behind(replayer.applied) }
+    if not @is_current { return :unsure(replayer.applied) }
     :answered(replayer.answer(query))
   }
 
@@ -98,6 +108,16 @@ pub Slot<S> is Slots<S> {
   fn applied(self, _replica: Int) -> Size { @replayer?.applied else not_joined() }
 
   fn snapshot(self, _replica: Int) -> Replayer<S> { @replayer?.snapshot() else not_joined() }
+
+  // A writer may have ended the subscription since the advice was given.
+  fn mark_current(edit self, _replica: Int, needed: Size) {
+    if @alerted <= needed { @is_current = true }
+  }
+
+  fn alert(edit self, _replica: Int, end: Size) {
+    @is_current = false
+    @alerted = max(@alerted, end)
+  }
 
   // A helper may have got here first, and then moved the replica on past this snapshot.
   fn install(edit self, _replica: Int, take snapshot: Replayer<S>) {

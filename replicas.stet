@@ -14,7 +14,7 @@ pub module
 import tasks
 import ./locks { LockedLog, SharedLog, Slot, Slots }
 import ./log { Laggard }
-import ./notices { Notice, Notices }
+import ./notices { Advice, Notice, Notices }
 import ./replayer { Entry }
 import ./structure
 
@@ -79,15 +79,18 @@ pub fn join<S: Structure>() -> Replica<S> fails TooManyReplicas uses SharedLog, 
 
 // Answers a query from a state that has every write that finished before this call began.
 pub fn Replica.read(self, query: S.Query) -> S.Answer uses Notices, SharedLog, Slots {
-  needed = Notices<S>.needed(@number)
-  match Slots<S>.answer_unless_behind(@number, needed, query) {
+  match Slots<S>.answer_if_current(@number, query) {
     :answered(answer) => answer
-    :behind(applied) => {
-      // Writes that arrive meanwhile are left for a later read, so they can't keep this one going.
-      catch_up<S>(@number, applied, needed)
-      Slots<S>.answer(@number, query)
-    }
+    :unsure(applied) => read_by_notice<S>(@number, applied, query)
   }
+}
+
+fn read_by_notice<S: Structure>(replica: Size, applied: Size, query: S.Query) -> S.Answer {
+  // Writes that arrive after this are left for a later read, so they can't keep this one going.
+  Advice { needed, is_subscribed } = Notices<S>.consult(replica)
+  if applied < needed { catch_up<S>(replica, applied, needed) }
+  if is_subscribed { Slots<S>.mark_current(replica, needed) }
+  Slots<S>.answer(replica, query)
 }
 
 // Puts a write in the log, applies it to this replica, and returns its outcome. If the log is full,
@@ -99,13 +102,20 @@ pub fn Replica.write(self, take write: S.Write) -> S.Outcome uses Notices, Share
       :added(batch, replica_count) => {
         // Telling each replica now is what spares their reads from ever asking the log.
         for other in 0..replica_count {
-          if other != @number { Notices<S>.announce(other, batch.end()) }
+          if other != @number { announce<S>(other, batch.end()) }
         }
 
         return Slots<S>.replay_and_collect(@number, batch)
       }
       :full(laggard) => help<S>(laggard)
     }
+  }
+}
+
+fn announce<S: Structure>(replica: Size, end: Size) {
+  if Notices<S>.announce(replica, end) {
+    Slots<S>.alert(replica, end)
+    Notices<S>.unsubscribe(replica, end)
   }
 }
 

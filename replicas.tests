@@ -150,6 +150,51 @@ test "reads visit the log only when they're behind, and only for what they lack"
   }
 }
 
+fn is_current(replica: Replica<Journal>) -> Bool {
+  Slots<Journal>.answer_if_current(replica.number, 0) is :answered(_)
+}
+
+fn subscribe(replica: Replica<Journal>) {
+  for _ in 0..=notices.quiet_reads { _ = replica.read(0) }
+  expect is_current(replica)
+}
+
+test "a quiet replica's reads skip its notice, until another replica writes" {
+  with Shared = new(Journal {}) {
+    reader = join<Journal>()
+    writer = join<Journal>()
+    subscribe(reader)
+    _ = reader.write(7)
+    expect is_current(reader) and reader.read(0) == [7]
+
+    _ = writer.write(8)
+    expect not is_current(reader) and reader.read(0) == [7, 8]
+    subscribe(reader)
+  }
+}
+
+test "a writer that stalls on its way to a subscriber hides no later write" {
+  with Shared = new(Journal {}) {
+    reader = join<Journal>()
+    writer = join<Journal>()
+    subscribe(reader)
+    expect Notices<Journal>.announce(reader.number, begin_write(writer, 7).end())
+    _ = writer.write(8)
+    expect reader.read(0) == [7, 8]
+  }
+}
+
+test "a reader that stalls as it subscribes hides no write" {
+  with Shared = new(Journal {}) {
+    reader = join<Journal>()
+    writer = join<Journal>()
+    while not Notices<Journal>.consult(reader.number).is_subscribed {}
+    _ = writer.write(7)
+    Slots<Journal>.mark_current(reader.number, 0)
+    expect reader.read(0) == [7]
+  }
+}
+
 type Step = join | read(u8) | write(u8)
 
 test "any steps agree with one plain list, and move replicas only when they must" (

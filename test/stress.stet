@@ -90,6 +90,14 @@ fn work(thread: Int, group: Replica<Chain>) -> Results {
     seen = Finished.get(round % threads)
     reader = if round % 3 == 0 { results.joined.last() else group } else { group }
     if reader.read(true).length < seen { panic("a read missed a finished write") }
+
+    // In these stretches writes are rare enough for replicas to subscribe.
+    if round % 1000 < 100 {
+      for other in 0..100 {
+        finished = Finished.get(other % threads)
+        if group.read(true).length < finished { panic("a subscriber missed a finished write") }
+      }
+    }
   }
 
   results

@@ -3,7 +3,7 @@
 
 import cores
 import replicas { Replica, Shared }
-import ../journal { Journal }
+import ../journal { Journal, quiet_reads }
 
 // What the calls that have finished say is in the journal, whichever replica they used.
 type Sightings {
@@ -90,6 +90,26 @@ test "readers that overlap a write never go backward on a replica" {
     }))
 
     for replica in joined { expect_every_write(replica, 3) }
+  }
+}
+
+test "replicas that subscribe while others write miss nothing" {
+  // Each replica starts one read short of subscribing, or already subscribed.
+  (log_size, early_reads) = each((2, quiet_reads), (16, quiet_reads), (16, quiet_reads + 1))
+  with Shared = replicas.new(Journal {}, log_size: log_size), Seen = Sightings {} {
+    joined = List.filled_by(2, _ => replicas.join<Journal>())
+    for replica in joined {
+      for _ in 0..early_reads { _ = checked_read(replica) }
+    }
+
+    simulate(only: [], () => cores.each(3, core => {
+      for round in 0..2 {
+        if core < 2 { checked_write(joined[0], core * 2 + round) }
+        for _ in 0..=quiet_reads * core { _ = checked_read(joined[1]) }
+      }
+    }))
+
+    for replica in joined { expect_every_write(replica, 4) }
   }
 }
 
