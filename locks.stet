@@ -2,7 +2,7 @@
 // step, and no thread ever holds two of these locks.
 
 import ./log { Batch, Capacity, Laggard, Log }
-import ./replayer { Entry, Replayer }
+import ./replayer { Entry, Replayer, Snapshot }
 import ./structure { Structure }
 
 internal port SharedLog<S: Structure> {
@@ -18,7 +18,8 @@ internal port SharedLog<S: Structure> {
 
   report(replica: Size, applied: Size)
 
-  // This only reads, so replicas fetch side by side.
+  // These only read, so replicas call them side by side.
+  has_replica(replica: Size) -> Bool
   fetch(replica: Size, applied: Size, end: Size) -> Batch<Entry<S.Write>>
 }
 
@@ -43,37 +44,48 @@ pub LockedLog<S> is SharedLog<S> {
 
   fn report(edit self, replica: Size, applied: Size) { @log.report(replica, applied) }
 
+  fn has_replica(self, replica: Size) -> Bool { replica < @log.replica_count() }
+
   fn fetch(self, replica: Size, applied: Size, end: Size) -> Batch<Entry<S.Write>> {
     @log.fetch(replica, applied, end)
   }
 }
 
-// A replica that may be behind says how many entries it has applied.
-internal type Attempt<Answer> = answered(Answer) | unsure(Size)
+// A replica that may be behind says how many entries it has applied, or none if it has no copy.
+internal type Attempt<Answer> = answered(Answer) | unsure(Size?)
 
 // Each operation's first argument picks the slot, and so the lock.
 internal port Slots<S: Structure> {
   // These only read, so a group's threads run them side by side.
   answer_if_current(replica: Int, query: S.Query) -> Attempt<S.Answer>
   answer(replica: Int, query: S.Query) -> S.Answer
-  is_empty(replica: Int) -> Bool
-  applied(replica: Int) -> Size
-  snapshot(replica: Int) -> Replayer<S>
+  applied(replica: Int) -> Size?
 
   // Follows the advice of a notice that the replica has subscribed to, once it has caught up.
   mark_current(replica: Int, needed: Size)
   alert(replica: Int, end: Size)
 
-  install(replica: Int, take snapshot: Replayer<S>)
+  snapshot(replica: Int) -> Snapshot<S>
+
+  // Returns how many entries the replica has applied, or none if the snapshot was too old to use.
+  install(replica: Int, take snapshot: Snapshot<S>) -> Size?
+
+  // Returns a position that the replica will never go back past. If it has no copy, that's at least
+  // `first`, which is where the first replica has been seen.
+  position(replica: Int, first: Size) -> Size
+
   replay(replica: Int, batch: Batch<Entry<S.Write>>)
 
   // Returns the outcome of the batch's last entry, which is the caller's own write.
   replay_and_collect(replica: Int, batch: Batch<Entry<S.Write>>) -> S.Outcome
 }
 
-// The place for one replica, which is empty until that replica has joined.
+// The place for one replica's copy, which is empty until that replica is first used.
 internal locked type Slot<S: Structure> {
   replayer: Replayer<S>?,
+
+  // While it's empty, the log may have dropped the entries before this.
+  earliest_start: Size = 0,
 
   // Whether the replica is known to have every finished write, with no need to look at its notice.
   is_current: Bool = false,
@@ -93,21 +105,22 @@ internal fn Slot.holding(take structure: S) -> Slot<S> {
 
 pub Slot<S> is Slots<S> {
   fn answer_if_current(self, _replica: Int, query: S.Query) -> Attempt<S.Answer> {
-    replayer = @replayer else not_joined()
+    replayer = @replayer else return :unsure(none)
     if not @is_current { return :unsure(replayer.applied) }
     :answered(replayer.answer(query))
   }
 
   fn answer(self, _replica: Int, query: S.Query) -> S.Answer {
-    replayer = @replayer else not_joined()
+    replayer = @replayer else no_copy()
     replayer.answer(query)
   }
 
-  fn is_empty(self, _replica: Int) -> Bool { @replayer is none }
+  fn applied(self, _replica: Int) -> Size? { @replayer?.applied }
 
-  fn applied(self, _replica: Int) -> Size { @replayer?.applied else not_joined() }
-
-  fn snapshot(self, _replica: Int) -> Replayer<S> { @replayer?.snapshot() else not_joined() }
+  fn snapshot(edit self, _replica: Int) -> Snapshot<S> {
+    edit replayer = @replayer else no_copy()
+    replayer.snapshot()
+  }
 
   // A writer may have ended the subscription since the advice was given.
   fn mark_current(edit self, _replica: Int, needed: Size) {
@@ -119,23 +132,31 @@ pub Slot<S> is Slots<S> {
     @alerted = max(@alerted, end)
   }
 
-  // A helper may have got here first, and then moved the replica on past this snapshot.
-  fn install(edit self, _replica: Int, take snapshot: Replayer<S>) {
-    if @replayer is none { @replayer = snapshot }
+  // Another thread of the group may have got here first.
+  fn install(edit self, _replica: Int, take snapshot: Snapshot<S>) -> Size? {
+    if @replayer is none and snapshot.applied >= @earliest_start {
+      @replayer = Replayer.from_snapshot(snapshot)
+    }
+
+    @replayer?.applied
+  }
+
+  fn position(edit self, _replica: Int, first: Size) -> Size {
+    if @replayer is some(replayer) { return replayer.applied }
+    @earliest_start = max(@earliest_start, first)
+    @earliest_start
   }
 
   fn replay(edit self, replica: Int, batch: Batch<Entry<S.Write>>) {
-    edit replayer = @replayer else not_joined()
+    edit replayer = @replayer else no_copy()
     replayer.replay(replica, batch)
   }
 
   fn replay_and_collect(edit self, replica: Int, batch: Batch<Entry<S.Write>>) -> S.Outcome {
-    edit replayer = @replayer else not_joined()
+    edit replayer = @replayer else no_copy()
     replayer.replay(replica, batch)
     replayer.collect(batch.end() - 1) else panic("a write lost its outcome")
   }
 }
 
-fn not_joined() -> never {
-  panic("a Replica was used outside the `with` block that it joined")
-}
+fn no_copy() -> never { panic("a replica was used before it had a copy") }

@@ -15,17 +15,32 @@ pub fn Entry.new(take write: Write, origin: Size) -> Entry<Write> {
 
 data Uncollected<Outcome: Copy + Owned> { outcome: Outcome, writer: tasks.UnitId }
 
+pub data Snapshot<S: Structure> { structure: Frozen<S>, applied: Size }
+
 pub type Replayer<S: Structure> {
-  structure: S,
+  // The structure is in one of these two. Taking a snapshot copies nothing, and leaves it frozen
+  // until a write has to change it. `Frozen.edit_value` won't do instead, since in a server's
+  // request that may copy it for every write.
+  own: S? = none,
+  frozen: Frozen<S>? = none,
+
   pub readonly applied: Size = 0,
 
   // The outcomes of this replica's own writes, by position, until their writers collect them.
   outcomes: Map<Size, Uncollected<S.Outcome>> = Map(),
 }
 
-pub fn Replayer.new(take structure: S) -> Replayer<S> { Replayer { structure } }
+pub fn Replayer.new(take structure: S) -> Replayer<S> { Replayer { own: structure } }
 
-pub fn Replayer.answer(self, query: S.Query) -> S.Answer { @structure.answer(query) }
+pub fn Replayer.from_snapshot(take snapshot: Snapshot<S>) -> Replayer<S> {
+  Replayer { frozen: snapshot.structure, applied: snapshot.applied }
+}
+
+pub fn Replayer.answer(self, query: S.Query) -> S.Answer {
+  if @own is some(structure) { return structure.answer(query) }
+  frozen = @frozen else no_structure()
+  frozen.read(structure => structure.answer(query))
+}
 
 // Applies the batch's entries in order. Several threads may have fetched the same ones, so it skips
 // those that are applied already.
@@ -35,13 +50,20 @@ pub fn Replayer.replay(edit self, replica: Size, batch: Batch<Entry<S.Write>>) {
 
   while @applied < batch.end() {
     entry = batch.entries[@applied - batch.start]
-    outcome = @structure.apply(entry.write)
+    outcome = @apply(entry.write)
     if entry.origin == replica {
       @outcomes[@applied] = Uncollected { outcome, writer: entry.writer }
     }
 
     @applied += 1
   }
+}
+
+fn Replayer.apply(edit self, write: S.Write) -> S.Outcome {
+  // This copies the structure only if another replica still shares it.
+  if @frozen.take() is some(frozen) { @own = frozen.into_owned() }
+  edit structure = @own else no_structure()
+  structure.apply(write)
 }
 
 // Returns the outcome of one of this replica's own writes, once.
@@ -53,7 +75,10 @@ pub fn Replayer.collect(edit self, position: Size) -> S.Outcome? {
   found.outcome
 }
 
-// A copy for a new replica to start from. The outcomes stay here, where their writers will look.
-pub fn Replayer.snapshot(self) -> Replayer<S> {
-  Replayer { structure: @structure, applied: @applied }
+// For another replica to start from. The outcomes stay here, where their writers will look.
+pub fn Replayer.snapshot(edit self) -> Snapshot<S> {
+  if @own.take() is some(structure) { @frozen = Frozen.of(structure) }
+  Snapshot { structure: @frozen else no_structure(), applied: @applied }
 }
+
+fn no_structure() -> never { panic("a replica's structure is neither its own nor frozen") }

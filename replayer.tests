@@ -27,6 +27,17 @@ test "a replica keeps only its own writes' outcomes, until they're collected" {
   expect replayer.outcomes.is_empty()
 }
 
+test "a snapshot and its source each go their own way" {
+  var source = Replayer.new(Journal {})
+  source.replay(0, batch(0, 1))
+  var first = Replayer.from_snapshot(source.snapshot())
+  second = Replayer.from_snapshot(source.snapshot())
+  source.replay(0, batch(1, 2))
+  first.replay(1, batch(1, 3))
+  expect (source.answer(0), first.answer(0), second.answer(0)) == ([10, 11], [10, 11, 12], [10])
+  expect source.collect(0) == 0 and first.collect(0) is none
+}
+
 test "an outcome is dropped once its request has ended, and not before" {
   abandoned = tasks.isolated(() => batch(0, 1))
   var replayer = Replayer.new(Journal {})

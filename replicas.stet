@@ -67,13 +67,12 @@ TooManyReplicas is Shown {
 }
 
 // Adds a replica, from any thread and at any time. The first one gets the initial structure, and
-// each later one starts as a copy of the first.
-pub fn join<S: Structure>() -> Replica<S> fails TooManyReplicas uses SharedLog, Slots {
+// each later one starts from a snapshot of the first, when it's first used.
+pub fn join<S: Structure>() -> Replica<S> fails TooManyReplicas uses Notices, SharedLog, Slots {
   (number, tail) = SharedLog<S>.add_replica() else fail TooManyReplicas {}
 
   // Writers will announce the entries from `tail` on, but not the earlier ones.
-  fill_slot<S>(number)
-  catch_up<S>(number, Slots<S>.applied(number), tail)
+  announce<S>(number, tail)
   Replica { number }
 }
 
@@ -81,7 +80,7 @@ pub fn join<S: Structure>() -> Replica<S> fails TooManyReplicas uses SharedLog, 
 pub fn Replica.read(self, query: S.Query) -> S.Answer uses Notices, SharedLog, Slots {
   match Slots<S>.answer_if_current(@number, query) {
     :answered(answer) => answer
-    :unsure(applied) => read_by_notice<S>(@number, applied, query)
+    :unsure(applied) => read_by_notice<S>(@number, applied else fill_slot<S>(@number), query)
   }
 }
 
@@ -98,7 +97,8 @@ fn read_by_notice<S: Structure>(replica: Size, applied: Size, query: S.Query) ->
 pub fn Replica.write(self, take write: S.Write) -> S.Outcome uses Notices, SharedLog, Slots, tasks {
   entry = Entry.new(write, origin: @number)
   loop {
-    match SharedLog<S>.append(entry, Slots<S>.applied(@number)) {
+    applied = Slots<S>.applied(@number) else fill_slot<S>(@number)
+    match SharedLog<S>.append(entry, applied) {
       :added(batch, replica_count) => {
         // Telling each replica now is what spares their reads from ever asking the log.
         for other in 0..replica_count {
@@ -119,21 +119,31 @@ fn announce<S: Structure>(replica: Size, end: Size) {
   }
 }
 
-// Does whatever the laggard's own threads have left undone, even if that's to finish joining, and
-// so never has to wait for them to come back.
+// Does whatever the laggard's own threads have left undone, and so never has to wait for them to
+// come back.
 fn help<S: Structure>(laggard: Laggard) {
-  replica = laggard.replica
-  fill_slot<S>(replica)
+  Laggard { replica, reported, tail } = laggard
 
   // If it has moved since it last reported, another replica may be further behind.
-  applied = Slots<S>.applied(replica)
-  if applied == laggard.reported { catch_up<S>(replica, applied, laggard.tail) }
-  SharedLog<S>.report(replica, Slots<S>.applied(replica))
+  if Slots<S>.applied(replica) == reported { catch_up<S>(replica, reported, tail) }
+  SharedLog<S>.report(replica, Slots<S>.applied(replica) else follow_first<S>(replica))
 }
 
-// The log is already keeping entries for the replica, so none after the snapshot can be lost.
-fn fill_slot<S: Structure>(replica: Size) {
-  if Slots<S>.is_empty(replica) { Slots<S>.install(replica, Slots<S>.snapshot(0)) }
+// A replica with no copy will start from the first one, and so needs no entries that the first has
+// applied. The first is never further behind, or it would have been helped instead.
+fn follow_first<S: Structure>(replica: Size) -> Size {
+  Slots<S>.position(replica, Slots<S>.applied(0) else panic("the first replica has no copy"))
+}
+
+// Gives a replica a copy, and returns how many entries that has applied.
+fn fill_slot<S: Structure>(replica: Size) -> Size {
+  if not SharedLog<S>.has_replica(replica) {
+    panic("a Replica was used outside the `with` block that it joined")
+  }
+
+  loop {
+    if Slots<S>.install(replica, Slots<S>.snapshot(0)) is some(applied) { return applied }
+  }
 }
 
 fn catch_up<S: Structure>(replica: Size, applied: Size, end: Size) {

@@ -1,6 +1,14 @@
+import sim
 import ./journal { Journal }
 
-fn applied(replica: Replica<Journal>) -> Int { Slots<Journal>.applied(replica.number) }
+fn applied(replica: Replica<Journal>) -> Int? { Slots<Journal>.applied(replica.number) }
+
+// A replica gets its copy when it's first used.
+fn join_with_copy() -> Replica<Journal> {
+  replica = join<Journal>()
+  _ = replica.read(0)
+  replica
+}
 
 test "a write returns its outcome, and every replica's next read sees it" {
   with Shared = new(Journal { items: [7] }) {
@@ -17,7 +25,7 @@ test "a write returns its outcome, and every replica's next read sees it" {
 test "a replica does no work until it's read" {
   with Shared = new(Journal {}) {
     busy = join<Journal>()
-    idle = join<Journal>()
+    idle = join_with_copy()
     for item in 0..3 { _ = busy.write(item) }
     expect applied(idle) == 0
     expect idle.read(0) == [0, 1, 2]
@@ -58,7 +66,7 @@ test "only the replica that's furthest behind is helped, and only once the log i
   with Shared = new(Journal {}, log_size: 4) {
     // The log hasn't heard that `near` has moved, so to the log it looks as far behind as `far`.
     near = join<Journal>()
-    far = join<Journal>()
+    far = join_with_copy()
     writer = join<Journal>()
     for item in 0..2 { _ = writer.write(item) }
     _ = near.read(0)
@@ -75,21 +83,46 @@ test "only the replica that's furthest behind is helped, and only once the log i
   }
 }
 
-test "writers finish a join that has stalled, and its late snapshot is ignored" {
+test "a replica that's never used gets no copy, however often the log wraps" {
+  with Shared = new(Journal {}, log_size: each(1, 2, 16)) {
+    joined = List.filled_by(3, _ => join<Journal>())
+    writer = joined[each(0, 2)]
+    for item in 0..50 { expect writer.write(item) == item }
+    expect applied(joined[1]) is none
+    expect joined[1].write(50) == 50
+  }
+}
+
+test "writers get past a first use that has stalled, and its late snapshot is ignored" {
   with Shared = new(Journal {}, log_size: 2) {
     writer = join<Journal>()
-    expect SharedLog<Journal>.add_replica() == (1, 0)
+    late = join<Journal>()
     snapshot = Slots<Journal>.snapshot(0)
     for item in 0..5 { _ = writer.write(item) }
 
-    Slots<Journal>.install(1, snapshot)
-    expect Slots<Journal>.answer(1, 0) == [0, 1, 2, 3]
+    expect Slots<Journal>.install(late.number, snapshot) is none
+    expect late.read(0) == [0, 1, 2, 3, 4]
+    expect Slots<Journal>.install(late.number, snapshot) == 5
+  }
+}
+
+test "a replica is refused outside the `with` block that it joined" {
+  sim.allow_panics(1)
+  stray = with Shared = new(Journal {}) {
+    _ = join<Journal>()
+    join<Journal>()
+  }
+
+  with Shared = new(Journal {}) {
+    _ = join<Journal>()
+    expect tasks.isolated(() => stray.read(0)) fails tasks.StopReport { .. }
   }
 }
 
 // Takes a write's first step, and returns the batch that its last step would replay.
 fn begin_write(replica: Replica<Journal>, item: Int) -> log.Batch<Entry<Int>> {
-  appended = SharedLog<Journal>.append(Entry.new(item, origin: replica.number), applied(replica))
+  start = applied(replica) else fill_slot<Journal>(replica.number)
+  appended = SharedLog<Journal>.append(Entry.new(item, origin: replica.number), start)
   :added(batch, _) = appended else panic("the log is full")
   batch
 }
@@ -122,6 +155,7 @@ type WatchedLog { fetches: List<(Size, Size)> = [] }
 
 WatchedLog is SharedLog<Journal> {
   fn add_replica(self) -> (Size, Size)? { panic("a read added a replica") }
+  fn has_replica(self, _replica: Size) -> Bool { panic("a read asked the log about its replica") }
   fn report(self, _replica: Size, _applied: Size) { panic("a read changed the log") }
 
   fn append(self, take _entry: Entry<Int>, _applied: Size) -> SharedLog.append<Journal> {
@@ -186,7 +220,7 @@ test "a writer that stalls on its way to a subscriber hides no later write" {
 
 test "a reader that stalls as it subscribes hides no write" {
   with Shared = new(Journal {}) {
-    reader = join<Journal>()
+    reader = join_with_copy()
     writer = join<Journal>()
     while not Notices<Journal>.consult(reader.number).is_subscribed {}
     _ = writer.write(7)
@@ -204,12 +238,12 @@ test "any steps agree with one plain list, and move replicas only when they must
   log_size = 1 + Int(size) % 5
   with Shared = new(Journal {}, log_size, max_replicas: steps.size + 1) {
     var joined: List<Replica<Journal>> = [join<Journal>()]
-    var items = List<Int>(), positions: List<Int> = [0]
+    var items = List<Int>(), positions: List<Int?> = [0]
     for item, step in steps {
       match step {
         :join => {
           joined.push(join<Journal>())
-          positions.push(items.size)
+          positions.push(none)
         }
         :read(pick) => {
           expect joined[pick % joined.size].read(0) == items
@@ -217,7 +251,7 @@ test "any steps agree with one plain list, and move replicas only when they must
         }
         :write(pick) => {
           for edit position in positions {
-            if items.size - position == log_size { position = items.size }
+            if position == items.size - log_size { position = items.size }
           }
 
           expect joined[pick % joined.size].write(item) == items.size
