@@ -10,11 +10,12 @@ internal port SharedLog<S: Structure> {
   add_replica() -> (Size, Size)?
 
   // `applied` is where the entry's own replica is. The batch goes from there to the new entry, and
-  // comes with the number of replicas.
+  // comes with the number of replicas. If the replica has been helped since `applied` was read, it
+  // may have lost the copy that has to give the outcome, so the writer has to look again.
   append(
     take entry: Entry<S.Write>,
     applied: Size,
-  ) -> added(Batch<Entry<S.Write>>, Size) | full(Laggard)
+  ) -> added(Batch<Entry<S.Write>>, Size) | full(Laggard) | outdated
 
   report(replica: Size, applied: Size)
 
@@ -38,6 +39,7 @@ pub LockedLog<S> is SharedLog<S> {
 
   fn append(edit self, take entry: Entry<S.Write>, applied: Size) -> SharedLog.append<S> {
     origin = entry.origin
+    if applied < @log.reported_by(origin) { return :outdated }
     if @log.append(entry) is some(laggard) { return :full(laggard) }
     :added(@log.fetch(origin, applied, @log.tail), @log.replica_count())
   }
@@ -54,11 +56,14 @@ pub LockedLog<S> is SharedLog<S> {
 // A replica that may be behind says how many entries it has applied, or none if it has no copy.
 internal type Attempt<Answer> = answered(Answer) | unsure(Size?)
 
+// How many whole logs in a row an unused replica is helped through, before it gives up its copy.
+internal const first_patience = 8
+
 // Each operation's first argument picks the slot, and so the lock.
 internal port Slots<S: Structure> {
   // These only read, so a group's threads run them side by side.
   answer_if_current(replica: Int, query: S.Query) -> Attempt<S.Answer>
-  answer(replica: Int, query: S.Query) -> S.Answer
+  answer_unless_behind(replica: Int, needed: Size, query: S.Query) -> Attempt<S.Answer>
   applied(replica: Int) -> Size?
 
   // Follows the advice of a notice that the replica has subscribed to, once it has caught up.
@@ -76,16 +81,25 @@ internal port Slots<S: Structure> {
 
   replay(replica: Int, batch: Batch<Entry<S.Write>>)
 
+  // Replays the batch for a replica that the full log found at `reported`, or frees its copy.
+  help(replica: Int, reported: Size, batch: Batch<Entry<S.Write>>)
+
   // Returns the outcome of the batch's last entry, which is the caller's own write.
   replay_and_collect(replica: Int, batch: Batch<Entry<S.Write>>) -> S.Outcome
 }
 
-// The place for one replica's copy, which is empty until that replica is first used.
+// The place for one replica's copy, which is empty until that replica is first used, and again once
+// it has long been idle.
 internal locked type Slot<S: Structure> {
   replayer: Replayer<S>?,
 
-  // While it's empty, the log may have dropped the entries before this.
+  // While it's empty, a new copy has to start here or later. The log may have dropped the earlier
+  // entries, and the last copy may have shown them.
   earliest_start: Size = 0,
+
+  // How often it has been helped since it was last used, and how often it will be.
+  idle_laps: Size = 0,
+  patience: Size = first_patience,
 
   // Whether the replica is known to have every finished write, with no need to look at its notice.
   is_current: Bool = false,
@@ -110,9 +124,10 @@ pub Slot<S> is Slots<S> {
     :answered(replayer.answer(query))
   }
 
-  fn answer(self, _replica: Int, query: S.Query) -> S.Answer {
-    replayer = @replayer else no_copy()
-    replayer.answer(query)
+  fn answer_unless_behind(self, _replica: Int, needed: Size, query: S.Query) -> Attempt<S.Answer> {
+    replayer = @replayer else return :unsure(none)
+    if replayer.applied < needed { return :unsure(replayer.applied) }
+    :answered(replayer.answer(query))
   }
 
   fn applied(self, _replica: Int) -> Size? { @replayer?.applied }
@@ -122,9 +137,9 @@ pub Slot<S> is Slots<S> {
     replayer.snapshot()
   }
 
-  // A writer may have ended the subscription since the advice was given.
+  // Since the advice was given, a writer may have ended the subscription or freed the copy.
   fn mark_current(edit self, _replica: Int, needed: Size) {
-    if @alerted <= needed { @is_current = true }
+    if @replayer is some(replayer) and @alerted <= needed <= replayer.applied { @is_current = true }
   }
 
   fn alert(edit self, _replica: Int, end: Size) {
@@ -148,15 +163,34 @@ pub Slot<S> is Slots<S> {
   }
 
   fn replay(edit self, replica: Int, batch: Batch<Entry<S.Write>>) {
-    edit replayer = @replayer else no_copy()
-    replayer.replay(replica, batch)
+    @idle_laps = 0
+    if edit @replayer is some(replayer) { replayer.replay(replica, batch) }
+  }
+
+  // The first replica always keeps its copy, since the others start from it.
+  fn help(edit self, replica: Int, reported: Size, batch: Batch<Entry<S.Write>>) {
+    edit replayer = @replayer else return
+    if replayer.applied != reported { return }
+    if replica == 0 or @idle_laps < @patience or replayer.owes_outcome(replica, batch) {
+      replayer.replay(replica, batch)
+      @idle_laps += 1
+      return
+    }
+
+    @replayer = none
+    @earliest_start = reported
+    @idle_laps = 0
+
+    // A replica that's used now and then soon keeps its copy, and so stops making new ones.
+    @patience *= 2
   }
 
   fn replay_and_collect(edit self, replica: Int, batch: Batch<Entry<S.Write>>) -> S.Outcome {
+    @idle_laps = 0
     edit replayer = @replayer else no_copy()
     replayer.replay(replica, batch)
     replayer.collect(batch.end() - 1) else panic("a write lost its outcome")
   }
 }
 
-fn no_copy() -> never { panic("a replica was used before it had a copy") }
+fn no_copy() -> never { panic("a replica lost a copy that it had to keep") }

@@ -42,6 +42,12 @@ pub fn Log.new(capacity: Capacity) -> Log<T> { Log { capacity } }
 
 pub fn Log.replica_count(self) -> Size { @reported.size }
 
+pub fn Log.reported_by(self, replica: Size) -> Size {
+  require replica < @replica_count()
+
+  @reported[replica]
+}
+
 // Returns the new replica's number. It will start as a copy of replica 0, so until it reports, the
 // log keeps all that replica 0 may need now.
 pub fn Log.add_replica(edit self) -> Size {

@@ -69,10 +69,20 @@ fn Replayer.apply(edit self, write: S.Write) -> S.Outcome {
 // Returns the outcome of one of this replica's own writes, once.
 pub fn Replayer.collect(edit self, position: Size) -> S.Outcome? {
   found = try @outcomes.swap_remove(position)
-
-  // A request that was stopped partway through a write will never come for its outcome.
-  if not @outcomes.is_empty() { @outcomes.retain((_, other) => not other.writer.has_ended()) }
+  if not @outcomes.is_empty() { @forget_stopped_writers() }
   found.outcome
+}
+
+// Whether a writer may still come for an outcome that's here, or that replaying `batch` would
+// leave.
+pub fn Replayer.owes_outcome(edit self, replica: Size, batch: Batch<Entry<S.Write>>) -> Bool {
+  @forget_stopped_writers()
+  not @outcomes.is_empty() or batch.entries.any(entry => entry.origin == replica)
+}
+
+// A request that was stopped partway through a write will never come for its outcome.
+fn Replayer.forget_stopped_writers(edit self) {
+  @outcomes.retain((_, waiting) => not waiting.writer.has_ended())
 }
 
 // For another replica to start from. The outcomes stay here, where their writers will look.

@@ -80,16 +80,28 @@ pub fn join<S: Structure>() -> Replica<S> fails TooManyReplicas uses Notices, Sh
 pub fn Replica.read(self, query: S.Query) -> S.Answer uses Notices, SharedLog, Slots {
   match Slots<S>.answer_if_current(@number, query) {
     :answered(answer) => answer
-    :unsure(applied) => read_by_notice<S>(@number, applied else fill_slot<S>(@number), query)
+    :unsure(applied) => read_by_notice<S>(@number, applied, query)
   }
 }
 
-fn read_by_notice<S: Structure>(replica: Size, applied: Size, query: S.Query) -> S.Answer {
+fn read_by_notice<S: Structure>(replica: Size, applied: Size?, query: S.Query) -> S.Answer {
   // Writes that arrive after this are left for a later read, so they can't keep this one going.
   Advice { needed, is_subscribed } = Notices<S>.consult(replica)
-  if applied < needed { catch_up<S>(replica, applied, needed) }
-  if is_subscribed { Slots<S>.mark_current(replica, needed) }
-  Slots<S>.answer(replica, query)
+
+  // This only goes around again if a helper frees the replica's copy partway through.
+  var last_seen = applied
+  loop {
+    start = last_seen else fill_slot<S>(replica)
+    if start < needed {
+      Slots<S>.replay(replica, SharedLog<S>.fetch(replica, start, needed))
+    }
+
+    if is_subscribed { Slots<S>.mark_current(replica, needed) }
+    match Slots<S>.answer_unless_behind(replica, needed, query) {
+      :answered(answer) => return answer
+      :unsure(seen) => last_seen = seen
+    }
+  }
 }
 
 // Puts a write in the log, applies it to this replica, and returns its outcome. If the log is full,
@@ -107,7 +119,8 @@ pub fn Replica.write(self, take write: S.Write) -> S.Outcome uses Notices, Share
 
         return Slots<S>.replay_and_collect(@number, batch)
       }
-      :full(laggard) => help<S>(laggard)
+      :full(laggard) => help<S>(laggard, helper: @number)
+      :outdated => {}
     }
   }
 }
@@ -121,11 +134,21 @@ fn announce<S: Structure>(replica: Size, end: Size) {
 
 // Does whatever the laggard's own threads have left undone, and so never has to wait for them to
 // come back.
-fn help<S: Structure>(laggard: Laggard) {
+fn help<S: Structure>(laggard: Laggard, helper: Size) {
   Laggard { replica, reported, tail } = laggard
 
   // If it has moved since it last reported, another replica may be further behind.
-  if Slots<S>.applied(replica) == reported { catch_up<S>(replica, reported, tail) }
+  if Slots<S>.applied(replica) == reported {
+    batch = SharedLog<S>.fetch(replica, reported, tail)
+
+    // The helper's own replica isn't idle.
+    if replica == helper {
+      Slots<S>.replay(replica, batch)
+    } else {
+      Slots<S>.help(replica, reported, batch)
+    }
+  }
+
   SharedLog<S>.report(replica, Slots<S>.applied(replica) else follow_first<S>(replica))
 }
 
@@ -144,8 +167,4 @@ fn fill_slot<S: Structure>(replica: Size) -> Size {
   loop {
     if Slots<S>.install(replica, Slots<S>.snapshot(0)) is some(applied) { return applied }
   }
-}
-
-fn catch_up<S: Structure>(replica: Size, applied: Size, end: Size) {
-  Slots<S>.replay(replica, SharedLog<S>.fetch(replica, applied, end))
 }

@@ -106,6 +106,91 @@ test "writers get past a first use that has stalled, and its late snapshot is ig
   }
 }
 
+// Returns how many whole logs `idle` is helped through before it loses its copy.
+fn laps_until_freed(idle: Replica<Journal>, writer: Replica<Journal>, log_size: Size) -> Int {
+  var writes = 0
+  while applied(idle) is not none {
+    _ = writer.write(writes)
+    writes += 1
+  }
+
+  (writes - 1) / log_size - 1
+}
+
+test "a replica that stays idle gives up its copy, and waits twice as long the next time" {
+  log_size = each(1, 3)
+  with Shared = new(Journal {}, log_size) {
+    writer = join<Journal>()
+    idle = join_with_copy()
+    for laps in [8, 16, 32] {
+      expect laps_until_freed(idle, writer, log_size) == laps
+      expect idle.read(0) == writer.read(0)
+    }
+  }
+}
+
+// Fills a log of one entry up to 9. That leaves the first replica at 8, and also the one that's
+// passed to `check`, whose copy the next help will free.
+fn on_last_lap(check: fn(Replica<Journal>, replayer.Snapshot<Journal>)) {
+  joined = List.filled_by(3, _ => join_with_copy())
+  old_snapshot = Slots<Journal>.snapshot(0)
+  for item in 0..9 { _ = joined[2].write(item) }
+  check(joined[1], old_snapshot)
+}
+
+fn help_last_lap(replica: Replica<Journal>) {
+  Slots<Journal>.help(replica.number, 8, SharedLog<Journal>.fetch(replica.number, 8, 9))
+}
+
+test "a freed copy's successor starts no earlier, and a stalled reader can't mark it current" {
+  with Shared = new(Journal {}, log_size: 1) {
+    on_last_lap((idle, old_snapshot) => {
+      help_last_lap(idle)
+      expect Slots<Journal>.install(idle.number, old_snapshot) is none
+      expect fill_slot<Journal>(idle.number) == 8
+      Slots<Journal>.mark_current(idle.number, 9)
+      expect idle.read(8) == [8]
+    })
+  }
+}
+
+test "a helper that comes late doesn't count against a replica that has moved" {
+  with Shared = new(Journal {}, log_size: 1) {
+    on_last_lap((idle, _) => {
+      _ = idle.read(0)
+      for _ in 0..20 { help_last_lap(idle) }
+      expect applied(idle) == 9
+    })
+  }
+}
+
+test "a writer that stalls before its append, while its copy is freed, has to look again" {
+  with Shared = new(Journal {}, log_size: 1) {
+    quick = join<Journal>()
+    slow = join_with_copy()
+    _ = laps_until_freed(slow, quick, 1)
+    expect SharedLog<Journal>.append(Entry.new(7, origin: slow.number), 0) is :outdated
+  }
+}
+
+test "a replica keeps its copy for a writer that stalls after its append" {
+  with Shared = new(Journal {}, log_size: 1) {
+    quick = join<Journal>()
+    slow = join_with_copy()
+
+    // The write comes well before the lap in which the copy would be freed, or in that very lap.
+    earlier = each(1, locks.first_patience)
+    for item in 0..earlier { _ = quick.write(item) }
+    for replica in 0..2 {
+      help<Journal>(Laggard { replica, reported: earlier - 1, tail: earlier }, helper: 0)
+    }
+
+    batch = begin_write(slow, 7)
+    for item in 0..30 { _ = quick.write(item) }
+    expect Slots<Journal>.replay_and_collect(slow.number, batch) == earlier
+  }
+}
+
 test "a replica is refused outside the `with` block that it joined" {
   sim.allow_panics(1)
   stray = with Shared = new(Journal {}) {
@@ -231,6 +316,22 @@ test "a reader that stalls as it subscribes hides no write" {
 
 type Step = join | read(u8) | write(u8)
 
+// Where a replica should be, and when it should give up its copy.
+data Expected { position: Int?, idle_laps: Int = 0, patience: Int = 8 }
+
+fn Expected.use_at(edit self, position: Int) {
+  @position = position
+  @idle_laps = 0
+}
+
+fn Expected.help_to(edit self, position: Int, is_first: Bool) {
+  self = if is_first or @idle_laps < @patience {
+    Expected { ..self, position, idle_laps: @idle_laps + 1 }
+  } else {
+    Expected { position: none, patience: 2 * @patience }
+  }
+}
+
 test "any steps agree with one plain list, and move replicas only when they must" (
   steps: List<Step>,
   size: u8,
@@ -238,29 +339,31 @@ test "any steps agree with one plain list, and move replicas only when they must
   log_size = 1 + Int(size) % 5
   with Shared = new(Journal {}, log_size, max_replicas: steps.size + 1) {
     var joined: List<Replica<Journal>> = [join<Journal>()]
-    var items = List<Int>(), positions: List<Int?> = [0]
+    var items = List<Int>(), expected: List<Expected> = [Expected { position: 0 }]
     for item, step in steps {
       match step {
         :join => {
           joined.push(join<Journal>())
-          positions.push(none)
+          expected.push(Expected { position: none })
         }
         :read(pick) => {
           expect joined[pick % joined.size].read(0) == items
-          positions[pick % joined.size] = items.size
+          expected[pick % joined.size].use_at(items.size)
         }
         :write(pick) => {
-          for edit position in positions {
-            if position == items.size - log_size { position = items.size }
+          expected[pick % joined.size].use_at(items.size + 1)
+          for number, edit replica in expected {
+            if replica.position == items.size - log_size {
+              replica.help_to(items.size, is_first: number == 0)
+            }
           }
 
           expect joined[pick % joined.size].write(item) == items.size
           items.push(item)
-          positions[pick % joined.size] = items.size
         }
       }
 
-      expect joined.map(applied) == positions
+      expect joined.map(applied) == expected.map(replica => replica.position)
     }
   }
 }

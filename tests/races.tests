@@ -3,7 +3,7 @@
 
 import cores
 import replicas { Replica, Shared }
-import ../journal { Journal, quiet_reads }
+import ../journal { Journal, first_patience, quiet_reads }
 
 // What the calls that have finished say is in the journal, whichever replica they used.
 type Sightings {
@@ -110,6 +110,30 @@ test "replicas that subscribe while others write miss nothing" {
     }))
 
     for replica in joined { expect_every_write(replica, 4) }
+  }
+}
+
+test "a replica that wakes as its copy is freed misses nothing" {
+  // The threads start one or two laps before the copy would go.
+  (log_size, laps) = each((1, first_patience), (1, first_patience + 1), (2, first_patience + 1))
+  with Shared = replicas.new(Journal {}, log_size: log_size), Seen = Sightings {} {
+    (busy, idle) = (replicas.join<Journal>(), replicas.join<Journal>())
+    for _ in 0..quiet_reads { _ = checked_read(idle) }
+
+    early = laps * log_size
+    for item in 0..early { checked_write(busy, item) }
+
+    simulate(only: [], () => cores.each(3, core => {
+      if core == 0 {
+        for item in early..early + 4 { checked_write(busy, item) }
+      } else if core == 1 {
+        checked_write(idle, early + 4)
+      } else {
+        for _ in 0..2 { _ = checked_read(idle) }
+      }
+    }))
+
+    for replica in [busy, idle] { expect_every_write(replica, early + 5) }
   }
 }
 
