@@ -65,12 +65,14 @@ internal port Slots<S: Structure> {
   answer_if_current(replica: Int, query: S.Query) -> Attempt<S.Answer>
   answer_unless_behind(replica: Int, needed: Size, query: S.Query) -> Attempt<S.Answer>
   applied(replica: Int) -> Size?
+  is_frozen(replica: Int) -> Bool
 
   // Follows the advice of a notice that the replica has subscribed to, once it has caught up.
   mark_current(replica: Int, needed: Size)
   alert(replica: Int, end: Size)
 
   snapshot(replica: Int) -> Snapshot<S>
+  thaw(replica: Int)
 
   // Returns how many entries the replica has applied, or none if the snapshot was too old to use.
   install(replica: Int, take snapshot: Snapshot<S>) -> Size?
@@ -131,6 +133,12 @@ pub Slot<S> is Slots<S> {
   }
 
   fn applied(self, _replica: Int) -> Size? { @replayer?.applied }
+
+  fn is_frozen(self, _replica: Int) -> Bool { @replayer?.is_frozen() else false }
+
+  fn thaw(edit self, _replica: Int) {
+    if edit @replayer is some(replayer) { replayer.thaw() }
+  }
 
   fn snapshot(edit self, _replica: Int) -> Snapshot<S> {
     edit replayer = @replayer else no_copy()

@@ -60,10 +60,16 @@ pub fn Replayer.replay(edit self, replica: Size, batch: Batch<Entry<S.Write>>) {
 }
 
 fn Replayer.apply(edit self, write: S.Write) -> S.Outcome {
-  // This copies the structure only if another replica still shares it.
-  if @frozen.take() is some(frozen) { @own = frozen.into_owned() }
+  @thaw()
   edit structure = @own else no_structure()
   structure.apply(write)
+}
+
+pub fn Replayer.is_frozen(self) -> Bool { @frozen is not none }
+
+// This copies the structure only if another replica still shares it.
+pub fn Replayer.thaw(edit self) {
+  if @frozen.take() is some(frozen) { @own = frozen.into_owned() }
 }
 
 // Returns the outcome of one of this replica's own writes, once.

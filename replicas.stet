@@ -93,6 +93,7 @@ fn read_by_notice<S: Structure>(replica: Size, applied: Size?, query: S.Query) -
   loop {
     start = last_seen else fill_slot<S>(replica)
     if start < needed {
+      prepare_to_replay<S>(replica)
       Slots<S>.replay(replica, SharedLog<S>.fetch(replica, start, needed))
     }
 
@@ -110,6 +111,7 @@ pub fn Replica.write(self, take write: S.Write) -> S.Outcome uses Notices, Share
   entry = Entry.new(write, origin: @number)
   loop {
     applied = Slots<S>.applied(@number) else fill_slot<S>(@number)
+    prepare_to_replay<S>(@number)
     match SharedLog<S>.append(entry, applied) {
       :added(batch, replica_count) => {
         // Telling each replica now is what spares their reads from ever asking the log.
@@ -123,6 +125,12 @@ pub fn Replica.write(self, take write: S.Write) -> S.Outcome uses Notices, Share
       :outdated => {}
     }
   }
+}
+
+// If two replicas that share a snapshot thawed it at once, both would copy it. When the first
+// replica has let go of it, the other can keep the snapshot itself.
+fn prepare_to_replay<S: Structure>(replica: Size) {
+  if Slots<S>.is_frozen(replica) { Slots<S>.thaw(0) }
 }
 
 fn announce<S: Structure>(replica: Size, end: Size) {

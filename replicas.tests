@@ -191,6 +191,18 @@ test "a replica keeps its copy for a writer that stalls after its append" {
   }
 }
 
+fn is_frozen(replica: Replica<Journal>) -> Bool { Slots<Journal>.is_frozen(replica.number) }
+
+test "a new replica shares the first one's structure until it has a write to apply" {
+  with Shared = new(Journal { items: [7] }) {
+    joined = List.filled_by(3, _ => join_with_copy())
+    expect joined.map(is_frozen) == [true, true, true]
+    _ = joined[1].write(8)
+    expect joined.map(is_frozen) == [false, false, true]
+    expect joined[2].read(0) == [7, 8] and joined.map(is_frozen) == [false, false, false]
+  }
+}
+
 test "a replica is refused outside the `with` block that it joined" {
   sim.allow_panics(1)
   stray = with Shared = new(Journal {}) {
