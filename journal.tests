@@ -1,12 +1,10 @@
 // A structure for tests, in which any lost, repeated or reordered write shows.
 
-import ./locks
 import ./notices
 import ./structure { Structure }
 
 // For the tests in tests/, which can't import a private module.
 pub const quiet_reads = notices.quiet_reads
-pub const first_patience = locks.first_patience
 
 pub data Journal { items: List<Int> = [] }
 

@@ -56,9 +56,6 @@ pub LockedLog<S> is SharedLog<S> {
 // A replica that may be behind says how many entries it has applied, or none if it has no copy.
 internal type Attempt<Answer> = answered(Answer) | unsure(Size?)
 
-// How many whole logs in a row an unused replica is helped through, before it gives up its copy.
-internal const first_patience = 8
-
 // Each operation's first argument picks the slot, and so the lock.
 internal port Slots<S: Structure> {
   // These only read, so a group's threads run them side by side.
@@ -99,9 +96,10 @@ internal locked type Slot<S: Structure> {
   // entries, and the last copy may have shown them.
   earliest_start: Size = 0,
 
-  // How often it has been helped since it was last used, and how often it will be.
-  idle_laps: Size = 0,
-  patience: Size = first_patience,
+  // How many writes it has been helped through since it was last used. Once that reaches
+  // `patience`, the next help frees its copy.
+  idle_writes: Size = 0,
+  patience: Size?,
 
   // Whether the replica is known to have every finished write, with no need to look at its notice.
   is_current: Bool = false,
@@ -113,10 +111,11 @@ internal locked type Slot<S: Structure> {
   padding: [u8; 128] = [0; 128],
 }
 
-internal fn Slot.empty() -> Slot<S> { Slot { replayer: none } }
+internal fn Slot.empty(patience: Size) -> Slot<S> { Slot { replayer: none, patience } }
 
-internal fn Slot.holding(take structure: S) -> Slot<S> {
-  Slot { replayer: Replayer.new(structure) }
+// The first replica always keeps its copy, since the others start from it.
+internal fn Slot.first(take structure: S) -> Slot<S> {
+  Slot { replayer: Replayer.new(structure), patience: none }
 }
 
 pub Slot<S> is Slots<S> {
@@ -171,30 +170,30 @@ pub Slot<S> is Slots<S> {
   }
 
   fn replay(edit self, replica: Int, batch: Batch<Entry<S.Write>>) {
-    @idle_laps = 0
+    @idle_writes = 0
     if edit @replayer is some(replayer) { replayer.replay(replica, batch) }
   }
 
-  // The first replica always keeps its copy, since the others start from it.
   fn help(edit self, replica: Int, reported: Size, batch: Batch<Entry<S.Write>>) {
     edit replayer = @replayer else return
     if replayer.applied != reported { return }
-    if replica == 0 or @idle_laps < @patience or replayer.owes_outcome(replica, batch) {
+    has_run_out = @patience is some(patience) and @idle_writes >= patience
+    if not has_run_out or replayer.owes_outcome(replica, batch) {
       replayer.replay(replica, batch)
-      @idle_laps += 1
+      @idle_writes += batch.entries.size
       return
     }
 
     @replayer = none
     @earliest_start = reported
-    @idle_laps = 0
+    @idle_writes = 0
 
     // A replica that's used now and then soon keeps its copy, and so stops making new ones.
-    @patience *= 2
+    @patience = @patience.map(writes => 2 * writes)
   }
 
   fn replay_and_collect(edit self, replica: Int, batch: Batch<Entry<S.Write>>) -> S.Outcome {
-    @idle_laps = 0
+    @idle_writes = 0
     edit replayer = @replayer else no_copy()
     replayer.replay(replica, batch)
     replayer.collect(batch.end() - 1) else panic("a write lost its outcome")

@@ -41,13 +41,15 @@ pub State<S> is Shared<S> {
 // Returns a provider for `Shared`, in which every replica starts from `initial`.
 // - `log_size` is how many writes a replica can fall behind.
 // - `max_replicas` is how many can join. Past 128, two of them may have to share a lock.
+// - `idle_writes` is how many writes an unused replica is helped through before its copy is freed.
 pub fn new<S: Structure>(
   take initial: S,
   log_size: Capacity = 1024,
   max_replicas: Capacity = 128,
+  idle_writes: Capacity = 8192,
 ) -> State<S> {
-  var slots = List.filled_by(max_replicas, _ => Slot<S>.empty())
-  slots[0] = Slot.holding(initial)
+  var slots = List.filled_by(max_replicas, _ => Slot<S>.empty(patience: idle_writes))
+  slots[0] = Slot.first(initial)
   notices = List.filled_by(max_replicas, _ => Notice<S>.new())
   State { log: LockedLog.new(log_size, max_replicas), slots, notices }
 }

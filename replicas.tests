@@ -119,7 +119,7 @@ fn laps_until_freed(idle: Replica<Journal>, writer: Replica<Journal>, log_size: 
 
 test "a replica that stays idle gives up its copy, and waits twice as long the next time" {
   log_size = each(1, 3)
-  with Shared = new(Journal {}, log_size) {
+  with Shared = new(Journal {}, log_size, idle_writes: 8 * log_size) {
     writer = join<Journal>()
     idle = join_with_copy()
     for laps in [8, 16, 32] {
@@ -143,7 +143,7 @@ fn help_last_lap(replica: Replica<Journal>) {
 }
 
 test "a freed copy's successor starts no earlier, and a stalled reader can't mark it current" {
-  with Shared = new(Journal {}, log_size: 1) {
+  with Shared = new(Journal {}, log_size: 1, idle_writes: 8) {
     on_last_lap((idle, old_snapshot) => {
       help_last_lap(idle)
       expect Slots<Journal>.install(idle.number, old_snapshot) is none
@@ -155,7 +155,7 @@ test "a freed copy's successor starts no earlier, and a stalled reader can't mar
 }
 
 test "a helper that comes late doesn't count against a replica that has moved" {
-  with Shared = new(Journal {}, log_size: 1) {
+  with Shared = new(Journal {}, log_size: 1, idle_writes: 8) {
     on_last_lap((idle, _) => {
       _ = idle.read(0)
       for _ in 0..20 { help_last_lap(idle) }
@@ -165,7 +165,7 @@ test "a helper that comes late doesn't count against a replica that has moved" {
 }
 
 test "a writer that stalls before its append, while its copy is freed, has to look again" {
-  with Shared = new(Journal {}, log_size: 1) {
+  with Shared = new(Journal {}, log_size: 1, idle_writes: 8) {
     quick = join<Journal>()
     slow = join_with_copy()
     _ = laps_until_freed(slow, quick, 1)
@@ -174,12 +174,12 @@ test "a writer that stalls before its append, while its copy is freed, has to lo
 }
 
 test "a replica keeps its copy for a writer that stalls after its append" {
-  with Shared = new(Journal {}, log_size: 1) {
+  with Shared = new(Journal {}, log_size: 1, idle_writes: 8) {
     quick = join<Journal>()
     slow = join_with_copy()
 
     // The write comes well before the lap in which the copy would be freed, or in that very lap.
-    earlier = each(1, locks.first_patience)
+    earlier = each(1, 8)
     for item in 0..earlier { _ = quick.write(item) }
     for replica in 0..2 {
       help<Journal>(Laggard { replica, reported: earlier - 1, tail: earlier }, helper: 0)
@@ -329,16 +329,16 @@ test "a reader that stalls as it subscribes hides no write" {
 type Step = join | read(u8) | write(u8)
 
 // Where a replica should be, and when it should give up its copy.
-data Expected { position: Int?, idle_laps: Int = 0, patience: Int = 8 }
+data Expected { position: Int?, idle_writes: Int = 0, patience: Int }
 
 fn Expected.use_at(edit self, position: Int) {
   @position = position
-  @idle_laps = 0
+  @idle_writes = 0
 }
 
-fn Expected.help_to(edit self, position: Int, is_first: Bool) {
-  self = if is_first or @idle_laps < @patience {
-    Expected { ..self, position, idle_laps: @idle_laps + 1 }
+fn Expected.help_to(edit self, position: Int, log_size: Int, is_first: Bool) {
+  self = if is_first or @idle_writes < @patience {
+    Expected { ..self, position, idle_writes: @idle_writes + log_size }
   } else {
     Expected { position: none, patience: 2 * @patience }
   }
@@ -347,16 +347,18 @@ fn Expected.help_to(edit self, position: Int, is_first: Bool) {
 test "any steps agree with one plain list, and move replicas only when they must" (
   steps: List<Step>,
   size: u8,
+  idleness: u8,
 ) {
   log_size = 1 + Int(size) % 5
-  with Shared = new(Journal {}, log_size, max_replicas: steps.size + 1) {
+  patience = 1 + Int(idleness) % 12
+  with Shared = new(Journal {}, log_size, max_replicas: steps.size + 1, idle_writes: patience) {
     var joined: List<Replica<Journal>> = [join<Journal>()]
-    var items = List<Int>(), expected: List<Expected> = [Expected { position: 0 }]
+    var items = List<Int>(), expected: List<Expected> = [Expected { position: 0, patience }]
     for item, step in steps {
       match step {
         :join => {
           joined.push(join<Journal>())
-          expected.push(Expected { position: none })
+          expected.push(Expected { position: none, patience })
         }
         :read(pick) => {
           expect joined[pick % joined.size].read(0) == items
@@ -366,7 +368,7 @@ test "any steps agree with one plain list, and move replicas only when they must
           expected[pick % joined.size].use_at(items.size + 1)
           for number, edit replica in expected {
             if replica.position == items.size - log_size {
-              replica.help_to(items.size, is_first: number == 0)
+              replica.help_to(items.size, log_size, is_first: number == 0)
             }
           }
 

@@ -51,7 +51,7 @@ fn main() {
 }
 
 fn run(log_size: Int) {
-  with replicas.Shared = replicas.new(Chain {}, log_size),
+  with replicas.Shared = replicas.new(Chain {}, log_size, idle_writes: 1),
       Collected = Results {},
       Finished = List.filled_by(threads, _ => Latest {}) {
     groups = List.filled_by(threads / 2, _ => replicas.join<Chain>())

@@ -3,7 +3,7 @@
 
 import cores
 import replicas { Replica, Shared }
-import ../journal { Journal, first_patience, quiet_reads }
+import ../journal { Journal, quiet_reads }
 
 // What the calls that have finished say is in the journal, whichever replica they used.
 type Sightings {
@@ -63,7 +63,7 @@ fn expect_every_write(replica: Replica<Journal>, writes: Size) {
 
 test "threads that read and write agree on one order" {
   (log_size, groups) = each((1, 2), (2, 2), (2, 3), (16, 1), (16, 3))
-  with Shared = replicas.new(Journal {}, log_size: log_size), Seen = Sightings {} {
+  with Shared = replicas.new(Journal {}, log_size: log_size, idle_writes: 1), Seen = Sightings {} {
     joined = List.filled_by(groups, _ => replicas.join<Journal>())
     simulate(only: [], () => cores.each(3, core => {
       for round in 0..3 {
@@ -115,8 +115,8 @@ test "replicas that subscribe while others write miss nothing" {
 
 test "a replica that wakes as its copy is freed misses nothing" {
   // The threads start one or two laps before the copy would go.
-  (log_size, laps) = each((1, first_patience), (1, first_patience + 1), (2, first_patience + 1))
-  with Shared = replicas.new(Journal {}, log_size: log_size), Seen = Sightings {} {
+  (log_size, laps) = each((1, 1), (1, 2), (2, 2))
+  with Shared = replicas.new(Journal {}, log_size: log_size, idle_writes: 1), Seen = Sightings {} {
     (busy, idle) = (replicas.join<Journal>(), replicas.join<Journal>())
     for _ in 0..quiet_reads { _ = checked_read(idle) }
 
@@ -138,7 +138,8 @@ test "a replica that wakes as its copy is freed misses nothing" {
 }
 
 test "replicas that join while the log wraps miss nothing" {
-  with Shared = replicas.new(Journal {}, log_size: each(1, 2, 16)), Seen = Sightings {} {
+  with Shared = replicas.new(Journal {}, log_size: each(1, 2, 16), idle_writes: 1),
+      Seen = Sightings {} {
     joined = simulate(only: [], () => cores.map([0, 1, 2], core => {
       replica = replicas.join<Journal>()
       for round in 0..3 {

@@ -26,7 +26,7 @@ fn compare(seed: Int, paths: Size, log_size: Int, rounds: Int, lookups: Int) {
   var plain = Routes.new()
   for page in 0..paths { _ = plain.change(:set(path_of(page), page)) }
 
-  with Shared = replicas.new(plain, log_size) {
+  with Shared = replicas.new(plain, log_size, idle_writes: 2 * log_size) {
     var comparison = Comparison { plain, rng: random.new(seed), paths }
     var joined = List.filled_by(5, _ => replicas.join<Routes>())
     for round in 0..rounds {
