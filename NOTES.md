@@ -2,17 +2,19 @@
 
 ## Open questions
 - Once one replica has shown a write that hasn't returned yet, must all of them show it? SPEC.md only promises finished writes, and promising more would send readers to the log during every write, so they needn't.
-- Should a replica be able to leave? SPEC.md only speaks of joining, so a replica lasts as long as the shared structure does, and writers keep helping one that nobody uses.
-- SPEC.md gives no sizes. The log's size and the most replicas are options. There has to be a most, since the replicas' locks are all made at the start.
+- Should a replica be able to leave? SPEC.md only speaks of joining, so a replica lasts as long as the shared structure does, though one that nobody uses gives up its copy.
+- May a read wait for a copy to be made? SPEC.md says that reads must stay quick, and TICKET.md asks for little memory with idle replicas. So a new or long-idle replica has no copy, and calls wait once while it gets one. If no read should ever pay for that, `join` would have to make the copy, and keep it.
+- SPEC.md gives no sizes. The log's size, the most replicas and how long an idle one keeps its copy are options. There has to be a most, since the replicas' locks are all made at the start.
 
 ## Rules that must always hold
 1. A read sees every write that finished before it began, whichever replica each of them used.
-2. Every replica applies the same writes in the same order, each exactly once, including a replica that joins late.
+2. Every replica applies the same writes in the same order, each exactly once, including a replica that joins late or gave up its copy. Those start from a snapshot that has the earlier writes.
 3. No log entry is overwritten while a replica still needs it, and the log never grows past its size.
 4. An idle replica never stops the writers. When the log fills, they help the furthest-behind replica first.
 5. A writer gets the outcome of its own write, even if another thread applied it.
 6. A read of an up-to-date replica takes only that replica's own locks. One that is behind catches up only as far as it has to.
 
 ## Other rules
-- A replica that's helped is taken to the end of the log. Of several that are equally far behind, the one that joined first is helped first.
+- A replica that's helped is taken to the end of the log, if it has a copy and keeps it. One with no copy counts as being where the first replica is. Of several that are equally far behind, the one that joined first is helped first.
+- A replica keeps its copy, however idle, while a writer is still due an outcome from it.
 - If a limit stops a request in the middle of a write, that write happens on every replica or on none. If it happens, some replicas may not show it until the next write.

@@ -45,7 +45,7 @@ test "one replica sees another's write" {
 
 | Call | What it does |
 |-|-|
-| `new(initial, log_size = 1024, max_replicas = 128)` | Returns the provider for `Shared`. Put its `with` around the call that starts the threads. |
+| `new(initial, log_size = 1024, max_replicas = 128, idle_writes = 8192)` | Returns the provider for `Shared`. Put its `with` around the call that starts the threads. |
 | `join<S>()` | Adds a replica, from any thread at any time, or fails with `TooManyReplicas`. Threads that use the same replica are a group. |
 | `replica.read(query)` | Returns what your `answer` does. |
 | `replica.write(write)` | Returns what your `apply` did for this write. |
@@ -55,28 +55,44 @@ For several kinds of write or query, use a variant, as demo/ does. Build that wi
 - **A panic in `apply` ends the process,** as in any method that edits a locked value. Refuse a bad write by its outcome.
 - **A write that hasn't returned yet may show on one replica before another.** No replica ever goes backward.
 - **Structures of different types can be shared at once.** A replica reaches the nearest `with` for its type, so to share two of one type, wrap one in a type of its own.
-- **Join once for each group, and not for each request.** A replica lasts until the `with` block ends. Joining copies the first replica, which can't catch up meanwhile.
+- **Join once for each group, and not for each request.** A replica lasts until the `with` block ends.
+- **A replica's copy is made when it's needed, and not by `join`.** Once a new replica has been used, the next write has to copy the structure, and calls on that replica and on the first one wait for that. It takes a millisecond or two for 20,000 routes. If the structure is huge, or requests have a tight CPU limit, write once through each replica before you serve.
+- **An idle replica gives up its copy** after `idle_writes` writes, and is then like a new one. Each time, that replica gets twice as long. To keep every copy, pass a huge number.
+- **Give slow reads a replica of their own.** Where they're mixed with quick ones, any group's writer may have to wait for one.
 
 ## How it works
-- **A read** looks at its replica's *notice*, which says how much of the log it has to see, and then queries the replica. Both locks belong to its group, and are taken in shared mode. Only a replica that's behind its notice visits the log, and it replays up to there and no further.
-- **A write** appends to the log, raises the other replicas' notices, and replays its own replica up to that entry. So it costs more as replicas are added.
-- **If the log is full,** the writer catches up the furthest-behind replica itself, even one that's still joining. A thread only ever waits for a lock, and never for an idle or stopped thread.
+- **A read** looks at its replica's *notice*, which says how much of the log it has to see, and then queries the replica. Both locks belong to its group. Only a replica that's behind its notice visits the log, and it replays up to there and no further.
+- **A quiet replica subscribes,** once a few reads in a row have found no new write. Its reads then skip the notice and take one lock, in shared mode, until the next writer alerts it. If writers have had to queue to do that, it goes without subscribing for a while.
+- **A write** appends to the log, raises the other replicas' notices, alerts any that have subscribed, and replays its own replica up to that entry. So it costs more as replicas are added.
+- **If the log is full,** the writer catches up the furthest-behind replica itself, or frees its copy if it has long been idle. A thread only ever waits for a lock, and never for an idle or stopped thread.
+- **A replica with no copy** starts from a frozen snapshot of the first replica, which always keeps its own. They share it until one of them has a write to apply.
 
 replicas.stet has those steps, log.stet the ring, and replayer.stet one copy. locks.stet and notices.stet share them between threads.
 
 ## Speed
-These are millions of calls a second on a table of routes, from bench/main.stet on a noisy virtual machine with four cores. Build it with `stet build bench/main.stet -o tmp/bench`.
+These were timed on a virtual machine with four cores, whose speed drifts by a third or more, so compare only within a table. Build a benchmark as in `stet build bench/site.stet -o tmp/site`.
+
+bench/site.stet is a busy site with 20,000 routes. Each core makes 20 million calls, of which one in 1,000 is a write, and there are ten deploys, three idle replicas and five that join.
+
+| Replicas | A call, on each core | Peak memory |
+|-|-:|-:|
+| 1 core a replica | 330 ns | 16 MB |
+| 2 cores a replica | 320 ns | 12 MB |
+
+About three quarters of that time is in the site's own Map, whose cache misses can't overlap from one lock to the next. If a request needs several paths, put them in one query.
+
+bench/main.stet compares replicas with one lock, in millions of calls a second.
 
 | Routes | Load | One lock | 2 cores a replica | 1 core a replica |
 |-:|-|-:|-:|-:|
-| 1,000 | only reads | 90 | 51 | 52 |
-| 1,000 | 1% writes | 31 | 20 | 27 |
-| 100,000 | only reads | 20 | 13 | 10 |
-| 100,000 | 1% writes | 13 | 7.0 | 8.2 |
-| 100,000 | 10% writes | 2.4 | 2.8 | 4.1 |
-| 100,000 | 0.1% writes, while one core scans the table | 2.3 | 5.2 | 7.6 |
+| 1,000 | only reads | 57 | 48 | 49 |
+| 1,000 | 1% writes | 24 | 13 | 17 |
+| 100,000 | only reads | 6.5 | 6.0 | 6.0 |
+| 100,000 | 1% writes | 5.6 | 4.0 | 4.3 |
+| 100,000 | 10% writes | 1.6 | 1.8 | 2.7 |
+| 100,000 | 0.1% writes, while one core scans the table | 1.5 | 2.6 | 4.2 |
 
-Stet's own lock already lets readers run side by side, so measure before you switch. Replicas win where writers and slow readers hold everyone else up. Elsewhere one lock is faster, since a read here costs about 30 ns more, and the copies need more cache. Start with a replica for each core. More than four cores haven't been timed.
+Stet's own lock already lets readers run side by side, so measure before you switch. Replicas win where writers and slow readers hold everyone else up. Elsewhere one lock is somewhat faster, since a write has to tell every replica, and the copies need more cache. Start with a replica for each core. More than four cores haven't been timed.
 
 ## What's proved, and what's tested
 These are proved of the log, for any size and any number of replicas, at the types of entry that this project uses:
@@ -84,6 +100,6 @@ These are proved of the log, for any size and any number of replicas, at the typ
 - A replica that fetches gets exactly the entries that were appended at those positions, in order, up to the end that it asked for.
 - A write is turned away only when some replica's report is a whole log behind. Nothing then changes, and the replica that's named for help is the furthest behind by those reports.
 
-It's also proved that replaying a batch moves a replica's position to the batch's end, and never back. That a batch leaves no gap is checked on every call.
+It's also proved that replaying a batch moves a copy's position to the batch's end, and never back. That a batch leaves no gap is checked on every call.
 
-How threads combine those steps is only tested. That includes that a read sees every finished write, that every replica applies the same writes once each in the same order, that reports are true, that a writer gets its own outcome, and that reads stay local. The tests compare generated steps with a plain list, and simulate three threads in many orders. test/stress.stet runs eight real ones.
+How threads combine those steps is only tested. That includes that a read sees every finished write, that every replica applies the same writes once each in the same order, that reports are true, that a writer gets its own outcome, that reads stay local, and that subscribing, sharing a snapshot and freeing a copy lose nothing. The tests compare generated steps with a plain list and a plain table of routes, and simulate three threads in many orders. test/stress.stet runs eight real ones.
