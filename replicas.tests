@@ -106,6 +106,21 @@ test "writers get past a first use that has stalled, and its late snapshot is ig
   }
 }
 
+test "a helper that comes late doesn't let in a snapshot that the log has left behind" {
+  with Shared = new(Journal {}, log_size: 2) {
+    writer = join<Journal>()
+    late = join<Journal>()
+
+    // A helper has seen where the first replica is, and a reader has its snapshot. Both stall.
+    snapshot = Slots<Journal>.snapshot(0)
+    for item in 0..5 { _ = writer.write(item) }
+
+    expect Slots<Journal>.position(late.number, snapshot.applied) == 4
+    expect Slots<Journal>.install(late.number, snapshot) is none
+    expect late.read(0) == [0, 1, 2, 3, 4]
+  }
+}
+
 // Returns how many whole logs `idle` is helped through before it loses its copy.
 fn laps_until_freed(idle: Replica<Journal>, writer: Replica<Journal>, log_size: Size) -> Int {
   var writes = 0
@@ -323,6 +338,28 @@ test "a reader that stalls as it subscribes hides no write" {
     _ = writer.write(7)
     Slots<Journal>.mark_current(reader.number, 0)
     expect reader.read(0) == [7]
+  }
+}
+
+test "an earlier write's late alert doesn't let a stalled reader hide a later write" {
+  with Shared = new(Journal {}) {
+    reader = join<Journal>()
+    writer = join<Journal>()
+    subscribe(reader)
+
+    // This writer stalls on its way to alert the replica, and others get there first.
+    late_end = begin_write(writer, 7).end()
+    expect Notices<Journal>.announce(reader.number, late_end)
+    for item in [8, 9] { _ = writer.write(item) }
+
+    // A reader subscribes again, and stalls before it marks the replica.
+    expect reader.read(0) == [7, 8, 9]
+    while not Notices<Journal>.consult(reader.number).is_subscribed {}
+    _ = writer.write(10)
+
+    Slots<Journal>.alert(reader.number, late_end)
+    Slots<Journal>.mark_current(reader.number, 3)
+    expect reader.read(0) == [7, 8, 9, 10]
   }
 }
 
