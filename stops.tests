@@ -1,0 +1,187 @@
+// Stops a request between each two of its steps in turn, and checks that the others carry on. A
+// panic ends a request just as a limit does, and can be timed exactly.
+
+import sim
+import tasks
+import ./journal { Journal, quiet_reads }
+import ./locks { SharedLog, Slots }
+import ./log { Batch }
+import ./notices { Advice, Notices }
+import ./replayer { Entry, Snapshot }
+import ./replicas { Replica, Shared }
+
+// How many more steps the request may take, and the items that have got into the log.
+type Progress { steps_left: Int = 0, logged: List<Int> = [] }
+
+fn Progress.allow(edit self, steps: Int) { @steps_left = steps }
+fn Progress.has_run_out(self) -> Bool { @steps_left < 0 }
+fn Progress.add(edit self, item: Int) { @logged.push(item) }
+fn Progress.items(self) -> List<Int> { @logged }
+
+fn Progress.may_step(edit self) -> Bool {
+  @steps_left -= 1
+  @steps_left >= 0
+}
+
+shared port Request = Progress { allow, has_run_out, add, items, may_step }
+
+fn step<T>(take_it: fn() -> T) -> T {
+  if not Request.may_step() { panic("stopped") }
+  take_it()
+}
+
+// Stands in front of each step that changes something. A stop before a step that only reads leaves
+// the same state as a stop after it.
+type Stoppable {}
+
+Stoppable is SharedLog<Journal> {
+  forward has_replica, fetch
+
+  fn add_replica(self) -> (Size, Size)? { step(() => SharedLog<Journal>.add_replica()) }
+
+  fn append(self, take entry: Entry<Int>, applied: Size) -> SharedLog.append<Journal> {
+    appended = step(() => SharedLog<Journal>.append(entry, applied))
+    if appended is :added(_, _) { Request.add(entry.write.value) }
+    appended
+  }
+
+  fn report(self, replica: Size, applied: Size) {
+    step(() => SharedLog<Journal>.report(replica, applied))
+  }
+}
+
+Stoppable is Slots<Journal> {
+  forward answer_if_current, answer_unless_behind, applied, is_frozen
+
+  fn mark_current(self, replica: Int, needed: Size) {
+    step(() => Slots<Journal>.mark_current(replica, needed))
+  }
+
+  fn alert(self, replica: Int, end: Size) { step(() => Slots<Journal>.alert(replica, end)) }
+
+  fn snapshot(self, replica: Int) -> Snapshot<Journal> {
+    step(() => Slots<Journal>.snapshot(replica))
+  }
+
+  fn thaw(self, replica: Int) { step(() => Slots<Journal>.thaw(replica)) }
+
+  fn install(self, replica: Int, take snapshot: Snapshot<Journal>) -> Size? {
+    step(() => Slots<Journal>.install(replica, snapshot))
+  }
+
+  fn position(self, replica: Int, first: Size) -> Size {
+    step(() => Slots<Journal>.position(replica, first))
+  }
+
+  fn replay(self, replica: Int, batch: Batch<Entry<Int>>) {
+    step(() => Slots<Journal>.replay(replica, batch))
+  }
+
+  fn help(self, replica: Int, reported: Size, batch: Batch<Entry<Int>>) {
+    step(() => Slots<Journal>.help(replica, reported, batch))
+  }
+
+  fn replay_and_collect(self, replica: Int, batch: Batch<Entry<Int>>) -> Int {
+    step(() => Slots<Journal>.replay_and_collect(replica, batch))
+  }
+}
+
+Stoppable is Notices<Journal> {
+  fn consult(self, replica: Int) -> Advice { step(() => Notices<Journal>.consult(replica)) }
+
+  fn announce(self, replica: Int, end: Size) -> Bool {
+    step(() => Notices<Journal>.announce(replica, end))
+  }
+
+  fn unsubscribe(self, replica: Int, alerted: Size) {
+    step(() => Notices<Journal>.unsubscribe(replica, alerted))
+  }
+}
+
+type Call = join | read(u8) | write(u8)
+
+// The replicas, and how many items each has to show: those of finished writes, and any that it has
+// shown before.
+type Site { joined: List<Replica<Journal>>, due: List<Int>, finished: Int = 0, calls: Int = 0 }
+
+fn Site.new() -> Site { Site { joined: [replicas.join<Journal>()], due: [0] } }
+
+// Makes a call in a request that's stopped after some steps, and returns whether it finished first.
+fn Site.call(edit self, call: Call, steps: Int = 1000) -> Bool {
+  Request.allow(steps)
+  @calls += 1
+  with SharedLog, Slots, Notices = Stoppable {} {
+    match call {
+      :join => {
+        @joined.push(tasks.isolated(() => replicas.join<Journal>()))
+        @due.push(0)
+      }
+      :read(pick) => {
+        at = pick % @joined.size
+        items = tasks.isolated(() => @joined[at].read(0))
+        expect items == Request.items().first_items(items.size)
+        expect items.size >= max(@finished, @due[at])
+        @due[at] = items.size
+      }
+      :write(pick) => {
+        index = tasks.isolated(() => @joined[pick % @joined.size].write(@calls))
+        expect index == Request.items().size - 1
+        @finished = index + 1
+      }
+    } catch tasks.StopReport(_) {
+      // Nothing else may have stopped it.
+      expect Request.has_run_out()
+      return false
+    }
+  }
+
+  true
+}
+
+// Every replica reads, writes while the log wraps, and reads again, and so does one that's new.
+fn Site.carry_on(edit self) {
+  expect @call(:join)
+  for at in 0..@joined.size { expect @call(:read(u8(at))) }
+  for at in 0..@joined.size {
+    expect @call(:write(u8(at)))
+    for other in 0..@joined.size { expect @call(:read(u8(other))) }
+  }
+}
+
+// Leaves the log full, with replica 1 subscribed, 2 about to lose its copy, and 3 without one.
+fn busy_site() -> Site {
+  var site = Site.new()
+  for call in [Call.join, :join, :join, :read(2), :write(0), :write(0)] { expect site.call(call) }
+  for _ in 0..=quiet_reads { expect site.call(:read(1)) }
+  expect Slots<Journal>.answer_if_current(1, 0) is :answered(_)
+  expect (Slots<Journal>.applied(2), Slots<Journal>.applied(3)) == (1, none)
+  site
+}
+
+test "wherever a write, a read or a join is stopped, the others carry on" {
+  sim.allow_panics(1000)
+  call = each(Call.join, :read(2), :read(3), :write(0), :write(1), :write(2), :write(3))
+  var steps = 0, has_finished = false
+  while not has_finished {
+    with Shared = replicas.new(Journal {}, log_size: 1, idle_writes: 1), Request = Progress {} {
+      var site = busy_site()
+      has_finished = site.call(call, steps)
+      site.carry_on()
+    }
+
+    steps += 1
+  }
+
+  expect steps > 2
+}
+
+type Calls = List<(Call, u8)> where it.size <= 40
+
+test "any calls, of which many are stopped, agree with one plain list" (calls: Calls, size: u8) {
+  sim.allow_panics(calls.size)
+  with Shared = replicas.new(Journal {}, 1 + Int(size) % 3, idle_writes: 1), Request = Progress {} {
+    var site = Site.new()
+    for (call, steps) in calls { _ = site.call(call, steps % 16) }
+    site.carry_on()
+  }
+}
