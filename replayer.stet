@@ -3,6 +3,7 @@
 
 import tasks
 import ./log { Batch }
+import ./past { Past }
 import ./structure { Structure }
 
 // A write, with the replica and the request that made it. It's frozen so that fetching it costs the
@@ -15,7 +16,13 @@ pub fn Entry.new(take write: Write, origin: Size) -> Entry<Write> {
 
 data Uncollected<Outcome: Copy + Owned> { outcome: Outcome, writer: tasks.UnitId }
 
-pub data Snapshot<S: Structure> { structure: Frozen<S>, applied: Size }
+pub type Snapshot<S: Structure> {
+  structure: Frozen<S>,
+  pub readonly applied: Size,
+  pub readonly past: ProofOnly<Past<S>>,
+}
+  claim @past.entries.size == @applied
+  claim identical(some(@structure.value), @past.state())
 
 pub type Replayer<S: Structure> {
   // The structure is in one of these two. Taking a snapshot copies nothing, and leaves it frozen
@@ -28,15 +35,33 @@ pub type Replayer<S: Structure> {
 
   // The outcomes of this replica's own writes, by position, until their writers collect them.
   outcomes: Map<Size, Uncollected<S.Outcome>> = Map(),
+
+  pub readonly past: ProofOnly<Past<S>>,
+}
+  claim @past.entries.size == @applied and (@own is none) != (@frozen is none)
+
+  // The copy is just what a plain structure would be after the same writes.
+  claim identical(@own else @frozen?.value, @past.state())
+
+  // Sharing, thawing and collecting an outcome change nothing that a read could see.
+  claim every pub method except [replay] { identical(@past, old @past) }
+
+pub fn Replayer.new(take structure: S) -> Replayer<S> {
+  claim result.applied == 0 and identical(result.past.initial, structure)
+
+  past: ProofOnly<Past<S>> = proof_only(Past { initial: structure, entries: [] })
+  Replayer { own: structure, past }
 }
 
-pub fn Replayer.new(take structure: S) -> Replayer<S> { Replayer { own: structure } }
-
 pub fn Replayer.from_snapshot(take snapshot: Snapshot<S>) -> Replayer<S> {
-  Replayer { frozen: snapshot.structure, applied: snapshot.applied }
+  claim identical(result.past, snapshot.past)
+
+  Replayer { frozen: snapshot.structure, applied: snapshot.applied, past: snapshot.past }
 }
 
 pub fn Replayer.answer(self, query: S.Query) -> S.Answer {
+  claim @past.is_answer(query, result)
+
   if @own is some(structure) { return structure.answer(query) }
   frozen = @frozen else no_structure()
   frozen.read(structure => structure.answer(query))
@@ -48,21 +73,26 @@ pub fn Replayer.replay(edit self, replica: Size, batch: Batch<Entry<S.Write>>) {
   require batch.start <= @applied
   claim @applied == max(old @applied, batch.start + batch.entries.size)
 
+  // It applies the entries that it lacks, once each and in order, and no others.
+  spec lacking = batch.entries[min(old @applied - batch.start, batch.entries.size)..]
+  claim identical(@past, (old @past).then(lacking))
+
   while @applied < batch.end() {
     entry = batch.entries[@applied - batch.start]
-    outcome = @apply(entry.write)
+    outcome = @apply(entry)
     if entry.origin == replica {
-      @outcomes[@applied] = Uncollected { outcome, writer: entry.writer }
+      @outcomes[@applied - 1] = Uncollected { outcome, writer: entry.writer }
     }
-
-    @applied += 1
   }
 }
 
-fn Replayer.apply(edit self, write: S.Write) -> S.Outcome {
+fn Replayer.apply(edit self, entry: Entry<S.Write>) -> S.Outcome {
   @thaw()
   edit structure = @own else no_structure()
-  structure.apply(write)
+  outcome = structure.apply(entry.write)
+  @applied += 1
+  @past = proof_only(@past.then([entry]))
+  outcome
 }
 
 pub fn Replayer.is_frozen(self) -> Bool { @frozen is not none }
@@ -93,8 +123,10 @@ fn Replayer.forget_stopped_writers(edit self) {
 
 // For another replica to start from. The outcomes stay here, where their writers will look.
 pub fn Replayer.snapshot(edit self) -> Snapshot<S> {
+  claim identical(result.past, @past)
+
   if @own.take() is some(structure) { @frozen = Frozen.of(structure) }
-  Snapshot { structure: @frozen else no_structure(), applied: @applied }
+  Snapshot { structure: @frozen else no_structure(), applied: @applied, past: @past }
 }
 
 fn no_structure() -> never { panic("a replica's structure is neither its own nor frozen") }
