@@ -18,6 +18,14 @@ pub spec fn Past.is_answer(self, query: S.Query, answer: S.Answer) -> Bool {
   @state() is some(structure) and identical(plain_read(structure, query), some(answer))
 }
 
+// Whether that's what the plain structure returns for the write at a position.
+pub spec fn Past.is_outcome(self, position: Int, outcome: S.Outcome) -> Bool {
+  @entries.get(position) is some(entry)
+    and state_after(@initial, @entries[..position]) is some(before)
+    and plain_write(before, entry.write.value) is some((_, returned))
+    and identical(returned, outcome)
+}
+
 spec fn state_after<S: Structure>(initial: S, entries: [Entry<S.Write>]) -> S? {
   last = entries.last() else return initial
   before = try state_after(initial, entries[..entries.size - 1])

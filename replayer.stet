@@ -37,14 +37,36 @@ pub type Replayer<S: Structure> {
   outcomes: Map<Size, Uncollected<S.Outcome>> = Map(),
 
   pub readonly past: ProofOnly<Past<S>>,
+
+  // The positions whose outcomes were dropped because their writers had been stopped.
+  pub readonly abandoned: ProofOnly<List<Size>> = proof_only([]),
 }
   claim @past.entries.size == @applied and (@own is none) != (@frozen is none)
 
   // The copy is just what a plain structure would be after the same writes.
   claim identical(@own else @frozen?.value, @past.state())
 
+  claim every position, waiting in @outcomes {
+    position < @applied
+      and @past.is_outcome(position, waiting.outcome)
+      and waiting.writer == @past.entries[position].writer
+  }
+
   // Sharing, thawing and collecting an outcome change nothing that a read could see.
   claim every pub method except [replay] { identical(@past, old @past) }
+
+  // An outcome stays until it's collected or abandoned, which only those two methods may do.
+  claim every pub method except [collect, owes_outcome] {
+    @abandoned == old @abandoned and every position, _ in old @outcomes { @has_outcome(position) }
+  }
+
+pub spec fn Replayer.has_outcome(self, position: Int) -> Bool { @outcomes.has(position) }
+
+// Whether an outcome that it had before is still here, or else was abandoned.
+pub spec fn Replayer.has_kept(self, before: Replayer<S>, position: Int) -> Bool {
+  if before.abandoned.has(position) { return @abandoned.has(position) }
+  not before.has_outcome(position) or @has_outcome(position) or @abandoned.has(position)
+}
 
 pub fn Replayer.new(take structure: S) -> Replayer<S> {
   claim result.applied == 0 and identical(result.past.initial, structure)
@@ -76,6 +98,9 @@ pub fn Replayer.replay(edit self, replica: Size, batch: Batch<Entry<S.Write>>) {
   // It applies the entries that it lacks, once each and in order, and no others.
   spec lacking = batch.entries[min(old @applied - batch.start, batch.entries.size)..]
   claim identical(@past, (old @past).then(lacking))
+  claim every position in old @applied..@applied {
+    @has_outcome(position) == (@past.entries[position].origin == replica)
+  }
 
   while @applied < batch.end() {
     entry = batch.entries[@applied - batch.start]
@@ -104,6 +129,11 @@ pub fn Replayer.thaw(edit self) {
 
 // Returns the outcome of one of this replica's own writes, once.
 pub fn Replayer.collect(edit self, position: Size) -> S.Outcome? {
+  claim (result is not none) == (old self).has_outcome(position) and not @has_outcome(position)
+  claim if result is some(outcome) { @past.is_outcome(position, outcome) }
+  claim every other: Size { other == position or @has_kept(old self, other) }
+  claim @abandons_only_stopped(old self)
+
   found = try @outcomes.swap_remove(position)
   if not @outcomes.is_empty() { @forget_stopped_writers() }
   found.outcome
@@ -112,14 +142,42 @@ pub fn Replayer.collect(edit self, position: Size) -> S.Outcome? {
 // Whether a writer may still come for an outcome that's here, or that replaying `batch` would
 // leave.
 pub fn Replayer.owes_outcome(edit self, replica: Size, batch: Batch<Entry<S.Write>>) -> Bool {
+  claim result == (@outcomes.size > 0 or any entry in batch.entries { entry.origin == replica })
+  claim every position: Size { @has_kept(old self, position) }
+  claim @abandons_only_stopped(old self)
+
   @forget_stopped_writers()
   not @outcomes.is_empty() or batch.entries.any(entry => entry.origin == replica)
 }
 
 // A request that was stopped partway through a write will never come for its outcome.
 fn Replayer.forget_stopped_writers(edit self) {
-  @outcomes.retain((_, waiting) => not waiting.writer.has_ended())
+  claim identical(@past, old @past) and @abandons_only_stopped(old self)
+  claim every position: Size { @has_kept(old self, position) }
+
+  var stopped = List<Size>()
+  for position, waiting in @outcomes {
+    invariant every found in stopped { @is_writer_stopped(found) }
+
+    if has_ended(waiting.writer) { stopped.push(position) }
+  }
+
+  @outcomes.retain((position, _) => not stopped.has(position))
+  @abandoned = proof_only(@abandoned + stopped)
 }
+
+spec fn Replayer.abandons_only_stopped(self, before: Replayer<S>) -> Bool {
+  every position in @abandoned {
+    before.abandoned.has(position) or @is_writer_stopped(position)
+  }
+}
+
+spec fn Replayer.is_writer_stopped(self, position: Int) -> Bool {
+  @past.entries.get(position) is some(entry) and has_ended(entry.writer) returned true
+}
+
+// A claim can ask about the calls of this, but not of std's own function.
+fn has_ended(writer: tasks.UnitId) -> Bool { writer.has_ended() }
 
 // For another replica to start from. The outcomes stay here, where their writers will look.
 pub fn Replayer.snapshot(edit self) -> Snapshot<S> {
