@@ -110,6 +110,18 @@ internal locked type Slot<S: Structure> {
   // Slots are side by side in a list. This keeps them out of each other's cache lines.
   padding: [u8; 128] = [0; 128],
 }
+  // A replica never goes back, even from one copy to the next, and never forgets an alert.
+  claim every method { @floor() >= (old self).floor() and @alerted >= old @alerted }
+
+  // It's only current while it has every write that it has been alerted to.
+  claim if @is_current { @alerted <= @floor() }
+
+  // One with no limit to its patience keeps its copy for good.
+  claim @replayer is not none or @patience is not none
+  claim every method { (@patience is none) == (old @patience is none) }
+
+// The fewest entries that a read here can see, now or later.
+internal spec fn Slot.floor(self) -> Int { @replayer?.applied else @earliest_start }
 
 internal fn Slot.empty(patience: Size) -> Slot<S> { Slot { replayer: none, patience } }
 
@@ -156,6 +168,13 @@ pub Slot<S> is Slots<S> {
 
   // Another thread of the group may have got here first.
   fn install(edit self, _replica: Int, take snapshot: Snapshot<S>) -> Size? {
+    claim result == @replayer?.applied
+    claim if old @replayer is none and snapshot.applied >= old @earliest_start {
+      @replayer is some(replayer) and identical(replayer.past, snapshot.past)
+    } else {
+      identical(self, old self)
+    }
+
     if @replayer is none and snapshot.applied >= @earliest_start {
       @replayer = Replayer.from_snapshot(snapshot)
     }
@@ -164,6 +183,8 @@ pub Slot<S> is Slots<S> {
   }
 
   fn position(edit self, _replica: Int, first: Size) -> Size {
+    claim result == @floor() and (@replayer is not none or result >= first)
+
     if @replayer is some(replayer) { return replayer.applied }
     @earliest_start = max(@earliest_start, first)
     @earliest_start
@@ -175,6 +196,15 @@ pub Slot<S> is Slots<S> {
   }
 
   fn help(edit self, replica: Int, reported: Size, batch: Batch<Entry<S.Write>>) {
+    // The replica gets to the batch's end, unless it has moved, or has been idle for long enough.
+    claim if old @replayer?.applied != reported {
+      identical(self, old self)
+    } else if @replayer is some(helped) {
+      helped.applied >= batch.start + batch.entries.size
+    } else {
+      old @patience is some(limit) and old @idle_writes >= limit
+    }
+
     edit replayer = @replayer else return
     if replayer.applied != reported { return }
     has_run_out = @patience is some(patience) and @idle_writes >= patience

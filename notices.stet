@@ -42,11 +42,20 @@ internal locked type Notice<S: Structure> {
   // Notices are side by side in a list. This keeps them out of each other's cache lines.
   padding: [u8; 128] = [0; 128],
 }
+  claim every method { @needed >= old @needed }
+
+  // A subscription stays just as it is, until a writer who has alerted the replica ends it.
+  claim every method except [unsubscribe] {
+    old @subscribed_at is none or @subscribed_at == old @subscribed_at
+  }
 
 internal fn Notice.new() -> Notice<S> { Notice {} }
 
 pub Notice<S> is Notices<S> {
   fn consult(edit self, _replica: Int) -> Advice {
+    claim result.needed == @needed and @needed == old @needed
+    claim result.is_subscribed == (@subscribed_at == @needed)
+
     if @reads_until_quiet > 0 {
       @reads_until_quiet -= 1
     } else if @subscribed_at is none and @needed >= @paused_until {
@@ -60,6 +69,9 @@ pub Notice<S> is Notices<S> {
   // Writers get here in any order. The subscription stays until one of them has alerted the
   // replica, or a second writer could finish while the first is still on its way there.
   fn announce(edit self, _replica: Int, end: Size) -> Bool {
+    claim @needed == max(old @needed, end)
+    claim result == (@subscribed_at is some(at) and at < end)
+
     @needed = max(@needed, end)
     @reads_until_quiet = quiet_reads
     if not @is_subscribed_before(end) { return false }
@@ -68,6 +80,9 @@ pub Notice<S> is Notices<S> {
   }
 
   fn unsubscribe(edit self, _replica: Int, alerted: Size) {
+    // An alert for a write that the subscription began after doesn't end it.
+    claim @subscribed_at == old @subscribed_at or (old @subscribed_at is some(at) and at < alerted)
+
     if not @is_subscribed_before(alerted) { return }
 
     // If writers queued up, a slow read may have been in their way, and there may be more of those.
