@@ -24,31 +24,34 @@ internal port SharedLog<S: Structure> {
   fetch(replica: Size, applied: Size, end: Size) -> Batch<Entry<S.Write>>
 }
 
-internal locked type LockedLog<S: Structure> { log: Log<Entry<S.Write>>, max_replicas: Size }
+internal locked type LockedLog<S: Structure> {
+  internal readonly log: Log<Entry<S.Write>>,
+  internal readonly max_replicas: Size,
+}
 
 internal fn LockedLog.new(capacity: Capacity, max_replicas: Size) -> LockedLog<S> {
   LockedLog { log: Log.new(capacity), max_replicas }
 }
 
 pub LockedLog<S> is SharedLog<S> {
-  fn add_replica(edit self) -> (Size, Size)? {
+  internal fn add_replica(edit self) -> (Size, Size)? {
     if @log.replica_count() >= @max_replicas { return none }
     number = @log.add_replica()
     (number, @log.tail)
   }
 
-  fn append(edit self, take entry: Entry<S.Write>, applied: Size) -> SharedLog.append<S> {
+  internal fn append(edit self, take entry: Entry<S.Write>, applied: Size) -> SharedLog.append<S> {
     origin = entry.origin
     if applied < @log.reported_by(origin) { return :outdated }
     if @log.append(entry) is some(laggard) { return :full(laggard) }
     :added(@log.fetch(origin, applied, @log.tail), @log.replica_count())
   }
 
-  fn report(edit self, replica: Size, applied: Size) { @log.report(replica, applied) }
+  internal fn report(edit self, replica: Size, applied: Size) { @log.report(replica, applied) }
 
-  fn has_replica(self, replica: Size) -> Bool { replica < @log.replica_count() }
+  internal fn has_replica(self, replica: Size) -> Bool { replica < @log.replica_count() }
 
-  fn fetch(self, replica: Size, applied: Size, end: Size) -> Batch<Entry<S.Write>> {
+  internal fn fetch(self, replica: Size, applied: Size, end: Size) -> Batch<Entry<S.Write>> {
     @log.fetch(replica, applied, end)
   }
 }
@@ -90,7 +93,7 @@ internal port Slots<S: Structure> {
 // The place for one replica's copy, which is empty until that replica is first used, and again once
 // it has long been idle.
 internal locked type Slot<S: Structure> {
-  replayer: Replayer<S>?,
+  internal readonly replayer: Replayer<S>?,
 
   // While it's empty, a new copy has to start here or later. The log may have dropped the earlier
   // entries, and the last copy may have shown them.
@@ -99,7 +102,7 @@ internal locked type Slot<S: Structure> {
   // How many writes it has been helped through since it was last used. Once that reaches
   // `patience`, the next help frees its copy.
   idle_writes: Size = 0,
-  patience: Size?,
+  internal readonly patience: Size?,
 
   // Whether the replica is known to have every finished write, with no need to look at its notice.
   is_current: Bool = false,
@@ -131,43 +134,48 @@ internal fn Slot.first(take structure: S) -> Slot<S> {
 }
 
 pub Slot<S> is Slots<S> {
-  fn answer_if_current(self, _replica: Int, query: S.Query) -> Attempt<S.Answer> {
+  internal fn answer_if_current(self, _replica: Int, query: S.Query) -> Attempt<S.Answer> {
     replayer = @replayer else return :unsure(none)
     if not @is_current { return :unsure(replayer.applied) }
     :answered(replayer.answer(query))
   }
 
-  fn answer_unless_behind(self, _replica: Int, needed: Size, query: S.Query) -> Attempt<S.Answer> {
+  internal fn answer_unless_behind(
+    self,
+    _replica: Int,
+    needed: Size,
+    query: S.Query,
+  ) -> Attempt<S.Answer> {
     replayer = @replayer else return :unsure(none)
     if replayer.applied < needed { return :unsure(replayer.applied) }
     :answered(replayer.answer(query))
   }
 
-  fn applied(self, _replica: Int) -> Size? { @replayer?.applied }
+  internal fn applied(self, _replica: Int) -> Size? { @replayer?.applied }
 
-  fn is_frozen(self, _replica: Int) -> Bool { @replayer?.is_frozen() else false }
+  internal fn is_frozen(self, _replica: Int) -> Bool { @replayer?.is_frozen() else false }
 
-  fn thaw(edit self, _replica: Int) {
+  internal fn thaw(edit self, _replica: Int) {
     if edit @replayer is some(replayer) { replayer.thaw() }
   }
 
-  fn snapshot(edit self, _replica: Int) -> Snapshot<S> {
+  internal fn snapshot(edit self, _replica: Int) -> Snapshot<S> {
     edit replayer = @replayer else no_copy()
     replayer.snapshot()
   }
 
   // Since the advice was given, a writer may have ended the subscription or freed the copy.
-  fn mark_current(edit self, _replica: Int, needed: Size) {
+  internal fn mark_current(edit self, _replica: Int, needed: Size) {
     if @replayer is some(replayer) and @alerted <= needed <= replayer.applied { @is_current = true }
   }
 
-  fn alert(edit self, _replica: Int, end: Size) {
+  internal fn alert(edit self, _replica: Int, end: Size) {
     @is_current = false
     @alerted = max(@alerted, end)
   }
 
   // Another thread of the group may have got here first.
-  fn install(edit self, _replica: Int, take snapshot: Snapshot<S>) -> Size? {
+  internal fn install(edit self, _replica: Int, take snapshot: Snapshot<S>) -> Size? {
     claim result == @replayer?.applied
     claim if old @replayer is none and snapshot.applied >= old @earliest_start {
       @replayer is some(replayer) and identical(replayer.past, snapshot.past)
@@ -182,7 +190,7 @@ pub Slot<S> is Slots<S> {
     @replayer?.applied
   }
 
-  fn position(edit self, _replica: Int, first: Size) -> Size {
+  internal fn position(edit self, _replica: Int, first: Size) -> Size {
     claim result == @floor() and (@replayer is not none or result >= first)
 
     if @replayer is some(replayer) { return replayer.applied }
@@ -190,12 +198,12 @@ pub Slot<S> is Slots<S> {
     @earliest_start
   }
 
-  fn replay(edit self, replica: Int, batch: Batch<Entry<S.Write>>) {
+  internal fn replay(edit self, replica: Int, batch: Batch<Entry<S.Write>>) {
     @idle_writes = 0
     if edit @replayer is some(replayer) { replayer.replay(replica, batch) }
   }
 
-  fn help(edit self, replica: Int, reported: Size, batch: Batch<Entry<S.Write>>) {
+  internal fn help(edit self, replica: Int, reported: Size, batch: Batch<Entry<S.Write>>) {
     // The replica gets to the batch's end, unless it has moved, or has been idle for long enough.
     claim if old @replayer?.applied != reported {
       identical(self, old self)
@@ -222,7 +230,11 @@ pub Slot<S> is Slots<S> {
     @patience = @patience.map(writes => 2 * writes)
   }
 
-  fn replay_and_collect(edit self, replica: Int, batch: Batch<Entry<S.Write>>) -> S.Outcome {
+  internal fn replay_and_collect(
+    edit self,
+    replica: Int,
+    batch: Batch<Entry<S.Write>>,
+  ) -> S.Outcome {
     @idle_writes = 0
     edit replayer = @replayer else no_copy()
     replayer.replay(replica, batch)

@@ -6,7 +6,7 @@
 pub type Capacity = Size where it >= 1
 
 pub type Log<T: Copy + Owned> {
-  capacity: Capacity,
+  pub readonly capacity: Capacity,
 
   // The entry at a position is in `ring[position % capacity]`.
   ring: List<T> = [],
@@ -16,10 +16,10 @@ pub type Log<T: Copy + Owned> {
 
   // How many entries each replica is known to have applied. It may have applied more, since readers
   // don't stop to tell the log.
-  reported: List<Size> = [],
+  pub readonly reported: List<Size> = [],
 
   // Every entry that was ever appended.
-  history: ProofOnly<List<T>> = proof_only([]),
+  pub readonly history: ProofOnly<List<T>> = proof_only([]),
 }
   claim @history.size == @tail and @ring.size == min(@tail, @capacity)
 

@@ -1,0 +1,242 @@
+// Proves what threads can do together, however their steps are interleaved. Nothing here is run.
+//
+// A System is the real log and slots, and has a method for each step that a thread can take. Any
+// step may come at any time, so long as its thread has learned the *facts* that it requires. Each
+// step says which facts its result teaches, and no step makes a fact false. So the System's claims
+// hold after any number of threads have taken any steps, and wherever some of them have stopped.
+
+import ./locks { LockedLog, SharedLog, Slot }
+import ./log { Batch, Capacity }
+import ./past { Past }
+import ./replayer { Entry, Snapshot }
+import ./replicas
+import ./structure { Structure }
+
+// What the proof remembers about a replica.
+data Member {
+  // What the log took as its first report.
+  start: Size = 0,
+}
+
+pub type System<S: Structure> {
+  initial: S,
+  log: LockedLog<S>,
+  slots: List<Slot<S>>,
+  members: List<Member>,
+}
+  claim @count() <= @log.max_replicas and @log.max_replicas == @slots.size == @members.size
+  claim @slots.size > 0 and @slots[0].patience is none
+  claim every replica in 1..@slots.size { replica < @count() or @slots[replica].replayer is none }
+  claim @count() > 0 or @tail() == 0
+
+  // Every copy is the initial structure with the log's first entries applied, once each, in order.
+  claim every slot in @slots {
+    if slot.replayer is some(replayer) { @begins_with(replayer.past) }
+  }
+
+  // Reports are true. No copy that a replica has, or can still get, is behind its report.
+  claim every replica in 0..@count() { @log.log.reported[replica] <= @lowest(replica) }
+  claim every replica, slot in @slots {
+    @members[replica].start <= @floor(0)
+      and if slot.replayer is some(replayer) {
+        @members[replica].start <= replayer.applied
+      } else {
+        // So a replica with no copy never refuses a fresh snapshot.
+        slot.floor() <= @floor(0)
+      }
+  }
+
+  // Whatever other threads do, a thread can go on relying on what it has learned.
+  claim every method { @keeps_facts_of(old self) }
+
+spec fn System.keeps_facts_of(self, before: System<S>) -> Bool {
+  every fact: Fact<S> {
+    if before.holds(fact) { @holds(fact) }
+  }
+}
+
+// The first number in each case is a replica's.
+pub spec type Fact<S: Structure> =
+  | exists(Int)
+  | reached(Int, Int)                      // It will never be behind this position.
+  | batch_for(Int, Batch<Entry<S.Write>>)  // These are the log's entries, and leave it no gap.
+  | snapshot_for(Int, Snapshot<S>)         // This was taken after it was added.
+  | logged(Int)                            // The log has had this many entries.
+
+pub spec fn System.holds(self, fact: Fact<S>) -> Bool {
+  match fact {
+    :exists(replica) => 0 <= replica < @count()
+    :reached(replica, position) => 0 <= replica < @count() and position <= @floor(replica)
+    :batch_for(replica, batch) => {
+      end = batch.start + batch.entries.size
+      0 <= replica < @count()
+        and batch.start <= @lowest(replica)
+        and end <= @tail()
+        and identical(batch.entries, @log.log.history[batch.start..end])
+    }
+    :snapshot_for(replica, snapshot) => {
+      0 <= replica < @count()
+        and @begins_with(snapshot.past)
+        and @members[replica].start <= snapshot.applied
+    }
+    :logged(end) => end <= @tail()
+  }
+}
+
+spec fn System.count(self) -> Int { @log.log.reported.size }
+spec fn System.tail(self) -> Int { @log.log.tail }
+spec fn System.floor(self, replica: Int) -> Int { @slots.get(replica)?.floor() else 0 }
+
+// The earliest position that a copy for this replica can be at. A snapshot for it is taken after it
+// was added, and so is no earlier than its start.
+spec fn System.lowest(self, replica: Int) -> Int {
+  max(@floor(replica), @members.get(replica)?.start else 0)
+}
+
+spec fn System.begins_with(self, past: Past<S>) -> Bool {
+  identical(past.initial, @initial)
+    and past.entries.size <= @log.log.history.size
+    and identical(past.entries, @log.log.history[..past.entries.size])
+}
+
+pub fn System.new(
+  initial: S,
+  log_size: Capacity,
+  max_replicas: Capacity,
+  idle_writes: Capacity,
+) -> System<S> {
+  claim identical(result.initial, initial)
+    and result.tail() == 0
+    and result.log.log.capacity == log_size
+
+  state = replicas.new(initial, log_size, max_replicas, idle_writes)
+  System {
+    initial,
+    log: state.log,
+    slots: state.slots,
+    members: List.filled(max_replicas, Member {}),
+  }
+}
+
+// The log's steps.
+
+pub fn System.add_replica(edit self) -> (Size, Size)? {
+  claim if result is some((replica, tail)) { @holds(:exists(replica)) and @holds(:logged(tail)) }
+
+  (replica, tail) = try @log.add_replica()
+  @members[replica] = Member { start: @log.log.reported_by(replica) }
+  (replica, tail)
+}
+
+pub fn System.has_replica(self, replica: Size) -> Bool {
+  claim result == @holds(:exists(replica))
+
+  @log.has_replica(replica)
+}
+
+pub fn System.append(edit self, entry: Entry<S.Write>, applied: Size) -> SharedLog.append<S> {
+  proved require @holds(:reached(entry.origin, applied))
+  claim never panics except [log.Log.append]  // Its count of entries could overflow.
+  claim if result is :added(batch, _) {
+    identical(@log.log.history, old @log.log.history + [entry])
+      and @holds(:batch_for(entry.origin, batch))
+      and batch.start + batch.entries.size == @tail()
+  } else {
+    identical(@log.log.history, old @log.log.history)
+  }
+
+  claim if result is :full(laggard) {
+    @holds(:exists(laggard.replica))
+      and @holds(:reached(0, laggard.reported))
+      and @holds(:logged(laggard.tail))
+  }
+
+  @log.append(entry, applied)
+}
+
+pub fn System.fetch(self, replica: Size, applied: Size, end: Size) -> Batch<Entry<S.Write>> {
+  proved require @holds(:reached(replica, applied)), @holds(:logged(end))
+  claim never panics
+  claim @holds(:batch_for(replica, result)) and result.start + result.entries.size == end
+
+  @log.fetch(replica, applied, end)
+}
+
+pub fn System.report(edit self, replica: Size, applied: Size) {
+  proved require @holds(:reached(replica, applied))
+  claim never panics
+
+  @log.report(replica, applied)
+}
+
+// A slot's steps.
+
+pub fn System.applied(self, replica: Size) -> Size? {
+  proved require @holds(:exists(replica))
+  claim never panics
+  claim if result is some(applied) { @holds(:reached(replica, applied)) } else { replica != 0 }
+
+  @slots[replica].applied(replica)
+}
+
+pub fn System.thaw_first(edit self) {
+  claim never panics
+
+  @slots[0].thaw(0)
+}
+
+pub fn System.snapshot_first(edit self) -> Snapshot<S> {
+  claim never panics
+  claim every replica in 0..@count() { @holds(:snapshot_for(replica, result)) }
+  claim result.applied == @floor(0)
+
+  @slots[0].snapshot(0)
+}
+
+pub fn System.install(edit self, replica: Size, snapshot: Snapshot<S>) -> Size? {
+  proved require @holds(:snapshot_for(replica, snapshot))
+  claim never panics
+  claim if result is some(applied) {
+    @holds(:reached(replica, applied))
+  } else {
+    snapshot.applied < @floor(0)
+  }
+
+  @slots[replica].install(replica, snapshot)
+}
+
+pub fn System.position(edit self, replica: Size, first: Size) -> Size {
+  proved require @holds(:exists(replica)), @holds(:reached(0, first))
+  claim never panics
+  claim @holds(:reached(replica, result))
+
+  @slots[replica].position(replica, first)
+}
+
+pub fn System.replay(edit self, replica: Size, batch: Batch<Entry<S.Write>>) {
+  proved require @holds(:batch_for(replica, batch))
+  claim never panics
+
+  @slots[replica].replay(replica, batch)
+}
+
+pub fn System.help(edit self, replica: Size, reported: Size, batch: Batch<Entry<S.Write>>) {
+  proved require @holds(:batch_for(replica, batch)), @holds(:reached(0, reported))
+
+  @slots[replica].help(replica, reported, batch)
+}
+
+// The harm that the reports are there to prevent.
+pub proof fn no_needed_entry_is_overwritten<S: Structure>(system: System<S>, replica: Size) {
+  require replica < system.count(), system.slots[replica].replayer is not none
+  claim system.tail() - system.floor(replica) <= system.log.log.capacity
+}
+
+pub proof fn no_batch_leaves_a_gap<S: Structure>(
+  system: System<S>,
+  replica: Size,
+  batch: Batch<Entry<S.Write>>,
+) {
+  require system.holds(:batch_for(replica, batch))
+  claim if system.slots[replica].replayer is some(replayer) { batch.start <= replayer.applied }
+}
