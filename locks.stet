@@ -110,6 +110,9 @@ internal locked type Slot<S: Structure> {
   // The end of the latest write that it has been alerted to.
   alerted: Size = 0,
 
+  // The positions whose outcomes its earlier copies dropped, as their writers had been stopped.
+  abandoned: ProofOnly<List<Size>> = proof_only([]),
+
   // Slots are side by side in a list. This keeps them out of each other's cache lines.
   padding: [u8; 128] = [0; 128],
 }
@@ -125,6 +128,10 @@ internal locked type Slot<S: Structure> {
 
 // The fewest entries that a read here can see, now or later.
 internal spec fn Slot.floor(self) -> Int { @replayer?.applied else @earliest_start }
+
+internal spec fn Slot.has_abandoned(self, position: Int) -> Bool {
+  @abandoned.has(position) or (@replayer is some(replayer) and replayer.abandoned.has(position))
+}
 
 internal fn Slot.empty(patience: Size) -> Slot<S> { Slot { replayer: none, patience } }
 
@@ -222,6 +229,7 @@ pub Slot<S> is Slots<S> {
       return
     }
 
+    @abandoned = proof_only(@abandoned + replayer.abandoned)
     @replayer = none
     @earliest_start = reported
     @idle_writes = 0

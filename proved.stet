@@ -23,6 +23,9 @@ pub type System<S: Structure> {
   log: LockedLog<S>,
   slots: List<Slot<S>>,
   members: List<Member>,
+
+  // The positions whose writers have collected their outcomes.
+  collected: List<Size> = [],
 }
   claim @count() <= @log.max_replicas and @log.max_replicas == @slots.size == @members.size
   claim @slots.size > 0 and @slots[0].patience is none
@@ -46,6 +49,13 @@ pub type System<S: Structure> {
       }
   }
 
+  // Until its writer collects it, or is found to have been stopped, no outcome is lost.
+  claim every position in @collected { position < @tail() }
+  claim every position, entry in @log.log.history {
+    entry.origin < @count()
+      and (@collected.has(position) or keeps_outcome(@slots[entry.origin], position))
+  }
+
   // Whatever other threads do, a thread can go on relying on what it has learned.
   claim every method { @keeps_facts_of(old self) }
 
@@ -55,18 +65,31 @@ spec fn System.keeps_facts_of(self, before: System<S>) -> Bool {
   }
 }
 
+spec fn keeps_outcome<S: Structure>(slot: Slot<S>, position: Int) -> Bool {
+  if slot.has_abandoned(position) { return true }
+  slot.replayer is some(replayer)
+    and (replayer.applied <= position or replayer.has_outcome(position))
+}
+
 // The first number in each case is a replica's.
 pub spec type Fact<S: Structure> =
   | exists(Int)
-  | reached(Int, Int)                      // It will never be behind this position.
+  | reached(Int, Int)  // It will never be behind this position.
+  | had_copy_at(Int, Int)  // If that copy has gone, the log is a whole lap past this position.
   | batch_for(Int, Batch<Entry<S.Write>>)  // These are the log's entries, and leave it no gap.
-  | snapshot_for(Int, Snapshot<S>)         // This was taken after it was added.
-  | logged(Int)                            // The log has had this many entries.
+  | snapshot_for(Int, Snapshot<S>)  // This was taken after it was added.
+  | wrote(Int, Int)  // The write at this position was made through it.
+  | logged(Int)  // The log has had this many entries.
 
 pub spec fn System.holds(self, fact: Fact<S>) -> Bool {
   match fact {
     :exists(replica) => 0 <= replica < @count()
     :reached(replica, position) => 0 <= replica < @count() and position <= @floor(replica)
+    :had_copy_at(replica, position) => {
+      0 <= replica < @count()
+        and position <= @floor(replica)
+        and (@slots[replica].replayer is not none or position + @log.log.capacity <= @tail())
+    }
     :batch_for(replica, batch) => {
       end = batch.start + batch.entries.size
       0 <= replica < @count()
@@ -79,6 +102,7 @@ pub spec fn System.holds(self, fact: Fact<S>) -> Bool {
         and @begins_with(snapshot.past)
         and @members[replica].start <= snapshot.applied
     }
+    :wrote(replica, position) => @log.log.history.get(position)?.origin == replica
     :logged(end) => end <= @tail()
   }
 }
@@ -91,6 +115,11 @@ spec fn System.floor(self, replica: Int) -> Int { @slots.get(replica)?.floor() e
 // was added, and so is no earlier than its start.
 spec fn System.lowest(self, replica: Int) -> Int {
   max(@floor(replica), @members.get(replica)?.start else 0)
+}
+
+// A plain structure that has been given the log's first entries.
+spec fn System.past(self, end: Int) -> Past<S> {
+  Past { initial: @initial, entries: @log.log.history[..max(0, min(end, @log.log.history.size))] }
 }
 
 spec fn System.begins_with(self, past: Past<S>) -> Bool {
@@ -135,12 +164,14 @@ pub fn System.has_replica(self, replica: Size) -> Bool {
 }
 
 pub fn System.append(edit self, entry: Entry<S.Write>, applied: Size) -> SharedLog.append<S> {
-  proved require @holds(:reached(entry.origin, applied))
+  proved require @holds(:had_copy_at(entry.origin, applied))
   claim never panics except [log.Log.append]  // Its count of entries could overflow.
   claim if result is :added(batch, _) {
     identical(@log.log.history, old @log.log.history + [entry])
       and @holds(:batch_for(entry.origin, batch))
       and batch.start + batch.entries.size == @tail()
+      and @holds(:wrote(entry.origin, @tail() - 1))
+      and not @collected.has(@tail() - 1)
   } else {
     identical(@log.log.history, old @log.log.history)
   }
@@ -149,6 +180,7 @@ pub fn System.append(edit self, entry: Entry<S.Write>, applied: Size) -> SharedL
     @holds(:exists(laggard.replica))
       and @holds(:reached(0, laggard.reported))
       and @holds(:logged(laggard.tail))
+      and laggard.reported + @log.log.capacity <= laggard.tail
   }
 
   @log.append(entry, applied)
@@ -174,7 +206,7 @@ pub fn System.report(edit self, replica: Size, applied: Size) {
 pub fn System.applied(self, replica: Size) -> Size? {
   proved require @holds(:exists(replica))
   claim never panics
-  claim if result is some(applied) { @holds(:reached(replica, applied)) } else { replica != 0 }
+  claim if result is some(applied) { @holds(:had_copy_at(replica, applied)) } else { replica != 0 }
 
   @slots[replica].applied(replica)
 }
@@ -197,7 +229,7 @@ pub fn System.install(edit self, replica: Size, snapshot: Snapshot<S>) -> Size? 
   proved require @holds(:snapshot_for(replica, snapshot))
   claim never panics
   claim if result is some(applied) {
-    @holds(:reached(replica, applied))
+    @holds(:had_copy_at(replica, applied))
   } else {
     snapshot.applied < @floor(0)
   }
@@ -222,8 +254,33 @@ pub fn System.replay(edit self, replica: Size, batch: Batch<Entry<S.Write>>) {
 
 pub fn System.help(edit self, replica: Size, reported: Size, batch: Batch<Entry<S.Write>>) {
   proved require @holds(:batch_for(replica, batch)), @holds(:reached(0, reported))
+  proved require reported + @log.log.capacity <= batch.start + batch.entries.size
 
   @slots[replica].help(replica, reported, batch)
+}
+
+// A write's last step. Two of its conditions aren't facts. Nobody else has collected the outcome,
+// since only this thread has the batch, and it isn't abandoned, since this thread is still running.
+pub fn System.replay_and_collect(
+  edit self,
+  replica: Size,
+  batch: Batch<Entry<S.Write>>,
+) -> S.Outcome {
+  spec position = batch.start + batch.entries.size - 1
+
+  proved require @holds(:batch_for(replica, batch)), @holds(:wrote(replica, position))
+  proved require not @collected.has(position), not @slots[replica].has_abandoned(position)
+  claim never panics
+
+  // The writer gets what a plain structure would return for its own write, whoever applied it.
+  claim @past(@tail()).is_outcome(position, result)
+
+  prove @log.log.history[position].origin == replica
+  prove batch.entries.size == 0 or batch.entries[batch.entries.size - 1].origin == replica
+  prove keeps_outcome(@slots[replica], position)
+  outcome = @slots[replica].replay_and_collect(replica, batch)
+  @collected.push(batch.end() - 1)
+  outcome
 }
 
 // The harm that the reports are there to prevent.
