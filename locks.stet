@@ -105,10 +105,10 @@ internal locked type Slot<S: Structure> {
   internal readonly patience: Size?,
 
   // Whether the replica is known to have every finished write, with no need to look at its notice.
-  is_current: Bool = false,
+  internal readonly is_current: Bool = false,
 
   // The end of the latest write that it has been alerted to.
-  alerted: Size = 0,
+  internal readonly alerted: Size = 0,
 
   // The positions whose outcomes its earlier copies dropped, as their writers had been stopped.
   abandoned: ProofOnly<List<Size>> = proof_only([]),

@@ -26,11 +26,11 @@ internal port Notices<S: Structure> {
 internal data Advice { needed: Size, is_subscribed: Bool }
 
 internal locked type Notice<S: Structure> {
-  needed: Size = 0,
+  internal readonly needed: Size = 0,
   reads_until_quiet: Size = quiet_reads,
 
   // What was needed when the replica subscribed.
-  subscribed_at: Size? = none,
+  internal readonly subscribed_at: Size? = none,
 
   // How many writers this subscription has sent to alert the replica.
   writers_sent: Size = 0,
@@ -52,7 +52,7 @@ internal locked type Notice<S: Structure> {
 internal fn Notice.new() -> Notice<S> { Notice {} }
 
 pub Notice<S> is Notices<S> {
-  fn consult(edit self, _replica: Int) -> Advice {
+  internal fn consult(edit self, _replica: Int) -> Advice {
     claim result.needed == @needed and @needed == old @needed
     claim result.is_subscribed == (@subscribed_at == @needed)
 
@@ -68,7 +68,7 @@ pub Notice<S> is Notices<S> {
 
   // Writers get here in any order. The subscription stays until one of them has alerted the
   // replica, or a second writer could finish while the first is still on its way there.
-  fn announce(edit self, _replica: Int, end: Size) -> Bool {
+  internal fn announce(edit self, _replica: Int, end: Size) -> Bool {
     claim @needed == max(old @needed, end)
     claim result == (@subscribed_at is some(at) and at < end)
 
@@ -79,7 +79,7 @@ pub Notice<S> is Notices<S> {
     true
   }
 
-  fn unsubscribe(edit self, _replica: Int, alerted: Size) {
+  internal fn unsubscribe(edit self, _replica: Int, alerted: Size) {
     // An alert for a write that the subscription began after doesn't end it.
     claim @subscribed_at == old @subscribed_at or (old @subscribed_at is some(at) and at < alerted)
 

@@ -1,12 +1,14 @@
 // Proves what threads can do together, however their steps are interleaved. Nothing here is run.
 //
-// A System is the real log and slots, and has a method for each step that a thread can take. Any
-// step may come at any time, so long as its thread has learned the *facts* that it requires. Each
-// step says which facts its result teaches, and no step makes a fact false. So the System's claims
-// hold after any number of threads have taken any steps, and wherever some of them have stopped.
+// A System is the real log, slots and notices, and has a method for each step that a thread can
+// take. Any step may come at any time, so long as its thread has learned the *facts* that it
+// requires. Each step says which facts its result teaches, and no step makes a fact false. So the
+// System's claims hold after any number of threads have taken any steps, and wherever some of them
+// have stopped.
 
-import ./locks { LockedLog, SharedLog, Slot }
+import ./locks { Attempt, LockedLog, SharedLog, Slot }
 import ./log { Batch, Capacity }
+import ./notices { Advice, Notice }
 import ./past { Past }
 import ./replayer { Entry, Snapshot }
 import ./replicas
@@ -16,18 +18,29 @@ import ./structure { Structure }
 data Member {
   // What the log took as its first report.
   start: Size = 0,
+
+  // The log's tail when it was added. Its join tells it of the writes before this.
+  added_at: Size = 0,
+
+  // The end of the latest write that it has been told of, with an alert if it needed one.
+  told: Size = 0,
 }
 
 pub type System<S: Structure> {
   initial: S,
   log: LockedLog<S>,
   slots: List<Slot<S>>,
+  notices: List<Notice<S>>,
   members: List<Member>,
 
   // The positions whose writers have collected their outcomes.
   collected: List<Size> = [],
+
+  // The end of the latest write that has finished.
+  finished: Size = 0,
 }
-  claim @count() <= @log.max_replicas and @log.max_replicas == @slots.size == @members.size
+  claim @count() <= @log.max_replicas
+    and @log.max_replicas == @slots.size == @notices.size == @members.size
   claim @slots.size > 0 and @slots[0].patience is none
   claim every replica in 1..@slots.size { replica < @count() or @slots[replica].replayer is none }
   claim @count() > 0 or @tail() == 0
@@ -56,8 +69,24 @@ pub type System<S: Structure> {
       and (@collected.has(position) or keeps_outcome(@slots[entry.origin], position))
   }
 
+  // A replica has every finished write or has been told of it, unless it's still joining.
+  claim @finished <= @tail()
+  claim every replica in 0..@count() {
+    @finished <= max(@floor(replica), max(@members[replica].told, @members[replica].added_at))
+  }
+
+  // What it has been told is in its notice, and if its reads skip that, it's in its copy too.
+  claim every replica, notice in @notices {
+    told = @members[replica].told
+    slot = @slots[replica]
+    told <= notice.needed <= @tail()
+      and if slot.is_current {
+        notice.subscribed_at is some(at) and max(told, slot.alerted) <= at <= slot.floor()
+      }
+  }
+
   // Whatever other threads do, a thread can go on relying on what it has learned.
-  claim every method { @keeps_facts_of(old self) }
+  claim every method { @keeps_facts_of(old self) and @finished >= old @finished }
 
 spec fn System.keeps_facts_of(self, before: System<S>) -> Bool {
   every fact: Fact<S> {
@@ -79,6 +108,14 @@ pub spec type Fact<S: Structure> =
   | batch_for(Int, Batch<Entry<S.Write>>)  // These are the log's entries, and leave it no gap.
   | snapshot_for(Int, Snapshot<S>)  // This was taken after it was added.
   | wrote(Int, Int)  // The write at this position was made through it.
+  | added_at(Int, Int)
+  | announced(Int, Int)  // This position is in its notice.
+  | alerted(Int, Int)
+  | told(Int, Int)        // It was announced, and then alerted if the notice asked for that.
+  | joined(Int)           // It has been told of all that came before it was added.
+  | subscribed(Int, Int)  // If a later write has finished, that has alerted it.
+  | shows(Int, Int, Int)  // Once it has the first position, it has the second.
+  | first_replicas(Int, Int)
   | logged(Int)  // The log has had this many entries.
 
 pub spec fn System.holds(self, fact: Fact<S>) -> Bool {
@@ -103,6 +140,23 @@ pub spec fn System.holds(self, fact: Fact<S>) -> Bool {
         and @members[replica].start <= snapshot.applied
     }
     :wrote(replica, position) => @log.log.history.get(position)?.origin == replica
+    :added_at(replica, tail) => 0 <= replica < @count() and @members[replica].added_at == tail
+    :announced(replica, end) => 0 <= replica < @count() and end <= @notices[replica].needed
+    :alerted(replica, end) => 0 <= replica < @count() and end <= @slots[replica].alerted
+    :told(replica, end) => 0 <= replica < @count() and end <= @members[replica].told
+    :joined(replica) =>
+      0 <= replica < @count() and @members[replica].added_at <= @members[replica].told
+    :subscribed(replica, at) => {
+      0 <= replica < @count()
+        and (@slots[replica].alerted > at
+          or (@notices[replica].subscribed_at == at and @members[replica].told <= at))
+    }
+    :shows(replica, needed, end) => 0 <= replica < @count() and end <= max(needed, @floor(replica))
+    :first_replicas(count, end) => {
+      0 <= count <= @count()
+        and end <= @tail()
+        and every replica in count..@count() { end <= @members[replica].added_at }
+    }
     :logged(end) => end <= @tail()
   }
 }
@@ -143,6 +197,7 @@ pub fn System.new(
     initial,
     log: state.log,
     slots: state.slots,
+    notices: state.notices,
     members: List.filled(max_replicas, Member {}),
   }
 }
@@ -150,10 +205,12 @@ pub fn System.new(
 // The log's steps.
 
 pub fn System.add_replica(edit self) -> (Size, Size)? {
-  claim if result is some((replica, tail)) { @holds(:exists(replica)) and @holds(:logged(tail)) }
+  claim if result is some((replica, tail)) {
+    @holds(:added_at(replica, tail)) and @holds(:logged(tail))
+  }
 
   (replica, tail) = try @log.add_replica()
-  @members[replica] = Member { start: @log.log.reported_by(replica) }
+  @members[replica] = Member { start: @log.log.reported_by(replica), added_at: tail }
   (replica, tail)
 }
 
@@ -166,12 +223,13 @@ pub fn System.has_replica(self, replica: Size) -> Bool {
 pub fn System.append(edit self, entry: Entry<S.Write>, applied: Size) -> SharedLog.append<S> {
   proved require @holds(:had_copy_at(entry.origin, applied))
   claim never panics except [log.Log.append]  // Its count of entries could overflow.
-  claim if result is :added(batch, _) {
+  claim if result is :added(batch, count) {
     identical(@log.log.history, old @log.log.history + [entry])
       and @holds(:batch_for(entry.origin, batch))
       and batch.start + batch.entries.size == @tail()
       and @holds(:wrote(entry.origin, @tail() - 1))
       and not @collected.has(@tail() - 1)
+      and @holds(:first_replicas(count, @tail()))
   } else {
     identical(@log.log.history, old @log.log.history)
   }
@@ -265,22 +323,128 @@ pub fn System.replay_and_collect(
   edit self,
   replica: Size,
   batch: Batch<Entry<S.Write>>,
+  count: Size,
 ) -> S.Outcome {
   spec position = batch.start + batch.entries.size - 1
 
   proved require @holds(:batch_for(replica, batch)), @holds(:wrote(replica, position))
+  proved require @holds(:first_replicas(count, position + 1))
+  proved require every other in 0..count { other == replica or @holds(:told(other, position + 1)) }
   proved require not @collected.has(position), not @slots[replica].has_abandoned(position)
   claim never panics
 
   // The writer gets what a plain structure would return for its own write, whoever applied it.
   claim @past(@tail()).is_outcome(position, result)
+  claim @finished > position
 
   prove @log.log.history[position].origin == replica
   prove batch.entries.size == 0 or batch.entries[batch.entries.size - 1].origin == replica
   prove keeps_outcome(@slots[replica], position)
   outcome = @slots[replica].replay_and_collect(replica, batch)
   @collected.push(batch.end() - 1)
+  @finished = max(@finished, batch.end())
   outcome
+}
+
+// Telling a replica of a write.
+
+pub fn System.announce(edit self, replica: Size, end: Size) -> Bool {
+  proved require @holds(:exists(replica)), @holds(:logged(end))
+  claim @holds(:announced(replica, end)) and (result or @holds(:told(replica, end)))
+
+  needs_alert = @notices[replica].announce(replica, end)
+  if not needs_alert { @members[replica].told = max(@members[replica].told, end) }
+  needs_alert
+}
+
+pub fn System.alert(edit self, replica: Size, end: Size) {
+  proved require @holds(:announced(replica, end))
+  claim @holds(:alerted(replica, end)) and @holds(:told(replica, end))
+
+  @slots[replica].alert(replica, end)
+  @members[replica].told = max(@members[replica].told, end)
+}
+
+pub fn System.unsubscribe(edit self, replica: Size, alerted: Size) {
+  proved require @holds(:alerted(replica, alerted))
+
+  @notices[replica].unsubscribe(replica, alerted)
+}
+
+// A read's steps.
+
+pub fn System.answer_if_current(self, replica: Size, query: S.Query) -> Attempt<S.Answer> {
+  proved require @holds(:joined(replica))
+  claim never panics
+  claim @is_sound(result, replica, query, @finished)
+
+  @slots[replica].answer_if_current(replica, query)
+}
+
+pub fn System.consult(edit self, replica: Size) -> Advice {
+  proved require @holds(:joined(replica))
+  claim @holds(:shows(replica, result.needed, old @finished)) and @holds(:logged(result.needed))
+  claim if result.is_subscribed { @holds(:subscribed(replica, result.needed)) }
+
+  @notices[replica].consult(replica)
+}
+
+pub fn System.mark_current(edit self, replica: Size, needed: Size) {
+  proved require @holds(:subscribed(replica, needed))
+
+  @slots[replica].mark_current(replica, needed)
+}
+
+// `finished` is what it was when this read consulted its notice.
+pub fn System.answer_unless_behind(
+  self,
+  replica: Size,
+  needed: Size,
+  query: S.Query,
+  finished: Size,
+) -> Attempt<S.Answer> {
+  proved require @holds(:shows(replica, needed, finished))
+  claim never panics
+  claim @is_sound(result, replica, query, finished)
+
+  @slots[replica].answer_unless_behind(replica, needed, query)
+}
+
+// An answer is what a plain structure would give after the log's first entries, which include every
+// write up to `finished`.
+spec fn System.is_sound(
+  self,
+  attempt: Attempt<S.Answer>,
+  replica: Int,
+  query: S.Query,
+  finished: Int,
+) -> Bool {
+  match attempt {
+    :answered(answer) =>
+      finished <= @floor(replica) <= @tail() and @past(@floor(replica)).is_answer(query, answer)
+    :unsure(some(applied)) => @holds(:had_copy_at(replica, applied))
+    :unsure(none) => true
+  }
+}
+
+// A thread can put what it has learned together in these ways.
+pub proof fn one_fact_gives_another<S: Structure>(system: System<S>, replica: Int, position: Int) {
+  claim if system.holds(:had_copy_at(replica, position)) {
+    system.holds(:reached(replica, position))
+  }
+
+  claim if system.holds(:exists(replica)) { system.holds(:exists(0)) }
+  claim if system.holds(:joined(replica)) { system.holds(:exists(replica)) }
+  claim if system.holds(:added_at(replica, position)) {
+    system.holds(:exists(replica))
+      and if system.holds(:told(replica, position)) { system.holds(:joined(replica)) }
+  }
+
+  claim every count: Size {
+    if system.holds(:first_replicas(count, position)) and 0 <= replica < count {
+      system.holds(:exists(replica)) and system.holds(:logged(position))
+    }
+  }
 }
 
 // The harm that the reports are there to prevent.
