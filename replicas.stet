@@ -56,7 +56,7 @@ pub fn new<S: Structure>(
 
 // Refers to one replica. It's only a number, so give a copy to each thread of the group, and use it
 // only inside the `with` block that it joined.
-pub type Replica<S: Structure> { number: Size }
+pub type Replica<S: Structure> { internal readonly number: Size }
 
 Replica is Equal
 
