@@ -15,6 +15,31 @@ pub type Call<S: Structure> = join | read(S.Query) | write(S.Write)
 pub fn any_call<S: Structure>(handle: Replica<S>, call: Call<S>) {
   spec own = handle.number
 
+  // A new kind of step needs a method in proved.stet, and a rule here.
+  claim never uses SharedLog except [
+    SharedLog.add_replica,
+    SharedLog.has_replica,
+    SharedLog.append,
+    SharedLog.fetch,
+    SharedLog.report,
+  ]
+  claim never uses Notices except [Notices.consult, Notices.announce, Notices.unsubscribe]
+  claim never uses Slots except [
+    Slots.answer_if_current,
+    Slots.answer_unless_behind,
+    Slots.applied,
+    Slots.is_frozen,
+    Slots.mark_current,
+    Slots.alert,
+    Slots.snapshot,
+    Slots.thaw,
+    Slots.install,
+    Slots.position,
+    Slots.replay,
+    Slots.help,
+    Slots.replay_and_collect,
+  ]
+
   claim before SharedLog<S>.append(entry, applied) {
     entry.origin == own and had_copy_at<S>(own, applied)
   }
@@ -99,6 +124,84 @@ pub fn any_call<S: Structure>(handle: Replica<S>, call: Call<S>) {
     :read(query) => _ = handle.read(query)
     :write(write) => _ = handle.write(write)
   }
+}
+
+// A replica isn't handed out until it has been told of the writes that came before it.
+pub fn any_join<S: Structure>() -> Replica<S> {
+  claim fails == (SharedLog<S>.add_replica returned none)
+  claim if succeeds {
+    last SharedLog<S>.add_replica returned some((number, tail))
+      and number == result.number
+      and has_told<S>(number, tail)
+  }
+
+  replicas.join<S>()
+}
+
+pub fn any_write<S: Structure>(handle: Replica<S>, write: S.Write) -> S.Outcome {
+  // The caller's write goes in the log once at most, wherever the call is stopped.
+  claim before SharedLog<S>.append(entry, _) {
+    identical(entry.write.value, write) and not SharedLog<S>.append returned :added(_, _)
+  }
+
+  claim last Slots<S>.replay_and_collect returned outcome and identical(outcome, result)
+
+  // A laggard is only helped along if it's still where the full log found it.
+  claim before SharedLog<S>.fetch(replica, applied, _) {
+    last SharedLog<S>.append returned :full(laggard)
+      and replica == laggard.replica
+      and applied == laggard.reported
+  }
+
+  handle.write(write)
+}
+
+pub fn any_read<S: Structure>(handle: Replica<S>, query: S.Query) -> S.Answer {
+  spec own = handle.number
+
+  // It returns the answer to the caller's query.
+  claim before Slots<S>.answer_if_current(_, asked) { identical(asked, query) }
+  claim before Slots<S>.answer_unless_behind(_, _, asked) { identical(asked, query) }
+  claim (last Slots<S>.answer_if_current returned :answered(answer) and identical(answer, result))
+    or (last Slots<S>.answer_unless_behind returned :answered(answer) and identical(answer, result))
+
+  // It never changes the log, and only goes there or to the first replica if its own is behind or
+  // has no copy. It catches up to its notice as it first found it, and no further.
+  claim never uses SharedLog except [SharedLog.fetch, SharedLog.has_replica]
+  claim Notices<S>.consult.calls.size <= 1
+  claim before Notices<S>.consult(_) { Slots<S>.answer_if_current returned :unsure(_) }
+  claim before SharedLog<S>.has_replica(_) { found_no_copy<S>() }
+  claim before Slots<S>.snapshot(_) { found_no_copy<S>() }
+  claim before SharedLog<S>.fetch(replica, applied, end) {
+    replica == own
+      and applied < end
+      and last Notices<S>.consult returned advice
+      and end == advice.needed
+  }
+
+  claim before Slots<S>.thaw(_) {
+    found_behind<S>() or found_no_copy<S>() or Slots<S>.answer_unless_behind returned :unsure(_)
+  }
+
+  // Its other steps are on its own replica.
+  claim before Slots<S>.is_frozen(replica) { replica == own }
+  claim never uses Notices except [Notices.consult]
+  claim never uses Slots.applied
+  claim never uses Slots.position
+  claim never uses Slots.help
+
+  handle.read(query)
+}
+
+spec fn found_no_copy<S: Structure>() -> Bool {
+  Slots<S>.answer_if_current returned :unsure(none)
+    or Slots<S>.answer_unless_behind returned :unsure(none)
+}
+
+spec fn found_behind<S: Structure>() -> Bool {
+  last Slots<S>.answer_if_current returned :unsure(some(applied))
+    and last Notices<S>.consult returned advice
+    and applied < advice.needed
 }
 
 spec fn had_copy_at<S: Structure>(replica: Int, applied: Size) -> Bool {

@@ -18,6 +18,11 @@ import ./notices { Advice, Notice, Notices }
 import ./replayer { Entry }
 import ./structure
 
+// call_order.stet proves the order of these three functions' steps, so nothing else takes any.
+claim never uses SharedLog except [join, Replica.read, Replica.write]
+claim never uses Slots except [join, Replica.read, Replica.write]
+claim never uses Notices except [join, Replica.read, Replica.write]
+
 pub type Capacity = log.Capacity
 
 // What a structure has to provide: `apply` for its writes, and `answer` for its queries.
@@ -93,6 +98,8 @@ fn read_by_notice<S: Structure>(replica: Size, applied: Size?, query: S.Query) -
   // This only goes around again if a helper frees the replica's copy partway through.
   var last_seen = applied
   loop {
+    invariant last_seen == applied or Slots<S>.answer_unless_behind returned :unsure(_)
+
     start = last_seen else fill_slot<S>(replica)
     if start < needed {
       prepare_to_replay<S>(replica)
