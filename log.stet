@@ -61,7 +61,7 @@ pub fn Log.add_replica(edit self) -> Size {
 }
 
 // Adds an entry and returns none. If that would overwrite one that a replica may need, it changes
-// nothing, and returns the replica that's furthest behind.
+// nothing, and returns the replica that's furthest behind. Of several, that's the first to join.
 pub fn Log.append(edit self, take entry: T) -> Laggard? {
   claim (result is none) == (old @reported).all(applied => old @tail - applied < @capacity)
   claim if result is some(laggard) {
@@ -69,6 +69,7 @@ pub fn Log.append(edit self, take entry: T) -> Laggard? {
       and laggard.tail == @tail
       and @reported.get(laggard.replica) == laggard.reported
       and every applied in @reported { laggard.reported <= applied }
+      and every earlier in 0..laggard.replica { laggard.reported < @reported[earlier] }
   } else {
     identical(@history, old @history + [old entry]) and @reported == old @reported
   }

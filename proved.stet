@@ -188,9 +188,8 @@ pub fn System.new(
   max_replicas: Capacity,
   idle_writes: Capacity,
 ) -> System<S> {
-  claim identical(result.initial, initial)
-    and result.tail() == 0
-    and result.log.log.capacity == log_size
+  claim identical(result.initial, initial) and result.tail() == 0
+  claim result.log.log.capacity == log_size and result.slots.size == max_replicas
 
   state = replicas.new(initial, log_size, max_replicas, idle_writes)
   System {
@@ -205,6 +204,7 @@ pub fn System.new(
 // The log's steps.
 
 pub fn System.add_replica(edit self) -> (Size, Size)? {
+  claim (result is none) == ((old self).count() == @slots.size)
   claim if result is some((replica, tail)) {
     @holds(:added_at(replica, tail)) and @holds(:logged(tail))
   }
@@ -241,6 +241,16 @@ pub fn System.append(edit self, entry: Entry<S.Write>, applied: Size) -> SharedL
       and laggard.reported + @log.log.capacity <= laggard.tail
   }
 
+  // No replica is further behind than a laggard that's still at its report. The first replica is
+  // ahead of any other laggard, so one with no copy gets out of the way by following it.
+  claim if result is :full(laggard) {
+    every replica in 0..@count() { laggard.reported <= @lowest(replica) }
+      and (laggard.replica == 0 or @holds(:reached(0, laggard.reported + 1)))
+  }
+
+  // A writer only has to look again if its replica has moved.
+  claim if result is :outdated { applied < @lowest(entry.origin) }
+
   @log.append(entry, applied)
 }
 
@@ -255,6 +265,7 @@ pub fn System.fetch(self, replica: Size, applied: Size, end: Size) -> Batch<Entr
 pub fn System.report(edit self, replica: Size, applied: Size) {
   proved require @holds(:reached(replica, applied))
   claim never panics
+  claim @log.log.reported[replica] >= applied
 
   @log.report(replica, applied)
 }
