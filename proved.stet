@@ -4,7 +4,7 @@
 // take. Any step may come at any time, so long as its thread has learned the *facts* that it
 // requires. Each step says which facts its result teaches, and no step makes a fact false. So the
 // System's claims hold after any number of threads have taken any steps, and wherever some of them
-// have stopped.
+// have stopped. call_order.stet proves that the real calls learn those facts first.
 
 import ./locks { Attempt, LockedLog, SharedLog, Slot }
 import ./log { Batch, Capacity }
@@ -100,22 +100,22 @@ spec fn keeps_outcome<S: Structure>(slot: Slot<S>, position: Int) -> Bool {
     and (replayer.applied <= position or replayer.has_outcome(position))
 }
 
-// The first number in each case is a replica's.
+// What a thread can learn. All but the last are about a replica, whose number comes first.
 pub spec type Fact<S: Structure> =
   | exists(Int)
+  | added_at(Int, Int)  // This was the log's tail when it was added.
+  | added_after(Int, Int)  // It and every later replica are added at this position or later.
+  | joined(Int)  // It has been told of all that came before it was added.
   | reached(Int, Int)  // It will never be behind this position.
   | had_copy_at(Int, Int)  // If that copy has gone, the log is a whole lap past this position.
   | batch_for(Int, Batch<Entry<S.Write>>)  // These are the log's entries, and leave it no gap.
   | snapshot_for(Int, Snapshot<S>)  // This was taken after it was added.
   | wrote(Int, Int)  // The write at this position was made through it.
-  | added_at(Int, Int)
-  | announced(Int, Int)  // This position is in its notice.
-  | alerted(Int, Int)
-  | told(Int, Int)        // It was announced, and then alerted if the notice asked for that.
-  | joined(Int)           // It has been told of all that came before it was added.
-  | subscribed(Int, Int)  // If a later write has finished, that has alerted it.
-  | shows(Int, Int, Int)  // Once it has the first position, it has the second.
-  | first_replicas(Int, Int)
+  | announced(Int, Int)  // Its notice has got to this position.
+  | alerted(Int, Int)  // Its slot has been alerted up to this position.
+  | told(Int, Int)  // This was announced, with an alert if the notice asked for one.
+  | subscribed(Int, Int)  // It subscribed here, and isn't told of more without an alert.
+  | shows(Int, Int, Int)  // Whenever it's at the first position or later, it has the second.
   | logged(Int)  // The log has had this many entries.
 
 pub spec fn System.holds(self, fact: Fact<S>) -> Bool {
@@ -152,7 +152,7 @@ pub spec fn System.holds(self, fact: Fact<S>) -> Bool {
           or (@notices[replica].subscribed_at == at and @members[replica].told <= at))
     }
     :shows(replica, needed, end) => 0 <= replica < @count() and end <= max(needed, @floor(replica))
-    :first_replicas(count, end) => {
+    :added_after(count, end) => {
       0 <= count <= @count()
         and end <= @tail()
         and every replica in count..@count() { end <= @members[replica].added_at }
@@ -229,7 +229,7 @@ pub fn System.append(edit self, entry: Entry<S.Write>, applied: Size) -> SharedL
       and batch.start + batch.entries.size == @tail()
       and @holds(:wrote(entry.origin, @tail() - 1))
       and not @collected.has(@tail() - 1)
-      and @holds(:first_replicas(count, @tail()))
+      and @holds(:added_after(count, @tail()))
   } else {
     identical(@log.log.history, old @log.log.history)
   }
@@ -270,12 +270,16 @@ pub fn System.report(edit self, replica: Size, applied: Size) {
   @log.report(replica, applied)
 }
 
-// A slot's steps.
+// A slot's steps. `is_frozen` has none, since it changes nothing and nothing rests on its answer.
 
 pub fn System.applied(self, replica: Size) -> Size? {
   proved require @holds(:exists(replica))
   claim never panics
-  claim if result is some(applied) { @holds(:had_copy_at(replica, applied)) } else { replica != 0 }
+  claim if result is some(applied) {
+    applied == @floor(replica) and @holds(:had_copy_at(replica, applied))
+  } else {
+    replica != 0 and @slots[replica].replayer is none
+  }
 
   @slots[replica].applied(replica)
 }
@@ -317,6 +321,9 @@ pub fn System.position(edit self, replica: Size, first: Size) -> Size {
 pub fn System.replay(edit self, replica: Size, batch: Batch<Entry<S.Write>>) {
   proved require @holds(:batch_for(replica, batch))
   claim never panics
+  claim if @slots[replica].replayer is some(replayer) {
+    replayer.applied == max((old self).floor(replica), batch.start + batch.entries.size)
+  }
 
   @slots[replica].replay(replica, batch)
 }
@@ -339,7 +346,7 @@ pub fn System.replay_and_collect(
   spec position = batch.start + batch.entries.size - 1
 
   proved require @holds(:batch_for(replica, batch)), @holds(:wrote(replica, position))
-  proved require @holds(:first_replicas(count, position + 1))
+  proved require @holds(:added_after(count, position + 1))
   proved require every other in 0..count { other == replica or @holds(:told(other, position + 1)) }
   proved require not @collected.has(position), not @slots[replica].has_abandoned(position)
   claim never panics
@@ -388,6 +395,8 @@ pub fn System.answer_if_current(self, replica: Size, query: S.Query) -> Attempt<
   proved require @holds(:joined(replica))
   claim never panics
   claim @is_sound(result, replica, query, @finished)
+  claim (result is :answered(_))
+    == (@slots[replica].replayer is not none and @slots[replica].is_current)
 
   @slots[replica].answer_if_current(replica, query)
 }
@@ -417,12 +426,14 @@ pub fn System.answer_unless_behind(
   proved require @holds(:shows(replica, needed, finished))
   claim never panics
   claim @is_sound(result, replica, query, finished)
+  claim (result is :answered(_))
+    == (@slots[replica].replayer is some(replayer) and replayer.applied >= needed)
 
   @slots[replica].answer_unless_behind(replica, needed, query)
 }
 
 // An answer is what a plain structure would give after the log's first entries, which include every
-// write up to `finished`.
+// write up to `finished`. A replica that doesn't answer says just where it is.
 spec fn System.is_sound(
   self,
   attempt: Attempt<S.Answer>,
@@ -433,8 +444,8 @@ spec fn System.is_sound(
   match attempt {
     :answered(answer) =>
       finished <= @floor(replica) <= @tail() and @past(@floor(replica)).is_answer(query, answer)
-    :unsure(some(applied)) => @holds(:had_copy_at(replica, applied))
-    :unsure(none) => true
+    :unsure(some(applied)) => applied == @floor(replica) and @holds(:had_copy_at(replica, applied))
+    :unsure(none) => @slots.get(replica) is some(slot) and slot.replayer is none
   }
 }
 
@@ -452,7 +463,7 @@ pub proof fn one_fact_gives_another<S: Structure>(system: System<S>, replica: In
   }
 
   claim every count: Size {
-    if system.holds(:first_replicas(count, position)) and 0 <= replica < count {
+    if system.holds(:added_after(count, position)) and 0 <= replica < count {
       system.holds(:exists(replica)) and system.holds(:logged(position))
     }
   }
