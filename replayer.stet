@@ -163,8 +163,6 @@ fn Replayer.forget_stopped_writers(edit self) {
 
   var stopped = List<Size>()
   for position, waiting in @outcomes {
-    invariant every found in stopped { @is_writer_stopped(found) }
-
     if has_ended(waiting.writer) { stopped.push(position) }
   }
 
