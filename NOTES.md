@@ -1,9 +1,10 @@
 # Notes
 
 ## Open questions
+- Should a write count as a side effect of its request? Like an edit under Stet's own lock, it doesn't, so a request that a limit stops after its write is reported as having had no effect, and may be retried. `tasks.mark_side_effect` in `write` would change that, but would also stop the retries of requests whose writes are safe to repeat.
 - Once one replica has shown a write that hasn't returned yet, must all of them show it? SPEC.md only promises finished writes, and promising more would send readers to the log during every write, so they needn't.
 - Should a replica be able to leave? SPEC.md only speaks of joining, so a replica lasts as long as the shared structure does, though one that nobody uses gives up its copy.
-- May a read wait for a copy to be made? SPEC.md says that reads must stay quick, and TICKET.md asks for little memory with idle replicas. So a new or long-idle replica has no copy, and calls wait once while it gets one. If no read should ever pay for that, `join` would have to make the copy, and keep it.
+- May a read wait for a copy to be made? SPEC.md says that reads must stay quick, and the tuning ticket asked for little memory with idle replicas. So a new or long-idle replica has no copy, and calls wait once while it gets one. If no read should ever pay for that, `join` would have to make the copy, and keep it.
 - SPEC.md gives no sizes. The log's size, the most replicas and how long an idle one keeps its copy are options. There has to be a most, since the replicas' locks are all made at the start.
 
 ## Rules that must always hold
@@ -18,3 +19,4 @@
 - A replica that's helped is taken to the end of the log, if it has a copy and keeps it. One with no copy counts as being where the first replica is. Of several that are equally far behind, the one that joined first is helped first.
 - A replica keeps its copy, however idle, while a writer is still due an outcome from it.
 - If a limit stops a request in the middle of a write, that write happens on every replica or on none. If it happens, some replicas may not show it until the next write.
+- A join that a limit stops may still use up one of the `max_replicas` places. It holds nobody up.

@@ -54,6 +54,7 @@ For several kinds of write or query, use a variant, as demo/ does. Build that wi
 
 - **A panic in `apply` ends the process,** as in any method that edits a locked value. Refuse a bad write by its outcome.
 - **A write that hasn't returned yet may show on one replica before another.** No replica ever goes backward.
+- **A write that a limit stopped may still have happened,** even if the stop's report says that it had no side effect. Only retry one that's safe to repeat.
 - **Structures of different types can be shared at once.** A replica reaches the nearest `with` for its type, so to share two of one type, wrap one in a type of its own.
 - **Join once for each group, and not for each request.** A replica lasts until the `with` block ends.
 - **A replica's copy is made when it's needed, and not by `join`.** Once a new replica has been used, the next write has to copy the structure, and calls on that replica and on the first one wait for that. It takes a millisecond or two for 20,000 routes. If the structure is huge, or requests have a tight CPU limit, write once through each replica before you serve.
@@ -95,11 +96,25 @@ bench/main.stet compares replicas with one lock, in millions of calls a second.
 Stet's own lock already lets readers run side by side, so measure before you switch. Replicas win where writers and slow readers hold everyone else up. Elsewhere one lock is somewhat faster, since a write has to tell every replica, and the copies need more cache. Start with a replica for each core. More than four cores haven't been timed.
 
 ## What's proved, and what's tested
-These are proved of the log, for any size and any number of replicas, at the types of entry that this project uses:
-- It never holds more entries than its size, and never overwrites one until every replica has reported that it's past it.
-- A replica that fetches gets exactly the entries that were appended at those positions, in order, up to the end that it asked for.
-- A write is turned away only when some replica's report is a whole log behind. Nothing then changes, and the replica that's named for help is the furthest behind by those reports.
+These are proved for any structure, any size of log, any number of replicas and threads, and any order of their steps, even if some threads stop for good partway:
+- **A read sees every write that finished before it began.** Its answer is what one plain structure would give after the log's first writes, and no replica goes backward. That covers a replica that subscribes, joins late or gave up its copy.
+- **Every replica applies the same writes in the same order, once each,** counting those in the snapshot that it starts from. A call of `write` logs its write at most once, so one that's stopped is in that order for every replica or for none.
+- **A writer gets the outcome of its own write,** whichever thread applied it. Its replica keeps its copy, and the outcome, until then.
+- **No entry is overwritten while a replica needs it.** Reports to the log are true, no batch leaves a gap, and the log never holds more entries than its size.
+- **The log only counts as full when some replica's report is a whole log behind.** A replica is only helped along if it's still at that report, and none was further behind when the log was found full.
+- **A read only takes its own replica's locks,** unless that replica is behind its notice or has no copy. It never changes the log, and replays no further than its notice said.
 
-It's also proved that replaying a batch moves a copy's position to the batch's end, and never back. That a batch leaves no gap is checked on every call.
+The proof has two halves. proved.stet takes the real steps of the log, the slots and the notices in any order, where each step requires certain facts that an earlier one taught. call_order.stet proves that the real `join`, `read` and `write` learn those facts first. past.stet has the plain structure that copies are compared with.
 
-How threads combine those steps is only tested. That includes that a read sees every finished write, that every replica applies the same writes once each in the same order, that reports are true, that a writer gets its own outcome, that reads stay local, and that subscribing, sharing a snapshot and freeing a copy lose nothing. The tests compare generated steps with a plain list and a plain table of routes, and simulate three threads in many orders. test/stress.stet runs eight real ones.
+**Where the proofs stop**
+- That the two halves' conditions match was checked by reading. So was that only a write's own thread collects its outcome.
+- They assume that Stet's locks make each step atomic and send it to the right replica, and that a request isn't said to have ended while it's still running.
+- They assume that your `apply` and `answer` return, and that a Replica is only used inside the `with` block that it joined.
+- They're about calls that return. That a call does return is only tested, and so is that an idle replica never stops the writers.
+
+**Checked at run time.** A batch that left a gap, or a lost copy or outcome, would end the process, and so would a count of writes that overflowed. A Replica whose number hasn't joined this `with` block panics, but one whose number has isn't noticed.
+
+**Only tested**
+- When a replica subscribes, pauses, shares a snapshot or gives up its copy. The proofs only say that doing so loses nothing.
+- That the others carry on after a stop. stops.tests stops a write, a read and a join at each step. test/limits.stet has real limits on CPU time and memory stop them, including while a copy is made.
+- The whole package together. The tests compare generated steps with a plain list and a plain table of routes, and simulate three threads in many orders. test/stress.stet runs eight real ones.
