@@ -110,9 +110,9 @@ The proof has two halves. proved.stet takes the real steps of the log, the slots
 - That the two halves' conditions match was checked by reading. So was that only a write's own thread collects its outcome.
 - They assume that Stet's locks make each step atomic and send it to the right replica, and that a request isn't said to have ended while it's still running.
 - They assume that your `apply` and `answer` return, and that a Replica is only used inside the `with` block that it joined.
-- They're about calls that return. That a call does return is only tested, and so is that an idle replica never stops the writers.
+- They don't say that a call ever returns. That's only tested, and so is that an idle replica never stops the writers.
 
-**Checked at run time.** A batch that left a gap, or a lost copy or outcome, would end the process, and so would a count of writes that overflowed. A Replica whose number hasn't joined this `with` block panics, but one whose number has isn't noticed.
+**Checked at run time.** The code still checks for a gap in a batch, and for a lost copy or outcome. Any of those would end the process, and so would a count of writes that overflowed. A Replica whose number hasn't joined this `with` block panics, but one whose number has isn't noticed.
 
 **Only tested**
 - When a replica subscribes, pauses, shares a snapshot or gives up its copy. The proofs only say that doing so loses nothing.
