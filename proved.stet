@@ -313,7 +313,8 @@ pub fn System.install(edit self, replica: Size, snapshot: Snapshot<S>) -> Size? 
 pub fn System.position(edit self, replica: Size, first: Size) -> Size {
   proved require @holds(:exists(replica)), @holds(:reached(0, first))
   claim never panics
-  claim @holds(:reached(replica, result))
+  claim @holds(:reached(replica, result)) and result == @floor(replica)
+  claim @slots[replica].replayer is not none or result >= first
 
   @slots[replica].position(replica, first)
 }
