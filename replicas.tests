@@ -1,3 +1,5 @@
+import backoff
+import error
 import sim
 import ./journal { Journal }
 
@@ -19,6 +21,22 @@ test "a write returns its outcome, and every replica's next read sees it" {
     expect b.read(0) == [7, 8]
     expect b.write(9) == 2
     expect a.read(1) == [8, 9]
+  }
+}
+
+fn ask_a_server_that_is_down() fails error.Error { fail error.unavailable() }
+
+test "an attempt that fails after a write isn't retried, but one that only read is" {
+  with Shared = new(Journal {}) {
+    replica = join<Journal>()
+    var attempts = 0
+    expect backoff.retry(() => {
+      attempts += 1
+      if attempts < 3 { _ = replica.read(0) } else { _ = replica.write(7) }
+      ask_a_server_that_is_down()
+    }, max_attempts: 9) fails error.Error { .. }
+
+    expect replica.read(0) == [7] and attempts == 3
   }
 }
 

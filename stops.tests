@@ -110,6 +110,7 @@ fn Site.new() -> Site { Site { joined: [replicas.join<Journal>()], due: [0] } }
 fn Site.call(edit self, call: Call, steps: Int = 1000) -> Bool {
   Request.allow(steps)
   @calls += 1
+  logged = Request.items().size
   with SharedLog, Slots, Notices = Stoppable {} {
     match call {
       :join => {
@@ -128,9 +129,10 @@ fn Site.call(edit self, call: Call, steps: Int = 1000) -> Bool {
         expect index == Request.items().size - 1
         @finished = index + 1
       }
-    } catch tasks.StopReport(_) {
+    } catch tasks.StopReport(report) {
       // Nothing else may have stopped it.
       expect Request.has_run_out()
+      expect report.had_side_effect == (Request.items().size > logged)
       return false
     }
   }

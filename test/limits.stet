@@ -94,7 +94,7 @@ fn Scene.play(self) -> Bool {
 
     large = "x".repeat(8 << 20)
     request = stopped
-    was_stopped = {
+    stop: tasks.StopReport? = {
       _ = tasks.isolated(@limits, () => match self {
         :write_while_copying | :write_while_helping => replica.write(Call { request })
         :write_too_large => replica.write(Call { request, extra: :carry(large) })
@@ -104,15 +104,17 @@ fn Scene.play(self) -> Bool {
         :answer_too_large => replica.read(Call { request, extra: :return_ballast })
       })
 
-      false
+      none
     } catch tasks.StopReport(report) {
       check_is_limit(report)
-      true
+      report
     }
 
     kept = carry_on(joined + [replicas.join<Ledger>()], request)
     if kept > 1 { panic("a stopped write happened twice") }
-    was_stopped and kept == @writes_kept
+    report = stop else return false
+    if report.had_side_effect != (kept == 1) { panic("a stop's report is wrong about its write") }
+    kept == @writes_kept
   }
 }
 
