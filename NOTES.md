@@ -1,7 +1,6 @@
 # Notes
 
 ## Open questions
-- Should a write count as a side effect of its request? Like an edit under Stet's own lock, it doesn't, so a request that a limit stops after its write is reported as having had no effect, and may be retried. `tasks.mark_side_effect` in `write` would change that, but would also stop the retries of requests whose writes are safe to repeat.
 - Once one replica has shown a write that hasn't returned yet, must all of them show it? SPEC.md only promises finished writes, and promising more would send readers to the log during every write, so they needn't.
 - Should a replica be able to leave? SPEC.md only speaks of joining, so a replica lasts as long as the shared structure does, though one that nobody uses gives up its copy.
 - May a read wait for a copy to be made? SPEC.md says that reads must stay quick, and the tuning ticket asked for little memory with idle replicas. So a new or long-idle replica has no copy, and calls wait once while it gets one. If no read should ever pay for that, `join` would have to make the copy, and keep it.
@@ -14,6 +13,7 @@
 4. An idle replica never stops the writers. When the log fills, they help the furthest-behind replica first.
 5. A writer gets the outcome of its own write, even if another thread applied it.
 6. A read of an up-to-date replica takes only that replica's own locks. One that is behind catches up only as far as it has to.
+7. A request whose write is in the log is never reported as having had no effect.
 
 ## Other rules
 - A replica that's helped is taken to the end of the log, if it has a copy and keeps it. One with no copy counts as being where the first replica is. Of several that are equally far behind, the one that joined first is helped first.

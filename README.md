@@ -54,7 +54,7 @@ For several kinds of write or query, use a variant, as demo/ does. Build that wi
 
 - **A panic in `apply` ends the process,** as in any method that edits a locked value. Refuse a bad write by its outcome.
 - **A write that hasn't returned yet may show on one replica before another.** No replica ever goes backward.
-- **A write that a limit stopped may still have happened,** even if the stop's report says that it had no side effect. Only retry one that's safe to repeat.
+- **A write is a side effect of its request,** from the moment that it's in the log. So `backoff.retry` won't repeat it, and if a limit stops a write, the report's `had_side_effect` says whether it happened. To retry writes that are safe to repeat, pass `should_retry: _ => true`.
 - **Structures of different types can be shared at once.** A replica reaches the nearest `with` for its type, so to share two of one type, wrap one in a type of its own.
 - **Join once for each group, and not for each request.** A replica lasts until the `with` block ends.
 - **A replica's copy is made when it's needed, and not by `join`.** Once a new replica has been used, the next write has to copy the structure, and calls on that replica and on the first one wait for that. It takes a millisecond or two for 20,000 routes. If the structure is huge, or requests have a tight CPU limit, write once through each replica before you serve.

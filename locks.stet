@@ -1,6 +1,7 @@
 // Puts the log behind one lock, and each replica behind its own. Each operation here is one atomic
 // step, and no thread ever holds two of these locks.
 
+import tasks
 import ./log { Batch, Capacity, Laggard, Log }
 import ./replayer { Entry, Replayer, Snapshot }
 import ./structure { Structure }
@@ -44,6 +45,10 @@ pub LockedLog<S> is SharedLog<S> {
     origin = entry.origin
     if applied < @log.reported_by(origin) { return :outdated }
     if @log.append(entry) is some(laggard) { return :full(laggard) }
+
+    // The write can't be taken back now, so its request mustn't be retried as if it did nothing.
+    // No stop can come between the two while the lock is held.
+    tasks.mark_side_effect()
     :added(@log.fetch(origin, applied, @log.tail), @log.replica_count())
   }
 
