@@ -249,6 +249,29 @@ test "a replica is refused outside the `with` block that it joined" {
   }
 }
 
+test "a replica's write never lands in an inner `with` block's structure" {
+  sim.allow_panics(1)
+  with Shared = new(Journal { items: [1] }) {
+    outer = join<Journal>()
+    with Shared = new(Journal { items: [2] }) {
+      inner = join<Journal>()
+      expect tasks.isolated(() => outer.write(9)) fails tasks.StopReport { .. }
+      expect inner.read(0) == [2]
+    }
+
+    expect outer.write(9) == 1
+  }
+}
+
+test "a stray replica's write stops only its request, where nobody has joined" {
+  sim.allow_panics(1)
+  stray = with Shared = new(Journal {}) { join<Journal>() }
+  with Shared = new(Journal {}) {
+    expect tasks.isolated(() => stray.write(9)) fails tasks.StopReport { .. }
+    expect join<Journal>().read(0) == []
+  }
+}
+
 // Takes a write's first step, and returns the batch that its last step would replay.
 fn begin_write(replica: Replica<Journal>, item: Int) -> log.Batch<Entry<Int>> {
   start = applied(replica) else fill_slot<Journal>(replica.number)
