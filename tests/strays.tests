@@ -1,0 +1,49 @@
+// A Replica only ever reaches the structure that it joined, whatever state another one is in.
+
+import replicas { Replica, Shared }
+import sim
+import tasks
+import ../journal { Journal, quiet_reads }
+
+type Use = join | read(u8) | subscribe(u8) | write(u8)
+type Uses = List<Use> where it.size <= 20
+
+// Returns the replicas that joined, and the items that were written.
+fn warm_up(uses: [Use]) -> (List<Replica<Journal>>, List<Int>) {
+  var joined = List<Replica<Journal>>(), items = List<Int>()
+  for item, use in uses {
+    match use {
+      :join => joined.push(replicas.join<Journal>() catch _ { continue })
+      _ if joined.is_empty() => {}
+      :read(pick) => _ = joined[pick % joined.size].read(0)
+      :subscribe(pick) => {
+        for _ in 0..=quiet_reads { _ = joined[pick % joined.size].read(0) }
+      }
+      :write(pick) => {
+        _ = joined[pick % joined.size].write(item)
+        items.push(item)
+      }
+    }
+  }
+
+  (joined, items)
+}
+
+test "a stray's call stops its request, and changes neither structure" (uses: Uses, room: u8) {
+  sim.allow_panics(6)
+  with Shared = replicas.new(Journal {}) {
+    strays = List.filled_by(3, _ => replicas.join<Journal>())
+    with Shared = replicas.new(Journal {}, log_size: 2, max_replicas: 1 + Int(room) % 4) {
+      (joined, items) = warm_up(uses)
+      for stray in strays {
+        expect tasks.isolated(() => stray.read(0)) fails tasks.StopReport { .. }
+        expect tasks.isolated(() => stray.write(-1)) fails tasks.StopReport { .. }
+        expect not joined.has(stray)
+      }
+
+      for replica in joined { expect replica.read(0) == items }
+    }
+
+    for item, replica in strays { expect replica.write(item) == item }
+  }
+}
