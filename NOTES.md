@@ -14,6 +14,7 @@
 5. A writer gets the outcome of its own write, even if another thread applied it.
 6. A read of an up-to-date replica takes only that replica's own locks. One that is behind catches up only as far as it has to.
 7. A request whose write is in the log is never reported as having had no effect.
+8. A Replica never reads or changes any structure but the one that it joined.
 
 ## Other rules
 - A replica that's helped is taken to the end of the log, if it has a copy and keeps it. One with no copy counts as being where the first replica is. Of several that are equally far behind, the one that joined first is helped first.

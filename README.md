@@ -55,7 +55,7 @@ For several kinds of write or query, use a variant, as demo/ does. Build that wi
 - **A panic in `apply` ends the process,** as in any method that edits a locked value. Refuse a bad write by its outcome.
 - **A write that hasn't returned yet may show on one replica before another.** No replica ever goes backward.
 - **A write is a side effect of its request,** from the moment that it's in the log. So `backoff.retry` won't repeat it, and if a limit stops a write, the report's `had_side_effect` says whether it happened. To retry writes that are safe to repeat, pass `should_retry: _ => true`.
-- **Structures of different types can be shared at once.** A replica reaches the nearest `with` for its type, so to share two of one type, wrap one in a type of its own.
+- **Structures of different types can be shared at once.** A call panics unless the nearest `with` for its replica's type is the one that it joined. So to share two of one type, wrap one in a type of its own.
 - **Join once for each group, and not for each request.** A replica lasts until the `with` block ends.
 - **A replica's copy is made when it's needed, and not by `join`.** Once a new replica has been used, the next write has to copy the structure, and calls on that replica and on the first one wait for that. It takes a millisecond or two for 20,000 routes. If the structure is huge, or requests have a tight CPU limit, write once through each replica before you serve.
 - **An idle replica gives up its copy** after `idle_writes` writes, and is then like a new one. Each time, that replica gets twice as long. To keep every copy, pass a huge number.
@@ -68,7 +68,7 @@ For several kinds of write or query, use a variant, as demo/ does. Build that wi
 - **If the log is full,** the writer catches up the furthest-behind replica itself, or frees its copy if it has long been idle. A thread only ever waits for a lock, and never for an idle or stopped thread.
 - **A replica with no copy** starts from a frozen snapshot of the first replica, which always keeps its own. They share it until one of them has a write to apply.
 
-replicas.stet has those steps, log.stet the ring, and replayer.stet one copy. locks.stet and notices.stet share them between threads.
+replicas.stet has those steps, log.stet the ring, and replayer.stet one copy. locks.stet and notices.stet share them between threads, and identity.stet tells one shared structure from another.
 
 ## Speed
 These were timed on a virtual machine with four cores, whose speed drifts by a third or more, so compare only within a table. Build a benchmark as in `stet build bench/site.stet -o tmp/site`.
@@ -109,10 +109,10 @@ The proof has two halves. proved.stet takes the real steps of the log, the slots
 **Where the proofs stop**
 - That the two halves' conditions match was checked by reading. So was that only a write's own thread collects its outcome.
 - They assume that Stet's locks make each step atomic and send it to the right replica, and that a request isn't said to have ended while it's still running.
-- They assume that your `apply` and `answer` return, and that a Replica is only used inside the `with` block that it joined.
+- They assume that your `apply` and `answer` return, and that `tasks.Notify.new` never repeats a key.
 - They don't say that a call ever returns. That's only tested, and so is that an idle replica never stops the writers.
 
-**Checked at run time.** The code still checks for a gap in a batch, and for a lost copy or outcome. Any of those would end the process, and so would a count of writes that overflowed. A Replica whose number hasn't joined this `with` block panics, but one whose number has isn't noticed.
+**Checked at run time.** The code still checks for a gap in a batch, and for a lost copy or outcome. Any of those would end the process, and so would a count of writes that overflowed. Every call checks that its Replica joined this `with` block, and is proved to take no lock until it has. A stray one ends only its request.
 
 **Only tested**
 - When a replica subscribes, pauses, shares a snapshot or gives up its copy. The proofs only say that doing so loses nothing.

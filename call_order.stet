@@ -4,6 +4,7 @@
 //
 // Nothing checks that a rule here matches the `proved require` there, so change them together.
 
+import ./identity { Identity }
 import ./locks { SharedLog, Slots }
 import ./notices { Notices }
 import ./replicas { Replica }
@@ -11,14 +12,13 @@ import ./structure { Structure }
 
 pub type Call<S: Structure> = join | read(S.Query) | write(S.Write)
 
-// `handle` came from a join, so its replica is known to have joined.
+// `handle` came from a join, so once its key has matched, its replica is known to have joined.
 pub fn any_call<S: Structure>(handle: Replica<S>, call: Call<S>) {
   spec own = handle.number
 
   // A new kind of step needs a method in proved.stet, and a rule here.
   claim never uses SharedLog except [
     SharedLog.add_replica,
-    SharedLog.has_replica,
     SharedLog.append,
     SharedLog.fetch,
     SharedLog.report,
@@ -53,13 +53,12 @@ pub fn any_call<S: Structure>(handle: Replica<S>, call: Call<S>) {
   }
 
   claim before Slots<S>.applied(replica) {
-    replica == own or replica == 0 or is_laggard<S>(replica)
+    is_home(handle) and (replica == own or replica == 0 or is_laggard<S>(replica))
   }
 
-  claim before Slots<S>.thaw(replica) { replica == 0 }
-  claim before Slots<S>.snapshot(replica) {
-    replica == 0 and SharedLog<S>.has_replica(own) returned true
-  }
+  claim before Slots<S>.is_frozen(_) { is_home(handle) }
+  claim before Slots<S>.thaw(replica) { replica == 0 and is_home(handle) }
+  claim before Slots<S>.snapshot(replica) { replica == 0 and is_home(handle) }
 
   claim before Slots<S>.install(replica, snapshot) {
     replica == own and last Slots<S>.snapshot returned taken and identical(taken, snapshot)
@@ -106,8 +105,8 @@ pub fn any_call<S: Structure>(handle: Replica<S>, call: Call<S>) {
   claim before Slots<S>.alert(replica, end) { Notices<S>.announce(replica, end) returned true }
   claim before Notices<S>.unsubscribe(replica, end) { Slots<S>.alert(replica, end) returned _ }
 
-  claim before Slots<S>.answer_if_current(replica, _) { replica == own }
-  claim before Notices<S>.consult(replica) { replica == own }
+  claim before Slots<S>.answer_if_current(replica, _) { replica == own and is_home(handle) }
+  claim before Notices<S>.consult(replica) { replica == own and is_home(handle) }
   claim before Slots<S>.mark_current(replica, needed) {
     replica == own
       and last Notices<S>.consult returned advice
@@ -133,6 +132,7 @@ pub fn any_join<S: Structure>() -> Replica<S> {
     last SharedLog<S>.add_replica returned some((number, tail))
       and number == result.number
       and has_told<S>(number, tail)
+      and is_home(result)
   }
 
   replicas.join<S>()
@@ -167,10 +167,9 @@ pub fn any_read<S: Structure>(handle: Replica<S>, query: S.Query) -> S.Answer {
 
   // It never changes the log, and only goes there or to the first replica if its own is behind or
   // has no copy. It catches up to its notice as it first found it, and no further.
-  claim never uses SharedLog except [SharedLog.fetch, SharedLog.has_replica]
+  claim never uses SharedLog except [SharedLog.fetch]
   claim Notices<S>.consult.calls.size <= 1
   claim before Notices<S>.consult(_) { Slots<S>.answer_if_current returned :unsure(_) }
-  claim before SharedLog<S>.has_replica(_) { found_no_copy<S>() }
   claim before Slots<S>.snapshot(_) { found_no_copy<S>() }
   claim before SharedLog<S>.fetch(replica, applied, end) {
     replica == own
@@ -191,6 +190,10 @@ pub fn any_read<S: Structure>(handle: Replica<S>, query: S.Query) -> S.Answer {
   claim never uses Slots.help
 
   handle.read(query)
+}
+
+spec fn is_home<S: Structure>(handle: Replica<S>) -> Bool {
+  last Identity<S>.key returned key and key == handle.key
 }
 
 spec fn found_no_copy<S: Structure>() -> Bool {

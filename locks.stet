@@ -20,8 +20,7 @@ internal port SharedLog<S: Structure> {
 
   report(replica: Size, applied: Size)
 
-  // These only read, so replicas call them side by side.
-  has_replica(replica: Size) -> Bool
+  // This only reads, so replicas call it side by side.
   fetch(replica: Size, applied: Size, end: Size) -> Batch<Entry<S.Write>>
 }
 
@@ -53,8 +52,6 @@ pub LockedLog<S> is SharedLog<S> {
   }
 
   internal fn report(edit self, replica: Size, applied: Size) { @log.report(replica, applied) }
-
-  internal fn has_replica(self, replica: Size) -> Bool { replica < @log.replica_count() }
 
   internal fn fetch(self, replica: Size, applied: Size, end: Size) -> Batch<Entry<S.Write>> {
     @log.fetch(replica, applied, end)

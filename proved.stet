@@ -214,12 +214,6 @@ pub fn System.add_replica(edit self) -> (Size, Size)? {
   (replica, tail)
 }
 
-pub fn System.has_replica(self, replica: Size) -> Bool {
-  claim result == @holds(:exists(replica))
-
-  @log.has_replica(replica)
-}
-
 pub fn System.append(edit self, entry: Entry<S.Write>, applied: Size) -> SharedLog.append<S> {
   proved require @holds(:had_copy_at(entry.origin, applied))
   claim never panics except [log.Log.append]  // Its count of entries could overflow.

@@ -12,6 +12,7 @@
 pub module
 
 import tasks
+import ./identity { Badge, Identity }
 import ./locks { LockedLog, SharedLog, Slot, Slots }
 import ./log { Laggard }
 import ./notices { Advice, Notice, Notices }
@@ -32,12 +33,14 @@ pub trait Structure = structure.Structure
 pub port Shared<S: Structure> {}
 
 pub type State<S: Structure> {
+  pub badge: Badge<S>,
   pub log: LockedLog<S>,
   pub slots: List<Slot<S>>,
   pub notices: List<Notice<S>>,
 }
 
 pub State<S> is Shared<S> {
+  with Identity = @badge
   with SharedLog = edit @log
   with Slots = edit @slots
   with Notices = edit @notices
@@ -52,16 +55,19 @@ pub fn new<S: Structure>(
   log_size: Capacity = 1024,
   max_replicas: Capacity = 128,
   idle_writes: Capacity = 8192,
-) -> State<S> {
+) -> State<S> uses tasks {
   var slots = List.filled_by(max_replicas, _ => Slot<S>.empty(patience: idle_writes))
   slots[0] = Slot.first(initial)
   notices = List.filled_by(max_replicas, _ => Notice<S>.new())
-  State { log: LockedLog.new(log_size, max_replicas), slots, notices }
+  State { badge: Badge.new(), log: LockedLog.new(log_size, max_replicas), slots, notices }
 }
 
-// Refers to one replica. It's only a number, so give a copy to each thread of the group, and use it
-// only inside the `with` block that it joined.
-pub type Replica<S: Structure> { internal readonly number: Size }
+// Refers to one replica. It's only two numbers, so give a copy to each thread of the group. A call
+// panics unless the nearest `with` for its type is the one that it joined.
+pub type Replica<S: Structure> {
+  internal readonly key: tasks.Notify,
+  internal readonly number: Size,
+}
 
 Replica is Equal
 
@@ -75,16 +81,18 @@ TooManyReplicas is Shown {
 
 // Adds a replica, from any thread and at any time. The first one gets the initial structure, and
 // each later one starts from a snapshot of the first, when it's first used.
-pub fn join<S: Structure>() -> Replica<S> fails TooManyReplicas uses Notices, SharedLog, Slots {
+pub fn join<S: Structure>() -> Replica<S> fails TooManyReplicas
+    uses Identity, Notices, SharedLog, Slots {
   (number, tail) = SharedLog<S>.add_replica() else fail TooManyReplicas {}
 
   // Writers will announce the entries from `tail` on, but not the earlier ones.
   announce<S>(number, tail)
-  Replica { number }
+  Replica { key: Identity<S>.key(), number }
 }
 
 // Answers a query from a state that has every write that finished before this call began.
-pub fn Replica.read(self, query: S.Query) -> S.Answer uses Notices, SharedLog, Slots {
+pub fn Replica.read(self, query: S.Query) -> S.Answer uses Identity, Notices, SharedLog, Slots {
+  @refuse_if_stray()
   match Slots<S>.answer_if_current(@number, query) {
     :answered(answer) => answer
     :unsure(applied) => read_by_notice<S>(@number, applied, query)
@@ -116,7 +124,9 @@ fn read_by_notice<S: Structure>(replica: Size, applied: Size?, query: S.Query) -
 
 // Puts a write in the log, applies it to this replica, and returns its outcome. If the log is full,
 // this thread first catches up the replicas that are holding it up, furthest behind first.
-pub fn Replica.write(self, take write: S.Write) -> S.Outcome uses Notices, SharedLog, Slots, tasks {
+pub fn Replica.write(self, take write: S.Write) -> S.Outcome
+    uses Identity, Notices, SharedLog, Slots, tasks {
+  @refuse_if_stray()
   entry = Entry.new(write, origin: @number)
   loop {
     applied = Slots<S>.applied(@number) else fill_slot<S>(@number)
@@ -133,6 +143,14 @@ pub fn Replica.write(self, take write: S.Write) -> S.Outcome uses Notices, Share
       :full(laggard) => help<S>(laggard, helper: @number)
       :outdated => {}
     }
+  }
+}
+
+// Its number would pick another structure's replica. No lock is held yet, so this panic ends only
+// the caller's request.
+fn Replica.refuse_if_stray(self) {
+  if Identity<S>.key() != @key {
+    panic("a Replica was used under a `with` that it didn't join")
   }
 }
 
@@ -177,10 +195,6 @@ fn follow_first<S: Structure>(replica: Size) -> Size {
 
 // Gives a replica a copy, and returns how many entries that has applied.
 fn fill_slot<S: Structure>(replica: Size) -> Size {
-  if not SharedLog<S>.has_replica(replica) {
-    panic("a Replica was used outside the `with` block that it joined")
-  }
-
   loop {
     if Slots<S>.install(replica, Slots<S>.snapshot(0)) is some(applied) { return applied }
   }

@@ -308,7 +308,6 @@ type WatchedLog { fetches: List<(Size, Size)> = [] }
 
 WatchedLog is SharedLog<Journal> {
   fn add_replica(self) -> (Size, Size)? { panic("a read added a replica") }
-  fn has_replica(self, _replica: Size) -> Bool { panic("a read asked the log about its replica") }
   fn report(self, _replica: Size, _applied: Size) { panic("a read changed the log") }
 
   fn append(self, take _entry: Entry<Int>, _applied: Size) -> SharedLog.append<Journal> {

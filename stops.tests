@@ -35,7 +35,7 @@ fn step<T>(take_it: fn() -> T) -> T {
 type Stoppable {}
 
 Stoppable is SharedLog<Journal> {
-  forward has_replica, fetch
+  forward fetch
 
   fn add_replica(self) -> (Size, Size)? { step(() => SharedLog<Journal>.add_replica()) }
 
