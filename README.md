@@ -110,6 +110,7 @@ The proof has two halves. proved.stet takes the real steps of the log, the slots
 - That the two halves' conditions match was checked by reading. So was that only a write's own thread collects its outcome.
 - They assume that Stet's locks make each step atomic and send it to the right replica, and that a request isn't said to have ended while it's still running.
 - They assume that your `apply` and `answer` return, and that `tasks.Notify.new` never repeats a key.
+- They assume that you leave the fields of what `new` returns alone. Stet needs those to be `pub`.
 - They don't say that a call ever returns. That's only tested, and so is that an idle replica never stops the writers.
 
 **Checked at run time.** The code still checks for a gap in a batch, and for a lost copy or outcome. Any of those would end the process, and so would a count of writes that overflowed. Every call checks that its Replica joined this `with` block, and is proved to take no lock until it has. A stray one ends only its request.

@@ -32,7 +32,9 @@ pub trait Structure = structure.Structure
 // Provide this with the result of `new`, around the call that starts the threads.
 pub port Shared<S: Structure> {}
 
-pub type State<S: Structure> {
+// It's unique because a copy would pass for the original with any Replica. Stet only lets a `with`
+// use fields that are `pub`. Leave them alone, since the proofs start from what `new` returns.
+pub unique type State<S: Structure> {
   pub badge: Badge<S>,
   pub log: LockedLog<S>,
   pub slots: List<Slot<S>>,
