@@ -188,6 +188,26 @@ fn join_until_stopped() -> Bool {
   }
 }
 
+// A replica falls a whole log behind, which is far more than a request has room for.
+fn catch_up_on_a_long_log() {
+  log_size = 200_000
+  small = Limits { memory: 1 << 20 }
+  with Shared = replicas.new(Ledger {}, log_size) {
+    joined = List.filled_by(4, _ => replicas.join<Ledger>())
+    for replica in joined { _ = replica.read(Call { request: others }) }
+    for _ in 0..log_size { _ = joined[1].write(Call { request: others }) }
+
+    // The first write has to help the idle replicas, and the other calls wake them.
+    call = Call { request: others }
+    counts = [
+      tasks.isolated(small, () => joined[1].write(call).count),
+      tasks.isolated(small, () => joined[2].read(call).count),
+      tasks.isolated(small, () => joined[3].write(call).count),
+    ]
+    if counts != [log_size + 1, log_size + 1, log_size + 2] { panic("a long log lost a write") }
+  }
+}
+
 // CPU time is sampled, so a stop can miss the place that it's meant for. Every try is checked.
 fn until_hit<E>(name: Str, play: fn() -> Bool fails E) {
   for _ in 0..20 {
@@ -202,4 +222,5 @@ fn main() {
   for scene in Scene.all { until_hit(scene.name, () => scene.play()) }
   until_hit("join", join_until_stopped)
   storm()
+  catch_up_on_a_long_log()
 }
