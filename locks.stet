@@ -27,10 +27,20 @@ internal port SharedLog<S: Structure> {
 internal locked type LockedLog<S: Structure> {
   internal readonly log: Log<Entry<S.Write>>,
   internal readonly max_replicas: Size,
-}
 
-internal fn LockedLog.new(capacity: Capacity, max_replicas: Size) -> LockedLog<S> {
-  LockedLog { log: Log.new(capacity), max_replicas }
+  // The most entries in a batch. A batch takes up its request's memory, so with no limit, a request
+  // might be stopped each time that it tried to catch a replica up.
+  internal readonly batch_size: Capacity,
+}
+  claim @batch_size <= @log.capacity
+  claim every method { @batch_size == old @batch_size }
+
+internal fn LockedLog.new(
+  capacity: Capacity,
+  max_replicas: Size,
+  batch_size: Capacity,
+) -> LockedLog<S> {
+  LockedLog { log: Log.new(capacity), max_replicas, batch_size: min(batch_size, capacity) }
 }
 
 pub LockedLog<S> is SharedLog<S> {

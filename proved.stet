@@ -187,11 +187,13 @@ pub fn System.new(
   log_size: Capacity,
   max_replicas: Capacity,
   idle_writes: Capacity,
+  batch_size: Capacity,
 ) -> System<S> {
   claim identical(result.initial, initial) and result.tail() == 0
   claim result.log.log.capacity == log_size and result.slots.size == max_replicas
+  claim result.log.batch_size == min(batch_size, log_size)
 
-  state = replicas.new(initial, log_size, max_replicas, idle_writes)
+  state = replicas.new(initial, log_size, max_replicas, idle_writes, batch_size)
   System {
     initial,
     log: state.log,
@@ -242,6 +244,9 @@ pub fn System.append(edit self, entry: Entry<S.Write>, applied: Size) -> SharedL
       and (laggard.replica == 0 or @holds(:reached(0, laggard.reported + 1)))
   }
 
+  // Like `fetch`, it never hands a request more entries than a batch may have.
+  claim if result is :added(batch, _) { batch.entries.size <= @log.batch_size }
+
   // A writer only has to look again if its replica has moved.
   claim if result is :outdated { applied < @lowest(entry.origin) }
 
@@ -252,6 +257,7 @@ pub fn System.fetch(self, replica: Size, applied: Size, end: Size) -> Batch<Entr
   proved require @holds(:reached(replica, applied)), @holds(:logged(end))
   claim never panics
   claim @holds(:batch_for(replica, result)) and result.start + result.entries.size == end
+  claim result.entries.size <= @log.batch_size
 
   @log.fetch(replica, applied, end)
 }

@@ -52,16 +52,19 @@ pub State<S> is Shared<S> {
 // - `log_size` is how many writes a replica can fall behind.
 // - `max_replicas` is how many can join. Past 128, two of them may have to share a lock.
 // - `idle_writes` is how many writes an unused replica is helped through before its copy is freed.
+// - `batch_size` is the most writes that a call fetches and replays in one step.
 pub fn new<S: Structure>(
   take initial: S,
   log_size: Capacity = 1024,
   max_replicas: Capacity = 128,
   idle_writes: Capacity = 8192,
+  batch_size: Capacity = 1024,
 ) -> State<S> uses tasks {
   var slots = List.filled_by(max_replicas, _ => Slot<S>.empty(patience: idle_writes))
   slots[0] = Slot.first(initial)
   notices = List.filled_by(max_replicas, _ => Notice<S>.new())
-  State { badge: Badge.new(), log: LockedLog.new(log_size, max_replicas), slots, notices }
+  locked_log = LockedLog<S>.new(log_size, max_replicas, batch_size)
+  State { badge: Badge.new(), log: locked_log, slots, notices }
 }
 
 // Refers to one replica. It's only two numbers, so give a copy to each thread of the group. A call
