@@ -10,14 +10,14 @@
 1. A read sees every write that finished before it began, whichever replica each of them used.
 2. Every replica applies the same writes in the same order, each exactly once, including a replica that joins late or gave up its copy. Those start from a snapshot that has the earlier writes.
 3. No log entry is overwritten while a replica still needs it, and the log never grows past its size.
-4. An idle replica never stops the writers. When the log fills, they help the furthest-behind replica first.
+4. An idle replica never stops the writers, even if the log is long and their requests have little memory. When the log fills, they help the furthest-behind replica first.
 5. A writer gets the outcome of its own write, even if another thread applied it.
 6. A read of an up-to-date replica takes only that replica's own locks. One that is behind catches up only as far as it has to.
 7. A request whose write is in the log is never reported as having had no effect.
 8. A Replica never reads or changes any structure but the one that it joined.
 
 ## Other rules
-- A replica that's helped is taken to the end of the log, if it has a copy and keeps it. One with no copy counts as being where the first replica is. Of several that are equally far behind, the one that joined first is helped first.
+- A replica that's helped is taken one batch further, if it has a copy and keeps it. One with no copy counts as being where the first replica is. Of several that are equally far behind, the one that joined first is helped first.
 - A replica keeps its copy, however idle, while a writer is still due an outcome from it.
 - If a limit stops a request in the middle of a write, that write happens on every replica or on none. If it happens, some replicas may not show it until the next write.
 - A join that a limit stops may still use up one of the `max_replicas` places. It holds nobody up.

@@ -45,7 +45,7 @@ test "one replica sees another's write" {
 
 | Call | What it does |
 |-|-|
-| `new(initial, log_size = 1024, max_replicas = 128, idle_writes = 8192)` | Returns the provider for `Shared`. Put its `with` around the call that starts the threads. |
+| `new(initial, log_size = 1024, max_replicas = 128, idle_writes = 8192, batch_size = 1024)` | Returns the provider for `Shared`. Put its `with` around the call that starts the threads. |
 | `join<S>()` | Adds a replica, from any thread at any time, or fails with `TooManyReplicas`. Threads that use the same replica are a group. |
 | `replica.read(query)` | Returns what your `answer` does. |
 | `replica.write(write)` | Returns what your `apply` did for this write. |
@@ -66,6 +66,7 @@ For several kinds of write or query, use a variant, as demo/ does. Build that wi
 - **A quiet replica subscribes,** once a few reads in a row have found no new write. Its reads then skip the notice and take one lock, in shared mode, until the next writer alerts it. If writers have had to queue to do that, it goes without subscribing for a while.
 - **A write** appends to the log, raises the other replicas' notices, alerts any that have subscribed, and replays its own replica up to that entry. So it costs more as replicas are added.
 - **If the log is full,** the writer catches up the furthest-behind replica itself, or frees its copy if it has long been idle. A thread only ever waits for a lock, and never for an idle or stopped thread.
+- **Catching up goes a batch at a time,** of at most `batch_size` entries. So a request needs little memory however long the log is, and one that's stopped leaves less for the next to do.
 - **A replica with no copy** starts from a frozen snapshot of the first replica, which always keeps its own. They share it until one of them has a write to apply.
 
 replicas.stet has those steps, log.stet the ring, and replayer.stet one copy. locks.stet and notices.stet share them between threads, and identity.stet tells one shared structure from another.
@@ -100,7 +101,7 @@ These are proved for any structure, any size of log, any number of replicas and 
 - **A read sees every write that finished before it began.** Its answer is what one plain structure would give after the log's first writes, and no replica goes backward. That covers a replica that subscribes, joins late or gave up its copy.
 - **Every replica applies the same writes in the same order, once each,** counting those in the snapshot that it starts from. A call of `write` logs its write at most once, so one that's stopped is in that order for every replica or for none.
 - **A writer gets the outcome of its own write,** whichever thread applied it. Its replica keeps its copy, and the outcome, until then.
-- **No entry is overwritten while a replica needs it.** Reports to the log are true, no batch leaves a gap, and the log never holds more entries than its size.
+- **No entry is overwritten while a replica needs it.** Reports to the log are true, no batch leaves a gap, and the log never holds more entries than its size. No batch has more than `batch_size`.
 - **The log only counts as full when some replica's report is a whole log behind.** A replica is only helped along if it's still at that report, and none was further behind when the log was found full.
 - **A read only takes its own replica's locks,** unless that replica is behind its notice or has no copy. It never changes the log, and replays no further than its notice said.
 

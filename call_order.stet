@@ -74,12 +74,13 @@ pub fn any_call<S: Structure>(handle: Replica<S>, call: Call<S>) {
       and identical(fetched, batch)
   }
 
-  claim before Slots<S>.help(replica, reported, batch) {
-    last SharedLog<S>.append returned :full(laggard)
+  claim before Slots<S>.help(replica, reported, has_write, batch) {
+    last SharedLog<S>.append returned :full(laggard, found_write)
       and last SharedLog<S>.fetch(fetched_for, _, end) returned fetched
       and laggard.replica == replica == fetched_for
       and laggard.reported == reported
       and laggard.tail == end
+      and found_write == has_write
       and identical(fetched, batch)
   }
 
@@ -88,6 +89,7 @@ pub fn any_call<S: Structure>(handle: Replica<S>, call: Call<S>) {
       and not Slots<S>.replay_and_collect called
       and last SharedLog<S>.append returned :added(added, count)
       and identical(added, batch)
+      and has_reached<S>(own, batch.start)
       and every other in 0..count {
         other == own or has_told<S>(other, batch.start + batch.entries.size)
       }
@@ -146,11 +148,15 @@ pub fn any_write<S: Structure>(handle: Replica<S>, write: S.Write) -> S.Outcome 
 
   claim last Slots<S>.replay_and_collect returned outcome and identical(outcome, result)
 
-  // A laggard is only helped along if it's still where the full log found it.
-  claim before SharedLog<S>.fetch(replica, applied, _) {
-    last SharedLog<S>.append returned :full(laggard)
-      and replica == laggard.replica
-      and applied == laggard.reported
+  // A laggard is only helped along if it's still where the full log found it. Otherwise a writer
+  // only fetches for its own replica, on the way to its own write.
+  claim before SharedLog<S>.fetch(replica, applied, end) {
+    (last SharedLog<S>.append returned :full(laggard, _)
+        and replica == laggard.replica
+        and applied == laggard.reported)
+      or (last SharedLog<S>.append returned :added(batch, _)
+        and replica == handle.number
+        and end == batch.start)
   }
 
   handle.write(write)
@@ -214,13 +220,21 @@ spec fn had_copy_at<S: Structure>(replica: Int, applied: Size) -> Bool {
     or Slots<S>.answer_unless_behind(replica) returned :unsure(some(applied))
 }
 
+spec fn has_reached<S: Structure>(replica: Int, position: Int) -> Bool {
+  (last SharedLog<S>.append(_, applied) returned _ and position <= applied)
+    or any Slots<S>.applied(asked) returned some(applied) {
+      asked == replica and position <= applied
+    }
+}
+
 spec fn is_laggard<S: Structure>(replica: Int) -> Bool {
-  last SharedLog<S>.append returned :full(laggard) and laggard.replica == replica
+  last SharedLog<S>.append returned :full(laggard, _) and laggard.replica == replica
 }
 
 spec fn is_logged<S: Structure>(end: Int) -> Bool {
-  (last SharedLog<S>.append returned :full(laggard) and laggard.tail == end)
+  (last SharedLog<S>.append returned :full(laggard, _) and laggard.tail == end)
     or (last Notices<S>.consult returned advice and advice.needed == end)
+    or (last SharedLog<S>.append returned :added(batch, _) and batch.start == end)
 }
 
 spec fn has_told<S: Structure>(replica: Int, end: Int) -> Bool {

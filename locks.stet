@@ -10,17 +10,21 @@ internal port SharedLog<S: Structure> {
   // Returns the new replica's number, and the log's tail.
   add_replica() -> (Size, Size)?
 
-  // `applied` is where the entry's own replica is. The batch goes from there to the new entry, and
-  // comes with the number of replicas. If the replica has been helped since `applied` was read, it
-  // may have lost the copy that has to give the outcome, so the writer has to look again.
+  // `applied` is where the entry's own replica is.
+  // - `added` has a batch that ends with the new entry, and the number of replicas. The batch
+  //   starts at `applied`, unless that would make it too large.
+  // - `full` says whether the laggard has a write of its own that's past its report.
+  // - `outdated` means that the replica has been helped since `applied` was read. It may have lost
+  //   the copy that has to give the outcome, so the writer has to look again.
   append(
     take entry: Entry<S.Write>,
     applied: Size,
-  ) -> added(Batch<Entry<S.Write>>, Size) | full(Laggard) | outdated
+  ) -> added(Batch<Entry<S.Write>>, Size) | full(Laggard, Bool) | outdated
 
   report(replica: Size, applied: Size)
 
-  // This only reads, so replicas call it side by side.
+  // Returns the first batch on the way from `applied` to `end`. It only reads, so replicas call it
+  // side by side.
   fetch(replica: Size, applied: Size, end: Size) -> Batch<Entry<S.Write>>
 }
 
@@ -31,7 +35,15 @@ internal locked type LockedLog<S: Structure> {
   // The most entries in a batch. A batch takes up its request's memory, so with no limit, a request
   // might be stopped each time that it tried to catch a replica up.
   internal readonly batch_size: Capacity,
+
+  // The end of the latest write that was made through each replica.
+  internal readonly last_writes: List<Size> = [],
 }
+  claim @last_writes.size == @log.reported.size
+  claim every position, entry in @log.history {
+    entry.origin < @last_writes.size and position < @last_writes[entry.origin]
+  }
+
   claim @batch_size <= @log.capacity
   claim every method { @batch_size == old @batch_size }
 
@@ -47,24 +59,29 @@ pub LockedLog<S> is SharedLog<S> {
   internal fn add_replica(edit self) -> (Size, Size)? {
     if @log.replica_count() >= @max_replicas { return none }
     number = @log.add_replica()
+    @last_writes.push(0)
     (number, @log.tail)
   }
 
   internal fn append(edit self, take entry: Entry<S.Write>, applied: Size) -> SharedLog.append<S> {
     origin = entry.origin
     if applied < @log.reported_by(origin) { return :outdated }
-    if @log.append(entry) is some(laggard) { return :full(laggard) }
+    if @log.append(entry) is some(laggard) {
+      return :full(laggard, @last_writes[laggard.replica] > laggard.reported)
+    }
 
     // The write can't be taken back now, so its request mustn't be retried as if it did nothing.
     // No stop can come between the two while the lock is held.
     tasks.mark_side_effect()
-    :added(@log.fetch(origin, applied, @log.tail), @log.replica_count())
+    @last_writes[origin] = @log.tail
+    start = max(applied, @log.tail - @batch_size)
+    :added(@log.fetch(origin, start, @log.tail), @log.replica_count())
   }
 
   internal fn report(edit self, replica: Size, applied: Size) { @log.report(replica, applied) }
 
   internal fn fetch(self, replica: Size, applied: Size, end: Size) -> Batch<Entry<S.Write>> {
-    @log.fetch(replica, applied, end)
+    @log.fetch(replica, applied, min(end, applied + @batch_size))
   }
 }
 
@@ -96,7 +113,8 @@ internal port Slots<S: Structure> {
   replay(replica: Int, batch: Batch<Entry<S.Write>>)
 
   // Replays the batch for a replica that the full log found at `reported`, or frees its copy.
-  help(replica: Int, reported: Size, batch: Batch<Entry<S.Write>>)
+  // `has_write` says that a write of its own is still ahead of it, whose outcome needs the copy.
+  help(replica: Int, reported: Size, has_write: Bool, batch: Batch<Entry<S.Write>>)
 
   // Returns the outcome of the batch's last entry, which is the caller's own write.
   replay_and_collect(replica: Int, batch: Batch<Entry<S.Write>>) -> S.Outcome
@@ -222,7 +240,13 @@ pub Slot<S> is Slots<S> {
     if edit @replayer is some(replayer) { replayer.replay(replica, batch) }
   }
 
-  internal fn help(edit self, replica: Int, reported: Size, batch: Batch<Entry<S.Write>>) {
+  internal fn help(
+    edit self,
+    replica: Int,
+    reported: Size,
+    has_write: Bool,
+    batch: Batch<Entry<S.Write>>,
+  ) {
     // The replica gets to the batch's end, unless it has moved, or has been idle for long enough.
     claim if old @replayer?.applied != reported {
       identical(self, old self)
@@ -235,7 +259,7 @@ pub Slot<S> is Slots<S> {
     edit replayer = @replayer else return
     if replayer.applied != reported { return }
     has_run_out = @patience is some(patience) and @idle_writes >= patience
-    if not has_run_out or replayer.owes_outcome(replica, batch) {
+    if not has_run_out or has_write or replayer.owes_outcome() {
       replayer.replay(replica, batch)
       @idle_writes += batch.entries.size
       return

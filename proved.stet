@@ -100,7 +100,7 @@ spec fn keeps_outcome<S: Structure>(slot: Slot<S>, position: Int) -> Bool {
     and (replayer.applied <= position or replayer.has_outcome(position))
 }
 
-// What a thread can learn. All but the last are about a replica, whose number comes first.
+// What a thread can learn. All but the last two are about a replica, whose number comes first.
 pub spec type Fact<S: Structure> =
   | exists(Int)
   | added_at(Int, Int)  // This was the log's tail when it was added.
@@ -111,12 +111,14 @@ pub spec type Fact<S: Structure> =
   | batch_for(Int, Batch<Entry<S.Write>>)  // These are the log's entries, and leave it no gap.
   | snapshot_for(Int, Snapshot<S>)  // This was taken after it was added.
   | wrote(Int, Int)  // The write at this position was made through it.
+  | has_no_write(Int, Int)  // While it's here, the log is full and has none of its writes ahead.
   | announced(Int, Int)  // Its notice has got to this position.
   | alerted(Int, Int)  // Its slot has been alerted up to this position.
   | told(Int, Int)  // This was announced, with an alert if the notice asked for one.
   | subscribed(Int, Int)  // It subscribed here, and isn't told of more without an alert.
   | shows(Int, Int, Int)  // Whenever it's at the first position or later, it has the second.
   | logged(Int)  // The log has had this many entries.
+  | in_log(Batch<Entry<S.Write>>)  // These are the log's entries.
 
 pub spec fn System.holds(self, fact: Fact<S>) -> Bool {
   match fact {
@@ -128,11 +130,7 @@ pub spec fn System.holds(self, fact: Fact<S>) -> Bool {
         and (@slots[replica].replayer is not none or position + @log.log.capacity <= @tail())
     }
     :batch_for(replica, batch) => {
-      end = batch.start + batch.entries.size
-      0 <= replica < @count()
-        and batch.start <= @lowest(replica)
-        and end <= @tail()
-        and identical(batch.entries, @log.log.history[batch.start..end])
+      0 <= replica < @count() and batch.start <= @lowest(replica) and @has_entries(batch)
     }
     :snapshot_for(replica, snapshot) => {
       0 <= replica < @count()
@@ -140,6 +138,11 @@ pub spec fn System.holds(self, fact: Fact<S>) -> Bool {
         and @members[replica].start <= snapshot.applied
     }
     :wrote(replica, position) => @log.log.history.get(position)?.origin == replica
+    :has_no_write(replica, position) => {
+      0 <= replica < @count()
+        and position + @log.log.capacity <= @tail()
+        and (position < @lowest(replica) or @log.last_writes[replica] <= position)
+    }
     :added_at(replica, tail) => 0 <= replica < @count() and @members[replica].added_at == tail
     :announced(replica, end) => 0 <= replica < @count() and end <= @notices[replica].needed
     :alerted(replica, end) => 0 <= replica < @count() and end <= @slots[replica].alerted
@@ -158,7 +161,13 @@ pub spec fn System.holds(self, fact: Fact<S>) -> Bool {
         and every replica in count..@count() { end <= @members[replica].added_at }
     }
     :logged(end) => end <= @tail()
+    :in_log(batch) => @has_entries(batch)
   }
+}
+
+spec fn System.has_entries(self, batch: Batch<Entry<S.Write>>) -> Bool {
+  end = batch.start + batch.entries.size
+  end <= @tail() and identical(batch.entries, @log.log.history[batch.start..end])
 }
 
 spec fn System.count(self) -> Int { @log.log.reported.size }
@@ -221,7 +230,7 @@ pub fn System.append(edit self, entry: Entry<S.Write>, applied: Size) -> SharedL
   claim never panics except [log.Log.append]  // Its count of entries could overflow.
   claim if result is :added(batch, count) {
     identical(@log.log.history, old @log.log.history + [entry])
-      and @holds(:batch_for(entry.origin, batch))
+      and @holds(:in_log(batch))
       and batch.start + batch.entries.size == @tail()
       and @holds(:wrote(entry.origin, @tail() - 1))
       and not @collected.has(@tail() - 1)
@@ -230,16 +239,17 @@ pub fn System.append(edit self, entry: Entry<S.Write>, applied: Size) -> SharedL
     identical(@log.log.history, old @log.log.history)
   }
 
-  claim if result is :full(laggard) {
+  claim if result is :full(laggard, has_write) {
     @holds(:exists(laggard.replica))
       and @holds(:reached(0, laggard.reported))
       and @holds(:logged(laggard.tail))
       and laggard.reported + @log.log.capacity <= laggard.tail
+      and (has_write or @holds(:has_no_write(laggard.replica, laggard.reported)))
   }
 
   // No replica is further behind than a laggard that's still at its report. The first replica is
   // ahead of any other laggard, so one with no copy gets out of the way by following it.
-  claim if result is :full(laggard) {
+  claim if result is :full(laggard, _) {
     every replica in 0..@count() { laggard.reported <= @lowest(replica) }
       and (laggard.replica == 0 or @holds(:reached(0, laggard.reported + 1)))
   }
@@ -256,7 +266,8 @@ pub fn System.append(edit self, entry: Entry<S.Write>, applied: Size) -> SharedL
 pub fn System.fetch(self, replica: Size, applied: Size, end: Size) -> Batch<Entry<S.Write>> {
   proved require @holds(:reached(replica, applied)), @holds(:logged(end))
   claim never panics
-  claim @holds(:batch_for(replica, result)) and result.start + result.entries.size == end
+  claim @holds(:batch_for(replica, result))
+  claim result.start + result.entries.size == min(end, applied + @log.batch_size)
   claim result.entries.size <= @log.batch_size
 
   @log.fetch(replica, applied, end)
@@ -329,11 +340,17 @@ pub fn System.replay(edit self, replica: Size, batch: Batch<Entry<S.Write>>) {
   @slots[replica].replay(replica, batch)
 }
 
-pub fn System.help(edit self, replica: Size, reported: Size, batch: Batch<Entry<S.Write>>) {
+pub fn System.help(
+  edit self,
+  replica: Size,
+  reported: Size,
+  has_write: Bool,
+  batch: Batch<Entry<S.Write>>,
+) {
   proved require @holds(:batch_for(replica, batch)), @holds(:reached(0, reported))
-  proved require reported + @log.log.capacity <= batch.start + batch.entries.size
+  proved require has_write or @holds(:has_no_write(replica, reported))
 
-  @slots[replica].help(replica, reported, batch)
+  @slots[replica].help(replica, reported, has_write, batch)
 }
 
 // A write's last step. Two of its conditions aren't facts. Nobody else has collected the outcome,
@@ -468,6 +485,29 @@ pub proof fn one_fact_gives_another<S: Structure>(system: System<S>, replica: In
       system.holds(:exists(replica)) and system.holds(:logged(position))
     }
   }
+}
+
+pub proof fn a_batch_fits_once_its_start_is_reached<S: Structure>(
+  system: System<S>,
+  replica: Int,
+  position: Int,
+  batch: Batch<Entry<S.Write>>,
+) {
+  require system.holds(:in_log(batch))
+  claim system.holds(:logged(batch.start))
+  claim if system.holds(:had_copy_at(replica, position)) and batch.start <= position {
+    system.holds(:batch_for(replica, batch))
+  }
+}
+
+// So a writer that's catching up to its own write always finds a copy.
+pub proof fn a_waiting_writer_has_a_copy<S: Structure>(
+  system: System<S>,
+  replica: Size,
+  position: Size,
+) {
+  require system.holds(:wrote(replica, position)), not system.collected.has(position)
+  claim system.slots[replica].has_abandoned(position) or system.slots[replica].replayer is not none
 }
 
 // The harm that the reports are there to prevent.

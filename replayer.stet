@@ -145,15 +145,14 @@ pub fn Replayer.collect(edit self, position: Size) -> S.Outcome? {
   found.outcome
 }
 
-// Whether a writer may still come for an outcome that's here, or that replaying `batch` would
-// leave.
-pub fn Replayer.owes_outcome(edit self, replica: Size, batch: Batch<Entry<S.Write>>) -> Bool {
-  claim result == (@outcomes.size > 0 or any entry in batch.entries { entry.origin == replica })
+// Whether a writer may still come for an outcome that's here.
+pub fn Replayer.owes_outcome(edit self) -> Bool {
+  claim result == (@outcomes.size > 0)
   claim every position: Size { @has_kept(old self, position) }
   claim @abandons_only_stopped(old self)
 
   @forget_stopped_writers()
-  not @outcomes.is_empty() or batch.entries.any(entry => entry.origin == replica)
+  not @outcomes.is_empty()
 }
 
 // A request that was stopped partway through a write will never come for its outcome.

@@ -108,7 +108,7 @@ fn read_by_notice<S: Structure>(replica: Size, applied: Size?, query: S.Query) -
   // Writes that arrive after this are left for a later read, so they can't keep this one going.
   Advice { needed, is_subscribed } = Notices<S>.consult(replica)
 
-  // This only goes around again if a helper frees the replica's copy partway through.
+  // This goes around again if one batch wasn't enough, or a helper freed the replica's copy.
   var last_seen = applied
   loop {
     invariant last_seen == applied or Slots<S>.answer_unless_behind returned :unsure(_)
@@ -143,11 +143,24 @@ pub fn Replica.write(self, take write: S.Write) -> S.Outcome
           if other != @number { announce<S>(other, batch.end()) }
         }
 
+        catch_up<S>(@number, applied, batch.start)
         return Slots<S>.replay_and_collect(@number, batch)
       }
-      :full(laggard) => help<S>(laggard, helper: @number)
+      :full(laggard, has_write) => help<S>(laggard, has_write, helper: @number)
       :outdated => {}
     }
+  }
+}
+
+// Replays the entries before a writer's own batch. That waits until its write is in the log, or
+// other writers could keep it from ever getting there.
+fn catch_up<S: Structure>(replica: Size, start: Size, end: Size) {
+  var applied = start
+  while applied < end {
+    invariant applied == start or Slots<S>.applied(replica) returned some(applied)
+
+    Slots<S>.replay(replica, SharedLog<S>.fetch(replica, applied, end))
+    applied = Slots<S>.applied(replica) else panic("a replica that owed an outcome lost its copy")
   }
 }
 
@@ -174,7 +187,7 @@ fn announce<S: Structure>(replica: Size, end: Size) {
 
 // Does whatever the laggard's own threads have left undone, and so never has to wait for them to
 // come back.
-fn help<S: Structure>(laggard: Laggard, helper: Size) {
+fn help<S: Structure>(laggard: Laggard, has_write: Bool, helper: Size) {
   Laggard { replica, reported, tail } = laggard
 
   // If it has moved since it last reported, another replica may be further behind.
@@ -185,7 +198,7 @@ fn help<S: Structure>(laggard: Laggard, helper: Size) {
     if replica == helper {
       Slots<S>.replay(replica, batch)
     } else {
-      Slots<S>.help(replica, reported, batch)
+      Slots<S>.help(replica, reported, has_write, batch)
     }
   }
 

@@ -172,7 +172,7 @@ fn on_last_lap(check: fn(Replica<Journal>, replayer.Snapshot<Journal>)) {
 }
 
 fn help_last_lap(replica: Replica<Journal>) {
-  Slots<Journal>.help(replica.number, 8, SharedLog<Journal>.fetch(replica.number, 8, 9))
+  Slots<Journal>.help(replica.number, 8, false, SharedLog<Journal>.fetch(replica.number, 8, 9))
 }
 
 test "a freed copy's successor starts no earlier, and a stalled reader can't mark it current" {
@@ -215,12 +215,32 @@ test "a replica keeps its copy for a writer that stalls after its append" {
     earlier = each(1, 8)
     for item in 0..earlier { _ = quick.write(item) }
     for replica in 0..2 {
-      help<Journal>(Laggard { replica, reported: earlier - 1, tail: earlier }, helper: 0)
+      help<Journal>(
+        Laggard { replica, reported: earlier - 1, tail: earlier },
+        has_write: false,
+        helper: 0,
+      )
     }
 
     batch = begin_write(slow, 7)
     for item in 0..30 { _ = quick.write(item) }
     expect Slots<Journal>.replay_and_collect(slow.number, batch) == earlier
+  }
+}
+
+test "a replica keeps its copy for a stalled write that's beyond a helper's batch" {
+  with Shared = new(Journal {}, log_size: 8, idle_writes: 1, batch_size: 2) {
+    quick = join<Journal>()
+    slow = join_with_copy()
+    for item in 0..7 { _ = quick.write(item) }
+
+    batch = begin_write(slow, 7)
+    for item in 8..40 { _ = quick.write(item) }
+    expect Slots<Journal>.replay_and_collect(slow.number, batch) == 7
+
+    // With nothing owed, it does give its copy up.
+    for item in 0..40 { _ = quick.write(item) }
+    expect applied(slow) is none
   }
 }
 
@@ -413,9 +433,9 @@ fn Expected.use_at(edit self, position: Int) {
   @idle_writes = 0
 }
 
-fn Expected.help_to(edit self, position: Int, log_size: Int, is_first: Bool) {
+fn Expected.help_to(edit self, position: Int, writes: Int, is_first: Bool) {
   self = if is_first or @idle_writes < @patience {
-    Expected { ..self, position, idle_writes: @idle_writes + log_size }
+    Expected { ..self, position, idle_writes: @idle_writes + writes }
   } else {
     Expected { position: none, patience: 2 * @patience }
   }
@@ -425,10 +445,12 @@ test "any steps agree with one plain list, and move replicas only when they must
   steps: List<Step>,
   size: u8,
   idleness: u8,
+  batch: u8,
 ) {
   log_size = 1 + Int(size) % 5
   patience = 1 + Int(idleness) % 12
-  with Shared = new(Journal {}, log_size, max_replicas: steps.size + 1, idle_writes: patience) {
+  batch_size = 1 + Int(batch) % 8
+  with Shared = new(Journal {}, log_size, steps.size + 1, idle_writes: patience, batch_size) {
     var joined: List<Replica<Journal>> = [join<Journal>()]
     var items = List<Int>(), expected: List<Expected> = [Expected { position: 0, patience }]
     for item, step in steps {
@@ -445,7 +467,8 @@ test "any steps agree with one plain list, and move replicas only when they must
           expected[pick % joined.size].use_at(items.size + 1)
           for number, edit replica in expected {
             if replica.position == items.size - log_size {
-              replica.help_to(items.size, log_size, is_first: number == 0)
+              writes = min(batch_size, log_size)
+              replica.help_to(items.size - log_size + writes, writes, is_first: number == 0)
             }
           }
 

@@ -77,8 +77,8 @@ Stoppable is Slots<Journal> {
     step(() => Slots<Journal>.replay(replica, batch))
   }
 
-  fn help(self, replica: Int, reported: Size, batch: Batch<Entry<Int>>) {
-    step(() => Slots<Journal>.help(replica, reported, batch))
+  fn help(self, replica: Int, reported: Size, has_write: Bool, batch: Batch<Entry<Int>>) {
+    step(() => Slots<Journal>.help(replica, reported, has_write, batch))
   }
 
   fn replay_and_collect(self, replica: Int, batch: Batch<Entry<Int>>) -> Int {
@@ -181,7 +181,9 @@ type Calls = List<(Call, u8)> where it.size <= 40
 
 test "any calls, of which many are stopped, agree with one plain list" (calls: Calls, size: u8) {
   sim.allow_panics(calls.size)
-  with Shared = replicas.new(Journal {}, 1 + Int(size) % 3, idle_writes: 1), Request = Progress {} {
+  (log_size, batch_size) = (1 + Int(size) % 3, 1 + Int(size) / 3 % 3)
+  with Shared = replicas.new(Journal {}, log_size, idle_writes: 1, batch_size: batch_size),
+      Request = Progress {} {
     var site = Site.new()
     for (call, steps) in calls { _ = site.call(call, steps % 16) }
     site.carry_on()

@@ -47,11 +47,13 @@ fn Latest.get(self, _thread: Int) -> Size { @length }
 locked port Finished = Latest { set, get }
 
 fn main() {
-  for log_size in [1, 7, 1024] { run(log_size) }
+  for (log_size, batch_size) in [(1, 1), (7, 7), (64, 3), (1024, 1024)] {
+    run(log_size, batch_size)
+  }
 }
 
-fn run(log_size: Int) {
-  with replicas.Shared = replicas.new(Chain {}, log_size, idle_writes: 1),
+fn run(log_size: Int, batch_size: Int) {
+  with replicas.Shared = replicas.new(Chain {}, log_size, idle_writes: 1, batch_size: batch_size),
       Collected = Results {},
       Finished = List.filled_by(threads, _ => Latest {}) {
     groups = List.filled_by(threads / 2, _ => replicas.join<Chain>())

@@ -137,6 +137,28 @@ test "a replica that wakes as its copy is freed misses nothing" {
   }
 }
 
+test "replicas that are several batches behind catch up while others write" {
+  // The threads start with the log nearly full, or just before the idle copy would go.
+  early = each(3, 5)
+  with Shared = replicas.new(Journal {}, log_size: 4, idle_writes: 1, batch_size: 1),
+      Seen = Sightings {} {
+    (busy, idle) = (replicas.join<Journal>(), replicas.join<Journal>())
+    _ = checked_read(idle)
+    for item in 0..early { checked_write(busy, item) }
+
+    simulate(only: [], () => cores.each(3, core => {
+      if core == 0 {
+        for item in early..early + 4 { checked_write(busy, item) }
+      } else {
+        if core == 2 { _ = checked_read(idle) }
+        checked_write(idle, early + 3 + core)
+      }
+    }))
+
+    for replica in [busy, idle] { expect_every_write(replica, early + 6) }
+  }
+}
+
 test "replicas that join while the log wraps miss nothing" {
   with Shared = replicas.new(Journal {}, log_size: each(1, 2, 16), idle_writes: 1),
       Seen = Sightings {} {
