@@ -244,6 +244,16 @@ test "a replica keeps its copy for a stalled write that's beyond a helper's batc
   }
 }
 
+test "a stopped writer doesn't make its replica keep a copy" {
+  with Shared = new(Journal {}, log_size: 1, idle_writes: 1) {
+    writer = join<Journal>()
+    idle = join_with_copy()
+    _ = tasks.isolated(() => begin_write(idle, 7))
+    for item in 0..2 { _ = writer.write(item) }
+    expect applied(idle) is none and idle.read(0) == [7, 0, 1]
+  }
+}
+
 fn is_frozen(replica: Replica<Journal>) -> Bool { Slots<Journal>.is_frozen(replica.number) }
 
 test "a new replica shares the first one's structure until it has a write to apply" {
