@@ -1,10 +1,11 @@
 # Notes
 
 ## Open questions
+- Should a write count as a side effect of its request? SPEC.md doesn't say. It does, since otherwise a retry repeats it. But that also stops the automatic retries of requests whose writes are safe to repeat.
 - Once one replica has shown a write that hasn't returned yet, must all of them show it? SPEC.md only promises finished writes, and promising more would send readers to the log during every write, so they needn't.
-- Should a replica be able to leave? SPEC.md only speaks of joining, so a replica lasts as long as the shared structure does, though one that nobody uses gives up its copy.
+- Should a replica be able to leave? SPEC.md only speaks of joining, so a replica lasts as long as the shared structure does, though one that nobody uses gives up its copy. Leaving would also give back the place that a stopped or retried join uses up.
 - May a read wait for a copy to be made? SPEC.md says that reads must stay quick, and the tuning ticket asked for little memory with idle replicas. So a new or long-idle replica has no copy, and calls wait once while it gets one. If no read should ever pay for that, `join` would have to make the copy, and keep it.
-- SPEC.md gives no sizes. The log's size, the most replicas and how long an idle one keeps its copy are options. There has to be a most, since the replicas' locks are all made at the start.
+- SPEC.md gives no sizes. The log's size, a batch's, the most replicas and how long an idle one keeps its copy are options. There has to be a most, since the replicas' locks are all made at the start.
 
 ## Rules that must always hold
 1. A read sees every write that finished before it began, whichever replica each of them used.

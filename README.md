@@ -58,8 +58,9 @@ For several kinds of write or query, use a variant, as demo/ does. Build that wi
 - **Structures of different types can be shared at once.** A call panics unless the nearest `with` for its replica's type is the one that it joined. So to share two of one type, wrap one in a type of its own.
 - **Join once for each group, and not for each request.** A replica lasts until the `with` block ends.
 - **A replica's copy is made when it's needed, and not by `join`.** Once a new replica has been used, the next write has to copy the structure, and calls on that replica and on the first one wait for that. It takes a millisecond or two for 20,000 routes. If the structure is huge, or requests have a tight CPU limit, write once through each replica before you serve.
-- **An idle replica gives up its copy** after `idle_writes` writes, and is then like a new one. Each time, that replica gets twice as long. To keep every copy, pass a huge number.
-- **Give slow reads a replica of their own.** Where they're mixed with quick ones, any group's writer may have to wait for one.
+- **An idle replica gives up its copy** once it's a whole log behind and has been helped through `idle_writes` more writes. It's then like a new one. Each time, that replica gets twice as long. To keep every copy, pass `Size.max_items()`.
+- **The log keeps its last `log_size` writes,** even once every replica has applied them. If writes are large, make it short. They count toward the memory limit of a `tasks.isolated` call that made them.
+- **Give slow reads a replica of their own, and not the first.** Where they're mixed with quick ones, any group's writer may have to wait for one. On the first replica, so may a read of one that needs a copy.
 
 ## How it works
 - **A read** looks at its replica's *notice*, which says how much of the log it has to see, and then queries the replica. Both locks belong to its group. Only a replica that's behind its notice visits the log, and it replays up to there and no further.
@@ -102,14 +103,15 @@ These are proved for any structure, any size of log, any number of replicas and 
 - **Every replica applies the same writes in the same order, once each,** counting those in the snapshot that it starts from. A call of `write` logs its write at most once, so one that's stopped is in that order for every replica or for none.
 - **A writer gets the outcome of its own write,** whichever thread applied it. Its replica keeps its copy, and the outcome, until then.
 - **No entry is overwritten while a replica needs it.** Reports to the log are true, no batch leaves a gap, and the log never holds more entries than its size. No batch has more than `batch_size`.
-- **The log only counts as full when some replica's report is a whole log behind.** A replica is only helped along if it's still at that report, and none was further behind when the log was found full.
+- **The log only counts as full when some replica's report is a whole log behind.** A writer only helps another replica along if it's still at that report, and none was further behind when the log was found full.
 - **A read only takes its own replica's locks,** unless that replica is behind its notice or has no copy. It never changes the log, and replays no further than its notice said.
 
 The proof has two halves. proved.stet takes the real steps of the log, the slots and the notices in any order, where each step requires certain facts that an earlier one taught. call_order.stet proves that the real `join`, `read` and `write` learn those facts first. past.stet has the plain structure that copies are compared with.
 
 **Where the proofs stop**
 - That the two halves' conditions match was checked by reading. So was that only a write's own thread collects its outcome.
-- They assume that Stet's locks make each step atomic and send it to the right replica, and that a request isn't said to have ended while it's still running.
+- They assume that Stet's locks make each step atomic and send it to the right replica.
+- An outcome is dropped once its writer's request has ended. Telling whose it is, and whether that has ended, is only tested.
 - They assume that your `apply` and `answer` return, and that `tasks.Notify.new` never repeats a key.
 - They assume that you leave the fields of what `new` returns alone. Stet needs those to be `pub`.
 - They don't say that a call ever returns. That's only tested, and so is that an idle replica never stops the writers.
@@ -118,5 +120,5 @@ The proof has two halves. proved.stet takes the real steps of the log, the slots
 
 **Only tested**
 - When a replica subscribes, pauses, shares a snapshot or gives up its copy. The proofs only say that doing so loses nothing.
-- That the others carry on after a stop. stops.tests stops a write, a read and a join at each step. test/limits.stet has real limits on CPU time and memory stop them, including while a copy is made.
+- That the others carry on after a stop, and that its report says whether its write happened. stops.tests stops a write, a read and a join at each step. test/limits.stet has real limits on CPU time and memory stop them, including while a copy is made, and has requests with little memory get through a long log.
 - The whole package together. The tests compare generated steps with a plain list and a plain table of routes, and simulate three threads in many orders. test/stress.stet runs eight real ones.
