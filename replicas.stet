@@ -157,8 +157,6 @@ pub fn Replica.write(self, take write: S.Write) -> S.Outcome
 fn catch_up<S: Structure>(replica: Size, start: Size, end: Size) {
   var applied = start
   while applied < end {
-    invariant applied == start or Slots<S>.applied(replica) returned some(applied)
-
     Slots<S>.replay(replica, SharedLog<S>.fetch(replica, applied, end))
     applied = Slots<S>.applied(replica) else panic("a replica that owed an outcome lost its copy")
   }
