@@ -141,6 +141,9 @@ pub fn any_join<S: Structure>() -> Replica<S> {
 }
 
 pub fn any_write<S: Structure>(handle: Replica<S>, write: S.Write) -> S.Outcome {
+  // It's the one step that needs no Replica, so any_call's rules would let a stray's write take it.
+  claim never uses SharedLog.add_replica
+
   // The caller's write goes in the log once at most, wherever the call is stopped.
   claim before SharedLog<S>.append(entry, _) {
     identical(entry.write.value, write) and not SharedLog<S>.append returned :added(_, _)
