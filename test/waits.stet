@@ -1,0 +1,199 @@
+// Times reads of a table that's so large that waiting for a copy of it would show. A read is quick
+// if it takes under a tenth of the time that one copy does.
+
+import cores
+import replicas { Replica, Shared, Structure }
+import tasks { Limits }
+
+data Table { pages: Map<Text, Int> }
+data Route { path: Text, page: Int }
+type Query = page(Text) | spin(Int)
+
+Table is Structure {
+  fn apply(edit self, route: Route) -> Int? { @pages.put(route.path, route.page) }
+
+  fn answer(self, query: Query) -> Int? {
+    match query {
+      :page(path) => @pages.get(path)
+      :spin(rounds) => Int(spin(rounds) >> 1)
+    }
+  }
+}
+
+fn spin(rounds: Int) -> u64 {
+  var state: u64 = 1
+  for _ in 0..rounds {
+    state ^= state <<% 13
+    state ^= state >> 7
+  }
+
+  state
+}
+
+// What one try's threads have found.
+type Findings { slowest: Duration = 0s, last_written: Int = 0, is_over: Bool = false }
+
+fn Findings.add_time(edit self, time: Duration) { @slowest = max(@slowest, time) }
+fn Findings.slowest_read(self) -> Duration { @slowest }
+fn Findings.set_written(edit self, page: Int) { @last_written = page }
+fn Findings.written(self) -> Int { @last_written }
+fn Findings.end(edit self) { @is_over = true }
+fn Findings.has_ended(self) -> Bool { @is_over }
+
+locked port Found = Findings { add_time, slowest_read, set_written, written, end, has_ended }
+
+fn join() -> Replica<Table> { replicas.join<Table>() }
+fn set(replica: Replica<Table>, page: Int) { _ = replica.write(Route { path: "/x", page }) }
+
+fn timed_read(replica: Replica<Table>) -> Int? {
+  start = Clock.monotonic()
+  page = replica.read(:page("/x"))
+  Found.add_time(Clock.monotonic() - start)
+  page
+}
+
+fn expect_quickly(replica: Replica<Table>, page: Int) {
+  if timed_read(replica) != page { panic("a read found the wrong page") }
+}
+
+fn join_between_writes(table: Table) {
+  with Shared = replicas.new<Table>(table) {
+    (a, b) = (join(), join())
+    set(b, 1)
+    expect_quickly(a, 1)
+    c = join()
+    expect_quickly(c, 1)
+    set(b, 2)
+    for replica in [a, c] { expect_quickly(replica, 2) }
+  }
+}
+
+fn join_a_busy_site(table: Table) {
+  with Shared = replicas.new<Table>(table) {
+    groups = List.filled_by(3, _ => join())
+    cores.each(4, thread => match thread {
+      0 | 1 => {
+        while not Found.has_ended() { read_latest(groups[thread]) }
+      }
+      2 => {
+        while not Found.has_ended() and tasks.sleep(1ms) is :woke {
+          page = Found.written() + 1
+          set(groups[2], page)
+          Found.set_written(page)
+        }
+      }
+      else => {
+        for _ in 0..10 {
+          _ = tasks.sleep(100ms)
+          read_latest(join())
+        }
+
+        Found.end()
+      }
+    })
+  }
+}
+
+fn read_latest(replica: Replica<Table>) {
+  finished = Found.written()
+  if (timed_read(replica) else 0) < finished { panic("a read missed a finished write") }
+}
+
+fn give_up_a_copy(table: Table) {
+  with Shared = replicas.new<Table>(table, log_size: 4, idle_writes: 8) {
+    (a, b, c) = (join(), join(), join())
+    for replica in [a, b, c] { set(replica, 0) }
+    for page in 1..=100 {
+      set(if page % 2 == 1 { a } else { b }, page)
+    }
+
+    if c.read(:page("/x")) != 100 { panic("a new copy missed a write") }
+    set(b, 101)
+    for replica in [a, b] { expect_quickly(replica, 101) }
+    if c.read(:page("/x")) != 101 { panic("a new copy missed a write") }
+  }
+}
+
+fn join_during_a_slow_read(table: Table) {
+  with Shared = replicas.new<Table>(table) {
+    (a, _) = (join(), join())
+    cores.each(2, thread => {
+      if thread == 0 {
+        // This takes about a second.
+        if a.read(:spin(600_000_000)) is not none { Found.end() }
+        return
+      }
+
+      _ = tasks.sleep(50ms)
+      start = Clock.monotonic()
+      if join().read(:page("/page/7")) != 7 { panic("a route went missing") }
+      if Found.has_ended() { Found.add_time(Clock.monotonic() - start) }
+    })
+  }
+}
+
+fn stop_a_join(table: Table) {
+  with Shared = replicas.new<Table>(table, log_size: 4) {
+    a = join()
+    set(a, 1)
+    tasks.isolated(
+      Limits { cpu: :total(5ms) },
+      () => loop {
+        _ = join() catch _ { continue }
+      },
+    ) catch tasks.StopReport(report) {
+      if report.reason is not :cpu { panic("a join was stopped, but not by its limit") }
+    }
+
+    expect_quickly(a, 1)
+    for page in 2..=50 { set(a, page) }
+    expect_quickly(join(), 50)
+  }
+}
+
+fn time_to_copy(table: Table) -> Duration {
+  start = Clock.monotonic()
+  copied = Frozen.of(copy table)
+  time = Clock.monotonic() - start
+  if copied.pages.get("/page/7") != 7 { panic("a route went missing") }
+  time
+}
+
+type Scene =
+  | join_between_writes
+  | give_up_a_copy
+  | join_during_a_slow_read
+  | join_a_busy_site
+  | stop_a_join
+
+// Returns the time of its slowest read.
+fn Scene.play(self, table: Table) -> Duration {
+  with Found = Findings {} {
+    match self {
+      :join_between_writes => join_between_writes(table)
+      :give_up_a_copy => give_up_a_copy(table)
+      :join_during_a_slow_read => join_during_a_slow_read(table)
+      :stop_a_join => stop_a_join(table)
+      :join_a_busy_site => join_a_busy_site(table)
+    }
+
+    Found.slowest_read()
+  }
+}
+
+// A busy machine can make any read slow, but one that waits for a copy does so in every try.
+fn Scene.is_quick(self, table: Table, copy_time: Duration) -> Bool {
+  for _ in 0..10 {
+    slowest = @play(table)
+    Log.line("{@name}: the slowest read took {slowest}, and a copy takes {copy_time}")
+    if slowest < copy_time / 10 { return true }
+  }
+
+  false
+}
+
+fn main() -> u8 {
+  table = Table { pages: Map.of_pairs(List.filled_by(2_000_000, page => ("/page/{page}", page))) }
+  copy_time = min(time_to_copy(table), time_to_copy(table))
+  if Scene.all.count(scene => not scene.is_quick(table, copy_time)) == 0 { 0 } else { 1 }
+}
