@@ -137,6 +137,11 @@ pub fn any_join<S: Structure>() -> Replica<S> {
       and is_home(result)
   }
 
+  // Nor until it has a copy that it shares with nobody, so that no read is left to make one.
+  claim if succeeds {
+    Slots<S>.install(result.number) returned some(_) and Slots<S>.thaw(result.number) returned _
+  }
+
   replicas.join<S>()
 }
 
@@ -191,8 +196,11 @@ pub fn any_read<S: Structure>(handle: Replica<S>, query: S.Query) -> S.Answer {
     found_behind<S>() or found_no_copy<S>() or Slots<S>.answer_unless_behind returned :unsure(_)
   }
 
-  // Its other steps are on its own replica.
+  // It takes no other replica's lock, so it can't hold up another group's reads, or wait for one.
   claim before Slots<S>.is_frozen(replica) { replica == own }
+  claim before Slots<S>.snapshot(replica) { replica == own }
+  claim before Slots<S>.thaw(replica) { replica == own }
+  claim never uses Slots.alert
   claim never uses Notices except [Notices.consult]
   claim never uses Slots.applied
   claim never uses Slots.position
