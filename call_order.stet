@@ -8,6 +8,7 @@ import ./identity { Identity }
 import ./locks { SharedLog, Slots }
 import ./notices { Notices }
 import ./replicas { Replica }
+import ./spare { Spare, spare_number }
 import ./structure { Structure }
 
 pub type Call<S: Structure> = join | read(S.Query) | write(S.Write)
@@ -22,7 +23,10 @@ pub fn any_call<S: Structure>(handle: Replica<S>, call: Call<S>) {
     SharedLog.append,
     SharedLog.fetch,
     SharedLog.report,
+    SharedLog.spare_report,
+    SharedLog.tail,
   ]
+  claim never uses Spare except [Spare.applied, Spare.replay, Spare.snapshot, Spare.thaw]
   claim never uses Notices except [Notices.consult, Notices.announce, Notices.unsubscribe]
   claim never uses Slots except [
     Slots.answer_if_current,
@@ -31,7 +35,6 @@ pub fn any_call<S: Structure>(handle: Replica<S>, call: Call<S>) {
     Slots.is_frozen,
     Slots.mark_current,
     Slots.alert,
-    Slots.snapshot,
     Slots.thaw,
     Slots.install,
     Slots.position,
@@ -45,32 +48,43 @@ pub fn any_call<S: Structure>(handle: Replica<S>, call: Call<S>) {
   }
 
   claim before SharedLog<S>.fetch(replica, applied, end) {
-    had_copy_at<S>(replica, applied) and is_logged<S>(end)
+    was_at<S>(replica, applied) and is_logged<S>(end)
   }
 
   claim before SharedLog<S>.report(replica, applied) {
-    had_copy_at<S>(replica, applied) or Slots<S>.position(replica) returned applied
+    was_at<S>(replica, applied) or Slots<S>.position(replica) returned applied
   }
+
+  claim before Spare<S>.replay(batch) {
+    last SharedLog<S>.fetch(fetched_for, _, _) returned fetched
+      and fetched_for == spare_number
+      and identical(fetched, batch)
+  }
+
+  claim before Spare<S>.applied() { is_no_stray(handle) }
+  claim before Spare<S>.snapshot() { is_no_stray(handle) }
+  claim before Spare<S>.thaw() { is_no_stray(handle) }
 
   claim before Slots<S>.applied(replica) {
-    is_home(handle) and (replica == own or replica == 0 or is_laggard<S>(replica))
+    is_home(handle) and (replica == own or is_laggard<S>(replica))
   }
 
-  claim before Slots<S>.is_frozen(_) { is_home(handle) }
-  claim before Slots<S>.thaw(replica) { replica == 0 and is_home(handle) }
-  claim before Slots<S>.snapshot(replica) { replica == 0 and is_home(handle) }
-
+  claim before Slots<S>.is_frozen(replica) { replica == own and is_home(handle) }
+  claim before Slots<S>.thaw(replica) { is_callers(handle, replica) and Spare<S>.thaw returned _ }
   claim before Slots<S>.install(replica, snapshot) {
-    replica == own and last Slots<S>.snapshot returned taken and identical(taken, snapshot)
+    is_callers(handle, replica)
+      and last Spare<S>.snapshot returned taken
+      and identical(taken, snapshot)
   }
 
-  claim before Slots<S>.position(replica, first) {
-    is_laggard<S>(replica) and had_copy_at<S>(0, first)
+  claim before Slots<S>.position(replica, spare) {
+    is_laggard<S>(replica) and SharedLog<S>.spare_report returned spare
   }
 
   claim before Slots<S>.replay(replica, batch) {
     last SharedLog<S>.fetch(fetched_for, _, _) returned fetched
       and fetched_for == replica
+      and (replica == own or is_laggard<S>(replica))
       and identical(fetched, batch)
   }
 
@@ -78,6 +92,7 @@ pub fn any_call<S: Structure>(handle: Replica<S>, call: Call<S>) {
     last SharedLog<S>.append returned :full(laggard, found_write)
       and last SharedLog<S>.fetch(fetched_for, _, end) returned fetched
       and laggard.replica == replica == fetched_for
+      and replica != spare_number
       and laggard.reported == reported
       and laggard.tail == end
       and found_write == has_write
@@ -90,7 +105,7 @@ pub fn any_call<S: Structure>(handle: Replica<S>, call: Call<S>) {
       and last SharedLog<S>.append returned :added(added, count)
       and identical(added, batch)
       and has_reached<S>(own, batch.start)
-      and every other in 0..count {
+      and every other in spare_number + 1..count {
         other == own or has_told<S>(other, batch.start + batch.entries.size)
       }
   }
@@ -100,7 +115,7 @@ pub fn any_call<S: Structure>(handle: Replica<S>, call: Call<S>) {
         and replica == number
         and end == tail)
       or (last SharedLog<S>.append returned :added(batch, count)
-        and 0 <= replica < count
+        and spare_number < replica < count
         and end == batch.start + batch.entries.size)
   }
 
@@ -142,6 +157,15 @@ pub fn any_join<S: Structure>() -> Replica<S> {
     Slots<S>.install(result.number) returned some(_) and Slots<S>.thaw(result.number) returned _
   }
 
+  // It takes no other replica's lock, so it can't hold up another group's reads, or wait for one.
+  claim never uses Slots except [Slots.install, Slots.thaw, Slots.alert]
+  claim before Slots<S>.install(replica, _) { was_added<S>(replica) }
+  claim before Slots<S>.thaw(replica) {
+    was_added<S>(replica) and Slots<S>.install(replica) returned some(_)
+  }
+
+  claim before Slots<S>.alert(replica, _) { was_added<S>(replica) }
+
   replicas.join<S>()
 }
 
@@ -157,7 +181,7 @@ pub fn any_write<S: Structure>(handle: Replica<S>, write: S.Write) -> S.Outcome 
   claim last Slots<S>.replay_and_collect returned outcome and identical(outcome, result)
 
   // A laggard is only helped along if it's still where the full log found it. Otherwise a writer
-  // only fetches for its own replica, on the way to its own write.
+  // only fetches for its own replica, on the way to its own write, or for the spare, to get a copy.
   claim before SharedLog<S>.fetch(replica, applied, end) {
     (last SharedLog<S>.append returned :full(laggard, _)
         and replica == laggard.replica
@@ -165,6 +189,7 @@ pub fn any_write<S: Structure>(handle: Replica<S>, write: S.Write) -> S.Outcome 
       or (last SharedLog<S>.append returned :added(batch, _)
         and replica == handle.number
         and end == batch.start)
+      or (replica == spare_number and Slots<S>.applied(handle.number) returned none)
   }
 
   handle.write(write)
@@ -179,27 +204,32 @@ pub fn any_read<S: Structure>(handle: Replica<S>, query: S.Query) -> S.Answer {
   claim (last Slots<S>.answer_if_current returned :answered(answer) and identical(answer, result))
     or (last Slots<S>.answer_unless_behind returned :answered(answer) and identical(answer, result))
 
-  // It never changes the log, and only goes there or to the first replica if its own is behind or
-  // has no copy. It catches up to its notice as it first found it, and no further.
-  claim never uses SharedLog except [SharedLog.fetch]
+  // It only goes to the log if its replica is behind or has no copy. It catches up to its notice as
+  // it first found it, and no further.
   claim Notices<S>.consult.calls.size <= 1
   claim before Notices<S>.consult(_) { Slots<S>.answer_if_current returned :unsure(_) }
-  claim before Slots<S>.snapshot(_) { found_no_copy<S>() }
   claim before SharedLog<S>.fetch(replica, applied, end) {
-    replica == own
-      and applied < end
-      and last Notices<S>.consult returned advice
-      and end == advice.needed
+    (replica == spare_number and lacks_own_copy<S>())
+      or (replica == own
+        and applied < end
+        and last Notices<S>.consult returned advice
+        and end == advice.needed)
   }
 
-  claim before Slots<S>.thaw(_) {
-    found_behind<S>() or found_no_copy<S>() or Slots<S>.answer_unless_behind returned :unsure(_)
-  }
+  // If its replica has a copy of its own, it never changes the log, and stays away from the spare.
+  claim never uses SharedLog except [SharedLog.fetch, SharedLog.tail, SharedLog.report]
+  claim before SharedLog<S>.tail() { lacks_own_copy<S>() }
+  claim before SharedLog<S>.report(replica, _) { replica == spare_number and lacks_own_copy<S>() }
+  claim before Spare<S>.applied() { lacks_own_copy<S>() }
+  claim before Spare<S>.replay(_) { lacks_own_copy<S>() }
+  claim before Spare<S>.snapshot() { lacks_own_copy<S>() }
+  claim before Spare<S>.thaw() { lacks_own_copy<S>() }
 
   // It takes no other replica's lock, so it can't hold up another group's reads, or wait for one.
   claim before Slots<S>.is_frozen(replica) { replica == own }
-  claim before Slots<S>.snapshot(replica) { replica == own }
+  claim before Slots<S>.install(replica, _) { replica == own }
   claim before Slots<S>.thaw(replica) { replica == own }
+  claim before Slots<S>.replay(replica, _) { replica == own }
   claim never uses Slots.alert
   claim never uses Notices except [Notices.consult]
   claim never uses Slots.applied
@@ -213,15 +243,27 @@ spec fn is_home<S: Structure>(handle: Replica<S>) -> Bool {
   last Identity<S>.key returned key and key == handle.key
 }
 
-spec fn found_no_copy<S: Structure>() -> Bool {
-  Slots<S>.answer_if_current returned :unsure(none)
-    or Slots<S>.answer_unless_behind returned :unsure(none)
+spec fn is_no_stray<S: Structure>(handle: Replica<S>) -> Bool {
+  is_home(handle) or SharedLog<S>.add_replica returned some(_)
 }
 
-spec fn found_behind<S: Structure>() -> Bool {
-  last Slots<S>.answer_if_current returned :unsure(some(applied))
-    and last Notices<S>.consult returned advice
-    and applied < advice.needed
+spec fn was_added<S: Structure>(replica: Int) -> Bool {
+  last SharedLog<S>.add_replica returned some((number, _)) and number == replica
+}
+
+spec fn is_callers<S: Structure>(handle: Replica<S>, replica: Int) -> Bool {
+  was_added<S>(replica) or (replica == handle.number and is_home(handle))
+}
+
+spec fn lacks_own_copy<S: Structure>() -> Bool {
+  Slots<S>.answer_if_current returned :unsure(none)
+    or Slots<S>.answer_unless_behind returned :unsure(none)
+    or Slots<S>.is_frozen returned true
+}
+
+spec fn was_at<S: Structure>(replica: Int, applied: Size) -> Bool {
+  had_copy_at<S>(replica, applied)
+    or (replica == spare_number and Spare<S>.applied returned applied)
 }
 
 spec fn had_copy_at<S: Structure>(replica: Int, applied: Size) -> Bool {
@@ -239,13 +281,16 @@ spec fn has_reached<S: Structure>(replica: Int, position: Int) -> Bool {
 }
 
 spec fn is_laggard<S: Structure>(replica: Int) -> Bool {
-  last SharedLog<S>.append returned :full(laggard, _) and laggard.replica == replica
+  last SharedLog<S>.append returned :full(laggard, _)
+    and laggard.replica == replica
+    and replica != spare_number
 }
 
 spec fn is_logged<S: Structure>(end: Int) -> Bool {
   (last SharedLog<S>.append returned :full(laggard, _) and laggard.tail == end)
     or (last Notices<S>.consult returned advice and advice.needed == end)
     or (last SharedLog<S>.append returned :added(batch, _) and batch.start == end)
+    or SharedLog<S>.tail returned end
 }
 
 spec fn has_told<S: Structure>(replica: Int, end: Int) -> Bool {

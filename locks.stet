@@ -4,6 +4,7 @@
 import tasks
 import ./log { Batch, Capacity, Laggard, Log }
 import ./replayer { Entry, Replayer, Snapshot }
+import ./spare { spare_number }
 import ./structure { Structure }
 
 internal port SharedLog<S: Structure> {
@@ -11,8 +12,8 @@ internal port SharedLog<S: Structure> {
   add_replica() -> (Size, Size)?
 
   // `applied` is where the entry's own replica is.
-  // - `added` has a batch that ends with the new entry, and the number of replicas. The batch
-  //   starts at `applied`, unless that would make it too large.
+  // - `added` has a batch that ends with the new entry, and the next replica's number. The
+  //   batch starts at `applied`, unless that would make it too large.
   // - `full` says whether the laggard has a write of its own that's past its report.
   // - `outdated` means that the replica has been helped since `applied` was read. It may have lost
   //   the copy that has to give the outcome, so the writer has to look again.
@@ -22,6 +23,8 @@ internal port SharedLog<S: Structure> {
   ) -> added(Batch<Entry<S.Write>>, Size) | full(Laggard, Bool) | outdated
 
   report(replica: Size, applied: Size)
+  spare_report() -> Size
+  tail() -> Size
 
   // Returns the first batch on the way from `applied` to `end`. It only reads, so replicas call it
   // side by side.
@@ -37,7 +40,7 @@ internal locked type LockedLog<S: Structure> {
   internal readonly batch_size: Capacity,
 
   // The end of the latest write that was made through each replica.
-  internal readonly last_writes: List<Size> = [],
+  internal readonly last_writes: List<Size>,
 }
   claim @last_writes.size == @log.reported.size
   claim every position, entry in @log.history {
@@ -52,12 +55,15 @@ internal fn LockedLog.new(
   max_replicas: Size,
   batch_size: Capacity,
 ) -> LockedLog<S> {
-  LockedLog { log: Log.new(capacity), max_replicas, batch_size: min(batch_size, capacity) }
+  // The spare comes first, and takes none of the replicas' places.
+  var log = Log<Entry<S.Write>>.new(capacity)
+  _ = log.add_replica()
+  LockedLog { log, max_replicas, batch_size: min(batch_size, capacity), last_writes: [0] }
 }
 
 pub LockedLog<S> is SharedLog<S> {
   internal fn add_replica(edit self) -> (Size, Size)? {
-    if @log.replica_count() >= @max_replicas { return none }
+    if @log.replica_count() > @max_replicas { return none }
     number = @log.add_replica()
     @last_writes.push(0)
     (number, @log.tail)
@@ -79,6 +85,8 @@ pub LockedLog<S> is SharedLog<S> {
   }
 
   internal fn report(edit self, replica: Size, applied: Size) { @log.report(replica, applied) }
+  internal fn spare_report(self) -> Size { @log.reported_by(spare_number) }
+  internal fn tail(self) -> Size { @log.tail }
 
   internal fn fetch(self, replica: Size, applied: Size, end: Size) -> Batch<Entry<S.Write>> {
     @log.fetch(replica, applied, min(end, applied + @batch_size))
@@ -88,7 +96,8 @@ pub LockedLog<S> is SharedLog<S> {
 // A replica that may be behind says how many entries it has applied, or none if it has no copy.
 internal type Attempt<Answer> = answered(Answer) | unsure(Size?)
 
-// Each operation's first argument picks the slot, and so the lock.
+// Each operation's first argument picks the slot, and so the lock. It wraps around the list of
+// slots, so the last replica has the one that the spare's number would pick.
 internal port Slots<S: Structure> {
   // These only read, so a group's threads run them side by side.
   answer_if_current(replica: Int, query: S.Query) -> Attempt<S.Answer>
@@ -100,15 +109,14 @@ internal port Slots<S: Structure> {
   mark_current(replica: Int, needed: Size)
   alert(replica: Int, end: Size)
 
-  snapshot(replica: Int) -> Snapshot<S>
   thaw(replica: Int)
 
   // Returns how many entries the replica has applied, or none if the snapshot was too old to use.
   install(replica: Int, take snapshot: Snapshot<S>) -> Size?
 
   // Returns a position that the replica will never go back past. If it has no copy, that's at least
-  // `first`, which is where the first replica has been seen.
-  position(replica: Int, first: Size) -> Size
+  // `spare`, which is where the spare has been seen.
+  position(replica: Int, spare: Size) -> Size
 
   replay(replica: Int, batch: Batch<Entry<S.Write>>)
 
@@ -120,8 +128,8 @@ internal port Slots<S: Structure> {
   replay_and_collect(replica: Int, batch: Batch<Entry<S.Write>>) -> S.Outcome
 }
 
-// The place for one replica's copy, which is empty until that replica is first used, and again once
-// it has long been idle.
+// The place for one replica's copy, which is empty until that replica joins, and again once it has
+// long been idle.
 internal locked type Slot<S: Structure> {
   internal readonly replayer: Replayer<S>?,
 
@@ -153,7 +161,9 @@ internal locked type Slot<S: Structure> {
   claim if @is_current { @alerted <= @floor() }
 
   // One with no limit to its patience keeps its copy for good.
-  claim @replayer is not none or @patience is not none
+  claim every method {
+    old @replayer is none or @replayer is not none or @patience is not none
+  }
   claim every method { (@patience is none) == (old @patience is none) }
 
 // The fewest entries that a read here can see, now or later.
@@ -164,11 +174,6 @@ internal spec fn Slot.has_abandoned(self, position: Int) -> Bool {
 }
 
 internal fn Slot.empty(patience: Size) -> Slot<S> { Slot { replayer: none, patience } }
-
-// The first replica always keeps its copy, since the others start from it.
-internal fn Slot.first(take structure: S) -> Slot<S> {
-  Slot { replayer: Replayer.new(structure), patience: none }
-}
 
 pub Slot<S> is Slots<S> {
   internal fn answer_if_current(self, _replica: Int, query: S.Query) -> Attempt<S.Answer> {
@@ -194,11 +199,6 @@ pub Slot<S> is Slots<S> {
 
   internal fn thaw(edit self, _replica: Int) {
     if edit @replayer is some(replayer) { replayer.thaw() }
-  }
-
-  internal fn snapshot(edit self, _replica: Int) -> Snapshot<S> {
-    edit replayer = @replayer else no_copy()
-    replayer.snapshot()
   }
 
   // Since the advice was given, a writer may have ended the subscription or freed the copy.
@@ -227,11 +227,11 @@ pub Slot<S> is Slots<S> {
     @replayer?.applied
   }
 
-  internal fn position(edit self, _replica: Int, first: Size) -> Size {
-    claim result == @floor() and (@replayer is not none or result >= first)
+  internal fn position(edit self, _replica: Int, spare: Size) -> Size {
+    claim result == @floor() and (@replayer is not none or result >= spare)
 
     if @replayer is some(replayer) { return replayer.applied }
-    @earliest_start = max(@earliest_start, first)
+    @earliest_start = max(@earliest_start, spare)
     @earliest_start
   }
 
@@ -280,10 +280,8 @@ pub Slot<S> is Slots<S> {
     batch: Batch<Entry<S.Write>>,
   ) -> S.Outcome {
     @idle_writes = 0
-    edit replayer = @replayer else no_copy()
+    edit replayer = @replayer else panic("a replica lost a copy that it had to keep")
     replayer.replay(replica, batch)
     replayer.collect(batch.end() - 1) else panic("a write lost its outcome")
   }
 }
-
-fn no_copy() -> never { panic("a replica lost a copy that it had to keep") }

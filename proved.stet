@@ -1,7 +1,7 @@
 // Proves what threads can do together, however their steps are interleaved. Nothing here is run.
 //
-// A System is the real log, slots and notices, and has a method for each step that a thread can
-// take. Any step may come at any time, so long as its thread has learned the *facts* that it
+// A System is the real log, spare, slots and notices, and has a method for each step that a thread
+// can take. Any step may come at any time, so long as its thread has learned the *facts* that it
 // requires. Each step says which facts its result teaches, and no step makes a fact false. So the
 // System's claims hold after any number of threads have taken any steps, and wherever some of them
 // have stopped. call_order.stet proves that the real calls learn those facts first.
@@ -12,6 +12,7 @@ import ./notices { Advice, Notice }
 import ./past { Past }
 import ./replayer { Entry, Snapshot }
 import ./replicas
+import ./spare { LockedSpare, spare_number }
 import ./structure { Structure }
 
 // What the proof remembers about a replica.
@@ -24,11 +25,17 @@ data Member {
 
   // The end of the latest write that it has been told of, with an alert if it needed one.
   told: Size = 0,
+
+  // Whether it has ever given up a copy.
+  has_given_up: Bool = false,
 }
 
 pub type System<S: Structure> {
   initial: S,
   log: LockedLog<S>,
+  spare: LockedSpare<S>,
+
+  // These go by a replica's number, so the first of each is never used.
   slots: List<Slot<S>>,
   notices: List<Notice<S>>,
   members: List<Member>,
@@ -39,13 +46,17 @@ pub type System<S: Structure> {
   // The end of the latest write that has finished.
   finished: Size = 0,
 }
-  claim @count() <= @log.max_replicas
-    and @log.max_replicas == @slots.size == @notices.size == @members.size
-  claim @slots.size > 0 and @slots[0].patience is none
-  claim every replica in 1..@slots.size { replica < @count() or @slots[replica].replayer is none }
-  claim @count() > 0 or @tail() == 0
+  claim spare_number == 0 < @count() <= @slots.size
+    and @log.max_replicas + 1 == @slots.size == @notices.size == @members.size
+  claim every replica, slot in @slots { @is_replica(replica) or slot.replayer is none }
+
+  // Only a replica with a limit to its patience ever gives up a copy.
+  claim every replica, slot in @slots {
+    slot.patience is not none or not @members[replica].has_given_up
+  }
 
   // Every copy is the initial structure with the log's first entries applied, once each, in order.
+  claim @begins_with(@spare.replayer.past)
   claim every slot in @slots {
     if slot.replayer is some(replayer) { @begins_with(replayer.past) }
   }
@@ -53,25 +64,25 @@ pub type System<S: Structure> {
   // Reports are true. No copy that a replica has, or can still get, is behind its report.
   claim every replica in 0..@count() { @log.log.reported[replica] <= @lowest(replica) }
   claim every replica, slot in @slots {
-    @members[replica].start <= @floor(0)
+    @members[replica].start <= @floor(spare_number)
       and if slot.replayer is some(replayer) {
         @members[replica].start <= replayer.applied
       } else {
         // So a replica with no copy never refuses a fresh snapshot.
-        slot.floor() <= @floor(0)
+        slot.floor() <= @floor(spare_number)
       }
   }
 
   // Until its writer collects it, or is found to have been stopped, no outcome is lost.
   claim every position in @collected { position < @tail() }
   claim every position, entry in @log.log.history {
-    entry.origin < @count()
+    @is_replica(entry.origin)
       and (@collected.has(position) or keeps_outcome(@slots[entry.origin], position))
   }
 
   // A replica has every finished write or has been told of it, unless it's still joining.
   claim @finished <= @tail()
-  claim every replica in 0..@count() {
+  claim every replica in 1..@count() {
     @finished <= max(@floor(replica), max(@members[replica].told, @members[replica].added_at))
   }
 
@@ -84,6 +95,8 @@ pub type System<S: Structure> {
         notice.subscribed_at is some(at) and max(told, slot.alerted) <= at <= slot.floor()
       }
   }
+
+  claim every method { @log.spare_report() >= (old self).log.spare_report() }
 
   // Whatever other threads do, a thread can go on relying on what it has learned.
   claim every method { @keeps_facts_of(old self) and @finished >= old @finished }
@@ -100,7 +113,8 @@ spec fn keeps_outcome<S: Structure>(slot: Slot<S>, position: Int) -> Bool {
     and (replayer.applied <= position or replayer.has_outcome(position))
 }
 
-// What a thread can learn. All but the last two are about a replica, whose number comes first.
+// What a thread can learn. All but the last two are about a replica, whose number comes first. Only
+// `reached` and `batch_for` can be about the spare instead.
 pub spec type Fact<S: Structure> =
   | exists(Int)
   | added_at(Int, Int)  // This was the log's tail when it was added.
@@ -108,6 +122,7 @@ pub spec type Fact<S: Structure> =
   | joined(Int)  // It has been told of all that came before it was added.
   | reached(Int, Int)  // It will never be behind this position.
   | had_copy_at(Int, Int)  // If that copy has gone, the log is a whole lap past this position.
+  | owns_copy(Int)  // It has a copy that it shares with nobody, unless it has given one up.
   | batch_for(Int, Batch<Entry<S.Write>>)  // These are the log's entries, and leave it no gap.
   | snapshot_for(Int, Snapshot<S>)  // This was taken after it was added.
   | wrote(Int, Int)  // The write at this position was made through it.
@@ -122,41 +137,47 @@ pub spec type Fact<S: Structure> =
 
 pub spec fn System.holds(self, fact: Fact<S>) -> Bool {
   match fact {
-    :exists(replica) => 0 <= replica < @count()
+    :exists(replica) => @is_replica(replica)
     :reached(replica, position) => 0 <= replica < @count() and position <= @floor(replica)
     :had_copy_at(replica, position) => {
-      0 <= replica < @count()
+      @is_replica(replica)
         and position <= @floor(replica)
-        and (@slots[replica].replayer is not none or position + @log.log.capacity <= @tail())
+        and (@slots[replica].replayer is not none
+          or (@members[replica].has_given_up and position + @log.log.capacity <= @tail()))
+    }
+    :owns_copy(replica) => {
+      @is_replica(replica)
+        and (@members[replica].has_given_up
+          or (@slots[replica].replayer is some(replayer) and not replayer.is_frozen()))
     }
     :batch_for(replica, batch) => {
       0 <= replica < @count() and batch.start <= @lowest(replica) and @has_entries(batch)
     }
     :snapshot_for(replica, snapshot) => {
-      0 <= replica < @count()
+      @is_replica(replica)
         and @begins_with(snapshot.past)
         and @members[replica].start <= snapshot.applied
     }
     :wrote(replica, position) => @log.log.history.get(position)?.origin == replica
     :has_no_write(replica, position) => {
-      0 <= replica < @count()
+      @is_replica(replica)
         and position + @log.log.capacity <= @tail()
         and (position < @lowest(replica) or @log.last_writes[replica] <= position)
     }
-    :added_at(replica, tail) => 0 <= replica < @count() and @members[replica].added_at == tail
-    :announced(replica, end) => 0 <= replica < @count() and end <= @notices[replica].needed
-    :alerted(replica, end) => 0 <= replica < @count() and end <= @slots[replica].alerted
-    :told(replica, end) => 0 <= replica < @count() and end <= @members[replica].told
+    :added_at(replica, tail) => @is_replica(replica) and @members[replica].added_at == tail
+    :announced(replica, end) => @is_replica(replica) and end <= @notices[replica].needed
+    :alerted(replica, end) => @is_replica(replica) and end <= @slots[replica].alerted
+    :told(replica, end) => @is_replica(replica) and end <= @members[replica].told
     :joined(replica) =>
-      0 <= replica < @count() and @members[replica].added_at <= @members[replica].told
+      @is_replica(replica) and @members[replica].added_at <= @members[replica].told
     :subscribed(replica, at) => {
-      0 <= replica < @count()
+      @is_replica(replica)
         and (@slots[replica].alerted > at
           or (@notices[replica].subscribed_at == at and @members[replica].told <= at))
     }
-    :shows(replica, needed, end) => 0 <= replica < @count() and end <= max(needed, @floor(replica))
+    :shows(replica, needed, end) => @is_replica(replica) and end <= max(needed, @floor(replica))
     :added_after(count, end) => {
-      0 <= count <= @count()
+      1 <= count <= @count()
         and end <= @tail()
         and every replica in count..@count() { end <= @members[replica].added_at }
     }
@@ -172,7 +193,12 @@ spec fn System.has_entries(self, batch: Batch<Entry<S.Write>>) -> Bool {
 
 spec fn System.count(self) -> Int { @log.log.reported.size }
 spec fn System.tail(self) -> Int { @log.log.tail }
-spec fn System.floor(self, replica: Int) -> Int { @slots.get(replica)?.floor() else 0 }
+spec fn System.is_replica(self, number: Int) -> Bool { spare_number < number < @count() }
+
+spec fn System.floor(self, replica: Int) -> Int {
+  if replica == spare_number { return @spare.replayer.applied }
+  @slots.get(replica)?.floor() else 0
+}
 
 // The earliest position that a copy for this replica can be at. A snapshot for it is taken after it
 // was added, and so is no earlier than its start.
@@ -199,16 +225,17 @@ pub fn System.new(
   batch_size: Capacity,
 ) -> System<S> {
   claim identical(result.initial, initial) and result.tail() == 0
-  claim result.log.log.capacity == log_size and result.slots.size == max_replicas
+  claim result.log.log.capacity == log_size and result.slots.size == max_replicas + 1
   claim result.log.batch_size == min(batch_size, log_size)
 
   state = replicas.new(initial, log_size, max_replicas, idle_writes, batch_size)
   System {
     initial,
     log: state.log,
-    slots: state.slots,
-    notices: state.notices,
-    members: List.filled(max_replicas, Member {}),
+    spare: state.spare,
+    slots: List.filled_by(max_replicas + 1, number => copy state.slots[number % max_replicas]),
+    notices: List.filled_by(max_replicas + 1, number => copy state.notices[number % max_replicas]),
+    members: List.filled(max_replicas + 1, Member {}),
   }
 }
 
@@ -240,18 +267,20 @@ pub fn System.append(edit self, entry: Entry<S.Write>, applied: Size) -> SharedL
   }
 
   claim if result is :full(laggard, has_write) {
-    @holds(:exists(laggard.replica))
-      and @holds(:reached(0, laggard.reported))
+    @holds(:reached(spare_number, laggard.reported))
       and @holds(:logged(laggard.tail))
       and laggard.reported + @log.log.capacity <= laggard.tail
-      and (has_write or @holds(:has_no_write(laggard.replica, laggard.reported)))
+      and if laggard.replica != spare_number {
+        @holds(:exists(laggard.replica))
+          and (has_write or @holds(:has_no_write(laggard.replica, laggard.reported)))
+      }
   }
 
-  // No replica is further behind than a laggard that's still at its report. The first replica is
+  // No replica is further behind than a laggard that's still at its report. The spare's report is
   // ahead of any other laggard, so one with no copy gets out of the way by following it.
   claim if result is :full(laggard, _) {
     every replica in 0..@count() { laggard.reported <= @lowest(replica) }
-      and (laggard.replica == 0 or @holds(:reached(0, laggard.reported + 1)))
+      and (laggard.replica == spare_number or laggard.reported < @log.spare_report())
   }
 
   // Like `fetch`, it never hands a request more entries than a batch may have.
@@ -281,7 +310,51 @@ pub fn System.report(edit self, replica: Size, applied: Size) {
   @log.report(replica, applied)
 }
 
-// A slot's steps. `is_frozen` has none, since it changes nothing and nothing rests on its answer.
+pub fn System.spare_report(self) -> Size {
+  claim never panics
+  claim @holds(:reached(spare_number, result))
+
+  @log.spare_report()
+}
+
+pub fn System.log_tail(self) -> Size {
+  claim @holds(:logged(result))
+
+  @log.tail()
+}
+
+// The spare's steps.
+
+pub fn System.spare_applied(self) -> Size {
+  claim result == @floor(spare_number) and @holds(:reached(spare_number, result))
+
+  @spare.applied()
+}
+
+pub fn System.replay_spare(edit self, batch: Batch<Entry<S.Write>>) {
+  proved require @holds(:batch_for(spare_number, batch))
+  claim never panics
+  claim @floor(spare_number)
+    == max((old self).floor(spare_number), batch.start + batch.entries.size)
+
+  @spare.replay(batch)
+}
+
+pub fn System.snapshot_spare(edit self) -> Snapshot<S> {
+  claim never panics
+  claim every replica in 1..@count() { @holds(:snapshot_for(replica, result)) }
+  claim result.applied == @floor(spare_number)
+
+  @spare.snapshot()
+}
+
+pub fn System.thaw_spare(edit self) {
+  claim never panics
+
+  @spare.thaw()
+}
+
+// A slot's steps.
 
 pub fn System.applied(self, replica: Size) -> Size? {
   proved require @holds(:exists(replica))
@@ -289,24 +362,27 @@ pub fn System.applied(self, replica: Size) -> Size? {
   claim if result is some(applied) {
     applied == @floor(replica) and @holds(:had_copy_at(replica, applied))
   } else {
-    replica != 0 and @slots[replica].replayer is none
+    @slots[replica].replayer is none
   }
 
   @slots[replica].applied(replica)
 }
 
-pub fn System.thaw_first(edit self) {
-  claim never panics
+pub fn System.is_frozen(self, replica: Size) -> Bool {
+  proved require @holds(:exists(replica))
+  claim result == (@slots[replica].replayer is some(replayer) and replayer.is_frozen())
 
-  @slots[0].thaw(0)
+  @slots[replica].is_frozen(replica)
 }
 
-pub fn System.snapshot_first(edit self) -> Snapshot<S> {
+pub fn System.thaw(edit self, replica: Size) {
+  proved require @holds(:exists(replica))
   claim never panics
-  claim every replica in 0..@count() { @holds(:snapshot_for(replica, result)) }
-  claim result.applied == @floor(0)
+  claim every applied: Size {
+    if (old self).holds(:had_copy_at(replica, applied)) { @holds(:owns_copy(replica)) }
+  }
 
-  @slots[0].snapshot(0)
+  @slots[replica].thaw(replica)
 }
 
 pub fn System.install(edit self, replica: Size, snapshot: Snapshot<S>) -> Size? {
@@ -315,23 +391,23 @@ pub fn System.install(edit self, replica: Size, snapshot: Snapshot<S>) -> Size? 
   claim if result is some(applied) {
     @holds(:had_copy_at(replica, applied))
   } else {
-    snapshot.applied < @floor(0)
+    snapshot.applied < @floor(spare_number)
   }
 
   @slots[replica].install(replica, snapshot)
 }
 
-pub fn System.position(edit self, replica: Size, first: Size) -> Size {
-  proved require @holds(:exists(replica)), @holds(:reached(0, first))
+pub fn System.position(edit self, replica: Size, spare: Size) -> Size {
+  proved require @holds(:exists(replica)), @holds(:reached(spare_number, spare))
   claim never panics
   claim @holds(:reached(replica, result)) and result == @floor(replica)
-  claim @slots[replica].replayer is not none or result >= first
+  claim @slots[replica].replayer is not none or result >= spare
 
-  @slots[replica].position(replica, first)
+  @slots[replica].position(replica, spare)
 }
 
 pub fn System.replay(edit self, replica: Size, batch: Batch<Entry<S.Write>>) {
-  proved require @holds(:batch_for(replica, batch))
+  proved require @holds(:exists(replica)), @holds(:batch_for(replica, batch))
   claim never panics
   claim if @slots[replica].replayer is some(replayer) {
     replayer.applied == max((old self).floor(replica), batch.start + batch.entries.size)
@@ -347,10 +423,13 @@ pub fn System.help(
   has_write: Bool,
   batch: Batch<Entry<S.Write>>,
 ) {
-  proved require @holds(:batch_for(replica, batch)), @holds(:reached(0, reported))
+  proved require @holds(:exists(replica)), @holds(:batch_for(replica, batch))
+  proved require @holds(:reached(spare_number, reported))
   proved require has_write or @holds(:has_no_write(replica, reported))
 
+  had_copy = @slots[replica].replayer is not none
   @slots[replica].help(replica, reported, has_write, batch)
+  if had_copy and @slots[replica].replayer is none { @members[replica].has_given_up = true }
 }
 
 // A write's last step. Two of its conditions aren't facts. Nobody else has collected the outcome,
@@ -365,7 +444,7 @@ pub fn System.replay_and_collect(
 
   proved require @holds(:batch_for(replica, batch)), @holds(:wrote(replica, position))
   proved require @holds(:added_after(count, position + 1))
-  proved require every other in 0..count { other == replica or @holds(:told(other, position + 1)) }
+  proved require every other in 1..count { other == replica or @holds(:told(other, position + 1)) }
   proved require not @collected.has(position), not @slots[replica].has_abandoned(position)
   claim never panics
 
@@ -473,7 +552,6 @@ pub proof fn one_fact_gives_another<S: Structure>(system: System<S>, replica: In
     system.holds(:reached(replica, position))
   }
 
-  claim if system.holds(:exists(replica)) { system.holds(:exists(0)) }
   claim if system.holds(:joined(replica)) { system.holds(:exists(replica)) }
   claim if system.holds(:added_at(replica, position)) {
     system.holds(:exists(replica))
@@ -481,7 +559,7 @@ pub proof fn one_fact_gives_another<S: Structure>(system: System<S>, replica: In
   }
 
   claim every count: Size {
-    if system.holds(:added_after(count, position)) and 0 <= replica < count {
+    if system.holds(:added_after(count, position)) and 1 <= replica < count {
       system.holds(:exists(replica)) and system.holds(:logged(position))
     }
   }
@@ -510,9 +588,20 @@ pub proof fn a_waiting_writer_has_a_copy<S: Structure>(
   claim system.slots[replica].has_abandoned(position) or system.slots[replica].replayer is not none
 }
 
+// So no read on such a replica makes a copy or waits for one, as call_order.stet goes on to show.
+pub proof fn a_replica_keeps_its_own_copy<S: Structure>(system: System<S>, replica: Size) {
+  require system.holds(:owns_copy(replica))
+  claim if system.members[replica].has_given_up {
+    system.slots[replica].patience is not none
+  } else {
+    system.slots[replica].replayer is some(replayer) and not replayer.is_frozen()
+  }
+}
+
 // The harm that the reports are there to prevent.
 pub proof fn no_needed_entry_is_overwritten<S: Structure>(system: System<S>, replica: Size) {
-  require replica < system.count(), system.slots[replica].replayer is not none
+  require replica < system.count()
+  require replica == spare_number or system.slots[replica].replayer is not none
   claim system.tail() - system.floor(replica) <= system.log.log.capacity
 }
 
@@ -522,5 +611,7 @@ pub proof fn no_batch_leaves_a_gap<S: Structure>(
   batch: Batch<Entry<S.Write>>,
 ) {
   require system.holds(:batch_for(replica, batch))
-  claim if system.slots[replica].replayer is some(replayer) { batch.start <= replayer.applied }
+  claim if replica == spare_number or system.slots[replica].replayer is not none {
+    batch.start <= system.floor(replica)
+  }
 }

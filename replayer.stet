@@ -55,6 +55,9 @@ pub type Replayer<S: Structure> {
   // Sharing, thawing and collecting an outcome change nothing that a read could see.
   claim every pub method except [replay] { identical(@past, old @past) }
 
+  // Once the structure is its own, only a snapshot can share it again.
+  claim every pub method except [snapshot] { @frozen is none or old @frozen is not none }
+
   // An outcome stays until it's collected or abandoned, which only those two methods may do.
   claim every pub method except [collect, owes_outcome] {
     @abandoned == old @abandoned and every position, _ in old @outcomes { @has_outcome(position) }
@@ -104,6 +107,7 @@ pub fn Replayer.replay(edit self, replica: Size, batch: Batch<Entry<S.Write>>) {
 
   while @applied < batch.end() {
     invariant old @applied <= @applied <= max(old @applied, batch.start + batch.entries.size)
+    invariant @frozen is none or old @frozen is not none
     invariant every position, _ in old @outcomes { @has_outcome(position) }
     invariant every position in old @applied..@applied {
       @has_outcome(position) == (batch.entries[position - batch.start].origin == replica)
@@ -128,7 +132,7 @@ fn Replayer.apply(edit self, entry: Entry<S.Write>) -> S.Outcome {
 
 pub fn Replayer.is_frozen(self) -> Bool { @frozen is not none }
 
-// This copies the structure only if another replica still shares it.
+// This copies the structure only if a snapshot still shares it.
 pub fn Replayer.thaw(edit self) {
   if @frozen.take() is some(frozen) { @own = frozen.into_owned() }
 }
@@ -182,7 +186,7 @@ spec fn Replayer.is_writer_stopped(self, position: Int) -> Bool {
 // A claim can ask about the calls of this, but not of std's own function.
 fn has_ended(writer: tasks.UnitId) -> Bool { writer.has_ended() }
 
-// For another replica to start from. The outcomes stay here, where their writers will look.
+// For a replica to start from.
 pub fn Replayer.snapshot(edit self) -> Snapshot<S> {
   claim identical(result.past, @past)
 

@@ -17,10 +17,12 @@ import ./locks { LockedLog, SharedLog, Slot, Slots }
 import ./log { Laggard }
 import ./notices { Advice, Notice, Notices }
 import ./replayer { Entry }
+import ./spare { LockedSpare, Spare, spare_number }
 import ./structure
 
 // call_order.stet proves the order of these three functions' steps, so nothing else takes any.
 claim never uses SharedLog except [join, Replica.read, Replica.write]
+claim never uses Spare except [join, Replica.read, Replica.write]
 claim never uses Slots except [join, Replica.read, Replica.write]
 claim never uses Notices except [join, Replica.read, Replica.write]
 
@@ -37,6 +39,7 @@ pub port Shared<S: Structure> {}
 pub unique type State<S: Structure> {
   pub badge: Badge<S>,
   pub log: LockedLog<S>,
+  pub spare: LockedSpare<S>,
   pub slots: List<Slot<S>>,
   pub notices: List<Notice<S>>,
 }
@@ -44,6 +47,7 @@ pub unique type State<S: Structure> {
 pub State<S> is Shared<S> {
   with Identity = @badge
   with SharedLog = edit @log
+  with Spare = edit @spare
   with Slots = edit @slots
   with Notices = edit @notices
 }
@@ -60,11 +64,10 @@ pub fn new<S: Structure>(
   idle_writes: Capacity = 8192,
   batch_size: Capacity = 1024,
 ) -> State<S> uses tasks {
-  var slots = List.filled_by(max_replicas, _ => Slot<S>.empty(patience: idle_writes))
-  slots[0] = Slot.first(initial)
+  slots = List.filled_by(max_replicas, _ => Slot<S>.empty(patience: idle_writes))
   notices = List.filled_by(max_replicas, _ => Notice<S>.new())
   locked_log = LockedLog<S>.new(log_size, max_replicas, batch_size)
-  State { badge: Badge.new(), log: locked_log, slots, notices }
+  State { badge: Badge.new(), log: locked_log, spare: LockedSpare.new(initial), slots, notices }
 }
 
 // Refers to one replica. It's only two numbers, so give a copy to each thread of the group. A call
@@ -84,19 +87,21 @@ TooManyReplicas is Shown {
   }
 }
 
-// Adds a replica, from any thread and at any time. The first one gets the initial structure, and
-// each later one starts from a snapshot of the first, when it's first used.
+// Adds a replica, from any thread and at any time. That takes as long as copying the structure
+// does.
 pub fn join<S: Structure>() -> Replica<S> fails TooManyReplicas
-    uses Identity, Notices, SharedLog, Slots {
+    uses Identity, Notices, SharedLog, Slots, Spare {
   (number, tail) = SharedLog<S>.add_replica() else fail TooManyReplicas {}
 
   // Writers will announce the entries from `tail` on, but not the earlier ones.
   announce<S>(number, tail)
+  _ = fill_slot<S>(number)
   Replica { key: Identity<S>.key(), number }
 }
 
 // Answers a query from a state that has every write that finished before this call began.
-pub fn Replica.read(self, query: S.Query) -> S.Answer uses Identity, Notices, SharedLog, Slots {
+pub fn Replica.read(self, query: S.Query) -> S.Answer
+    uses Identity, Notices, SharedLog, Slots, Spare {
   @refuse_if_stray()
   match Slots<S>.answer_if_current(@number, query) {
     :answered(answer) => answer
@@ -130,7 +135,7 @@ fn read_by_notice<S: Structure>(replica: Size, applied: Size?, query: S.Query) -
 // Puts a write in the log, applies it to this replica, and returns its outcome. If the log is full,
 // this thread first catches up the replicas that are holding it up, furthest behind first.
 pub fn Replica.write(self, take write: S.Write) -> S.Outcome
-    uses Identity, Notices, SharedLog, Slots, tasks {
+    uses Identity, Notices, SharedLog, Slots, Spare, tasks {
   @refuse_if_stray()
   entry = Entry.new(write, origin: @number)
   loop {
@@ -139,13 +144,14 @@ pub fn Replica.write(self, take write: S.Write) -> S.Outcome
     match SharedLog<S>.append(entry, applied) {
       :added(batch, replica_count) => {
         // Telling each replica now is what spares their reads from ever asking the log.
-        for other in 0..replica_count {
+        for other in spare_number + 1..replica_count {
           if other != @number { announce<S>(other, batch.end()) }
         }
 
         catch_up<S>(@number, applied, batch.start)
         return Slots<S>.replay_and_collect(@number, batch)
       }
+      :full(laggard, _) if laggard.replica == spare_number => help_spare<S>(laggard)
       :full(laggard, has_write) => help<S>(laggard, has_write, helper: @number)
       :outdated => {}
     }
@@ -170,10 +176,15 @@ fn Replica.refuse_if_stray(self) {
   }
 }
 
-// If two replicas that share a snapshot thawed it at once, both would copy it. When the first
-// replica has let go of it, the other can keep the snapshot itself.
+// Another call on this replica may be partway through `fill_slot`, or may have been stopped there.
 fn prepare_to_replay<S: Structure>(replica: Size) {
-  if Slots<S>.is_frozen(replica) { Slots<S>.thaw(0) }
+  if Slots<S>.is_frozen(replica) { thaw<S>(replica) }
+}
+
+// The spare goes first, so that it makes the copy, and the replica keeps the snapshot itself.
+fn thaw<S: Structure>(replica: Size) {
+  Spare<S>.thaw()
+  Slots<S>.thaw(replica)
 }
 
 fn announce<S: Structure>(replica: Size, end: Size) {
@@ -200,18 +211,46 @@ fn help<S: Structure>(laggard: Laggard, has_write: Bool, helper: Size) {
     }
   }
 
-  SharedLog<S>.report(replica, Slots<S>.applied(replica) else follow_first<S>(replica))
+  SharedLog<S>.report(replica, Slots<S>.applied(replica) else follow_spare<S>(replica))
 }
 
-// A replica with no copy will start from the first one, and so needs no entries that the first has
-// applied. The first is never further behind, or it would have been helped instead.
-fn follow_first<S: Structure>(replica: Size) -> Size {
-  Slots<S>.position(replica, Slots<S>.applied(0) else panic("the first replica has no copy"))
+fn help_spare<S: Structure>(laggard: Laggard) {
+  if Spare<S>.applied() == laggard.reported {
+    Spare<S>.replay(SharedLog<S>.fetch(spare_number, laggard.reported, laggard.tail))
+  }
+
+  SharedLog<S>.report(spare_number, Spare<S>.applied())
 }
 
-// Gives a replica a copy, and returns how many entries that has applied.
+// A replica with no copy will start from the spare, and so needs no entries that the spare has
+// reported. That report is always further on, or the spare would have been helped instead. Asking
+// the spare itself could mean waiting for a copy.
+fn follow_spare<S: Structure>(replica: Size) -> Size {
+  Slots<S>.position(replica, SharedLog<S>.spare_report())
+}
+
+// Gives a replica a copy of its own, and returns how many entries that has applied.
 fn fill_slot<S: Structure>(replica: Size) -> Size {
   loop {
-    if Slots<S>.install(replica, Slots<S>.snapshot(0)) is some(applied) { return applied }
+    catch_up_spare<S>()
+
+    // The snapshot goes in before the copy is made, or writers could leave it behind every time.
+    if Slots<S>.install(replica, Spare<S>.snapshot()) is some(applied) {
+      thaw<S>(replica)
+      return applied
+    }
   }
+}
+
+// The spare can't be helped while it's being copied, so this first gives writers a whole log's
+// room.
+fn catch_up_spare<S: Structure>() {
+  var applied = Spare<S>.applied()
+  end = SharedLog<S>.tail()
+  while applied < end {
+    Spare<S>.replay(SharedLog<S>.fetch(spare_number, applied, end))
+    applied = Spare<S>.applied()
+  }
+
+  SharedLog<S>.report(spare_number, applied)
 }

@@ -5,11 +5,11 @@ import ./journal { Journal }
 
 fn applied(replica: Replica<Journal>) -> Int? { Slots<Journal>.applied(replica.number) }
 
-// A replica gets its copy when it's first used.
-fn join_with_copy() -> Replica<Journal> {
-  replica = join<Journal>()
-  _ = replica.read(0)
-  replica
+// Takes a join's first steps, which leave the replica with no copy.
+fn begin_join() -> Replica<Journal> {
+  (number, tail) = SharedLog<Journal>.add_replica() else panic("no place is left")
+  announce<Journal>(number, tail)
+  Replica { key: Identity<Journal>.key(), number }
 }
 
 test "a write returns its outcome, and every replica's next read sees it" {
@@ -43,14 +43,14 @@ test "an attempt that fails after a write isn't retried, but one that only read 
 test "a replica does no work until it's read" {
   with Shared = new(Journal {}) {
     busy = join<Journal>()
-    idle = join_with_copy()
+    idle = join<Journal>()
     for item in 0..3 { _ = busy.write(item) }
     expect applied(idle) == 0
     expect idle.read(0) == [0, 1, 2]
   }
 }
 
-test "a late replica gets every write, even if the one that it copies is behind" {
+test "a late replica gets every write, and moves no other replica" {
   with Shared = new(Journal {}) {
     first = join<Journal>()
     _ = first.write(1)
@@ -61,12 +61,15 @@ test "a late replica gets every write, even if the one that it copies is behind"
 }
 
 test "a replica past the limit is refused, and the others carry on" {
-  with Shared = new(Journal {}, max_replicas: 2) {
-    a = join<Journal>()
-    b = join<Journal>()
+  max_replicas = each(1, 2, 128)
+  with Shared = new(Journal {}, max_replicas: max_replicas) {
+    joined = List.filled_by(max_replicas, _ => join<Journal>())
     expect join<Journal>() fails TooManyReplicas {}
-    _ = a.write(1)
-    expect b.read(0) == [1]
+    for item, replica in joined { expect replica.write(item) == item }
+
+    // Each has a slot to itself.
+    expect joined.map(applied) == List.filled_by(max_replicas, item => some(item + 1))
+    for replica in joined { expect replica.read(0).size == max_replicas }
   }
 }
 
@@ -84,7 +87,7 @@ test "only the replica that's furthest behind is helped, and only once the log i
   with Shared = new(Journal {}, log_size: 4) {
     // The log hasn't heard that `near` has moved, so to the log it looks as far behind as `far`.
     near = join<Journal>()
-    far = join_with_copy()
+    far = join<Journal>()
     writer = join<Journal>()
     for item in 0..2 { _ = writer.write(item) }
     _ = near.read(0)
@@ -101,21 +104,21 @@ test "only the replica that's furthest behind is helped, and only once the log i
   }
 }
 
-test "a replica that's never used gets no copy, however often the log wraps" {
+test "a join that has stalled gets no copy, however often the log wraps" {
   with Shared = new(Journal {}, log_size: each(1, 2, 16)) {
-    joined = List.filled_by(3, _ => join<Journal>())
-    writer = joined[each(0, 2)]
+    (first, stalled, last) = (join<Journal>(), begin_join(), join<Journal>())
+    writer = each(first, last)
     for item in 0..50 { expect writer.write(item) == item }
-    expect applied(joined[1]) is none
-    expect joined[1].write(50) == 50
+    expect applied(stalled) is none
+    expect stalled.write(50) == 50
   }
 }
 
-test "writers get past a first use that has stalled, and its late snapshot is ignored" {
+test "writers get past a join that has stalled, and its late snapshot is ignored" {
   with Shared = new(Journal {}, log_size: 2) {
     writer = join<Journal>()
-    late = join<Journal>()
-    snapshot = Slots<Journal>.snapshot(0)
+    late = begin_join()
+    snapshot = Spare<Journal>.snapshot()
     for item in 0..5 { _ = writer.write(item) }
 
     expect Slots<Journal>.install(late.number, snapshot) is none
@@ -127,10 +130,10 @@ test "writers get past a first use that has stalled, and its late snapshot is ig
 test "a helper that comes late doesn't let in a snapshot that the log has left behind" {
   with Shared = new(Journal {}, log_size: 2) {
     writer = join<Journal>()
-    late = join<Journal>()
+    late = begin_join()
 
-    // A helper has seen where the first replica is, and a reader has its snapshot. Both stall.
-    snapshot = Slots<Journal>.snapshot(0)
+    // A helper has seen where the spare is, and a join has its snapshot. Both stall.
+    snapshot = Spare<Journal>.snapshot()
     for item in 0..5 { _ = writer.write(item) }
 
     expect Slots<Journal>.position(late.number, snapshot.applied) == 4
@@ -153,8 +156,8 @@ fn laps_until_freed(idle: Replica<Journal>, writer: Replica<Journal>, log_size: 
 test "a replica that stays idle gives up its copy, and waits twice as long the next time" {
   log_size = each(1, 3)
   with Shared = new(Journal {}, log_size, idle_writes: 8 * log_size) {
-    writer = join<Journal>()
-    idle = join_with_copy()
+    (first, second) = (join<Journal>(), join<Journal>())
+    (idle, writer) = each((first, second), (second, first))
     for laps in [8, 16, 32] {
       expect laps_until_freed(idle, writer, log_size) == laps
       expect idle.read(0) == writer.read(0)
@@ -162,11 +165,11 @@ test "a replica that stays idle gives up its copy, and waits twice as long the n
   }
 }
 
-// Fills a log of one entry up to 9. That leaves the first replica at 8, and also the one that's
+// Fills a log of one entry up to 9. That leaves the spare at 8, and also the one that's
 // passed to `check`, whose copy the next help will free.
 fn on_last_lap(check: fn(Replica<Journal>, replayer.Snapshot<Journal>)) {
-  joined = List.filled_by(3, _ => join_with_copy())
-  old_snapshot = Slots<Journal>.snapshot(0)
+  joined = List.filled_by(3, _ => join<Journal>())
+  old_snapshot = Spare<Journal>.snapshot()
   for item in 0..9 { _ = joined[2].write(item) }
   check(joined[1], old_snapshot)
 }
@@ -180,7 +183,7 @@ test "a freed copy's successor starts no earlier, and a stalled reader can't mar
     on_last_lap((idle, old_snapshot) => {
       help_last_lap(idle)
       expect Slots<Journal>.install(idle.number, old_snapshot) is none
-      expect fill_slot<Journal>(idle.number) == 8
+      expect Slots<Journal>.install(idle.number, Spare<Journal>.snapshot()) == 8
       Slots<Journal>.mark_current(idle.number, 9)
       expect idle.read(8) == [8]
     })
@@ -200,7 +203,7 @@ test "a helper that comes late doesn't count against a replica that has moved" {
 test "a writer that stalls before its append, while its copy is freed, has to look again" {
   with Shared = new(Journal {}, log_size: 1, idle_writes: 8) {
     quick = join<Journal>()
-    slow = join_with_copy()
+    slow = join<Journal>()
     _ = laps_until_freed(slow, quick, 1)
     expect SharedLog<Journal>.append(Entry.new(7, origin: slow.number), 0) is :outdated
   }
@@ -209,17 +212,15 @@ test "a writer that stalls before its append, while its copy is freed, has to lo
 test "a replica keeps its copy for a writer that stalls after its append" {
   with Shared = new(Journal {}, log_size: 1, idle_writes: 8) {
     quick = join<Journal>()
-    slow = join_with_copy()
+    slow = join<Journal>()
 
     // The write comes well before the lap in which the copy would be freed, or in that very lap.
     earlier = each(1, 8)
     for item in 0..earlier { _ = quick.write(item) }
-    for replica in 0..2 {
-      help<Journal>(
-        Laggard { replica, reported: earlier - 1, tail: earlier },
-        has_write: false,
-        helper: 0,
-      )
+    catch_up_spare<Journal>()
+    for replica in [quick, slow] {
+      laggard = Laggard { replica: replica.number, reported: earlier - 1, tail: earlier }
+      help<Journal>(laggard, has_write: false, helper: quick.number)
     }
 
     batch = begin_write(slow, 7)
@@ -231,7 +232,7 @@ test "a replica keeps its copy for a writer that stalls after its append" {
 test "a replica keeps its copy for a stalled write that's beyond a helper's batch" {
   with Shared = new(Journal {}, log_size: 8, idle_writes: 1, batch_size: 2) {
     quick = join<Journal>()
-    slow = join_with_copy()
+    slow = join<Journal>()
     for item in 0..7 { _ = quick.write(item) }
 
     batch = begin_write(slow, 7)
@@ -247,7 +248,7 @@ test "a replica keeps its copy for a stalled write that's beyond a helper's batc
 test "a stopped writer doesn't make its replica keep a copy" {
   with Shared = new(Journal {}, log_size: 1, idle_writes: 1) {
     writer = join<Journal>()
-    idle = join_with_copy()
+    idle = join<Journal>()
     _ = tasks.isolated(() => begin_write(idle, 7))
     for item in 0..2 { _ = writer.write(item) }
     expect applied(idle) is none and idle.read(0) == [7, 0, 1]
@@ -256,13 +257,35 @@ test "a stopped writer doesn't make its replica keep a copy" {
 
 fn is_frozen(replica: Replica<Journal>) -> Bool { Slots<Journal>.is_frozen(replica.number) }
 
-test "a new replica shares the first one's structure until it has a write to apply" {
-  with Shared = new(Journal { items: [7] }) {
-    joined = List.filled_by(3, _ => join_with_copy())
-    expect joined.map(is_frozen) == [true, true, true]
-    _ = joined[1].write(8)
-    expect joined.map(is_frozen) == [false, false, true]
-    expect joined[2].read(0) == [7, 8] and joined.map(is_frozen) == [false, false, false]
+// Stands in for a spare whose lock is held while it's copied.
+type BusySpare {}
+
+BusySpare is Spare<Journal> {
+  fn applied(self) -> Size { waited() }
+  fn replay(self, _batch: log.Batch<Entry<Int>>) { waited() }
+  fn snapshot(self) -> replayer.Snapshot<Journal> { waited() }
+  fn thaw(self) { waited() }
+}
+
+fn waited() -> never { panic("a call waited for another replica's copy") }
+
+test "while a copy is made, the others can all read, and write a whole log" (
+  earlier: u8,
+  size: u8,
+  batch: u8,
+) {
+  (log_size, batch_size) = (1 + Int(size) % 8, 1 + Int(batch) % 8)
+  with Shared = new(Journal {}, log_size, batch_size: batch_size) {
+    joined = List.filled_by(3, _ => join<Journal>())
+    _ = begin_join()
+    for item in 0..earlier { _ = joined[0].write(item) }
+
+    // The copy comes last in a join, so this leaves the log as it is during one.
+    _ = join<Journal>()
+    with Spare = BusySpare {} {
+      for item in earlier..earlier + log_size { expect joined[1].write(item) == item }
+      for replica in joined { expect replica.read(0).size == earlier + log_size }
+    }
   }
 }
 
@@ -333,10 +356,12 @@ test "a read that's catching up leaves an unannounced write alone" {
   }
 }
 
-// Stands in front of the log, and fails the test if anything but a fetch reaches it.
+// Stands in front of the log, and fails the test if anything would change it.
 type WatchedLog { fetches: List<(Size, Size)> = [] }
 
 WatchedLog is SharedLog<Journal> {
+  forward spare_report, tail
+
   fn add_replica(self) -> (Size, Size)? { panic("a read added a replica") }
   fn report(self, _replica: Size, _applied: Size) { panic("a read changed the log") }
 
@@ -402,7 +427,7 @@ test "a writer that stalls on its way to a subscriber hides no later write" {
 
 test "a reader that stalls as it subscribes hides no write" {
   with Shared = new(Journal {}) {
-    reader = join_with_copy()
+    reader = join<Journal>()
     writer = join<Journal>()
     while not Notices<Journal>.consult(reader.number).is_subscribed {}
     _ = writer.write(7)
@@ -443,8 +468,8 @@ fn Expected.use_at(edit self, position: Int) {
   @idle_writes = 0
 }
 
-fn Expected.help_to(edit self, position: Int, writes: Int, is_first: Bool) {
-  self = if is_first or @idle_writes < @patience {
+fn Expected.help_to(edit self, position: Int, writes: Int) {
+  self = if @idle_writes < @patience {
     Expected { ..self, position, idle_writes: @idle_writes + writes }
   } else {
     Expected { position: none, patience: 2 * @patience }
@@ -467,7 +492,7 @@ test "any steps agree with one plain list, and move replicas only when they must
       match step {
         :join => {
           joined.push(join<Journal>())
-          expected.push(Expected { position: none, patience })
+          expected.push(Expected { position: items.size, patience })
         }
         :read(pick) => {
           expect joined[pick % joined.size].read(0) == items
@@ -475,10 +500,10 @@ test "any steps agree with one plain list, and move replicas only when they must
         }
         :write(pick) => {
           expected[pick % joined.size].use_at(items.size + 1)
-          for number, edit replica in expected {
+          for edit replica in expected {
             if replica.position == items.size - log_size {
               writes = min(batch_size, log_size)
-              replica.help_to(items.size - log_size + writes, writes, is_first: number == 0)
+              replica.help_to(items.size - log_size + writes, writes)
             }
           }
 
@@ -488,6 +513,7 @@ test "any steps agree with one plain list, and move replicas only when they must
       }
 
       expect joined.map(applied) == expected.map(replica => replica.position)
+      expect not joined.any(is_frozen)
     }
   }
 }

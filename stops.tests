@@ -9,6 +9,7 @@ import ./log { Batch }
 import ./notices { Advice, Notices }
 import ./replayer { Entry, Snapshot }
 import ./replicas { Replica, Shared }
+import ./spare { Spare }
 
 // How many more steps the request may take, and the items that have got into the log.
 type Progress { steps_left: Int = 0, logged: List<Int> = [] }
@@ -33,9 +34,10 @@ fn step<T>(take_it: fn() -> T) -> T {
 // Stands in front of each step that changes something. A stop before a step that only reads leaves
 // the same state as a stop after it.
 type Stoppable {}
+type StoppableSpare {}
 
 Stoppable is SharedLog<Journal> {
-  forward fetch
+  forward fetch, spare_report, tail
 
   fn add_replica(self) -> (Size, Size)? { step(() => SharedLog<Journal>.add_replica()) }
 
@@ -59,18 +61,14 @@ Stoppable is Slots<Journal> {
 
   fn alert(self, replica: Int, end: Size) { step(() => Slots<Journal>.alert(replica, end)) }
 
-  fn snapshot(self, replica: Int) -> Snapshot<Journal> {
-    step(() => Slots<Journal>.snapshot(replica))
-  }
-
   fn thaw(self, replica: Int) { step(() => Slots<Journal>.thaw(replica)) }
 
   fn install(self, replica: Int, take snapshot: Snapshot<Journal>) -> Size? {
     step(() => Slots<Journal>.install(replica, snapshot))
   }
 
-  fn position(self, replica: Int, first: Size) -> Size {
-    step(() => Slots<Journal>.position(replica, first))
+  fn position(self, replica: Int, spare: Size) -> Size {
+    step(() => Slots<Journal>.position(replica, spare))
   }
 
   fn replay(self, replica: Int, batch: Batch<Entry<Int>>) {
@@ -84,6 +82,14 @@ Stoppable is Slots<Journal> {
   fn replay_and_collect(self, replica: Int, batch: Batch<Entry<Int>>) -> Int {
     step(() => Slots<Journal>.replay_and_collect(replica, batch))
   }
+}
+
+StoppableSpare is Spare<Journal> {
+  forward applied
+
+  fn replay(self, batch: Batch<Entry<Int>>) { step(() => Spare<Journal>.replay(batch)) }
+  fn snapshot(self) -> Snapshot<Journal> { step(() => Spare<Journal>.snapshot()) }
+  fn thaw(self) { step(() => Spare<Journal>.thaw()) }
 }
 
 Stoppable is Notices<Journal> {
@@ -111,7 +117,7 @@ fn Site.call(edit self, call: Call, steps: Int = 1000) -> Bool {
   Request.allow(steps)
   @calls += 1
   logged = Request.items().size
-  with SharedLog, Slots, Notices = Stoppable {} {
+  with SharedLog, Slots, Notices = Stoppable {}, Spare = StoppableSpare {} {
     match call {
       :join => {
         @joined.push(tasks.isolated(() => replicas.join<Journal>()))
@@ -150,13 +156,17 @@ fn Site.carry_on(edit self) {
   }
 }
 
-// Leaves the log full, with replica 1 subscribed, 2 about to lose its copy, and 3 without one.
+// Leaves the log full. The second replica to join has subscribed, the third is about to lose its
+// copy, and the fourth has lost it.
 fn busy_site() -> Site {
   var site = Site.new()
-  for call in [Call.join, :join, :join, :read(2), :write(0), :write(0)] { expect site.call(call) }
+  for call in [Call.join, :join, :join, :write(0), :read(2), :write(0), :write(0)] {
+    expect site.call(call)
+  }
+
   for _ in 0..=quiet_reads { expect site.call(:read(1)) }
-  expect Slots<Journal>.answer_if_current(1, 0) is :answered(_)
-  expect (Slots<Journal>.applied(2), Slots<Journal>.applied(3)) == (1, none)
+  expect Slots<Journal>.answer_if_current(2, 0) is :answered(_)
+  expect (Slots<Journal>.applied(3), Slots<Journal>.applied(4)) == (2, none)
   site
 }
 

@@ -81,10 +81,6 @@ fn Trial.behind_one_lock(self) -> F64 {
 fn Trial.on_replicas(self, group_size: Size) -> F64 {
   with replicas.Shared = replicas.new<Site>(@site, max_replicas: cores.count()) {
     groups = List.filled_by(cores.count().ceil_div(group_size), _ => replicas.join<Site>())
-
-    // A replica's first write makes its copy, which isn't what these short rounds are to time.
-    for group in groups { _ = group.write(Route { path: @paths[0], page: 0 }) }
-
     own = List.filled_by(cores.count(), core => groups[core / group_size])
     @rate((core, query) => own[core].read(query), (core, take route) => own[core].write(route))
   }

@@ -79,14 +79,14 @@ const slow: Extra = :spin(60_000_000)
 
 // Returns whether the request was stopped where the scene says.
 fn Scene.play(self) -> Bool {
-  with Shared = replicas.new(ledger_of(@ballast), log_size: 1) {
+  with Shared = replicas.new(ledger_of(@ballast), log_size: 1, idle_writes: 1) {
     joined = List.filled_by(3, _ => replicas.join<Ledger>())
     (first, replica) = (joined[0], joined[1])
-
-    // Now they share one structure, which other has to copy before it applies a write.
-    for other in joined { _ = other.read(Call { request: others }) }
     match self {
-      :read_while_copying => _ = first.write(Call { request: others })
+      :write_while_copying | :read_while_copying => {
+        // These make the other replicas give up their copies.
+        for _ in 0..3 { _ = first.write(Call { request: others }) }
+      }
       :read_while_replaying => _ = first.write(Call { request: others, extra: slow })
       :write_while_helping => _ = replica.write(Call { request: others, extra: slow })
       else => {}
@@ -194,7 +194,6 @@ fn catch_up_on_a_long_log() {
   small = Limits { memory: 1 << 20 }
   with Shared = replicas.new(Ledger {}, log_size) {
     joined = List.filled_by(4, _ => replicas.join<Ledger>())
-    for replica in joined { _ = replica.read(Call { request: others }) }
     for _ in 0..log_size { _ = joined[1].write(Call { request: others }) }
 
     // The first write has to help the idle replicas, and the other calls wake them.
