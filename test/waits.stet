@@ -56,7 +56,7 @@ fn expect_quickly(replica: Replica<Table>, page: Int) {
   if timed_read(replica) != page { panic("a read found the wrong page") }
 }
 
-fn join_between_writes(table: Table) {
+fn join_and_go_quiet(table: Table) {
   with Shared = replicas.new<Table>(table) {
     (a, b) = (join(), join())
     set(b, 1)
@@ -65,6 +65,9 @@ fn join_between_writes(table: Table) {
     expect_quickly(c, 1)
     set(b, 2)
     for replica in [a, c] { expect_quickly(replica, 2) }
+
+    for _ in 0..12_000 { set(b, 3) }
+    for replica in [c, a] { expect_quickly(replica, 3) }
   }
 }
 
@@ -160,7 +163,7 @@ fn time_to_copy(table: Table) -> Duration {
 }
 
 type Scene =
-  | join_between_writes
+  | join_and_go_quiet
   | give_up_a_copy
   | join_during_a_slow_read
   | join_a_busy_site
@@ -170,7 +173,7 @@ type Scene =
 fn Scene.play(self, table: Table) -> Duration {
   with Found = Findings {} {
     match self {
-      :join_between_writes => join_between_writes(table)
+      :join_and_go_quiet => join_and_go_quiet(table)
       :give_up_a_copy => give_up_a_copy(table)
       :join_during_a_slow_read => join_during_a_slow_read(table)
       :stop_a_join => stop_a_join(table)
