@@ -598,6 +598,18 @@ pub proof fn a_replica_keeps_its_own_copy<S: Structure>(system: System<S>, repli
   }
 }
 
+// And no replica ever gives up its copy, unless the caller has asked for that.
+pub fn new_without_idle_writes<S: Structure>(
+  initial: S,
+  log_size: Capacity,
+  max_replicas: Capacity,
+  batch_size: Capacity,
+) -> replicas.State<S> {
+  claim every slot in result.slots { slot.patience is none }
+
+  replicas.new(initial, log_size, max_replicas, batch_size: batch_size)
+}
+
 // The harm that the reports are there to prevent.
 pub proof fn no_needed_entry_is_overwritten<S: Structure>(system: System<S>, replica: Size) {
   require replica < system.count()
