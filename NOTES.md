@@ -13,7 +13,7 @@
 6. A read of an up-to-date replica takes only that replica's own locks. One that is behind catches up only as far as it has to.
 7. A request whose write is in the log is never reported as having had no effect.
 8. A Replica never reads or changes any structure but the one that it joined.
-9. No read makes or waits for a copy of the structure, except on a replica that gave up its own.
+9. No read makes or waits for a copy of the structure, except on a replica that gave up its own because the caller passed `idle_writes`.
 10. A slow read on one replica never holds up a read on another, whichever joined first.
 11. A write waits for another replica's copy only if the log is full meanwhile, or its own replica needs one too.
 12. There's at most one copy more than there are replicas.

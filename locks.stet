@@ -128,8 +128,8 @@ internal port Slots<S: Structure> {
   replay_and_collect(replica: Int, batch: Batch<Entry<S.Write>>) -> S.Outcome
 }
 
-// The place for one replica's copy, which is empty until that replica joins, and again once it has
-// long been idle.
+// The place for one replica's copy, which is empty until that replica joins, and again if it
+// stays idle for longer than the caller allows.
 internal locked type Slot<S: Structure> {
   internal readonly replayer: Replayer<S>?,
 
@@ -173,7 +173,7 @@ internal spec fn Slot.has_abandoned(self, position: Int) -> Bool {
   @abandoned.has(position) or (@replayer is some(replayer) and replayer.abandoned.has(position))
 }
 
-internal fn Slot.empty(patience: Size) -> Slot<S> { Slot { replayer: none, patience } }
+internal fn Slot.empty(patience: Size?) -> Slot<S> { Slot { replayer: none, patience } }
 
 pub Slot<S> is Slots<S> {
   internal fn answer_if_current(self, _replica: Int, query: S.Query) -> Attempt<S.Answer> {

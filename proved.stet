@@ -221,12 +221,13 @@ pub fn System.new(
   initial: S,
   log_size: Capacity,
   max_replicas: Capacity,
-  idle_writes: Capacity,
+  idle_writes: Capacity?,
   batch_size: Capacity,
 ) -> System<S> {
   claim identical(result.initial, initial) and result.tail() == 0
   claim result.log.log.capacity == log_size and result.slots.size == max_replicas + 1
   claim result.log.batch_size == min(batch_size, log_size)
+  claim every slot in result.slots { slot.patience == idle_writes }
 
   state = replicas.new(initial, log_size, max_replicas, idle_writes, batch_size)
   System {

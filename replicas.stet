@@ -56,12 +56,13 @@ pub State<S> is Shared<S> {
 // - `log_size` is how many writes a replica can fall behind.
 // - `max_replicas` is how many can join. Past 128, two of them may have to share a lock.
 // - `idle_writes` is how many writes an unused replica is helped through before its copy is freed.
+//   That saves memory, but its next call has to wait for a new one. By default none is freed.
 // - `batch_size` is the most writes that a call fetches and replays in one step.
 pub fn new<S: Structure>(
   take initial: S,
   log_size: Capacity = 1024,
   max_replicas: Capacity = 128,
-  idle_writes: Capacity = 8192,
+  idle_writes: Capacity? = none,
   batch_size: Capacity = 1024,
 ) -> State<S> uses tasks {
   slots = List.filled_by(max_replicas, _ => Slot<S>.empty(patience: idle_writes))

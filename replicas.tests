@@ -461,7 +461,7 @@ test "an earlier write's late alert doesn't let a stalled reader hide a later wr
 type Step = join | read(u8) | write(u8)
 
 // Where a replica should be, and when it should give up its copy.
-data Expected { position: Int?, idle_writes: Int = 0, patience: Int }
+data Expected { position: Int?, idle_writes: Int = 0, patience: Int? }
 
 fn Expected.use_at(edit self, position: Int) {
   @position = position
@@ -469,21 +469,21 @@ fn Expected.use_at(edit self, position: Int) {
 }
 
 fn Expected.help_to(edit self, position: Int, writes: Int) {
-  self = if @idle_writes < @patience {
-    Expected { ..self, position, idle_writes: @idle_writes + writes }
+  self = if @patience is some(patience) and @idle_writes >= patience {
+    Expected { position: none, patience: 2 * patience }
   } else {
-    Expected { position: none, patience: 2 * @patience }
+    Expected { ..self, position, idle_writes: @idle_writes + writes }
   }
 }
 
 test "any steps agree with one plain list, and move replicas only when they must" (
   steps: List<Step>,
   size: u8,
-  idleness: u8,
+  idleness: u8?,
   batch: u8,
 ) {
   log_size = 1 + Int(size) % 5
-  patience = 1 + Int(idleness) % 12
+  patience = idleness.map(drawn => 1 + Int(drawn) % 12)
   batch_size = 1 + Int(batch) % 8
   with Shared = new(Journal {}, log_size, steps.size + 1, idle_writes: patience, batch_size) {
     var joined: List<Replica<Journal>> = [join<Journal>()]
