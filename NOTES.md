@@ -22,4 +22,4 @@
 - A replica that's helped is taken one batch further, if it has a copy and keeps it. One with no copy counts as being where the spare last reported. Of several that are equally far behind, the spare is helped first, and then the one that joined first.
 - A replica keeps its copy, however idle, while a writer is still due an outcome from it.
 - If a limit stops a request in the middle of a write, that write happens on every replica or on none. If it happens, some replicas may not show it until the next write.
-- A join that a limit stops may still use up one of the `max_replicas` places. It holds nobody up.
+- A join that a limit stops may still use up one of the `max_replicas` places. If it had got its snapshot, that place keeps a copy, like any idle replica. If it was stopped just before it made the copy, the next join makes it, or else the first writer to find the log full.

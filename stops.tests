@@ -187,6 +187,24 @@ test "wherever a write, a read or a join is stopped, the others carry on" {
   expect steps > 2
 }
 
+test "a join that's stopped anywhere leaves the other replicas their own copies" {
+  sim.allow_panics(1000)
+  (log_size, steps) = (each(1, 4), each(0..10))
+  with Shared = replicas.new(Journal {}, log_size), Request = Progress {} {
+    var site = Site.new()
+    for call in [Call.join, :write(0), :write(1)] { expect site.call(call) }
+    expect site.call(:join, steps) == (steps >= 8)
+
+    // A read that changes nothing but its own replica and its notice takes two steps.
+    for at in 0..site.joined.size {
+      expect site.call(:write(u8(at)))
+      for other in 0..site.joined.size { expect site.call(:read(u8(other)), steps: 2) }
+    }
+
+    site.carry_on()
+  }
+}
+
 type Calls = List<(Call, u8)> where it.size <= 40
 
 test "any calls, of which many are stopped, agree with one plain list" (calls: Calls, size: u8) {

@@ -1,4 +1,4 @@
-// Times reads of a table that's so large that waiting for a copy of it would show. A read is quick
+// Times calls on a table that's so large that waiting for a copy of it would show. A call is quick
 // if it takes under a tenth of the time that one copy does.
 
 import cores
@@ -34,23 +34,25 @@ fn spin(rounds: Int) -> u64 {
 type Findings { slowest: Duration = 0s, last_written: Int = 0, is_over: Bool = false }
 
 fn Findings.add_time(edit self, time: Duration) { @slowest = max(@slowest, time) }
-fn Findings.slowest_read(self) -> Duration { @slowest }
+fn Findings.slowest_call(self) -> Duration { @slowest }
 fn Findings.set_written(edit self, page: Int) { @last_written = page }
 fn Findings.written(self) -> Int { @last_written }
 fn Findings.end(edit self) { @is_over = true }
 fn Findings.has_ended(self) -> Bool { @is_over }
 
-locked port Found = Findings { add_time, slowest_read, set_written, written, end, has_ended }
+locked port Found = Findings { add_time, slowest_call, set_written, written, end, has_ended }
 
 fn join() -> Replica<Table> { replicas.join<Table>() }
 fn set(replica: Replica<Table>, page: Int) { _ = replica.write(Route { path: "/x", page }) }
 
-fn timed_read(replica: Replica<Table>) -> Int? {
+fn timed<T>(call: fn() -> T) -> T {
   start = Clock.monotonic()
-  page = replica.read(:page("/x"))
+  result = call()
   Found.add_time(Clock.monotonic() - start)
-  page
+  result
 }
+
+fn timed_read(replica: Replica<Table>) -> Int? { timed(() => replica.read(:page("/x"))) }
 
 fn expect_quickly(replica: Replica<Table>, page: Int) {
   if timed_read(replica) != page { panic("a read found the wrong page") }
@@ -102,6 +104,21 @@ fn read_latest(replica: Replica<Table>) {
   if (timed_read(replica) else 0) < finished { panic("a read missed a finished write") }
 }
 
+// The log starts one write short of full, as the spare hasn't been used since the first join.
+fn write_during_a_join(table: Table) {
+  with Shared = replicas.new<Table>(table) {
+    a = join()
+    for page in 0..1023 { set(a, page) }
+    cores.each(2, thread => {
+      if thread == 0 {
+        _ = join()
+      } else if tasks.sleep(10ms) is :woke {
+        for page in 0..1000 { timed(() => set(a, page)) }
+      }
+    })
+  }
+}
+
 fn give_up_a_copy(table: Table) {
   with Shared = replicas.new<Table>(table, log_size: 4, idle_writes: 8) {
     (a, b, c) = (join(), join(), join())
@@ -130,6 +147,8 @@ fn join_during_a_slow_read(table: Table) {
       _ = tasks.sleep(50ms)
       start = Clock.monotonic()
       if join().read(:page("/page/7")) != 7 { panic("a route went missing") }
+
+      // A join takes as long as a copy, so this only counts if it outlasted the slow read.
       if Found.has_ended() { Found.add_time(Clock.monotonic() - start) }
     })
   }
@@ -149,7 +168,10 @@ fn stop_a_join(table: Table) {
     }
 
     expect_quickly(a, 1)
-    for page in 2..=50 { set(a, page) }
+    timed(() => {
+      for page in 2..=50 { set(a, page) }
+    })
+
     expect_quickly(join(), 50)
   }
 }
@@ -164,31 +186,33 @@ fn time_to_copy(table: Table) -> Duration {
 
 type Scene =
   | join_and_go_quiet
+  | write_during_a_join
   | give_up_a_copy
   | join_during_a_slow_read
   | join_a_busy_site
   | stop_a_join
 
-// Returns the time of its slowest read.
+// Returns the time of its slowest call.
 fn Scene.play(self, table: Table) -> Duration {
   with Found = Findings {} {
     match self {
       :join_and_go_quiet => join_and_go_quiet(table)
+      :write_during_a_join => write_during_a_join(table)
       :give_up_a_copy => give_up_a_copy(table)
       :join_during_a_slow_read => join_during_a_slow_read(table)
       :stop_a_join => stop_a_join(table)
       :join_a_busy_site => join_a_busy_site(table)
     }
 
-    Found.slowest_read()
+    Found.slowest_call()
   }
 }
 
-// A busy machine can make any read slow, but one that waits for a copy does so in every try.
+// A busy machine can make any call slow, but one that waits for a copy does so in every try.
 fn Scene.is_quick(self, table: Table, copy_time: Duration) -> Bool {
   for _ in 0..10 {
     slowest = @play(table)
-    Log.line("{@name}: the slowest read took {slowest}, and a copy takes {copy_time}")
+    Log.line("{@name}: the slowest call took {slowest}, and a copy takes {copy_time}")
     if slowest < copy_time / 10 { return true }
   }
 

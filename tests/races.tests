@@ -160,8 +160,8 @@ test "replicas that are several batches behind catch up while others write" {
 }
 
 test "replicas that join while the log wraps miss nothing" {
-  with Shared = replicas.new(Journal {}, log_size: each(1, 2, 16), idle_writes: 1),
-      Seen = Sightings {} {
+  (log_size, idle_writes) = (each(1, 2, 16), each(some(1), none))
+  with Shared = replicas.new(Journal {}, log_size, idle_writes: idle_writes), Seen = Sightings {} {
     joined = simulate(only: [], () => cores.map([0, 1, 2], core => {
       replica = replicas.join<Journal>()
       for round in 0..3 {
