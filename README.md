@@ -45,8 +45,8 @@ test "one replica sees another's write" {
 
 | Call | What it does |
 |-|-|
-| `new(initial, log_size = 1024, max_replicas = 128, idle_writes = 8192, batch_size = 1024)` | Returns the provider for `Shared`. Put its `with` around the call that starts the threads. |
-| `join<S>()` | Adds a replica, from any thread at any time, or fails with `TooManyReplicas`. Threads that use the same replica are a group. |
+| `new(initial, log_size = 1024, max_replicas = 128, idle_writes = none, batch_size = 1024)` | Returns the provider for `Shared`. Put its `with` around the call that starts the threads. |
+| `join<S>()` | Adds a replica, from any thread at any time, or fails with `TooManyReplicas`. It takes as long as a copy of the structure does. Threads that use the same replica are a group. |
 | `replica.read(query)` | Returns what your `answer` does. |
 | `replica.write(write)` | Returns what your `apply` did for this write. |
 
@@ -57,43 +57,56 @@ For several kinds of write or query, use a variant, as demo/ does. Build that wi
 - **A write is a side effect of its request,** from the moment that it's in the log. So `backoff.retry` won't repeat it, and if a limit stops a write, the report's `had_side_effect` says whether it happened. To retry writes that are safe to repeat, pass `should_retry: _ => true`.
 - **Structures of different types can be shared at once.** A call panics unless the nearest `with` for its replica's type is the one that it joined. So to share two of one type, wrap one in a type of its own.
 - **Join once for each group, and not for each request.** A replica lasts until the `with` block ends.
-- **A replica's copy is made when it's needed, and not by `join`.** Once a new replica has been used, the next write has to copy the structure, and calls on that replica and on the first one wait for that. It takes a millisecond or two for 20,000 routes. If the structure is huge, or requests have a tight CPU limit, write once through each replica before you serve.
-- **An idle replica gives up its copy** once it's a whole log behind and has been helped through `idle_writes` more writes. It's then like a new one. Each time, that replica gets twice as long. To keep every copy, pass `Size.max_items()`.
 - **The log keeps its last `log_size` writes,** even once every replica has applied them. If writes are large, make it short. They count toward the memory limit of a `tasks.isolated` call that made them.
-- **Give slow reads a replica of their own, and not the first.** Where they're mixed with quick ones, any group's writer may have to wait for one. On the first replica, so may a read of one that needs a copy.
+- **Give slow reads a replica of their own.** They never hold up another replica's reads, but where they're mixed with quick ones, any group's writer may have to wait for one.
+- **Keep `max_replicas` at 128 or less if you can.** Past that, Stet may give two replicas the same lock, and then a slow read on one can hold up the other's.
+
+### Who waits for a copy
+There's one copy for each replica, however idle, and one *spare* that nobody reads. It makes no difference to a replica whether it joined first.
+
+| Call | Does it wait for a copy? |
+|-|-|
+| `join` | Yes. It makes one, and joins that overlap take turns. |
+| `read` | No, even if it's a new or long-idle replica's first. At most it replays one log of writes. |
+| `write` | Only if the log fills while one is made. A join first makes room for `log_size` writes, so choose a size that outlasts a copy. |
+
+- **To save memory on idle replicas, pass `idle_writes`.** A replica then gives up its copy once it's a whole log behind and has been helped through that many more writes. Its next calls wait for a new one, as a join would, but no other replica's reads do. Each time, that replica gets twice as long.
+- **Don't join under a CPU limit that's shorter than a copy takes.** The others carry on, but a stopped join may use up a place, and that place may keep a copy as an idle replica does.
 
 ## How it works
 - **A read** looks at its replica's *notice*, which says how much of the log it has to see, and then queries the replica. Both locks belong to its group. Only a replica that's behind its notice visits the log, and it replays up to there and no further.
 - **A quiet replica subscribes,** once a few reads in a row have found no new write. Its reads then skip the notice and take one lock, in shared mode, until the next writer alerts it. If writers have had to queue to do that, it goes without subscribing for a while.
 - **A write** appends to the log, raises the other replicas' notices, alerts any that have subscribed, and replays its own replica up to that entry. So it costs more as replicas are added.
-- **If the log is full,** the writer catches up the furthest-behind replica itself, or frees its copy if it has long been idle. A thread only ever waits for a lock, and never for an idle or stopped thread.
+- **If the log is full,** the writer catches up the furthest-behind replica itself, or frees its copy if `idle_writes` says to. The spare is helped in the same way, so it costs writers what an idle replica does. A thread only ever waits for a lock, and never for an idle or stopped thread.
 - **Catching up goes a batch at a time,** of at most `batch_size` entries. So a request needs little memory however long the log is, and one that's stopped leaves less for the next to do.
-- **A replica with no copy** starts from a frozen snapshot of the first replica, which always keeps its own. They share it until one of them has a write to apply.
+- **A join** catches the spare up, and puts a frozen snapshot of it in the new replica. The spare then makes itself a new copy, under its own lock alone, and the replica keeps the old one. A replica that gave up its copy gets another in the same way.
 
-replicas.stet has those steps, log.stet the ring, and replayer.stet one copy. locks.stet and notices.stet share them between threads, and identity.stet tells one shared structure from another.
+replicas.stet has those steps, log.stet the ring, and replayer.stet one copy. locks.stet, spare.stet and notices.stet share them between threads, and identity.stet tells one shared structure from another.
 
 ## Speed
-These were timed on a virtual machine with four cores, whose speed drifts by a third or more, so compare only within a table. Build a benchmark as in `stet build bench/site.stet -o tmp/site`.
+These were timed on a virtual machine with four cores, whose speed drifts by as much as a factor of two, so compare only within a table. Build a benchmark as in `stet build bench/site.stet -o tmp/site`.
 
 bench/site.stet is a busy site with 20,000 routes. Each core makes 20 million calls, of which one in 1,000 is a write, and there are ten deploys, three idle replicas and five that join.
 
 | Replicas | A call, on each core | Peak memory |
 |-|-:|-:|
-| 1 core a replica | 330 ns | 16 MB |
-| 2 cores a replica | 320 ns | 12 MB |
+| 1 core a replica | 670 ns | 29 MB |
+| 2 cores a replica | 690 ns | 24 MB |
 
-About three quarters of that time is in the site's own Map, whose cache misses can't overlap from one lock to the next. If a request needs several paths, put them in one query.
+Nearly nine tenths of that time is in the site's own Map, whose cache misses can't overlap from one lock to the next. If a request needs several paths, put them in one query.
+
+test/waits.stet has 2,000,000 routes, and one copy of those takes about 75 ms. While ten replicas joined a busy site, the slowest read took under 0.5 ms. A read after 12,000 writes elsewhere took under 0.1 ms, and so did the slowest of 1,000 writes during a join.
 
 bench/main.stet compares replicas with one lock, in millions of calls a second.
 
 | Routes | Load | One lock | 2 cores a replica | 1 core a replica |
 |-:|-|-:|-:|-:|
-| 1,000 | only reads | 57 | 48 | 49 |
-| 1,000 | 1% writes | 24 | 13 | 17 |
-| 100,000 | only reads | 6.5 | 6.0 | 6.0 |
-| 100,000 | 1% writes | 5.6 | 4.0 | 4.3 |
-| 100,000 | 10% writes | 1.6 | 1.8 | 2.7 |
-| 100,000 | 0.1% writes, while one core scans the table | 1.5 | 2.6 | 4.2 |
+| 1,000 | only reads | 58 | 46 | 51 |
+| 1,000 | 1% writes | 23 | 12 | 16 |
+| 100,000 | only reads | 5.6 | 5.3 | 5.3 |
+| 100,000 | 1% writes | 4.7 | 3.5 | 3.7 |
+| 100,000 | 10% writes | 1.4 | 1.5 | 2.1 |
+| 100,000 | 0.1% writes, while one core scans the table | 1.4 | 2.4 | 3.7 |
 
 Stet's own lock already lets readers run side by side, so measure before you switch. Replicas win where writers and slow readers hold everyone else up. Elsewhere one lock is somewhat faster, since a write has to tell every replica, and the copies need more cache. Start with a replica for each core. More than four cores haven't been timed.
 
@@ -103,10 +116,12 @@ These are proved for any structure, any size of log, any number of replicas and 
 - **Every replica applies the same writes in the same order, once each,** counting those in the snapshot that it starts from. A call of `write` logs its write at most once, so one that's stopped is in that order for every replica or for none.
 - **A writer gets the outcome of its own write,** whichever thread applied it. Its replica keeps its copy, and the outcome, until then.
 - **No entry is overwritten while a replica needs it.** Reports to the log are true, no batch leaves a gap, and the log never holds more entries than its size. No batch has more than `batch_size`.
-- **The log only counts as full when some replica's report is a whole log behind.** A writer only helps another replica along if it's still at that report, and none was further behind when the log was found full.
-- **A read only takes its own replica's locks,** unless that replica is behind its notice or has no copy. It never changes the log, and replays no further than its notice said.
+- **The log only counts as full when some replica's report is a whole log behind.** A writer only helps the spare or another replica along if it's still at that report, and none was further behind when the log was found full. Getting a copy also moves the spare.
+- **A replica has a copy of its own from when `join` returns.** It only ever gives that up if you passed `idle_writes`.
+- **A read on a replica with its own copy stays away from the spare,** and never changes the log. It only visits the log if it's behind its notice, and replays no further than that said.
+- **No read or join takes another replica's lock.**
 
-The proof has two halves. proved.stet takes the real steps of the log, the slots and the notices in any order, where each step requires certain facts that an earlier one taught. call_order.stet proves that the real `join`, `read` and `write` learn those facts first. past.stet has the plain structure that copies are compared with.
+The proof has two halves. proved.stet takes the real steps of the log, the spare, the slots and the notices in any order, where each step requires certain facts that an earlier one taught. call_order.stet proves that the real `join`, `read` and `write` learn those facts first. past.stet has the plain structure that copies are compared with.
 
 **Where the proofs stop**
 - That the two halves' conditions match was checked by reading. So was that only a write's own thread collects its outcome.
@@ -119,6 +134,7 @@ The proof has two halves. proved.stet takes the real steps of the log, the slots
 **Checked at run time.** The code still checks for a gap in a batch, and for a lost copy or outcome. Any of those would end the process, and so would a count of writes that overflowed. Every call checks that its Replica joined this `with` block, and is proved to take no lock until it has. A stray one ends only its request.
 
 **Only tested**
-- When a replica subscribes, pauses, shares a snapshot or gives up its copy. The proofs only say that doing so loses nothing.
+- When a replica subscribes, pauses or gives up its copy. The proofs only say that doing so loses nothing.
+- That copying only happens under the spare's lock, since a proof can't see what Stet copies, and that a write doesn't wait for it while the log has room. test/waits.stet times both.
 - That the others carry on after a stop, and that its report says whether its write happened. stops.tests stops a write, a read and a join at each step. test/limits.stet has real limits on CPU time and memory stop them, including while a copy is made, and has requests with little memory get through a long log.
 - The whole package together. The tests compare generated steps with a plain list and a plain table of routes, and simulate three threads in many orders. test/stress.stet runs eight real ones.

@@ -48,8 +48,8 @@ pub fn Log.reported_by(self, replica: Size) -> Size {
   @reported[replica]
 }
 
-// Returns the new replica's number. It will start as a copy of replica 0, so until it reports, the
-// log keeps all that replica 0 may need now.
+// Returns the new replica's number. It will start as a copy of replica 0, which is the spare, so
+// until it reports, the log keeps all that replica 0 may need now.
 pub fn Log.add_replica(edit self) -> Size {
   claim result == old @reported.size
   claim @reported == old @reported + [(old @reported).first() else @tail]
