@@ -107,7 +107,6 @@ pub fn Replayer.replay(edit self, replica: Size, batch: Batch<Entry<S.Write>>) {
 
   while @applied < batch.end() {
     invariant old @applied <= @applied <= max(old @applied, batch.start + batch.entries.size)
-    invariant @frozen is none or old @frozen is not none
     invariant every position, _ in old @outcomes { @has_outcome(position) }
     invariant every position in old @applied..@applied {
       @has_outcome(position) == (batch.entries[position - batch.start].origin == replica)

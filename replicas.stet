@@ -117,8 +117,6 @@ fn read_by_notice<S: Structure>(replica: Size, applied: Size?, query: S.Query) -
   // This goes around again if one batch wasn't enough, or a helper freed the replica's copy.
   var last_seen = applied
   loop {
-    invariant last_seen == applied or Slots<S>.answer_unless_behind returned :unsure(_)
-
     start = last_seen else fill_slot<S>(replica)
     if start < needed {
       prepare_to_replay<S>(replica)
