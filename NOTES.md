@@ -1,7 +1,7 @@
 # Notes
 
 ## Open questions
-- Should a replica be able to leave? SPEC.md only speaks of joining, so a replica lasts as long as the shared structure does. Leaving would also give back the place that a stopped or retried join uses up.
+- Should a replica be able to leave? SPEC.md only speaks of joining, so a replica lasts as long as the shared structure does. Leaving would also give back the place that a stopped or retried join uses up, and any copy in it.
 - May reads on different replicas hold each other up when `max_replicas` is over 128? Stet only promises a list of up to 128 values a lock each, so past that two replicas may share one, and rule 10 can fail between those two. Larger values are still allowed, and README.md warns of it.
 
 ## Rules that must always hold
@@ -16,7 +16,7 @@
 9. No read makes or waits for a copy of the structure, except on a replica that gave up its own because the caller passed `idle_writes`.
 10. A slow read on one replica never holds up a read on another, whichever joined first.
 11. A write waits for another replica's copy only if the log is full meanwhile, or its own replica needs one too.
-12. There's at most one copy more than there are replicas.
+12. There's at most one copy more than there are replicas, counting any place that a stopped join used up.
 
 ## Other rules
 - A replica that's helped is taken one batch further, if it has a copy and keeps it. One with no copy counts as being where the spare last reported. Of several that are equally far behind, the spare is helped first, and then the one that joined first.
