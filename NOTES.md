@@ -1,8 +1,7 @@
 # Notes
 
 ## Open questions
-- Should a replica be able to leave? SPEC.md only speaks of joining, so a replica lasts as long as the shared structure does. Leaving would also give back the place that a stopped or retried join uses up, and any copy in it.
-- May reads on different replicas hold each other up when `max_replicas` is over 128? Stet only promises a list of up to 128 values a lock each, so past that two replicas may share one, and rule 10 can fail between those two. Larger values are still allowed, and README.md warns of it.
+None.
 
 ## Rules that must always hold
 1. A read sees every write that finished before it began, whichever replica each of them used.
@@ -14,12 +13,22 @@
 7. A request whose write is in the log is never reported as having had no effect.
 8. A Replica never reads or changes any structure but the one that it joined.
 9. No read makes or waits for a copy of the structure, except on a replica that gave up its own because the caller passed `idle_writes`.
-10. A slow read on one replica never holds up a read on another, whichever joined first.
-11. A write waits for another replica's copy only if the log is full meanwhile, or its own replica needs one too.
-12. There's at most one copy more than there are replicas, counting any place that a stopped join used up.
+10. A slow read on one replica never holds up a read on another, whichever joined first, so long as `max_replicas` is at most 128.
+11. A write waits for another replica's copy to be made or freed only if the log is full meanwhile, or its own replica needs one too. No read waits for another replica's copy to be freed.
+12. There's at most one copy more than there are replicas, counting any whose place or copy hasn't come back yet.
+13. Once a replica has left, no new call on it reads or changes anything, least of all the replica that took its place.
+14. Leaving loses no write. Each one either happens nowhere, or happens once on every replica that stays, and then its writer, unless stopped, gets its own outcome.
+15. A replica that has left, or a join that was stopped, never stops the writers or keeps a place for good.
+16. Once a replica has left and no call on it is running, its copy is freed and its place is free. If a join, a `leave` or that last call was stopped, this happens by the next join, or when a writer would otherwise have to help it.
+17. A temporary replica leaves by that same deadline once the request that joined it has ended, and never sooner by itself.
+18. A stopped `leave` has either removed the replica or done nothing. `leave` never waits for an idle or stopped thread.
+19. Handles from different joins are never equal, and memory doesn't grow with the number of replicas that have come and gone.
 
 ## Other rules
 - A replica that's helped is taken one batch further, if it has a copy and keeps it. One with no copy counts as being where the spare last reported. Of several that are equally far behind, the spare is helped first, and then the one that joined first.
-- A replica keeps its copy, however idle, while a writer is still due an outcome from it.
+- A replica keeps its copy, however idle, while a writer is still due an outcome from it. If it has left, it keeps its place until then too.
 - If a limit stops a request in the middle of a write, that write happens on every replica or on none. If it happens, some replicas may not show it until the next write.
-- A join that a limit stops may still use up one of the `max_replicas` places. If it had got its snapshot, that place keeps a copy, like any idle replica. If it was stopped just before it made the copy, the next join makes it, or else the first writer to find the log full.
+- A join that's stopped after its very last step counts as having returned, so its replica stays unless it's temporary.
+- A temporary replica that's joined outside any request or isolated call lasts as long as its thread: for good on main's, and to the end of `cores.each` on another's.
+- A join or a write that makes a temporary replica leave waits as `leave` would, for any query that another thread is still running on it.
+- `leave` doesn't count as a side effect of its request, since it's safe to repeat.
