@@ -102,11 +102,13 @@ pub fn any_call<S: Structure>(handle: Replica<S>, call: Call<S>) {
   claim before Slots<S>.replay_and_collect(replica, batch) {
     replica == own
       and not Slots<S>.replay_and_collect called
-      and last SharedLog<S>.append returned :added(added, count)
+      and last SharedLog<S>.append returned :added(added, numbers)
       and identical(added, batch)
       and has_reached<S>(own, batch.start)
-      and every other in spare_number + 1..count {
-        other == own or has_told<S>(other, batch.start + batch.entries.size)
+      and every other in numbers {
+        other == spare_number
+          or other == own
+          or has_told<S>(other, batch.start + batch.entries.size)
       }
   }
 
@@ -114,8 +116,9 @@ pub fn any_call<S: Structure>(handle: Replica<S>, call: Call<S>) {
     (last SharedLog<S>.add_replica returned some((number, tail))
         and replica == number
         and end == tail)
-      or (last SharedLog<S>.append returned :added(batch, count)
-        and spare_number < replica < count
+      or (last SharedLog<S>.append returned :added(batch, numbers)
+        and replica != spare_number
+        and numbers.has(replica)
         and end == batch.start + batch.entries.size)
   }
 

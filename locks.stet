@@ -12,15 +12,15 @@ internal port SharedLog<S: Structure> {
   add_replica() -> (Size, Size)?
 
   // `applied` is where the entry's own replica is.
-  // - `added` has a batch that ends with the new entry, and the next replica's number. The
-  //   batch starts at `applied`, unless that would make it too large.
+  // - `added` has a batch that ends with the new entry, and the numbers of the spare and every
+  //   replica. The batch starts at `applied`, unless that would make it too large.
   // - `full` says whether the laggard has a write of its own that's past its report.
   // - `outdated` means that the replica has been helped since `applied` was read. It may have lost
   //   the copy that has to give the outcome, so the writer has to look again.
   append(
     take entry: Entry<S.Write>,
     applied: Size,
-  ) -> added(Batch<Entry<S.Write>>, Size) | full(Laggard, Bool) | outdated
+  ) -> added(Batch<Entry<S.Write>>, List<Size>) | full(Laggard, Bool) | outdated
 
   report(replica: Size, applied: Size)
   spare_report() -> Size
@@ -40,11 +40,11 @@ internal locked type LockedLog<S: Structure> {
   internal readonly batch_size: Capacity,
 
   // The end of the latest write that was made through each replica.
-  internal readonly last_writes: List<Size>,
+  internal readonly last_writes: Map<Size, Size>,
 }
-  claim @last_writes.size == @log.reported.size
+  claim every replica: Size { @last_writes.has(replica) == @log.reported.has(replica) }
   claim every position, entry in @log.history {
-    entry.origin < @last_writes.size and position < @last_writes[entry.origin]
+    @last_writes.get(entry.origin) is some(end) and position < end
   }
 
   claim @batch_size <= @log.capacity
@@ -57,21 +57,24 @@ internal fn LockedLog.new(
 ) -> LockedLog<S> {
   // The spare comes first, and takes none of the replicas' places.
   var log = Log<Entry<S.Write>>.new(capacity)
-  _ = log.add_replica()
-  LockedLog { log, max_replicas, batch_size: min(batch_size, capacity), last_writes: [0] }
+  log.add_replica(spare_number)
+  var last_writes = Map<Size, Size>()
+  last_writes[spare_number] = 0
+  LockedLog { log, max_replicas, batch_size: min(batch_size, capacity), last_writes }
 }
 
 pub LockedLog<S> is SharedLog<S> {
   internal fn add_replica(edit self) -> (Size, Size)? {
-    if @log.replica_count() > @max_replicas { return none }
-    number = @log.add_replica()
-    @last_writes.push(0)
+    number = @log.reported.size
+    if number > @max_replicas { return none }
+    @log.add_replica(number)
+    @last_writes[number] = 0
     (number, @log.tail)
   }
 
   internal fn append(edit self, take entry: Entry<S.Write>, applied: Size) -> SharedLog.append<S> {
     origin = entry.origin
-    if applied < @log.reported_by(origin) { return :outdated }
+    if applied < @log.reported[origin] { return :outdated }
     if @log.append(entry) is some(laggard) {
       return :full(laggard, @last_writes[laggard.replica] > laggard.reported)
     }
@@ -81,11 +84,11 @@ pub LockedLog<S> is SharedLog<S> {
     tasks.mark_side_effect()
     @last_writes[origin] = @log.tail
     start = max(applied, @log.tail - @batch_size)
-    :added(@log.fetch(origin, start, @log.tail), @log.replica_count())
+    :added(@log.fetch(origin, start, @log.tail), @log.reported.keys())
   }
 
   internal fn report(edit self, replica: Size, applied: Size) { @log.report(replica, applied) }
-  internal fn spare_report(self) -> Size { @log.reported_by(spare_number) }
+  internal fn spare_report(self) -> Size { @log.reported[spare_number] }
   internal fn tail(self) -> Size { @log.tail }
 
   internal fn fetch(self, replica: Size, applied: Size, end: Size) -> Batch<Entry<S.Write>> {

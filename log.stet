@@ -14,9 +14,9 @@ pub type Log<T: Copy + Owned> {
   // The next entry's position.
   pub readonly tail: Size = 0,
 
-  // How many entries each replica is known to have applied. It may have applied more, since readers
-  // don't stop to tell the log.
-  pub readonly reported: List<Size> = [],
+  // How many entries each replica is known to have applied, by its number. It may have applied
+  // more, since readers don't stop to tell the log.
+  pub readonly reported: Map<Size, Size> = Map(),
 
   // Every entry that was ever appended.
   pub readonly history: ProofOnly<List<T>> = proof_only([]),
@@ -28,7 +28,7 @@ pub type Log<T: Copy + Owned> {
     identical(@ring[position % @capacity], @history[position])
   }
 
-  claim every applied in @reported { @tail - @capacity <= applied <= @tail }
+  claim every _, applied in @reported { @tail - @capacity <= applied <= @tail }
 
 // Entries of the log, from the position `start` on.
 pub data Batch<T> { start: Size, entries: List<T> }
@@ -40,41 +40,47 @@ pub data Laggard { replica: Size, reported: Size, tail: Size }
 
 pub fn Log.new(capacity: Capacity) -> Log<T> { Log { capacity } }
 
-pub fn Log.replica_count(self) -> Size { @reported.size }
+// A new replica will start as a copy of replica 0, which is the spare, so until it reports, the log
+// keeps all that replica 0 may need now.
+pub fn Log.add_replica(edit self, replica: Size) {
+  claim @reported.get(replica) == ((old @reported).get(0) else @tail)
+  claim @changes_only(old self, replica)
 
-pub fn Log.reported_by(self, replica: Size) -> Size {
-  require replica < @replica_count()
-
-  @reported[replica]
+  start: Size = @reported.get(0) else @tail
+  @reported[replica] = start
 }
 
-// Returns the new replica's number. It will start as a copy of replica 0, which is the spare, so
-// until it reports, the log keeps all that replica 0 may need now.
-pub fn Log.add_replica(edit self) -> Size {
-  claim result == old @reported.size
-  claim @reported == old @reported + [(old @reported).first() else @tail]
-  claim identical(@history, old @history)
+// From now on the log keeps nothing for this replica. Its threads may not know that yet, so it can
+// still be named in a report or a fetch.
+pub fn Log.remove_replica(edit self, replica: Size) {
+  claim not @reported.has(replica) and @changes_only(old self, replica)
 
-  start: Size = @reported.first() else @tail
-  @reported.push(start)
-  @reported.size - 1
+  @reported.swap_remove(replica)
+}
+
+spec fn Log.changes_only(self, before: Log<T>, replica: Size) -> Bool {
+  identical(@history, before.history) and every other: Size {
+    other == replica or @reported.get(other) == before.reported.get(other)
+  }
 }
 
 // Adds an entry and returns none. If that would overwrite one that a replica may need, it changes
-// nothing, and returns the replica that's furthest behind. Of several, that's the first to join.
+// nothing, and returns the replica that's furthest behind. Of several, that's the one with the
+// lowest number, which is the first to join.
 pub fn Log.append(edit self, take entry: T) -> Laggard? {
-  claim (result is none) == (old @reported).all(applied => old @tail - applied < @capacity)
+  claim (result is none) == every _, applied in old @reported { old @tail - applied < @capacity }
   claim if result is some(laggard) {
     identical(self, old self)
       and laggard.tail == @tail
       and @reported.get(laggard.replica) == laggard.reported
-      and every applied in @reported { laggard.reported <= applied }
-      and every earlier in 0..laggard.replica { laggard.reported < @reported[earlier] }
+      and every other, applied in @reported {
+        laggard.reported <= applied and (laggard.replica <= other or laggard.reported < applied)
+      }
   } else {
-    identical(@history, old @history + [old entry]) and @reported == old @reported
+    identical(@history, old @history + [old entry]) and identical(@reported, old @reported)
   }
 
-  if @reported.find_where(applied => @tail - applied >= @capacity) is some(replica) {
+  if @first_laggard() is some(replica) {
     return Laggard { replica, reported: @reported[replica], tail: @tail }
   }
 
@@ -84,29 +90,37 @@ pub fn Log.append(edit self, take entry: T) -> Laggard? {
   none
 }
 
+fn Log.first_laggard(self) -> Size? {
+  var first: Size? = none
+  for replica, applied in @reported {
+    if @tail - applied >= @capacity { first = min(first else replica, replica) }
+  }
+
+  first
+}
+
 // Records that a replica no longer needs the entries before `applied`. Reports can come out of
 // order, since a replica has many threads.
 pub fn Log.report(edit self, replica: Size, applied: Size) {
-  require replica < @replica_count(), applied <= @tail
-  claim @reported.size == old @reported.size and identical(@history, old @history)
-  claim every other, before in old @reported {
-    @reported[other] == if other == replica { max(before, applied) } else { before }
-  }
+  require applied <= @tail
+  claim @reported.get(replica) == (old @reported).get(replica).map(before => max(before, applied))
+  claim @changes_only(old self, replica)
 
-  @reported[replica] = max(@reported[replica], applied)
+  if edit @reported.get(replica) is some(reported) { reported = max(reported, applied) }
 }
 
 // Returns the entries that take a replica from `applied` to `end`. Another thread may have moved
 // the replica on since `applied` was read, so this leaves out what has been reported, and may be
-// gone.
+// gone. A replica that has been removed gets none.
 pub fn Log.fetch(self, replica: Size, applied: Size, end: Size) -> Batch<T> {
-  require replica < @replica_count(), end <= @tail
+  require end <= @tail
 
   // Nothing that the replica may need is left out, and each entry is the one that was appended.
-  claim result.start <= max(applied, @reported[replica]) and result.end() == end
+  claim if @reported.get(replica) is some(reported) { result.start <= max(applied, reported) }
+  claim result.end() == end
   claim every offset, entry in result.entries { identical(entry, @history[result.start + offset]) }
 
-  start = min(max(applied, @reported[replica]), end)
+  start = min(max(applied, @reported.get(replica) else end), end)
   Batch {
     start,
     entries: List.filled_by(end - start, offset => @ring[(start + offset) % @capacity]),

@@ -1,6 +1,6 @@
 fn new_log(capacity: Capacity, replicas: Size) -> Log<Int> {
   var log = Log<Int>.new(capacity)
-  for _ in 0..replicas { _ = log.add_replica() }
+  for replica in 0..replicas { log.add_replica(replica) }
   log
 }
 
@@ -60,8 +60,26 @@ test "a new replica holds on to what replica 0 needed when it was added" {
   var log = new_log(2, replicas: 1)
   log.append_all([10, 11])
   log.report(0, 1)
-  expect log.add_replica() == 1
+  log.add_replica(1)
   log.report(0, 2)
   log.append_all([12])
   expect log.append(13) == Laggard { replica: 1, reported: 1, tail: 3 }
+}
+
+test "a removed replica holds nothing up, and its late reports and fetches do nothing" {
+  var log = new_log(2, replicas: 2)
+  log.append_all([10, 11])
+  log.report(0, 2)
+  log.remove_replica(1)
+  log.report(1, 0)
+  log.append_all([12, 13])
+  expect log.fetch(1, 0, 2) == Batch { start: 2, entries: [] }
+}
+
+test "of several replicas that are as far behind, the first to join is named, whoever has gone" {
+  var log = new_log(1, replicas: 5)
+  log.append_all([10])
+  log.report(0, 1)
+  log.remove_replica(1)
+  expect log.append(11) == Laggard { replica: 2, reported: 0, tail: 1 }
 }

@@ -249,20 +249,20 @@ pub fn System.add_replica(edit self) -> (Size, Size)? {
   }
 
   (replica, tail) = try @log.add_replica()
-  @members[replica] = Member { start: @log.log.reported_by(replica), added_at: tail }
+  @members[replica] = Member { start: @log.log.reported[replica], added_at: tail }
   (replica, tail)
 }
 
 pub fn System.append(edit self, entry: Entry<S.Write>, applied: Size) -> SharedLog.append<S> {
   proved require @holds(:had_copy_at(entry.origin, applied))
   claim never panics except [log.Log.append]  // Its count of entries could overflow.
-  claim if result is :added(batch, count) {
+  claim if result is :added(batch, numbers) {
     identical(@log.log.history, old @log.log.history + [entry])
       and @holds(:in_log(batch))
       and batch.start + batch.entries.size == @tail()
       and @holds(:wrote(entry.origin, @tail() - 1))
       and not @collected.has(@tail() - 1)
-      and @holds(:added_after(count, @tail()))
+      and @holds(:added_after(numbers.size, @tail()))
   } else {
     identical(@log.log.history, old @log.log.history)
   }

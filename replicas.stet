@@ -141,10 +141,10 @@ pub fn Replica.write(self, take write: S.Write) -> S.Outcome
     applied = Slots<S>.applied(@number) else fill_slot<S>(@number)
     prepare_to_replay<S>(@number)
     match SharedLog<S>.append(entry, applied) {
-      :added(batch, replica_count) => {
+      :added(batch, numbers) => {
         // Telling each replica now is what spares their reads from ever asking the log.
-        for other in spare_number + 1..replica_count {
-          if other != @number { announce<S>(other, batch.end()) }
+        for other in numbers {
+          if other != spare_number and other != @number { announce<S>(other, batch.end()) }
         }
 
         catch_up<S>(@number, applied, batch.start)
