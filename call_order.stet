@@ -11,7 +11,7 @@ import ./replicas { Replica }
 import ./spare { Spare, spare_number }
 import ./structure { Structure }
 
-pub type Call<S: Structure> = join | read(S.Query) | write(S.Write)
+pub type Call<S: Structure> = join | read(S.Query) | write(S.Write) | leave
 
 // `handle` came from a join, so once its key has matched, its replica is known to have joined.
 pub fn any_call<S: Structure>(handle: Replica<S>, call: Call<S>) {
@@ -20,6 +20,9 @@ pub fn any_call<S: Structure>(handle: Replica<S>, call: Call<S>) {
   // A new kind of step needs a method in proved.stet, and a rule here.
   claim never uses SharedLog except [
     SharedLog.add_replica,
+    SharedLog.has_replica,
+    SharedLog.close,
+    SharedLog.remove_replica,
     SharedLog.append,
     SharedLog.fetch,
     SharedLog.report,
@@ -31,6 +34,7 @@ pub fn any_call<S: Structure>(handle: Replica<S>, call: Call<S>) {
   claim never uses Slots except [
     Slots.answer_if_current,
     Slots.answer_unless_behind,
+    Slots.applied_unless_left,
     Slots.applied,
     Slots.is_frozen,
     Slots.mark_current,
@@ -41,6 +45,8 @@ pub fn any_call<S: Structure>(handle: Replica<S>, call: Call<S>) {
     Slots.replay,
     Slots.help,
     Slots.replay_and_collect,
+    Slots.leave,
+    Slots.vacate,
   ]
 
   claim before SharedLog<S>.append(entry, applied) {
@@ -142,6 +148,7 @@ pub fn any_call<S: Structure>(handle: Replica<S>, call: Call<S>) {
     :join => _ = replicas.join<S>()
     :read(query) => _ = handle.read(query)
     :write(write) => _ = handle.write(write)
+    :leave => _ = handle.leave()
   }
 }
 
@@ -181,7 +188,9 @@ pub fn any_write<S: Structure>(handle: Replica<S>, write: S.Write) -> S.Outcome 
     identical(entry.write.value, write) and not SharedLog<S>.append returned :added(_, _)
   }
 
-  claim last Slots<S>.replay_and_collect returned outcome and identical(outcome, result)
+  claim if succeeds {
+    last Slots<S>.replay_and_collect returned (outcome, _) and identical(outcome, result)
+  }
 
   // A laggard is only helped along if it's still where the full log found it. Otherwise a writer
   // only fetches for its own replica, on the way to its own write, or for the spare, to get a copy.
@@ -204,7 +213,8 @@ pub fn any_read<S: Structure>(handle: Replica<S>, query: S.Query) -> S.Answer {
   // It returns the answer to the caller's query.
   claim before Slots<S>.answer_if_current(_, asked) { identical(asked, query) }
   claim before Slots<S>.answer_unless_behind(_, _, asked) { identical(asked, query) }
-  claim (last Slots<S>.answer_if_current returned :answered(answer) and identical(answer, result))
+  claim fails
+    or (last Slots<S>.answer_if_current returned :answered(answer) and identical(answer, result))
     or (last Slots<S>.answer_unless_behind returned :answered(answer) and identical(answer, result))
 
   // It only goes to the log if its replica is behind or has no copy. It catches up to its notice as

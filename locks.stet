@@ -4,12 +4,22 @@
 import tasks
 import ./log { Batch, Capacity, Laggard, Log }
 import ./replayer { Entry, Replayer, Snapshot }
+import ./replicas { HasLeft }
+import ./roster { Roster }
 import ./spare { spare_number }
 import ./structure { Structure }
 
 internal port SharedLog<S: Structure> {
   // Returns the new replica's number, and the log's tail.
   add_replica() -> (Size, Size)?
+  has_replica(replica: Size) -> Bool
+
+  // Refuses any more writes from a replica that has left, and returns the end of its last one.
+  // Returns none if it has been removed.
+  close(replica: Size) -> Size?
+
+  // Frees the place of a closed replica, once its slot is empty.
+  remove_replica(replica: Size)
 
   // `applied` is where the entry's own replica is.
   // - `added` has a batch that ends with the new entry, and the numbers of the spare and every
@@ -20,7 +30,7 @@ internal port SharedLog<S: Structure> {
   append(
     take entry: Entry<S.Write>,
     applied: Size,
-  ) -> added(Batch<Entry<S.Write>>, List<Size>) | full(Laggard, Bool) | outdated
+  ) -> added(Batch<Entry<S.Write>>, List<Size>) | full(Laggard, Bool) | outdated fails HasLeft
 
   report(replica: Size, applied: Size)
   spare_report() -> Size
@@ -33,7 +43,7 @@ internal port SharedLog<S: Structure> {
 
 internal locked type LockedLog<S: Structure> {
   internal readonly log: Log<Entry<S.Write>>,
-  internal readonly max_replicas: Size,
+  internal readonly roster: Roster,
 
   // The most entries in a batch. A batch takes up its request's memory, so with no limit, a request
   // might be stopped each time that it tried to catch a replica up.
@@ -44,7 +54,8 @@ internal locked type LockedLog<S: Structure> {
 }
   claim every replica: Size { @last_writes.has(replica) == @log.reported.has(replica) }
   claim every position, entry in @log.history {
-    @last_writes.get(entry.origin) is some(end) and position < end
+    entry.origin <= @roster.latest
+      and if @last_writes.get(entry.origin) is some(end) { position < end }
   }
 
   claim @batch_size <= @log.capacity
@@ -52,7 +63,7 @@ internal locked type LockedLog<S: Structure> {
 
 internal fn LockedLog.new(
   capacity: Capacity,
-  max_replicas: Size,
+  max_replicas: Capacity,
   batch_size: Capacity,
 ) -> LockedLog<S> {
   // The spare comes first, and takes none of the replicas' places.
@@ -60,21 +71,37 @@ internal fn LockedLog.new(
   log.add_replica(spare_number)
   var last_writes = Map<Size, Size>()
   last_writes[spare_number] = 0
-  LockedLog { log, max_replicas, batch_size: min(batch_size, capacity), last_writes }
+  roster = Roster.new(max_replicas)
+  LockedLog { log, roster, batch_size: min(batch_size, capacity), last_writes }
 }
 
 pub LockedLog<S> is SharedLog<S> {
   internal fn add_replica(edit self) -> (Size, Size)? {
-    number = @log.reported.size
-    if number > @max_replicas { return none }
+    number = try @roster.add()
     @log.add_replica(number)
     @last_writes[number] = 0
     (number, @log.tail)
   }
 
-  internal fn append(edit self, take entry: Entry<S.Write>, applied: Size) -> SharedLog.append<S> {
+  internal fn has_replica(self, replica: Size) -> Bool { @roster.has(replica) }
+
+  internal fn close(edit self, replica: Size) -> Size? {
+    @roster.close(replica)
+    @last_writes.get(replica)
+  }
+
+  internal fn remove_replica(edit self, replica: Size) {
+    @roster.remove(replica)
+    @log.remove_replica(replica)
+    @last_writes.swap_remove(replica)
+  }
+
+  internal fn append(edit self, take entry: Entry<S.Write>, applied: Size) -> SharedLog.append<S>
+      fails HasLeft {
     origin = entry.origin
-    if applied < @log.reported[origin] { return :outdated }
+    reported = @log.reported.get(origin) else fail HasLeft {}
+    if @roster.closed.has(origin) { fail HasLeft {} }
+    if applied < reported { return :outdated }
     if @log.append(entry) is some(laggard) {
       return :full(laggard, @last_writes[laggard.replica] > laggard.reported)
     }
@@ -99,12 +126,17 @@ pub LockedLog<S> is SharedLog<S> {
 // A replica that may be behind says how many entries it has applied, or none if it has no copy.
 internal type Attempt<Answer> = answered(Answer) | unsure(Size?)
 
-// Each operation's first argument picks the slot, and so the lock. It wraps around the list of
-// slots, so the last replica has the one that the spare's number would pick.
+// Each operation's first argument is a replica's number, which picks the slot, and so the lock. A
+// thread may get here after that replica has gone, and then finds no copy and changes nothing. Only
+// an alert is for whichever replica has the place, as notices are.
 internal port Slots<S: Structure> {
   // These only read, so a group's threads run them side by side.
-  answer_if_current(replica: Int, query: S.Query) -> Attempt<S.Answer>
+  answer_if_current(replica: Int, query: S.Query) -> Attempt<S.Answer> fails HasLeft
+
   answer_unless_behind(replica: Int, needed: Size, query: S.Query) -> Attempt<S.Answer>
+    fails HasLeft
+
+  applied_unless_left(replica: Int) -> Size? fails HasLeft
   applied(replica: Int) -> Size?
   is_frozen(replica: Int) -> Bool
 
@@ -115,7 +147,7 @@ internal port Slots<S: Structure> {
   thaw(replica: Int)
 
   // Returns how many entries the replica has applied, or none if the snapshot was too old to use.
-  install(replica: Int, take snapshot: Snapshot<S>) -> Size?
+  install(replica: Int, take snapshot: Snapshot<S>) -> Size? fails HasLeft
 
   // Returns a position that the replica will never go back past. If it has no copy, that's at least
   // `spare`, which is where the spare has been seen.
@@ -127,13 +159,27 @@ internal port Slots<S: Structure> {
   // `has_write` says that a write of its own is still ahead of it, whose outcome needs the copy.
   help(replica: Int, reported: Size, has_write: Bool, batch: Batch<Entry<S.Write>>)
 
-  // Returns the outcome of the batch's last entry, which is the caller's own write.
-  replay_and_collect(replica: Int, batch: Batch<Entry<S.Write>>) -> S.Outcome
+  // Returns the outcome of the batch's last entry, which is the caller's own write, and whether the
+  // replica has left meanwhile.
+  replay_and_collect(replica: Int, batch: Batch<Entry<S.Write>>) -> (S.Outcome, Bool)
+
+  // This is the moment at which a replica leaves. Returns false if it had left already.
+  leave(replica: Int) -> Bool
+
+  // Empties the slot of a replica that has left, unless a writer is still due an outcome from it.
+  // - `vacated` has the copy, so that the caller frees it with no lock held.
+  // - `behind` says where the replica is. It has to get to `last_write` to tell what it owes.
+  vacate(replica: Int, last_write: Size) -> vacated(Snapshot<S>?) | behind(Size) | owes_outcome
 }
 
-// The place for one replica's copy, which is empty until that replica joins, and again if it
-// stays idle for longer than the caller allows.
+// The place for one replica's copy at a time. It's empty until that replica joins, and again if it
+// leaves, or stays idle for longer than the caller allows.
 internal locked type Slot<S: Structure> {
+  // The latest of this place's replicas to have left, and the latest to have vacated it too.
+  // Numbers only rise, so any higher one is the replica that's here now.
+  internal readonly last_left: Int = 0,
+  internal readonly last_gone: Int = 0,
+
   internal readonly replayer: Replayer<S>?,
 
   // While it's empty, a new copy has to start here or later. The log may have dropped the earlier
@@ -144,6 +190,7 @@ internal locked type Slot<S: Structure> {
   // `patience`, the next help frees its copy.
   idle_writes: Size = 0,
   internal readonly patience: Size?,
+  internal readonly first_patience: Size?,
 
   // Whether the replica is known to have every finished write, with no need to look at its notice.
   internal readonly is_current: Bool = false,
@@ -158,15 +205,20 @@ internal locked type Slot<S: Structure> {
   padding: [u8; 128] = [0; 128],
 }
   // A replica never goes back, even from one copy to the next, and never forgets an alert.
-  claim every method { @floor() >= (old self).floor() and @alerted >= old @alerted }
+  claim every method {
+    @last_gone > old @last_gone or @floor() >= (old self).floor()
+  }
+  claim every method { @alerted >= old @alerted }
 
   // It's only current while it has every write that it has been alerted to.
   claim if @is_current { @alerted <= @floor() }
 
-  // One with no limit to its patience keeps its copy for good.
-  claim every method {
+  // One with no limit to its patience keeps its copy until it has gone.
+  claim every method except [vacate] {
     old @replayer is none or @replayer is not none or @patience is not none
   }
+
+  claim (@patience is none) == (@first_patience is none)
   claim every method { (@patience is none) == (old @patience is none) }
 
 // The fewest entries that a read here can see, now or later.
@@ -176,10 +228,19 @@ internal spec fn Slot.has_abandoned(self, position: Int) -> Bool {
   @abandoned.has(position) or (@replayer is some(replayer) and replayer.abandoned.has(position))
 }
 
-internal fn Slot.empty(patience: Size?) -> Slot<S> { Slot { replayer: none, patience } }
+internal fn Slot.empty(patience: Size?) -> Slot<S> {
+  Slot { replayer: none, patience, first_patience: patience }
+}
+
+fn Slot.has_gone(self, replica: Int) -> Bool { replica <= @last_gone }
+
+fn Slot.refuse_if_left(self, replica: Int) {
+  if replica <= @last_left { fail HasLeft {} }
+}
 
 pub Slot<S> is Slots<S> {
-  internal fn answer_if_current(self, _replica: Int, query: S.Query) -> Attempt<S.Answer> {
+  internal fn answer_if_current(self, replica: Int, query: S.Query) -> Attempt<S.Answer> {
+    @refuse_if_left(replica)
     replayer = @replayer else return :unsure(none)
     if not @is_current { return :unsure(replayer.applied) }
     :answered(replayer.answer(query))
@@ -187,25 +248,37 @@ pub Slot<S> is Slots<S> {
 
   internal fn answer_unless_behind(
     self,
-    _replica: Int,
+    replica: Int,
     needed: Size,
     query: S.Query,
   ) -> Attempt<S.Answer> {
+    @refuse_if_left(replica)
     replayer = @replayer else return :unsure(none)
     if replayer.applied < needed { return :unsure(replayer.applied) }
     :answered(replayer.answer(query))
   }
 
-  internal fn applied(self, _replica: Int) -> Size? { @replayer?.applied }
+  internal fn applied_unless_left(self, replica: Int) -> Size? {
+    @refuse_if_left(replica)
+    @replayer?.applied
+  }
 
-  internal fn is_frozen(self, _replica: Int) -> Bool { @replayer?.is_frozen() else false }
+  internal fn applied(self, replica: Int) -> Size? {
+    if @has_gone(replica) { none } else { @replayer?.applied }
+  }
 
-  internal fn thaw(edit self, _replica: Int) {
+  internal fn is_frozen(self, replica: Int) -> Bool {
+    not @has_gone(replica) and @replayer is some(replayer) and replayer.is_frozen()
+  }
+
+  internal fn thaw(edit self, replica: Int) {
+    if @has_gone(replica) { return }
     if edit @replayer is some(replayer) { replayer.thaw() }
   }
 
   // Since the advice was given, a writer may have ended the subscription or freed the copy.
-  internal fn mark_current(edit self, _replica: Int, needed: Size) {
+  internal fn mark_current(edit self, replica: Int, needed: Size) {
+    if @has_gone(replica) { return }
     if @replayer is some(replayer) and @alerted <= needed <= replayer.applied { @is_current = true }
   }
 
@@ -215,14 +288,16 @@ pub Slot<S> is Slots<S> {
   }
 
   // Another thread of the group may have got here first.
-  internal fn install(edit self, _replica: Int, take snapshot: Snapshot<S>) -> Size? {
-    claim result == @replayer?.applied
-    claim if old @replayer is none and snapshot.applied >= old @earliest_start {
+  internal fn install(edit self, replica: Int, take snapshot: Snapshot<S>) -> Size? fails HasLeft {
+    claim fails == (replica <= old @last_left)
+    claim if succeeds { result == @replayer?.applied }
+    claim if succeeds and old @replayer is none and snapshot.applied >= old @earliest_start {
       @replayer is some(replayer) and identical(replayer.past, snapshot.past)
     } else {
       identical(self, old self)
     }
 
+    @refuse_if_left(replica)
     if @replayer is none and snapshot.applied >= @earliest_start {
       @replayer = Replayer.from_snapshot(snapshot)
     }
@@ -230,15 +305,17 @@ pub Slot<S> is Slots<S> {
     @replayer?.applied
   }
 
-  internal fn position(edit self, _replica: Int, spare: Size) -> Size {
-    claim result == @floor() and (@replayer is not none or result >= spare)
+  internal fn position(edit self, replica: Int, spare: Size) -> Size {
+    claim @has_gone(replica) or (result == @floor() and (@replayer is not none or result >= spare))
 
+    if @has_gone(replica) { return spare }
     if @replayer is some(replayer) { return replayer.applied }
     @earliest_start = max(@earliest_start, spare)
     @earliest_start
   }
 
   internal fn replay(edit self, replica: Int, batch: Batch<Entry<S.Write>>) {
+    if @has_gone(replica) { return }
     @idle_writes = 0
     if edit @replayer is some(replayer) { replayer.replay(replica, batch) }
   }
@@ -251,7 +328,7 @@ pub Slot<S> is Slots<S> {
     batch: Batch<Entry<S.Write>>,
   ) {
     // The replica gets to the batch's end, unless it has moved, or has been idle for long enough.
-    claim if old @replayer?.applied != reported {
+    claim if @has_gone(replica) or old @replayer?.applied != reported {
       identical(self, old self)
     } else if @replayer is some(helped) {
       helped.applied >= batch.start + batch.entries.size
@@ -259,6 +336,7 @@ pub Slot<S> is Slots<S> {
       old @patience is some(limit) and old @idle_writes >= limit
     }
 
+    if @has_gone(replica) { return }
     edit replayer = @replayer else return
     if replayer.applied != reported { return }
     has_run_out = @patience is some(patience) and @idle_writes >= patience
@@ -281,10 +359,37 @@ pub Slot<S> is Slots<S> {
     edit self,
     replica: Int,
     batch: Batch<Entry<S.Write>>,
-  ) -> S.Outcome {
+  ) -> (S.Outcome, Bool) {
     @idle_writes = 0
     edit replayer = @replayer else panic("a replica lost a copy that it had to keep")
     replayer.replay(replica, batch)
-    replayer.collect(batch.end() - 1) else panic("a write lost its outcome")
+    outcome = replayer.collect(batch.end() - 1) else panic("a write lost its outcome")
+    (outcome, replica <= @last_left)
+  }
+
+  internal fn leave(edit self, replica: Int) -> Bool {
+    if replica <= @last_left { return false }
+    @last_left = replica
+    true
+  }
+
+  internal fn vacate(edit self, replica: Int, last_write: Size) -> Slots.vacate<S> {
+    if @has_gone(replica) { return :vacated(none) }
+
+    var last_copy: Snapshot<S>? = none
+    if edit @replayer is some(replayer) {
+      if replayer.applied < last_write { return :behind(replayer.applied) }
+      if replayer.owes_outcome() { return :owes_outcome }
+      @abandoned = proof_only(@abandoned + replayer.abandoned)
+      last_copy = replayer.snapshot()
+    }
+
+    @last_gone = replica
+    @replayer = none
+    @earliest_start = 0
+    @idle_writes = 0
+    @patience = @first_patience
+    @is_current = false
+    :vacated(last_copy)
   }
 }

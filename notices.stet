@@ -13,7 +13,8 @@ internal const quiet_reads = 4
 // The most writes that a replica sits out after its subscriptions have held writers up.
 const longest_pause = 4096
 
-// The first argument picks the replica. The type parameter keeps different structures apart.
+// The first argument picks the replica's place. A notice outlasts the replicas that have it, since
+// the next one has to see those writes too. The type parameter keeps different structures apart.
 internal port Notices<S: Structure> {
   consult(replica: Int) -> Advice
 
@@ -35,9 +36,10 @@ internal locked type Notice<S: Structure> {
   // How many writers this subscription has sent to alert the replica.
   writers_sent: Size = 0,
 
-  // The latest pause in subscribing, in writes, and where it ends.
+  // The latest pause in subscribing, in writes, where it ends, and which replica it's for.
   pause: Size = 0,
   paused_until: Size = 0,
+  tenant: Int = 0,
 
   // Notices are side by side in a list. This keeps them out of each other's cache lines.
   padding: [u8; 128] = [0; 128],
@@ -68,9 +70,16 @@ pub Notice<S> is Notices<S> {
 
   // Writers get here in any order. The subscription stays until one of them has alerted the
   // replica, or a second writer could finish while the first is still on its way there.
-  internal fn announce(edit self, _replica: Int, end: Size) -> Bool {
+  internal fn announce(edit self, replica: Int, end: Size) -> Bool {
     claim @needed == max(old @needed, end)
     claim result == (@subscribed_at is some(at) and at < end)
+
+    if replica > @tenant {
+      @tenant = replica
+      @pause = 0
+      @paused_until = 0
+      @writers_sent = 0
+    }
 
     @needed = max(@needed, end)
     @reads_until_quiet = quiet_reads

@@ -58,3 +58,15 @@ test "a replica pauses for longer each time that writers queue for it, and then 
     expect pauses == [0, 1, 3, 7, 3, 1, 0]
   }
 }
+
+test "a place's next replica doesn't sit out the last one's pause" {
+  with Notices = Notice<Journal>.new() {
+    expect settle()
+    for end in [1, 2] { expect Notices<Journal>.announce(0, end) }
+    Notices<Journal>.unsubscribe(0, 2)
+    expect not settle()
+
+    expect not Notices<Journal>.announce(1, 2)
+    expect settle()
+  }
+}

@@ -47,7 +47,7 @@ pub type System<S: Structure> {
   finished: Size = 0,
 }
   claim spare_number == 0 < @count() <= @slots.size
-    and @log.max_replicas + 1 == @slots.size == @notices.size == @members.size
+    and @log.roster.max_replicas + 1 == @slots.size == @notices.size == @members.size
   claim every replica, slot in @slots { @is_replica(replica) or slot.replayer is none }
 
   // Only a replica with a limit to its patience ever gives up a copy.
@@ -256,7 +256,7 @@ pub fn System.add_replica(edit self) -> (Size, Size)? {
 pub fn System.append(edit self, entry: Entry<S.Write>, applied: Size) -> SharedLog.append<S> {
   proved require @holds(:had_copy_at(entry.origin, applied))
   claim never panics except [log.Log.append]  // Its count of entries could overflow.
-  claim if result is :added(batch, numbers) {
+  claim if succeeds and result is :added(batch, numbers) {
     identical(@log.log.history, old @log.log.history + [entry])
       and @holds(:in_log(batch))
       and batch.start + batch.entries.size == @tail()
@@ -267,7 +267,7 @@ pub fn System.append(edit self, entry: Entry<S.Write>, applied: Size) -> SharedL
     identical(@log.log.history, old @log.log.history)
   }
 
-  claim if result is :full(laggard, has_write) {
+  claim if succeeds and result is :full(laggard, has_write) {
     @holds(:reached(spare_number, laggard.reported))
       and @holds(:logged(laggard.tail))
       and laggard.reported + @log.log.capacity <= laggard.tail
@@ -279,16 +279,16 @@ pub fn System.append(edit self, entry: Entry<S.Write>, applied: Size) -> SharedL
 
   // No replica is further behind than a laggard that's still at its report. The spare's report is
   // ahead of any other laggard, so one with no copy gets out of the way by following it.
-  claim if result is :full(laggard, _) {
+  claim if succeeds and result is :full(laggard, _) {
     every replica in 0..@count() { laggard.reported <= @lowest(replica) }
       and (laggard.replica == spare_number or laggard.reported < @log.spare_report())
   }
 
   // Like `fetch`, it never hands a request more entries than a batch may have.
-  claim if result is :added(batch, _) { batch.entries.size <= @log.batch_size }
+  claim if succeeds and result is :added(batch, _) { batch.entries.size <= @log.batch_size }
 
   // A writer only has to look again if its replica has moved.
-  claim if result is :outdated { applied < @lowest(entry.origin) }
+  claim if succeeds and result is :outdated { applied < @lowest(entry.origin) }
 
   @log.append(entry, applied)
 }
@@ -389,9 +389,9 @@ pub fn System.thaw(edit self, replica: Size) {
 pub fn System.install(edit self, replica: Size, snapshot: Snapshot<S>) -> Size? {
   proved require @holds(:snapshot_for(replica, snapshot))
   claim never panics
-  claim if result is some(applied) {
+  claim if succeeds and result is some(applied) {
     @holds(:had_copy_at(replica, applied))
-  } else {
+  } else if succeeds {
     snapshot.applied < @floor(spare_number)
   }
 
@@ -456,7 +456,7 @@ pub fn System.replay_and_collect(
   prove @log.log.history[position].origin == replica
   prove batch.entries.size == 0 or batch.entries[batch.entries.size - 1].origin == replica
   prove keeps_outcome(@slots[replica], position)
-  outcome = @slots[replica].replay_and_collect(replica, batch)
+  (outcome, _) = @slots[replica].replay_and_collect(replica, batch)
   @collected.push(batch.end() - 1)
   @finished = max(@finished, batch.end())
   outcome
@@ -492,9 +492,10 @@ pub fn System.unsubscribe(edit self, replica: Size, alerted: Size) {
 pub fn System.answer_if_current(self, replica: Size, query: S.Query) -> Attempt<S.Answer> {
   proved require @holds(:joined(replica))
   claim never panics
-  claim @is_sound(result, replica, query, @finished)
-  claim (result is :answered(_))
-    == (@slots[replica].replayer is not none and @slots[replica].is_current)
+  claim if succeeds { @is_sound(result, replica, query, @finished) }
+  claim fails
+    or (result is :answered(_))
+      == (@slots[replica].replayer is not none and @slots[replica].is_current)
 
   @slots[replica].answer_if_current(replica, query)
 }
@@ -523,9 +524,10 @@ pub fn System.answer_unless_behind(
 ) -> Attempt<S.Answer> {
   proved require @holds(:shows(replica, needed, finished))
   claim never panics
-  claim @is_sound(result, replica, query, finished)
-  claim (result is :answered(_))
-    == (@slots[replica].replayer is some(replayer) and replayer.applied >= needed)
+  claim if succeeds { @is_sound(result, replica, query, finished) }
+  claim fails
+    or (result is :answered(_))
+      == (@slots[replica].replayer is some(replayer) and replayer.applied >= needed)
 
   @slots[replica].answer_unless_behind(replica, needed, query)
 }

@@ -6,6 +6,7 @@
 //         routes = replicas.join<Routes>()
 //         _ = routes.write(:set("/tea", 7))
 //         page = routes.read("/tea")
+//         _ = routes.leave()
 //       })
 //     }
 
@@ -20,11 +21,11 @@ import ./replayer { Entry }
 import ./spare { LockedSpare, Spare, spare_number }
 import ./structure
 
-// call_order.stet proves the order of these three functions' steps, so nothing else takes any.
-claim never uses SharedLog except [join, Replica.read, Replica.write]
-claim never uses Spare except [join, Replica.read, Replica.write]
-claim never uses Slots except [join, Replica.read, Replica.write]
-claim never uses Notices except [join, Replica.read, Replica.write]
+// call_order.stet proves the order of these four functions' steps, so nothing else takes any.
+claim never uses SharedLog except [join, Replica.read, Replica.write, Replica.leave]
+claim never uses Spare except [join, Replica.read, Replica.write, Replica.leave]
+claim never uses Slots except [join, Replica.read, Replica.write, Replica.leave]
+claim never uses Notices except [join, Replica.read, Replica.write, Replica.leave]
 
 pub type Capacity = log.Capacity
 
@@ -54,7 +55,8 @@ pub State<S> is Shared<S> {
 
 // Returns a provider for `Shared`, in which every replica starts from `initial`.
 // - `log_size` is how many writes a replica can fall behind.
-// - `max_replicas` is how many can join. Past 128, two of them may have to share a lock.
+// - `max_replicas` is how many there can be at once. Past 128, two of them may have to share a
+//   lock.
 // - `idle_writes` is how many writes an unused replica is helped through before its copy is freed.
 //   That saves memory, but its next call has to wait for a new one. By default none is freed.
 // - `batch_size` is the most writes that a call fetches and replays in one step.
@@ -88,6 +90,13 @@ TooManyReplicas is Shown {
   }
 }
 
+// A read or a write that fails with this has done nothing.
+pub data HasLeft {}
+
+HasLeft is Shown {
+  fn text(self) -> LogLine { "this replica has left" }
+}
+
 // Adds a replica, from any thread and at any time. That takes as long as copying the structure
 // does.
 pub fn join<S: Structure>() -> Replica<S> fails TooManyReplicas
@@ -96,12 +105,12 @@ pub fn join<S: Structure>() -> Replica<S> fails TooManyReplicas
 
   // Writers will announce the entries from `tail` on, but not the earlier ones.
   announce<S>(number, tail)
-  _ = fill_slot<S>(number)
+  _ = fill_slot<S>(number) catch HasLeft(_) { panic("a replica left before it had joined") }
   Replica { key: Identity<S>.key(), number }
 }
 
 // Answers a query from a state that has every write that finished before this call began.
-pub fn Replica.read(self, query: S.Query) -> S.Answer
+pub fn Replica.read(self, query: S.Query) -> S.Answer fails HasLeft
     uses Identity, Notices, SharedLog, Slots, Spare {
   @refuse_if_stray()
   match Slots<S>.answer_if_current(@number, query) {
@@ -133,12 +142,12 @@ fn read_by_notice<S: Structure>(replica: Size, applied: Size?, query: S.Query) -
 
 // Puts a write in the log, applies it to this replica, and returns its outcome. If the log is full,
 // this thread first catches up the replicas that are holding it up, furthest behind first.
-pub fn Replica.write(self, take write: S.Write) -> S.Outcome
+pub fn Replica.write(self, take write: S.Write) -> S.Outcome fails HasLeft
     uses Identity, Notices, SharedLog, Slots, Spare, tasks {
   @refuse_if_stray()
   entry = Entry.new(write, origin: @number)
   loop {
-    applied = Slots<S>.applied(@number) else fill_slot<S>(@number)
+    applied = Slots<S>.applied_unless_left(@number) else fill_slot<S>(@number)
     prepare_to_replay<S>(@number)
     match SharedLog<S>.append(entry, applied) {
       :added(batch, numbers) => {
@@ -148,7 +157,9 @@ pub fn Replica.write(self, take write: S.Write) -> S.Outcome
         }
 
         catch_up<S>(@number, applied, batch.start)
-        return Slots<S>.replay_and_collect(@number, batch)
+        (outcome, has_left) = Slots<S>.replay_and_collect(@number, batch)
+        if has_left { give_back_place<S>(@number) }
+        return outcome
       }
       :full(laggard, _) if laggard.replica == spare_number => help_spare<S>(laggard)
       :full(laggard, has_write) => help<S>(laggard, has_write, helper: @number)
@@ -165,6 +176,33 @@ fn catch_up<S: Structure>(replica: Size, start: Size, end: Size) {
     Slots<S>.replay(replica, SharedLog<S>.fetch(replica, applied, end))
     applied = Slots<S>.applied(replica) else panic("a replica that owed an outcome lost its copy")
   }
+}
+
+// Removes this replica, from any thread, and returns false if it had left already. Its copy and its
+// place come back once no call on it is running. This may wait for a query that's running on it.
+pub fn Replica.leave(self) -> Bool uses Identity, SharedLog, Slots, tasks {
+  @refuse_if_stray()
+
+  // If it has gone, its slot's lock may be held by another replica's slow read.
+  if not SharedLog<S>.has_replica(@number) { return false }
+  is_first = Slots<S>.leave(@number)
+  give_back_place<S>(@number)
+  is_first
+}
+
+// For a replica that has left. If a writer is still due an outcome from it, this leaves the rest to
+// that writer. Any number of threads may do this, at once or after another was stopped partway.
+fn give_back_place<S: Structure>(replica: Size) {
+  last_write = SharedLog<S>.close(replica) else return
+  loop {
+    match Slots<S>.vacate(replica, last_write) {
+      :vacated(_) => break
+      :behind(applied) => Slots<S>.replay(replica, SharedLog<S>.fetch(replica, applied, last_write))
+      :owes_outcome => return
+    }
+  }
+
+  SharedLog<S>.remove_replica(replica)
 }
 
 // Its number would pick another structure's replica. No lock is held yet, so this panic ends only

@@ -32,7 +32,12 @@ test "an attempt that fails after a write isn't retried, but one that only read 
     var attempts = 0
     expect backoff.retry(() => {
       attempts += 1
-      if attempts < 3 { _ = replica.read(0) } else { _ = replica.write(7) }
+      {
+        if attempts < 3 { _ = replica.read(0) } else { _ = replica.write(7) }
+      } catch HasLeft(_) {
+        panic("nobody has left")
+      }
+
       ask_a_server_that_is_down()
     }, max_attempts: 9) fails error.Error { .. }
 
@@ -225,7 +230,7 @@ test "a replica keeps its copy for a writer that stalls after its append" {
 
     batch = begin_write(slow, 7)
     for item in 0..30 { _ = quick.write(item) }
-    expect Slots<Journal>.replay_and_collect(slow.number, batch) == earlier
+    expect Slots<Journal>.replay_and_collect(slow.number, batch) == (earlier, false)
   }
 }
 
@@ -237,7 +242,7 @@ test "a replica keeps its copy for a stalled write that's beyond a helper's batc
 
     batch = begin_write(slow, 7)
     for item in 8..40 { _ = quick.write(item) }
-    expect Slots<Journal>.replay_and_collect(slow.number, batch) == 7
+    expect Slots<Journal>.replay_and_collect(slow.number, batch) == (7, false)
 
     // With nothing owed, it does give its copy up.
     for item in 0..40 { _ = quick.write(item) }
@@ -342,7 +347,7 @@ test "a writer that stalls after its append stops nobody, and still gets its out
 
     for item in [8, 9] { _ = quick.write(item) }
     expect slow.read(0) == [7, 8, 9]
-    expect Slots<Journal>.replay_and_collect(slow.number, batch) == 0
+    expect Slots<Journal>.replay_and_collect(slow.number, batch) == (0, false)
   }
 }
 
@@ -360,9 +365,11 @@ test "a read that's catching up leaves an unannounced write alone" {
 type WatchedLog { fetches: List<(Size, Size)> = [] }
 
 WatchedLog is SharedLog<Journal> {
-  forward spare_report, tail
+  forward has_replica, spare_report, tail
 
   fn add_replica(self) -> (Size, Size)? { panic("a read added a replica") }
+  fn close(self, _replica: Size) -> Size? { panic("a read changed the log") }
+  fn remove_replica(self, _replica: Size) { panic("a read changed the log") }
   fn report(self, _replica: Size, _applied: Size) { panic("a read changed the log") }
 
   fn append(self, take _entry: Entry<Int>, _applied: Size) -> SharedLog.append<Journal> {

@@ -26,7 +26,7 @@ fn Progress.may_step(edit self) -> Bool {
 
 shared port Request = Progress { allow, has_run_out, add, items, may_step }
 
-fn step<T>(take_it: fn() -> T) -> T {
+fn step<T, E>(take_it: fn() -> T fails E) -> T {
   if not Request.may_step() { panic("stopped") }
   take_it()
 }
@@ -37,9 +37,12 @@ type Stoppable {}
 type StoppableSpare {}
 
 Stoppable is SharedLog<Journal> {
-  forward fetch, spare_report, tail
+  forward fetch, has_replica, spare_report, tail
 
   fn add_replica(self) -> (Size, Size)? { step(() => SharedLog<Journal>.add_replica()) }
+  fn close(self, replica: Size) -> Size? { step(() => SharedLog<Journal>.close(replica)) }
+
+  fn remove_replica(self, replica: Size) { step(() => SharedLog<Journal>.remove_replica(replica)) }
 
   fn append(self, take entry: Entry<Int>, applied: Size) -> SharedLog.append<Journal> {
     appended = step(() => SharedLog<Journal>.append(entry, applied))
@@ -53,7 +56,7 @@ Stoppable is SharedLog<Journal> {
 }
 
 Stoppable is Slots<Journal> {
-  forward answer_if_current, answer_unless_behind, applied, is_frozen
+  forward answer_if_current, answer_unless_behind, applied, applied_unless_left, is_frozen
 
   fn mark_current(self, replica: Int, needed: Size) {
     step(() => Slots<Journal>.mark_current(replica, needed))
@@ -79,8 +82,14 @@ Stoppable is Slots<Journal> {
     step(() => Slots<Journal>.help(replica, reported, has_write, batch))
   }
 
-  fn replay_and_collect(self, replica: Int, batch: Batch<Entry<Int>>) -> Int {
+  fn replay_and_collect(self, replica: Int, batch: Batch<Entry<Int>>) -> (Int, Bool) {
     step(() => Slots<Journal>.replay_and_collect(replica, batch))
+  }
+
+  fn leave(self, replica: Int) -> Bool { step(() => Slots<Journal>.leave(replica)) }
+
+  fn vacate(self, replica: Int, last_write: Size) -> Slots.vacate<Journal> {
+    step(() => Slots<Journal>.vacate(replica, last_write))
   }
 }
 

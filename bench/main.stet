@@ -87,10 +87,10 @@ fn Trial.on_replicas(self, group_size: Size) -> F64 {
 }
 
 // Returns the calls per microsecond, not counting scans.
-fn Trial.rate(
+fn Trial.rate<E: Copy>(
   self,
-  look_up: concurrent fn(Int, Query) -> Int,
-  set: concurrent fn(Int, take Route) -> Int,
+  look_up: concurrent fn(Int, Query) -> Int fails E,
+  set: concurrent fn(Int, take Route) -> Int fails E,
 ) -> F64 {
   last_core = cores.count() - 1
   start = Clock.monotonic()

@@ -45,7 +45,7 @@ locked port Found = Findings { add_time, slowest_call, set_written, written, end
 fn join() -> Replica<Table> { replicas.join<Table>() }
 fn set(replica: Replica<Table>, page: Int) { _ = replica.write(Route { path: "/x", page }) }
 
-fn timed<T>(call: fn() -> T) -> T {
+fn timed<T, E>(call: fn() -> T fails E) -> T {
   start = Clock.monotonic()
   result = call()
   Found.add_time(Clock.monotonic() - start)

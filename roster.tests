@@ -1,0 +1,17 @@
+fn Roster.see_off(edit self, replica: Size) {
+  @close(replica)
+  @remove(replica)
+}
+
+test "a place is used again, but never a number" {
+  var roster = Roster.new(3)
+  expect List.filled_by(4, _ => roster.add()) == [some(1), some(2), some(3), none]
+  roster.close(2)
+  expect roster.add() is none
+  roster.remove(2)
+  expect roster.add() == 5 and roster.add() is none
+
+  // A thread that comes late leaves the next tenant alone.
+  roster.see_off(2)
+  expect roster.has(5) and not roster.has(2) and roster.closed.is_empty()
+}
