@@ -465,10 +465,90 @@ test "an earlier write's late alert doesn't let a stalled reader hide a later wr
   }
 }
 
-type Step = join | read(u8) | write(u8)
+test "a replica that leaves keeps its place for writers that stall after their appends" {
+  with Shared = new(Journal {}, log_size: 2, max_replicas: 2, idle_writes: each(none, some(1))) {
+    (slow, quick) = (join<Journal>(), join<Journal>())
+    batches = [begin_write(slow, 7), begin_write(slow, 8)]
+    expect slow.leave() and not slow.leave()
+    expect slow.read(0) fails HasLeft {}
+    expect slow.write(9) fails HasLeft {}
+    for item in 2..20 { expect quick.write(item) == item }
+
+    for index in each([0, 1], [1, 0]) {
+      expect join<Journal>() fails TooManyReplicas {}
+      expect Slots<Journal>.replay_and_collect(slow.number, batches[index]) == (index, true)
+      give_back_place<Journal>(slow.number)
+    }
+
+    expect join<Journal>().read(0).first_items(3) == [7, 8, 2]
+  }
+}
+
+test "a stopped writer doesn't keep its replica's place, and its write isn't lost" {
+  with Shared = new(Journal {}, max_replicas: 1, batch_size: 1) {
+    first = join<Journal>()
+    for item in [7, 8] { _ = tasks.isolated(() => begin_write(first, item)) }
+    expect first.leave()
+    expect join<Journal>().read(0) == [7, 8]
+  }
+}
+
+test "threads that stall while their replica leaves can't touch the next one in its place" {
+  with Shared = new(Journal {}, log_size: 2, max_replicas: 1) {
+    first = join<Journal>()
+    (gone, snapshot) = (first.number, Spare<Journal>.snapshot())
+    expect first.leave()
+
+    next = begin_join()
+    expect Slots<Journal>.install(gone, snapshot) fails HasLeft {}
+    _ = Slots<Journal>.position(gone, 9)
+    expect Slots<Journal>.install(next.number, snapshot) == 0
+    batch = begin_write(next, 7)
+
+    expect SharedLog<Journal>.append(Entry.new(9, origin: gone), 0) fails HasLeft {}
+    expect Slots<Journal>.answer_unless_behind(gone, 0, 0) fails HasLeft {}
+    expect Slots<Journal>.applied(gone) is none and not Slots<Journal>.leave(gone)
+    expect Slots<Journal>.vacate(gone, 0) is :vacated(none)
+    Slots<Journal>.replay(gone, batch)
+    Slots<Journal>.help(gone, 0, false, batch)
+    Slots<Journal>.mark_current(gone, 0)
+    SharedLog<Journal>.remove_replica(gone)
+    expect applied(next) == 0 and not is_current(next)
+    expect Slots<Journal>.replay_and_collect(next.number, batch) == (0, false)
+    expect join<Journal>() fails TooManyReplicas {}
+  }
+}
+
+test "a subscriber's place hides no write from its next replica" {
+  with Shared = new(Journal {}, max_replicas: 2) {
+    (writer, first) = (join<Journal>(), join<Journal>())
+    subscribe(first)
+    expect first.leave()
+    missed = each(0, 1)
+    for item in 0..missed { _ = writer.write(item) }
+
+    next = join<Journal>()
+    subscribe(next)
+    _ = writer.write(7)
+    expect next.read(missed) == [7]
+  }
+}
+
+test "a replica in a reused place is as patient as a new one" {
+  with Shared = new(Journal {}, log_size: 1, max_replicas: 2, idle_writes: 8) {
+    (writer, first) = (join<Journal>(), join<Journal>())
+    expect laps_until_freed(first, writer, 1) == 8
+    _ = first.read(0)
+    for item in 0..5 { _ = writer.write(item) }
+    expect first.leave()
+    expect laps_until_freed(join<Journal>(), writer, 1) == 8
+  }
+}
+
+type Step = join | read(u8) | write(u8) | leave(u8)
 
 // Where a replica should be, and when it should give up its copy.
-data Expected { position: Int?, idle_writes: Int = 0, patience: Int? }
+data Expected { position: Int?, idle_writes: Int = 0, patience: Int?, has_left: Bool = false }
 
 fn Expected.use_at(edit self, position: Int) {
   @position = position
@@ -488,17 +568,34 @@ test "any steps agree with one plain list, and move replicas only when they must
   size: u8,
   idleness: u8?,
   batch: u8,
+  room: u8?,
 ) {
+  max_replicas = 1 + (room.map(drawn => Int(drawn) % 4) else steps.size)
   log_size = 1 + Int(size) % 5
   patience = idleness.map(drawn => 1 + Int(drawn) % 12)
   batch_size = 1 + Int(batch) % 8
-  with Shared = new(Journal {}, log_size, steps.size + 1, idle_writes: patience, batch_size) {
+  with Shared = new(Journal {}, log_size, max_replicas, idle_writes: patience, batch_size) {
     var joined: List<Replica<Journal>> = [join<Journal>()]
     var items = List<Int>(), expected: List<Expected> = [Expected { position: 0, patience }]
     for item, step in steps {
       match step {
+        :join if expected.count(replica => not replica.has_left) == max_replicas => {
+          expect join<Journal>() fails TooManyReplicas {}
+        }
+        :read(pick) if expected[pick % joined.size].has_left => {
+          expect joined[pick % joined.size].read(0) fails HasLeft {}
+        }
+        :write(pick) if expected[pick % joined.size].has_left => {
+          expect joined[pick % joined.size].write(item) fails HasLeft {}
+        }
+        :leave(pick) => {
+          expect joined[pick % joined.size].leave() != expected[pick % joined.size].has_left
+          expected[pick % joined.size] = Expected { position: none, patience, has_left: true }
+        }
         :join => {
-          joined.push(join<Journal>())
+          replica = join<Journal>()
+          expect not joined.has(replica)
+          joined.push(replica)
           expected.push(Expected { position: items.size, patience })
         }
         :read(pick) => {

@@ -2,7 +2,7 @@
 // lock, and most of the logs are tiny, so that writers often have to help.
 
 import cores
-import replicas { Replica, Shared }
+import replicas { HasLeft, Replica, Shared, TooManyReplicas }
 import ../journal { Journal, quiet_reads }
 
 // What the calls that have finished say is in the journal, whichever replica they used.
@@ -177,5 +177,85 @@ test "replicas that join while the log wraps miss nothing" {
     for pair in joined {
       for replica in pair { expect_every_write(replica, 9) }
     }
+  }
+}
+
+// Writes until the replica has left, or `most` times. Returns how many of the writes returned.
+fn write_until_left(replica: Replica<Journal>, first_item: Int, most: Int) -> Int {
+  for count in 0..most {
+    checked_write(replica, first_item + count) catch HasLeft(_) { return count }
+  }
+
+  most
+}
+
+// Returns 1 if this call removed the replica.
+fn checked_leave(replica: Replica<Journal>) -> Int {
+  is_first = replica.leave()
+  expect replica.read(0) fails HasLeft {}
+  expect replica.write(-1) fails HasLeft {}
+  if is_first { 1 } else { 0 }
+}
+
+test "writes that race two leaves each return their own outcome, or happen nowhere" {
+  (log_size, idle_writes) = each((2, none), (1, some(1)), (16, none))
+  with Shared = replicas.new(Journal {}, log_size, 2, idle_writes), Seen = Sightings {} {
+    (a, b) = (replicas.join<Journal>(), replicas.join<Journal>())
+    counts = simulate(only: [], () => cores.map([0, 1, 2, 3, 4, 5], core => {
+      if core < 4 { write_until_left(a, core * 3, 3) } else { checked_leave(a) }
+    }))
+
+    expect counts[4..].sum() == 1
+    items = checked_read(b)
+    expect items.size == counts[..4].sum() and Set.of(items).size == items.size
+    expect checked_read(replicas.join<Journal>()) == items
+  }
+}
+
+test "calls that race a leave never disturb the replica that takes its place" {
+  (log_size, early_reads, early) = each((1, 0, 0), (1, 0, 3), (2, quiet_reads + 1, 0))
+  with Shared = replicas.new(Journal {}, log_size, 2, idle_writes: 1), Seen = Sightings {} {
+    (leaver, stayer) = (replicas.join<Journal>(), replicas.join<Journal>())
+    for _ in 0..early_reads { _ = checked_read(leaver) }
+    for item in 0..early { checked_write(stayer, item) }
+
+    counts = simulate(only: [], () => cores.map([0, 1, 2], core => match core {
+      0 => write_until_left(stayer, 10, 3)
+      1 => {
+        _ = checked_read(leaver) catch HasLeft(_) { return 0 }
+        write_until_left(leaver, 20, 1)
+      }
+      else => {
+        expect leaver.leave()
+
+        // A write that's still running may have the place.
+        next = replicas.join<Journal>() catch TooManyReplicas(_) { return 0 }
+        for _ in 0..=quiet_reads { _ = checked_read(next) }
+        checked_write(next, 30)
+        _ = checked_read(next)
+        expect next.leave()
+        1
+      }
+    }))
+
+    expect counts[0] == 3
+    for replica in [stayer, replicas.join<Journal>()] {
+      expect checked_read(replica).size == early + counts.sum()
+    }
+  }
+}
+
+test "threads that each join and leave are never refused, and miss nothing" {
+  with Shared = replicas.new(Journal {}, each(1, 4), max_replicas: 3), Seen = Sightings {} {
+    simulate(only: [], () => cores.each(3, core => {
+      for round in 0..2 {
+        replica = replicas.join<Journal>()
+        checked_write(replica, core * 2 + round)
+        _ = checked_read(replica)
+        expect checked_leave(replica) == 1
+      }
+    }))
+
+    expect_every_write(replicas.join<Journal>(), 6)
   }
 }
