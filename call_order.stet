@@ -20,7 +20,10 @@ pub fn any_call<S: Structure>(handle: Replica<S>, call: Call<S>) {
   // A new kind of step needs a method in proved.stet, and a rule here.
   claim never uses SharedLog except [
     SharedLog.add_replica,
-    SharedLog.has_replica,
+    SharedLog.add_leaver,
+    SharedLog.forget_leavers,
+    SharedLog.overdue,
+    SharedLog.chore_for,
     SharedLog.close,
     SharedLog.remove_replica,
     SharedLog.append,
@@ -37,6 +40,7 @@ pub fn any_call<S: Structure>(handle: Replica<S>, call: Call<S>) {
     Slots.applied_unless_left,
     Slots.applied,
     Slots.is_frozen,
+    Slots.has_left,
     Slots.mark_current,
     Slots.alert,
     Slots.thaw,
@@ -167,8 +171,21 @@ pub fn any_join<S: Structure>() -> Replica<S> {
     Slots<S>.install(result.number) returned some(_) and Slots<S>.thaw(result.number) returned _
   }
 
-  // It takes no other replica's lock, so it can't hold up another group's reads, or wait for one.
-  claim never uses Slots except [Slots.install, Slots.thaw, Slots.alert]
+  // It takes no other replica's lock, unless that one has left, or a request was stopped while
+  // making it leave. So it can't hold up another group's reads, or wait for one.
+  claim never uses Slots except [
+    Slots.install,
+    Slots.thaw,
+    Slots.alert,
+    Slots.has_left,
+    Slots.leave,
+    Slots.vacate,
+    Slots.replay,
+  ]
+  claim before Slots<S>.has_left(replica) { has_chore<S>(replica) }
+  claim before Slots<S>.leave(replica) { has_chore<S>(replica) }
+  claim before Slots<S>.vacate(replica, _) { has_chore<S>(replica) }
+  claim before Slots<S>.replay(replica, _) { has_chore<S>(replica) }
   claim before Slots<S>.install(replica, _) { was_added<S>(replica) }
   claim before Slots<S>.thaw(replica) {
     was_added<S>(replica) and Slots<S>.install(replica) returned some(_)
@@ -262,6 +279,10 @@ spec fn is_no_stray<S: Structure>(handle: Replica<S>) -> Bool {
 
 spec fn was_added<S: Structure>(replica: Int) -> Bool {
   last SharedLog<S>.add_replica returned some((number, _)) and number == replica
+}
+
+spec fn has_chore<S: Structure>(replica: Int) -> Bool {
+  last SharedLog<S>.chore_for(asked) returned some(_) and asked == replica
 }
 
 spec fn is_callers<S: Structure>(handle: Replica<S>, replica: Int) -> Bool {

@@ -5,14 +5,20 @@ import tasks
 import ./log { Batch, Capacity, Laggard, Log }
 import ./replayer { Entry, Replayer, Snapshot }
 import ./replicas { HasLeft }
-import ./roster { Roster }
+import ./roster { Chore, Roster }
 import ./spare { spare_number }
 import ./structure { Structure }
 
 internal port SharedLog<S: Structure> {
   // Returns the new replica's number, and the log's tail.
   add_replica() -> (Size, Size)?
-  has_replica(replica: Size) -> Bool
+
+  // Notes that the caller's request is about to make a replica leave, in case it's stopped partway.
+  // Returns false if that replica has gone.
+  add_leaver(replica: Size) -> Bool
+  forget_leavers(replica: Size, stopped: [tasks.UnitId])
+  overdue() -> List<Size>
+  chore_for(replica: Size) -> Chore?
 
   // Refuses any more writes from a replica that has left, and returns the end of its last one.
   // Returns none if it has been removed.
@@ -83,7 +89,16 @@ pub LockedLog<S> is SharedLog<S> {
     (number, @log.tail)
   }
 
-  internal fn has_replica(self, replica: Size) -> Bool { @roster.has(replica) }
+  internal fn add_leaver(edit self, replica: Size) -> Bool {
+    @roster.add_leaver(replica, tasks.current_unit())
+  }
+
+  internal fn forget_leavers(edit self, replica: Size, stopped: [tasks.UnitId]) {
+    @roster.forget_leavers(replica, stopped)
+  }
+
+  internal fn overdue(self) -> List<Size> { @roster.overdue() }
+  internal fn chore_for(self, replica: Size) -> Chore? { @roster.chore_for(replica) }
 
   internal fn close(edit self, replica: Size) -> Size? {
     @roster.close(replica)
@@ -139,6 +154,7 @@ internal port Slots<S: Structure> {
   applied_unless_left(replica: Int) -> Size? fails HasLeft
   applied(replica: Int) -> Size?
   is_frozen(replica: Int) -> Bool
+  has_left(replica: Int) -> Bool
 
   // Follows the advice of a notice that the replica has subscribed to, once it has caught up.
   mark_current(replica: Int, needed: Size)
@@ -232,10 +248,11 @@ internal fn Slot.empty(patience: Size?) -> Slot<S> {
   Slot { replayer: none, patience, first_patience: patience }
 }
 
+fn Slot.is_former(self, replica: Int) -> Bool { replica <= @last_left }
 fn Slot.has_gone(self, replica: Int) -> Bool { replica <= @last_gone }
 
 fn Slot.refuse_if_left(self, replica: Int) {
-  if replica <= @last_left { fail HasLeft {} }
+  if @is_former(replica) { fail HasLeft {} }
 }
 
 pub Slot<S> is Slots<S> {
@@ -270,6 +287,8 @@ pub Slot<S> is Slots<S> {
   internal fn is_frozen(self, replica: Int) -> Bool {
     not @has_gone(replica) and @replayer is some(replayer) and replayer.is_frozen()
   }
+
+  internal fn has_left(self, replica: Int) -> Bool { @is_former(replica) }
 
   internal fn thaw(edit self, replica: Int) {
     if @has_gone(replica) { return }
@@ -364,11 +383,11 @@ pub Slot<S> is Slots<S> {
     edit replayer = @replayer else panic("a replica lost a copy that it had to keep")
     replayer.replay(replica, batch)
     outcome = replayer.collect(batch.end() - 1) else panic("a write lost its outcome")
-    (outcome, replica <= @last_left)
+    (outcome, @is_former(replica))
   }
 
   internal fn leave(edit self, replica: Int) -> Bool {
-    if replica <= @last_left { return false }
+    if @is_former(replica) { return false }
     @last_left = replica
     true
   }

@@ -101,6 +101,8 @@ HasLeft is Shown {
 // does.
 pub fn join<S: Structure>() -> Replica<S> fails TooManyReplicas
     uses Identity, Notices, SharedLog, Slots, Spare {
+  for replica in SharedLog<S>.overdue() { do_chore<S>(replica) }
+
   (number, tail) = SharedLog<S>.add_replica() else fail TooManyReplicas {}
 
   // Writers will announce the entries from `tail` on, but not the earlier ones.
@@ -162,7 +164,10 @@ pub fn Replica.write(self, take write: S.Write) -> S.Outcome fails HasLeft
         return outcome
       }
       :full(laggard, _) if laggard.replica == spare_number => help_spare<S>(laggard)
-      :full(laggard, has_write) => help<S>(laggard, has_write, helper: @number)
+      :full(laggard, has_write) => {
+        do_chore<S>(laggard.replica)
+        help<S>(laggard, has_write, helper: @number)
+      }
       :outdated => {}
     }
   }
@@ -184,10 +189,22 @@ pub fn Replica.leave(self) -> Bool uses Identity, SharedLog, Slots, tasks {
   @refuse_if_stray()
 
   // If it has gone, its slot's lock may be held by another replica's slow read.
-  if not SharedLog<S>.has_replica(@number) { return false }
+  if not SharedLog<S>.add_leaver(@number) { return false }
   is_first = Slots<S>.leave(@number)
   give_back_place<S>(@number)
   is_first
+}
+
+// Does what a request that has ended left undone, if anything.
+fn do_chore<S: Structure>(replica: Size) {
+  chore = SharedLog<S>.chore_for(replica) else return
+  match chore {
+    :see_off => _ = Slots<S>.leave(replica)
+    :check(_) if Slots<S>.has_left(replica) => {}
+    :check(stopped) => return SharedLog<S>.forget_leavers(replica, stopped)
+  }
+
+  give_back_place<S>(replica)
 }
 
 // For a replica that has left. If a writer is still due an outcome from it, this leaves the rest to

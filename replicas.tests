@@ -365,9 +365,15 @@ test "a read that's catching up leaves an unannounced write alone" {
 type WatchedLog { fetches: List<(Size, Size)> = [] }
 
 WatchedLog is SharedLog<Journal> {
-  forward has_replica, spare_report, tail
+  forward overdue, chore_for, spare_report, tail
 
   fn add_replica(self) -> (Size, Size)? { panic("a read added a replica") }
+  fn add_leaver(self, _replica: Size) -> Bool { panic("a read changed the log") }
+
+  fn forget_leavers(self, _replica: Size, _stopped: [tasks.UnitId]) {
+    panic("a read changed the log")
+  }
+
   fn close(self, _replica: Size) -> Size? { panic("a read changed the log") }
   fn remove_replica(self, _replica: Size) { panic("a read changed the log") }
   fn report(self, _replica: Size, _applied: Size) { panic("a read changed the log") }
@@ -481,6 +487,24 @@ test "a replica that leaves keeps its place for writers that stall after their a
     }
 
     expect join<Journal>().read(0).first_items(3) == [7, 8, 2]
+  }
+}
+
+test "a writer that's stopped after its replica has left gives the place back in time" {
+  with Shared = new(Journal {}, log_size: 2, max_replicas: 2) {
+    (slow, quick) = (join<Journal>(), join<Journal>())
+    tasks.isolated(() => {
+      _ = begin_write(slow, 7)
+      expect slow.leave() and applied(slow) == 1
+    })
+
+    if each(true, false) {
+      expect join<Journal>().read(0) == [7]
+    } else {
+      for item in 1..3 { expect quick.write(item) == item }
+    }
+
+    expect applied(slow) is none
   }
 }
 

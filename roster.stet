@@ -4,7 +4,13 @@
 // Replicas are numbered from 1 in the order that they join, and no number is used twice. A number
 // wraps around the places to pick one, just as a port's first argument picks a slot and a notice.
 
+import tasks { UnitId }
 import ./log { Capacity }
+
+// What another thread has to do for a replica, since the request that should have may have ended.
+// - `see_off`: make it leave if it hasn't, and give its place back.
+// - `check`: these requests were stopped in `leave`, and only its slot knows how far they got.
+pub type Chore = see_off | check(List<UnitId>)
 
 pub type Roster {
   pub readonly max_replicas: Capacity,
@@ -17,6 +23,9 @@ pub type Roster {
 
   // The replicas that have left and can't write any more, but still have their places.
   pub readonly closed: Set<Size> = Set(),
+
+  // The requests that have called `leave`, on each replica that isn't closed yet.
+  leavers: Map<Size, List<UnitId>> = Map(),
 }
 
 pub fn Roster.new(max_replicas: Capacity) -> Roster { Roster { max_replicas } }
@@ -34,9 +43,35 @@ pub fn Roster.add(edit self) -> Size? {
   number
 }
 
+// Returns false if the replica has gone.
+pub fn Roster.add_leaver(edit self, replica: Size, leaver: UnitId) -> Bool {
+  if not @has(replica) { return false }
+  if not @closed.has(replica) { @leavers.get_or_insert(replica, []).push(leaver) }
+  true
+}
+
+pub fn Roster.forget_leavers(edit self, replica: Size, stopped: [UnitId]) {
+  edit leavers = @leavers.get(replica) else return
+  leavers.retain(leaver => not stopped.has(leaver))
+  if leavers.is_empty() { @leavers.swap_remove(replica) }
+}
+
+// A `leave` that's still running is left to finish, since it may be waiting for a slow query.
+pub fn Roster.chore_for(self, replica: Size) -> Chore? {
+  if @closed.has(replica) { return :see_off }
+  stopped = (try @leavers.get(replica)).filter(leaver => leaver.has_ended())
+  if stopped.is_empty() { none } else { :check(stopped) }
+}
+
+// The replicas that have a chore.
+pub fn Roster.overdue(self) -> List<Size> {
+  (@closed.keys() + @leavers.keys()).filter(replica => @chore_for(replica) is not none)
+}
+
 // Several threads may see one replica off, so these two can come late, and then do nothing.
 pub fn Roster.close(edit self, replica: Size) {
   if @has(replica) { @closed.add(replica) }
+  @leavers.swap_remove(replica)
 }
 
 pub fn Roster.remove(edit self, replica: Size) {

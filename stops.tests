@@ -8,7 +8,7 @@ import ./locks { SharedLog, Slots }
 import ./log { Batch }
 import ./notices { Advice, Notices }
 import ./replayer { Entry, Snapshot }
-import ./replicas { Replica, Shared }
+import ./replicas { HasLeft, Replica, Shared, TooManyReplicas }
 import ./spare { Spare }
 
 // How many more steps the request may take, and the items that have got into the log.
@@ -37,9 +37,15 @@ type Stoppable {}
 type StoppableSpare {}
 
 Stoppable is SharedLog<Journal> {
-  forward fetch, has_replica, spare_report, tail
+  forward overdue, chore_for, fetch, spare_report, tail
 
   fn add_replica(self) -> (Size, Size)? { step(() => SharedLog<Journal>.add_replica()) }
+  fn add_leaver(self, replica: Size) -> Bool { step(() => SharedLog<Journal>.add_leaver(replica)) }
+
+  fn forget_leavers(self, replica: Size, stopped: [tasks.UnitId]) {
+    step(() => SharedLog<Journal>.forget_leavers(replica, stopped))
+  }
+
   fn close(self, replica: Size) -> Size? { step(() => SharedLog<Journal>.close(replica)) }
 
   fn remove_replica(self, replica: Size) { step(() => SharedLog<Journal>.remove_replica(replica)) }
@@ -56,7 +62,7 @@ Stoppable is SharedLog<Journal> {
 }
 
 Stoppable is Slots<Journal> {
-  forward answer_if_current, answer_unless_behind, applied, applied_unless_left, is_frozen
+  forward answer_if_current, answer_unless_behind, applied, applied_unless_left, is_frozen, has_left
 
   fn mark_current(self, replica: Int, needed: Size) {
     step(() => Slots<Journal>.mark_current(replica, needed))
@@ -113,11 +119,17 @@ Stoppable is Notices<Journal> {
   }
 }
 
-type Call = join | read(u8) | write(u8)
+type Call = join | read(u8) | write(u8) | leave(u8)
 
 // The replicas, and how many items each has to show: those of finished writes, and any that it has
-// shown before.
-type Site { joined: List<Replica<Journal>>, due: List<Int>, finished: Int = 0, calls: Int = 0 }
+// shown before. Those that have left are moved to `left`.
+type Site {
+  joined: List<Replica<Journal>>,
+  due: List<Int>,
+  left: List<Replica<Journal>> = [],
+  finished: Int = 0,
+  calls: Int = 0,
+}
 
 fn Site.new() -> Site { Site { joined: [replicas.join<Journal>()], due: [0] } }
 
@@ -131,6 +143,13 @@ fn Site.call(edit self, call: Call, steps: Int = 1000) -> Bool {
       :join => {
         @joined.push(tasks.isolated(() => replicas.join<Journal>()))
         @due.push(0)
+      }
+      _ if @joined.is_empty() => {}
+      :leave(pick) => {
+        at = pick % @joined.size
+        is_first = tasks.isolated(() => @joined[at].leave())
+        expect is_first
+        @set_left(at)
       }
       :read(pick) => {
         at = pick % @joined.size
@@ -148,6 +167,7 @@ fn Site.call(edit self, call: Call, steps: Int = 1000) -> Bool {
       // Nothing else may have stopped it.
       expect Request.has_run_out()
       expect report.had_side_effect == (Request.items().size > logged)
+      if call is :leave(pick) { @find_whether_left(pick % @joined.size) }
       return false
     }
   }
@@ -155,9 +175,29 @@ fn Site.call(edit self, call: Call, steps: Int = 1000) -> Bool {
   true
 }
 
+fn Site.set_left(edit self, at: Int) {
+  @left.push(@joined.remove(at))
+  _ = @due.remove(at)
+}
+
+// A stopped `leave` may have done all or nothing. Later calls show that it stays that way.
+fn Site.find_whether_left(edit self, at: Int) {
+  if Slots<Journal>.has_left(@joined[at].number) { @set_left(at) }
+}
+
 // Every replica reads, writes while the log wraps, and reads again, and so does one that's new.
 fn Site.carry_on(edit self) {
+  for replica in @left {
+    expect replica.read(0) fails HasLeft {}
+    expect replica.write(-1) fails HasLeft {}
+  }
+
   expect @call(:join)
+  for replica in @left {
+    expect not SharedLog<Journal>.add_leaver(replica.number)
+    expect Slots<Journal>.applied(replica.number) is none
+  }
+
   for at in 0..@joined.size { expect @call(:read(u8(at))) }
   for at in 0..@joined.size {
     expect @call(:write(u8(at)))
@@ -179,9 +219,20 @@ fn busy_site() -> Site {
   site
 }
 
-test "wherever a write, a read or a join is stopped, the others carry on" {
+test "wherever a write, a read, a join or a leave is stopped, the others carry on" {
   sim.allow_panics(1000)
-  call = each(Call.join, :read(2), :read(3), :write(0), :write(1), :write(2), :write(3))
+  call = each(
+    Call.join,
+    :read(2),
+    :read(3),
+    :write(0),
+    :write(1),
+    :write(2),
+    :write(3),
+    :leave(1),
+    :leave(2),
+    :leave(3),
+  )
   var steps = 0, has_finished = false
   while not has_finished {
     with Shared = replicas.new(Journal {}, log_size: 1, idle_writes: 1), Request = Progress {} {
@@ -211,6 +262,31 @@ test "a join that's stopped anywhere leaves the other replicas their own copies"
     }
 
     site.carry_on()
+  }
+}
+
+test "wherever a leave is stopped, the next join or a full log finds it done or not begun" {
+  sim.allow_panics(2)
+  (steps, next) = (each(0..=7), each(Call.join, :write(0)))
+  with Shared = replicas.new(Journal {}, log_size: 1, max_replicas: 2), Request = Progress {} {
+    var site = Site.new()
+    expect site.call(:join)
+    leaver = site.joined[1]
+
+    // This write is in the log, and its replica has yet to apply it.
+    expect not site.call(:write(1), steps: 1)
+    expect site.call(:leave(1), steps) == (steps >= 7)
+    expect site.left.has(leaver) == (steps >= 2)
+
+    if steps < 2 and next is :join {
+      expect site.call(next) fails TooManyReplicas {}
+    } else {
+      expect site.call(next)
+    }
+
+    expect (Slots<Journal>.applied(leaver.number) is none) == (steps >= 2)
+    expect SharedLog<Journal>.overdue().is_empty()
+    expect leaver.leave() == (steps < 2)
   }
 }
 
