@@ -11,7 +11,7 @@ import ./replicas { Replica }
 import ./spare { Spare, spare_number }
 import ./structure { Structure }
 
-pub type Call<S: Structure> = join | read(S.Query) | write(S.Write) | leave
+pub type Call<S: Structure> = join(Bool) | read(S.Query) | write(S.Write) | leave
 
 // `handle` came from a join, so once its key has matched, its replica is known to have joined.
 pub fn any_call<S: Structure>(handle: Replica<S>, call: Call<S>) {
@@ -20,6 +20,7 @@ pub fn any_call<S: Structure>(handle: Replica<S>, call: Call<S>) {
   // A new kind of step needs a method in proved.stet, and a rule here.
   claim never uses SharedLog except [
     SharedLog.add_replica,
+    SharedLog.make_lasting,
     SharedLog.add_leaver,
     SharedLog.forget_leavers,
     SharedLog.overdue,
@@ -149,7 +150,7 @@ pub fn any_call<S: Structure>(handle: Replica<S>, call: Call<S>) {
   }
 
   match call {
-    :join => _ = replicas.join<S>()
+    :join(temporary) => _ = replicas.join<S>(temporary)
     :read(query) => _ = handle.read(query)
     :write(write) => _ = handle.write(write)
     :leave => _ = handle.leave()
@@ -157,7 +158,7 @@ pub fn any_call<S: Structure>(handle: Replica<S>, call: Call<S>) {
 }
 
 // A replica isn't handed out until it has been told of the writes that came before it.
-pub fn any_join<S: Structure>() -> Replica<S> {
+pub fn any_join<S: Structure>(temporary: Bool) -> Replica<S> {
   claim fails == (SharedLog<S>.add_replica returned none)
   claim if succeeds {
     last SharedLog<S>.add_replica returned some((number, tail))
@@ -193,7 +194,7 @@ pub fn any_join<S: Structure>() -> Replica<S> {
 
   claim before Slots<S>.alert(replica, _) { was_added<S>(replica) }
 
-  replicas.join<S>()
+  replicas.join<S>(temporary)
 }
 
 pub fn any_write<S: Structure>(handle: Replica<S>, write: S.Write) -> S.Outcome {

@@ -10,8 +10,10 @@ import ./spare { spare_number }
 import ./structure { Structure }
 
 internal port SharedLog<S: Structure> {
-  // Returns the new replica's number, and the log's tail.
+  // Returns the new replica's number, and the log's tail. It only lasts as long as the caller's
+  // request, until `make_lasting` is called.
   add_replica() -> (Size, Size)?
+  make_lasting(replica: Size)
 
   // Notes that the caller's request is about to make a replica leave, in case it's stopped partway.
   // Returns false if that replica has gone.
@@ -83,11 +85,13 @@ internal fn LockedLog.new(
 
 pub LockedLog<S> is SharedLog<S> {
   internal fn add_replica(edit self) -> (Size, Size)? {
-    number = try @roster.add()
+    number = try @roster.add(owner: tasks.current_unit())
     @log.add_replica(number)
     @last_writes[number] = 0
     (number, @log.tail)
   }
+
+  internal fn make_lasting(edit self, replica: Size) { @roster.make_lasting(replica) }
 
   internal fn add_leaver(edit self, replica: Size) -> Bool {
     @roster.add_leaver(replica, tasks.current_unit())

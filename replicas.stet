@@ -98,8 +98,9 @@ HasLeft is Shown {
 }
 
 // Adds a replica, from any thread and at any time. That takes as long as copying the structure
-// does.
-pub fn join<S: Structure>() -> Replica<S> fails TooManyReplicas
+// does. If it's `temporary`, it leaves by itself some time after the caller's request or isolated
+// call has ended, and at the latest by the next join, or when a writer would have to help it.
+pub fn join<S: Structure>(temporary: Bool = false) -> Replica<S> fails TooManyReplicas
     uses Identity, Notices, SharedLog, Slots, Spare {
   for replica in SharedLog<S>.overdue() { do_chore<S>(replica) }
 
@@ -108,6 +109,9 @@ pub fn join<S: Structure>() -> Replica<S> fails TooManyReplicas
   // Writers will announce the entries from `tail` on, but not the earlier ones.
   announce<S>(number, tail)
   _ = fill_slot<S>(number) catch HasLeft(_) { panic("a replica left before it had joined") }
+
+  // This comes last, so that a join that's stopped gives its place back.
+  if not temporary { SharedLog<S>.make_lasting(number) }
   Replica { key: Identity<S>.key(), number }
 }
 

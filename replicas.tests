@@ -368,6 +368,7 @@ WatchedLog is SharedLog<Journal> {
   forward overdue, chore_for, spare_report, tail
 
   fn add_replica(self) -> (Size, Size)? { panic("a read added a replica") }
+  fn make_lasting(self, _replica: Size) { panic("a read changed the log") }
   fn add_leaver(self, _replica: Size) -> Bool { panic("a read changed the log") }
 
   fn forget_leavers(self, _replica: Size, _stopped: [tasks.UnitId]) {

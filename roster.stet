@@ -24,6 +24,9 @@ pub type Roster {
   // The replicas that have left and can't write any more, but still have their places.
   pub readonly closed: Set<Size> = Set(),
 
+  // The request that a replica can't outlast, if it's temporary or is still joining.
+  owners: Map<Size, UnitId> = Map(),
+
   // The requests that have called `leave`, on each replica that isn't closed yet.
   leavers: Map<Size, List<UnitId>> = Map(),
 }
@@ -33,15 +36,18 @@ pub fn Roster.new(max_replicas: Capacity) -> Roster { Roster { max_replicas } }
 pub fn Roster.has(self, replica: Size) -> Bool { @tenants.get(replica % @max_replicas) == replica }
 
 // Returns the new replica's number, or none if every place is taken.
-pub fn Roster.add(edit self) -> Size? {
+pub fn Roster.add(edit self, owner: UnitId) -> Size? {
   if @tenants.size >= @max_replicas { return none }
 
   var number: Size = @latest + 1
   while @tenants.has(number % @max_replicas) { number += 1 }
   @tenants[number % @max_replicas] = number
+  @owners[number] = owner
   @latest = number
   number
 }
+
+pub fn Roster.make_lasting(edit self, replica: Size) { @owners.swap_remove(replica) }
 
 // Returns false if the replica has gone.
 pub fn Roster.add_leaver(edit self, replica: Size, leaver: UnitId) -> Bool {
@@ -59,18 +65,21 @@ pub fn Roster.forget_leavers(edit self, replica: Size, stopped: [UnitId]) {
 // A `leave` that's still running is left to finish, since it may be waiting for a slow query.
 pub fn Roster.chore_for(self, replica: Size) -> Chore? {
   if @closed.has(replica) { return :see_off }
+  if @owners.get(replica) is some(owner) and owner.has_ended() { return :see_off }
   stopped = (try @leavers.get(replica)).filter(leaver => leaver.has_ended())
   if stopped.is_empty() { none } else { :check(stopped) }
 }
 
 // The replicas that have a chore.
 pub fn Roster.overdue(self) -> List<Size> {
-  (@closed.keys() + @leavers.keys()).filter(replica => @chore_for(replica) is not none)
+  watched = @closed.keys() + @owners.keys() + @leavers.keys()
+  Set.of(watched.filter(replica => @chore_for(replica) is not none)).keys()
 }
 
 // Several threads may see one replica off, so these two can come late, and then do nothing.
 pub fn Roster.close(edit self, replica: Size) {
   if @has(replica) { @closed.add(replica) }
+  @owners.swap_remove(replica)
   @leavers.swap_remove(replica)
 }
 

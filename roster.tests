@@ -1,3 +1,5 @@
+fn Roster.join(edit self) -> Size? { @add(tasks.current_unit()) }
+
 fn Roster.see_off(edit self, replica: Size) {
   @close(replica)
   @remove(replica)
@@ -5,11 +7,11 @@ fn Roster.see_off(edit self, replica: Size) {
 
 test "a place is used again, but never a number" {
   var roster = Roster.new(3)
-  expect List.filled_by(4, _ => roster.add()) == [some(1), some(2), some(3), none]
+  expect List.filled_by(4, _ => roster.join()) == [some(1), some(2), some(3), none]
   roster.close(2)
-  expect roster.add() is none
+  expect roster.join() is none
   roster.remove(2)
-  expect roster.add() == 5 and roster.add() is none
+  expect roster.join() == 5 and roster.join() is none
 
   // A thread that comes late leaves the next tenant alone.
   roster.see_off(2)
@@ -19,7 +21,7 @@ test "a place is used again, but never a number" {
 test "a leave is only checked on once its request has ended, and then only once" {
   var roster = Roster.new(1)
   stopped = tasks.isolated(() => tasks.current_unit())
-  expect roster.add() == 1 and roster.add_leaver(1, tasks.current_unit())
+  expect roster.join() == 1 and roster.add_leaver(1, tasks.current_unit())
   expect roster.overdue().is_empty()
 
   expect roster.add_leaver(1, stopped)
@@ -29,4 +31,15 @@ test "a leave is only checked on once its request has ended, and then only once"
 
   roster.see_off(1)
   expect not roster.add_leaver(1, stopped) and roster.leavers.is_empty()
+}
+
+test "a replica is seen off once its owner has ended, unless it was made lasting" {
+  var roster = Roster.new(3)
+  ended = tasks.isolated(() => tasks.current_unit())
+  expect (roster.join(), roster.add(ended), roster.add(ended)) == (1, 2, 3)
+  roster.make_lasting(2)
+  expect roster.overdue() == [3] and roster.chore_for(3) == :see_off
+
+  roster.see_off(3)
+  expect roster.owners.keys() == [1]
 }

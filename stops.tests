@@ -40,6 +40,7 @@ Stoppable is SharedLog<Journal> {
   forward overdue, chore_for, fetch, spare_report, tail
 
   fn add_replica(self) -> (Size, Size)? { step(() => SharedLog<Journal>.add_replica()) }
+  fn make_lasting(self, replica: Size) { step(() => SharedLog<Journal>.make_lasting(replica)) }
   fn add_leaver(self, replica: Size) -> Bool { step(() => SharedLog<Journal>.add_leaver(replica)) }
 
   fn forget_leavers(self, replica: Size, stopped: [tasks.UnitId]) {
@@ -253,7 +254,7 @@ test "a join that's stopped anywhere leaves the other replicas their own copies"
   with Shared = replicas.new(Journal {}, log_size), Request = Progress {} {
     var site = Site.new()
     for call in [Call.join, :write(0), :write(1)] { expect site.call(call) }
-    expect site.call(:join, steps) == (steps >= 8)
+    expect site.call(:join, steps) == (steps >= 9)
 
     // A read that changes nothing but its own replica and its notice takes two steps.
     for at in 0..site.joined.size {
@@ -262,6 +263,32 @@ test "a join that's stopped anywhere leaves the other replicas their own copies"
     }
 
     site.carry_on()
+  }
+}
+
+test "joins that are stopped anywhere, one after another, never use up a place" {
+  sim.allow_panics(2)
+  (first, second) = (each(0..9), each(0..9))
+  with Shared = replicas.new(Journal {}, log_size: 2, max_replicas: 2), Request = Progress {} {
+    var site = Site.new()
+    expect site.call(:write(0))
+    for steps in [first, second] { expect not site.call(:join, steps) }
+    site.carry_on()
+    expect site.call(:join) fails TooManyReplicas {}
+  }
+}
+
+test "a stopped join's copy is freed before a writer would have to help it" {
+  sim.allow_panics(1)
+  with Shared = replicas.new(Journal {}, log_size: 2), Request = Progress {} {
+    var site = Site.new()
+    expect not site.call(:join, steps: 7)
+    for _ in 0..3 {
+      expect Slots<Journal>.applied(2) == 0
+      expect site.call(:write(0))
+    }
+
+    expect Slots<Journal>.applied(2) is none and not SharedLog<Journal>.add_leaver(2)
   }
 }
 

@@ -1,6 +1,8 @@
 // What a caller sees of replicas that leave.
 
 import replicas { HasLeft, Replica, Shared, Structure, TooManyReplicas }
+import sim
+import tasks { Limits, StopReport }
 
 data Table { pages: Map<Text, Int> = Map() }
 data Route { path: Text, page: Int }
@@ -68,5 +70,68 @@ test "any number of replicas come and go through one place" {
     }
 
     expect a.read("/n") == 10_000
+  }
+}
+
+fn join_for_a_job() -> Replica<Table> {
+  replica = replicas.join<Table>(temporary: true)
+  expect replica.read("/x") == 1
+  replica
+}
+
+test "a temporary replica has left by the next join, however its job ended" {
+  sim.allow_panics(2)
+  with Shared = replicas.new(Table {}, max_replicas: 2) {
+    _ = set(join(), "/x", 1)
+    first = tasks.isolated(join_for_a_job)
+    expect first.read("/x") == 1
+
+    expect tasks.isolated(() => {
+      if join_for_a_job() != first { panic("the job has a bug") }
+    }) fails StopReport { reason: :panic, .. }
+
+    expect tasks.isolated(Limits { cpu: :total(50ms) }, () => {
+      replica = join_for_a_job()
+      while replica.read("/x") == 1 {}
+    }) fails StopReport { reason: :cpu, .. }
+
+    expect tasks.isolated(() => {
+      _ = join_for_a_job()
+      join()
+    }) fails TooManyReplicas {}
+
+    expect join().read("/x") == 1
+    expect first.read("/x") fails HasLeft {}
+  }
+}
+
+test "a temporary replica stays for all of its job, and leaves before it would need help" {
+  with Shared = replicas.new(Table {}, 4, max_replicas: 2, idle_writes: each(none, some(1))) {
+    a = join()
+    temporary = tasks.isolated(() => {
+      replica = replicas.join<Table>(temporary: true)
+      for page in 1..=50 { _ = set(a, "/x", page) }
+      expect join() fails TooManyReplicas {}
+      expect replica.read("/x") == 50
+      replica
+    })
+
+    for page in 51..=100 { _ = set(a, "/x", page) }
+    expect temporary.read("/x") fails HasLeft {}
+    expect not temporary.leave()
+  }
+}
+
+test "only a temporary replica goes with its job, and one can leave sooner" {
+  with Shared = replicas.new(Table {}, log_size: 1, max_replicas: 2) {
+    lasting = tasks.isolated(join)
+    tasks.isolated(() => {
+      expect replicas.join<Table>(temporary: true).leave()
+      _ = set(join(), "/x", 1)
+    })
+
+    for _ in 0..3 { _ = set(lasting, "/y", 2) }
+    expect join() fails TooManyReplicas {}
+    expect lasting.read("/x") == 1
   }
 }

@@ -3,6 +3,7 @@
 
 import cores
 import replicas { HasLeft, Replica, Shared, TooManyReplicas }
+import tasks
 import ../journal { Journal, quiet_reads }
 
 // What the calls that have finished say is in the journal, whichever replica they used.
@@ -257,5 +258,40 @@ test "threads that each join and leave are never refused, and miss nothing" {
     }))
 
     expect_every_write(replicas.join<Journal>(), 6)
+  }
+}
+
+test "jobs that each join a temporary replica are never refused, and keep it until they end" {
+  with Shared = replicas.new(Journal {}, each(1, 4), max_replicas: 3), Seen = Sightings {} {
+    handles = simulate(only: [], () => cores.map([0, 1, 2], core => {
+      List.filled_by(2, round => tasks.isolated(() => {
+        replica = replicas.join<Journal>(temporary: true)
+        checked_write(replica, core * 2 + round)
+        _ = checked_read(replica)
+        replica
+      }))
+    }))
+
+    expect_every_write(replicas.join<Journal>(), 6)
+    for replica in handles.flatten() { expect replica.read(0) fails HasLeft {} }
+  }
+}
+
+test "writes through a temporary replica whose job has ended are never lost as it leaves" {
+  with Shared = replicas.new(Journal {}, each(1, 2), max_replicas: 3), Seen = Sightings {} {
+    stayer = replicas.join<Journal>()
+    orphan = tasks.isolated(() => replicas.join<Journal>(temporary: true))
+    counts = simulate(only: [], () => cores.map([0, 1, 2], core => match core {
+      0 => write_until_left(orphan, 10, 3)
+      1 => write_until_left(stayer, 20, 3)
+      else => {
+        late = replicas.join<Journal>()
+        expect orphan.read(0) fails HasLeft {}
+        write_until_left(late, 30, 1)
+      }
+    }))
+
+    expect counts[1..] == [3, 1]
+    expect checked_read(replicas.join<Journal>()).size == counts.sum()
   }
 }
