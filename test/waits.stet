@@ -2,7 +2,7 @@
 // if it takes under a tenth of the time that one copy does.
 
 import cores
-import replicas { Replica, Shared, Structure }
+import replicas { HasLeft, Replica, Shared, Structure }
 import tasks { Limits }
 
 data Table { pages: Map<Text, Int> }
@@ -134,13 +134,26 @@ fn give_up_a_copy(table: Table) {
   }
 }
 
-fn join_during_a_slow_read(table: Table) {
+// A third thread may be waiting for that read too, in `leave`.
+fn join_during_a_slow_read(table: Table, has_leaver: Bool) {
   with Shared = replicas.new<Table>(table) {
     (a, _) = (join(), join())
-    cores.each(2, thread => {
+    cores.each(if has_leaver { 3 } else { 2 }, thread => {
+      if thread == 2 {
+        _ = tasks.sleep(25ms)
+        _ = a.leave()
+        return
+      }
+
       if thread == 0 {
         // This takes about a second.
-        if a.read(:spin(600_000_000)) is not none { Found.end() }
+        spun = a.read(:spin(600_000_000)) catch HasLeft(_) {
+          // The leaver got there first, so this try shows nothing.
+          Found.add_time(forever)
+          return
+        }
+
+        if spun is not none { Found.end() }
         return
       }
 
@@ -169,10 +182,40 @@ fn stop_a_join(table: Table) {
 
     expect_quickly(a, 1)
     timed(() => {
-      for page in 2..=50 { set(a, page) }
+      for page in 2..=4 { set(a, page) }
+    })
+
+    // This write finds the log full, and so has to free the stopped join's copy.
+    set(a, 5)
+    timed(() => {
+      for page in 6..=50 { set(a, page) }
     })
 
     expect_quickly(join(), 50)
+  }
+}
+
+// The leaver has subscribed, so the first write has to take its lock.
+fn leave_a_busy_site(table: Table) {
+  with Shared = replicas.new<Table>(table) {
+    (reader, writer, leaver) = (join(), join(), join())
+    for _ in 0..10 { _ = leaver.read(:page("/x")) }
+
+    cores.each(2, thread => {
+      if thread == 0 {
+        _ = tasks.sleep(10ms)
+        if leaver.leave() { Found.end() }
+        return
+      }
+
+      _ = tasks.sleep(11ms)
+      for page in 0..1000 {
+        timed(() => set(writer, page))
+        expect_quickly(reader, page)
+        if Found.has_ended() { break }
+        _ = tasks.sleep(100us)
+      }
+    })
   }
 }
 
@@ -189,7 +232,9 @@ type Scene =
   | write_during_a_join
   | give_up_a_copy
   | join_during_a_slow_read
+  | join_during_a_slow_leave
   | join_a_busy_site
+  | leave_a_busy_site
   | stop_a_join
 
 // Returns the time of its slowest call.
@@ -199,7 +244,9 @@ fn Scene.play(self, table: Table) -> Duration {
       :join_and_go_quiet => join_and_go_quiet(table)
       :write_during_a_join => write_during_a_join(table)
       :give_up_a_copy => give_up_a_copy(table)
-      :join_during_a_slow_read => join_during_a_slow_read(table)
+      :join_during_a_slow_read => join_during_a_slow_read(table, has_leaver: false)
+      :join_during_a_slow_leave => join_during_a_slow_read(table, has_leaver: true)
+      :leave_a_busy_site => leave_a_busy_site(table)
       :stop_a_join => stop_a_join(table)
       :join_a_busy_site => join_a_busy_site(table)
     }
