@@ -1,6 +1,6 @@
-// Proves that the real `join`, `read` and `write` only take a step once they've learned the facts
-// that proved.stet requires for it. Nothing here is run. The rules hold whatever each step returns,
-// and so whatever other threads do, and they hold of a call that's stopped partway.
+// Proves that the real `join`, `read`, `write` and `leave` only take a step once they've learned
+// the facts that proved.stet requires for it. Nothing here is run. The rules hold whatever each
+// step returns, and so whatever other threads do, and they hold of a call that's stopped partway.
 //
 // Nothing checks that a rule here matches the `proved require` there, so change them together.
 
@@ -54,6 +54,16 @@ pub fn any_call<S: Structure>(handle: Replica<S>, call: Call<S>) {
     Slots.vacate,
   ]
 
+  claim before SharedLog<S>.make_lasting(replica) { was_added<S>(replica) }
+  claim before SharedLog<S>.add_leaver(replica) { replica == own and is_home(handle) }
+  claim before SharedLog<S>.overdue() { call is :join(_) }
+  claim before SharedLog<S>.chore_for(replica) { call is :join(_) or is_laggard<S>(replica) }
+  claim before SharedLog<S>.forget_leavers(replica, _) { Slots<S>.has_left(replica) returned false }
+  claim before SharedLog<S>.close(replica) { has_left<S>(replica) }
+  claim before SharedLog<S>.remove_replica(replica) {
+    Slots<S>.vacate(replica) returned :vacated(_)
+  }
+
   claim before SharedLog<S>.append(entry, applied) {
     entry.origin == own and had_copy_at<S>(own, applied)
   }
@@ -80,6 +90,7 @@ pub fn any_call<S: Structure>(handle: Replica<S>, call: Call<S>) {
     is_home(handle) and (replica == own or is_laggard<S>(replica))
   }
 
+  claim before Slots<S>.applied_unless_left(replica) { replica == own and is_home(handle) }
   claim before Slots<S>.is_frozen(replica) { replica == own and is_home(handle) }
   claim before Slots<S>.thaw(replica) { is_callers(handle, replica) and Spare<S>.thaw returned _ }
   claim before Slots<S>.install(replica, snapshot) {
@@ -95,7 +106,7 @@ pub fn any_call<S: Structure>(handle: Replica<S>, call: Call<S>) {
   claim before Slots<S>.replay(replica, batch) {
     last SharedLog<S>.fetch(fetched_for, _, _) returned fetched
       and fetched_for == replica
-      and (replica == own or is_laggard<S>(replica))
+      and (replica == own or is_laggard<S>(replica) or has_chore<S>(replica))
       and identical(fetched, batch)
   }
 
@@ -121,6 +132,17 @@ pub fn any_call<S: Structure>(handle: Replica<S>, call: Call<S>) {
           or other == own
           or has_told<S>(other, batch.start + batch.entries.size)
       }
+  }
+
+  // A replica is only made to leave by its own `leave`, or if the log says that it's due to.
+  claim before Slots<S>.leave(replica) {
+    (call is :leave and replica == own and SharedLog<S>.add_leaver(own) returned true)
+      or SharedLog<S>.chore_for(replica) returned some(:see_off)
+  }
+
+  claim before Slots<S>.has_left(replica) { has_chore<S>(replica) }
+  claim before Slots<S>.vacate(replica, last_write) {
+    SharedLog<S>.close(replica) returned some(last_write)
   }
 
   claim before Notices<S>.announce(replica, end) {
@@ -172,8 +194,14 @@ pub fn any_join<S: Structure>(temporary: Bool) -> Replica<S> {
     Slots<S>.install(result.number) returned some(_) and Slots<S>.thaw(result.number) returned _
   }
 
-  // It takes no other replica's lock, unless that one has left, or a request was stopped while
-  // making it leave. So it can't hold up another group's reads, or wait for one.
+  // It stays tied to its request until it has its copy, and after that only if it's temporary.
+  claim before SharedLog<S>.make_lasting(replica) { Slots<S>.thaw(replica) returned _ }
+  claim if succeeds {
+    temporary != (SharedLog<S>.make_lasting(result.number) returned _)
+  }
+
+  // It takes no other replica's lock, unless the log has a chore for that one. So it can't hold up
+  // the reads of a group that's staying, or wait for one.
   claim never uses Slots except [
     Slots.install,
     Slots.thaw,
@@ -200,6 +228,7 @@ pub fn any_join<S: Structure>(temporary: Bool) -> Replica<S> {
 pub fn any_write<S: Structure>(handle: Replica<S>, write: S.Write) -> S.Outcome {
   // It's the one step that needs no Replica, so any_call's rules would let a stray's write take it.
   claim never uses SharedLog.add_replica
+  claim never uses SharedLog.add_leaver
 
   // The caller's write goes in the log once at most, wherever the call is stopped.
   claim before SharedLog<S>.append(entry, _) {
@@ -210,8 +239,19 @@ pub fn any_write<S: Structure>(handle: Replica<S>, write: S.Write) -> S.Outcome 
     last Slots<S>.replay_and_collect returned (outcome, _) and identical(outcome, result)
   }
 
+  // It does nothing until its slot has let it in, and doesn't fail once its write is in the log.
+  claim before SharedLog<S>.append(_, _) { was_let_in(handle) }
+  claim before Spare<S>.applied() { was_let_in(handle) }
+  claim before Spare<S>.snapshot() { was_let_in(handle) }
+  claim before Spare<S>.thaw() { was_let_in(handle) }
+  claim before Slots<S>.applied(_) { was_let_in(handle) }
+  claim before Slots<S>.is_frozen(_) { was_let_in(handle) }
+  claim if succeeds { Slots<S>.applied_unless_left never failed _ }
+  claim if fails { SharedLog<S>.append never returned :added(_, _) }
+
   // A laggard is only helped along if it's still where the full log found it. Otherwise a writer
-  // only fetches for its own replica, on the way to its own write, or for the spare, to get a copy.
+  // only fetches for its own replica, on the way to its own write, for the spare, to get a copy, or
+  // for a replica that has left, up to that one's last write.
   claim before SharedLog<S>.fetch(replica, applied, end) {
     (last SharedLog<S>.append returned :full(laggard, _)
         and replica == laggard.replica
@@ -219,7 +259,8 @@ pub fn any_write<S: Structure>(handle: Replica<S>, write: S.Write) -> S.Outcome 
       or (last SharedLog<S>.append returned :added(batch, _)
         and replica == handle.number
         and end == batch.start)
-      or (replica == spare_number and Slots<S>.applied(handle.number) returned none)
+      or (replica == spare_number and Slots<S>.applied_unless_left(handle.number) returned none)
+      or SharedLog<S>.close(replica) returned some(end)
   }
 
   handle.write(write)
@@ -266,8 +307,40 @@ pub fn any_read<S: Structure>(handle: Replica<S>, query: S.Query) -> S.Answer {
   claim never uses Slots.applied
   claim never uses Slots.position
   claim never uses Slots.help
+  claim never uses Slots.has_left
+  claim never uses Slots.leave
+  claim never uses Slots.vacate
+
+  // If its first step is refused, it takes no other, and fails.
+  claim before Slots<S>.is_frozen(_) { Slots<S>.answer_if_current returned :unsure(_) }
+  claim if succeeds { Slots<S>.answer_if_current never failed _ }
 
   handle.read(query)
+}
+
+pub fn any_leave<S: Structure>(handle: Replica<S>) -> Bool {
+  spec own = handle.number
+
+  // Whatever it returns, its replica has left. It's true only if this call's one step did that.
+  claim has_left<S>(own) or SharedLog<S>.add_leaver(own) returned false
+  claim result == (Slots<S>.leave(own) returned true)
+  claim Slots<S>.leave.calls.size <= 1
+
+  // It gives the place back, unless that has been done, or a writer is still due an outcome.
+  claim SharedLog<S>.remove_replica(own) returned _
+    or SharedLog<S>.add_leaver(own) returned false
+    or SharedLog<S>.close(own) returned none
+    or Slots<S>.vacate(own) returned :owes_outcome
+
+  // It takes no other replica's lock, and stays away from the spare.
+  claim never uses Spare
+  claim never uses Notices
+  claim never uses Slots except [Slots.leave, Slots.vacate, Slots.replay]
+  claim before Slots<S>.leave(replica) { replica == own }
+  claim before Slots<S>.vacate(replica, _) { replica == own }
+  claim before Slots<S>.replay(replica, _) { replica == own }
+
+  handle.leave()
 }
 
 spec fn is_home<S: Structure>(handle: Replica<S>) -> Bool {
@@ -280,6 +353,16 @@ spec fn is_no_stray<S: Structure>(handle: Replica<S>) -> Bool {
 
 spec fn was_added<S: Structure>(replica: Int) -> Bool {
   last SharedLog<S>.add_replica returned some((number, _)) and number == replica
+}
+
+spec fn was_let_in<S: Structure>(handle: Replica<S>) -> Bool {
+  Slots<S>.applied_unless_left(handle.number) returned _
+}
+
+spec fn has_left<S: Structure>(replica: Int) -> Bool {
+  Slots<S>.leave(replica) returned _
+    or Slots<S>.has_left(replica) returned true
+    or Slots<S>.replay_and_collect(replica) returned (_, true)
 }
 
 spec fn has_chore<S: Structure>(replica: Int) -> Bool {
@@ -303,7 +386,9 @@ spec fn was_at<S: Structure>(replica: Int, applied: Size) -> Bool {
 
 spec fn had_copy_at<S: Structure>(replica: Int, applied: Size) -> Bool {
   Slots<S>.applied(replica) returned some(applied)
+    or Slots<S>.applied_unless_left(replica) returned some(applied)
     or Slots<S>.install(replica) returned some(applied)
+    or Slots<S>.vacate(replica) returned :behind(applied)
     or Slots<S>.answer_if_current(replica) returned :unsure(some(applied))
     or Slots<S>.answer_unless_behind(replica) returned :unsure(some(applied))
 }
@@ -325,6 +410,7 @@ spec fn is_logged<S: Structure>(end: Int) -> Bool {
   (last SharedLog<S>.append returned :full(laggard, _) and laggard.tail == end)
     or (last Notices<S>.consult returned advice and advice.needed == end)
     or (last SharedLog<S>.append returned :added(batch, _) and batch.start == end)
+    or SharedLog<S>.close returned some(end)
     or SharedLog<S>.tail returned end
 }
 

@@ -61,6 +61,11 @@ internal locked type LockedLog<S: Structure> {
   internal readonly last_writes: Map<Size, Size>,
 }
   claim every replica: Size { @last_writes.has(replica) == @log.reported.has(replica) }
+  claim every replica: Size {
+    @log.reported.has(replica) == (replica == spare_number or @roster.lists(replica))
+  }
+
+  claim every _, end in @last_writes { end <= @log.tail }
   claim every position, entry in @log.history {
     entry.origin <= @roster.latest
       and if @last_writes.get(entry.origin) is some(end) { position < end }
@@ -110,7 +115,7 @@ pub LockedLog<S> is SharedLog<S> {
   }
 
   internal fn remove_replica(edit self, replica: Size) {
-    @roster.remove(replica)
+    if not @roster.remove(replica) { return }
     @log.remove_replica(replica)
     @last_writes.swap_remove(replica)
   }
@@ -238,6 +243,10 @@ internal locked type Slot<S: Structure> {
     old @replayer is none or @replayer is not none or @patience is not none
   }
 
+  // Only `leave` makes a replica leave.
+  claim every method except [leave] { @last_left == old @last_left }
+
+  claim every method { @first_patience == old @first_patience }
   claim (@patience is none) == (@first_patience is none)
   claim every method { (@patience is none) == (old @patience is none) }
 
@@ -246,6 +255,15 @@ internal spec fn Slot.floor(self) -> Int { @replayer?.applied else @earliest_sta
 
 internal spec fn Slot.has_abandoned(self, position: Int) -> Bool {
   @abandoned.has(position) or (@replayer is some(replayer) and replayer.abandoned.has(position))
+}
+
+// Whether the next replica would find it as good as new.
+internal spec fn Slot.is_vacant(self) -> Bool {
+  @last_left == @last_gone
+    and @replayer is none
+    and @earliest_start == @idle_writes == 0
+    and @patience == @first_patience
+    and not @is_current
 }
 
 internal fn Slot.empty(patience: Size?) -> Slot<S> {

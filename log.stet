@@ -93,6 +93,13 @@ pub fn Log.append(edit self, take entry: T) -> Laggard? {
 fn Log.first_laggard(self) -> Size? {
   var first: Size? = none
   for replica, applied in @reported {
+    invariant if first is some(number) { @reported.get(number) == @tail - @capacity }
+    invariant every other, position in @reported {
+      _rest.has(other)
+        or @tail - position < @capacity
+        or (first is some(number) and number <= other)
+    }
+
     if @tail - applied >= @capacity { first = min(first else replica, replica) }
   }
 

@@ -6,16 +6,18 @@
 // System's claims hold after any number of threads have taken any steps, and wherever some of them
 // have stopped. call_order.stet proves that the real calls learn those facts first.
 
-import ./locks { Attempt, LockedLog, SharedLog, Slot }
+import tasks
+import ./locks { Attempt, LockedLog, SharedLog, Slot, Slots }
 import ./log { Batch, Capacity }
 import ./notices { Advice, Notice }
 import ./past { Past }
 import ./replayer { Entry, Snapshot }
 import ./replicas
+import ./roster { Chore, place_of }
 import ./spare { LockedSpare, spare_number }
 import ./structure { Structure }
 
-// What the proof remembers about a replica.
+// What the proof remembers about the latest replica to have a place.
 data Member {
   // What the log took as its first report.
   start: Size = 0,
@@ -23,7 +25,7 @@ data Member {
   // The log's tail when it was added. Its join tells it of the writes before this.
   added_at: Size = 0,
 
-  // The end of the latest write that it has been told of, with an alert if it needed one.
+  // The end of the latest write that its place has been told of, with an alert if it needed one.
   told: Size = 0,
 
   // Whether it has ever given up a copy.
@@ -35,7 +37,7 @@ pub type System<S: Structure> {
   log: LockedLog<S>,
   spare: LockedSpare<S>,
 
-  // These go by a replica's number, so the first of each is never used.
+  // These go by place.
   slots: List<Slot<S>>,
   notices: List<Notice<S>>,
   members: List<Member>,
@@ -46,13 +48,24 @@ pub type System<S: Structure> {
   // The end of the latest write that has finished.
   finished: Size = 0,
 }
-  claim spare_number == 0 < @count() <= @slots.size
-    and @log.roster.max_replicas + 1 == @slots.size == @notices.size == @members.size
-  claim every replica, slot in @slots { @is_replica(replica) or slot.replayer is none }
+  claim @log.roster.max_replicas == @slots.size == @notices.size == @members.size
+
+  // A replica leaves, is closed, vacates its slot and is removed, in that order. Only then can
+  // another have its place, and that one finds the slot as good as new.
+  claim every place, slot in @slots {
+    0 <= slot.last_gone <= slot.last_left <= @log.roster.latest
+      and if @log.roster.tenants.get(place) is some(tenant) {
+        (slot.last_left == tenant
+            or (slot.last_left == slot.last_gone < tenant and not @log.roster.closed.has(tenant)))
+          and (slot.last_gone < tenant or (@log.roster.closed.has(tenant) and slot.is_vacant()))
+      } else {
+        slot.is_vacant()
+      }
+  }
 
   // Only a replica with a limit to its patience ever gives up a copy.
-  claim every replica, slot in @slots {
-    slot.patience is not none or not @members[replica].has_given_up
+  claim every place, slot in @slots {
+    slot.patience is not none or not @members[place].has_given_up
   }
 
   // Every copy is the initial structure with the log's first entries applied, once each, in order.
@@ -62,34 +75,39 @@ pub type System<S: Structure> {
   }
 
   // Reports are true. No copy that a replica has, or can still get, is behind its report.
-  claim every replica in 0..@count() { @log.log.reported[replica] <= @lowest(replica) }
-  claim every replica, slot in @slots {
-    @members[replica].start <= @floor(spare_number)
+  claim every replica, reported in @log.log.reported {
+    @has_gone(replica) or reported <= @lowest(replica)
+  }
+
+  claim every place, slot in @slots {
+    @members[place].start <= @floor(spare_number)
       and if slot.replayer is some(replayer) {
-        @members[replica].start <= replayer.applied
+        @members[place].start <= replayer.applied
       } else {
         // So a replica with no copy never refuses a fresh snapshot.
         slot.floor() <= @floor(spare_number)
       }
   }
 
-  // Until its writer collects it, or is found to have been stopped, no outcome is lost.
+  // Until its writer collects it, or is found to have been stopped, no outcome is lost. So a
+  // replica that has left doesn't go until then.
   claim every position in @collected { position < @tail() }
   claim every position, entry in @log.log.history {
     @is_replica(entry.origin)
-      and (@collected.has(position) or keeps_outcome(@slots[entry.origin], position))
+      and (@collected.has(position) or @keeps_outcome(entry.origin, position))
   }
 
   // A replica has every finished write or has been told of it, unless it's still joining.
   claim @finished <= @tail()
-  claim every replica in 1..@count() {
-    @finished <= max(@floor(replica), max(@members[replica].told, @members[replica].added_at))
+  claim every place, tenant in @log.roster.tenants {
+    member = @members[place]
+    @has_gone(tenant) or @finished <= max(@slots[place].floor(), max(member.told, member.added_at))
   }
 
   // What it has been told is in its notice, and if its reads skip that, it's in its copy too.
-  claim every replica, notice in @notices {
-    told = @members[replica].told
-    slot = @slots[replica]
+  claim every place, notice in @notices {
+    told = @members[place].told
+    slot = @slots[place]
     told <= notice.needed <= @tail()
       and if slot.is_current {
         notice.subscribed_at is some(at) and max(told, slot.alerted) <= at <= slot.floor()
@@ -107,21 +125,24 @@ spec fn System.keeps_facts_of(self, before: System<S>) -> Bool {
   }
 }
 
-spec fn keeps_outcome<S: Structure>(slot: Slot<S>, position: Int) -> Bool {
+spec fn System.keeps_outcome(self, replica: Int, position: Int) -> Bool {
+  slot = @slots[@place(replica)]
   if slot.has_abandoned(position) { return true }
-  slot.replayer is some(replayer)
+  not @has_gone(replica)
+    and slot.replayer is some(replayer)
     and (replayer.applied <= position or replayer.has_outcome(position))
 }
 
-// What a thread can learn. All but the last two are about a replica, whose number comes first. Only
-// `reached` and `batch_for` can be about the spare instead.
+// What a thread can learn. All but the last three are about a replica, whose number comes first.
+// Only `reached` and `batch_for` can be about the spare instead. What they say of a replica's copy
+// only holds until that replica has gone, and what they say of notices and alerts is about its
+// place.
 pub spec type Fact<S: Structure> =
-  | exists(Int)
+  | exists(Int)  // It was added, though it may have gone since.
   | added_at(Int, Int)  // This was the log's tail when it was added.
-  | added_after(Int, Int)  // It and every later replica are added at this position or later.
   | joined(Int)  // It has been told of all that came before it was added.
   | reached(Int, Int)  // It will never be behind this position.
-  | had_copy_at(Int, Int)  // If that copy has gone, the log is a whole lap past this position.
+  | had_copy_at(Int, Int)  // If it gave that copy up, the log is a whole lap past this position.
   | owns_copy(Int)  // It has a copy that it shares with nobody, unless it has given one up.
   | batch_for(Int, Batch<Entry<S.Write>>)  // These are the log's entries, and leave it no gap.
   | snapshot_for(Int, Snapshot<S>)  // This was taken after it was added.
@@ -132,54 +153,83 @@ pub spec type Fact<S: Structure> =
   | told(Int, Int)  // This was announced, with an alert if the notice asked for one.
   | subscribed(Int, Int)  // It subscribed here, and isn't told of more without an alert.
   | shows(Int, Int, Int)  // Whenever it's at the first position or later, it has the second.
+  | left(Int)  // Its slot refuses new calls.
+  | closed(Int, Int)  // The log refuses its writes, and the last of them ends here.
+  | gone(Int)  // It has vacated its slot.
+  | added_after(List<Size>, Int)  // Any replica but these is added at this position or later.
   | logged(Int)  // The log has had this many entries.
   | in_log(Batch<Entry<S.Write>>)  // These are the log's entries.
 
 pub spec fn System.holds(self, fact: Fact<S>) -> Bool {
   match fact {
     :exists(replica) => @is_replica(replica)
-    :reached(replica, position) => 0 <= replica < @count() and position <= @floor(replica)
+    :reached(replica, position) => {
+      (replica == spare_number or @is_replica(replica))
+        and position <= @tail()
+        and (@has_gone(replica) or position <= @floor(replica))
+    }
     :had_copy_at(replica, position) => {
       @is_replica(replica)
-        and position <= @floor(replica)
-        and (@slots[replica].replayer is not none
-          or (@members[replica].has_given_up and position + @log.log.capacity <= @tail()))
+        and position <= @tail()
+        and (@has_gone(replica)
+          or (position <= @floor(replica)
+            and (@slot(replica).replayer is not none
+              or (@member(replica).has_given_up and position + @log.log.capacity <= @tail()))))
     }
     :owns_copy(replica) => {
       @is_replica(replica)
-        and (@members[replica].has_given_up
-          or (@slots[replica].replayer is some(replayer) and not replayer.is_frozen()))
+        and (@has_gone(replica)
+          or @member(replica).has_given_up
+          or (@slot(replica).replayer is some(replayer) and not replayer.is_frozen()))
     }
     :batch_for(replica, batch) => {
-      0 <= replica < @count() and batch.start <= @lowest(replica) and @has_entries(batch)
+      (replica == spare_number or @is_replica(replica))
+        and (@has_gone(replica) or batch.start <= @lowest(replica))
+        and @has_entries(batch)
     }
     :snapshot_for(replica, snapshot) => {
       @is_replica(replica)
         and @begins_with(snapshot.past)
-        and @members[replica].start <= snapshot.applied
+        and (@has_gone(replica) or @member(replica).start <= snapshot.applied)
     }
     :wrote(replica, position) => @log.log.history.get(position)?.origin == replica
     :has_no_write(replica, position) => {
       @is_replica(replica)
         and position + @log.log.capacity <= @tail()
-        and (position < @lowest(replica) or @log.last_writes[replica] <= position)
+        and (@has_gone(replica)
+          or position < @lowest(replica)
+          or (@log.last_writes.get(replica) is some(end) and end <= position))
     }
-    :added_at(replica, tail) => @is_replica(replica) and @members[replica].added_at == tail
-    :announced(replica, end) => @is_replica(replica) and end <= @notices[replica].needed
-    :alerted(replica, end) => @is_replica(replica) and end <= @slots[replica].alerted
-    :told(replica, end) => @is_replica(replica) and end <= @members[replica].told
-    :joined(replica) =>
-      @is_replica(replica) and @members[replica].added_at <= @members[replica].told
+    :added_at(replica, tail) =>
+      @is_replica(replica) and (@has_gone(replica) or @member(replica).added_at == tail)
+    :announced(replica, end) => @is_replica(replica) and end <= @notices[@place(replica)].needed
+    :alerted(replica, end) => @is_replica(replica) and end <= @slot(replica).alerted
+    :told(replica, end) => @is_replica(replica) and end <= @member(replica).told
+    :joined(replica) => {
+      @is_replica(replica)
+        and (@has_gone(replica) or @member(replica).added_at <= @member(replica).told)
+    }
     :subscribed(replica, at) => {
       @is_replica(replica)
-        and (@slots[replica].alerted > at
-          or (@notices[replica].subscribed_at == at and @members[replica].told <= at))
+        and (@slot(replica).alerted > at
+          or (@notices[@place(replica)].subscribed_at == at and @member(replica).told <= at))
     }
-    :shows(replica, needed, end) => @is_replica(replica) and end <= max(needed, @floor(replica))
-    :added_after(count, end) => {
-      1 <= count <= @count()
+    :shows(replica, needed, end) =>
+      @is_replica(replica) and (@has_gone(replica) or end <= max(needed, @floor(replica)))
+    :left(replica) => @is_replica(replica) and replica <= @slot(replica).last_left
+    :closed(replica, end) => {
+      @is_replica(replica)
         and end <= @tail()
-        and every replica in count..@count() { end <= @members[replica].added_at }
+        and (@has_gone(replica)
+          or (@log.roster.closed.has(replica) and @log.last_writes.get(replica) == end))
+    }
+    :gone(replica) => @has_gone(replica)
+    :added_after(numbers, end) => {
+      end <= @tail()
+        and every number in numbers { number == spare_number or @is_replica(number) }
+        and every place, tenant in @log.roster.tenants {
+          numbers.has(tenant) or end <= @members[place].added_at
+        }
     }
     :logged(end) => end <= @tail()
     :in_log(batch) => @has_entries(batch)
@@ -191,19 +241,39 @@ spec fn System.has_entries(self, batch: Batch<Entry<S.Write>>) -> Bool {
   end <= @tail() and identical(batch.entries, @log.log.history[batch.start..end])
 }
 
-spec fn System.count(self) -> Int { @log.log.reported.size }
 spec fn System.tail(self) -> Int { @log.log.tail }
-spec fn System.is_replica(self, number: Int) -> Bool { spare_number < number < @count() }
+
+// This is how a port's first argument picks a slot or a notice.
+fn System.pick(self, replica: Size) -> Size {
+  claim result == @place(replica)
+
+  replica % @slots.size
+}
+
+spec fn System.place(self, replica: Int) -> Int { place_of(replica, @log.roster.max_replicas) }
+spec fn System.slot(self, replica: Int) -> Slot<S> { @slots[@place(replica)] }
+spec fn System.member(self, replica: Int) -> Member { @members[@place(replica)] }
+
+spec fn System.has_gone(self, replica: Int) -> Bool {
+  spare_number < replica <= @slot(replica).last_gone
+}
+
+spec fn System.is_replica(self, number: Int) -> Bool {
+  @has_gone(number) or @log.roster.lists(number)
+}
 
 spec fn System.floor(self, replica: Int) -> Int {
-  if replica == spare_number { return @spare.replayer.applied }
-  @slots.get(replica)?.floor() else 0
+  if replica == spare_number { @spare.replayer.applied } else { @slot(replica).floor() }
 }
 
 // The earliest position that a copy for this replica can be at. A snapshot for it is taken after it
 // was added, and so is no earlier than its start.
 spec fn System.lowest(self, replica: Int) -> Int {
-  max(@floor(replica), @members.get(replica)?.start else 0)
+  if replica == spare_number {
+    @floor(replica)
+  } else {
+    max(@floor(replica), @member(replica).start)
+  }
 }
 
 // A plain structure that has been given the log's first entries.
@@ -225,7 +295,7 @@ pub fn System.new(
   batch_size: Capacity,
 ) -> System<S> {
   claim identical(result.initial, initial) and result.tail() == 0
-  claim result.log.log.capacity == log_size and result.slots.size == max_replicas + 1
+  claim result.log.log.capacity == log_size and result.slots.size == max_replicas
   claim result.log.batch_size == min(batch_size, log_size)
   claim every slot in result.slots { slot.patience == idle_writes }
 
@@ -234,35 +304,94 @@ pub fn System.new(
     initial,
     log: state.log,
     spare: state.spare,
-    slots: List.filled_by(max_replicas + 1, number => copy state.slots[number % max_replicas]),
-    notices: List.filled_by(max_replicas + 1, number => copy state.notices[number % max_replicas]),
-    members: List.filled(max_replicas + 1, Member {}),
+    slots: state.slots,
+    notices: state.notices,
+    members: List.filled(max_replicas, Member {}),
   }
 }
 
 // The log's steps.
 
 pub fn System.add_replica(edit self) -> (Size, Size)? {
-  claim (result is none) == ((old self).count() == @slots.size)
+  // Only the replicas that have places now count toward the limit.
+  claim (result is none) == (old @log.roster.tenants.size == @slots.size)
   claim if result is some((replica, tail)) {
     @holds(:added_at(replica, tail)) and @holds(:logged(tail))
   }
 
+  // No earlier handle has its number, and nothing of an earlier replica is in its slot.
+  claim if result is some((replica, _)) {
+    not (old self).holds(:exists(replica))
+      and not @holds(:left(replica))
+      and @slot(replica).is_vacant()
+  }
+
   (replica, tail) = try @log.add_replica()
-  @members[replica] = Member { start: @log.log.reported[replica], added_at: tail }
+  place = @log.roster.place(replica)
+  @members[place] = Member {
+    start: @log.log.reported[replica],
+    added_at: tail,
+    told: @members[place].told,
+  }
+
   (replica, tail)
+}
+
+pub fn System.make_lasting(edit self, replica: Size) { @log.make_lasting(replica) }
+
+pub fn System.add_leaver(edit self, replica: Size) -> Bool {
+  proved require @holds(:exists(replica))
+  claim result or @holds(:left(replica))
+
+  @log.add_leaver(replica)
+}
+
+pub fn System.forget_leavers(edit self, replica: Size, stopped: [tasks.UnitId]) {
+  @log.forget_leavers(replica, stopped)
+}
+
+pub fn System.chore_for(self, replica: Size) -> Chore? {
+  claim result is none or @holds(:exists(replica))
+
+  @log.chore_for(replica)
+}
+
+pub fn System.close(edit self, replica: Size) -> Size? {
+  proved require @holds(:left(replica))
+  claim never panics
+  claim if result is some(last_write) {
+    @holds(:closed(replica, last_write)) and @holds(:logged(last_write))
+  } else {
+    @holds(:gone(replica)) and not @log.roster.lists(replica)
+  }
+
+  @log.close(replica)
+}
+
+pub fn System.remove_replica(edit self, replica: Size) {
+  proved require @holds(:gone(replica))
+  claim never panics
+
+  // Its place is free, and writers neither tell it of their writes nor keep entries for it.
+  claim not @log.roster.lists(replica) and not @log.log.reported.has(replica)
+  claim if (old self).log.roster.lists(replica) { @log.roster.tenants.size < @slots.size }
+
+  @log.remove_replica(replica)
 }
 
 pub fn System.append(edit self, entry: Entry<S.Write>, applied: Size) -> SharedLog.append<S> {
   proved require @holds(:had_copy_at(entry.origin, applied))
   claim never panics except [log.Log.append]  // Its count of entries could overflow.
+
+  // Only a replica that has left is refused, and then the write happens nowhere.
+  claim if fails { @holds(:left(entry.origin)) and identical(self, old self) }
   claim if succeeds and result is :added(batch, numbers) {
     identical(@log.log.history, old @log.log.history + [entry])
       and @holds(:in_log(batch))
       and batch.start + batch.entries.size == @tail()
       and @holds(:wrote(entry.origin, @tail() - 1))
       and not @collected.has(@tail() - 1)
-      and @holds(:added_after(numbers.size, @tail()))
+      and @holds(:added_after(numbers, @tail()))
   } else {
     identical(@log.log.history, old @log.log.history)
   }
@@ -280,8 +409,9 @@ pub fn System.append(edit self, entry: Entry<S.Write>, applied: Size) -> SharedL
   // No replica is further behind than a laggard that's still at its report. The spare's report is
   // ahead of any other laggard, so one with no copy gets out of the way by following it.
   claim if succeeds and result is :full(laggard, _) {
-    every replica in 0..@count() { laggard.reported <= @lowest(replica) }
-      and (laggard.replica == spare_number or laggard.reported < @log.spare_report())
+    every replica, _ in @log.log.reported {
+      @has_gone(replica) or laggard.reported <= @lowest(replica)
+    } and (laggard.replica == spare_number or laggard.reported < @log.spare_report())
   }
 
   // Like `fetch`, it never hands a request more entries than a batch may have.
@@ -306,7 +436,7 @@ pub fn System.fetch(self, replica: Size, applied: Size, end: Size) -> Batch<Entr
 pub fn System.report(edit self, replica: Size, applied: Size) {
   proved require @holds(:reached(replica, applied))
   claim never panics
-  claim @log.log.reported[replica] >= applied
+  claim if @log.log.reported.get(replica) is some(reported) { reported >= applied }
 
   @log.report(replica, applied)
 }
@@ -343,7 +473,10 @@ pub fn System.replay_spare(edit self, batch: Batch<Entry<S.Write>>) {
 
 pub fn System.snapshot_spare(edit self) -> Snapshot<S> {
   claim never panics
-  claim every replica in 1..@count() { @holds(:snapshot_for(replica, result)) }
+  claim every replica: Size {
+    if @holds(:exists(replica)) { @holds(:snapshot_for(replica, result)) }
+  }
+
   claim result.applied == @floor(spare_number)
 
   @spare.snapshot()
@@ -355,7 +488,56 @@ pub fn System.thaw_spare(edit self) {
   @spare.thaw()
 }
 
-// A slot's steps.
+// A slot's steps. None of them does anything for a replica that has gone, so none reaches the one
+// that has its place.
+
+pub fn System.leave(edit self, replica: Size) -> Bool {
+  proved require @holds(:exists(replica))
+  claim never panics
+
+  // Of any number of calls, just the first returns true, and no other replica leaves with it.
+  claim result == not (old self).holds(:left(replica)) and @holds(:left(replica))
+  claim result or identical(self, old self)
+  claim every other, _ in @log.log.reported {
+    other == replica or @holds(:left(other)) == (old self).holds(:left(other))
+  }
+
+  @slots[@pick(replica)].leave(replica)
+}
+
+pub fn System.has_left(self, replica: Size) -> Bool {
+  proved require @holds(:exists(replica))
+  claim result == @holds(:left(replica))
+
+  @slots[@pick(replica)].has_left(replica)
+}
+
+pub fn System.vacate(edit self, replica: Size, last_write: Size) -> Slots.vacate<S> {
+  proved require @holds(:closed(replica, last_write))
+  claim never panics
+  claim if (old self).has_gone(replica) { identical(self, old self) }
+  claim match result {
+    :vacated(_) => @holds(:gone(replica))
+    :behind(applied) => applied < last_write and @holds(:had_copy_at(replica, applied))
+    :owes_outcome => not @has_gone(replica) and @slot(replica).replayer is not none
+  }
+
+  @slots[@pick(replica)].vacate(replica, last_write)
+}
+
+// A write's first step.
+pub fn System.applied_unless_left(self, replica: Size) -> Size? {
+  proved require @holds(:exists(replica))
+  claim never panics
+  claim fails == @holds(:left(replica))
+  claim if succeeds and result is some(applied) {
+    applied == @floor(replica) and @holds(:had_copy_at(replica, applied))
+  } else if succeeds {
+    @slot(replica).replayer is none
+  }
+
+  @slots[@pick(replica)].applied_unless_left(replica)
+}
 
 pub fn System.applied(self, replica: Size) -> Size? {
   proved require @holds(:exists(replica))
@@ -363,58 +545,67 @@ pub fn System.applied(self, replica: Size) -> Size? {
   claim if result is some(applied) {
     applied == @floor(replica) and @holds(:had_copy_at(replica, applied))
   } else {
-    @slots[replica].replayer is none
+    @has_gone(replica) or @slot(replica).replayer is none
   }
 
-  @slots[replica].applied(replica)
+  @slots[@pick(replica)].applied(replica)
 }
 
 pub fn System.is_frozen(self, replica: Size) -> Bool {
   proved require @holds(:exists(replica))
-  claim result == (@slots[replica].replayer is some(replayer) and replayer.is_frozen())
+  claim result
+    == (not @has_gone(replica)
+      and @slot(replica).replayer is some(replayer)
+      and replayer.is_frozen())
 
-  @slots[replica].is_frozen(replica)
+  @slots[@pick(replica)].is_frozen(replica)
 }
 
 pub fn System.thaw(edit self, replica: Size) {
   proved require @holds(:exists(replica))
   claim never panics
+  claim if @has_gone(replica) { identical(self, old self) }
   claim every applied: Size {
     if (old self).holds(:had_copy_at(replica, applied)) { @holds(:owns_copy(replica)) }
   }
 
-  @slots[replica].thaw(replica)
+  @slots[@pick(replica)].thaw(replica)
 }
 
 pub fn System.install(edit self, replica: Size, snapshot: Snapshot<S>) -> Size? {
   proved require @holds(:snapshot_for(replica, snapshot))
   claim never panics
+  claim fails == @holds(:left(replica))
+  claim if fails { identical(self, old self) }
   claim if succeeds and result is some(applied) {
     @holds(:had_copy_at(replica, applied))
   } else if succeeds {
     snapshot.applied < @floor(spare_number)
   }
 
-  @slots[replica].install(replica, snapshot)
+  @slots[@pick(replica)].install(replica, snapshot)
 }
 
 pub fn System.position(edit self, replica: Size, spare: Size) -> Size {
   proved require @holds(:exists(replica)), @holds(:reached(spare_number, spare))
   claim never panics
-  claim @holds(:reached(replica, result)) and result == @floor(replica)
-  claim @slots[replica].replayer is not none or result >= spare
+  claim @holds(:reached(replica, result))
+  claim if @has_gone(replica) { identical(self, old self) } else { result == @floor(replica) }
+  claim @slot(replica).replayer is not none or result >= spare
 
-  @slots[replica].position(replica, spare)
+  @slots[@pick(replica)].position(replica, spare)
 }
 
 pub fn System.replay(edit self, replica: Size, batch: Batch<Entry<S.Write>>) {
   proved require @holds(:exists(replica)), @holds(:batch_for(replica, batch))
   claim never panics
-  claim if @slots[replica].replayer is some(replayer) {
+  claim if @has_gone(replica) {
+    identical(self, old self)
+  } else if @slot(replica).replayer is some(replayer) {
     replayer.applied == max((old self).floor(replica), batch.start + batch.entries.size)
   }
 
-  @slots[replica].replay(replica, batch)
+  @slots[@pick(replica)].replay(replica, batch)
 }
 
 pub fn System.help(
@@ -427,10 +618,12 @@ pub fn System.help(
   proved require @holds(:exists(replica)), @holds(:batch_for(replica, batch))
   proved require @holds(:reached(spare_number, reported))
   proved require has_write or @holds(:has_no_write(replica, reported))
+  claim if @has_gone(replica) { identical(self, old self) }
 
-  had_copy = @slots[replica].replayer is not none
-  @slots[replica].help(replica, reported, has_write, batch)
-  if had_copy and @slots[replica].replayer is none { @members[replica].has_given_up = true }
+  place = @pick(replica)
+  had_copy = @slots[place].replayer is not none
+  @slots[place].help(replica, reported, has_write, batch)
+  if had_copy and @slots[place].replayer is none { @members[place].has_given_up = true }
 }
 
 // A write's last step. Two of its conditions aren't facts. Nobody else has collected the outcome,
@@ -439,27 +632,32 @@ pub fn System.replay_and_collect(
   edit self,
   replica: Size,
   batch: Batch<Entry<S.Write>>,
-  count: Size,
-) -> S.Outcome {
+  numbers: List<Size>,
+) -> (S.Outcome, Bool) {
   spec position = batch.start + batch.entries.size - 1
 
   proved require @holds(:batch_for(replica, batch)), @holds(:wrote(replica, position))
-  proved require @holds(:added_after(count, position + 1))
-  proved require every other in 1..count { other == replica or @holds(:told(other, position + 1)) }
-  proved require not @collected.has(position), not @slots[replica].has_abandoned(position)
+  proved require @holds(:added_after(numbers, position + 1))
+  proved require every other in numbers {
+    other == spare_number or other == replica or @holds(:told(other, position + 1))
+  }
+
+  proved require not @collected.has(position), not @slot(replica).has_abandoned(position)
   claim never panics
 
-  // The writer gets what a plain structure would return for its own write, whoever applied it.
-  claim @past(@tail()).is_outcome(position, result)
+  // The writer gets what a plain structure would return for its own write, whoever applied it,
+  // and even if its replica has left.
+  claim @past(@tail()).is_outcome(position, result.0)
+  claim result.1 == @holds(:left(replica))
   claim @finished > position
 
   prove @log.log.history[position].origin == replica
   prove batch.entries.size == 0 or batch.entries[batch.entries.size - 1].origin == replica
-  prove keeps_outcome(@slots[replica], position)
-  (outcome, _) = @slots[replica].replay_and_collect(replica, batch)
+  prove @keeps_outcome(replica, position)
+  collected = @slots[@pick(replica)].replay_and_collect(replica, batch)
   @collected.push(batch.end() - 1)
   @finished = max(@finished, batch.end())
-  outcome
+  collected
 }
 
 // Telling a replica of a write.
@@ -468,8 +666,11 @@ pub fn System.announce(edit self, replica: Size, end: Size) -> Bool {
   proved require @holds(:exists(replica)), @holds(:logged(end))
   claim @holds(:announced(replica, end)) and (result or @holds(:told(replica, end)))
 
-  needs_alert = @notices[replica].announce(replica, end)
-  if not needs_alert { @members[replica].told = max(@members[replica].told, end) }
+  needs_alert = @notices[@pick(replica)].announce(replica, end)
+  if not needs_alert {
+    @members[@pick(replica)].told = max(@members[@pick(replica)].told, end)
+  }
+
   needs_alert
 }
 
@@ -477,14 +678,14 @@ pub fn System.alert(edit self, replica: Size, end: Size) {
   proved require @holds(:announced(replica, end))
   claim @holds(:alerted(replica, end)) and @holds(:told(replica, end))
 
-  @slots[replica].alert(replica, end)
-  @members[replica].told = max(@members[replica].told, end)
+  @slots[@pick(replica)].alert(replica, end)
+  @members[@pick(replica)].told = max(@members[@pick(replica)].told, end)
 }
 
 pub fn System.unsubscribe(edit self, replica: Size, alerted: Size) {
   proved require @holds(:alerted(replica, alerted))
 
-  @notices[replica].unsubscribe(replica, alerted)
+  @notices[@pick(replica)].unsubscribe(replica, alerted)
 }
 
 // A read's steps.
@@ -492,12 +693,13 @@ pub fn System.unsubscribe(edit self, replica: Size, alerted: Size) {
 pub fn System.answer_if_current(self, replica: Size, query: S.Query) -> Attempt<S.Answer> {
   proved require @holds(:joined(replica))
   claim never panics
+  claim fails == @holds(:left(replica))
   claim if succeeds { @is_sound(result, replica, query, @finished) }
   claim fails
     or (result is :answered(_))
-      == (@slots[replica].replayer is not none and @slots[replica].is_current)
+      == (@slot(replica).replayer is not none and @slot(replica).is_current)
 
-  @slots[replica].answer_if_current(replica, query)
+  @slots[@pick(replica)].answer_if_current(replica, query)
 }
 
 pub fn System.consult(edit self, replica: Size) -> Advice {
@@ -505,13 +707,14 @@ pub fn System.consult(edit self, replica: Size) -> Advice {
   claim @holds(:shows(replica, result.needed, old @finished)) and @holds(:logged(result.needed))
   claim if result.is_subscribed { @holds(:subscribed(replica, result.needed)) }
 
-  @notices[replica].consult(replica)
+  @notices[@pick(replica)].consult(replica)
 }
 
 pub fn System.mark_current(edit self, replica: Size, needed: Size) {
   proved require @holds(:subscribed(replica, needed))
+  claim if @has_gone(replica) { identical(self, old self) }
 
-  @slots[replica].mark_current(replica, needed)
+  @slots[@pick(replica)].mark_current(replica, needed)
 }
 
 // `finished` is what it was when this read consulted its notice.
@@ -524,12 +727,13 @@ pub fn System.answer_unless_behind(
 ) -> Attempt<S.Answer> {
   proved require @holds(:shows(replica, needed, finished))
   claim never panics
+  claim fails == @holds(:left(replica))
   claim if succeeds { @is_sound(result, replica, query, finished) }
   claim fails
     or (result is :answered(_))
-      == (@slots[replica].replayer is some(replayer) and replayer.applied >= needed)
+      == (@slot(replica).replayer is some(replayer) and replayer.applied >= needed)
 
-  @slots[replica].answer_unless_behind(replica, needed, query)
+  @slots[@pick(replica)].answer_unless_behind(replica, needed, query)
 }
 
 // An answer is what a plain structure would give after the log's first entries, which include every
@@ -545,12 +749,12 @@ spec fn System.is_sound(
     :answered(answer) =>
       finished <= @floor(replica) <= @tail() and @past(@floor(replica)).is_answer(query, answer)
     :unsure(some(applied)) => applied == @floor(replica) and @holds(:had_copy_at(replica, applied))
-    :unsure(none) => @slots.get(replica) is some(slot) and slot.replayer is none
+    :unsure(none) => @slot(replica).replayer is none
   }
 }
 
 // A thread can put what it has learned together in these ways.
-pub proof fn one_fact_gives_another<S: Structure>(system: System<S>, replica: Int, position: Int) {
+pub proof fn one_fact_gives_another<S: Structure>(system: System<S>, replica: Size, position: Int) {
   claim if system.holds(:had_copy_at(replica, position)) {
     system.holds(:reached(replica, position))
   }
@@ -561,8 +765,11 @@ pub proof fn one_fact_gives_another<S: Structure>(system: System<S>, replica: In
       and if system.holds(:told(replica, position)) { system.holds(:joined(replica)) }
   }
 
-  claim every count: Size {
-    if system.holds(:added_after(count, position)) and 1 <= replica < count {
+  claim if system.holds(:gone(replica)) { system.holds(:left(replica)) }
+  claim every numbers: List<Size> {
+    if system.holds(:added_after(numbers, position))
+        and replica != spare_number
+        and numbers.has(replica) {
       system.holds(:exists(replica)) and system.holds(:logged(position))
     }
   }
@@ -581,23 +788,25 @@ pub proof fn a_batch_fits_once_its_start_is_reached<S: Structure>(
   }
 }
 
-// So a writer that's catching up to its own write always finds a copy.
+// So a writer that's catching up to its own write always finds a copy, even if its replica has
+// left.
 pub proof fn a_waiting_writer_has_a_copy<S: Structure>(
   system: System<S>,
   replica: Size,
   position: Size,
 ) {
   require system.holds(:wrote(replica, position)), not system.collected.has(position)
-  claim system.slots[replica].has_abandoned(position) or system.slots[replica].replayer is not none
+  claim system.slot(replica).has_abandoned(position)
+    or (not system.has_gone(replica) and system.slot(replica).replayer is not none)
 }
 
 // So no read on such a replica makes a copy or waits for one, as call_order.stet goes on to show.
 pub proof fn a_replica_keeps_its_own_copy<S: Structure>(system: System<S>, replica: Size) {
-  require system.holds(:owns_copy(replica))
-  claim if system.members[replica].has_given_up {
-    system.slots[replica].patience is not none
+  require system.holds(:owns_copy(replica)), not system.has_gone(replica)
+  claim if system.member(replica).has_given_up {
+    system.slot(replica).patience is not none
   } else {
-    system.slots[replica].replayer is some(replayer) and not replayer.is_frozen()
+    system.slot(replica).replayer is some(replayer) and not replayer.is_frozen()
   }
 }
 
@@ -615,8 +824,8 @@ pub fn new_without_idle_writes<S: Structure>(
 
 // The harm that the reports are there to prevent.
 pub proof fn no_needed_entry_is_overwritten<S: Structure>(system: System<S>, replica: Size) {
-  require replica < system.count()
-  require replica == spare_number or system.slots[replica].replayer is not none
+  require replica == spare_number or system.is_replica(replica), not system.has_gone(replica)
+  require replica == spare_number or system.slot(replica).replayer is not none
   claim system.tail() - system.floor(replica) <= system.log.log.capacity
 }
 
@@ -625,8 +834,8 @@ pub proof fn no_batch_leaves_a_gap<S: Structure>(
   replica: Size,
   batch: Batch<Entry<S.Write>>,
 ) {
-  require system.holds(:batch_for(replica, batch))
-  claim if replica == spare_number or system.slots[replica].replayer is not none {
+  require system.holds(:batch_for(replica, batch)), not system.has_gone(replica)
+  claim if replica == spare_number or system.slot(replica).replayer is not none {
     batch.start <= system.floor(replica)
   }
 }

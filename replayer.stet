@@ -183,7 +183,7 @@ spec fn Replayer.is_writer_stopped(self, position: Int) -> Bool {
 }
 
 // A claim can ask about the calls of this, but not of std's own function.
-fn has_ended(writer: tasks.UnitId) -> Bool { writer.has_ended() }
+pub fn has_ended(request: tasks.UnitId) -> Bool { request.has_ended() }
 
 // For a replica to start from.
 pub fn Replayer.snapshot(edit self) -> Snapshot<S> {

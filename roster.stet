@@ -6,6 +6,7 @@
 
 import tasks { UnitId }
 import ./log { Capacity }
+import ./replayer { has_ended }
 
 // What another thread has to do for a replica, since the request that should have may have ended.
 // - `see_off`: make it leave if it hasn't, and give its place back.
@@ -30,24 +31,75 @@ pub type Roster {
   // The requests that have called `leave`, on each replica that isn't closed yet.
   leavers: Map<Size, List<UnitId>> = Map(),
 }
+  claim every place, replica in @tenants {
+    0 < replica <= @latest and place_of(replica, @max_replicas) == place
+  }
+
+  claim every replica in @closed { @lists(replica) }
+  claim every replica, _ in @owners { @lists(replica) and not @closed.has(replica) }
+  claim every replica, _ in @leavers { @lists(replica) and not @closed.has(replica) }
+  claim @tenants.size <= @max_replicas
+
+  // A replica only gets an owner as it's added.
+  claim every pub method {
+    every replica, owner in @owners { replica > old @latest or (old @owners).get(replica) == owner }
+  }
+
+// Proofs are much quicker if they only know that a number always has the same place.
+pub spec fn place_of(number: Int, places: Capacity) -> Int {
+  opaque
+
+  claim 0 <= result < places
+
+  number.floor_mod(places)
+}
+
+pub spec fn Roster.lists(self, number: Int) -> Bool {
+  @tenants.get(place_of(number, @max_replicas)) == number
+}
+
+pub fn Roster.place(self, replica: Size) -> Size {
+  claim result == place_of(replica, @max_replicas)
+
+  replica % @max_replicas
+}
 
 pub fn Roster.new(max_replicas: Capacity) -> Roster { Roster { max_replicas } }
 
-pub fn Roster.has(self, replica: Size) -> Bool { @tenants.get(replica % @max_replicas) == replica }
+pub fn Roster.has(self, replica: Size) -> Bool { @tenants.get(@place(replica)) == replica }
 
 // Returns the new replica's number, or none if every place is taken.
 pub fn Roster.add(edit self, owner: UnitId) -> Size? {
+  claim @closed == old @closed
+  claim if result is some(number) {
+    place = place_of(number, @max_replicas)
+    old @latest < number == @latest
+      and old @tenants.size < @max_replicas
+      and not (old @tenants).has(place)
+      and @lists(number)
+      and @owners.get(number) == owner
+      and every other: Size {
+        other == place or @tenants.get(other) == (old @tenants).get(other)
+      }
+  } else {
+    @tenants.size == @max_replicas and identical(self, old self)
+  }
+
   if @tenants.size >= @max_replicas { return none }
 
   var number: Size = @latest + 1
-  while @tenants.has(number % @max_replicas) { number += 1 }
-  @tenants[number % @max_replicas] = number
+  while @tenants.has(@place(number)) { number += 1 }
+  @tenants[@place(number)] = number
   @owners[number] = owner
   @latest = number
   number
 }
 
-pub fn Roster.make_lasting(edit self, replica: Size) { @owners.swap_remove(replica) }
+pub fn Roster.make_lasting(edit self, replica: Size) {
+  claim not @owners.has(replica)
+
+  @owners.swap_remove(replica)
+}
 
 // Returns false if the replica has gone.
 pub fn Roster.add_leaver(edit self, replica: Size, leaver: UnitId) -> Bool {
@@ -64,9 +116,14 @@ pub fn Roster.forget_leavers(edit self, replica: Size, stopped: [UnitId]) {
 
 // A `leave` that's still running is left to finish, since it may be waiting for a slow query.
 pub fn Roster.chore_for(self, replica: Size) -> Chore? {
+  // So no replica is made to leave while its owner is running, or once it has none.
+  claim if result is some(:see_off) {
+    @closed.has(replica) or (@owners.get(replica) is some(owner) and has_ended(owner) returned true)
+  }
+
   if @closed.has(replica) { return :see_off }
-  if @owners.get(replica) is some(owner) and owner.has_ended() { return :see_off }
-  stopped = (try @leavers.get(replica)).filter(leaver => leaver.has_ended())
+  if @owners.get(replica) is some(owner) and has_ended(owner) { return :see_off }
+  stopped = (try @leavers.get(replica)).filter(leaver => has_ended(leaver))
   if stopped.is_empty() { none } else { :check(stopped) }
 }
 
@@ -83,6 +140,8 @@ pub fn Roster.close(edit self, replica: Size) {
   @leavers.swap_remove(replica)
 }
 
-pub fn Roster.remove(edit self, replica: Size) {
-  if @closed.swap_remove(replica) { @tenants.swap_remove(replica % @max_replicas) }
+pub fn Roster.remove(edit self, replica: Size) -> Bool {
+  if not @closed.swap_remove(replica) { return false }
+  @tenants.swap_remove(@place(replica))
+  true
 }

@@ -2,7 +2,7 @@ fn Roster.join(edit self) -> Size? { @add(tasks.current_unit()) }
 
 fn Roster.see_off(edit self, replica: Size) {
   @close(replica)
-  @remove(replica)
+  _ = @remove(replica)
 }
 
 test "a place is used again, but never a number" {
@@ -10,7 +10,7 @@ test "a place is used again, but never a number" {
   expect List.filled_by(4, _ => roster.join()) == [some(1), some(2), some(3), none]
   roster.close(2)
   expect roster.join() is none
-  roster.remove(2)
+  expect roster.remove(2)
   expect roster.join() == 5 and roster.join() is none
 
   // A thread that comes late leaves the next tenant alone.
