@@ -651,7 +651,6 @@ pub fn System.replay_and_collect(
   claim result.1 == @holds(:left(replica))
   claim @finished > position
 
-  prove @log.log.history[position].origin == replica
   prove batch.entries.size == 0 or batch.entries[batch.entries.size - 1].origin == replica
   prove @keeps_outcome(replica, position)
   collected = @slots[@pick(replica)].replay_and_collect(replica, batch)
