@@ -31,4 +31,5 @@ None.
 - A join that's stopped after its very last step counts as having returned, so its replica stays unless it's temporary.
 - A temporary replica that's joined outside any request or isolated call lasts as long as its thread: for good on main's, and to the end of `cores.each` on another's.
 - A join or a write that makes a temporary replica leave waits as `leave` would, for any query that another thread is still running on it.
+- A read or write on a replica that has left is refused under its old place's lock, so it may wait for the replica that's there now.
 - `leave` doesn't count as a side effect of its request, since it's safe to repeat.

@@ -7,6 +7,7 @@ Add the package with `stet add DIR local/replicas`, and put `may use tasks`, ind
 ```stet
 import cores
 import local/replicas { Structure }
+import tasks
 
 data Routes { pages: Map<Text, Int> = Map() }
 data Route { path: Text, page: Int }
@@ -24,13 +25,16 @@ Routes is Structure {
 
 fn main() {
   with replicas.Shared = replicas.new(Routes {}) {
+    // Each of these groups retires when its work is done.
     cores.each(4, core => {
       routes = replicas.join<Routes>()
       _ = routes.write(Route { path: "/page/{core}", page: core })
+      _ = routes.leave()
     })
 
-    late = replicas.join<Routes>()
-    if late.read("/page/3") is some(page) { Console.print("found page {page}") }
+    // This job's replica leaves by itself, even if the job panics or meets a limit.
+    found = tasks.isolated(() => replicas.join<Routes>(temporary: true).read("/page/3"))
+    if found is some(page) { Console.print("found page {page}") }
   }
 }
 
@@ -38,7 +42,9 @@ test "one replica sees another's write" {
   with replicas.Shared = replicas.new(Routes {}) {
     (a, b) = (replicas.join<Routes>(), replicas.join<Routes>())
     expect a.write(Route { path: "/tea", page: 7 }) == 1
+    expect a.leave()
     expect b.read("/tea") == 7
+    expect a.read("/tea") fails replicas.HasLeft {}
   }
 }
 ```
@@ -46,20 +52,28 @@ test "one replica sees another's write" {
 | Call | What it does |
 |-|-|
 | `new(initial, log_size = 1024, max_replicas = 128, idle_writes = none, batch_size = 1024)` | Returns the provider for `Shared`. Put its `with` around the call that starts the threads. |
-| `join<S>()` | Adds a replica, from any thread at any time, or fails with `TooManyReplicas`. It takes as long as a copy of the structure does. Threads that use the same replica are a group. |
-| `replica.read(query)` | Returns what your `answer` does. |
-| `replica.write(write)` | Returns what your `apply` did for this write. |
+| `join<S>(temporary = false)` | Adds a replica, from any thread at any time, or fails with `TooManyReplicas` if there are `max_replicas` already. It takes as long as a copy of the structure does. Threads that use the same replica are a group. |
+| `replica.read(query)` | Returns what your `answer` does, or fails with `HasLeft`. |
+| `replica.write(write)` | Returns what your `apply` did for this write, or fails with `HasLeft` and does nothing. |
+| `replica.leave()` | Removes the replica, from any thread. Returns false if it had left already. |
 
 For several kinds of write or query, use a variant, as demo/ does. Build that with `stet build demo/main.stet -o tmp/demo`.
 
 - **A panic in `apply` ends the process,** as in any method that edits a locked value. Refuse a bad write by its outcome.
 - **A write that hasn't returned yet may show on one replica before another.** No replica ever goes backward.
-- **A write is a side effect of its request,** from the moment that it's in the log. So `backoff.retry` won't repeat it, and if a limit stops a write, the report's `had_side_effect` says whether it happened. To retry writes that are safe to repeat, pass `should_retry: _ => true`.
+- **A write is a side effect of its request,** from the moment that it's in the log. So `backoff.retry` won't repeat it, and if a limit stops a write, the report's `had_side_effect` says whether it happened. To retry writes that are safe to repeat, pass `should_retry: _ => true`. Inside `backoff.retry`, or any closure whose failures are fixed, catch `HasLeft` yourself.
 - **Structures of different types can be shared at once.** A call panics unless the nearest `with` for its replica's type is the one that it joined. So to share two of one type, wrap one in a type of its own.
-- **Join once for each group, and not for each request.** A replica lasts until the `with` block ends.
+- **Join once for each group, and not for each request.** A join copies the whole structure.
 - **The log keeps its last `log_size` writes,** even once every replica has applied them. If writes are large, make it short. They count toward the memory limit of a `tasks.isolated` call that made them.
 - **Give slow reads a replica of their own.** They never hold up another replica's reads, but where they're mixed with quick ones, any group's writer may have to wait for one.
 - **Keep `max_replicas` at 128 or less if you can.** Past that, Stet may give two replicas the same lock, and then a slow read on one can hold up the other's.
+
+### Leaving
+A replica lasts until it leaves, or the `with` block ends. Any may leave, even the last, and any number may come and go.
+- **Once `leave` has returned, every new call fails with `HasLeft`,** through any copy of the handle, even if another replica has its place. A call that's under way either finishes or fails in the same way. A write that got into the log always returns its outcome.
+- **Its copy and its place come back once no call on it is running.** `leave` frees the copy, or else the last write to finish does. `leave` may wait for a query that's running on that replica.
+- **A temporary replica leaves by itself,** once the request or `tasks.isolated` call that joined it has ended in any way. That happens by the next join, or when a writer would otherwise have to help it, and until then its calls work as usual. That join or write frees the copy, and first waits for any query that another thread is still running on it. Call `leave` to have the memory back sooner.
+- **A stop leaves nothing behind for good.** If a join, a `leave` or a replica's last write is stopped, the place and the copy come back by that same deadline. A stopped `leave` has either removed the replica or done nothing.
 
 ### Who waits for a copy
 There's one copy for each replica, however idle, and one *spare* that nobody reads. It makes no difference to a replica whether it joined first.
@@ -68,20 +82,23 @@ There's one copy for each replica, however idle, and one *spare* that nobody rea
 |-|-|
 | `join` | Yes. It makes one, and joins that overlap take turns. |
 | `read` | No, even if it's a new or long-idle replica's first. At most it replays one log of writes. |
-| `write` | Only if the log fills while one is made. A join first makes room for `log_size` writes, so choose a size that outlasts a copy. |
+| `write` | Only if the log fills while one is made. A join first makes room for `log_size` writes, so choose a size that outlasts a copy. On a full log, it may also have to free a copy that an ended request left. |
+| `leave` | No. It frees one, with no lock held. |
 
 - **To save memory on idle replicas, pass `idle_writes`.** A replica then gives up its copy once it's a whole log behind and has been helped through that many more writes. Its next calls wait for a new one, as a join would, but no other replica's reads do. Each time, that replica gets twice as long.
-- **Don't join under a CPU limit that's shorter than a copy takes.** The others carry on, but a stopped join may use up a place, and that place may keep a copy as an idle replica does.
+- **Don't join under a CPU limit that's shorter than a copy takes.** The others carry on, and a stopped join gives its place back, but it will never get through.
 
 ## How it works
 - **A read** looks at its replica's *notice*, which says how much of the log it has to see, and then queries the replica. Both locks belong to its group. Only a replica that's behind its notice visits the log, and it replays up to there and no further.
 - **A quiet replica subscribes,** once a few reads in a row have found no new write. Its reads then skip the notice and take one lock, in shared mode, until the next writer alerts it. If writers have had to queue to do that, it goes without subscribing for a while.
-- **A write** appends to the log, raises the other replicas' notices, alerts any that have subscribed, and replays its own replica up to that entry. So it costs more as replicas are added.
+- **A write** appends to the log, raises the other replicas' notices, alerts any that have subscribed, and replays its own replica up to that entry. So it costs more for each replica that there is, and nothing for those that have gone.
 - **If the log is full,** the writer catches up the furthest-behind replica itself, or frees its copy if `idle_writes` says to. The spare is helped in the same way, so it costs writers what an idle replica does. A thread only ever waits for a lock, and never for an idle or stopped thread.
 - **Catching up goes a batch at a time,** of at most `batch_size` entries. So a request needs little memory however long the log is, and one that's stopped leaves less for the next to do.
 - **A join** catches the spare up, and puts a frozen snapshot of it in the new replica. The spare then makes itself a new copy, under its own lock alone, and the replica keeps the old one. A replica that gave up its copy gets another in the same way.
+- **A leave** marks the replica's slot, which then refuses new calls, and closes the log to its writes. Once no writer is due an outcome, it empties the slot and frees the place. Any thread can repeat or finish those last steps. No two replicas ever have the same number, so a slot can tell an old handle from its new replica's.
+- **The log notes which request is joining or leaving,** or has a temporary replica. A join, or a writer who finds the log full, does what's left for one that has ended.
 
-replicas.stet has those steps, log.stet the ring, and replayer.stet one copy. locks.stet, spare.stet and notices.stet share them between threads, and identity.stet tells one shared structure from another.
+replicas.stet has those steps, log.stet the ring, roster.stet the places, and replayer.stet one copy. locks.stet, spare.stet and notices.stet share them between threads, and identity.stet tells one shared structure from another.
 
 ## Speed
 These were timed on a virtual machine with four cores, whose speed drifts by as much as a factor of two, so compare only within a table. Build a benchmark as in `stet build bench/site.stet -o tmp/site`.
@@ -95,7 +112,9 @@ bench/site.stet is a busy site with 20,000 routes. Each core makes 20 million ca
 
 Nearly nine tenths of that time is in the site's own Map, whose cache misses can't overlap from one lock to the next. If a request needs several paths, put them in one query.
 
-test/waits.stet has 2,000,000 routes, and one copy of those takes about 75 ms. While ten replicas joined a busy site, the slowest read took under 0.5 ms. A read after 12,000 writes elsewhere took under 0.1 ms, and so did the slowest of 1,000 writes during a join.
+test/waits.stet has 2,000,000 routes, and one copy of those takes about 75 ms. While ten replicas joined a busy site, the slowest read took under 0.5 ms. A read after 12,000 writes elsewhere took under 0.1 ms, and so did the slowest of 1,000 writes during a join. Freeing a copy takes about 30 ms, and meanwhile the other groups' slowest call took 0.2 ms.
+
+With 200,000 routes, two replicas needed 61 MB, and 100 more took that to 1,684 MB. Once those had left, a write was as quick as before they came, and within three seconds the process was back to 61 MB.
 
 bench/main.stet compares replicas with one lock, in millions of calls a second.
 
@@ -111,30 +130,38 @@ bench/main.stet compares replicas with one lock, in millions of calls a second.
 Stet's own lock already lets readers run side by side, so measure before you switch. Replicas win where writers and slow readers hold everyone else up. Elsewhere one lock is somewhat faster, since a write has to tell every replica, and the copies need more cache. Start with a replica for each core. More than four cores haven't been timed.
 
 ## What's proved, and what's tested
-These are proved for any structure, any size of log, any number of replicas and threads, and any order of their steps, even if some threads stop for good partway:
+These are proved for any structure, any size of log, any number of threads and of replicas that come and go, and any order of their steps, even if some threads stop for good partway:
 - **A read sees every write that finished before it began.** Its answer is what one plain structure would give after the log's first writes, and no replica goes backward. That covers a replica that subscribes, joins late or gave up its copy.
 - **Every replica applies the same writes in the same order, once each,** counting those in the snapshot that it starts from. A call of `write` logs its write at most once, so one that's stopped is in that order for every replica or for none.
-- **A writer gets the outcome of its own write,** whichever thread applied it. Its replica keeps its copy, and the outcome, until then.
+- **A writer gets the outcome of its own write,** whichever thread applied it. Its replica keeps its copy, and the outcome, until then, even if it has left.
 - **No entry is overwritten while a replica needs it.** Reports to the log are true, no batch leaves a gap, and the log never holds more entries than its size. No batch has more than `batch_size`.
-- **The log only counts as full when some replica's report is a whole log behind.** A writer only helps the spare or another replica along if it's still at that report, and none was further behind when the log was found full. Getting a copy also moves the spare.
-- **A replica has a copy of its own from when `join` returns.** It only ever gives that up if you passed `idle_writes`.
+- **The log only counts as full when some replica's report is a whole log behind.** A writer only helps the spare or another replica along if it's still at that report, and none was further behind when the log was found full. Getting a copy also moves the spare, and a replica that has left is taken as far as its own last write.
+- **A replica has a copy of its own from when `join` returns.** Until it leaves, it only gives that up if you passed `idle_writes`.
 - **A read on a replica with its own copy stays away from the spare,** and never changes the log. It only visits the log if it's behind its notice, and replays no further than that said.
-- **No read or join takes another replica's lock.**
+- **No read or `leave` takes the lock of any place but its own.** A join only takes another's to finish what a request that has ended, or a replica that has left, still needs done.
+- **Once `leave` has returned, every new read or write on that replica fails.** It's refused at its first step, before it has changed anything. No call is refused on a replica that hasn't left. A late step for a replica that has gone never reads or changes the copy of the one in its place.
+- **A replica leaves in one step, and just one call can take it.** So `leave` returns true at most once, and a stopped one has done that or hasn't. No other replica leaves with it.
+- **Leaving loses no write.** One that fails with `HasLeft` isn't in the log, and one that's in the log doesn't fail.
+- **`leave` gives the place back before it returns,** unless a writer is still due an outcome. The log then keeps nothing for that replica.
+- **A join is only refused if every place is taken.** Its replica has a number that no other has had, and a slot as good as new, also as to `idle_writes`.
+- **A replica never leaves by itself while the request that joined it is running,** and never at all once an ordinary join has returned.
 
-The proof has two halves. proved.stet takes the real steps of the log, the spare, the slots and the notices in any order, where each step requires certain facts that an earlier one taught. call_order.stet proves that the real `join`, `read` and `write` learn those facts first. past.stet has the plain structure that copies are compared with.
+The proof has two halves. proved.stet takes the real steps of the log, the spare, the slots and the notices in any order, where each step requires certain facts that an earlier one taught. call_order.stet proves that the real `join`, `read`, `write` and `leave` learn those facts first. past.stet has the plain structure that copies are compared with.
 
 **Where the proofs stop**
 - That the two halves' conditions match was checked by reading. So was that only a write's own thread collects its outcome.
 - They assume that Stet's locks make each step atomic and send it to the right replica.
-- An outcome is dropped once its writer's request has ended. Telling whose it is, and whether that has ended, is only tested.
+- An outcome is dropped once its writer's request has ended. Telling whose it is, which request made a join, and whether a request has ended, is only tested.
 - They assume that your `apply` and `answer` return, and that `tasks.Notify.new` never repeats a key.
 - They assume that you leave the fields of what `new` returns alone. Stet needs those to be `pub`.
 - They don't say that a call ever returns. That's only tested, and so is that an idle replica never stops the writers.
 
-**Checked at run time.** The code still checks for a gap in a batch, and for a lost copy or outcome. Any of those would end the process, and so would a count of writes that overflowed. Every call checks that its Replica joined this `with` block, and is proved to take no lock until it has. A stray one ends only its request.
+**Checked at run time.** The code still checks for a gap in a batch, and for a lost copy or outcome. Any of those would end the process, and so would a count of writes or joins that overflowed. A join checks that its replica hasn't left before it returns. Every call checks that its Replica joined this `with` block, and is proved to take no lock until it has. A stray one ends only its request.
 
 **Only tested**
 - When a replica subscribes, pauses or gives up its copy. The proofs only say that doing so loses nothing.
+- That a temporary replica, a stopped join, a stopped `leave` or a last running write does give its place back, and in time. tests/leaving.tests and stops.tests check those deadlines.
+- That a copy is freed with no lock held, that memory doesn't grow as replicas come and go, and that writes are as quick afterward. test/waits.stet and test/turnover.stet measure those.
 - That copying only happens under the spare's lock, since a proof can't see what Stet copies, and that a write doesn't wait for it while the log has room. test/waits.stet times both.
-- That the others carry on after a stop, and that its report says whether its write happened. stops.tests stops a write, a read and a join at each step. test/limits.stet has real limits on CPU time and memory stop them, including while a copy is made, and has requests with little memory get through a long log.
-- The whole package together. The tests compare generated steps with a plain list and a plain table of routes, and simulate three threads in many orders. test/stress.stet runs eight real ones.
+- That the others carry on after a stop, and that its report says whether its write happened. stops.tests stops a write, a read, a join and a leave at each step. test/limits.stet has real limits on CPU time and memory stop them, including while a copy is made, and has requests with little memory get through a long log.
+- The whole package together. The tests compare generated steps with a plain list and a plain table of routes, and simulate up to six threads in many orders. test/stress.stet runs eight real ones.
