@@ -246,7 +246,10 @@ pub fn any_write<S: Structure>(handle: Replica<S>, write: S.Write) -> S.Outcome 
   claim before Spare<S>.thaw() { was_let_in(handle) }
   claim before Slots<S>.applied(_) { was_let_in(handle) }
   claim before Slots<S>.is_frozen(_) { was_let_in(handle) }
-  claim if succeeds { Slots<S>.applied_unless_left never failed _ }
+  claim fails
+    == (Slots<S>.applied_unless_left failed _
+      or Slots<S>.install failed _
+      or SharedLog<S>.append failed _)
   claim if fails { SharedLog<S>.append never returned :added(_, _) }
 
   // A laggard is only helped along if it's still where the full log found it. Otherwise a writer
@@ -311,9 +314,12 @@ pub fn any_read<S: Structure>(handle: Replica<S>, query: S.Query) -> S.Answer {
   claim never uses Slots.leave
   claim never uses Slots.vacate
 
-  // If its first step is refused, it takes no other, and fails.
+  // If its first step is refused, it takes no other. It fails just when a step is refused.
   claim before Slots<S>.is_frozen(_) { Slots<S>.answer_if_current returned :unsure(_) }
-  claim if succeeds { Slots<S>.answer_if_current never failed _ }
+  claim fails
+    == (Slots<S>.answer_if_current failed _
+      or Slots<S>.answer_unless_behind failed _
+      or Slots<S>.install failed _)
 
   handle.read(query)
 }

@@ -341,7 +341,7 @@ pub fn System.make_lasting(edit self, replica: Size) { @log.make_lasting(replica
 
 pub fn System.add_leaver(edit self, replica: Size) -> Bool {
   proved require @holds(:exists(replica))
-  claim result or @holds(:left(replica))
+  claim result or (@holds(:left(replica)) and not @log.roster.lists(replica))
 
   @log.add_leaver(replica)
 }
@@ -519,7 +519,9 @@ pub fn System.vacate(edit self, replica: Size, last_write: Size) -> Slots.vacate
   claim match result {
     :vacated(_) => @holds(:gone(replica))
     :behind(applied) => applied < last_write and @holds(:had_copy_at(replica, applied))
-    :owes_outcome => not @has_gone(replica) and @slot(replica).replayer is not none
+    :owes_outcome => not @has_gone(replica)
+      and @slot(replica).replayer is some(replayer)
+      and replayer.has_outcomes()
   }
 
   @slots[@pick(replica)].vacate(replica, last_write)

@@ -64,6 +64,7 @@ pub type Replayer<S: Structure> {
   }
 
 pub spec fn Replayer.has_outcome(self, position: Int) -> Bool { @outcomes.has(position) }
+pub spec fn Replayer.has_outcomes(self) -> Bool { @outcomes.size > 0 }
 
 // Whether an outcome that it had before is still here, or else was abandoned.
 pub spec fn Replayer.has_kept(self, before: Replayer<S>, position: Int) -> Bool {

@@ -121,6 +121,8 @@ pub fn Roster.chore_for(self, replica: Size) -> Chore? {
     @closed.has(replica) or (@owners.get(replica) is some(owner) and has_ended(owner) returned true)
   }
 
+  claim if result is some(:check(_)) { has_ended returned true }
+
   if @closed.has(replica) { return :see_off }
   if @owners.get(replica) is some(owner) and has_ended(owner) { return :see_off }
   stopped = (try @leavers.get(replica)).filter(leaver => has_ended(leaver))
