@@ -23,11 +23,15 @@ None.
 17. A temporary replica leaves by that same deadline once the request that joined it has ended, and never sooner by itself.
 18. A stopped `leave` has either removed the replica or done nothing. `leave` never waits for an idle or stopped thread.
 19. Handles from different joins are never equal, and memory doesn't grow with the number of replicas that have come and gone.
+20. No read ever sees some of a list's writes without the rest.
+21. A list either happens nowhere, or happens once on every replica that stays, in order and unbroken. Its writer, unless stopped, then gets each of its outcomes.
 
 ## Other rules
+- The rules above about a write hold for a list from `write_all` too. An empty list is no write: it only checks its replica, and is no side effect.
+- A list may be longer than the log. It counts toward `log_size`, `batch_size` and `idle_writes` as its writes would, but never for more than one whole log, and it's never split between batches.
 - A replica that's helped is taken one batch further, if it has a copy and keeps it. One with no copy counts as being where the spare last reported. Of several that are equally far behind, the spare is helped first, and then the one that joined first.
 - A replica keeps its copy, however idle, while a writer is still due an outcome from it. If it has left, it keeps its place until then too.
-- If a limit stops a request in the middle of a write, that write happens on every replica or on none. If it happens, some replicas may not show it until the next write.
+- If a limit stops a request in the middle of a write or a list, all of that happens on every replica or on none. If it happens, some replicas may not show it until the next write.
 - A join that's stopped after its very last step counts as having returned, so its replica stays unless it's temporary.
 - A temporary replica that's joined outside any request or isolated call lasts as long as its thread: for good on main's, and to the end of `cores.each` on another's.
 - A join or a write that makes a temporary replica leave waits as `leave` would, for any query that another thread is still running on it.
