@@ -232,11 +232,13 @@ pub fn any_write<S: Structure>(handle: Replica<S>, write: S.Write) -> S.Outcome 
 
   // The caller's write goes in the log once at most, wherever the call is stopped.
   claim before SharedLog<S>.append(entry, _) {
-    identical(entry.write.value, write) and not SharedLog<S>.append returned :added(_, _)
+    entry.writes.value is :one(logged)
+      and identical(logged, write)
+      and not SharedLog<S>.append returned :added(_, _)
   }
 
   claim if succeeds {
-    last Slots<S>.replay_and_collect returned (outcome, _) and identical(outcome, result)
+    last Slots<S>.replay_and_collect returned (:one(outcome), _) and identical(outcome, result)
   }
 
   // It does nothing until its slot has let it in, and doesn't fail once its write is in the log.

@@ -3,7 +3,7 @@
 
 import tasks
 import ./log { Batch, Capacity, Laggard, Log }
-import ./replayer { Entry, Replayer, Snapshot }
+import ./replayer { Entry, OneOrList, Replayer, Snapshot }
 import ./replicas { HasLeft }
 import ./roster { Chore, Roster }
 import ./spare { spare_number }
@@ -186,7 +186,7 @@ internal port Slots<S: Structure> {
 
   // Returns the outcome of the batch's last entry, which is the caller's own write, and whether the
   // replica has left meanwhile.
-  replay_and_collect(replica: Int, batch: Batch<Entry<S.Write>>) -> (S.Outcome, Bool)
+  replay_and_collect(replica: Int, batch: Batch<Entry<S.Write>>) -> (OneOrList<S.Outcome>, Bool)
 
   // This is the moment at which a replica leaves. Returns false if it had left already.
   leave(replica: Int) -> Bool
@@ -400,11 +400,10 @@ pub Slot<S> is Slots<S> {
     edit self,
     replica: Int,
     batch: Batch<Entry<S.Write>>,
-  ) -> (S.Outcome, Bool) {
+  ) -> (OneOrList<S.Outcome>, Bool) {
     @idle_writes = 0
     edit replayer = @replayer else panic("a replica lost a copy that it had to keep")
-    replayer.replay(replica, batch)
-    outcome = replayer.collect(batch.end() - 1) else panic("a write lost its outcome")
+    outcome = replayer.replay_and_collect(replica, batch) else panic("a write lost its outcome")
     (outcome, @is_former(replica))
   }
 

@@ -1,7 +1,7 @@
 // What the claims compare every copy with: one plain structure that's given the same writes, one
 // after another. None of this is built into a program.
 
-import ./replayer { Entry }
+import ./replayer { Entry, OneOrList }
 import ./structure { Structure }
 
 // The structure that was first shared, and the entries that have been applied to it since.
@@ -18,18 +18,48 @@ pub spec fn Past.is_answer(self, query: S.Query, answer: S.Answer) -> Bool {
   @state() is some(structure) and identical(plain_read(structure, query), some(answer))
 }
 
-// Whether that's what the plain structure returns for the write at a position.
-pub spec fn Past.is_outcome(self, position: Int, outcome: S.Outcome) -> Bool {
-  @entries.get(position) is some(entry)
-    and state_after(@initial, @entries[..position]) is some(before)
-    and plain_write(before, entry.write.value) is some((_, returned))
-    and identical(returned, outcome)
+// Whether that's what the plain structure returns for the write, or each of the writes, at a
+// position.
+pub spec fn Past.is_outcome(self, position: Int, outcome: OneOrList<S.Outcome>) -> Bool {
+  entry = @entries.get(position) else return false
+  before = state_after(@initial, @entries[..position]) else return false
+  match entry.writes.value {
+    :one(write) => outcome is :one(returned) and is_outcome_of(before, write, returned)
+    :list(writes) => outcome is :list(returned) and are_outcomes_of(before, writes, returned)
+  }
+}
+
+spec fn is_outcome_of<S: Structure>(before: S, write: S.Write, outcome: S.Outcome) -> Bool {
+  plain_write(before, write) is some((_, returned)) and identical(returned, outcome)
+}
+
+// Each outcome is what its write would return by itself, straight after the earlier ones.
+pub spec fn are_outcomes_of<S: Structure>(
+  before: S,
+  writes: [S.Write],
+  outcomes: [S.Outcome],
+) -> Bool {
+  outcomes.size == writes.size and every at, outcome in outcomes {
+    after_writes(before, writes[..at]) is some(state) and is_outcome_of(state, writes[at], outcome)
+  }
 }
 
 spec fn state_after<S: Structure>(initial: S, entries: [Entry<S.Write>]) -> S? {
   last = entries.last() else return initial
   before = try state_after(initial, entries[..entries.size - 1])
-  (after, _) = try plain_write(before, last.write.value)
+  match last.writes.value {
+    :one(write) => after_write(before, write)
+    :list(writes) => after_writes(before, writes)
+  }
+}
+
+pub spec fn after_writes<S: Structure>(before: S, writes: [S.Write]) -> S? {
+  last = writes.last() else return before
+  after_write(try after_writes(before, writes[..writes.size - 1]), last)
+}
+
+spec fn after_write<S: Structure>(before: S, write: S.Write) -> S? {
+  (after, _) = try plain_write(before, write)
   after
 }
 

@@ -11,7 +11,7 @@ import ./locks { Attempt, LockedLog, SharedLog, Slot, Slots }
 import ./log { Batch, Capacity }
 import ./notices { Advice, Notice }
 import ./past { Past }
-import ./replayer { Entry, Snapshot }
+import ./replayer { Entry, OneOrList, Snapshot }
 import ./replicas
 import ./roster { Chore, place_of }
 import ./spare { LockedSpare, spare_number }
@@ -635,7 +635,7 @@ pub fn System.replay_and_collect(
   replica: Size,
   batch: Batch<Entry<S.Write>>,
   numbers: List<Size>,
-) -> (S.Outcome, Bool) {
+) -> (OneOrList<S.Outcome>, Bool) {
   spec position = batch.start + batch.entries.size - 1
 
   proved require @holds(:batch_for(replica, batch)), @holds(:wrote(replica, position))

@@ -6,15 +6,23 @@ import ./log { Batch }
 import ./past { Past }
 import ./structure { Structure }
 
-// A write, with the replica and the request that made it. It's frozen so that fetching it costs the
-// same however large it is, since that happens under the log's lock.
-pub data Entry<Write: Copy + Owned> { write: Frozen<Write>, origin: Size, writer: tasks.UnitId }
+// One call's writes, or their outcomes. A single write has its own case, so that it needs no list.
+pub type OneOrList<T: Copy + Owned> = one(T) | list(List<T>)
 
-pub fn Entry.new(take write: Write, origin: Size) -> Entry<Write> {
-  Entry { write: Frozen.of(write), origin, writer: tasks.current_unit() }
+// One call's writes, with the replica and the request that made them. A list is one entry, so no
+// step can split it. It's frozen so that fetching it costs the same however large it is, since that
+// happens under the log's lock.
+pub data Entry<Write: Copy + Owned> {
+  writes: Frozen<OneOrList<Write>>,
+  origin: Size,
+  writer: tasks.UnitId,
 }
 
-data Uncollected<Outcome: Copy + Owned> { outcome: Outcome, writer: tasks.UnitId }
+pub fn Entry.new(take writes: OneOrList<Write>, origin: Size) -> Entry<Write> {
+  Entry { writes: Frozen.of(writes), origin, writer: tasks.current_unit() }
+}
+
+data Uncollected<Outcome: Copy + Owned> { outcome: OneOrList<Outcome>, writer: tasks.UnitId }
 
 pub type Snapshot<S: Structure> {
   structure: Frozen<S>,
@@ -106,28 +114,67 @@ pub fn Replayer.replay(edit self, replica: Size, batch: Batch<Entry<S.Write>>) {
     @has_outcome(position) == (@past.entries[position].origin == replica)
   }
 
-  while @applied < batch.end() {
-    invariant old @applied <= @applied <= max(old @applied, batch.start + batch.entries.size)
+  @replay_first(batch.entries.size, replica, batch)
+}
+
+// Replays a batch that ends with the caller's own entry, and returns that one's outcome. Storing
+// an outcome is slow, so this one is only stored if another thread applied it.
+pub fn Replayer.replay_and_collect(
+  edit self,
+  replica: Size,
+  batch: Batch<Entry<S.Write>>,
+) -> OneOrList<S.Outcome>? {
+  if @applied >= batch.end() { return @collect(batch.end() - 1) }
+  last = batch.entries.size - 1
+  @replay_first(last, replica, batch)
+  if not @outcomes.is_empty() { @forget_stopped_writers() }
+  @apply(batch.entries[last], is_own: true)
+}
+
+fn Replayer.replay_first(edit self, count: Size, replica: Size, batch: Batch<Entry<S.Write>>) {
+  while @applied < batch.start + count {
+    invariant old @applied <= @applied <= max(old @applied, batch.start + count)
     invariant every position, _ in old @outcomes { @has_outcome(position) }
     invariant every position in old @applied..@applied {
       @has_outcome(position) == (batch.entries[position - batch.start].origin == replica)
     }
 
     entry = batch.entries[@applied - batch.start]
-    outcome = @apply(entry)
-    if entry.origin == replica {
+    is_own = entry.origin == replica
+    outcome = @apply(entry, is_own)
+    if is_own {
       @outcomes[@applied - 1] = Uncollected { outcome, writer: entry.writer }
     }
   }
 }
 
-fn Replayer.apply(edit self, entry: Entry<S.Write>) -> S.Outcome {
+// This is inline to keep a single write quick.
+inline fn Replayer.apply(edit self, entry: Entry<S.Write>, is_own: Bool) -> OneOrList<S.Outcome> {
   @thaw()
   edit structure = @own else no_structure()
-  outcome = structure.apply(entry.write)
+  outcome: OneOrList<S.Outcome> = match entry.writes.value {
+    :one(write) => :one(structure.apply(write))
+    :list(writes) => :list(apply_list(edit structure, writes, keeps_outcomes: is_own))
+  }
+
   @applied += 1
   @past = proof_only(@past.then([entry]))
   outcome
+}
+
+// Only the writer's own replica needs the outcomes, and all of them together may be large.
+fn apply_list<S: Structure>(
+  edit structure: S,
+  writes: [S.Write],
+  keeps_outcomes: Bool,
+) -> List<S.Outcome> {
+  var outcomes = List<S.Outcome>()
+  for write in writes {
+    outcome = structure.apply(write)
+    if keeps_outcomes { outcomes.push(outcome) }
+  }
+
+  outcomes
 }
 
 pub fn Replayer.is_frozen(self) -> Bool { @frozen is not none }
@@ -138,7 +185,7 @@ pub fn Replayer.thaw(edit self) {
 }
 
 // Returns the outcome of one of this replica's own writes, once.
-pub fn Replayer.collect(edit self, position: Size) -> S.Outcome? {
+pub fn Replayer.collect(edit self, position: Size) -> OneOrList<S.Outcome>? {
   claim (result is not none) == (old self).has_outcome(position) and not @has_outcome(position)
   claim if result is some(outcome) { @past.is_outcome(position, outcome) }
   claim every other: Size { other == position or @has_kept(old self, other) }

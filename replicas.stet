@@ -17,7 +17,7 @@ import ./identity { Badge, Identity }
 import ./locks { LockedLog, SharedLog, Slot, Slots }
 import ./log { Laggard }
 import ./notices { Advice, Notice, Notices }
-import ./replayer { Entry }
+import ./replayer { Entry, OneOrList }
 import ./spare { LockedSpare, Spare, spare_number }
 import ./structure
 
@@ -151,7 +151,13 @@ fn read_by_notice<S: Structure>(replica: Size, applied: Size?, query: S.Query) -
 pub fn Replica.write(self, take write: S.Write) -> S.Outcome fails HasLeft
     uses Identity, Notices, SharedLog, Slots, Spare, tasks {
   @refuse_if_stray()
-  entry = Entry.new(write, origin: @number)
+  :one(outcome) = @submit(:one(write)) else panic("a write got a list of outcomes")
+  outcome
+}
+
+// This is inline to keep a single write quick.
+inline fn Replica.submit(self, take writes: OneOrList<S.Write>) -> OneOrList<S.Outcome> {
+  entry = Entry.new(writes, origin: @number)
   loop {
     applied = Slots<S>.applied_unless_left(@number) else fill_slot<S>(@number)
     prepare_to_replay<S>(@number)

@@ -210,7 +210,7 @@ test "a writer that stalls before its append, while its copy is freed, has to lo
     quick = join<Journal>()
     slow = join<Journal>()
     _ = laps_until_freed(slow, quick, 1)
-    expect SharedLog<Journal>.append(Entry.new(7, origin: slow.number), 0) is :outdated
+    expect SharedLog<Journal>.append(Entry.new(:one(7), origin: slow.number), 0) is :outdated
   }
 }
 
@@ -230,7 +230,7 @@ test "a replica keeps its copy for a writer that stalls after its append" {
 
     batch = begin_write(slow, 7)
     for item in 0..30 { _ = quick.write(item) }
-    expect Slots<Journal>.replay_and_collect(slow.number, batch) == (earlier, false)
+    expect Slots<Journal>.replay_and_collect(slow.number, batch) == (:one(earlier), false)
   }
 }
 
@@ -242,7 +242,7 @@ test "a replica keeps its copy for a stalled write that's beyond a helper's batc
 
     batch = begin_write(slow, 7)
     for item in 8..40 { _ = quick.write(item) }
-    expect Slots<Journal>.replay_and_collect(slow.number, batch) == (7, false)
+    expect Slots<Journal>.replay_and_collect(slow.number, batch) == (:one(7), false)
 
     // With nothing owed, it does give its copy up.
     for item in 0..40 { _ = quick.write(item) }
@@ -333,7 +333,7 @@ test "a stray replica's write stops only its request, where nobody has joined" {
 // Takes a write's first step, and returns the batch that its last step would replay.
 fn begin_write(replica: Replica<Journal>, item: Int) -> log.Batch<Entry<Int>> {
   start = applied(replica) else fill_slot<Journal>(replica.number)
-  appended = SharedLog<Journal>.append(Entry.new(item, origin: replica.number), start)
+  appended = SharedLog<Journal>.append(Entry.new(:one(item), origin: replica.number), start)
   :added(batch, _) = appended else panic("the log is full")
   batch
 }
@@ -347,7 +347,7 @@ test "a writer that stalls after its append stops nobody, and still gets its out
 
     for item in [8, 9] { _ = quick.write(item) }
     expect slow.read(0) == [7, 8, 9]
-    expect Slots<Journal>.replay_and_collect(slow.number, batch) == (0, false)
+    expect Slots<Journal>.replay_and_collect(slow.number, batch) == (:one(0), false)
   }
 }
 
@@ -483,7 +483,7 @@ test "a replica that leaves keeps its place for writers that stall after their a
 
     for index in each([0, 1], [1, 0]) {
       expect join<Journal>() fails TooManyReplicas {}
-      expect Slots<Journal>.replay_and_collect(slow.number, batches[index]) == (index, true)
+      expect Slots<Journal>.replay_and_collect(slow.number, batches[index]) == (:one(index), true)
       give_back_place<Journal>(slow.number)
     }
 
@@ -530,7 +530,7 @@ test "threads that stall while their replica leaves can't touch the next one in 
     expect Slots<Journal>.install(next.number, snapshot) == 0
     batch = begin_write(next, 7)
 
-    expect SharedLog<Journal>.append(Entry.new(9, origin: gone), 0) fails HasLeft {}
+    expect SharedLog<Journal>.append(Entry.new(:one(9), origin: gone), 0) fails HasLeft {}
     expect Slots<Journal>.answer_unless_behind(gone, 0, 0) fails HasLeft {}
     expect Slots<Journal>.applied(gone) is none and not Slots<Journal>.leave(gone)
     expect Slots<Journal>.vacate(gone, 0) is :vacated(none)
@@ -539,7 +539,7 @@ test "threads that stall while their replica leaves can't touch the next one in 
     Slots<Journal>.mark_current(gone, 0)
     SharedLog<Journal>.remove_replica(gone)
     expect applied(next) == 0 and not is_current(next)
-    expect Slots<Journal>.replay_and_collect(next.number, batch) == (0, false)
+    expect Slots<Journal>.replay_and_collect(next.number, batch) == (:one(0), false)
     expect join<Journal>() fails TooManyReplicas {}
   }
 }

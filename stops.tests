@@ -7,7 +7,7 @@ import ./journal { Journal, quiet_reads }
 import ./locks { SharedLog, Slots }
 import ./log { Batch }
 import ./notices { Advice, Notices }
-import ./replayer { Entry, Snapshot }
+import ./replayer { Entry, OneOrList, Snapshot }
 import ./replicas { HasLeft, Replica, Shared, TooManyReplicas }
 import ./spare { Spare }
 
@@ -16,8 +16,14 @@ type Progress { steps_left: Int = 0, logged: List<Int> = [] }
 
 fn Progress.allow(edit self, steps: Int) { @steps_left = steps }
 fn Progress.has_run_out(self) -> Bool { @steps_left < 0 }
-fn Progress.add(edit self, item: Int) { @logged.push(item) }
 fn Progress.items(self) -> List<Int> { @logged }
+
+fn Progress.add(edit self, writes: OneOrList<Int>) {
+  match writes {
+    :one(item) => @logged.push(item)
+    :list(items) => @logged.extend(items)
+  }
+}
 
 fn Progress.may_step(edit self) -> Bool {
   @steps_left -= 1
@@ -53,7 +59,7 @@ Stoppable is SharedLog<Journal> {
 
   fn append(self, take entry: Entry<Int>, applied: Size) -> SharedLog.append<Journal> {
     appended = step(() => SharedLog<Journal>.append(entry, applied))
-    if appended is :added(_, _) { Request.add(entry.write.value) }
+    if appended is :added(_, _) { Request.add(entry.writes.value) }
     appended
   }
 
@@ -89,7 +95,7 @@ Stoppable is Slots<Journal> {
     step(() => Slots<Journal>.help(replica, reported, has_write, batch))
   }
 
-  fn replay_and_collect(self, replica: Int, batch: Batch<Entry<Int>>) -> (Int, Bool) {
+  fn replay_and_collect(self, replica: Int, batch: Batch<Entry<Int>>) -> (OneOrList<Int>, Bool) {
     step(() => Slots<Journal>.replay_and_collect(replica, batch))
   }
 
