@@ -21,11 +21,25 @@ import ./replayer { Entry, OneOrList }
 import ./spare { LockedSpare, Spare, spare_number }
 import ./structure
 
-// call_order.stet proves the order of these four functions' steps, so nothing else takes any.
-claim never uses SharedLog except [join, Replica.read, Replica.write, Replica.leave]
-claim never uses Spare except [join, Replica.read, Replica.write, Replica.leave]
-claim never uses Slots except [join, Replica.read, Replica.write, Replica.leave]
-claim never uses Notices except [join, Replica.read, Replica.write, Replica.leave]
+// call_order.stet proves the order of these five functions' steps, so nothing else takes any.
+claim never uses SharedLog except [
+  join,
+  Replica.read,
+  Replica.write,
+  Replica.write_all,
+  Replica.leave,
+]
+
+claim never uses Spare except [join, Replica.read, Replica.write, Replica.write_all, Replica.leave]
+claim never uses Slots except [join, Replica.read, Replica.write, Replica.write_all, Replica.leave]
+
+claim never uses Notices except [
+  join,
+  Replica.read,
+  Replica.write,
+  Replica.write_all,
+  Replica.leave,
+]
 
 pub type Capacity = log.Capacity
 
@@ -153,6 +167,20 @@ pub fn Replica.write(self, take write: S.Write) -> S.Outcome fails HasLeft
   @refuse_if_stray()
   :one(outcome) = @submit(:one(write)) else panic("a write got a list of outcomes")
   outcome
+}
+
+// Makes the writes in order, with no other between them, and returns their outcomes. A read sees
+// all of them or none. If the structure refuses one by its outcome, the others still happen.
+pub fn Replica.write_all(self, take writes: List<S.Write>) -> List<S.Outcome> fails HasLeft
+    uses Identity, Notices, SharedLog, Slots, Spare, tasks {
+  @refuse_if_stray()
+  if writes.is_empty() {
+    _ = Slots<S>.applied_unless_left(@number)
+    return []
+  }
+
+  :list(outcomes) = @submit(:list(writes)) else panic("a list of writes got a single outcome")
+  outcomes
 }
 
 // This is inline to keep a single write quick.

@@ -30,7 +30,7 @@ fn warm_up(uses: [Use]) -> (List<Replica<Journal>>, List<Int>) {
 }
 
 test "a stray's call stops its request, and changes neither structure" (uses: Uses, room: u8) {
-  sim.allow_panics(9)
+  sim.allow_panics(15)
   with Shared = replicas.new(Journal {}) {
     strays = List.filled_by(3, _ => replicas.join<Journal>())
     with Shared = replicas.new(Journal {}, log_size: 2, max_replicas: 1 + Int(room) % 4) {
@@ -38,6 +38,8 @@ test "a stray's call stops its request, and changes neither structure" (uses: Us
       for stray in strays {
         expect tasks.isolated(() => stray.read(0)) fails tasks.StopReport { .. }
         expect tasks.isolated(() => stray.write(-1)) fails tasks.StopReport { .. }
+        expect tasks.isolated(() => stray.write_all([-1, -2])) fails tasks.StopReport { .. }
+        expect tasks.isolated(() => stray.write_all([])) fails tasks.StopReport { .. }
         expect tasks.isolated(() => stray.leave()) fails tasks.StopReport { .. }
         expect not joined.has(stray)
       }
