@@ -1,0 +1,162 @@
+// Lists of writes on real threads, and under real limits.
+
+import cores
+import replicas { HasLeft, Replica, Shared, Structure }
+import tasks { Limits }
+
+data Table { pages: Map<Text, Int> = Map() }
+data Route { path: Text, page: Int }
+
+Table is Structure {
+  fn apply(edit self, route: Route) -> Int {
+    @pages[route.path] = route.page
+    @pages.size
+  }
+
+  // Returns the pages of /0 and of one other route.
+  fn answer(self, route: Int) -> (Int, Int) {
+    (@pages.get("/0") else 0, @pages.get("/{route}") else 0)
+  }
+}
+
+fn join() -> Replica<Table> { replicas.join<Table>() }
+
+fn deploy_of(routes: Size, page: Int) -> List<Route> {
+  List.filled_by(routes, route => Route { path: "/{route}", page })
+}
+
+// Returns the number of the deploy that the replica shows.
+fn read_deploy(replica: Replica<Table>, routes: Size) -> Int {
+  (first, last) = replica.read(routes - 1)
+  if first != last { panic("a read saw half of a deploy") }
+  first
+}
+
+fn read_during_deploys() {
+  (routes, deploys) = (500, 200)
+  with Shared = replicas.new(Table {}) {
+    joined = List.filled_by(3, _ => join())
+    cores.each(5, thread => match thread {
+      0..=2 => {
+        while read_deploy(joined[thread], routes) < deploys {}
+      }
+      3 => {
+        while visit(routes) < deploys {}
+      }
+      else => {
+        for page in 1..=deploys {
+          _ = joined[0].write_all(deploy_of(routes, page))
+          if read_deploy(joined[page % 3], routes) != page { panic("a read missed a deploy") }
+        }
+      }
+    })
+
+    for replica in joined {
+      if read_deploy(replica, routes) != deploys { panic("a deploy was lost") }
+    }
+  }
+}
+
+fn visit(routes: Size) -> Int {
+  replica = join()
+  deploy = read_deploy(replica, routes)
+  _ = replica.leave()
+  deploy
+}
+
+data Counter { count: Int = 0 }
+
+Counter is Structure {
+  fn apply(edit self, amount: Int) -> Int {
+    @count += amount
+    @count
+  }
+
+  fn answer(self, _query: Bool) -> Int { @count }
+}
+
+fn two_counters() -> [Replica<Counter>; 2] { [replicas.join<Counter>(), replicas.join<Counter>()] }
+
+fn count_up(replica: Replica<Counter>, writes: Size) -> List<Int> {
+  outcomes = replica.write_all(List.filled(writes, 1))
+  if outcomes != List.filled_by(writes, at => outcomes[0] + at) { panic("a list was broken up") }
+  outcomes
+}
+
+fn check_once_each(outcomes: [Int], count: Size) {
+  if outcomes.sorted() != List.filled_by(count, at => at + 1) {
+    panic("an outcome was lost or repeated")
+  }
+}
+
+type Outcomes { outcomes: List<Int> = [] }
+
+fn Outcomes.add(edit self, take more: List<Int>) { @outcomes.append(more) }
+fn Outcomes.all(self) -> List<Int> { @outcomes }
+
+locked port Returned = Outcomes { add, all }
+
+fn mix_lists_and_single_writes() {
+  with Shared = replicas.new(Counter {}), Returned = Outcomes {} {
+    joined = two_counters()
+    cores.each(6, thread => {
+      replica = joined[thread % 2]
+      calls = List.filled_by(1000, _ => if thread < 4 {
+        count_up(replica, 3)
+      } else {
+        [replica.write(1)]
+      })
+
+      Returned.add(calls.flatten())
+    })
+
+    check_once_each(Returned.all(), 14_000)
+    for replica in joined {
+      if replica.read(true) != 14_000 { panic("a write was lost") }
+    }
+  }
+}
+
+fn leave_under_lists(writes_first: Int) {
+  with Shared = replicas.new(Counter {}), Returned = Outcomes {} {
+    [a, b] = two_counters()
+    cores.each(5, thread => {
+      if thread < 4 {
+        loop {
+          Returned.add(count_up(a, 3) catch HasLeft(_) { return })
+        }
+      }
+
+      while b.read(true) < writes_first {}
+      _ = a.leave()
+    })
+
+    check_once_each(Returned.all(), b.read(true))
+  }
+}
+
+fn stop_lists() {
+  with Shared = replicas.new(Counter {}) {
+    [a, b] = two_counters()
+    for _ in 0..50 {
+      tasks.isolated(
+        Limits { cpu: :total(1ms) },
+        () => loop { _ = count_up(a, 10) },
+      ) catch tasks.StopReport(report) {
+        if report.reason is not :cpu { panic("a request was stopped, but not by its limit") }
+      }
+
+      if a.read(true) % 10 != 0 or b.read(true) % 10 != 0 { panic("a stop left half of a list") }
+    }
+
+    count = b.write(1)
+    if count % 10 != 1 or a.read(true) != count { panic("the replicas differ after a stop") }
+  }
+}
+
+fn main() {
+  read_during_deploys()
+  mix_lists_and_single_writes()
+  for round in 0..100 { leave_under_lists(writes_first: 30 * round) }
+  stop_lists()
+}
