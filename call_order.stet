@@ -64,7 +64,7 @@ pub fn any_call<S: Structure>(handle: Replica<S>, call: Call<S>) {
     Slots<S>.vacate(replica) returned :vacated(_)
   }
 
-  claim before SharedLog<S>.append(entry, applied) {
+  claim before SharedLog<S>.append(entry, applied, _) {
     entry.origin == own and had_copy_at<S>(own, applied)
   }
 
@@ -231,7 +231,7 @@ pub fn any_write<S: Structure>(handle: Replica<S>, write: S.Write) -> S.Outcome 
   claim never uses SharedLog.add_leaver
 
   // The caller's write goes in the log once at most, wherever the call is stopped.
-  claim before SharedLog<S>.append(entry, _) {
+  claim before SharedLog<S>.append(entry, _, _) {
     entry.writes.value is :one(logged)
       and identical(logged, write)
       and not SharedLog<S>.append returned :added(_, _)
@@ -242,7 +242,7 @@ pub fn any_write<S: Structure>(handle: Replica<S>, write: S.Write) -> S.Outcome 
   }
 
   // It does nothing until its slot has let it in, and doesn't fail once its write is in the log.
-  claim before SharedLog<S>.append(_, _) { was_let_in(handle) }
+  claim before SharedLog<S>.append(_, _, _) { was_let_in(handle) }
   claim before Spare<S>.applied() { was_let_in(handle) }
   claim before Spare<S>.snapshot() { was_let_in(handle) }
   claim before Spare<S>.thaw() { was_let_in(handle) }
@@ -402,7 +402,7 @@ spec fn had_copy_at<S: Structure>(replica: Int, applied: Size) -> Bool {
 }
 
 spec fn has_reached<S: Structure>(replica: Int, position: Int) -> Bool {
-  (last SharedLog<S>.append(_, applied) returned _ and position <= applied)
+  (last SharedLog<S>.append(_, applied, _) returned _ and position <= applied)
     or any Slots<S>.applied(asked) returned some(applied) {
       asked == replica and position <= applied
     }

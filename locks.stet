@@ -29,16 +29,20 @@ internal port SharedLog<S: Structure> {
   // Frees the place of a closed replica, once its slot is empty.
   remove_replica(replica: Size)
 
-  // `applied` is where the entry's own replica is.
+  // `applied` is where the entry's own replica is, and `blanks` is how many have to go in before
+  // the entry. With the entry, they never take up more than a whole log.
   // - `added` has a batch that ends with the new entry, and the numbers of the spare and every
   //   replica. The batch starts at `applied`, unless that would make it too large.
+  // - `padded` means that only blanks went in, and says how many more have to.
   // - `full` says whether the laggard has a write of its own that's past its report.
   // - `outdated` means that the replica has been helped since `applied` was read. It may have lost
   //   the copy that has to give the outcome, so the writer has to look again.
   append(
     take entry: Entry<S.Write>,
     applied: Size,
-  ) -> added(Batch<Entry<S.Write>>, List<Size>) | full(Laggard, Bool) | outdated fails HasLeft
+    blanks: Size,
+  ) -> added(Batch<Entry<S.Write>>, List<Size>) | padded(Size) | full(Laggard, Bool) | outdated
+    fails HasLeft
 
   report(replica: Size, applied: Size)
   spare_report() -> Size
@@ -120,12 +124,23 @@ pub LockedLog<S> is SharedLog<S> {
     @last_writes.swap_remove(replica)
   }
 
-  internal fn append(edit self, take entry: Entry<S.Write>, applied: Size) -> SharedLog.append<S>
-      fails HasLeft {
+  internal fn append(
+    edit self,
+    take entry: Entry<S.Write>,
+    applied: Size,
+    blanks: Size,
+  ) -> SharedLog.append<S> fails HasLeft {
     origin = entry.origin
     reported = @log.reported.get(origin) else fail HasLeft {}
     if @roster.closed.has(origin) { fail HasLeft {} }
     if applied < reported { return :outdated }
+
+    wanted = min(blanks, @log.capacity - 1)
+    if wanted > 0 {
+      padded = @log.pad(Entry.blank(), min(wanted, @batch_size))
+      if padded > 0 { return :padded(wanted - padded) }
+    }
+
     if @log.append(entry) is some(laggard) {
       return :full(laggard, @last_writes[laggard.replica] > laggard.reported)
     }

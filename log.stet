@@ -90,6 +90,15 @@ pub fn Log.append(edit self, take entry: T) -> Laggard? {
   none
 }
 
+// Appends up to `most` copies of an entry, and returns how many there was room for.
+pub fn Log.pad(edit self, blank: T, most: Size) -> Size {
+  for count in 0..most {
+    if @append(blank) is not none { return count }
+  }
+
+  most
+}
+
 fn Log.first_laggard(self) -> Size? {
   var first: Size? = none
   for replica, applied in @reported {

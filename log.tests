@@ -83,3 +83,10 @@ test "of several replicas that are as far behind, the first to join is named, wh
   log.remove_replica(1)
   expect log.append(11) == Laggard { replica: 2, reported: 0, tail: 1 }
 }
+
+test "padding stops where the log is full" {
+  var log = new_log(3, replicas: 1)
+  log.append_all([10])
+  expect log.pad(0, most: 1) == 1 and log.pad(0, most: 5) == 1 and log.pad(0, most: 5) == 0
+  expect log.fetch(0, 0, log.tail).entries == [10, 0, 0]
+}

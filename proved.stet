@@ -379,7 +379,12 @@ pub fn System.remove_replica(edit self, replica: Size) {
   @log.remove_replica(replica)
 }
 
-pub fn System.append(edit self, entry: Entry<S.Write>, applied: Size) -> SharedLog.append<S> {
+pub fn System.append(
+  edit self,
+  entry: Entry<S.Write>,
+  applied: Size,
+  blanks: Size,
+) -> SharedLog.append<S> {
   proved require @holds(:had_copy_at(entry.origin, applied))
   claim never panics except [log.Log.append]  // Its count of entries could overflow.
 
@@ -420,7 +425,7 @@ pub fn System.append(edit self, entry: Entry<S.Write>, applied: Size) -> SharedL
   // A writer only has to look again if its replica has moved.
   claim if succeeds and result is :outdated { applied < @lowest(entry.origin) }
 
-  @log.append(entry, applied)
+  @log.append(entry, applied, blanks)
 }
 
 pub fn System.fetch(self, replica: Size, applied: Size, end: Size) -> Batch<Entry<S.Write>> {

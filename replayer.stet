@@ -14,13 +14,19 @@ pub type OneOrList<T: Copy + Owned> = one(T) | list(List<T>)
 // happens under the log's lock.
 pub data Entry<Write: Copy + Owned> {
   writes: Frozen<OneOrList<Write>>,
-  origin: Size,
+  origin: Int,
   writer: tasks.UnitId,
 }
 
-pub fn Entry.new(take writes: OneOrList<Write>, origin: Size) -> Entry<Write> {
+pub fn Entry.new(take writes: OneOrList<Write>, origin: Int) -> Entry<Write> {
   Entry { writes: Frozen.of(writes), origin, writer: tasks.current_unit() }
 }
+
+// The origin of a blank, whose outcome no replica keeps.
+pub const nobody = -1
+
+// An entry that only takes up room in the log.
+pub fn Entry.blank() -> Entry<Write> { Entry.new(:list([]), origin: nobody) }
 
 data Uncollected<Outcome: Copy + Owned> { outcome: OneOrList<Outcome>, writer: tasks.UnitId }
 

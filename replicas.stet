@@ -74,6 +74,8 @@ pub State<S> is Shared<S> {
 // - `idle_writes` is how many writes an unused replica is helped through before its copy is freed.
 //   That saves memory, but its next call has to wait for a new one. By default none is freed.
 // - `batch_size` is the most writes that a call fetches and replays in one step.
+//
+// A list from `write_all` counts as its writes would, up to one whole log, but is never split.
 pub fn new<S: Structure>(
   take initial: S,
   log_size: Capacity = 1024,
@@ -185,11 +187,14 @@ pub fn Replica.write_all(self, take writes: List<S.Write>) -> List<S.Outcome> fa
 
 // This is inline to keep a single write quick.
 inline fn Replica.submit(self, take writes: OneOrList<S.Write>) -> OneOrList<S.Outcome> {
+  // A list is one entry, with a blank before it for each of its other writes. Otherwise the log
+  // could keep `log_size` whole lists, and a read might have to replay them all.
+  var blanks: Size = if writes is :list(list) { list.size - 1 } else { 0 }
   entry = Entry.new(writes, origin: @number)
   loop {
     applied = Slots<S>.applied_unless_left(@number) else fill_slot<S>(@number)
     prepare_to_replay<S>(@number)
-    match SharedLog<S>.append(entry, applied) {
+    match SharedLog<S>.append(entry, applied, blanks) {
       :added(batch, numbers) => {
         // Telling each replica now is what spares their reads from ever asking the log.
         for other in numbers {
@@ -201,6 +206,7 @@ inline fn Replica.submit(self, take writes: OneOrList<S.Write>) -> OneOrList<S.O
         if has_left { give_back_place<S>(@number) }
         return outcome
       }
+      :padded(left) => blanks = left
       :full(laggard, _) if laggard.replica == spare_number => help_spare<S>(laggard)
       :full(laggard, has_write) => {
         do_chore<S>(laggard.replica)

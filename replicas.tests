@@ -210,7 +210,8 @@ test "a writer that stalls before its append, while its copy is freed, has to lo
     quick = join<Journal>()
     slow = join<Journal>()
     _ = laps_until_freed(slow, quick, 1)
-    expect SharedLog<Journal>.append(Entry.new(:one(7), origin: slow.number), 0) is :outdated
+    expect SharedLog<Journal>.append(Entry.new(:one(7), origin: slow.number), 0, blanks: 0)
+      is :outdated
   }
 }
 
@@ -333,7 +334,8 @@ test "a stray replica's write stops only its request, where nobody has joined" {
 // Takes a write's first step, and returns the batch that its last step would replay.
 fn begin_write(replica: Replica<Journal>, item: Int) -> log.Batch<Entry<Int>> {
   start = applied(replica) else fill_slot<Journal>(replica.number)
-  appended = SharedLog<Journal>.append(Entry.new(:one(item), origin: replica.number), start)
+  appended =
+    SharedLog<Journal>.append(Entry.new(:one(item), origin: replica.number), start, blanks: 0)
   :added(batch, _) = appended else panic("the log is full")
   batch
 }
@@ -379,7 +381,12 @@ WatchedLog is SharedLog<Journal> {
   fn remove_replica(self, _replica: Size) { panic("a read changed the log") }
   fn report(self, _replica: Size, _applied: Size) { panic("a read changed the log") }
 
-  fn append(self, take _entry: Entry<Int>, _applied: Size) -> SharedLog.append<Journal> {
+  fn append(
+    self,
+    take _entry: Entry<Int>,
+    _applied: Size,
+    _blanks: Size,
+  ) -> SharedLog.append<Journal> {
     panic("a read changed the log")
   }
 
@@ -530,7 +537,11 @@ test "threads that stall while their replica leaves can't touch the next one in 
     expect Slots<Journal>.install(next.number, snapshot) == 0
     batch = begin_write(next, 7)
 
-    expect SharedLog<Journal>.append(Entry.new(:one(9), origin: gone), 0) fails HasLeft {}
+    expect SharedLog<Journal>.append(
+      Entry.new(:one(9), origin: gone),
+      0,
+      blanks: 0,
+    ) fails HasLeft {}
     expect Slots<Journal>.answer_unless_behind(gone, 0, 0) fails HasLeft {}
     expect Slots<Journal>.applied(gone) is none and not Slots<Journal>.leave(gone)
     expect Slots<Journal>.vacate(gone, 0) is :vacated(none)
@@ -567,6 +578,37 @@ test "a replica in a reused place is as patient as a new one" {
     for item in 0..5 { _ = writer.write(item) }
     expect first.leave()
     expect laps_until_freed(join<Journal>(), writer, 1) == 8
+  }
+}
+
+fn log_tail() -> Size { SharedLog<Journal>.tail() }
+
+test "a list takes up the log as its writes would, but never more than the whole of it" {
+  (log_size, size) = (each(1, 2, 5), each(0..8))
+  with Shared = new(Journal {}, log_size, batch_size: each(1, 2, 5)) {
+    (idle, busy) = (join<Journal>(), join<Journal>())
+    for lists in 1..=10 {
+      _ = busy.write_all(List.filled(size, 7))
+      expect log_tail() == lists * min(size, log_size)
+
+      // This is what the idle replica's next read would have to replay.
+      :answered(items) =
+        Slots<Journal>.answer_unless_behind(idle.number, 0, 0) else panic("no copy")
+      expect lists * size - items.size < log_size + size
+    }
+  }
+}
+
+test "a list that has only got its blanks in is no side effect, and holds no replica's place" {
+  sim.allow_panics(1)
+  with Shared = new(Journal {}, log_size: 4, max_replicas: 1) {
+    replica = join<Journal>()
+    expect tasks.isolated(() => {
+      entry = Entry<Int>.new(:list([7, 8, 9]), origin: replica.number)
+      if SharedLog<Journal>.append(entry, 0, blanks: 2) is :padded(0) and replica.leave() {
+        if join<Journal>().read(0) == [] { panic("stopped") }
+      }
+    }) fails tasks.StopReport { had_side_effect: false, .. }
   }
 }
 

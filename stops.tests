@@ -57,8 +57,13 @@ Stoppable is SharedLog<Journal> {
 
   fn remove_replica(self, replica: Size) { step(() => SharedLog<Journal>.remove_replica(replica)) }
 
-  fn append(self, take entry: Entry<Int>, applied: Size) -> SharedLog.append<Journal> {
-    appended = step(() => SharedLog<Journal>.append(entry, applied))
+  fn append(
+    self,
+    take entry: Entry<Int>,
+    applied: Size,
+    blanks: Size,
+  ) -> SharedLog.append<Journal> {
+    appended = step(() => SharedLog<Journal>.append(entry, applied, blanks))
     if appended is :added(_, _) { Request.add(entry.writes.value) }
     appended
   }
