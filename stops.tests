@@ -11,7 +11,8 @@ import ./replayer { Entry, OneOrList, Snapshot }
 import ./replicas { HasLeft, Replica, Shared, TooManyReplicas }
 import ./spare { Spare }
 
-// How many more steps the request may take, and the items that have got into the log.
+// How many more steps the request may take, and the items that have got into the log. Each item is
+// the number of the call that wrote it.
 type Progress { steps_left: Int = 0, logged: List<Int> = [] }
 
 fn Progress.allow(edit self, steps: Int) { @steps_left = steps }
@@ -131,7 +132,8 @@ Stoppable is Notices<Journal> {
   }
 }
 
-type Call = join | read(u8) | write(u8) | leave(u8)
+type Call = join | read(u8) | write(u8) | write_all(u8, ListSize) | leave(u8)
+type ListSize = Int where 1 <= it <= 5
 
 // The replicas, and how many items each has to show: those of finished writes, and any that it has
 // shown before. Those that have left are moved to `left`.
@@ -168,6 +170,7 @@ fn Site.call(edit self, call: Call, steps: Int = 1000) -> Bool {
         items = tasks.isolated(() => @joined[at].read(0))
         expect items == Request.items().first_items(items.size)
         expect items.size >= max(@finished, @due[at])
+        if items.last() is some(last) { expect Request.items().get(items.size) != last }
         @due[at] = items.size
       }
       :write(pick) => {
@@ -175,10 +178,17 @@ fn Site.call(edit self, call: Call, steps: Int = 1000) -> Bool {
         expect index == Request.items().size - 1
         @finished = index + 1
       }
+      :write_all(pick, size) => {
+        list = List.filled(size, @calls)
+        indexes = tasks.isolated(() => @joined[pick % @joined.size].write_all(list))
+        expect indexes == List.filled_by(size, offset => logged + offset)
+        @finished = logged + size
+      }
     } catch tasks.StopReport(report) {
       // Nothing else may have stopped it.
       expect Request.has_run_out()
       expect report.had_side_effect == (Request.items().size > logged)
+      if call is :write_all(_, size) { expect [logged, logged + size].has(Request.items().size) }
       if call is :leave(pick) { @find_whether_left(pick % @joined.size) }
       return false
     }
@@ -241,6 +251,9 @@ test "wherever a write, a read, a join or a leave is stopped, the others carry o
     :write(1),
     :write(2),
     :write(3),
+    :write_all(0, 3),
+    :write_all(1, 3),
+    :write_all(3, 3),
     :leave(1),
     :leave(2),
     :leave(3),
@@ -257,6 +270,25 @@ test "wherever a write, a read, a join or a leave is stopped, the others carry o
   }
 
   expect steps > 2
+}
+
+test "wherever a list is stopped on its way through a full log, all of it happens or none" {
+  sim.allow_panics(1000)
+  (size, batch_size) = (each(2, 5), each(1, 3))
+  var steps = 0, has_finished = false
+  while not has_finished {
+    with Shared = replicas.new(Journal {}, log_size: 3, batch_size: batch_size),
+        Request = Progress {} {
+      var site = Site.new()
+      for call in [Call.join, :write_all(0, 2)] { expect site.call(call) }
+      has_finished = site.call(:write_all(1, size), steps)
+      site.carry_on()
+    }
+
+    steps += 1
+  }
+
+  expect steps > 5
 }
 
 test "a join that's stopped anywhere leaves the other replicas their own copies" {

@@ -181,6 +181,72 @@ test "replicas that join while the log wraps miss nothing" {
   }
 }
 
+// A list's items all have the same number, and no other write's do.
+const list_size = 3
+
+fn checked_write_all(replica: Replica<Journal>, item: Int) {
+  finished = Seen.count()
+  indexes = replica.write_all(List.filled(list_size, item))
+  expect indexes[0] >= finished
+  expect indexes == List.filled_by(list_size, offset => indexes[0] + offset)
+  for index in indexes { expect Seen.add_write(index, item) }
+}
+
+// Single writes have negative items here.
+fn read_whole_lists(replica: Replica<Journal>) -> Size {
+  items = checked_read(replica)
+  for item in items {
+    expect item < 0 or items.count(other => other == item) == list_size
+  }
+
+  items.size
+}
+
+test "lists that race single writes, reads and joins are never seen in part" {
+  (log_size, batch_size, idle_writes) =
+    each((1, 1, some(1)), (4, 1, some(1)), (4, 4, none), (16, 2, none))
+  with Shared = replicas.new(Journal {}, log_size, 3, idle_writes, batch_size),
+      Seen = Sightings {} {
+    joined = List.filled_by(2, _ => replicas.join<Journal>())
+    simulate(only: [], () => cores.each(4, core => {
+      for round in 0..2 {
+        match core {
+          0 | 1 => checked_write_all(joined[core], 2 * core + round)
+          2 => checked_write(joined[round], -1 - round)
+          else => {
+            late = replicas.join<Journal>()
+            _ = read_whole_lists(late)
+            expect late.leave()
+          }
+        }
+
+        _ = read_whole_lists(joined[(core + round) % 2])
+      }
+    }))
+
+    for replica in joined { expect read_whole_lists(replica) == 4 * list_size + 2 }
+  }
+}
+
+test "lists that race a leave each return all their outcomes, or happen nowhere" {
+  (log_size, idle_writes) = each((2, none), (4, some(1)), (16, none))
+  with Shared = replicas.new(Journal {}, log_size, 2, idle_writes), Seen = Sightings {} {
+    (a, b) = (replicas.join<Journal>(), replicas.join<Journal>())
+    counts = simulate(only: [], () => cores.map([0, 1, 2, 3], core => {
+      if core == 3 { return checked_leave(a) }
+      for count in 0..2 {
+        checked_write_all(a, 2 * core + count) catch HasLeft(_) { return count }
+      }
+
+      2
+    }))
+
+    for replica in [b, replicas.join<Journal>()] {
+      expect read_whole_lists(replica) == counts[..3].sum() * list_size
+    }
+  }
+}
+
 // Writes until the replica has left, or `most` times. Returns how many of the writes returned.
 fn write_until_left(replica: Replica<Journal>, first_item: Int, most: Int) -> Int {
   for count in 0..most {

@@ -15,10 +15,19 @@ fn Comparison.look_up(edit self, replica: Replica<Routes>) {
   expect replica.read(path) == @plain.find(path)
 }
 
-fn Comparison.change(edit self, replica: Replica<Routes>) {
+fn Comparison.draw_change(edit self) -> Change {
   path = path_of(@rng.below(@paths))
-  change: Change = if @rng.below(4) == 0 { :remove(path) } else { :set(path, @rng.below(1000)) }
+  if @rng.below(4) == 0 { :remove(path) } else { :set(path, @rng.below(1000)) }
+}
+
+fn Comparison.change(edit self, replica: Replica<Routes>) {
+  change = @draw_change()
   expect replica.write(change) == @plain.change(change)
+}
+
+fn Comparison.change_as_one(edit self, replica: Replica<Routes>, count: Size) {
+  changes = List.filled_by(count, _ => @draw_change())
+  expect replica.write_all(changes) == changes.map(change => @plain.change(change))
 }
 
 // Two replicas are busy, and the rest are used once in a while or only at the end.
@@ -37,6 +46,7 @@ fn compare(seed: Int, paths: Size, log_size: Int, rounds: Int, lookups: Int) {
       is_deploy = comparison.rng.below(30) == 0
       changes = if is_deploy { 3 * log_size } else { comparison.rng.below(3) }
       for _ in 0..changes { comparison.change(replica) }
+      if comparison.rng.below(3) == 0 { comparison.change_as_one(replica, changes) }
       if round % 40 == 39 { joined.push(replicas.join<Routes>()) }
     }
 
