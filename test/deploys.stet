@@ -1,7 +1,8 @@
-// Lists of writes on real threads, and under real limits.
+// Lists of writes on real threads, under real limits, and at the size of a whole table.
 
 import cores
 import replicas { HasLeft, Replica, Shared, Structure }
+import runtime
 import tasks { Limits }
 
 data Table { pages: Map<Text, Int> = Map() }
@@ -154,9 +155,67 @@ fn stop_lists() {
   }
 }
 
+// Wherever a limit stops a long list, the report says whether it happened. Requests with little
+// memory then get past it, though they have to apply it for replicas that are idle.
+fn stop_a_long_list(limits: Limits) {
+  size = 500_000
+  list = List.filled(size, 1)
+  with Shared = replicas.new(Counter {}, log_size: 4) {
+    [a, b] = two_counters()
+    var count = 0
+    for _ in 0..5 {
+      has_happened = tasks.isolated(
+        limits,
+        () => a.write_all(list).size == size,
+      ) catch tasks.StopReport(report) {
+        if report.reason is not :cpu | :memory {
+          panic("a request was stopped, but not by a limit")
+        }
+
+        report.had_side_effect
+      }
+
+      if has_happened { count += size }
+      for _ in 0..5 {
+        count += 1
+        outcome = tasks.isolated(Limits { memory: 1 << 20 }, () => b.write(1))
+        if outcome != count { panic("a stop's report is wrong about its list") }
+      }
+    }
+
+    if a.read(true) != count { panic("the replicas differ after a stop") }
+  }
+}
+
+// The runtime's figure can be 10 ms old.
+fn memory_in_use() -> Int {
+  _ = tasks.sleep(20ms)
+  runtime.read(:resident) else panic("the runtime doesn't know its memory")
+}
+
+// This has to run first, or it could reuse the memory that another scene had freed.
+fn deploy_whole_tables(routes: Size, deploys: Size) {
+  with Shared = replicas.new(Table {}) {
+    (a, idle) = (join(), join())
+    var early_memory = 0
+    for page in 1..=deploys {
+      if a.write_all(deploy_of(routes, page)).last() != routes { panic("a wrong outcome") }
+      if page == 3 { early_memory = memory_in_use() }
+    }
+
+    if memory_in_use() >= 2 * early_memory { panic("the log keeps too many lists") }
+    for replica in [idle, join()] {
+      if read_deploy(replica, routes) != deploys { panic("a deploy was lost") }
+    }
+  }
+}
+
 fn main() {
+  deploy_whole_tables(routes: 200_000, deploys: 30)
   read_during_deploys()
   mix_lists_and_single_writes()
   for round in 0..100 { leave_under_lists(writes_first: 30 * round) }
   stop_lists()
+  for megabytes in 1..=10 { stop_a_long_list(Limits { memory: megabytes << 20 }) }
+  stop_a_long_list(Limits { cpu: :total(1ms) })
 }
