@@ -1,17 +1,24 @@
-// Proves that the real `join`, `read`, `write` and `leave` only take a step once they've learned
-// the facts that proved.stet requires for it. Nothing here is run. The rules hold whatever each
-// step returns, and so whatever other threads do, and they hold of a call that's stopped partway.
+// Proves that the real `join`, `read`, `write`, `write_all` and `leave` only take a step once
+// they've learned the facts that proved.stet requires for it. Nothing here is run. The rules hold
+// whatever each step returns, and so whatever other threads do, and they hold of a call that's
+// stopped partway.
 //
 // Nothing checks that a rule here matches the `proved require` there, so change them together.
 
 import ./identity { Identity }
 import ./locks { SharedLog, Slots }
 import ./notices { Notices }
+import ./replayer { OneOrList }
 import ./replicas { Replica }
 import ./spare { Spare, spare_number }
 import ./structure { Structure }
 
-pub type Call<S: Structure> = join(Bool) | read(S.Query) | write(S.Write) | leave
+pub type Call<S: Structure> =
+  | join(Bool)
+  | read(S.Query)
+  | write(S.Write)
+  | write_all(List<S.Write>)
+  | leave
 
 // `handle` came from a join, so once its key has matched, its replica is known to have joined.
 pub fn any_call<S: Structure>(handle: Replica<S>, call: Call<S>) {
@@ -175,6 +182,7 @@ pub fn any_call<S: Structure>(handle: Replica<S>, call: Call<S>) {
     :join(temporary) => _ = replicas.join<S>(temporary)
     :read(query) => _ = handle.read(query)
     :write(write) => _ = handle.write(write)
+    :write_all(writes) => _ = handle.write_all(writes)
     :leave => _ = handle.leave()
   }
 }
@@ -225,20 +233,33 @@ pub fn any_join<S: Structure>(temporary: Bool) -> Replica<S> {
   replicas.join<S>(temporary)
 }
 
-pub fn any_write<S: Structure>(handle: Replica<S>, write: S.Write) -> S.Outcome {
+// This is a call of `write` or of `write_all`.
+pub fn any_write<S: Structure>(
+  handle: Replica<S>,
+  writes: OneOrList<S.Write>,
+) -> OneOrList<S.Outcome> {
+  spec is_empty = writes is :list(list) and list.size == 0
+
   // It's the one step that needs no Replica, so any_call's rules would let a stray's write take it.
   claim never uses SharedLog.add_replica
   claim never uses SharedLog.add_leaver
 
-  // The caller's write goes in the log once at most, wherever the call is stopped.
+  // The caller's writes go in the log as one entry, and once at most, wherever the call is stopped.
   claim before SharedLog<S>.append(entry, _, _) {
-    entry.writes.value is :one(logged)
-      and identical(logged, write)
-      and not SharedLog<S>.append returned :added(_, _)
+    identical(entry.writes.value, writes) and not SharedLog<S>.append returned :added(_, _)
   }
 
-  claim if succeeds {
-    last Slots<S>.replay_and_collect returned (:one(outcome), _) and identical(outcome, result)
+  claim if succeeds and not is_empty {
+    last Slots<S>.replay_and_collect returned (outcome, _) and identical(outcome, result)
+  }
+
+  // An empty list only asks whether its replica has left.
+  claim if is_empty {
+    Slots<S>.applied_unless_left(handle.number) called
+      and SharedLog<S>.append never called
+      and Slots<S>.is_frozen never called
+      and Spare<S>.applied never called
+      and (fails or (result is :list(outcomes) and outcomes.size == 0))
   }
 
   // It does nothing until its slot has let it in, and doesn't fail once its write is in the log.
@@ -268,7 +289,10 @@ pub fn any_write<S: Structure>(handle: Replica<S>, write: S.Write) -> S.Outcome 
       or SharedLog<S>.close(replica) returned some(end)
   }
 
-  handle.write(write)
+  match writes {
+    :one(write) => :one(handle.write(write))
+    :list(list) => :list(handle.write_all(list))
+  }
 }
 
 pub fn any_read<S: Structure>(handle: Replica<S>, query: S.Query) -> S.Answer {

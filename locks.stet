@@ -418,7 +418,13 @@ pub Slot<S> is Slots<S> {
   ) -> (OneOrList<S.Outcome>, Bool) {
     @idle_writes = 0
     edit replayer = @replayer else panic("a replica lost a copy that it had to keep")
-    outcome = replayer.replay_and_collect(replica, batch) else panic("a write lost its outcome")
+    if replayer.applied >= batch.end() {
+      outcome = replayer.collect(batch.end() - 1) else panic("a write lost its outcome")
+      return (outcome, @is_former(replica))
+    }
+
+    outcome = replayer.replay_own(replica, batch)
+    replayer.forget_stopped_writers()
     (outcome, @is_former(replica))
   }
 

@@ -92,6 +92,12 @@ pub fn Log.append(edit self, take entry: T) -> Laggard? {
 
 // Appends up to `most` copies of an entry, and returns how many there was room for.
 pub fn Log.pad(edit self, blank: T, most: Size) -> Size {
+  claim result <= most and @tail == old @tail + result and identical(@reported, old @reported)
+  claim identical(@history[..old @tail], old @history)
+  claim every position in old @tail..@tail { identical(@history[position], blank) }
+  claim result > 0 or identical(self, old self)
+  claim result == most or any _, applied in @reported { @tail - applied >= @capacity }
+
   for count in 0..most {
     if @append(blank) is not none { return count }
   }

@@ -70,3 +70,34 @@ fn plain_write<S: Structure>(before: S, write: S.Write) -> (S, S.Outcome)? {
 }
 
 fn plain_read<S: Structure>(structure: S, query: S.Query) -> S.Answer? { structure.answer(query) }
+
+// Every write in the entries, one after another.
+spec fn writes_in<S: Structure>(entries: [Entry<S.Write>]) -> [S.Write] {
+  last = entries.last() else return []
+  earlier = writes_in<S>(entries[..entries.size - 1])
+  match last.writes.value {
+    :one(write) => earlier + [write]
+    :list(writes) => earlier + writes
+  }
+}
+
+// A read only ever sees whole entries. So it sees every write of the lists that are among them, in
+// order and with no other between, and nothing of any later list.
+pub proof fn a_list_is_its_writes_in_a_row<S: Structure>(initial: S, entries: [Entry<S.Write>]) {
+  claim identical(state_after(initial, entries), after_writes(initial, writes_in<S>(entries)))
+
+  last = entries.last() else return
+  earlier = entries[..entries.size - 1]
+  a_list_is_its_writes_in_a_row(initial, earlier)
+  if last.writes.value is :list(writes) { writes_add_up(initial, writes_in<S>(earlier), writes) }
+}
+
+proof fn writes_add_up<S: Structure>(initial: S, first: [S.Write], second: [S.Write]) {
+  claim if after_writes(initial, first) is some(between) {
+    identical(after_writes(initial, first + second), after_writes(between, second))
+  } else {
+    after_writes(initial, first + second) is none
+  }
+
+  if second.size > 0 { writes_add_up(initial, first, second[..second.size - 1]) }
+}

@@ -11,7 +11,7 @@ import ./locks { Attempt, LockedLog, SharedLog, Slot, Slots }
 import ./log { Batch, Capacity }
 import ./notices { Advice, Notice }
 import ./past { Past }
-import ./replayer { Entry, OneOrList, Snapshot }
+import ./replayer { Entry, OneOrList, Snapshot, nobody }
 import ./replicas
 import ./roster { Chore, place_of }
 import ./spare { LockedSpare, spare_number }
@@ -93,8 +93,9 @@ pub type System<S: Structure> {
   // replica that has left doesn't go until then.
   claim every position in @collected { position < @tail() }
   claim every position, entry in @log.log.history {
-    @is_replica(entry.origin)
-      and (@collected.has(position) or @keeps_outcome(entry.origin, position))
+    is_blank<S>(entry)
+      or (@is_replica(entry.origin)
+        and (@collected.has(position) or @keeps_outcome(entry.origin, position)))
   }
 
   // A replica has every finished write or has been told of it, unless it's still joining.
@@ -123,6 +124,10 @@ spec fn System.keeps_facts_of(self, before: System<S>) -> Bool {
   every fact: Fact<S> {
     if before.holds(fact) { @holds(fact) }
   }
+}
+
+spec fn is_blank<S: Structure>(entry: Entry<S.Write>) -> Bool {
+  entry.origin == nobody and entry.writes.value is :list(writes) and writes.size == 0
 }
 
 spec fn System.keeps_outcome(self, replica: Int, position: Int) -> Bool {
@@ -397,6 +402,12 @@ pub fn System.append(
       and @holds(:wrote(entry.origin, @tail() - 1))
       and not @collected.has(@tail() - 1)
       and @holds(:added_after(numbers, @tail()))
+  } else if succeeds and result is :padded(left) {
+    // Blanks hold no writes, and the writer gets closer to its own entry.
+    (old self).tail() < @tail() <= (old self).tail() + @log.batch_size
+      and @tail() - (old self).tail() + left == min(blanks, @log.log.capacity - 1)
+      and identical(@log.log.history[..(old self).tail()], old @log.log.history)
+      and every position in (old self).tail()..@tail() { is_blank<S>(@log.log.history[position]) }
   } else {
     identical(@log.log.history, old @log.log.history)
   }

@@ -3,7 +3,7 @@
 
 import tasks
 import ./log { Batch }
-import ./past { Past }
+import ./past { Past, after_writes, are_outcomes_of }
 import ./structure { Structure }
 
 // One call's writes, or their outcomes. A single write has its own case, so that it needs no list.
@@ -67,13 +67,13 @@ pub type Replayer<S: Structure> {
   }
 
   // Sharing, thawing and collecting an outcome change nothing that a read could see.
-  claim every pub method except [replay] { identical(@past, old @past) }
+  claim every pub method except [replay, replay_own] { identical(@past, old @past) }
 
   // Once the structure is its own, only a snapshot can share it again.
   claim every pub method except [snapshot] { @frozen is none or old @frozen is not none }
 
-  // An outcome stays until it's collected or abandoned, which only those two methods may do.
-  claim every pub method except [collect, owes_outcome] {
+  // An outcome stays until it's collected or abandoned, which only these methods may do.
+  claim every pub method except [collect, owes_outcome, forget_stopped_writers] {
     @abandoned == old @abandoned and every position, _ in old @outcomes { @has_outcome(position) }
   }
 
@@ -123,26 +123,43 @@ pub fn Replayer.replay(edit self, replica: Size, batch: Batch<Entry<S.Write>>) {
   @replay_first(batch.entries.size, replica, batch)
 }
 
-// Replays a batch that ends with the caller's own entry, and returns that one's outcome. Storing
-// an outcome is slow, so this one is only stored if another thread applied it.
-pub fn Replayer.replay_and_collect(
+// Replays a batch whose last entry is the caller's own, and hasn't been applied yet. That one's
+// outcome is returned and not stored, which is quicker.
+pub fn Replayer.replay_own(
   edit self,
   replica: Size,
   batch: Batch<Entry<S.Write>>,
-) -> OneOrList<S.Outcome>? {
-  if @applied >= batch.end() { return @collect(batch.end() - 1) }
+) -> OneOrList<S.Outcome> {
+  require batch.start <= @applied < batch.end()
+  claim identical(@past, (old @past).then(batch.entries[old @applied - batch.start..]))
+  claim @past.is_outcome(@applied - 1, result)
+  claim every position in old @applied..@applied - 1 {
+    @has_outcome(position) == (@past.entries[position].origin == replica)
+  }
+
   last = batch.entries.size - 1
   @replay_first(last, replica, batch)
-  if not @outcomes.is_empty() { @forget_stopped_writers() }
   @apply(batch.entries[last], is_own: true)
 }
 
 fn Replayer.replay_first(edit self, count: Size, replica: Size, batch: Batch<Entry<S.Write>>) {
+  spec lacking = batch.entries[min(old @applied - batch.start, count)..count]
+
+  require batch.start <= @applied, count <= batch.entries.size
+  claim @applied == max(old @applied, batch.start + count)
+  claim identical(@past, (old @past).then(lacking))
+  claim @abandoned == old @abandoned and (@frozen is none or old @frozen is not none)
+  claim every position, _ in old @outcomes { @has_outcome(position) }
+  claim every position in old @applied..@applied {
+    @has_outcome(position) == (@past.entries[position].origin == replica)
+  }
+
   while @applied < batch.start + count {
     invariant old @applied <= @applied <= max(old @applied, batch.start + count)
     invariant every position, _ in old @outcomes { @has_outcome(position) }
     invariant every position in old @applied..@applied {
-      @has_outcome(position) == (batch.entries[position - batch.start].origin == replica)
+      batch.entries.get(position - batch.start) is some(entry)
+        and @has_outcome(position) == (entry.origin == replica)
     }
 
     entry = batch.entries[@applied - batch.start]
@@ -156,6 +173,10 @@ fn Replayer.replay_first(edit self, count: Size, replica: Size, batch: Batch<Ent
 
 // This is inline to keep a single write quick.
 inline fn Replayer.apply(edit self, entry: Entry<S.Write>, is_own: Bool) -> OneOrList<S.Outcome> {
+  claim @applied == old @applied + 1 and identical(@past, (old @past).then([entry]))
+  claim if is_own { @past.is_outcome(old @applied, result) }
+  claim identical(@outcomes, old @outcomes) and @abandoned == old @abandoned and @frozen is none
+
   @thaw()
   edit structure = @own else no_structure()
   outcome: OneOrList<S.Outcome> = match entry.writes.value {
@@ -174,8 +195,14 @@ fn apply_list<S: Structure>(
   writes: [S.Write],
   keeps_outcomes: Bool,
 ) -> List<S.Outcome> {
+  claim identical(some(structure), after_writes(old structure, writes))
+  claim if keeps_outcomes { are_outcomes_of(old structure, writes, result) }
+
   var outcomes = List<S.Outcome>()
-  for write in writes {
+  for at, write in writes {
+    invariant identical(some(structure), after_writes(old structure, writes[..at]))
+    invariant if keeps_outcomes { are_outcomes_of(old structure, writes[..at], outcomes) }
+
     outcome = structure.apply(write)
     if keeps_outcomes { outcomes.push(outcome) }
   }
@@ -198,7 +225,7 @@ pub fn Replayer.collect(edit self, position: Size) -> OneOrList<S.Outcome>? {
   claim @abandons_only_stopped(old self)
 
   found = try @outcomes.swap_remove(position)
-  if not @outcomes.is_empty() { @forget_stopped_writers() }
+  @forget_stopped_writers()
   found.outcome
 }
 
@@ -213,9 +240,11 @@ pub fn Replayer.owes_outcome(edit self) -> Bool {
 }
 
 // A request that was stopped partway through a write will never come for its outcome.
-fn Replayer.forget_stopped_writers(edit self) {
+pub fn Replayer.forget_stopped_writers(edit self) {
   claim identical(@past, old @past) and @abandons_only_stopped(old self)
   claim every position: Size { @has_kept(old self, position) }
+
+  if @outcomes.is_empty() { return }
 
   var stopped = List<Size>()
   for position, waiting in @outcomes {

@@ -59,11 +59,9 @@ test "a list is applied whole and in order, and only its own replica keeps the o
   expect replayer.collect(1) is none
 }
 
-test "a writer gets its outcome whoever applied its entry, and leaves only running writers' behind" {
-  abandoned = tasks.isolated(() => batch(0, 1))
+test "a writer who applies its own entry gets the outcome at once, and the others' are kept" {
   var replayer = Replayer.new(Journal {})
-  replayer.replay(0, abandoned)
-  replayer.replay(0, batch(1, each(1..=5)))
-  expect replayer.replay_and_collect(0, batch(1, 5)) == :one(4)
-  expect replayer.outcomes.keys() == [2] and replayer.answer(0) == [10, 11, 12, 13, 14]
+  replayer.replay(0, batch(0, each(0..5)))
+  expect replayer.replay_own(0, batch(0, 5)) == :one(4)
+  expect replayer.outcomes.keys() == [0, 2] and replayer.answer(0) == [10, 11, 12, 13, 14]
 }
