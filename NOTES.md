@@ -29,6 +29,7 @@ None.
 ## Other rules
 - The rules above about a write hold for a list from `write_all` too. An empty list is no write: it only checks its replica, and is no side effect.
 - A list may be longer than the log. It counts toward `log_size`, `batch_size` and `idle_writes` as its writes would, but never for more than one whole log, and it's never split between batches.
+- A list that's stopped or refused before it's logged may still have taken up room in the log, and so have had idle replicas helped.
 - A replica that's helped is taken one batch further, if it has a copy and keeps it. One with no copy counts as being where the spare last reported. Of several that are equally far behind, the spare is helped first, and then the one that joined first.
 - A replica keeps its copy, however idle, while a writer is still due an outcome from it. If it has left, it keeps its place until then too.
 - If a limit stops a request in the middle of a write or a list, all of that happens on every replica or on none. If it happens, some replicas may not show it until the next write.

@@ -32,6 +32,11 @@ fn main() {
       _ = routes.leave()
     })
 
+    // This is a deploy. No read finds the shop without its cart.
+    site = replicas.join<Routes>()
+    counts = site.write_all([Route { path: "/shop", page: 10 }, Route { path: "/cart", page: 11 }])
+    Console.print("there are now {counts[1]} routes")
+
     // This job's replica leaves by itself, even if the job panics or meets a limit.
     found = tasks.isolated(() => replicas.join<Routes>(temporary: true).read("/page/3"))
     if found is some(page) { Console.print("found page {page}") }
@@ -55,6 +60,7 @@ test "one replica sees another's write" {
 | `join<S>(temporary = false)` | Adds a replica, from any thread at any time, or fails with `TooManyReplicas` if there are `max_replicas` already. It takes as long as a copy of the structure does. Threads that use the same replica are a group. |
 | `replica.read(query)` | Returns what your `answer` does, or fails with `HasLeft`. |
 | `replica.write(write)` | Returns what your `apply` did for this write, or fails with `HasLeft` and does nothing. |
+| `replica.write_all(writes)` | Makes a list of writes as one, and returns their outcomes in order, or fails with `HasLeft` and does none of them. |
 | `replica.leave()` | Removes the replica, from any thread. Returns false if it had left already. |
 
 For several kinds of write or query, use a variant, as demo/ does. Build that with `stet build demo/main.stet -o tmp/demo`.
@@ -67,6 +73,16 @@ For several kinds of write or query, use a variant, as demo/ does. Build that wi
 - **The log keeps its last `log_size` writes,** even once every replica has applied them. If writes are large, make it short. They count toward the memory limit of a `tasks.isolated` call that made them.
 - **Give slow reads a replica of their own.** They never hold up another replica's reads, but where they're mixed with quick ones, any group's writer may have to wait for one.
 - **Keep `max_replicas` at 128 or less if you can.** Past that, Stet may give two replicas the same lock, and then a slow read on one can hold up the other's.
+
+### Several writes as one
+`write_all` takes a list of your structure's ordinary writes, of any length. What's said of a write elsewhere on this page goes for a list too.
+- **They happen in order, with no other write between them.** Each outcome is what `write` would have returned at that point.
+- **Every read sees all of the list or none of it,** on every replica. Two reads can fall on either side of a list, so ask for pages that have to match in one query.
+- **Nothing is undone.** If your `apply` refuses one write by its outcome, the others still happen.
+- **If its request is stopped, all of it happens or none,** and the report's `had_side_effect` says which.
+- **An empty list** returns an empty list and is no side effect. It still fails with `HasLeft` on a replica that has left.
+- **A replica's reads wait while it applies a list,** which is one step that no limit interrupts. The write that later pushes a list out of the log frees it, and calls that need the log wait for that.
+- **A list counts as its writes would** toward `log_size`, `batch_size` and `idle_writes`, up to one whole log. Since it's never split, the log or a batch can be over by one list for each thread that's writing one.
 
 ### Leaving
 A replica lasts until it leaves, or the `with` block ends. Any may leave, even the last, and any number may come and go.
@@ -81,8 +97,8 @@ There's one copy for each replica, however idle, and one *spare* that nobody rea
 | Call | Does it wait for a copy? |
 |-|-|
 | `join` | Yes. It makes one, and joins that overlap take turns. |
-| `read` | No, even if it's a new or long-idle replica's first. At most it replays one log of writes. |
-| `write` | Only if the log fills while one is made. A join first makes room for `log_size` writes, so choose a size that outlasts a copy. On a full log, it may also have to free a copy that an ended request left. |
+| `read` | No, even if it's a new or long-idle replica's first. At most it replays one log of writes, in which a list is never split. |
+| `write`, `write_all` | Only if the log fills while one is made. A join first makes room for `log_size` writes, so choose a size that outlasts a copy. On a full log, it may also have to free a copy that an ended request left. |
 | `leave` | No. It frees one, with no lock held. |
 
 - **To save memory on idle replicas, pass `idle_writes`.** A replica then gives up its copy once it's a whole log behind and has been helped through that many more writes. Its next calls wait for a new one, as a join would, but no other replica's reads do. Each time, that replica gets twice as long.
@@ -92,6 +108,7 @@ There's one copy for each replica, however idle, and one *spare* that nobody rea
 - **A read** looks at its replica's *notice*, which says how much of the log it has to see, and then queries the replica. Both locks belong to its group. Only a replica that's behind its notice visits the log, and it replays up to there and no further.
 - **A quiet replica subscribes,** once a few reads in a row have found no new write. Its reads then skip the notice and take one lock, in shared mode, until the next writer alerts it. If writers have had to queue to do that, it goes without subscribing for a while.
 - **A write** appends to the log, raises the other replicas' notices, alerts any that have subscribed, and replays its own replica up to that entry. So it costs more for each replica that there is, and nothing for those that have gone.
+- **A list** is one entry, so a replica applies all of it under one hold of its lock. Its writer first appends a *blank* entry for each of its other writes, up to a whole log. Otherwise the log could keep `log_size` whole deploys, and a read might have to replay them all.
 - **If the log is full,** the writer catches up the furthest-behind replica itself, or frees its copy if `idle_writes` says to. The spare is helped in the same way, so it costs writers what an idle replica does. A thread only ever waits for a lock, and never for an idle or stopped thread.
 - **Catching up goes a batch at a time,** of at most `batch_size` entries. So a request needs little memory however long the log is, and one that's stopped leaves less for the next to do.
 - **A join** catches the spare up, and puts a frozen snapshot of it in the new replica. The spare then makes itself a new copy, under its own lock alone, and the replica keeps the old one. A replica that gave up its copy gets another in the same way.
@@ -116,6 +133,8 @@ test/waits.stet has 2,000,000 routes, and one copy of those takes about 75 ms. W
 
 With 200,000 routes, two replicas needed 61 MB, and 100 more took that to 1,684 MB. Once those had left, a write was as quick as before they came, and within three seconds the process was back to 61 MB.
 
+With two replicas, a deploy of 20,000 routes took 1.6 ms as a list and 4 ms as single writes. After 1,000 of those lists, the process needed 10 MB, and an idle replica's read took 0.3 ms. A deploy of 2,000,000 routes took 0.6 s, and held up a replica's next read for 0.2 s.
+
 bench/main.stet compares replicas with one lock, in millions of calls a second.
 
 | Routes | Load | One lock | 2 cores a replica | 1 core a replica |
@@ -134,7 +153,10 @@ These are proved for any structure, any size of log, any number of threads and o
 - **A read sees every write that finished before it began.** Its answer is what one plain structure would give after the log's first writes, and no replica goes backward. That covers a replica that subscribes, joins late or gave up its copy.
 - **Every replica applies the same writes in the same order, once each,** counting those in the snapshot that it starts from. A call of `write` logs its write at most once, so one that's stopped is in that order for every replica or for none.
 - **A writer gets the outcome of its own write,** whichever thread applied it. Its replica keeps its copy, and the outcome, until then, even if it has left.
-- **No entry is overwritten while a replica needs it.** Reports to the log are true, no batch leaves a gap, and the log never holds more entries than its size. No batch has more than `batch_size`.
+- **No read sees some of a list's writes without the rest.** A list is logged as one entry, a read only sees whole entries, and a list's entry does just what its writes would do one after another. A read that begins after `write_all` has returned sees it.
+- **A list happens nowhere, or once on every replica that stays,** in order and unbroken, even if its call is stopped or its replica leaves. Its writer gets one outcome for each write, which is what a plain structure would return at that point. One that fails with `HasLeft` isn't in the log.
+- **An empty list never reaches the log.** It returns an empty list, unless its replica has left.
+- **No entry is overwritten while a replica needs it.** Reports to the log are true, no batch leaves a gap, and the log never holds more entries than its size. No batch has more entries than `batch_size`.
 - **The log only counts as full when some replica's report is a whole log behind.** A writer only helps the spare or another replica along if it's still at that report, and none was further behind when the log was found full. Getting a copy also moves the spare, and a replica that has left is taken as far as its own last write.
 - **A replica has a copy of its own from when `join` returns.** Until it leaves, it only gives that up if you passed `idle_writes`.
 - **A read on a replica with its own copy stays away from the spare,** and never changes the log. It only visits the log if it's behind its notice, and replays no further than that said.
@@ -146,7 +168,7 @@ These are proved for any structure, any size of log, any number of threads and o
 - **A join is only refused if every place is taken.** Its replica has a number that no other has had, and a slot as good as new, also as to `idle_writes`.
 - **A replica never leaves by itself while the request that joined it is running,** and never at all once an ordinary join has returned.
 
-The proof has two halves. proved.stet takes the real steps of the log, the spare, the slots and the notices in any order, where each step requires certain facts that an earlier one taught. call_order.stet proves that the real `join`, `read`, `write` and `leave` learn those facts first. past.stet has the plain structure that copies are compared with.
+The proof has two halves. proved.stet takes the real steps of the log, the spare, the slots and the notices in any order, where each step requires certain facts that an earlier one taught. call_order.stet proves that the real `join`, `read`, `write`, `write_all` and `leave` learn those facts first. past.stet has the plain structure that copies are compared with.
 
 **Where the proofs stop**
 - That the two halves' conditions match was checked by reading. So was that only a write's own thread collects its outcome.
@@ -156,12 +178,13 @@ The proof has two halves. proved.stet takes the real steps of the log, the spare
 - They assume that you leave the fields of what `new` returns alone. Stet needs those to be `pub`.
 - They don't say that a call ever returns. That's only tested, and so is that an idle replica never stops the writers.
 
-**Checked at run time.** The code still checks for a gap in a batch, and for a lost copy or outcome. Any of those would end the process, and so would a count of writes or joins that overflowed. A join checks that its replica hasn't left before it returns. Every call checks that its Replica joined this `with` block, and is proved to take no lock until it has. A stray one ends only its request.
+**Checked at run time.** The code still checks for a gap in a batch, and for a lost copy or outcome. Any of those would end the process, and so would a count of writes or joins that overflowed. `write` checks that it got one outcome, and `write_all` that it got a list. A join checks that its replica hasn't left before it returns. Every call checks that its Replica joined this `with` block, and is proved to take no lock until it has. A stray one ends only its request.
 
 **Only tested**
 - When a replica subscribes, pauses or gives up its copy. The proofs only say that doing so loses nothing.
+- That a list has as many blanks as it should, and so how many writes the log and a batch can hold. replicas.tests counts them, and test/deploys.stet measures memory.
 - That a temporary replica, a stopped join, a stopped `leave` or a last running write does give its place back, and in time. tests/leaving.tests and stops.tests check those deadlines.
 - That a copy is freed with no lock held, that memory doesn't grow as replicas come and go, and that writes are as quick afterward. test/waits.stet and test/turnover.stet measure those.
 - That copying only happens under the spare's lock, since a proof can't see what Stet copies, and that a write doesn't wait for it while the log has room. test/waits.stet times both.
-- That the others carry on after a stop, and that its report says whether its write happened. stops.tests stops a write, a read, a join and a leave at each step. test/limits.stet has real limits on CPU time and memory stop them, including while a copy is made, and has requests with little memory get through a long log.
-- The whole package together. The tests compare generated steps with a plain list and a plain table of routes, and simulate up to six threads in many orders. test/stress.stet runs eight real ones.
+- That the others carry on after a stop, and that its report says whether its write or list happened. stops.tests stops a write, a list, a read, a join and a leave at each step. test/limits.stet has real limits on CPU time and memory stop them, including while a copy is made, and has requests with little memory get through a long log. test/deploys.stet does the same for lists.
+- The whole package together. The tests compare generated steps with a plain list and a plain table of routes, and simulate up to six threads in many orders. test/stress.stet runs eight real ones, and test/deploys.stet races lists against reads, joins and a leave.

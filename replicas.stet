@@ -106,7 +106,7 @@ TooManyReplicas is Shown {
   }
 }
 
-// A read or a write that fails with this has done nothing.
+// A read, a write or a list of writes that fails with this has done nothing.
 pub data HasLeft {}
 
 HasLeft is Shown {
@@ -185,7 +185,7 @@ pub fn Replica.write_all(self, take writes: List<S.Write>) -> List<S.Outcome> fa
   outcomes
 }
 
-// This is inline to keep a single write quick.
+// Takes the steps of `write` and `write_all`. It's inline to keep a single write quick.
 inline fn Replica.submit(self, take writes: OneOrList<S.Write>) -> OneOrList<S.Outcome> {
   // A list is one entry, with a blank before it for each of its other writes. Otherwise the log
   // could keep `log_size` whole lists, and a read might have to replay them all.

@@ -10,7 +10,9 @@ const posts_per_thread = 1000
 fn main() {
   with replicas.Shared = replicas.new(Routes.new(), log_size: 64) {
     groups = [replicas.join<Routes>(), replicas.join<Routes>()]
-    _ = groups[0].write(:set("/blog", 1))
+
+    // No read finds one of a deploy's routes without the others.
+    _ = groups[0].write_all([:set("/blog", 1), :set("/about", 2)])
 
     cores.each(5, thread => {
       replica = if thread < 4 { groups[thread / 2] } else { replicas.join<Routes>() }
