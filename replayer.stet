@@ -156,7 +156,6 @@ fn Replayer.replay_first(edit self, count: Size, replica: Size, batch: Batch<Ent
 
   while @applied < batch.start + count {
     invariant old @applied <= @applied <= max(old @applied, batch.start + count)
-    invariant every position, _ in old @outcomes { @has_outcome(position) }
     invariant every position in old @applied..@applied {
       batch.entries.get(position - batch.start) is some(entry)
         and @has_outcome(position) == (entry.origin == replica)
@@ -201,6 +200,8 @@ fn apply_list<S: Structure>(
   var outcomes = List<S.Outcome>()
   for at, write in writes {
     invariant identical(some(structure), after_writes(old structure, writes[..at]))
+
+    // Each outcome so far is what its write would have returned by itself.
     invariant if keeps_outcomes { are_outcomes_of(old structure, writes[..at], outcomes) }
 
     outcome = structure.apply(write)
