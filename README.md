@@ -150,29 +150,30 @@ Stet's own lock already lets readers run side by side, so measure before you swi
 
 ## What's proved, and what's tested
 These are proved for any structure, any size of log, any number of threads and of replicas that come and go, and any order of their steps, even if some threads stop for good partway:
-- **A read sees every write that finished before it began.** Its answer is what one plain structure would give after the log's first writes, and no replica goes backward. That covers a replica that subscribes, joins late or gave up its copy.
-- **Every replica applies the same writes in the same order, once each,** counting those in the snapshot that it starts from. A call of `write` logs its write at most once, so one that's stopped is in that order for every replica or for none.
+- **A read sees every write that finished before it began.** Its answer is what one plain structure would give after all the writes up to some point in the log, and no replica goes backward. That covers a replica that subscribes, joins late or gave up its copy.
+- **Every replica applies the same writes in the same order, once each,** counting those already in the copy that it starts from. A write that's stopped is in that order for every replica or for none.
 - **A writer gets the outcome of its own write,** whichever thread applied it. Its replica keeps its copy, and the outcome, until then, even if it has left.
-- **No read sees some of a list's writes without the rest.** A list is logged as one entry, a read only sees whole entries, and a list's entry does just what its writes would do one after another. A read that begins after `write_all` has returned sees it.
+- **No read sees some of a list's writes without the rest.** A list does just what its writes would do one after another, and a read that begins after `write_all` has returned sees all of it.
 - **A list happens nowhere, or once on every replica that stays,** in order and unbroken, even if its call is stopped or its replica leaves. Its writer gets one outcome for each write, which is what a plain structure would return at that point. One that fails with `HasLeft` isn't in the log.
 - **An empty list never reaches the log.** It returns an empty list, unless its replica has left.
-- **No entry is overwritten while a replica needs it.** Reports to the log are true, no batch leaves a gap, and the log never holds more entries than its size. No batch has more entries than `batch_size`.
-- **The log only counts as full when some replica's report is a whole log behind.** A writer only helps the spare or another replica along if it's still at that report, and none was further behind when the log was found full. Getting a copy also moves the spare, and a replica that has left is taken as far as its own last write.
+- **No entry is overwritten while a replica needs it.** The log never holds more than `log_size` entries, nor a batch more than `batch_size`. An entry is one write, one whole list or a blank, so that alone doesn't limit their memory.
+- **When the log is full, the furthest-behind replica is helped first,** counting the spare as one. The log is only full if, as far as it has been told, one of them is a whole log behind. Otherwise a writer only catches up its own replica, the spare if it needs a copy, or a replica that has left, as far as that one's last write.
 - **A replica has a copy of its own from when `join` returns.** Until it leaves, it only gives that up if you passed `idle_writes`.
-- **A read on a replica with its own copy stays away from the spare,** and never changes the log. It only visits the log if it's behind its notice, and replays no further than that said.
+- **A read on a replica with its own copy stays away from the spare,** and never changes the log. It only visits the log if its replica has been told of writes that it lacks, and doesn't chase those that come later.
 - **No read or `leave` takes the lock of any place but its own.** A join only takes another's to finish what a request that has ended, or a replica that has left, still needs done.
-- **Once `leave` has returned, every new read or write on that replica fails.** It's refused at its first step, before it has changed anything. No call is refused on a replica that hasn't left. A late step for a replica that has gone never reads or changes the copy of the one in its place.
+- **Once `leave` has returned, every new read or write on that replica fails.** It's refused at its first step, before it has changed anything. No call is refused on a replica that hasn't left. A call that was still running on it never reads or changes the copy of the one in its place.
 - **A replica leaves in one step, and just one call can take it.** So `leave` returns true at most once, and a stopped one has done that or hasn't. No other replica leaves with it.
 - **Leaving loses no write.** One that fails with `HasLeft` isn't in the log, and one that's in the log doesn't fail.
 - **`leave` gives the place back before it returns,** unless a writer is still due an outcome. The log then keeps nothing for that replica.
-- **A join is only refused if every place is taken.** Its replica has a number that no other has had, and a slot as good as new, also as to `idle_writes`.
-- **A replica never leaves by itself while the request that joined it is running,** and never at all once an ordinary join has returned.
+- **A join is only refused if every place is taken.** Its handle equals no earlier one, and its count toward `idle_writes` starts afresh.
+- **A replica never leaves by itself while the request that joined it is running,** and never at all once an ordinary join has returned. That's proved of the record of who has joined, in roster.stet. The calls in locks.stet that fill in and consult that record are only tested.
 
 The proof has two halves. proved.stet takes the real steps of the log, the spare, the slots and the notices in any order, where each step requires certain facts that an earlier one taught. call_order.stet proves that the real `join`, `read`, `write`, `write_all` and `leave` learn those facts first. past.stet has the plain structure that copies are compared with.
 
 **Where the proofs stop**
-- That the two halves' conditions match was checked by reading. So was that only a write's own thread collects its outcome.
-- They assume that Stet's locks make each step atomic and send it to the right replica.
+- A write or list that's stopped hasn't finished, so no read has to see it yet. Even if its report says that it happened, any replica, its own included, may go on showing the old state until the next write.
+- Two things were only checked by reading: that the two halves' conditions match, and that only a write's own thread collects its outcome.
+- The proofs assume that Stet's locks make each step atomic and send it to the right replica.
 - An outcome is dropped once its writer's request has ended. Telling whose it is, which request made a join, and whether a request has ended, is only tested.
 - They assume that your `apply` and `answer` return, and that `tasks.Notify.new` never repeats a key.
 - They assume that you leave the fields of what `new` returns alone. Stet needs those to be `pub`.
