@@ -27,3 +27,34 @@ One small bug, in speed. I saw no wrong answer, lost write, half-applied list, l
 - A slow read on the first two and last two of 128 replicas, beside a second structure with 128. It held up no other.
 - An HTTP server on four cores, with 12 kept-alive callers making deploys, reads and temporary joins for 24 s. No call was refused, and memory stayed under 50 MB.
 - The gap that README.md names about freeing a list: with 2,000,000 routes, the slowest write while it left the log took 21 ms.
+
+## 2027-01-08, at 25f8a1b
+Three bugs, of which the first takes a server down. I saw no wrong answer or lost write. The code is the same as in the review above, whose findings still stand. I called it from a separate project, with the default options, on four cores.
+
+### Bug 1: one join that doesn't fit in memory stops every later write, and a whole server
+- **Input.** Set `STET_MEMORY=400M`, and share a table of 2,000,000 routes, `/page/0` and so on. A joins, and the process uses 252 MB. An isolated call does `join(temporary: true).read("/x")`. Then 3,000 isolated calls each set /x through A, and five more try that join.
+- **Right answer.** That join may be stopped, but its copy is freed and the writes go on. NOTES.md's rules 4, 15 and 16 say that a stopped join never stops the writers, and that its copy is freed by the next join. README.md says that "a stop leaves nothing behind for good".
+- **What it did.** The join was stopped, and the process stayed at 374 MB. All 3,000 writes were stopped for memory, though 3,000 before the join had all worked. The five joins were stopped too, and freed nothing. Three seconds later, so were 3,000 more writes. It only recovered once main itself, outside any request, had made a log's worth of writes.
+- **In an HTTP server** with the same table and limit, one request with that join left it unable to answer anything, even a read. Every call was reset or timed out for the minute that I watched, and the process didn't exit, so a supervisor wouldn't restart it.
+- **Its range.** The isolated calls did this at 340, 370 and 400 MB, and not at 430. The server did it at 360, 400 and 410 MB, and not at 420. At 400 MB it did so on four cores too.
+
+### Bug 2: slow reads on a replica of their own hold up another replica's writes, and the reads beside them
+- **Input.** Share that table. A and B join. One thread gives B nothing but scans of the whole table, of about 20 ms each, without a pause. Once a second, another thread runs two tasks, as a server's core would. One makes a single write through A, and the other sleeps 2 ms and then reads one route from A.
+- **Right answer.** Both are quick, as the log is nearly empty. README.md advises giving slow reads a replica of their own, says that they never hold up another replica's reads (as does rule 10), and only warns that a writer may wait "where they're mixed with quick ones".
+- **What it did.** All 20 writes took 188 to 316 ms, which is about ten scans. Each read of A began that late, since its thread was waiting in the write. A write behind one plain lock waited about as long.
+- **Its range.** With queries of 0.3 s, a write took 2.5 s. A write during B's first query took 0.03 ms, and one during its fifth in a row with no write between them waited for it.
+
+### Bug 3: a structure that holds an array costs 128 copies, and some reads copy it
+- **Input.** The structure is `data Flat { pages: [Int; 131072] }`, which is 1 MB. A write adds 1 to one item, and a query returns one. In main, A and B join, A makes 10,000 writes, and B makes 10,000 reads. Last, an isolated call reads A once.
+- **Right answer.** There are three copies (rule 12), and no read makes one (rule 9). Nothing says that a structure can't hold an array.
+- **What it did.** `new` took 130 MB before any replica had joined, and 1,040 MB for an array of 8 MB. Each read and each write took about 190 µs, nearly all of it in copying and filling memory. Without the isolated call at the end, a read took 6 ns.
+- **Its range.** The memory was taken in every program that I measured. With 256 KB, calls from main or from an isolated call took 30 µs, while reads inside `cores.each` or an HTTP handler were quick. With a List in place of the array, neither happened. The compiler's `task-stack` warning advises that, but only if the program has tasks and the array is large, and it names neither cost.
+
+### What else I tried
+- README.md's example, through `stet add` in a new project.
+- bench/main.stet before and after the ticket for lists, twice each. Reads and writes are no slower, within this machine's drift.
+- Writes from `tasks.map`, `race`, `workers`, `cores.map` and `without_blocking` inside a call that then panics. Each report had its side effect, and `backoff.retry` didn't repeat a write made on another core.
+- Lists and temporary replicas on the threads of `cores.with_threads`, with a log of two. No write was lost, and no replica left early.
+- Joins and leaves inside isolated calls, with 2,000,000 routes. They took the same time and memory as in main, even with `memory` at 1 MB.
+- An `apply` that makes `Frozen` values, with up to eight idle replicas. No request with 1 MB was stopped for what it replayed for them.
+- A slow read on each place in turn, after 500 replicas had come and gone, with `max_replicas` at 3, 100 and 128. It held up no read on another thread.
