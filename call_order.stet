@@ -202,6 +202,10 @@ pub fn any_join<S: Structure>(temporary: Bool) -> Replica<S> {
     Slots<S>.install(result.number) returned some(_) and Slots<S>.thaw(result.number) returned _
   }
 
+  // It leaves no copy in its slot until that has been made, and the runtime has had a later step at
+  // which to stop the request if it doesn't fit. Until then a stop frees it.
+  claim before Slots<S>.install(_, _) { Spare<S>.thaw.calls.size >= 2 }
+
   // It stays tied to its request until it has its copy, and after that only if it's temporary.
   claim before SharedLog<S>.make_lasting(replica) { Slots<S>.thaw(replica) returned _ }
   claim if succeeds {
