@@ -1,13 +1,13 @@
 # Notes
 
 ## Open questions
-None.
+- **Should a replica that gave up its copy be refused a new one that doesn't fit in memory?** Today it takes one, which can stop every later request, as README.md warns. Making it as a join does would prevent that, but then calls whose CPU limit is shorter than a copy would never get through on that replica, where today only the first is stopped. A package can't tell the two stops apart. This only arises with `idle_writes`.
 
 ## Rules that must always hold
 1. A read sees every write that finished before it began, whichever replica each of them used.
 2. Every replica applies the same writes in the same order, each exactly once, including a replica that joins late or gave up its copy. Those start from a snapshot that has the earlier writes.
 3. No log entry is overwritten while a replica still needs it, and the log never grows past its size.
-4. An idle replica or a stopped join never stops the writers, even if the log is long and their requests have little memory. When the log fills, they help the furthest-behind replica first.
+4. An idle replica or a stopped join never stops the writers, even if the log is long and their requests have little memory. That holds even if it was the process's memory that ran out, within the limits that README.md gives. When the log fills, they help the furthest-behind replica first.
 5. A writer gets the outcome of its own write, even if another thread applied it.
 6. A read of an up-to-date replica takes only that replica's own locks. One that is behind catches up only as far as it has to.
 7. A request whose write is in the log is never reported as having had no effect.

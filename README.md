@@ -96,13 +96,20 @@ There's one copy for each replica, however idle, and one *spare* that nobody rea
 
 | Call | Does it wait for a copy? |
 |-|-|
-| `join` | Yes. It makes one, and joins that overlap take turns. |
+| `join` | Yes. It makes one, or now and then two if the log fills meanwhile. Joins that overlap take turns. |
 | `read` | No, even if it's a new or long-idle replica's first. At most it replays one log of writes, in which a list is never split. |
 | `write`, `write_all` | Only if the log fills while one is made. A join first makes room for `log_size` writes, so choose a size that outlasts a copy. On a full log, it may also have to free a copy that an ended request left. |
 | `leave` | No. It frees one, with no lock held. |
 
 - **To save memory on idle replicas, pass `idle_writes`.** A replica then gives up its copy once it's a whole log behind and has been helped through that many more writes. Its next calls wait for a new one, as a join would, but no other replica's reads do. Each time, that replica gets twice as long.
 - **Don't join under a CPU limit that's shorter than a copy takes.** The others carry on, and a stopped join gives its place back, but it will never get through.
+
+### How much room a join needs
+A join needs room for one more copy. **Choose a memory limit of at least 1.25 times what the process uses with every copy that it can have at once,** counting the spare, temporary replicas that haven't left yet, and what later writes add to each. With 2,000,000 routes and two replicas, that's about 500 MB. With less:
+- **A request's join is stopped if its copy takes the process past 27/32 of the limit,** which is where Stet stops shared values from growing. The copy is freed as the request stops, and the others carry on. Requests on other threads may be stopped too in the moment before that.
+- **Stet may end the process if the copy takes it a quarter past the limit,** since a copy can't be stopped halfway.
+- **A join that only just fits keeps its copy.** If writes then add enough, they're stopped until that replica leaves. Past 15/16 of the limit every request is, and so none can make it leave.
+- **A replica that gave up its copy takes a new one even if that doesn't fit.** So count it too, if it may be used again.
 
 ## How it works
 - **A read** looks at its replica's *notice*, which says how much of the log it has to see, and then queries the replica. Both locks belong to its group. Only a replica that's behind its notice visits the log, and it replays up to there and no further.
@@ -111,7 +118,7 @@ There's one copy for each replica, however idle, and one *spare* that nobody rea
 - **A list** is one entry, so a replica applies all of it under one hold of its lock. Its writer first appends a *blank* entry for each of its other writes, up to a whole log. Otherwise the log could keep `log_size` whole deploys, and a read might have to replay them all.
 - **If the log is full,** the writer catches up the furthest-behind replica itself, or frees its copy if `idle_writes` says to. The spare is helped in the same way, so it costs writers what an idle replica does. A thread only ever waits for a lock, and never for an idle or stopped thread.
 - **Catching up goes a batch at a time,** of at most `batch_size` entries. So a request needs little memory however long the log is, and one that's stopped leaves less for the next to do.
-- **A join** catches the spare up, and puts a frozen snapshot of it in the new replica. The spare then makes itself a new copy, under its own lock alone, and the replica keeps the old one. A replica that gave up its copy gets another in the same way.
+- **A join** catches the spare up, and takes a frozen snapshot of it. The spare then makes itself a new copy, under its own lock alone, and the replica gets the old one. Until then only the join's request holds that, so a stop frees it. If writers have left it behind meanwhile, the join makes another, and this time puts the snapshot in the replica first. A replica that gave up its copy always does that.
 - **A leave** marks the replica's slot, which then refuses new calls, and closes the log to its writes. Once no writer is due an outcome, it empties the slot and frees the place. Any thread can repeat or finish those last steps. No two replicas ever have the same number, so a slot can tell an old handle from its new replica's.
 - **The log notes which request is joining or leaving,** or has a temporary replica. A join, or a writer who finds the log full, does what's left for one that has ended.
 

@@ -124,7 +124,7 @@ pub fn join<S: Structure>(temporary: Bool = false) -> Replica<S> fails TooManyRe
 
   // Writers will announce the entries from `tail` on, but not the earlier ones.
   announce<S>(number, tail)
-  _ = fill_slot<S>(number) catch HasLeft(_) { panic("a replica left before it had joined") }
+  fill_new_slot<S>(number) catch HasLeft(_) { panic("a replica left before it had joined") }
 
   // This comes last, so that a join that's stopped gives its place back.
   if not temporary { SharedLog<S>.make_lasting(number) }
@@ -325,6 +325,25 @@ fn help_spare<S: Structure>(laggard: Laggard) {
 // the spare itself could mean waiting for a copy.
 fn follow_spare<S: Structure>(replica: Size) -> Size {
   Slots<S>.position(replica, SharedLog<S>.spare_report())
+}
+
+// A copy that doesn't fit in the process's memory can't be left for others to free, since they'd be
+// stopped too. So only this request holds the snapshot until the copy is known to fit.
+fn fill_new_slot<S: Structure>(replica: Size) {
+  catch_up_spare<S>()
+  snapshot = Spare<S>.snapshot()
+  Spare<S>.thaw()
+
+  // This copies nothing. If there's too little memory left for writes to add to the structure, the
+  // runtime stops a request that repeats the call which took it.
+  Spare<S>.thaw()
+
+  if Slots<S>.install(replica, snapshot) is none {
+    // Writers have left that snapshot behind.
+    _ = fill_slot<S>(replica)
+  } else {
+    Slots<S>.thaw(replica)
+  }
 }
 
 // Gives a replica a copy of its own, and returns how many entries that has applied.

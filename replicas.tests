@@ -295,6 +295,29 @@ test "while a copy is made, the others can all read, and write a whole log" (
   }
 }
 
+// Stands in front of the spare, and wraps a log of two whenever a copy may have been made.
+type OvertakenSpare { writer: Replica<Journal> }
+
+OvertakenSpare is Spare<Journal> {
+  forward applied, replay, snapshot
+
+  fn thaw(self) {
+    Spare<Journal>.thaw()
+    for item in 0..5 {
+      _ = @writer.write(item) catch HasLeft(_) { panic("nobody has left") }
+    }
+  }
+}
+
+test "a join gets through, though writers leave every copy behind" {
+  with Shared = new(Journal {}, log_size: 2) {
+    writer = join<Journal>()
+    late = with Spare = OvertakenSpare { writer } { join<Journal>() }
+    expect not is_frozen(late) and late.read(0) == writer.read(0)
+    expect late.write(7) == 15
+  }
+}
+
 test "a replica is refused outside the `with` block that it joined" {
   sim.allow_panics(1)
   stray = with Shared = new(Journal {}) {

@@ -293,11 +293,11 @@ test "wherever a list is stopped on its way through a full log, all of it happen
 
 test "a join that's stopped anywhere leaves the other replicas their own copies" {
   sim.allow_panics(1000)
-  (log_size, steps) = (each(1, 4), each(0..10))
+  (log_size, steps) = (each(1, 4), each(0..11))
   with Shared = replicas.new(Journal {}, log_size), Request = Progress {} {
     var site = Site.new()
     for call in [Call.join, :write(0), :write(1)] { expect site.call(call) }
-    expect site.call(:join, steps) == (steps >= 9)
+    expect site.call(:join, steps) == (steps >= 10)
 
     // A read that changes nothing but its own replica and its notice takes two steps.
     for at in 0..site.joined.size {
@@ -311,7 +311,7 @@ test "a join that's stopped anywhere leaves the other replicas their own copies"
 
 test "joins that are stopped anywhere, one after another, never use up a place" {
   sim.allow_panics(2)
-  (first, second) = (each(0..9), each(0..9))
+  (first, second) = (each(0..10), each(0..10))
   with Shared = replicas.new(Journal {}, log_size: 2, max_replicas: 2), Request = Progress {} {
     var site = Site.new()
     expect site.call(:write(0))
@@ -325,7 +325,7 @@ test "a stopped join's copy is freed before a writer would have to help it" {
   sim.allow_panics(1)
   with Shared = replicas.new(Journal {}, log_size: 2), Request = Progress {} {
     var site = Site.new()
-    expect not site.call(:join, steps: 7)
+    expect not site.call(:join, steps: 8)
     for _ in 0..3 {
       expect Slots<Journal>.applied(2) == 0
       expect site.call(:write(0))
