@@ -1,0 +1,72 @@
+// Real limits stop writes and lists. With no further write, every replica has to show what the
+// report says.
+
+import replicas { Replica, Shared }
+import tasks { Limits }
+import ./table { Route, Table, join }
+
+// Returns whether the deploy was stopped after it had happened.
+fn stop_a_deploy(memory: Size) -> Bool {
+  with Shared = replicas.new(Table.of(500)) {
+    (a, b) = (join(), join())
+    _ = tasks.isolated(Limits { memory }, () => {
+      a.write_all(List.filled_by(500, route => Route { path: "/page/{route}", page: 1 })).size
+    }) catch tasks.StopReport(report) {
+      page = if report.had_side_effect { 1 } else { 0 }
+      for replica in [a, b, join()] {
+        if replica.read("/page/0") != page { panic("a read disagrees with a deploy's report") }
+      }
+
+      return report.had_side_effect
+    }
+
+    false
+  }
+}
+
+fn set_forever(replica: Replica<Table>, first_page: Int, paths: [Str]) {
+  var page = first_page
+  loop {
+    if paths is [path] {
+      _ = replica.write(Route { path, page })
+    } else {
+      _ = replica.write_all(paths.map(path => Route { path, page }))
+    }
+
+    page += 1
+  }
+}
+
+fn stop_writes(paths: [Str]) {
+  with Shared = replicas.new(Table {}) {
+    joined = List.filled_by(32, _ => join())
+    var page = 0
+    for _ in 0..400 {
+      first_page = page + 1
+      tasks.isolated(
+        Limits { cpu: :total(1ms) },
+        () => set_forever(joined[0], first_page, paths),
+      ) catch tasks.StopReport(report) {
+        if report.reason is not :cpu { panic("a request was stopped, but not by its limit") }
+      }
+
+      late = join()
+      page = late.read("/x")
+      _ = late.leave()
+      for replica in joined {
+        if paths.any(path => replica.read(path) != page) { panic("replicas differ after a stop") }
+      }
+    }
+  }
+}
+
+fn main() {
+  var late_stops = 0
+  for memory in 10_000..=110_000 by 250 {
+    if stop_a_deploy(memory) { late_stops += 1 }
+  }
+
+  if late_stops == 0 { panic("no deploy was stopped after it had happened") }
+  stop_writes(["/x"])
+  stop_writes(["/x", "/y"])
+}
