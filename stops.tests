@@ -135,17 +135,10 @@ Stoppable is Notices<Journal> {
 type Call = join | read(u8) | write(u8) | write_all(u8, ListSize) | leave(u8)
 type ListSize = Int where 1 <= it <= 5
 
-// The replicas, and how many items each has to show: those of finished writes, and any that it has
-// shown before. Those that have left are moved to `left`.
-type Site {
-  joined: List<Replica<Journal>>,
-  due: List<Int>,
-  left: List<Replica<Journal>> = [],
-  finished: Int = 0,
-  calls: Int = 0,
-}
+// The replicas. Those that have left are moved to `left`.
+type Site { joined: List<Replica<Journal>>, left: List<Replica<Journal>> = [], calls: Int = 0 }
 
-fn Site.new() -> Site { Site { joined: [replicas.join<Journal>()], due: [0] } }
+fn Site.new() -> Site { Site { joined: [replicas.join<Journal>()] } }
 
 // Makes a call in a request that's stopped after some steps, and returns whether it finished first.
 fn Site.call(edit self, call: Call, steps: Int = 1000) -> Bool {
@@ -154,10 +147,7 @@ fn Site.call(edit self, call: Call, steps: Int = 1000) -> Bool {
   logged = Request.items().size
   with SharedLog, Slots, Notices = Stoppable {}, Spare = StoppableSpare {} {
     match call {
-      :join => {
-        @joined.push(tasks.isolated(() => replicas.join<Journal>()))
-        @due.push(0)
-      }
+      :join => @joined.push(tasks.isolated(() => replicas.join<Journal>()))
       _ if @joined.is_empty() => {}
       :leave(pick) => {
         at = pick % @joined.size
@@ -166,23 +156,18 @@ fn Site.call(edit self, call: Call, steps: Int = 1000) -> Bool {
         @set_left(at)
       }
       :read(pick) => {
-        at = pick % @joined.size
-        items = tasks.isolated(() => @joined[at].read(0))
-        expect items == Request.items().first_items(items.size)
-        expect items.size >= max(@finished, @due[at])
-        if items.last() is some(last) { expect Request.items().get(items.size) != last }
-        @due[at] = items.size
+        // Every earlier call has returned or been reported, so a read has to show just the log.
+        items = tasks.isolated(() => @joined[pick % @joined.size].read(0))
+        expect items == Request.items()
       }
       :write(pick) => {
         index = tasks.isolated(() => @joined[pick % @joined.size].write(@calls))
         expect index == Request.items().size - 1
-        @finished = index + 1
       }
       :write_all(pick, size) => {
         list = List.filled(size, @calls)
         indexes = tasks.isolated(() => @joined[pick % @joined.size].write_all(list))
         expect indexes == List.filled_by(size, offset => logged + offset)
-        @finished = logged + size
       }
     } catch tasks.StopReport(report) {
       // Nothing else may have stopped it.
@@ -197,10 +182,7 @@ fn Site.call(edit self, call: Call, steps: Int = 1000) -> Bool {
   true
 }
 
-fn Site.set_left(edit self, at: Int) {
-  @left.push(@joined.remove(at))
-  _ = @due.remove(at)
-}
+fn Site.set_left(edit self, at: Int) { @left.push(@joined.remove(at)) }
 
 // A stopped `leave` may have done all or nothing. Later calls show that it stays that way.
 fn Site.find_whether_left(edit self, at: Int) {
