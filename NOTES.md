@@ -4,12 +4,12 @@
 - **Should a replica that gave up its copy be refused a new one that doesn't fit in memory?** Today it takes one, which can stop every later request, as README.md warns. Making it as a join does would prevent that, but then calls whose CPU limit is shorter than a copy would never get through on that replica, where today only the first is stopped. A package can't tell the two stops apart. This only arises with `idle_writes`.
 
 ## Rules that must always hold
-1. A read sees every write that finished before it began, whichever replica each of them used.
+1. A read sees every write that finished before it began, whichever replica each of them used. It also sees every write that happened in a request whose stop had been reported by then, so all later reads agree on whether a write happened.
 2. Every replica applies the same writes in the same order, each exactly once, including a replica that joins late or gave up its copy. Those start from a snapshot that has the earlier writes.
 3. No log entry is overwritten while a replica still needs it, and the log never grows past its size.
 4. An idle replica or a stopped join never stops the writers, even if the log is long and their requests have little memory. That holds even if it was the process's memory that ran out, within the limits that README.md gives. When the log fills, they help the furthest-behind replica first.
 5. A writer gets the outcome of its own write, even if another thread applied it.
-6. A read of an up-to-date replica takes only that replica's own locks. One that is behind catches up only as far as it has to.
+6. A read of an up-to-date replica takes only that replica's own locks, except that the first after a stopped write asks the log. One that is behind catches up only as far as it has to.
 7. A request whose write is in the log is never reported as having had no effect.
 8. A Replica never reads or changes any structure but the one that it joined.
 9. No read makes or waits for a copy of the structure, except on a replica that gave up its own because the caller passed `idle_writes`.
@@ -32,7 +32,7 @@
 - A list that's stopped or refused before it's logged may still have taken up room in the log, and so have had idle replicas helped.
 - A replica that's helped is taken one batch further, if it has a copy and keeps it. One with no copy counts as being where the spare last reported. Of several that are equally far behind, the spare is helped first, and then the one that joined first.
 - A replica keeps its copy, however idle, while a writer is still due an outcome from it. If it has left, it keeps its place until then too.
-- If a limit stops a request in the middle of a write or a list, all of that happens on every replica or on none. If it happens, some replicas may not show it until the next write.
+- If a limit stops a request in the middle of a write or a list, all of that happens on every replica or on none.
 - A join that's stopped after its very last step counts as having returned, so its replica stays unless it's temporary.
 - A temporary replica that's joined outside any request or isolated call lasts as long as its thread: for good on main's, and to the end of `cores.each` on another's.
 - A join or a write that makes a temporary replica leave waits as `leave` would, for any query that another thread is still running on it.

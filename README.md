@@ -67,7 +67,7 @@ For several kinds of write or query, use a variant, as demo/ does. Build that wi
 
 - **A panic in `apply` ends the process,** as in any method that edits a locked value. Refuse a bad write by its outcome.
 - **A write that hasn't returned yet may show on one replica before another.** No replica ever goes backward.
-- **A write is a side effect of its request,** from the moment that it's in the log. So `backoff.retry` won't repeat it, and if a limit stops a write, the report's `had_side_effect` says whether it happened. To retry writes that are safe to repeat, pass `should_retry: _ => true`. Inside `backoff.retry`, or any closure whose failures are fixed, catch `HasLeft` yourself.
+- **A write is a side effect of its request,** from the moment that it's in the log. So `backoff.retry` won't repeat it, and if a limit stops a write, the report's `had_side_effect` says whether it happened. Every read that begins after that report, on any replica, agrees with it. To retry writes that are safe to repeat, pass `should_retry: _ => true`. Inside `backoff.retry`, or any closure whose failures are fixed, catch `HasLeft` yourself.
 - **Structures of different types can be shared at once.** A call panics unless the nearest `with` for its replica's type is the one that it joined. So to share two of one type, wrap one in a type of its own.
 - **Join once for each group, and not for each request.** A join copies the whole structure.
 - **The log keeps its last `log_size` writes,** even once every replica has applied them. If writes are large, make it short. They count toward the memory limit of a `tasks.isolated` call that made them.
@@ -114,7 +114,8 @@ A join needs room for one more copy. **Choose a memory limit of at least 1.25 ti
 ## How it works
 - **A read** looks at its replica's *notice*, which says how much of the log it has to see, and then queries the replica. Both locks belong to its group. Only a replica that's behind its notice visits the log, and it replays up to there and no further.
 - **A quiet replica subscribes,** once a few reads in a row have found no new write. Its reads then skip the notice and take one lock, in shared mode, until the next writer alerts it. If writers have had to queue to do that, it goes without subscribing for a while.
-- **A write** appends to the log, raises the other replicas' notices, alerts any that have subscribed, and replays its own replica up to that entry. So it costs more for each replica that there is, and nothing for those that have gone.
+- **A write** leaves a *warning* on every replica's notice, and alerts any that have subscribed. It then appends to the log, raises the notices as it takes its warnings back, and replays its own replica up to that entry. So it costs more for each replica that there is, and nothing for those that have gone.
+- **A stopped write** leaves its warnings behind. A read that finds one from a request that has ended catches up to the log's tail.
 - **A list** is one entry, so a replica applies all of it under one hold of its lock. Its writer first appends a *blank* entry for each of its other writes, up to a whole log. Otherwise the log could keep `log_size` whole deploys, and a read might have to replay them all.
 - **If the log is full,** the writer catches up the furthest-behind replica itself, or frees its copy if `idle_writes` says to. The spare is helped in the same way, so it costs writers what an idle replica does. A thread only ever waits for a lock, and never for an idle or stopped thread.
 - **Catching up goes a batch at a time,** of at most `batch_size` entries. So a request needs little memory however long the log is, and one that's stopped leaves less for the next to do.

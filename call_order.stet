@@ -5,11 +5,13 @@
 //
 // Nothing checks that a rule here matches the `proved require` there, so change them together.
 
+import tasks { UnitId }
 import ./identity { Identity }
 import ./locks { SharedLog, Slots }
 import ./notices { Notices }
 import ./replayer { OneOrList }
 import ./replicas { Replica }
+import ./roster { Members }
 import ./spare { Spare, spare_number }
 import ./structure { Structure }
 
@@ -41,7 +43,14 @@ pub fn any_call<S: Structure>(handle: Replica<S>, call: Call<S>) {
     SharedLog.tail,
   ]
   claim never uses Spare except [Spare.applied, Spare.replay, Spare.snapshot, Spare.thaw]
-  claim never uses Notices except [Notices.consult, Notices.announce, Notices.unsubscribe]
+  claim never uses Notices except [
+    Notices.admit,
+    Notices.consult,
+    Notices.make_up_for,
+    Notices.warn,
+    Notices.unsubscribe,
+    Notices.announce,
+  ]
   claim never uses Slots except [
     Slots.answer_if_current,
     Slots.answer_unless_behind,
@@ -71,8 +80,12 @@ pub fn any_call<S: Structure>(handle: Replica<S>, call: Call<S>) {
     Slots<S>.vacate(replica) returned :vacated(_)
   }
 
-  claim before SharedLog<S>.append(entry, applied, _) {
-    entry.origin == own and had_copy_at<S>(own, applied)
+  claim before SharedLog<S>.append(entry, applied, _, warned) {
+    entry.origin == own
+      and had_copy_at<S>(own, applied)
+      and (warned == Members {} or SharedLog<S>.append returned :unwarned(warned))
+      and every replica in warned.numbers { has_warned<S>(replica, entry.writer) }
+      and not Notices<S>.announce called
   }
 
   claim before SharedLog<S>.fetch(replica, applied, end) {
@@ -131,13 +144,11 @@ pub fn any_call<S: Structure>(handle: Replica<S>, call: Call<S>) {
   claim before Slots<S>.replay_and_collect(replica, batch) {
     replica == own
       and not Slots<S>.replay_and_collect called
-      and last SharedLog<S>.append returned :added(added, numbers)
+      and last SharedLog<S>.append(_, _, _, warned) returned :added(added)
       and identical(added, batch)
       and has_reached<S>(own, batch.start)
-      and every other in numbers {
-        other == spare_number
-          or other == own
-          or has_told<S>(other, batch.start + batch.entries.size)
+      and every other in warned.numbers {
+        Notices<S>.announce(other, _, batch.start + batch.entries.size) returned _
       }
   }
 
@@ -152,30 +163,53 @@ pub fn any_call<S: Structure>(handle: Replica<S>, call: Call<S>) {
     SharedLog<S>.close(replica) returned some(last_write)
   }
 
-  claim before Notices<S>.announce(replica, end) {
-    (last SharedLog<S>.add_replica returned some((number, tail))
-        and replica == number
-        and end == tail)
-      or (last SharedLog<S>.append returned :added(batch, numbers)
-        and replica != spare_number
-        and numbers.has(replica)
-        and end == batch.start + batch.entries.size)
+  claim before Notices<S>.admit(replica, tail) {
+    last SharedLog<S>.add_replica returned some((number, added_at))
+      and replica == number
+      and tail == added_at
   }
 
-  claim before Slots<S>.alert(replica, end) { Notices<S>.announce(replica, end) returned true }
-  claim before Notices<S>.unsubscribe(replica, end) { Slots<S>.alert(replica, end) returned _ }
+  claim before Notices<S>.warn(replica, _) {
+    last SharedLog<S>.append returned :unwarned(members) and members.numbers.has(replica)
+  }
+
+  claim before Slots<S>.alert(replica, subscription) {
+    Notices<S>.warn(replica) returned some(subscription)
+  }
+
+  claim before Notices<S>.unsubscribe(replica, subscription) {
+    Slots<S>.alert(replica, subscription) returned _
+  }
+
+  // A warning only ends with its own write, or once there won't be one.
+  claim before Notices<S>.announce(replica, writer, end) {
+    has_warned<S>(replica, writer)
+      and if last SharedLog<S>.append returned :added(batch) {
+        end == batch.start + batch.entries.size
+      } else {
+        end == 0
+      }
+  }
 
   claim before Slots<S>.answer_if_current(replica, _) { replica == own and is_home(handle) }
   claim before Notices<S>.consult(replica) { replica == own and is_home(handle) }
-  claim before Slots<S>.mark_current(replica, needed) {
+  claim before Notices<S>.make_up_for(replica, stops, tail) {
     replica == own
       and last Notices<S>.consult returned advice
-      and advice.is_subscribed
-      and advice.needed == needed
+      and advice.stops == stops
+      and last SharedLog<S>.tail returned read_tail
+      and read_tail == tail
+  }
+
+  claim before Slots<S>.mark_current(replica, needed, subscription) {
+    replica == own
+      and last Notices<S>.consult returned advice
+      and advice.subscription == subscription
+      and is_advised<S>(needed)
   }
 
   claim before Slots<S>.answer_unless_behind(replica, needed, _) {
-    replica == own and last Notices<S>.consult returned advice and advice.needed == needed
+    replica == own and is_advised<S>(needed)
   }
 
   match call {
@@ -193,7 +227,7 @@ pub fn any_join<S: Structure>(temporary: Bool) -> Replica<S> {
   claim if succeeds {
     last SharedLog<S>.add_replica returned some((number, tail))
       and number == result.number
-      and has_told<S>(number, tail)
+      and Notices<S>.admit(number, tail) returned _
       and is_home(result)
   }
 
@@ -217,7 +251,6 @@ pub fn any_join<S: Structure>(temporary: Bool) -> Replica<S> {
   claim never uses Slots except [
     Slots.install,
     Slots.thaw,
-    Slots.alert,
     Slots.has_left,
     Slots.leave,
     Slots.vacate,
@@ -231,8 +264,6 @@ pub fn any_join<S: Structure>(temporary: Bool) -> Replica<S> {
   claim before Slots<S>.thaw(replica) {
     was_added<S>(replica) and Slots<S>.install(replica) returned some(_)
   }
-
-  claim before Slots<S>.alert(replica, _) { was_added<S>(replica) }
 
   replicas.join<S>(temporary)
 }
@@ -249,8 +280,8 @@ pub fn any_write<S: Structure>(
   claim never uses SharedLog.add_leaver
 
   // The caller's writes go in the log as one entry, and once at most, wherever the call is stopped.
-  claim before SharedLog<S>.append(entry, _, _) {
-    identical(entry.writes.value, writes) and not SharedLog<S>.append returned :added(_, _)
+  claim before SharedLog<S>.append(entry) {
+    identical(entry.writes.value, writes) and not SharedLog<S>.append returned :added(_)
   }
 
   claim if succeeds and not is_empty {
@@ -267,7 +298,7 @@ pub fn any_write<S: Structure>(
   }
 
   // It does nothing until its slot has let it in, and doesn't fail once its write is in the log.
-  claim before SharedLog<S>.append(_, _, _) { was_let_in(handle) }
+  claim before SharedLog<S>.append(_) { was_let_in(handle) }
   claim before Spare<S>.applied() { was_let_in(handle) }
   claim before Spare<S>.snapshot() { was_let_in(handle) }
   claim before Spare<S>.thaw() { was_let_in(handle) }
@@ -277,7 +308,7 @@ pub fn any_write<S: Structure>(
     == (Slots<S>.applied_unless_left failed _
       or Slots<S>.install failed _
       or SharedLog<S>.append failed _)
-  claim if fails { SharedLog<S>.append never returned :added(_, _) }
+  claim if fails { SharedLog<S>.append never returned :added(_) }
 
   // A laggard is only helped along if it's still where the full log found it. Otherwise a writer
   // only fetches for its own replica, on the way to its own write, for the spare, to get a copy, or
@@ -286,7 +317,7 @@ pub fn any_write<S: Structure>(
     (last SharedLog<S>.append returned :full(laggard, _)
         and replica == laggard.replica
         and applied == laggard.reported)
-      or (last SharedLog<S>.append returned :added(batch, _)
+      or (last SharedLog<S>.append returned :added(batch)
         and replica == handle.number
         and end == batch.start)
       or (replica == spare_number and Slots<S>.applied_unless_left(handle.number) returned none)
@@ -309,21 +340,22 @@ pub fn any_read<S: Structure>(handle: Replica<S>, query: S.Query) -> S.Answer {
     or (last Slots<S>.answer_if_current returned :answered(answer) and identical(answer, result))
     or (last Slots<S>.answer_unless_behind returned :answered(answer) and identical(answer, result))
 
-  // It only goes to the log if its replica is behind or has no copy. It catches up to its notice as
-  // it first found it, and no further.
+  // It only goes to the log if its replica is behind or has no copy, or a writer was stopped. It
+  // catches up to its notice as it first found it, or after a stop to the log's tail, and no
+  // further.
   claim Notices<S>.consult.calls.size <= 1
   claim before Notices<S>.consult(_) { Slots<S>.answer_if_current returned :unsure(_) }
   claim before SharedLog<S>.fetch(replica, applied, end) {
     (replica == spare_number and lacks_own_copy<S>())
-      or (replica == own
-        and applied < end
-        and last Notices<S>.consult returned advice
-        and end == advice.needed)
+      or (replica == own and applied < end and is_advised<S>(end))
   }
 
   // If its replica has a copy of its own, it never changes the log, and stays away from the spare.
   claim never uses SharedLog except [SharedLog.fetch, SharedLog.tail, SharedLog.report]
-  claim before SharedLog<S>.tail() { lacks_own_copy<S>() }
+  claim before SharedLog<S>.tail() {
+    last Notices<S>.consult returned advice and (advice.stops is not none or lacks_own_copy<S>())
+  }
+
   claim before SharedLog<S>.report(replica, _) { replica == spare_number and lacks_own_copy<S>() }
   claim before Spare<S>.applied() { lacks_own_copy<S>() }
   claim before Spare<S>.replay(_) { lacks_own_copy<S>() }
@@ -336,7 +368,7 @@ pub fn any_read<S: Structure>(handle: Replica<S>, query: S.Query) -> S.Answer {
   claim before Slots<S>.thaw(replica) { replica == own }
   claim before Slots<S>.replay(replica, _) { replica == own }
   claim never uses Slots.alert
-  claim never uses Notices except [Notices.consult]
+  claim never uses Notices except [Notices.consult, Notices.make_up_for]
   claim never uses Slots.applied
   claim never uses Slots.position
   claim never uses Slots.help
@@ -430,7 +462,7 @@ spec fn had_copy_at<S: Structure>(replica: Int, applied: Size) -> Bool {
 }
 
 spec fn has_reached<S: Structure>(replica: Int, position: Int) -> Bool {
-  (last SharedLog<S>.append(_, applied, _) returned _ and position <= applied)
+  (last SharedLog<S>.append(_, applied) returned _ and position <= applied)
     or any Slots<S>.applied(asked) returned some(applied) {
       asked == replica and position <= applied
     }
@@ -444,12 +476,26 @@ spec fn is_laggard<S: Structure>(replica: Int) -> Bool {
 
 spec fn is_logged<S: Structure>(end: Int) -> Bool {
   (last SharedLog<S>.append returned :full(laggard, _) and laggard.tail == end)
-    or (last Notices<S>.consult returned advice and advice.needed == end)
-    or (last SharedLog<S>.append returned :added(batch, _) and batch.start == end)
+    or is_advised<S>(end)
+    or (last SharedLog<S>.append returned :added(batch) and batch.start == end)
     or SharedLog<S>.close returned some(end)
     or SharedLog<S>.tail returned end
 }
 
-spec fn has_told<S: Structure>(replica: Int, end: Int) -> Bool {
-  Notices<S>.announce(replica, end) returned false or Slots<S>.alert(replica, end) returned _
+spec fn is_advised<S: Structure>(needed: Int) -> Bool {
+  last Notices<S>.consult returned advice
+    and if advice.stops is none {
+      advice.needed == needed
+    } else {
+      SharedLog<S>.tail returned needed
+    }
+}
+
+spec fn has_warned<S: Structure>(replica: Int, writer: UnitId) -> Bool {
+  Notices<S>.warn(replica, writer) returned none
+    or any Notices<S>.warn(warned, by) returned some(subscription) {
+      warned == replica
+        and by == writer
+        and Notices<S>.unsubscribe(replica, subscription) returned _
+    }
 }

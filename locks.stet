@@ -5,7 +5,7 @@ import tasks
 import ./log { Batch, Capacity, Laggard, Log }
 import ./replayer { Entry, OneOrList, Replayer, Snapshot }
 import ./replicas { HasLeft }
-import ./roster { Chore, Roster }
+import ./roster { Chore, Members, Roster }
 import ./spare { spare_number }
 import ./structure { Structure }
 
@@ -31,8 +31,10 @@ internal port SharedLog<S: Structure> {
 
   // `applied` is where the entry's own replica is, and `blanks` is how many have to go in before
   // the entry. With the entry, they never take up more than a whole log.
-  // - `added` has a batch that ends with the new entry, and the numbers of the spare and every
-  //   replica. The batch starts at `applied`, unless that would make it too large.
+  // - `added` has a batch that ends with the new entry. It starts at `applied`, unless that would
+  //   make it too large.
+  // - `unwarned` means that a replica has joined that isn't among those `warned`, and lists them
+  //   anew.
   // - `padded` means that only blanks went in, and says how many more have to.
   // - `full` says whether the laggard has a write of its own that's past its report.
   // - `outdated` means that the replica has been helped since `applied` was read. It may have lost
@@ -41,8 +43,13 @@ internal port SharedLog<S: Structure> {
     take entry: Entry<S.Write>,
     applied: Size,
     blanks: Size,
-  ) -> added(Batch<Entry<S.Write>>, List<Size>) | padded(Size) | full(Laggard, Bool) | outdated
-    fails HasLeft
+    warned: Members,
+  )
+    -> added(Batch<Entry<S.Write>>)
+      | unwarned(Members)
+      | padded(Size)
+      | full(Laggard, Bool)
+      | outdated fails HasLeft
 
   report(replica: Size, applied: Size)
   spare_report() -> Size
@@ -129,6 +136,7 @@ pub LockedLog<S> is SharedLog<S> {
     take entry: Entry<S.Write>,
     applied: Size,
     blanks: Size,
+    warned: Members,
   ) -> SharedLog.append<S> fails HasLeft {
     origin = entry.origin
     reported = @log.reported.get(origin) else fail HasLeft {}
@@ -141,6 +149,7 @@ pub LockedLog<S> is SharedLog<S> {
       if padded > 0 { return :padded(wanted - padded) }
     }
 
+    if warned.latest < @roster.latest { return :unwarned(@roster.members()) }
     if @log.append(entry) is some(laggard) {
       return :full(laggard, @last_writes[laggard.replica] > laggard.reported)
     }
@@ -150,7 +159,7 @@ pub LockedLog<S> is SharedLog<S> {
     tasks.mark_side_effect()
     @last_writes[origin] = @log.tail
     start = max(applied, @log.tail - @batch_size)
-    :added(@log.fetch(origin, start, @log.tail), @log.reported.keys())
+    :added(@log.fetch(origin, start, @log.tail))
   }
 
   internal fn report(edit self, replica: Size, applied: Size) { @log.report(replica, applied) }
@@ -181,8 +190,8 @@ internal port Slots<S: Structure> {
   has_left(replica: Int) -> Bool
 
   // Follows the advice of a notice that the replica has subscribed to, once it has caught up.
-  mark_current(replica: Int, needed: Size)
-  alert(replica: Int, end: Size)
+  mark_current(replica: Int, needed: Size, subscription: Size)
+  alert(replica: Int, subscription: Size)
 
   thaw(replica: Int)
 
@@ -232,10 +241,11 @@ internal locked type Slot<S: Structure> {
   internal readonly patience: Size?,
   internal readonly first_patience: Size?,
 
-  // Whether the replica is known to have every finished write, with no need to look at its notice.
+  // Whether the replica is known to have every write in the log, with no need to look at its
+  // notice.
   internal readonly is_current: Bool = false,
 
-  // The end of the latest write that it has been alerted to.
+  // The latest subscription that a writer has alerted it to end.
   internal readonly alerted: Size = 0,
 
   // The positions whose outcomes its earlier copies dropped, as their writers had been stopped.
@@ -249,9 +259,6 @@ internal locked type Slot<S: Structure> {
     @last_gone > old @last_gone or @floor() >= (old self).floor()
   }
   claim every method { @alerted >= old @alerted }
-
-  // It's only current while it has every write that it has been alerted to.
-  claim if @is_current { @alerted <= @floor() }
 
   // One with no limit to its patience keeps its copy until it has gone.
   claim every method except [vacate] {
@@ -333,14 +340,14 @@ pub Slot<S> is Slots<S> {
   }
 
   // Since the advice was given, a writer may have ended the subscription or freed the copy.
-  internal fn mark_current(edit self, replica: Int, needed: Size) {
-    if @has_gone(replica) { return }
-    if @replayer is some(replayer) and @alerted <= needed <= replayer.applied { @is_current = true }
+  internal fn mark_current(edit self, replica: Int, needed: Size, subscription: Size) {
+    if @has_gone(replica) or subscription <= @alerted { return }
+    if @replayer is some(replayer) and needed <= replayer.applied { @is_current = true }
   }
 
-  internal fn alert(edit self, _replica: Int, end: Size) {
+  internal fn alert(edit self, _replica: Int, subscription: Size) {
     @is_current = false
-    @alerted = max(@alerted, end)
+    @alerted = max(@alerted, subscription)
   }
 
   // Another thread of the group may have got here first.

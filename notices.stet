@@ -1,10 +1,15 @@
 // Each replica's own note of how much of the log its reads have to see. It has a lock of its own,
 // apart from the replica's, so that a writer needn't wait for another group's slow read or replay.
 //
+// A writer *warns* every notice before it appends, and *announces* its write afterward. If it's
+// stopped in between, the next read finds that its request has ended, and asks the log instead.
+//
 // Taking both locks is slow, so a replica that's read much more often than it's written to
 // *subscribes*. Its reads then skip the notice, and the next writer has to alert the replica
 // itself.
 
+import tasks { UnitId }
+import ./replayer { has_ended }
 import ./structure { Structure }
 
 // How many reads in a row have to find no new write before their replica subscribes.
@@ -13,93 +18,147 @@ internal const quiet_reads = 4
 // The most writes that a replica sits out after its subscriptions have held writers up.
 const longest_pause = 4096
 
-// The first argument picks the replica's place. A notice outlasts the replicas that have it, since
-// the next one has to see those writes too. The type parameter keeps different structures apart.
+// The first argument picks the replica's place. A notice outlasts the replicas that have it, and
+// ignores their writers once it has heard of the next. The type parameter keeps different
+// structures apart.
 internal port Notices<S: Structure> {
+  // Tells a new replica of the entries that came before it.
+  admit(replica: Int, tail: Size)
   consult(replica: Int) -> Advice
 
-  // Returns true if the writer has to alert the replica too, and then call `unsubscribe`.
-  announce(replica: Int, end: Size) -> Bool
-  unsubscribe(replica: Int, alerted: Size)
+  // Raises the notice to a tail that was read after `consult` had counted that many stops.
+  make_up_for(replica: Int, stops: Size, tail: Size)
+
+  // Returns a subscription if the writer has to alert the replica too, and then call `unsubscribe`.
+  warn(replica: Int, writer: UnitId) -> Size?
+  unsubscribe(replica: Int, subscription: Size)
+
+  // Ends the writer's warning. If it has appended nothing, `end` is 0.
+  announce(replica: Int, writer: UnitId, end: Size)
 }
 
-// If `is_subscribed`, no write past `needed` will finish until the replica has been alerted.
-internal data Advice { needed: Size, is_subscribed: Bool }
+// - With a `subscription`, no write gets into the log until the replica has been alerted to that.
+// - With a count of `stops`, a stopped writer may have left a write in the log past `needed`.
+internal data Advice { needed: Size, subscription: Size?, stops: Size? }
 
 internal locked type Notice<S: Structure> {
+  // The latest replica that it has heard of.
+  internal readonly tenant: Int = 0,
+
   internal readonly needed: Size = 0,
   reads_until_quiet: Size = quiet_reads,
 
-  // What was needed when the replica subscribed.
-  internal readonly subscribed_at: Size? = none,
+  // The requests that have warned it, and haven't announced yet.
+  internal readonly writers: List<UnitId> = [],
+
+  // How often it has found that some of those had ended, and whether `needed` may lack their
+  // writes.
+  internal readonly stops: Size = 0,
+  internal readonly is_unsure: Bool = false,
+
+  // The number of the latest subscription, and whether that's still on.
+  internal readonly subscription: Size = 0,
+  internal readonly is_subscribed: Bool = false,
 
   // How many writers this subscription has sent to alert the replica.
   writers_sent: Size = 0,
 
-  // The latest pause in subscribing, in writes, where it ends, and which replica it's for.
+  // The latest pause in subscribing, in writes, and where it ends.
   pause: Size = 0,
   paused_until: Size = 0,
-  tenant: Int = 0,
 
   // Notices are side by side in a list. This keeps them out of each other's cache lines.
   padding: [u8; 128] = [0; 128],
 }
   claim every method { @needed >= old @needed }
 
-  // A subscription stays just as it is, until a writer who has alerted the replica ends it.
-  claim every method except [unsubscribe] {
-    old @subscribed_at is none or @subscribed_at == old @subscribed_at
+  // A warning stays until its writer announces or is found to have ended, or the replica has gone.
+  claim every method except [announce] {
+    @tenant > old @tenant
+      or every writer in old @writers { @writers.has(writer) or has_ended(writer) returned true }
+  }
+
+  // No subscription begins while there's a warning.
+  claim every method {
+    @writers.size == 0
+      or (@subscription == old @subscription and (old @is_subscribed or not @is_subscribed))
   }
 
 internal fn Notice.new() -> Notice<S> { Notice {} }
 
 pub Notice<S> is Notices<S> {
-  internal fn consult(edit self, _replica: Int) -> Advice {
-    claim result.needed == @needed and @needed == old @needed
-    claim result.is_subscribed == (@subscribed_at == @needed)
-
-    if @reads_until_quiet > 0 {
-      @reads_until_quiet -= 1
-    } else if @subscribed_at is none and @needed >= @paused_until {
-      // An earlier subscription can't be moved up, as the replica may still be relying on it.
-      @subscribed_at = @needed
-    }
-
-    Advice { needed: @needed, is_subscribed: @subscribed_at == @needed }
+  internal fn admit(edit self, replica: Int, tail: Size) {
+    @hear_of(replica)
+    @needed = max(@needed, tail)
   }
 
-  // Writers get here in any order. The subscription stays until one of them has alerted the
-  // replica, or a second writer could finish while the first is still on its way there.
-  internal fn announce(edit self, replica: Int, end: Size) -> Bool {
-    claim @needed == max(old @needed, end)
-    claim result == (@subscribed_at is some(at) and at < end)
+  internal fn consult(edit self, _replica: Int) -> Advice {
+    claim result.needed == @needed and @needed == old @needed
 
-    if replica > @tenant {
-      @tenant = replica
-      @pause = 0
-      @paused_until = 0
+    @count_stops()
+    is_settled = @writers.is_empty() and not @is_unsure
+    if @reads_until_quiet > 0 {
+      @reads_until_quiet -= 1
+    } else if is_settled and @needed >= @paused_until {
+      // A writer that was stopped after its alert has spoiled the old subscription.
+      if not @is_subscribed or @writers_sent > 0 { @subscription += 1 }
+      @is_subscribed = true
       @writers_sent = 0
     }
 
-    @needed = max(@needed, end)
-    @reads_until_quiet = quiet_reads
-    if not @is_subscribed_before(end) { return false }
-    @writers_sent += 1
-    true
+    Advice {
+      needed: @needed,
+      subscription: if is_settled and @is_subscribed { @subscription } else { none },
+      stops: if @is_unsure { @stops } else { none },
+    }
   }
 
-  internal fn unsubscribe(edit self, _replica: Int, alerted: Size) {
-    // An alert for a write that the subscription began after doesn't end it.
-    claim @subscribed_at == old @subscribed_at or (old @subscribed_at is some(at) and at < alerted)
+  internal fn make_up_for(edit self, _replica: Int, stops: Size, tail: Size) {
+    @needed = max(@needed, tail)
+    if stops == @stops { @is_unsure = false }
+  }
 
-    if not @is_subscribed_before(alerted) { return }
+  // The subscription stays until a writer has alerted the replica, or a second writer could append
+  // while the first is still on its way there.
+  internal fn warn(edit self, replica: Int, writer: UnitId) -> Size? {
+    @hear_of(replica)
+    if replica < @tenant { return none }
+
+    // Otherwise an idle replica's warnings would pile up.
+    @count_stops()
+    @writers.push(writer)
+    if not @is_subscribed { return none }
+    @writers_sent += 1
+    @subscription
+  }
+
+  internal fn unsubscribe(edit self, _replica: Int, subscription: Size) {
+    if not @is_subscribed or subscription != @subscription { return }
 
     // If writers queued up, a slow read may have been in their way, and there may be more of those.
     @pause = if @writers_sent > 1 { min(2 * @pause + 1, longest_pause) } else { @pause / 2 }
-    @paused_until = @needed + @pause
-    @subscribed_at = none
-    @writers_sent = 0
+    if @pause > 0 { @paused_until = @needed + @writers.size + @pause }
+    @is_subscribed = false
+  }
+
+  // Writers get here in any order.
+  internal fn announce(edit self, replica: Int, writer: UnitId, end: Size) {
+    if replica == @tenant and @writers.find(writer) is some(at) { _ = @writers.swap_remove(at) }
+    @needed = max(@needed, end)
+    @reads_until_quiet = quiet_reads
   }
 }
 
-fn Notice.is_subscribed_before(self, end: Size) -> Bool { @subscribed_at is some(at) and at < end }
+// A new replica starts afresh. Every writer that still has to append will warn it in turn.
+fn Notice.hear_of(edit self, replica: Int) {
+  if replica <= @tenant { return }
+  self = Notice { tenant: replica, needed: @needed, stops: @stops, subscription: @subscription }
+}
+
+fn Notice.count_stops(edit self) {
+  count = @writers.size
+  @writers.retain(writer => not has_ended(writer))
+  if @writers.size == count { return }
+  @stops += 1
+  @is_unsure = true
+}

@@ -1,36 +1,47 @@
 import ./journal { Journal }
 
-// Reads until the replica would subscribe, and returns whether it has.
-fn settle() -> Bool {
-  for _ in 0..quiet_reads { _ = Notices<Journal>.consult(0) }
-  Notices<Journal>.consult(0).is_subscribed
+fn consult() -> Advice { Notices<Journal>.consult(0) }
+fn warn() -> Size? { Notices<Journal>.warn(0, tasks.current_unit()) }
+fn announce(end: Size) { Notices<Journal>.announce(0, tasks.current_unit(), end) }
+
+// Reads until the replica would subscribe, and returns the subscription if it has.
+fn settle() -> Size? {
+  for _ in 0..quiet_reads { _ = consult() }
+  consult().subscription
 }
 
 test "a replica that finds a new write at every read never subscribes" {
   with Notices = Notice<Journal>.new() {
     for end in 1..50 {
-      expect not Notices<Journal>.announce(0, end)
-      expect Notices<Journal>.consult(0) == Advice { needed: end, is_subscribed: false }
+      expect warn() is none
+      announce(end)
+      expect consult() == Advice { needed: end, subscription: none, stops: none }
     }
   }
 }
 
-test "every later writer is sent to a subscriber, until one of them has alerted it" {
+test "every writer is sent to a subscriber, until one of them has alerted it" {
   with Notices = Notice<Journal>.new() {
-    _ = Notices<Journal>.announce(0, 2)
-    expect settle()
-    expect not Notices<Journal>.announce(0, 1)
-    expect Notices<Journal>.announce(0, 4)
-    expect not settle()
-    expect Notices<Journal>.announce(0, 3)
+    expect settle() == 1
+    expect warn() == 1 and settle() is none and warn() == 1
 
-    Notices<Journal>.unsubscribe(0, 3)
-    expect not Notices<Journal>.announce(0, 5)
-    expect settle()
+    Notices<Journal>.unsubscribe(0, 1)
+    expect warn() is none
+    for end in [3, 1, 2] {
+      expect settle() is none
+      announce(end)
+    }
 
-    // The writer of 4 comes too late to end this subscription.
-    Notices<Journal>.unsubscribe(0, 4)
-    expect Notices<Journal>.announce(0, 6)
+    expect consult().needed == 3
+
+    // That many writers have earned it a pause of one write.
+    _ = warn()
+    announce(4)
+    expect settle() == 2
+
+    // This comes too late to end the new subscription.
+    Notices<Journal>.unsubscribe(0, 1)
+    expect warn() == 2
   }
 }
 
@@ -38,18 +49,20 @@ test "a replica pauses for longer each time that writers queue for it, and then 
   with Notices = Notice<Journal>.new() {
     var end = 0, pauses = List<Int>()
     for writers in [1, 2, 2, 2, 1, 1, 1] {
-      expect settle()
+      subscription = settle() else panic("it hasn't subscribed")
+      for _ in 0..writers { expect warn() == subscription }
+      Notices<Journal>.unsubscribe(0, subscription)
       for _ in 0..writers {
         end += 1
-        expect Notices<Journal>.announce(0, end)
+        announce(end)
       }
 
-      Notices<Journal>.unsubscribe(0, end)
       var pause = 0
-      while not settle() {
+      while settle() is none {
         end += 1
         pause += 1
-        expect not Notices<Journal>.announce(0, end)
+        expect warn() is none
+        announce(end)
       }
 
       pauses.push(pause)
@@ -59,14 +72,39 @@ test "a replica pauses for longer each time that writers queue for it, and then 
   }
 }
 
-test "a place's next replica doesn't sit out the last one's pause" {
+test "a place's next replica doesn't sit out the last one's pause, or wait for its writers" {
   with Notices = Notice<Journal>.new() {
-    expect settle()
-    for end in [1, 2] { expect Notices<Journal>.announce(0, end) }
-    Notices<Journal>.unsubscribe(0, 2)
-    expect not settle()
+    expect settle() == 1
+    for _ in 0..2 { expect warn() == 1 }
+    Notices<Journal>.unsubscribe(0, 1)
+    for end in [1, 2] { announce(end) }
+    expect settle() is none and warn() is none
 
-    expect not Notices<Journal>.announce(1, 2)
-    expect settle()
+    Notices<Journal>.admit(1, 2)
+    expect warn() is none and settle() == 2
   }
+}
+
+test "a stopped writer's warning sends reads to the log, until one has made up for every stop" {
+  with Notices = Notice<Journal>.new() {
+    _ = tasks.isolated(warn)
+    expect settle() is none and consult().stops == 1
+
+    _ = tasks.isolated(warn)
+    expect consult().stops == 2
+    Notices<Journal>.make_up_for(0, stops: 1, tail: 1)
+    expect consult().stops == 2
+
+    Notices<Journal>.make_up_for(0, stops: 2, tail: 2)
+    expect consult() == Advice { needed: 2, subscription: 1, stops: none }
+  }
+}
+
+test "an idle replica's notice doesn't grow with the writers that are stopped" {
+  var notice = Notice<Journal>.new()
+  for _ in 0..20 {
+    _ = notice.warn(0, tasks.isolated(() => tasks.current_unit()))
+  }
+
+  expect notice.writers.size == 1
 }

@@ -6,14 +6,14 @@
 // System's claims hold after any number of threads have taken any steps, and wherever some of them
 // have stopped. call_order.stet proves that the real calls learn those facts first.
 
-import tasks
+import tasks { UnitId }
 import ./locks { Attempt, LockedLog, SharedLog, Slot, Slots }
 import ./log { Batch, Capacity }
 import ./notices { Advice, Notice }
 import ./past { Past }
-import ./replayer { Entry, OneOrList, Snapshot, nobody }
+import ./replayer { Entry, OneOrList, Snapshot, has_ended, nobody }
 import ./replicas
-import ./roster { Chore, place_of }
+import ./roster { Chore, Members, place_of }
 import ./spare { LockedSpare, spare_number }
 import ./structure { Structure }
 
@@ -25,8 +25,8 @@ data Member {
   // The log's tail when it was added. Its join tells it of the writes before this.
   added_at: Size = 0,
 
-  // The end of the latest write that its place has been told of, with an alert if it needed one.
-  told: Size = 0,
+  // The log's tail when its place's notice last counted a stop.
+  stopped_at: Size = 0,
 
   // Whether it has ever given up a copy.
   has_given_up: Bool = false,
@@ -45,7 +45,8 @@ pub type System<S: Structure> {
   // The positions whose writers have collected their outcomes.
   collected: List<Size> = [],
 
-  // The end of the latest write that has finished.
+  // The end of the latest write in the log, and of the latest that has finished.
+  written: Size = 0,
   finished: Size = 0,
 }
   claim @log.roster.max_replicas == @slots.size == @notices.size == @members.size
@@ -98,20 +99,35 @@ pub type System<S: Structure> {
         and (@collected.has(position) or @keeps_outcome(entry.origin, position)))
   }
 
-  // A replica has every finished write or has been told of it, unless it's still joining.
-  claim @finished <= @tail()
-  claim every place, tenant in @log.roster.tenants {
-    member = @members[place]
-    @has_gone(tenant) or @finished <= max(@slots[place].floor(), max(member.told, member.added_at))
+  claim @finished <= @written <= @tail() and (@written == 0 or not @is_blank_at(@written - 1))
+  claim every position in @written..@tail() { @is_blank_at(position) }
+  claim every place, notice in @notices {
+    notice.needed <= @tail()
+      and @members[place].stopped_at <= @tail()
+      and (notice.tenant <= @slots[place].last_gone
+        or @log.roster.tenants.get(place) == notice.tenant)
   }
 
-  // What it has been told is in its notice, and if its reads skip that, it's in its copy too.
-  claim every place, notice in @notices {
-    told = @members[place].told
+  // A replica has been told of every finished write, and its notice is watching for any other.
+  claim every place, tenant in @log.roster.tenants {
+    @has_gone(tenant) or @finished <= @told(place)
+  }
+
+  claim every place, tenant in @log.roster.tenants {
+    @has_gone(tenant) or every position in @told(place)..@written {
+      @is_blank_at(position) or (@notices[place].tenant == tenant and @is_watched(place, position))
+    }
+  }
+
+  // While it's subscribed, it has been told of every write. If its reads skip the notice, they're
+  // all in its copy too.
+  claim every place, tenant in @log.roster.tenants {
+    notice = @notices[place]
     slot = @slots[place]
-    told <= notice.needed <= @tail()
+    is_subscribed = notice.tenant == tenant and notice.is_subscribed
+    (@has_gone(tenant) or not is_subscribed or @written <= @told(place))
       and if slot.is_current {
-        notice.subscribed_at is some(at) and max(told, slot.alerted) <= at <= slot.floor()
+        is_subscribed and slot.alerted < notice.subscription and @written <= slot.floor()
       }
   }
 
@@ -119,6 +135,37 @@ pub type System<S: Structure> {
 
   // Whatever other threads do, a thread can go on relying on what it has learned.
   claim every method { @keeps_facts_of(old self) and @finished >= old @finished }
+
+  // It can rely on its own warning too, for as long as it's running and hasn't announced.
+  claim every method except [announce] {
+    every replica: Size, writer: UnitId, subscription: Size? {
+      if (old self).has_warned(replica, writer, subscription) {
+        @has_warned(replica, writer, subscription) or has_ended(writer) returned true
+      }
+    }
+  }
+
+// The writer's warning is on the replica's notice, which has no subscription but the one given.
+spec fn System.has_warned(self, replica: Int, writer: UnitId, subscription: Size?) -> Bool {
+  notice = @notice(replica)
+  @has_gone(replica)
+    or (@is_replica(replica)
+      and notice.tenant == replica
+      and notice.writers.has(writer)
+      and (not notice.is_subscribed or subscription == notice.subscription))
+}
+
+// How much of the log a place's replica knows that it needs, or will once it has joined.
+spec fn System.told(self, place: Int) -> Int {
+  max(@notices[place].needed, @members[place].added_at)
+}
+
+spec fn System.is_watched(self, place: Int, position: Int) -> Bool {
+  @notices[place].writers.has(@log.log.history[position].writer)
+    or (@notices[place].is_unsure and position < @members[place].stopped_at)
+}
+
+spec fn System.is_blank_at(self, position: Int) -> Bool { is_blank<S>(@log.log.history[position]) }
 
 spec fn System.keeps_facts_of(self, before: System<S>) -> Bool {
   every fact: Fact<S> {
@@ -138,7 +185,7 @@ spec fn System.keeps_outcome(self, replica: Int, position: Int) -> Bool {
     and (replayer.applied <= position or replayer.has_outcome(position))
 }
 
-// What a thread can learn. All but the last three are about a replica, whose number comes first.
+// What a thread can learn. All but the last four are about a replica, whose number comes first.
 // Only `reached` and `batch_for` can be about the spare instead. What they say of a replica's copy
 // only holds until that replica has gone, and what they say of notices and alerts is about its
 // place.
@@ -154,13 +201,15 @@ pub spec type Fact<S: Structure> =
   | wrote(Int, Int)  // The write at this position was made through it.
   | has_no_write(Int, Int)  // While it's here, the log is full and has none of its writes ahead.
   | announced(Int, Int)  // Its notice has got to this position.
-  | alerted(Int, Int)  // Its slot has been alerted up to this position.
-  | told(Int, Int)  // This was announced, with an alert if the notice asked for one.
-  | subscribed(Int, Int)  // It subscribed here, and isn't told of more without an alert.
+  | alerted(Int, Int)  // Its slot has been alerted to this subscription.
+  | subscribed(Int, Int, Int)  // Until it's alerted to the first, no write is past the second.
+  | counted(Int, Int)  // Its notice has counted this many stops.
+  | covers(Int, Int, Int)  // The log was no further than the second when it had counted the first.
   | shows(Int, Int, Int)  // Whenever it's at the first position or later, it has the second.
   | left(Int)  // Its slot refuses new calls.
   | closed(Int, Int)  // The log refuses its writes, and the last of them ends here.
   | gone(Int)  // It has vacated its slot.
+  | members(Members)  // Any replica but these joins after their latest.
   | added_after(List<Size>, Int)  // Any replica but these is added at this position or later.
   | logged(Int)  // The log has had this many entries.
   | in_log(Batch<Entry<S.Write>>)  // These are the log's entries.
@@ -207,17 +256,31 @@ pub spec fn System.holds(self, fact: Fact<S>) -> Bool {
     }
     :added_at(replica, tail) =>
       @is_replica(replica) and (@has_gone(replica) or @member(replica).added_at == tail)
-    :announced(replica, end) => @is_replica(replica) and end <= @notices[@place(replica)].needed
-    :alerted(replica, end) => @is_replica(replica) and end <= @slot(replica).alerted
-    :told(replica, end) => @is_replica(replica) and end <= @member(replica).told
+    :announced(replica, end) => @is_replica(replica) and end <= @notice(replica).needed
+    :alerted(replica, subscription) =>
+      @is_replica(replica) and subscription <= @slot(replica).alerted
     :joined(replica) => {
       @is_replica(replica)
-        and (@has_gone(replica) or @member(replica).added_at <= @member(replica).told)
+        and (@has_gone(replica)
+          or (@notice(replica).tenant == replica
+            and @member(replica).added_at <= @notice(replica).needed))
     }
-    :subscribed(replica, at) => {
+    :subscribed(replica, subscription, needed) => {
+      notice = @notice(replica)
       @is_replica(replica)
-        and (@slot(replica).alerted > at
-          or (@notices[@place(replica)].subscribed_at == at and @member(replica).told <= at))
+        and (@has_gone(replica)
+          or subscription <= @slot(replica).alerted
+          or (notice.tenant == replica
+            and notice.is_subscribed
+            and subscription <= notice.subscription
+            and @written <= needed))
+    }
+    :counted(replica, stops) => @is_replica(replica) and stops <= @notice(replica).stops
+    :covers(replica, stops, tail) => {
+      @is_replica(replica)
+        and stops <= @notice(replica).stops
+        and tail <= @tail()
+        and (stops < @notice(replica).stops or @member(replica).stopped_at <= tail)
     }
     :shows(replica, needed, end) =>
       @is_replica(replica) and (@has_gone(replica) or end <= max(needed, @floor(replica)))
@@ -229,12 +292,17 @@ pub spec fn System.holds(self, fact: Fact<S>) -> Bool {
           or (@log.roster.closed.has(replica) and @log.last_writes.get(replica) == end))
     }
     :gone(replica) => @has_gone(replica)
-    :added_after(numbers, end) => {
-      end <= @tail()
-        and every number in numbers { number == spare_number or @is_replica(number) }
-        and every place, tenant in @log.roster.tenants {
-          numbers.has(tenant) or end <= @members[place].added_at
+    :members(members) => {
+      members.latest <= @log.roster.latest
+        and every number in members.numbers { @is_replica(number) }
+        and every _, tenant in @log.roster.tenants {
+          members.numbers.has(tenant) or members.latest < tenant
         }
+    }
+    :added_after(numbers, end) => {
+      end <= @tail() and every place, tenant in @log.roster.tenants {
+        numbers.has(tenant) or end <= @members[place].added_at
+      }
     }
     :logged(end) => end <= @tail()
     :in_log(batch) => @has_entries(batch)
@@ -257,6 +325,7 @@ fn System.pick(self, replica: Size) -> Size {
 
 spec fn System.place(self, replica: Int) -> Int { place_of(replica, @log.roster.max_replicas) }
 spec fn System.slot(self, replica: Int) -> Slot<S> { @slots[@place(replica)] }
+spec fn System.notice(self, replica: Int) -> Notice<S> { @notices[@place(replica)] }
 spec fn System.member(self, replica: Int) -> Member { @members[@place(replica)] }
 
 spec fn System.has_gone(self, replica: Int) -> Bool {
@@ -336,7 +405,7 @@ pub fn System.add_replica(edit self) -> (Size, Size)? {
   @members[place] = Member {
     start: @log.log.reported[replica],
     added_at: tail,
-    told: @members[place].told,
+    stopped_at: @members[place].stopped_at,
   }
 
   (replica, tail)
@@ -351,7 +420,7 @@ pub fn System.add_leaver(edit self, replica: Size) -> Bool {
   @log.add_leaver(replica)
 }
 
-pub fn System.forget_leavers(edit self, replica: Size, stopped: [tasks.UnitId]) {
+pub fn System.forget_leavers(edit self, replica: Size, stopped: [UnitId]) {
   @log.forget_leavers(replica, stopped)
 }
 
@@ -389,19 +458,21 @@ pub fn System.append(
   entry: Entry<S.Write>,
   applied: Size,
   blanks: Size,
+  warned: Members,
 ) -> SharedLog.append<S> {
-  proved require @holds(:had_copy_at(entry.origin, applied))
+  proved require @holds(:had_copy_at(entry.origin, applied)), @holds(:members(warned))
+  proved require every replica in warned.numbers { @has_warned(replica, entry.writer, none) }
   claim never panics except [log.Log.append]  // Its count of entries could overflow.
 
   // Only a replica that has left is refused, and then the write happens nowhere.
   claim if fails { @holds(:left(entry.origin)) and identical(self, old self) }
-  claim if succeeds and result is :added(batch, numbers) {
+  claim if succeeds and result is :added(batch) {
     identical(@log.log.history, old @log.log.history + [entry])
       and @holds(:in_log(batch))
       and batch.start + batch.entries.size == @tail()
       and @holds(:wrote(entry.origin, @tail() - 1))
       and not @collected.has(@tail() - 1)
-      and @holds(:added_after(numbers, @tail()))
+      and @holds(:added_after(warned.numbers, @tail()))
   } else if succeeds and result is :padded(left) {
     // Blanks hold no writes, and the writer gets closer to its own entry.
     (old self).tail() < @tail() <= (old self).tail() + @log.batch_size
@@ -431,12 +502,15 @@ pub fn System.append(
   }
 
   // Like `fetch`, it never hands a request more entries than a batch may have.
-  claim if succeeds and result is :added(batch, _) { batch.entries.size <= @log.batch_size }
+  claim if succeeds and result is :added(batch) { batch.entries.size <= @log.batch_size }
 
   // A writer only has to look again if its replica has moved.
   claim if succeeds and result is :outdated { applied < @lowest(entry.origin) }
+  claim if succeeds and result is :unwarned(members) { @holds(:members(members)) }
 
-  @log.append(entry, applied, blanks)
+  attempt = @log.append(entry, applied, blanks, warned)
+  if attempt is :added(_) { @written = @log.tail() }
+  attempt
 }
 
 pub fn System.fetch(self, replica: Size, applied: Size, end: Size) -> Batch<Entry<S.Write>> {
@@ -465,7 +539,12 @@ pub fn System.spare_report(self) -> Size {
 }
 
 pub fn System.log_tail(self) -> Size {
-  claim @holds(:logged(result))
+  claim @holds(:logged(result)) and @written <= result
+  claim every replica: Size, stops: Size {
+    if @holds(:counted(replica, stops)) {
+      @holds(:covers(replica, stops, result)) and @holds(:shows(replica, result, @finished))
+    }
+  }
 
   @log.tail()
 }
@@ -656,10 +735,7 @@ pub fn System.replay_and_collect(
 
   proved require @holds(:batch_for(replica, batch)), @holds(:wrote(replica, position))
   proved require @holds(:added_after(numbers, position + 1))
-  proved require every other in numbers {
-    other == spare_number or other == replica or @holds(:told(other, position + 1))
-  }
-
+  proved require every other in numbers { @holds(:announced(other, position + 1)) }
   proved require not @collected.has(position), not @slot(replica).has_abandoned(position)
   claim never panics
 
@@ -679,30 +755,57 @@ pub fn System.replay_and_collect(
 
 // Telling a replica of a write.
 
-pub fn System.announce(edit self, replica: Size, end: Size) -> Bool {
-  proved require @holds(:exists(replica)), @holds(:logged(end))
-  claim @holds(:announced(replica, end)) and (result or @holds(:told(replica, end)))
+pub fn System.admit(edit self, replica: Size, tail: Size) {
+  proved require @holds(:added_at(replica, tail)), @holds(:logged(tail))
+  claim @holds(:joined(replica))
 
-  needs_alert = @notices[@pick(replica)].announce(replica, end)
-  if not needs_alert {
-    @members[@pick(replica)].told = max(@members[@pick(replica)].told, end)
+  @notices[@pick(replica)].admit(replica, tail)
+}
+
+pub fn System.warn(edit self, replica: Size, writer: UnitId) -> Size? {
+  proved require @holds(:exists(replica))
+  claim @has_warned(replica, writer, result)
+
+  place = @pick(replica)
+  stops = @notices[place].stops
+  subscription = @notices[place].warn(replica, writer)
+  if @notices[place].stops > stops { @members[place].stopped_at = @log.tail() }
+  subscription
+}
+
+pub fn System.alert(edit self, replica: Size, subscription: Size) {
+  proved require @holds(:exists(replica))
+  claim @holds(:alerted(replica, subscription))
+
+  @slots[@pick(replica)].alert(replica, subscription)
+}
+
+pub fn System.unsubscribe(edit self, replica: Size, subscription: Size) {
+  proved require @holds(:alerted(replica, subscription))
+  claim every writer: UnitId {
+    if (old self).has_warned(replica, writer, subscription) { @has_warned(replica, writer, none) }
   }
 
-  needs_alert
+  @notices[@pick(replica)].unsubscribe(replica, subscription)
 }
 
-pub fn System.alert(edit self, replica: Size, end: Size) {
-  proved require @holds(:announced(replica, end))
-  claim @holds(:alerted(replica, end)) and @holds(:told(replica, end))
+// One of its conditions isn't a fact. A request makes one write at a time, so the replica has been
+// told of all this writer's earlier ones, and there's none after this.
+pub fn System.announce(edit self, replica: Size, writer: UnitId, end: Size) {
+  proved require @holds(:exists(replica)), @holds(:logged(end))
+  proved require @has_gone(replica)
+    or every position in max(end, @told(@place(replica)))..@written {
+      @is_blank_at(position) or @log.log.history[position].writer != writer
+    }
 
-  @slots[@pick(replica)].alert(replica, end)
-  @members[@pick(replica)].told = max(@members[@pick(replica)].told, end)
-}
+  claim @holds(:announced(replica, end))
+  claim every number: Size, other: UnitId, subscription: Size? {
+    if other != writer and (old self).has_warned(number, other, subscription) {
+      @has_warned(number, other, subscription)
+    }
+  }
 
-pub fn System.unsubscribe(edit self, replica: Size, alerted: Size) {
-  proved require @holds(:alerted(replica, alerted))
-
-  @notices[@pick(replica)].unsubscribe(replica, alerted)
+  @notices[@pick(replica)].announce(replica, writer, end)
 }
 
 // A read's steps.
@@ -711,7 +814,7 @@ pub fn System.answer_if_current(self, replica: Size, query: S.Query) -> Attempt<
   proved require @holds(:joined(replica))
   claim never panics
   claim fails == @holds(:left(replica))
-  claim if succeeds { @is_sound(result, replica, query, @finished) }
+  claim if succeeds { @is_sound(result, replica, query, @written) }
   claim fails
     or (result is :answered(_))
       == (@slot(replica).replayer is not none and @slot(replica).is_current)
@@ -722,16 +825,37 @@ pub fn System.answer_if_current(self, replica: Size, query: S.Query) -> Attempt<
 pub fn System.consult(edit self, replica: Size) -> Advice {
   proved require @holds(:joined(replica))
   claim @holds(:shows(replica, result.needed, old @finished)) and @holds(:logged(result.needed))
-  claim if result.is_subscribed { @holds(:subscribed(replica, result.needed)) }
+  claim if result.subscription is some(subscription) {
+    @holds(:subscribed(replica, subscription, result.needed))
+  }
 
-  @notices[@pick(replica)].consult(replica)
+  // A read is only let off a write whose request was still running when the read got here.
+  claim if result.stops is some(stops) {
+    @holds(:counted(replica, stops)) and result.subscription is none
+  } else {
+    @has_gone(replica) or every position in result.needed..@tail() {
+      @is_blank_at(position) or has_ended(@log.log.history[position].writer) returned false
+    }
+  }
+
+  place = @pick(replica)
+  stops = @notices[place].stops
+  advice = @notices[place].consult(replica)
+  if @notices[place].stops > stops { @members[place].stopped_at = @log.tail() }
+  advice
 }
 
-pub fn System.mark_current(edit self, replica: Size, needed: Size) {
-  proved require @holds(:subscribed(replica, needed))
+pub fn System.make_up_for(edit self, replica: Size, stops: Size, tail: Size) {
+  proved require @holds(:covers(replica, stops, tail))
+
+  @notices[@pick(replica)].make_up_for(replica, stops, tail)
+}
+
+pub fn System.mark_current(edit self, replica: Size, needed: Size, subscription: Size) {
+  proved require @holds(:subscribed(replica, subscription, needed))
   claim if @has_gone(replica) { identical(self, old self) }
 
-  @slots[@pick(replica)].mark_current(replica, needed)
+  @slots[@pick(replica)].mark_current(replica, needed, subscription)
 }
 
 // `finished` is what it was when this read consulted its notice.
@@ -745,7 +869,7 @@ pub fn System.answer_unless_behind(
   proved require @holds(:shows(replica, needed, finished))
   claim never panics
   claim fails == @holds(:left(replica))
-  claim if succeeds { @is_sound(result, replica, query, finished) }
+  claim if succeeds { @is_sound(result, replica, query, max(needed, finished)) }
   claim fails
     or (result is :answered(_))
       == (@slot(replica).replayer is some(replayer) and replayer.applied >= needed)
@@ -777,18 +901,16 @@ pub proof fn one_fact_gives_another<S: Structure>(system: System<S>, replica: Si
   }
 
   claim if system.holds(:joined(replica)) { system.holds(:exists(replica)) }
-  claim if system.holds(:added_at(replica, position)) {
-    system.holds(:exists(replica))
-      and if system.holds(:told(replica, position)) { system.holds(:joined(replica)) }
+  claim if system.holds(:gone(replica)) { system.holds(:left(replica)) }
+  claim system.holds(:members(Members {})) and system.holds(:logged(0))
+  claim every members: Members {
+    if system.holds(:members(members)) and members.numbers.has(replica) {
+      system.holds(:exists(replica))
+    }
   }
 
-  claim if system.holds(:gone(replica)) { system.holds(:left(replica)) }
   claim every numbers: List<Size> {
-    if system.holds(:added_after(numbers, position))
-        and replica != spare_number
-        and numbers.has(replica) {
-      system.holds(:exists(replica)) and system.holds(:logged(position))
-    }
+    if system.holds(:added_after(numbers, position)) { system.holds(:logged(position)) }
   }
 }
 

@@ -15,9 +15,10 @@ pub module
 import tasks
 import ./identity { Badge, Identity }
 import ./locks { LockedLog, SharedLog, Slot, Slots }
-import ./log { Laggard }
-import ./notices { Advice, Notice, Notices }
+import ./log { Batch, Laggard }
+import ./notices { Notice, Notices }
 import ./replayer { Entry, OneOrList }
+import ./roster { Members }
 import ./spare { LockedSpare, Spare, spare_number }
 import ./structure
 
@@ -123,7 +124,7 @@ pub fn join<S: Structure>(temporary: Bool = false) -> Replica<S> fails TooManyRe
   (number, tail) = SharedLog<S>.add_replica() else fail TooManyReplicas {}
 
   // Writers will announce the entries from `tail` on, but not the earlier ones.
-  announce<S>(number, tail)
+  Notices<S>.admit(number, tail)
   fill_new_slot<S>(number) catch HasLeft(_) { panic("a replica left before it had joined") }
 
   // This comes last, so that a join that's stopped gives its place back.
@@ -131,7 +132,8 @@ pub fn join<S: Structure>(temporary: Bool = false) -> Replica<S> fails TooManyRe
   Replica { key: Identity<S>.key(), number }
 }
 
-// Answers a query from a state that has every write that finished before this call began.
+// Answers a query from a state that has every write that finished before this call began, and every
+// one that a stopped request had made.
 pub fn Replica.read(self, query: S.Query) -> S.Answer fails HasLeft
     uses Identity, Notices, SharedLog, Slots, Spare {
   @refuse_if_stray()
@@ -143,7 +145,8 @@ pub fn Replica.read(self, query: S.Query) -> S.Answer fails HasLeft
 
 fn read_by_notice<S: Structure>(replica: Size, applied: Size?, query: S.Query) -> S.Answer {
   // Writes that arrive after this are left for a later read, so they can't keep this one going.
-  Advice { needed, is_subscribed } = Notices<S>.consult(replica)
+  advice = Notices<S>.consult(replica)
+  needed = if advice.stops is some(stops) { make_up_for<S>(replica, stops) } else { advice.needed }
 
   // This goes around again if one batch wasn't enough, or a helper freed the replica's copy.
   var last_seen = applied
@@ -154,12 +157,22 @@ fn read_by_notice<S: Structure>(replica: Size, applied: Size?, query: S.Query) -
       Slots<S>.replay(replica, SharedLog<S>.fetch(replica, start, needed))
     }
 
-    if is_subscribed { Slots<S>.mark_current(replica, needed) }
+    if advice.subscription is some(subscription) {
+      Slots<S>.mark_current(replica, needed, subscription)
+    }
+
     match Slots<S>.answer_unless_behind(replica, needed, query) {
       :answered(answer) => return answer
       :unsure(seen) => last_seen = seen
     }
   }
+}
+
+// Only the log knows whether a stopped writer got as far as its append. Returns the log's tail.
+fn make_up_for<S: Structure>(replica: Size, stops: Size) -> Size {
+  tail = SharedLog<S>.tail()
+  Notices<S>.make_up_for(replica, stops, tail)
+  tail
 }
 
 // Puts a write in the log, applies it to this replica, and returns its outcome. If the log is full,
@@ -189,24 +202,43 @@ pub fn Replica.write_all(self, take writes: List<S.Write>) -> List<S.Outcome> fa
 inline fn Replica.submit(self, take writes: OneOrList<S.Write>) -> OneOrList<S.Outcome> {
   // A list is one entry, with a blank before it for each of its other writes. Otherwise the log
   // could keep `log_size` whole lists, and a read might have to replay them all.
-  var blanks: Size = if writes is :list(list) { list.size - 1 } else { 0 }
+  blanks: Size = if writes is :list(list) { list.size - 1 } else { 0 }
   entry = Entry.new(writes, origin: @number)
+  var warned = Members {}
+  (applied, batch) = @append(entry, blanks, edit warned) catch HasLeft(refusal) {
+    announce<S>(warned, entry.writer, end: 0)
+    fail refusal
+  }
+
+  // Telling each replica now is what spares their reads from ever asking the log.
+  announce<S>(warned, entry.writer, batch.end())
+  catch_up<S>(@number, applied, batch.start)
+  (outcome, has_left) = Slots<S>.replay_and_collect(@number, batch)
+  if has_left { give_back_place<S>(@number) }
+  outcome
+}
+
+// Warns every replica, and gets an entry into the log. Returns where this replica was, and a batch
+// that ends with the entry.
+inline fn Replica.append(
+  self,
+  entry: Entry<S.Write>,
+  blanks: Size,
+  edit warned: Members,
+) -> (Size, Batch<Entry<S.Write>>) {
+  var blanks_left = blanks, applied = prepare_to_write<S>(@number)
   loop {
-    applied = Slots<S>.applied_unless_left(@number) else fill_slot<S>(@number)
-    prepare_to_replay<S>(@number)
-    match SharedLog<S>.append(entry, applied, blanks) {
-      :added(batch, numbers) => {
-        // Telling each replica now is what spares their reads from ever asking the log.
-        for other in numbers {
-          if other != spare_number and other != @number { announce<S>(other, batch.end()) }
+    match SharedLog<S>.append(entry, applied, blanks_left, warned) {
+      :added(batch) => return (applied, batch)
+      :unwarned(members) => {
+        for number in members.numbers {
+          if not warned.numbers.has(number) { warn<S>(number, entry.writer) }
         }
 
-        catch_up<S>(@number, applied, batch.start)
-        (outcome, has_left) = Slots<S>.replay_and_collect(@number, batch)
-        if has_left { give_back_place<S>(@number) }
-        return outcome
+        warned = members
+        continue
       }
-      :padded(left) => blanks = left
+      :padded(left) => blanks_left = left
       :full(laggard, _) if laggard.replica == spare_number => help_spare<S>(laggard)
       :full(laggard, has_write) => {
         do_chore<S>(laggard.replica)
@@ -214,7 +246,16 @@ inline fn Replica.submit(self, take writes: OneOrList<S.Write>) -> OneOrList<S.O
       }
       :outdated => {}
     }
+
+    applied = prepare_to_write<S>(@number)
   }
+}
+
+// Returns where the replica is.
+inline fn prepare_to_write<S: Structure>(replica: Size) -> Size {
+  applied = Slots<S>.applied_unless_left(replica) else fill_slot<S>(replica)
+  prepare_to_replay<S>(replica)
+  applied
 }
 
 // Replays the entries before a writer's own batch. That waits until its write is in the log, or
@@ -285,11 +326,16 @@ fn thaw<S: Structure>(replica: Size) {
   Slots<S>.thaw(replica)
 }
 
-fn announce<S: Structure>(replica: Size, end: Size) {
-  if Notices<S>.announce(replica, end) {
-    Slots<S>.alert(replica, end)
-    Notices<S>.unsubscribe(replica, end)
-  }
+// After this, the replica's reads consult its notice, which will show them if the writer is
+// stopped.
+fn warn<S: Structure>(replica: Size, writer: tasks.UnitId) {
+  subscription = Notices<S>.warn(replica, writer) else return
+  Slots<S>.alert(replica, subscription)
+  Notices<S>.unsubscribe(replica, subscription)
+}
+
+fn announce<S: Structure>(warned: Members, writer: tasks.UnitId, end: Size) {
+  for replica in warned.numbers { Notices<S>.announce(replica, writer, end) }
 }
 
 // Does whatever the laggard's own threads have left undone, and so never has to wait for them to

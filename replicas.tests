@@ -8,7 +8,7 @@ fn applied(replica: Replica<Journal>) -> Int? { Slots<Journal>.applied(replica.n
 // Takes a join's first steps, which leave the replica with no copy.
 fn begin_join() -> Replica<Journal> {
   (number, tail) = SharedLog<Journal>.add_replica() else panic("no place is left")
-  announce<Journal>(number, tail)
+  Notices<Journal>.admit(number, tail)
   Replica { key: Identity<Journal>.key(), number }
 }
 
@@ -189,7 +189,7 @@ test "a freed copy's successor starts no earlier, and a stalled reader can't mar
       help_last_lap(idle)
       expect Slots<Journal>.install(idle.number, old_snapshot) is none
       expect Slots<Journal>.install(idle.number, Spare<Journal>.snapshot()) == 8
-      Slots<Journal>.mark_current(idle.number, 9)
+      Slots<Journal>.mark_current(idle.number, 9, subscription: 1)
       expect idle.read(8) == [8]
     })
   }
@@ -210,8 +210,7 @@ test "a writer that stalls before its append, while its copy is freed, has to lo
     quick = join<Journal>()
     slow = join<Journal>()
     _ = laps_until_freed(slow, quick, 1)
-    expect SharedLog<Journal>.append(Entry.new(:one(7), origin: slow.number), 0, blanks: 0)
-      is :outdated
+    expect try_append(Entry.new(:one(7), origin: slow.number), 0) is :outdated
   }
 }
 
@@ -354,12 +353,19 @@ test "a stray replica's write stops only its request, where nobody has joined" {
   }
 }
 
-// Takes a write's first step, and returns the batch that its last step would replay.
+// Makes one try to append, once the replicas have been warned if the log asks for that.
+fn try_append(entry: Entry<Int>, start: Size, blanks: Size = 0) -> SharedLog.append<Journal> {
+  attempt = SharedLog<Journal>.append(entry, start, blanks, Members {})
+  :unwarned(members) = attempt else return attempt
+  for number in members.numbers { warn<Journal>(number, entry.writer) }
+  SharedLog<Journal>.append(entry, start, blanks, members)
+}
+
+// Takes a write's steps up to its append, and returns the batch that its last step would replay.
 fn begin_write(replica: Replica<Journal>, item: Int) -> log.Batch<Entry<Int>> {
   start = applied(replica) else fill_slot<Journal>(replica.number)
-  appended =
-    SharedLog<Journal>.append(Entry.new(:one(item), origin: replica.number), start, blanks: 0)
-  :added(batch, _) = appended else panic("the log is full")
+  appended = try_append(Entry.new(:one(item), origin: replica.number), start)
+  :added(batch) = appended else panic("the log is full")
   batch
 }
 
@@ -409,6 +415,7 @@ WatchedLog is SharedLog<Journal> {
     take _entry: Entry<Int>,
     _applied: Size,
     _blanks: Size,
+    _warned: Members,
   ) -> SharedLog.append<Journal> {
     panic("a read changed the log")
   }
@@ -444,17 +451,25 @@ fn subscribe(replica: Replica<Journal>) {
   expect is_current(replica)
 }
 
-test "a quiet replica's reads skip its notice, until another replica writes" {
+test "a quiet replica's reads skip its notice, until the next write" {
   with Shared = new(Journal {}) {
     reader = join<Journal>()
     writer = join<Journal>()
     subscribe(reader)
     _ = reader.write(7)
-    expect is_current(reader) and reader.read(0) == [7]
+    expect reader.read(0) == [7]
+    subscribe(reader)
 
     _ = writer.write(8)
     expect not is_current(reader) and reader.read(0) == [7, 8]
     subscribe(reader)
+  }
+}
+
+// Takes a read's steps until its replica has subscribed, but doesn't mark that current.
+fn begin_subscription(replica: Replica<Journal>) -> Size {
+  loop {
+    if Notices<Journal>.consult(replica.number).subscription is some(found) { return found }
   }
 }
 
@@ -463,9 +478,9 @@ test "a writer that stalls on its way to a subscriber hides no later write" {
     reader = join<Journal>()
     writer = join<Journal>()
     subscribe(reader)
-    expect Notices<Journal>.announce(reader.number, begin_write(writer, 7).end())
+    expect Notices<Journal>.warn(reader.number, tasks.current_unit()) is not none
     _ = writer.write(8)
-    expect reader.read(0) == [7, 8]
+    expect reader.read(0) == [8]
   }
 }
 
@@ -473,9 +488,9 @@ test "a reader that stalls as it subscribes hides no write" {
   with Shared = new(Journal {}) {
     reader = join<Journal>()
     writer = join<Journal>()
-    while not Notices<Journal>.consult(reader.number).is_subscribed {}
+    subscription = begin_subscription(reader)
     _ = writer.write(7)
-    Slots<Journal>.mark_current(reader.number, 0)
+    Slots<Journal>.mark_current(reader.number, 0, subscription)
     expect reader.read(0) == [7]
   }
 }
@@ -484,21 +499,47 @@ test "an earlier write's late alert doesn't let a stalled reader hide a later wr
   with Shared = new(Journal {}) {
     reader = join<Journal>()
     writer = join<Journal>()
-    subscribe(reader)
-
-    // This writer stalls on its way to alert the replica, and others get there first.
-    late_end = begin_write(writer, 7).end()
-    expect Notices<Journal>.announce(reader.number, late_end)
-    for item in [8, 9] { _ = writer.write(item) }
+    earlier = begin_subscription(reader)
+    for item in [7, 8, 9] { _ = writer.write(item) }
 
     // A reader subscribes again, and stalls before it marks the replica.
     expect reader.read(0) == [7, 8, 9]
-    while not Notices<Journal>.consult(reader.number).is_subscribed {}
+    later = begin_subscription(reader)
     _ = writer.write(10)
 
-    Slots<Journal>.alert(reader.number, late_end)
-    Slots<Journal>.mark_current(reader.number, 3)
+    Slots<Journal>.alert(reader.number, earlier)
+    Slots<Journal>.mark_current(reader.number, 3, later)
     expect reader.read(0) == [7, 8, 9, 10]
+  }
+}
+
+test "a write can't get into the log until a replica that has just joined is warned too" {
+  with Shared = new(Journal {}) {
+    entry = Entry<Int>.new(:one(7), origin: join<Journal>().number)
+    :unwarned(members) = SharedLog<Journal>.append(entry, 0, 0, Members {}) else panic("too soon")
+    late = join<Journal>()
+    expect SharedLog<Journal>.append(entry, 0, 0, members) is :unwarned(others)
+      and others.numbers.has(late.number)
+  }
+}
+
+// Stands in front of the notices, and makes a replica leave as soon as a writer warns one.
+type LeavingNotices { leaver: Replica<Journal> }
+
+LeavingNotices is Notices<Journal> {
+  forward admit, consult, make_up_for, unsubscribe, announce
+
+  fn warn(self, replica: Int, writer: tasks.UnitId) -> Size? {
+    _ = @leaver.leave()
+    Notices<Journal>.warn(replica, writer)
+  }
+}
+
+test "a write that's refused at the last moment takes its warnings back" {
+  with Shared = new(Journal {}) {
+    (reader, leaver) = (join<Journal>(), join<Journal>())
+    with Notices = LeavingNotices { leaver } { expect leaver.write(7) fails HasLeft {} }
+    subscribe(reader)
   }
 }
 
@@ -560,17 +601,13 @@ test "threads that stall while their replica leaves can't touch the next one in 
     expect Slots<Journal>.install(next.number, snapshot) == 0
     batch = begin_write(next, 7)
 
-    expect SharedLog<Journal>.append(
-      Entry.new(:one(9), origin: gone),
-      0,
-      blanks: 0,
-    ) fails HasLeft {}
+    expect try_append(Entry.new(:one(9), origin: gone), 0) fails HasLeft {}
     expect Slots<Journal>.answer_unless_behind(gone, 0, 0) fails HasLeft {}
     expect Slots<Journal>.applied(gone) is none and not Slots<Journal>.leave(gone)
     expect Slots<Journal>.vacate(gone, 0) is :vacated(none)
     Slots<Journal>.replay(gone, batch)
     Slots<Journal>.help(gone, 0, false, batch)
-    Slots<Journal>.mark_current(gone, 0)
+    Slots<Journal>.mark_current(gone, 0, subscription: 1)
     SharedLog<Journal>.remove_replica(gone)
     expect applied(next) == 0 and not is_current(next)
     expect Slots<Journal>.replay_and_collect(next.number, batch) == (:one(0), false)
@@ -628,7 +665,7 @@ test "a list that has only got its blanks in is no side effect, and holds no rep
     replica = join<Journal>()
     expect tasks.isolated(() => {
       entry = Entry<Int>.new(:list([7, 8, 9]), origin: replica.number)
-      if SharedLog<Journal>.append(entry, 0, blanks: 2) is :padded(0) and replica.leave() {
+      if try_append(entry, 0, blanks: 2) is :padded(0) and replica.leave() {
         if join<Journal>().read(0) == [] { panic("stopped") }
       }
     }) fails tasks.StopReport { had_side_effect: false, .. }

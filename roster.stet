@@ -13,6 +13,9 @@ import ./replayer { has_ended }
 // - `check`: these requests were stopped in `leave`, and only its slot knows how far they got.
 pub type Chore = see_off | check(List<UnitId>)
 
+// The replicas that have places, and the number of the latest to have joined, even if it has gone.
+pub data Members { numbers: List<Size> = [], latest: Size = 0 }
+
 pub type Roster {
   pub readonly max_replicas: Capacity,
 
@@ -67,6 +70,8 @@ pub fn Roster.place(self, replica: Size) -> Size {
 pub fn Roster.new(max_replicas: Capacity) -> Roster { Roster { max_replicas } }
 
 pub fn Roster.has(self, replica: Size) -> Bool { @tenants.get(@place(replica)) == replica }
+
+pub fn Roster.members(self) -> Members { Members { numbers: @tenants.values(), latest: @latest } }
 
 // Returns the new replica's number, or none if every place is taken.
 pub fn Roster.add(edit self, owner: UnitId) -> Size? {

@@ -9,6 +9,7 @@ import ./log { Batch }
 import ./notices { Advice, Notices }
 import ./replayer { Entry, OneOrList, Snapshot }
 import ./replicas { HasLeft, Replica, Shared, TooManyReplicas }
+import ./roster { Members }
 import ./spare { Spare }
 
 // How many more steps the request may take, and the items that have got into the log. Each item is
@@ -63,9 +64,10 @@ Stoppable is SharedLog<Journal> {
     take entry: Entry<Int>,
     applied: Size,
     blanks: Size,
+    warned: Members,
   ) -> SharedLog.append<Journal> {
-    appended = step(() => SharedLog<Journal>.append(entry, applied, blanks))
-    if appended is :added(_, _) { Request.add(entry.writes.value) }
+    appended = step(() => SharedLog<Journal>.append(entry, applied, blanks, warned))
+    if appended is :added(_) { Request.add(entry.writes.value) }
     appended
   }
 
@@ -77,11 +79,13 @@ Stoppable is SharedLog<Journal> {
 Stoppable is Slots<Journal> {
   forward answer_if_current, answer_unless_behind, applied, applied_unless_left, is_frozen, has_left
 
-  fn mark_current(self, replica: Int, needed: Size) {
-    step(() => Slots<Journal>.mark_current(replica, needed))
+  fn mark_current(self, replica: Int, needed: Size, subscription: Size) {
+    step(() => Slots<Journal>.mark_current(replica, needed, subscription))
   }
 
-  fn alert(self, replica: Int, end: Size) { step(() => Slots<Journal>.alert(replica, end)) }
+  fn alert(self, replica: Int, subscription: Size) {
+    step(() => Slots<Journal>.alert(replica, subscription))
+  }
 
   fn thaw(self, replica: Int) { step(() => Slots<Journal>.thaw(replica)) }
 
@@ -123,12 +127,22 @@ StoppableSpare is Spare<Journal> {
 Stoppable is Notices<Journal> {
   fn consult(self, replica: Int) -> Advice { step(() => Notices<Journal>.consult(replica)) }
 
-  fn announce(self, replica: Int, end: Size) -> Bool {
-    step(() => Notices<Journal>.announce(replica, end))
+  fn admit(self, replica: Int, tail: Size) { step(() => Notices<Journal>.admit(replica, tail)) }
+
+  fn make_up_for(self, replica: Int, stops: Size, tail: Size) {
+    step(() => Notices<Journal>.make_up_for(replica, stops, tail))
   }
 
-  fn unsubscribe(self, replica: Int, alerted: Size) {
-    step(() => Notices<Journal>.unsubscribe(replica, alerted))
+  fn warn(self, replica: Int, writer: tasks.UnitId) -> Size? {
+    step(() => Notices<Journal>.warn(replica, writer))
+  }
+
+  fn unsubscribe(self, replica: Int, subscription: Size) {
+    step(() => Notices<Journal>.unsubscribe(replica, subscription))
+  }
+
+  fn announce(self, replica: Int, writer: tasks.UnitId, end: Size) {
+    step(() => Notices<Journal>.announce(replica, writer, end))
   }
 }
 
@@ -254,6 +268,23 @@ test "wherever a write, a read, a join or a leave is stopped, the others carry o
   expect steps > 2
 }
 
+test "wherever a write is stopped, a quiet replica's reads go back to taking one lock" {
+  sim.allow_panics(1000)
+  var steps = 0, has_finished = false
+  while not has_finished {
+    with Shared = replicas.new(Journal {}), Request = Progress {} {
+      var site = Site.new()
+      expect site.call(:join)
+      for _ in 0..=quiet_reads { expect site.call(:read(1)) }
+      has_finished = site.call(:write(0), steps)
+      for _ in 0..=quiet_reads { expect site.call(:read(1)) }
+      expect Slots<Journal>.answer_if_current(2, 0) is :answered(_)
+    }
+
+    steps += 1
+  }
+}
+
 test "wherever a list is stopped on its way through a full log, all of it happens or none" {
   sim.allow_panics(1000)
   (size, batch_size) = (each(2, 5), each(1, 3))
@@ -326,7 +357,7 @@ test "wherever a leave is stopped, the next join or a full log finds it done or 
     leaver = site.joined[1]
 
     // This write is in the log, and its replica has yet to apply it.
-    expect not site.call(:write(1), steps: 1)
+    expect not site.call(:write(1), steps: 4) and Request.items().size == 1
     expect site.call(:leave(1), steps) == (steps >= 7)
     expect site.left.has(leaver) == (steps >= 2)
 
@@ -350,7 +381,7 @@ test "any calls, of which many are stopped, agree with one plain list" (calls: C
   with Shared = replicas.new(Journal {}, log_size, idle_writes: 1, batch_size: batch_size),
       Request = Progress {} {
     var site = Site.new()
-    for (call, steps) in calls { _ = site.call(call, steps % 16) }
+    for (call, steps) in calls { _ = site.call(call, steps % 32) }
     site.carry_on()
   }
 }
