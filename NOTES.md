@@ -25,6 +25,7 @@
 19. Handles from different joins are never equal, and memory doesn't grow with the number of replicas that have come and gone.
 20. No read ever sees some of a list's writes without the rest.
 21. A list either happens nowhere, or happens once on every replica that stays, in order and unbroken. Its writer, unless stopped, then gets each of its outcomes.
+22. While the log has room, no query on a `slow_reads` replica holds up a call on another replica, so long as `max_replicas` is at most 128.
 
 ## Other rules
 - The rules above about a write hold for a list from `write_all` too. An empty list is no write: it only checks its replica, and is no side effect.
@@ -36,5 +37,5 @@
 - A join that's stopped after its very last step counts as having returned, so its replica stays unless it's temporary.
 - A temporary replica that's joined outside any request or isolated call lasts as long as its thread: for good on main's, and to the end of `cores.each` on another's.
 - A join or a write that makes a temporary replica leave waits as `leave` would, for any query that another thread is still running on it.
-- A read or write on a replica that has left is refused under its old place's lock, so it may wait for the replica that's there now.
+- A read or write on a replica that has left is refused under its old place's lock, so it may wait for the replica that's there now, even if that has `slow_reads`. So may a call that was under way as its replica left.
 - `leave` doesn't count as a side effect of its request, since it's safe to repeat.

@@ -57,7 +57,7 @@ test "one replica sees another's write" {
 | Call | What it does |
 |-|-|
 | `new(initial, log_size = 1024, max_replicas = 128, idle_writes = none, batch_size = 1024)` | Returns the provider for `Shared`. Put its `with` around the call that starts the threads. |
-| `join<S>(temporary = false)` | Adds a replica, from any thread at any time, or fails with `TooManyReplicas` if there are `max_replicas` already. It takes as long as a copy of the structure does. Threads that use the same replica are a group. |
+| `join<S>(temporary = false, slow_reads = false)` | Adds a replica, from any thread at any time, or fails with `TooManyReplicas` if there are `max_replicas` already. It takes as long as a copy of the structure does. Threads that use the same replica are a group. |
 | `replica.read(query)` | Returns what your `answer` does, or fails with `HasLeft`. |
 | `replica.write(write)` | Returns what your `apply` did for this write, or fails with `HasLeft` and does nothing. |
 | `replica.write_all(writes)` | Makes a list of writes as one, and returns their outcomes in order, or fails with `HasLeft` and does none of them. |
@@ -71,7 +71,8 @@ For several kinds of write or query, use a variant, as demo/ does. Build that wi
 - **Structures of different types can be shared at once.** A call panics unless the nearest `with` for its replica's type is the one that it joined. So to share two of one type, wrap one in a type of its own.
 - **Join once for each group, and not for each request.** A join copies the whole structure.
 - **The log keeps its last `log_size` writes,** even once every replica has applied them. If writes are large, make it short. They count toward the memory limit of a `tasks.isolated` call that made them.
-- **Give slow reads a replica of their own.** They never hold up another replica's reads, but where they're mixed with quick ones, any group's writer may have to wait for one.
+- **Give slow reads a replica of their own, and join it with `slow_reads: true`.** A write or list through another replica then never waits for a query on it, unless the log is full. That happens if a whole log is written between the starts of two of its queries. Each of its reads takes one more lock, and it's like any replica otherwise.
+- **Without `slow_reads`, slow queries can hold up every group's writes,** even on a replica of their own and with an empty log. If they come without a pause, one write may wait for about ten of them, and its thread can serve no reads meanwhile.
 - **Keep `max_replicas` at 128 or less if you can.** Past that, Stet may give two replicas the same lock, and then a slow read on one can hold up the other's.
 
 ### Several writes as one
@@ -114,10 +115,11 @@ A join needs room for one more copy. **Choose a memory limit of at least 1.25 ti
 ## How it works
 - **A read** looks at its replica's *notice*, which says how much of the log it has to see, and then queries the replica. Both locks belong to its group. Only a replica that's behind its notice visits the log, and it replays up to there and no further.
 - **A quiet replica subscribes,** once a few reads in a row have found no new write. Its reads then skip the notice and take one lock, in shared mode, until the next writer alerts it. If writers have had to queue to do that, it goes without subscribing for a while.
+- **A replica with `slow_reads`** never subscribes, and tells the log whenever it has moved, so writers have no need of its lock. Its join waits for any writer that's on its way to alert the last replica in that place.
 - **A write** leaves a *warning* on every replica's notice, and alerts any that have subscribed. It then appends to the log, raises the notices as it takes its warnings back, and replays its own replica up to that entry. So it costs more for each replica that there is, and nothing for those that have gone.
 - **A stopped write** leaves its warnings behind. A read that finds one from a request that has ended catches up to the log's tail.
 - **A list** is one entry, so a replica applies all of it under one hold of its lock. Its writer first appends a *blank* entry for each of its other writes, up to a whole log. Otherwise the log could keep `log_size` whole deploys, and a read might have to replay them all.
-- **If the log is full,** the writer catches up the furthest-behind replica itself, or frees its copy if `idle_writes` says to. The spare is helped in the same way, so it costs writers what an idle replica does. A thread only ever waits for a lock, and never for an idle or stopped thread.
+- **If the log is full,** the writer catches up the furthest-behind replica itself, or frees its copy if `idle_writes` says to. The spare is helped in the same way, so it costs writers what an idle replica does. No call ever waits for an idle or stopped thread.
 - **Catching up goes a batch at a time,** of at most `batch_size` entries. So a request needs little memory however long the log is, and one that's stopped leaves less for the next to do.
 - **A join** catches the spare up, and takes a frozen snapshot of it. The spare then makes itself a new copy, under its own lock alone, and the replica gets the old one. Until then only the join's request holds that, so a stop frees it. If writers have left it behind meanwhile, the join makes another, and this time puts the snapshot in the replica first. A replica that gave up its copy always does that.
 - **A leave** marks the replica's slot, which then refuses new calls, and closes the log to its writes. Once no writer is due an outcome, it empties the slot and frees the place. Any thread can repeat or finish those last steps. No two replicas ever have the same number, so a slot can tell an old handle from its new replica's.

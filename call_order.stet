@@ -16,7 +16,7 @@ import ./spare { Spare, spare_number }
 import ./structure { Structure }
 
 pub type Call<S: Structure> =
-  | join(Bool)
+  | join(Bool, Bool)
   | read(S.Query)
   | write(S.Write)
   | write_all(List<S.Write>)
@@ -49,6 +49,7 @@ pub fn any_call<S: Structure>(handle: Replica<S>, call: Call<S>) {
     Notices.make_up_for,
     Notices.warn,
     Notices.unsubscribe,
+    Notices.expects_alert,
     Notices.announce,
   ]
   claim never uses Slots except [
@@ -72,8 +73,8 @@ pub fn any_call<S: Structure>(handle: Replica<S>, call: Call<S>) {
 
   claim before SharedLog<S>.make_lasting(replica) { was_added<S>(replica) }
   claim before SharedLog<S>.add_leaver(replica) { replica == own and is_home(handle) }
-  claim before SharedLog<S>.overdue() { call is :join(_) }
-  claim before SharedLog<S>.chore_for(replica) { call is :join(_) or is_laggard<S>(replica) }
+  claim before SharedLog<S>.overdue() { call is :join(_, _) }
+  claim before SharedLog<S>.chore_for(replica) { call is :join(_, _) or is_laggard<S>(replica) }
   claim before SharedLog<S>.forget_leavers(replica, _) { Slots<S>.has_left(replica) returned false }
   claim before SharedLog<S>.close(replica) { has_left<S>(replica) }
   claim before SharedLog<S>.remove_replica(replica) {
@@ -107,7 +108,7 @@ pub fn any_call<S: Structure>(handle: Replica<S>, call: Call<S>) {
   claim before Spare<S>.thaw() { is_no_stray(handle) }
 
   claim before Slots<S>.applied(replica) {
-    is_home(handle) and (replica == own or is_laggard<S>(replica))
+    is_callers(handle, replica) or (is_home(handle) and is_laggard<S>(replica))
   }
 
   claim before Slots<S>.applied_unless_left(replica) { replica == own and is_home(handle) }
@@ -177,7 +178,7 @@ pub fn any_call<S: Structure>(handle: Replica<S>, call: Call<S>) {
     Notices<S>.warn(replica) returned some(subscription)
   }
 
-  claim before Notices<S>.unsubscribe(replica, subscription) {
+  claim before Notices<S>.unsubscribe(replica, _, subscription) {
     Slots<S>.alert(replica, subscription) returned _
   }
 
@@ -213,7 +214,7 @@ pub fn any_call<S: Structure>(handle: Replica<S>, call: Call<S>) {
   }
 
   match call {
-    :join(temporary) => _ = replicas.join<S>(temporary)
+    :join(temporary, slow_reads) => _ = replicas.join<S>(temporary, slow_reads)
     :read(query) => _ = handle.read(query)
     :write(write) => _ = handle.write(write)
     :write_all(writes) => _ = handle.write_all(writes)
@@ -222,7 +223,7 @@ pub fn any_call<S: Structure>(handle: Replica<S>, call: Call<S>) {
 }
 
 // A replica isn't handed out until it has been told of the writes that came before it.
-pub fn any_join<S: Structure>(temporary: Bool) -> Replica<S> {
+pub fn any_join<S: Structure>(temporary: Bool, slow_reads: Bool) -> Replica<S> {
   claim fails == (SharedLog<S>.add_replica returned none)
   claim if succeeds {
     last SharedLog<S>.add_replica returned some((number, tail))
@@ -240,6 +241,15 @@ pub fn any_join<S: Structure>(temporary: Bool) -> Replica<S> {
   // which to stop the request if it doesn't fit. Until then a stop frees it.
   claim before Slots<S>.install(_, _) { Spare<S>.thaw.calls.size >= 2 }
 
+  // One for slow reads can't subscribe, and isn't handed out while an alert is on its way there.
+  claim before Notices<S>.admit(_, _, may_subscribe) { may_subscribe != slow_reads }
+  claim if succeeds {
+    result.has_slow_reads == slow_reads
+      and (not slow_reads or Notices<S>.expects_alert(result.number) returned false)
+  }
+
+  claim before Notices<S>.expects_alert(replica) { Notices<S>.admit(replica) returned _ }
+
   // It stays tied to its request until it has its copy, and after that only if it's temporary.
   claim before SharedLog<S>.make_lasting(replica) { Slots<S>.thaw(replica) returned _ }
   claim if succeeds {
@@ -251,6 +261,7 @@ pub fn any_join<S: Structure>(temporary: Bool) -> Replica<S> {
   claim never uses Slots except [
     Slots.install,
     Slots.thaw,
+    Slots.applied,
     Slots.has_left,
     Slots.leave,
     Slots.vacate,
@@ -261,11 +272,12 @@ pub fn any_join<S: Structure>(temporary: Bool) -> Replica<S> {
   claim before Slots<S>.vacate(replica, _) { has_chore<S>(replica) }
   claim before Slots<S>.replay(replica, _) { has_chore<S>(replica) }
   claim before Slots<S>.install(replica, _) { was_added<S>(replica) }
+  claim before Slots<S>.applied(replica) { was_added<S>(replica) }
   claim before Slots<S>.thaw(replica) {
     was_added<S>(replica) and Slots<S>.install(replica) returned some(_)
   }
 
-  replicas.join<S>(temporary)
+  replicas.join<S>(temporary, slow_reads)
 }
 
 // This is a call of `write` or of `write_all`.
@@ -310,6 +322,22 @@ pub fn any_write<S: Structure>(
       or SharedLog<S>.append failed _)
   claim if fails { SharedLog<S>.append never returned :added(_) }
 
+  // Until it has found the log full, it only takes another replica's lock for an alert.
+  claim before Slots<S>.applied(replica) { is_own_unless_full(handle, replica) }
+  claim before Slots<S>.applied_unless_left(replica) { replica == handle.number }
+  claim before Slots<S>.is_frozen(replica) { replica == handle.number }
+  claim before Slots<S>.has_left(replica) { is_own_unless_full(handle, replica) }
+  claim before Slots<S>.thaw(replica) { replica == handle.number }
+  claim before Slots<S>.install(replica, _) { replica == handle.number }
+  claim before Slots<S>.position(replica, _) { is_own_unless_full(handle, replica) }
+  claim before Slots<S>.replay(replica, _) { is_own_unless_full(handle, replica) }
+  claim before Slots<S>.help(replica) { is_own_unless_full(handle, replica) }
+  claim before Slots<S>.leave(replica) { is_own_unless_full(handle, replica) }
+  claim before Slots<S>.vacate(replica, _) { is_own_unless_full(handle, replica) }
+  claim never uses Slots.answer_if_current
+  claim never uses Slots.answer_unless_behind
+  claim never uses Slots.mark_current
+
   // A laggard is only helped along if it's still where the full log found it. Otherwise a writer
   // only fetches for its own replica, on the way to its own write, for the spare, to get a copy, or
   // for a replica that has left, up to that one's last write.
@@ -350,13 +378,20 @@ pub fn any_read<S: Structure>(handle: Replica<S>, query: S.Query) -> S.Answer {
       or (replica == own and applied < end and is_advised<S>(end))
   }
 
-  // If its replica has a copy of its own, it never changes the log, and stays away from the spare.
+  // If its replica has a copy of its own, it stays away from the spare. It never changes the log
+  // either, except that one for slow reads reports that it has moved.
   claim never uses SharedLog except [SharedLog.fetch, SharedLog.tail, SharedLog.report]
   claim before SharedLog<S>.tail() {
     last Notices<S>.consult returned advice and (advice.stops is not none or lacks_own_copy<S>())
   }
 
-  claim before SharedLog<S>.report(replica, _) { replica == spare_number and lacks_own_copy<S>() }
+  claim before SharedLog<S>.report(replica, _) {
+    (replica == spare_number and lacks_own_copy<S>())
+      or (replica == own
+        and handle.has_slow_reads
+        and (Slots<S>.replay called or lacks_own_copy<S>()))
+  }
+
   claim before Spare<S>.applied() { lacks_own_copy<S>() }
   claim before Spare<S>.replay(_) { lacks_own_copy<S>() }
   claim before Spare<S>.snapshot() { lacks_own_copy<S>() }
@@ -369,7 +404,7 @@ pub fn any_read<S: Structure>(handle: Replica<S>, query: S.Query) -> S.Answer {
   claim before Slots<S>.replay(replica, _) { replica == own }
   claim never uses Slots.alert
   claim never uses Notices except [Notices.consult, Notices.make_up_for]
-  claim never uses Slots.applied
+  claim before Slots<S>.applied(replica) { replica == own }
   claim never uses Slots.position
   claim never uses Slots.help
   claim never uses Slots.has_left
@@ -421,6 +456,10 @@ spec fn is_no_stray<S: Structure>(handle: Replica<S>) -> Bool {
 
 spec fn was_added<S: Structure>(replica: Int) -> Bool {
   last SharedLog<S>.add_replica returned some((number, _)) and number == replica
+}
+
+spec fn is_own_unless_full<S: Structure>(handle: Replica<S>, replica: Int) -> Bool {
+  replica == handle.number or is_laggard<S>(replica)
 }
 
 spec fn was_let_in<S: Structure>(handle: Replica<S>) -> Bool {
@@ -496,6 +535,6 @@ spec fn has_warned<S: Structure>(replica: Int, writer: UnitId) -> Bool {
     or any Notices<S>.warn(warned, by) returned some(subscription) {
       warned == replica
         and by == writer
-        and Notices<S>.unsubscribe(replica, subscription) returned _
+        and Notices<S>.unsubscribe(replica, writer, subscription) returned _
     }
 }

@@ -6,7 +6,7 @@
 //
 // Taking both locks is slow, so a replica that's read much more often than it's written to
 // *subscribes*. Its reads then skip the notice, and the next writer has to alert the replica
-// itself.
+// itself. That means waiting for its queries, so a replica for slow reads never subscribes.
 
 import tasks { UnitId }
 import ./replayer { has_ended }
@@ -22,8 +22,8 @@ const longest_pause = 4096
 // ignores their writers once it has heard of the next. The type parameter keeps different
 // structures apart.
 internal port Notices<S: Structure> {
-  // Tells a new replica of the entries that came before it.
-  admit(replica: Int, tail: Size)
+  // Tells a new replica of the entries that came before it. It can't subscribe until then.
+  admit(replica: Int, tail: Size, may_subscribe: Bool)
   consult(replica: Int) -> Advice
 
   // Raises the notice to a tail that was read after `consult` had counted that many stops.
@@ -31,7 +31,10 @@ internal port Notices<S: Structure> {
 
   // Returns a subscription if the writer has to alert the replica too, and then call `unsubscribe`.
   warn(replica: Int, writer: UnitId) -> Size?
-  unsubscribe(replica: Int, subscription: Size)
+  unsubscribe(replica: Int, writer: UnitId, subscription: Size)
+
+  // Whether a writer that's still running is between those two, even for an earlier replica.
+  expects_alert(replica: Int) -> Bool
 
   // Ends the writer's warning. If it has appended nothing, `end` is 0.
   announce(replica: Int, writer: UnitId, end: Size)
@@ -44,6 +47,7 @@ internal data Advice { needed: Size, subscription: Size?, stops: Size? }
 internal locked type Notice<S: Structure> {
   // The latest replica that it has heard of.
   internal readonly tenant: Int = 0,
+  internal readonly may_subscribe: Bool = false,
 
   internal readonly needed: Size = 0,
   reads_until_quiet: Size = quiet_reads,
@@ -63,6 +67,9 @@ internal locked type Notice<S: Structure> {
   // How many writers this subscription has sent to alert the replica.
   writers_sent: Size = 0,
 
+  // The writers that this or any earlier one has sent, and that haven't come back.
+  alerters: List<UnitId> = [],
+
   // The latest pause in subscribing, in writes, and where it ends.
   pause: Size = 0,
   paused_until: Size = 0,
@@ -70,6 +77,7 @@ internal locked type Notice<S: Structure> {
   // Notices are side by side in a list. This keeps them out of each other's cache lines.
   padding: [u8; 128] = [0; 128],
 }
+  claim @may_subscribe or not @is_subscribed
   claim every method { @needed >= old @needed }
 
   // A warning stays until its writer announces or is found to have ended, or the replica has gone.
@@ -87,8 +95,9 @@ internal locked type Notice<S: Structure> {
 internal fn Notice.new() -> Notice<S> { Notice {} }
 
 pub Notice<S> is Notices<S> {
-  internal fn admit(edit self, replica: Int, tail: Size) {
+  internal fn admit(edit self, replica: Int, tail: Size, may_subscribe: Bool) {
     @hear_of(replica)
+    if replica == @tenant and may_subscribe { @may_subscribe = true }
     @needed = max(@needed, tail)
   }
 
@@ -99,7 +108,7 @@ pub Notice<S> is Notices<S> {
     is_settled = @writers.is_empty() and not @is_unsure
     if @reads_until_quiet > 0 {
       @reads_until_quiet -= 1
-    } else if is_settled and @needed >= @paused_until {
+    } else if @may_subscribe and is_settled and @needed >= @paused_until {
       // A writer that was stopped after its alert has spoiled the old subscription.
       if not @is_subscribed or @writers_sent > 0 { @subscription += 1 }
       @is_subscribed = true
@@ -129,10 +138,13 @@ pub Notice<S> is Notices<S> {
     @writers.push(writer)
     if not @is_subscribed { return none }
     @writers_sent += 1
+    _ = forget_ended(edit @alerters)
+    @alerters.push(writer)
     @subscription
   }
 
-  internal fn unsubscribe(edit self, _replica: Int, subscription: Size) {
+  internal fn unsubscribe(edit self, _replica: Int, writer: UnitId, subscription: Size) {
+    remove_one(edit @alerters, writer)
     if not @is_subscribed or subscription != @subscription { return }
 
     // If writers queued up, a slow read may have been in their way, and there may be more of those.
@@ -141,9 +153,13 @@ pub Notice<S> is Notices<S> {
     @is_subscribed = false
   }
 
+  internal fn expects_alert(self, _replica: Int) -> Bool {
+    @alerters.any(writer => not has_ended(writer))
+  }
+
   // Writers get here in any order.
   internal fn announce(edit self, replica: Int, writer: UnitId, end: Size) {
-    if replica == @tenant and @writers.find(writer) is some(at) { _ = @writers.swap_remove(at) }
+    if replica == @tenant { remove_one(edit @writers, writer) }
     @needed = max(@needed, end)
     @reads_until_quiet = quiet_reads
   }
@@ -152,13 +168,37 @@ pub Notice<S> is Notices<S> {
 // A new replica starts afresh. Every writer that still has to append will warn it in turn.
 fn Notice.hear_of(edit self, replica: Int) {
   if replica <= @tenant { return }
-  self = Notice { tenant: replica, needed: @needed, stops: @stops, subscription: @subscription }
+  self = Notice {
+    tenant: replica,
+    needed: @needed,
+    stops: @stops,
+    subscription: @subscription,
+    alerters: @alerters,
+  }
 }
 
 fn Notice.count_stops(edit self) {
-  count = @writers.size
-  @writers.retain(writer => not has_ended(writer))
-  if @writers.size == count { return }
+  if not forget_ended(edit @writers) { return }
   @stops += 1
   @is_unsure = true
+}
+
+// Returns whether any of the requests had ended.
+fn forget_ended(edit requests: List<UnitId>) -> Bool {
+  claim every request in requests { has_ended(request) returned false }
+  claim every request in old requests { requests.has(request) or has_ended(request) returned true }
+  claim result or requests == old requests
+  claim requests.size <= old requests.size
+
+  count = requests.size
+  for at in reverse 0..count {
+    if has_ended(requests[at]) { _ = requests.remove(at) }
+  }
+
+  requests.size < count
+}
+
+// In a test, threads can share one id, and then each has its own item.
+fn remove_one(edit requests: List<UnitId>, request: UnitId) {
+  if requests.find(request) is some(at) { _ = requests.swap_remove(at) }
 }

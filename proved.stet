@@ -45,6 +45,9 @@ pub type System<S: Structure> {
   // The positions whose writers have collected their outcomes.
   collected: List<Size> = [],
 
+  // The replicas that have joined without `slow_reads`.
+  ordinary: List<Size> = [],
+
   // The end of the latest write in the log, and of the latest that has finished.
   written: Size = 0,
   finished: Size = 0,
@@ -107,6 +110,8 @@ pub type System<S: Structure> {
       and (notice.tenant <= @slots[place].last_gone
         or @log.roster.tenants.get(place) == notice.tenant)
   }
+
+  claim every notice in @notices { not notice.may_subscribe or @ordinary.has(notice.tenant) }
 
   // A replica has been told of every finished write, and its notice is watching for any other.
   claim every place, tenant in @log.roster.tenants {
@@ -755,16 +760,20 @@ pub fn System.replay_and_collect(
 
 // Telling a replica of a write.
 
-pub fn System.admit(edit self, replica: Size, tail: Size) {
+pub fn System.admit(edit self, replica: Size, tail: Size, may_subscribe: Bool) {
   proved require @holds(:added_at(replica, tail)), @holds(:logged(tail))
   claim @holds(:joined(replica))
 
-  @notices[@pick(replica)].admit(replica, tail)
+  @notices[@pick(replica)].admit(replica, tail, may_subscribe)
+  if may_subscribe { @ordinary.push(replica) }
 }
 
 pub fn System.warn(edit self, replica: Size, writer: UnitId) -> Size? {
   proved require @holds(:exists(replica))
   claim @has_warned(replica, writer, result)
+
+  // No writer is sent to the lock of a replica for slow reads, whoever had its place before.
+  claim result is none or (@ordinary.has(replica) and @notice(replica).tenant == replica)
 
   place = @pick(replica)
   stops = @notices[place].stops
@@ -780,13 +789,13 @@ pub fn System.alert(edit self, replica: Size, subscription: Size) {
   @slots[@pick(replica)].alert(replica, subscription)
 }
 
-pub fn System.unsubscribe(edit self, replica: Size, subscription: Size) {
+pub fn System.unsubscribe(edit self, replica: Size, writer: UnitId, subscription: Size) {
   proved require @holds(:alerted(replica, subscription))
-  claim every writer: UnitId {
-    if (old self).has_warned(replica, writer, subscription) { @has_warned(replica, writer, none) }
+  claim if (old self).has_warned(replica, writer, subscription) {
+    @has_warned(replica, writer, none)
   }
 
-  @notices[@pick(replica)].unsubscribe(replica, subscription)
+  @notices[@pick(replica)].unsubscribe(replica, writer, subscription)
 }
 
 // One of its conditions isn't a fact. A request makes one write at a time, so the replica has been

@@ -32,7 +32,7 @@ fn BusySlots.unless_busy(self, replica: Int) -> Int {
 data Member { replica: Replica<Journal>, has_slow_reads: Bool }
 
 fn Member.join(has_slow_reads: Bool) -> Member {
-  Member { replica: replicas.join<Journal>(), has_slow_reads }
+  Member { replica: replicas.join<Journal>(slow_reads: has_slow_reads), has_slow_reads }
 }
 
 // Whether the log can take that many more entries without this replica having to move.

@@ -90,11 +90,12 @@ pub fn new<S: Structure>(
   State { badge: Badge.new(), log: locked_log, spare: LockedSpare.new(initial), slots, notices }
 }
 
-// Refers to one replica. It's only two numbers, so give a copy to each thread of the group. A call
+// Refers to one replica. It's tiny, so give a copy to each thread of the group. A call
 // panics unless the nearest `with` for its type is the one that it joined.
 pub type Replica<S: Structure> {
   internal readonly key: tasks.Notify,
   internal readonly number: Size,
+  internal readonly has_slow_reads: Bool = false,
 }
 
 Replica is Equal
@@ -117,19 +118,30 @@ HasLeft is Shown {
 // Adds a replica, from any thread and at any time. That takes as long as copying the structure
 // does. If it's `temporary`, it leaves by itself some time after the caller's request or isolated
 // call has ended, and at the latest by the next join, or when a writer would have to help it.
-pub fn join<S: Structure>(temporary: Bool = false) -> Replica<S> fails TooManyReplicas
-    uses Identity, Notices, SharedLog, Slots, Spare {
+//
+// Pass `slow_reads` if its queries may be slow. Calls on other replicas then never wait for one,
+// unless the log is full, and its own reads cost a little more.
+pub fn join<S: Structure>(temporary: Bool = false, slow_reads: Bool = false) -> Replica<S>
+    fails TooManyReplicas uses Identity, Notices, SharedLog, Slots, Spare {
   for replica in SharedLog<S>.overdue() { do_chore<S>(replica) }
 
   (number, tail) = SharedLog<S>.add_replica() else fail TooManyReplicas {}
 
   // Writers will announce the entries from `tail` on, but not the earlier ones.
-  Notices<S>.admit(number, tail)
+  Notices<S>.admit(number, tail, may_subscribe: not slow_reads)
   fill_new_slot<S>(number) catch HasLeft(_) { panic("a replica left before it had joined") }
+
+  if slow_reads {
+    report_position<S>(number)
+
+    // A writer that's on its way to alert this place's last replica would wait for this one's
+    // query.
+    while Notices<S>.expects_alert(number) {}
+  }
 
   // This comes last, so that a join that's stopped gives its place back.
   if not temporary { SharedLog<S>.make_lasting(number) }
-  Replica { key: Identity<S>.key(), number }
+  Replica { key: Identity<S>.key(), number, has_slow_reads: slow_reads }
 }
 
 // Answers a query from a state that has every write that finished before this call began, and every
@@ -139,11 +151,16 @@ pub fn Replica.read(self, query: S.Query) -> S.Answer fails HasLeft
   @refuse_if_stray()
   match Slots<S>.answer_if_current(@number, query) {
     :answered(answer) => answer
-    :unsure(applied) => read_by_notice<S>(@number, applied, query)
+    :unsure(applied) => read_by_notice<S>(@number, @has_slow_reads, applied, query)
   }
 }
 
-fn read_by_notice<S: Structure>(replica: Size, applied: Size?, query: S.Query) -> S.Answer {
+fn read_by_notice<S: Structure>(
+  replica: Size,
+  has_slow_reads: Bool,
+  applied: Size?,
+  query: S.Query,
+) -> S.Answer {
   // Writes that arrive after this are left for a later read, so they can't keep this one going.
   advice = Notices<S>.consult(replica)
   needed = if advice.stops is some(stops) { make_up_for<S>(replica, stops) } else { advice.needed }
@@ -157,6 +174,7 @@ fn read_by_notice<S: Structure>(replica: Size, applied: Size?, query: S.Query) -
       Slots<S>.replay(replica, SharedLog<S>.fetch(replica, start, needed))
     }
 
+    if has_slow_reads and (start < needed or last_seen is none) { report_position<S>(replica) }
     if advice.subscription is some(subscription) {
       Slots<S>.mark_current(replica, needed, subscription)
     }
@@ -166,6 +184,12 @@ fn read_by_notice<S: Structure>(replica: Size, applied: Size?, query: S.Query) -
       :unsure(seen) => last_seen = seen
     }
   }
+}
+
+// A replica for slow reads does this whenever it moves. Otherwise the log would seem full once a
+// lap, and a writer would need that replica's lock to find that it isn't.
+fn report_position<S: Structure>(replica: Size) {
+  if Slots<S>.applied(replica) is some(applied) { SharedLog<S>.report(replica, applied) }
 }
 
 // Only the log knows whether a stopped writer got as far as its append. Returns the log's tail.
@@ -214,7 +238,12 @@ inline fn Replica.submit(self, take writes: OneOrList<S.Write>) -> OneOrList<S.O
   announce<S>(warned, entry.writer, batch.end())
   catch_up<S>(@number, applied, batch.start)
   (outcome, has_left) = Slots<S>.replay_and_collect(@number, batch)
-  if has_left { give_back_place<S>(@number) }
+  if has_left {
+    give_back_place<S>(@number)
+  } else if @has_slow_reads {
+    report_position<S>(@number)
+  }
+
   outcome
 }
 
@@ -331,7 +360,7 @@ fn thaw<S: Structure>(replica: Size) {
 fn warn<S: Structure>(replica: Size, writer: tasks.UnitId) {
   subscription = Notices<S>.warn(replica, writer) else return
   Slots<S>.alert(replica, subscription)
-  Notices<S>.unsubscribe(replica, subscription)
+  Notices<S>.unsubscribe(replica, writer, subscription)
 }
 
 fn announce<S: Structure>(warned: Members, writer: tasks.UnitId, end: Size) {

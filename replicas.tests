@@ -8,7 +8,7 @@ fn applied(replica: Replica<Journal>) -> Int? { Slots<Journal>.applied(replica.n
 // Takes a join's first steps, which leave the replica with no copy.
 fn begin_join() -> Replica<Journal> {
   (number, tail) = SharedLog<Journal>.add_replica() else panic("no place is left")
-  Notices<Journal>.admit(number, tail)
+  Notices<Journal>.admit(number, tail, may_subscribe: true)
   Replica { key: Identity<Journal>.key(), number }
 }
 
@@ -527,7 +527,7 @@ test "a write can't get into the log until a replica that has just joined is war
 type LeavingNotices { leaver: Replica<Journal> }
 
 LeavingNotices is Notices<Journal> {
-  forward admit, consult, make_up_for, unsubscribe, announce
+  forward admit, consult, make_up_for, unsubscribe, expects_alert, announce
 
   fn warn(self, replica: Int, writer: tasks.UnitId) -> Size? {
     _ = @leaver.leave()

@@ -125,9 +125,13 @@ StoppableSpare is Spare<Journal> {
 }
 
 Stoppable is Notices<Journal> {
+  forward expects_alert
+
   fn consult(self, replica: Int) -> Advice { step(() => Notices<Journal>.consult(replica)) }
 
-  fn admit(self, replica: Int, tail: Size) { step(() => Notices<Journal>.admit(replica, tail)) }
+  fn admit(self, replica: Int, tail: Size, may_subscribe: Bool) {
+    step(() => Notices<Journal>.admit(replica, tail, may_subscribe))
+  }
 
   fn make_up_for(self, replica: Int, stops: Size, tail: Size) {
     step(() => Notices<Journal>.make_up_for(replica, stops, tail))
@@ -137,8 +141,8 @@ Stoppable is Notices<Journal> {
     step(() => Notices<Journal>.warn(replica, writer))
   }
 
-  fn unsubscribe(self, replica: Int, subscription: Size) {
-    step(() => Notices<Journal>.unsubscribe(replica, subscription))
+  fn unsubscribe(self, replica: Int, writer: tasks.UnitId, subscription: Size) {
+    step(() => Notices<Journal>.unsubscribe(replica, writer, subscription))
   }
 
   fn announce(self, replica: Int, writer: tasks.UnitId, end: Size) {
@@ -146,7 +150,7 @@ Stoppable is Notices<Journal> {
   }
 }
 
-type Call = join | read(u8) | write(u8) | write_all(u8, ListSize) | leave(u8)
+type Call = join | join_for_slow_reads | read(u8) | write(u8) | write_all(u8, ListSize) | leave(u8)
 type ListSize = Int where 1 <= it <= 5
 
 // The replicas. Those that have left are moved to `left`.
@@ -162,6 +166,8 @@ fn Site.call(edit self, call: Call, steps: Int = 1000) -> Bool {
   with SharedLog, Slots, Notices = Stoppable {}, Spare = StoppableSpare {} {
     match call {
       :join => @joined.push(tasks.isolated(() => replicas.join<Journal>()))
+      :join_for_slow_reads =>
+        @joined.push(tasks.isolated(() => replicas.join<Journal>(slow_reads: true)))
       _ if @joined.is_empty() => {}
       :leave(pick) => {
         at = pick % @joined.size
@@ -241,6 +247,7 @@ test "wherever a write, a read, a join or a leave is stopped, the others carry o
   sim.allow_panics(1000)
   call = each(
     Call.join,
+    :join_for_slow_reads,
     :read(2),
     :read(3),
     :write(0),

@@ -24,7 +24,12 @@ Page is Structure {
 // This takes about 0.1 s.
 const slow = 60_000_000
 
-type Progress { last_written: Int = 0, slowest: Duration = 0s, is_over: Bool = false }
+type Progress {
+  last_written: Int = 0,
+  slowest: Duration = 0s,
+  is_over: Bool = false,
+  latest_round: Int = 0,
+}
 
 fn Progress.add(edit self, page: Int, time: Duration) {
   @last_written = page
@@ -33,24 +38,28 @@ fn Progress.add(edit self, page: Int, time: Duration) {
 
 fn Progress.written(self) -> Int { @last_written }
 fn Progress.slowest_write(self) -> Duration { @slowest }
+fn Progress.begin_round(edit self, round: Int) { @latest_round = round }
+fn Progress.round(self) -> Int { @latest_round }
 fn Progress.end(edit self) { @is_over = true }
 fn Progress.has_ended(self) -> Bool { @is_over }
 
-locked port Writes = Progress { add, written, slowest_write, end, has_ended }
-
-fn join_for_slow_reads() -> Replica<Page> { replicas.join<Page>() }
+locked port Writes = Progress { add, written, slowest_write, begin_round, round, end, has_ended }
 
 fn read_latest(replica: Replica<Page>, rounds: Int) {
   finished = Writes.written()
   if replica.read(rounds).0 < finished { panic("a query missed a finished write") }
 }
 
+fn timed_write(replica: Replica<Page>, page: Int) {
+  start = Clock.monotonic()
+  _ = replica.write(page)
+  Writes.add(page, Clock.monotonic() - start)
+}
+
 fn write_in_turn(replica: Replica<Page>, writes: Int, pause: Duration) {
   for page in 1..=writes {
     _ = tasks.sleep(pause)
-    start = Clock.monotonic()
-    _ = replica.write(page)
-    Writes.add(page, Clock.monotonic() - start)
+    timed_write(replica, page)
   }
 
   Writes.end()
@@ -65,7 +74,7 @@ fn write_beside_slow_reads(reuses_place: Bool) {
       _ = c.leave()
     }
 
-    b = join_for_slow_reads()
+    b = replicas.join<Page>(slow_reads: true)
     cores.each(2, thread => {
       if thread == 0 { return write_in_turn(a, 5, pause: 1s) }
       while not Writes.has_ended() { read_latest(b, slow) }
@@ -74,7 +83,54 @@ fn write_beside_slow_reads(reuses_place: Bool) {
   }
 }
 
-type Scene = new_place | reused_place
+// The log wraps, but each thread catches the replica up long before it's a whole log behind.
+fn wrap_the_log_beside_a_group() {
+  with Shared = replicas.new(Page {}) {
+    (a, b) = (replicas.join<Page>(), replicas.join<Page>(slow_reads: true))
+    cores.each(3, thread => {
+      if thread == 0 { return write_in_turn(a, 3200, pause: 1ms) }
+      while not Writes.has_ended() { read_latest(b, slow * (1 + thread) / 2) }
+    })
+  }
+}
+
+// A writer is often on its way to alert C just as B takes C's place.
+fn reuse_a_place_under_a_writer() {
+  with Shared = replicas.new(Page {}, log_size: 1 << 20, max_replicas: 2) {
+    a = replicas.join<Page>()
+    cores.each(2, thread => {
+      if thread == 0 {
+        // Each of these writes begins as C is about to leave.
+        for page in 1..=25 {
+          while Writes.round() < page {}
+          timed_write(a, page)
+        }
+
+        return
+      }
+
+      for round in 1..=25 {
+        c = replicas.join<Page>()
+        for _ in 0..10 { read_latest(c, 0) }
+        Writes.begin_round(round)
+        read_latest(c, 4000 * round)
+        _ = c.leave()
+
+        b = replicas.join<Page>(slow_reads: true)
+        read_latest(b, slow)
+        _ = b.leave()
+      }
+    })
+  }
+}
+
+// The last two make many more writes, so a busy machine is likelier to delay one.
+table Scene    | limit: Duration {
+  new_place    | 10ms
+  reused_place | 10ms
+  group        | 40ms
+  late_alert   | 40ms
+}
 
 // Returns the time of its slowest write.
 fn Scene.play(self) -> Duration {
@@ -82,6 +138,8 @@ fn Scene.play(self) -> Duration {
     match self {
       :new_place => write_beside_slow_reads(reuses_place: false)
       :reused_place => write_beside_slow_reads(reuses_place: true)
+      :group => wrap_the_log_beside_a_group()
+      :late_alert => reuse_a_place_under_a_writer()
     }
 
     Writes.slowest_write()
@@ -90,15 +148,15 @@ fn Scene.play(self) -> Duration {
 
 // A busy machine can make any write slow, but one that waits for a query does so in every try.
 fn Scene.is_quick(self) -> Bool {
-  for _ in 0..5 {
+  for _ in 0..10 {
     slowest = @play()
     Log.line("{@name}: the slowest write took {slowest}")
-    if slowest < 10ms { return true }
+    if slowest < @limit { return true }
   }
 
   false
 }
 
 fn main() -> u8 {
-  if Scene.all.all(scene => scene.is_quick()) { 0 } else { 1 }
+  if Scene.all.count(scene => not scene.is_quick()) == 0 { 0 } else { 1 }
 }

@@ -65,7 +65,7 @@ fn expect_every_write(replica: Replica<Journal>, writes: Size) {
 test "threads that read and write agree on one order" {
   (log_size, groups) = each((1, 2), (2, 2), (2, 3), (16, 1), (16, 3))
   with Shared = replicas.new(Journal {}, log_size: log_size, idle_writes: 1), Seen = Sightings {} {
-    joined = List.filled_by(groups, _ => replicas.join<Journal>())
+    joined = List.filled_by(groups, group => replicas.join<Journal>(slow_reads: group == 2))
     simulate(only: [], () => cores.each(3, core => {
       for round in 0..3 {
         checked_write(joined[core % groups], core * 3 + round)
@@ -281,6 +281,7 @@ test "writes that race two leaves each return their own outcome, or happen nowhe
 
 test "calls that race a leave never disturb the replica that takes its place" {
   (log_size, early_reads, early) = each((1, 0, 0), (1, 0, 3), (2, quiet_reads + 1, 0))
+  slow_reads = each(false, true)
   with Shared = replicas.new(Journal {}, log_size, 2, idle_writes: 1), Seen = Sightings {} {
     (leaver, stayer) = (replicas.join<Journal>(), replicas.join<Journal>())
     for _ in 0..early_reads { _ = checked_read(leaver) }
@@ -296,7 +297,7 @@ test "calls that race a leave never disturb the replica that takes its place" {
         expect leaver.leave()
 
         // A write that's still running may have the place.
-        next = replicas.join<Journal>() catch TooManyReplicas(_) { return 0 }
+        next = replicas.join<Journal>(slow_reads: slow_reads) catch TooManyReplicas(_) { return 0 }
         for _ in 0..=quiet_reads { _ = checked_read(next) }
         checked_write(next, 30)
         _ = checked_read(next)
