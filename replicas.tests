@@ -672,6 +672,45 @@ test "a list that has only got its blanks in is no side effect, and holds no rep
   }
 }
 
+type ListSize = Int where 1 <= it <= 8
+type Move = join(Bool) | stall_a_join | leave(u8) | read(u8) | write_all(u8, ListSize)
+
+test "once a list that's longer than the log has returned, no copy is left to apply it" (
+  moves: List<Move>,
+  size: u8,
+  idleness: u8?,
+  batch: u8,
+) {
+  (log_size, batch_size) = (1 + Int(size) % 5, 1 + Int(batch) % 8)
+  patience = idleness.map(drawn => 1 + Int(drawn) % 12)
+  with Shared = new(Journal {}, log_size, 1 + moves.size, idle_writes: patience, batch_size) {
+    var joined: List<Replica<Journal>> = [join<Journal>()], items = List<Int>()
+    for item, move in moves {
+      match move {
+        :join(slow_reads) => joined.push(join<Journal>(slow_reads: slow_reads))
+        :stall_a_join => joined.push(begin_join())
+        :leave(pick) => {
+          if joined.size > 1 { expect joined.remove(pick % joined.size).leave() }
+        }
+        :read(pick) => expect joined[pick % joined.size].read(0) == items
+        :write_all(pick, writes) => {
+          before = Spare<Journal>.snapshot()
+          _ = joined[pick % joined.size].write_all(List.filled(writes, item))
+          items.grow_by(writes, item)
+
+          // A shorter list is left to whoever needs it, as a single write is.
+          expect (Spare<Journal>.applied() == log_tail()) == (writes > log_size)
+          if writes <= log_size { continue }
+          for replica in joined {
+            // If it has no copy, it mustn't take one that lacks the list.
+            expect (Slots<Journal>.install(replica.number, before) else log_tail()) == log_tail()
+          }
+        }
+      }
+    }
+  }
+}
+
 type Step = join | read(u8) | write(u8) | leave(u8)
 
 // Where a replica should be, and when it should give up its copy.
