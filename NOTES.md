@@ -26,12 +26,14 @@
 20. No read ever sees some of a list's writes without the rest.
 21. A list either happens nowhere, or happens once on every replica that stays, in order and unbroken. Its writer, unless stopped, then gets each of its outcomes.
 22. While the log has room, no query on a `slow_reads` replica holds up a call on another replica, so long as `max_replicas` is at most 128.
+23. Once `write_all` has returned from a list that's longer than the log, no write that begins later has to apply that list for anyone.
 
 ## Other rules
 - The rules above about a write hold for a list from `write_all` too. An empty list is no write: it only checks its replica, and is no side effect.
 - A list may be longer than the log. It counts toward `log_size`, `batch_size` and `idle_writes` as its writes would, but never for more than one whole log, and it's never split between batches.
+- A list that's longer than the log fills it, as far as rules 11, 16 and 22 go. So it may wait for a query on a `slow_reads` replica, and it makes an overdue temporary replica leave. One of exactly `log_size` writes is a shorter list.
 - A list that's stopped or refused before it's logged may still have taken up room in the log, and so have had idle replicas helped.
-- A replica that's helped is taken one batch further, if it has a copy and keeps it. One with no copy counts as being where the spare last reported. Of several that are equally far behind, the spare is helped first, and then the one that joined first.
+- A replica that's helped is taken one batch further at a time, if it has a copy and keeps it. One with no copy counts as being where the spare last reported. Of several that are equally far behind, the spare is helped first, and then the one that joined first.
 - A replica keeps its copy, however idle, while a writer is still due an outcome from it. If it has left, it keeps its place until then too.
 - If a limit stops a request in the middle of a write or a list, all of that happens on every replica or on none.
 - A join that's stopped after its very last step counts as having returned, so its replica stays unless it's temporary.

@@ -82,7 +82,9 @@ For several kinds of write or query, use a variant, as demo/ does. Build that wi
 - **Nothing is undone.** If your `apply` refuses one write by its outcome, the others still happen.
 - **If its request is stopped, all of it happens or none,** and the report's `had_side_effect` says which.
 - **An empty list** returns an empty list and is no side effect. It still fails with `HasLeft` on a replica that has left.
-- **A replica's reads wait while it applies a list,** which is one step that no limit interrupts. The write that later pushes a list out of the log frees it, and calls that need the log wait for that.
+- **A replica's reads wait while it applies a list,** which is one step that no limit interrupts.
+- **A list that's longer than the log bears its own cost.** Before `write_all` returns, it applies the list to every replica and the spare, and frees it. So it takes longer for each replica, and may wait for a query on any. No write that begins afterward has to apply it for anyone. **One that overlaps the deploy, or follows a stopped one, may still have to,** so give a deploy the CPU time to finish.
+- **A shorter list is applied as single writes are,** when a replica is next used or the log fills. The write that later pushes it out of the log frees it, and calls that need the log wait for that.
 - **A list counts as its writes would** toward `log_size`, `batch_size` and `idle_writes`, up to one whole log. Since it's never split, the log or a batch can be over by one list for each thread that's writing one.
 
 ### Leaving
@@ -118,7 +120,7 @@ A join needs room for one more copy. **Choose a memory limit of at least 1.25 ti
 - **A replica with `slow_reads`** never subscribes, and tells the log whenever it has moved, so writers have no need of its lock. Its join waits for any writer that's on its way to alert the last replica in that place.
 - **A write** leaves a *warning* on every replica's notice, and alerts any that have subscribed. It then appends to the log, raises the notices as it takes its warnings back, and replays its own replica up to that entry. So it costs more for each replica that there is, and nothing for those that have gone.
 - **A stopped write** leaves its warnings behind. A read that finds one from a request that has ended catches up to the log's tail.
-- **A list** is one entry, so a replica applies all of it under one hold of its lock. Its writer first appends a *blank* entry for each of its other writes, up to a whole log. Otherwise the log could keep `log_size` whole deploys, and a read might have to replay them all.
+- **A list** is one entry, so a replica applies all of it under one hold of its lock. Its writer first appends a *blank* entry for each of its other writes, up to a whole log. Otherwise the log could keep `log_size` whole deploys, and a read might have to replay them all. If it's longer than the log, its writer then helps every replica past it, furthest behind first.
 - **If the log is full,** the writer catches up the furthest-behind replica itself, or frees its copy if `idle_writes` says to. The spare is helped in the same way, so it costs writers what an idle replica does. No call ever waits for an idle or stopped thread.
 - **Catching up goes a batch at a time,** of at most `batch_size` entries. So a request needs little memory however long the log is, and one that's stopped leaves less for the next to do.
 - **A join** catches the spare up, and takes a frozen snapshot of it. The spare then makes itself a new copy, under its own lock alone, and the replica gets the old one. Until then only the join's request holds that, so a stop frees it. If writers have left it behind meanwhile, the join makes another, and this time puts the snapshot in the replica first. A replica that gave up its copy always does that.

@@ -8,6 +8,7 @@
 import tasks { UnitId }
 import ./identity { Identity }
 import ./locks { SharedLog, Slots }
+import ./log { Laggard }
 import ./notices { Notices }
 import ./replayer { OneOrList }
 import ./replicas { Replica }
@@ -38,7 +39,9 @@ pub fn any_call<S: Structure>(handle: Replica<S>, call: Call<S>) {
     SharedLog.remove_replica,
     SharedLog.append,
     SharedLog.fetch,
+    SharedLog.retire,
     SharedLog.report,
+    SharedLog.capacity,
     SharedLog.spare_report,
     SharedLog.tail,
   ]
@@ -46,6 +49,7 @@ pub fn any_call<S: Structure>(handle: Replica<S>, call: Call<S>) {
   claim never uses Notices except [
     Notices.admit,
     Notices.consult,
+    Notices.take_was_read,
     Notices.make_up_for,
     Notices.warn,
     Notices.unsubscribe,
@@ -87,6 +91,10 @@ pub fn any_call<S: Structure>(handle: Replica<S>, call: Call<S>) {
       and (warned == Members {} or SharedLog<S>.append returned :unwarned(warned))
       and every replica in warned.numbers { has_warned<S>(replica, entry.writer) }
       and not Notices<S>.announce called
+  }
+
+  claim before SharedLog<S>.retire(end) {
+    last SharedLog<S>.append returned :added(batch) and end == batch.start + batch.entries.size
   }
 
   claim before SharedLog<S>.fetch(replica, applied, end) {
@@ -131,14 +139,11 @@ pub fn any_call<S: Structure>(handle: Replica<S>, call: Call<S>) {
       and identical(fetched, batch)
   }
 
-  claim before Slots<S>.help(replica, reported, has_write, batch) {
-    last SharedLog<S>.append returned :full(laggard, found_write)
-      and last SharedLog<S>.fetch(fetched_for, _, end) returned fetched
-      and laggard.replica == replica == fetched_for
+  claim before Slots<S>.help(replica, reported, keeps_copy, _, batch) {
+    last SharedLog<S>.fetch(fetched_for, _, end) returned fetched
+      and fetched_for == replica
       and replica != spare_number
-      and laggard.reported == reported
-      and laggard.tail == end
-      and found_write == has_write
+      and was_found_with<S>(Laggard { replica, reported, tail: end }, keeps_copy)
       and identical(fetched, batch)
   }
 
@@ -322,7 +327,8 @@ pub fn any_write<S: Structure>(
       or SharedLog<S>.append failed _)
   claim if fails { SharedLog<S>.append never returned :added(_) }
 
-  // Until it has found the log full, it only takes another replica's lock for an alert.
+  // Until it has found the log full or made a long list, it only takes another replica's lock for
+  // an alert.
   claim before Slots<S>.applied(replica) { is_own_unless_full(handle, replica) }
   claim before Slots<S>.applied_unless_left(replica) { replica == handle.number }
   claim before Slots<S>.is_frozen(replica) { replica == handle.number }
@@ -338,13 +344,22 @@ pub fn any_write<S: Structure>(
   claim never uses Slots.answer_unless_behind
   claim never uses Slots.mark_current
 
-  // A laggard is only helped along if it's still where the full log found it. Otherwise a writer
+  // A list that's longer than the log doesn't return until it's retired. No other write retires.
+  spec size = if writes is :list(list) { list.size } else { 1 }
+  claim if succeeds and size > 1 {
+    last SharedLog<S>.capacity returned capacity
+      and (size <= capacity or last SharedLog<S>.retire returned none)
+  }
+
+  claim before SharedLog<S>.retire(_) {
+    last SharedLog<S>.capacity returned capacity and size > capacity
+  }
+
+  // A laggard is only helped along if it's still where the log found it. Otherwise a writer
   // only fetches for its own replica, on the way to its own write, for the spare, to get a copy, or
   // for a replica that has left, up to that one's last write.
   claim before SharedLog<S>.fetch(replica, applied, end) {
-    (last SharedLog<S>.append returned :full(laggard, _)
-        and replica == laggard.replica
-        and applied == laggard.reported)
+    was_found<S>(Laggard { replica, reported: applied, tail: end })
       or (last SharedLog<S>.append returned :added(batch)
         and replica == handle.number
         and end == batch.start)
@@ -508,13 +523,25 @@ spec fn has_reached<S: Structure>(replica: Int, position: Int) -> Bool {
 }
 
 spec fn is_laggard<S: Structure>(replica: Int) -> Bool {
-  last SharedLog<S>.append returned :full(laggard, _)
-    and laggard.replica == replica
-    and replica != spare_number
+  replica != spare_number
+    and ((last SharedLog<S>.append returned :full(laggard, _) and laggard.replica == replica)
+      or (last SharedLog<S>.retire returned some((laggard, _)) and laggard.replica == replica))
+}
+
+spec fn was_found<S: Structure>(laggard: Laggard) -> Bool {
+  was_found_with<S>(laggard, true) or was_found_with<S>(laggard, false)
+}
+
+spec fn was_found_with<S: Structure>(laggard: Laggard, keeps_copy: Bool) -> Bool {
+  (last SharedLog<S>.append returned :full(found, keeps)
+      and found == laggard
+      and keeps == keeps_copy)
+    or (last SharedLog<S>.retire returned some(found) and found == (laggard, keeps_copy))
 }
 
 spec fn is_logged<S: Structure>(end: Int) -> Bool {
   (last SharedLog<S>.append returned :full(laggard, _) and laggard.tail == end)
+    or (last SharedLog<S>.retire returned some((laggard, _)) and laggard.tail == end)
     or is_advised<S>(end)
     or (last SharedLog<S>.append returned :added(batch) and batch.start == end)
     or SharedLog<S>.close returned some(end)

@@ -36,7 +36,7 @@ internal port SharedLog<S: Structure> {
   // - `unwarned` means that a replica has joined that isn't among those `warned`, and lists them
   //   anew.
   // - `padded` means that only blanks went in, and says how many more have to.
-  // - `full` says whether the laggard has a write of its own that's past its report.
+  // - `full` also says whether the laggard has to keep its copy.
   // - `outdated` means that the replica has been helped since `applied` was read. It may have lost
   //   the copy that has to give the outcome, so the writer has to look again.
   append(
@@ -51,7 +51,12 @@ internal port SharedLog<S: Structure> {
       | full(Laggard, Bool)
       | outdated fails HasLeft
 
+  // Drops the entry that ends here, and returns none, once every replica is past it. Until then it
+  // returns the one that's furthest behind, and whether that has to keep its copy.
+  retire(end: Size) -> (Laggard, Bool)?
+
   report(replica: Size, applied: Size)
+  capacity() -> Capacity
   spare_report() -> Size
   tail() -> Size
 
@@ -150,9 +155,7 @@ pub LockedLog<S> is SharedLog<S> {
     }
 
     if warned.latest < @roster.latest { return :unwarned(@roster.members()) }
-    if @log.append(entry) is some(laggard) {
-      return :full(laggard, @last_writes[laggard.replica] > laggard.reported)
-    }
+    if @log.append(entry) is some(laggard) { return :full(laggard, @keeps_copy(laggard)) }
 
     // The write can't be taken back now, so its request mustn't be retried as if it did nothing.
     // No stop can come between the two while the lock is held.
@@ -162,13 +165,25 @@ pub LockedLog<S> is SharedLog<S> {
     :added(@log.fetch(origin, start, @log.tail))
   }
 
+  internal fn retire(edit self, end: Size) -> (Laggard, Bool)? {
+    laggard = try @log.retire(end, Entry.blank())
+    (laggard, @keeps_copy(laggard))
+  }
+
   internal fn report(edit self, replica: Size, applied: Size) { @log.report(replica, applied) }
+  internal fn capacity(self) -> Capacity { @log.capacity }
   internal fn spare_report(self) -> Size { @log.reported[spare_number] }
   internal fn tail(self) -> Size { @log.tail }
 
   internal fn fetch(self, replica: Size, applied: Size, end: Size) -> Batch<Entry<S.Write>> {
     @log.fetch(replica, applied, min(end, applied + @batch_size))
   }
+}
+
+// A replica needs its copy for a write of its own that's still ahead of it. Unless it's a whole log
+// behind, such a write could also get in while the copy is being freed.
+fn LockedLog.keeps_copy(self, laggard: Laggard) -> Bool {
+  @last_writes[laggard.replica] > laggard.reported or @log.tail - laggard.reported < @log.capacity
 }
 
 // A replica that may be behind says how many entries it has applied, or none if it has no copy.
@@ -204,9 +219,9 @@ internal port Slots<S: Structure> {
 
   replay(replica: Int, batch: Batch<Entry<S.Write>>)
 
-  // Replays the batch for a replica that the full log found at `reported`, or frees its copy.
-  // `has_write` says that a write of its own is still ahead of it, whose outcome needs the copy.
-  help(replica: Int, reported: Size, has_write: Bool, batch: Batch<Entry<S.Write>>)
+  // Replays the batch for a replica that the log found at `reported`, or frees its copy if that's
+  // allowed. `was_read` says that it has been read since it was last helped.
+  help(replica: Int, reported: Size, keeps_copy: Bool, was_read: Bool, batch: Batch<Entry<S.Write>>)
 
   // Returns the outcome of the batch's last entry, which is the caller's own write, and whether the
   // replica has left meanwhile.
@@ -387,7 +402,8 @@ pub Slot<S> is Slots<S> {
     edit self,
     replica: Int,
     reported: Size,
-    has_write: Bool,
+    keeps_copy: Bool,
+    was_read: Bool,
     batch: Batch<Entry<S.Write>>,
   ) {
     // The replica gets to the batch's end, unless it has moved, or has been idle for long enough.
@@ -396,14 +412,15 @@ pub Slot<S> is Slots<S> {
     } else if @replayer is some(helped) {
       helped.applied >= batch.start + batch.entries.size
     } else {
-      old @patience is some(limit) and old @idle_writes >= limit
+      old @patience is some(limit) and (if was_read { 0 } else { old @idle_writes }) >= limit
     }
 
     if @has_gone(replica) { return }
     edit replayer = @replayer else return
     if replayer.applied != reported { return }
+    if was_read { @idle_writes = 0 }
     has_run_out = @patience is some(patience) and @idle_writes >= patience
-    if not has_run_out or has_write or replayer.owes_outcome() {
+    if not has_run_out or keeps_copy or replayer.owes_outcome() {
       replayer.replay(replica, batch)
       @idle_writes += batch.entries.size
       return

@@ -18,24 +18,29 @@ pub type Log<T: Copy + Owned> {
   // more, since readers don't stop to tell the log.
   pub readonly reported: Map<Size, Size> = Map(),
 
+  // Every replica is known to be past the entries before this, so the ring may have dropped them.
+  pub readonly retired: Size = 0,
+
   // Every entry that was ever appended.
   pub readonly history: ProofOnly<List<T>> = proof_only([]),
 }
   claim @history.size == @tail and @ring.size == min(@tail, @capacity)
 
   // The ring has the latest entries, and no replica needs an earlier one.
-  claim every position in @tail - @ring.size..@tail {
+  claim every position in max(@tail - @ring.size, @retired)..@tail {
     identical(@ring[position % @capacity], @history[position])
   }
 
-  claim every _, applied in @reported { @tail - @capacity <= applied <= @tail }
+  claim every _, applied in @reported { max(@tail - @capacity, @retired) <= applied <= @tail }
+  claim @retired <= @tail
+  claim every method { @retired >= old @retired }
 
 // Entries of the log, from the position `start` on.
 pub data Batch<T> { start: Size, entries: List<T> }
 
 pub fn Batch.end(self) -> Size { @start + @entries.size }
 
-// The replica that holds up a full log, as far as the log knows, and how far it has to go.
+// The replica that's furthest behind, as far as the log knows, and how far it has to go.
 pub data Laggard { replica: Size, reported: Size, tail: Size }
 
 pub fn Log.new(capacity: Capacity) -> Log<T> { Log { capacity } }
@@ -70,17 +75,12 @@ spec fn Log.changes_only(self, before: Log<T>, replica: Size) -> Bool {
 pub fn Log.append(edit self, take entry: T) -> Laggard? {
   claim (result is none) == every _, applied in old @reported { old @tail - applied < @capacity }
   claim if result is some(laggard) {
-    identical(self, old self)
-      and laggard.tail == @tail
-      and @reported.get(laggard.replica) == laggard.reported
-      and every other, applied in @reported {
-        laggard.reported <= applied and (laggard.replica <= other or laggard.reported < applied)
-      }
+    identical(self, old self) and laggard.tail == @tail and @is_furthest_behind(laggard)
   } else {
     identical(@history, old @history + [old entry]) and identical(@reported, old @reported)
   }
 
-  if @first_laggard() is some(replica) {
+  if @first_laggard(before: @tail - @capacity + 1) is some(replica) {
     return Laggard { replica, reported: @reported[replica], tail: @tail }
   }
 
@@ -105,17 +105,54 @@ pub fn Log.pad(edit self, blank: T, most: Size) -> Size {
   most
 }
 
-fn Log.first_laggard(self) -> Size? {
-  var first: Size? = none
+// If every replica is past the entry that ends at `end`, this puts a blank in its place in the
+// ring, and returns none. Otherwise it changes nothing, and returns the one that's furthest behind.
+pub fn Log.retire(edit self, end: Size, take blank: T) -> Laggard? {
+  require 0 < end <= @tail
+  claim identical(@history, old @history) and identical(@reported, old @reported)
+  claim if result is some(laggard) {
+    identical(self, old self)
+      and laggard.tail == end
+      and laggard.reported < end
+      and @is_furthest_behind(laggard)
+  } else {
+    @retired >= end
+  }
+
+  if @first_laggard(before: end) is some(replica) {
+    return Laggard { replica, reported: @reported[replica], tail: end }
+  }
+
+  @retired = max(@retired, end)
+  if @tail - end < @capacity { @ring[(end - 1) % @capacity] = blank }
+  none
+}
+
+spec fn Log.is_furthest_behind(self, laggard: Laggard) -> Bool {
+  @reported.get(laggard.replica) == laggard.reported and every other, applied in @reported {
+    laggard.reported <= applied and (laggard.replica <= other or laggard.reported < applied)
+  }
+}
+
+// Of the replicas that are short of a position, returns the first of those that are furthest
+// behind.
+fn Log.first_laggard(self, before: Int) -> Size? {
+  var first: Size? = none, lowest = before
   for replica, applied in @reported {
-    invariant if first is some(number) { @reported.get(number) == @tail - @capacity }
-    invariant every other, position in @reported {
-      _rest.has(other)
-        or @tail - position < @capacity
-        or (first is some(number) and number <= other)
+    invariant if first is some(number) {
+      @reported.get(number) == lowest and lowest < before
+    } else {
+      lowest == before
     }
 
-    if @tail - applied >= @capacity { first = min(first else replica, replica) }
+    invariant every other, position in @reported {
+      _rest.has(other) or lowest < position or (lowest == position and (first else other) <= other)
+    }
+
+    if applied < lowest or (applied == lowest and replica < (first else replica)) {
+      first = replica
+      lowest = applied
+    }
   }
 
   first
@@ -139,7 +176,7 @@ pub fn Log.fetch(self, replica: Size, applied: Size, end: Size) -> Batch<T> {
 
   // Nothing that the replica may need is left out, and each entry is the one that was appended.
   claim if @reported.get(replica) is some(reported) { result.start <= max(applied, reported) }
-  claim result.end() == end
+  claim result.end() == end and result.start >= min(@retired, end)
   claim every offset, entry in result.entries { identical(entry, @history[result.start + offset]) }
 
   start = min(max(applied, @reported.get(replica) else end), end)

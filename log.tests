@@ -90,3 +90,19 @@ test "padding stops where the log is full" {
   expect log.pad(0, most: 1) == 1 and log.pad(0, most: 5) == 1 and log.pad(0, most: 5) == 0
   expect log.fetch(0, 0, log.tail).entries == [10, 0, 0]
 }
+
+test "an entry is dropped once every replica is past it, and never a later one in its place" {
+  var log = new_log(3, replicas: 3)
+  log.append_all([10, 11, 12])
+  for (replica, applied) in [(0, 3), (1, 1)] { log.report(replica, applied) }
+  expect log.retire(2, blank: 0) == Laggard { replica: 2, reported: 0, tail: 2 }
+
+  log.report(2, 2)
+  expect log.retire(2, blank: 0) == Laggard { replica: 1, reported: 1, tail: 2 }
+
+  log.report(1, 2)
+  expect log.retire(2, blank: 0) is none and log.ring == [10, 0, 12]
+
+  log.append_all([13, 14])
+  expect log.retire(2, blank: 0) is none and log.fetch(1, 2, 5).entries == [12, 13, 14]
+}

@@ -26,6 +26,9 @@ internal port Notices<S: Structure> {
   admit(replica: Int, tail: Size, may_subscribe: Bool)
   consult(replica: Int) -> Advice
 
+  // Whether it has been consulted since this was last asked.
+  take_was_read(replica: Int) -> Bool
+
   // Raises the notice to a tail that was read after `consult` had counted that many stops.
   make_up_for(replica: Int, stops: Size, tail: Size)
 
@@ -51,6 +54,7 @@ internal locked type Notice<S: Structure> {
 
   internal readonly needed: Size = 0,
   reads_until_quiet: Size = quiet_reads,
+  was_read: Bool = false,
 
   // The requests that have warned it, and haven't announced yet.
   internal readonly writers: List<UnitId> = [],
@@ -104,6 +108,7 @@ pub Notice<S> is Notices<S> {
   internal fn consult(edit self, _replica: Int) -> Advice {
     claim result.needed == @needed and @needed == old @needed
 
+    @was_read = true
     @count_stops()
     is_settled = @writers.is_empty() and not @is_unsure
     if @reads_until_quiet > 0 {
@@ -121,6 +126,8 @@ pub Notice<S> is Notices<S> {
       stops: if @is_unsure { @stops } else { none },
     }
   }
+
+  internal fn take_was_read(edit self, _replica: Int) -> Bool { replace(edit @was_read, false) }
 
   internal fn make_up_for(edit self, _replica: Int, stops: Size, tail: Size) {
     @needed = max(@needed, tail)

@@ -8,7 +8,7 @@
 
 import tasks { UnitId }
 import ./locks { Attempt, LockedLog, SharedLog, Slot, Slots }
-import ./log { Batch, Capacity }
+import ./log { Batch, Capacity, Laggard }
 import ./notices { Advice, Notice }
 import ./past { Past }
 import ./replayer { Entry, OneOrList, Snapshot, has_ended, nobody }
@@ -190,7 +190,7 @@ spec fn System.keeps_outcome(self, replica: Int, position: Int) -> Bool {
     and (replayer.applied <= position or replayer.has_outcome(position))
 }
 
-// What a thread can learn. All but the last four are about a replica, whose number comes first.
+// What a thread can learn. All but the last five are about a replica, whose number comes first.
 // Only `reached` and `batch_for` can be about the spare instead. What they say of a replica's copy
 // only holds until that replica has gone, and what they say of notices and alerts is about its
 // place.
@@ -217,6 +217,7 @@ pub spec type Fact<S: Structure> =
   | members(Members)  // Any replica but these joins after their latest.
   | added_after(List<Size>, Int)  // Any replica but these is added at this position or later.
   | logged(Int)  // The log has had this many entries.
+  | retired(Int)  // No copy, now or later, is short of this position.
   | in_log(Batch<Entry<S.Write>>)  // These are the log's entries.
 
 pub spec fn System.holds(self, fact: Fact<S>) -> Bool {
@@ -310,6 +311,7 @@ pub spec fn System.holds(self, fact: Fact<S>) -> Bool {
       }
     }
     :logged(end) => end <= @tail()
+    :retired(end) => end <= @log.log.retired
     :in_log(batch) => @has_entries(batch)
   }
 }
@@ -488,26 +490,14 @@ pub fn System.append(
     identical(@log.log.history, old @log.log.history)
   }
 
-  claim if succeeds and result is :full(laggard, has_write) {
-    @holds(:reached(spare_number, laggard.reported))
-      and @holds(:logged(laggard.tail))
-      and laggard.reported + @log.log.capacity <= laggard.tail
-      and if laggard.replica != spare_number {
-        @holds(:exists(laggard.replica))
-          and (has_write or @holds(:has_no_write(laggard.replica, laggard.reported)))
-      }
-  }
-
-  // No replica is further behind than a laggard that's still at its report. The spare's report is
-  // ahead of any other laggard, so one with no copy gets out of the way by following it.
-  claim if succeeds and result is :full(laggard, _) {
-    every replica, _ in @log.log.reported {
-      @has_gone(replica) or laggard.reported <= @lowest(replica)
-    } and (laggard.replica == spare_number or laggard.reported < @log.spare_report())
+  claim if succeeds and result is :full(laggard, keeps_copy) {
+    @is_laggard(laggard, keeps_copy) and laggard.reported + @log.log.capacity <= laggard.tail
   }
 
   // Like `fetch`, it never hands a request more entries than a batch may have.
-  claim if succeeds and result is :added(batch) { batch.entries.size <= @log.batch_size }
+  claim if succeeds and result is :added(batch) {
+    batch.entries.size <= @log.batch_size and @leaves_out_retired(batch)
+  }
 
   // A writer only has to look again if its replica has moved.
   claim if succeeds and result is :outdated { applied < @lowest(entry.origin) }
@@ -518,12 +508,44 @@ pub fn System.append(
   attempt
 }
 
+pub fn System.retire(edit self, end: Size) -> (Laggard, Bool)? {
+  proved require end > 0, @holds(:logged(end))
+  claim never panics
+  claim if result is some((laggard, keeps_copy)) {
+    @is_laggard(laggard, keeps_copy) and laggard.reported < end and laggard.tail == end
+  } else {
+    @holds(:retired(end))
+  }
+
+  @log.retire(end)
+}
+
+spec fn System.is_laggard(self, laggard: Laggard, keeps_copy: Bool) -> Bool {
+  @holds(:reached(spare_number, laggard.reported))
+    and @holds(:logged(laggard.tail))
+    and if laggard.replica != spare_number {
+      @holds(:exists(laggard.replica))
+        and (keeps_copy or @holds(:has_no_write(laggard.replica, laggard.reported)))
+    }
+    // No replica is further behind than a laggard that's still at its report. The spare's report is
+    // ahead of any other laggard, so one with no copy gets out of the way by following it.
+    and every replica, _ in @log.log.reported {
+      @has_gone(replica) or laggard.reported <= @lowest(replica)
+    }
+    and (laggard.replica == spare_number or laggard.reported < @log.spare_report())
+}
+
+// Batches are all that's ever applied. So no call that comes later has to apply a retired list.
+spec fn System.leaves_out_retired(self, batch: Batch<Entry<S.Write>>) -> Bool {
+  batch.entries.size == 0 or batch.start >= @log.log.retired
+}
+
 pub fn System.fetch(self, replica: Size, applied: Size, end: Size) -> Batch<Entry<S.Write>> {
   proved require @holds(:reached(replica, applied)), @holds(:logged(end))
   claim never panics
   claim @holds(:batch_for(replica, result))
   claim result.start + result.entries.size == min(end, applied + @log.batch_size)
-  claim result.entries.size <= @log.batch_size
+  claim result.entries.size <= @log.batch_size and @leaves_out_retired(result)
 
   @log.fetch(replica, applied, end)
 }
@@ -714,17 +736,18 @@ pub fn System.help(
   edit self,
   replica: Size,
   reported: Size,
-  has_write: Bool,
+  keeps_copy: Bool,
+  was_read: Bool,
   batch: Batch<Entry<S.Write>>,
 ) {
   proved require @holds(:exists(replica)), @holds(:batch_for(replica, batch))
   proved require @holds(:reached(spare_number, reported))
-  proved require has_write or @holds(:has_no_write(replica, reported))
+  proved require keeps_copy or @holds(:has_no_write(replica, reported))
   claim if @has_gone(replica) { identical(self, old self) }
 
   place = @pick(replica)
   had_copy = @slots[place].replayer is not none
-  @slots[place].help(replica, reported, has_write, batch)
+  @slots[place].help(replica, reported, keeps_copy, was_read, batch)
   if had_copy and @slots[place].replayer is none { @members[place].has_given_up = true }
 }
 
@@ -852,6 +875,10 @@ pub fn System.consult(edit self, replica: Size) -> Advice {
   advice = @notices[place].consult(replica)
   if @notices[place].stops > stops { @members[place].stopped_at = @log.tail() }
   advice
+}
+
+pub fn System.take_was_read(edit self, replica: Size) -> Bool {
+  @notices[@pick(replica)].take_was_read(replica)
 }
 
 pub fn System.make_up_for(edit self, replica: Size, stops: Size, tail: Size) {

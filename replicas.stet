@@ -209,7 +209,8 @@ pub fn Replica.write(self, take write: S.Write) -> S.Outcome fails HasLeft
 }
 
 // Makes the writes in order, with no other between them, and returns their outcomes. A read sees
-// all of them or none. If the structure refuses one by its outcome, the others still happen.
+// all of them or none. If the structure refuses one by its outcome, the others still happen. If
+// there are more of them than the log holds, this applies them to every replica before it returns.
 pub fn Replica.write_all(self, take writes: List<S.Write>) -> List<S.Outcome> fails HasLeft
     uses Identity, Notices, SharedLog, Slots, Spare, tasks {
   @refuse_if_stray()
@@ -244,6 +245,7 @@ inline fn Replica.submit(self, take writes: OneOrList<S.Write>) -> OneOrList<S.O
     report_position<S>(@number)
   }
 
+  if blanks > 0 and blanks >= SharedLog<S>.capacity() { retire<S>(batch.end(), helper: @number) }
   outcome
 }
 
@@ -268,11 +270,7 @@ inline fn Replica.append(
         continue
       }
       :padded(left) => blanks_left = left
-      :full(laggard, _) if laggard.replica == spare_number => help_spare<S>(laggard)
-      :full(laggard, has_write) => {
-        do_chore<S>(laggard.replica)
-        help<S>(laggard, has_write, helper: @number)
-      }
+      :full(laggard, keeps_copy) => help<S>(laggard, keeps_copy, helper: @number)
       :outdated => {}
     }
 
@@ -285,6 +283,14 @@ inline fn prepare_to_write<S: Structure>(replica: Size) -> Size {
   applied = Slots<S>.applied_unless_left(replica) else fill_slot<S>(replica)
   prepare_to_replay<S>(replica)
   applied
+}
+
+// Takes every replica past a list that's longer than the log, which the next writer would otherwise
+// have to do. The log then lets go of the list, so its own writer frees it too.
+fn retire<S: Structure>(end: Size, helper: Size) {
+  while SharedLog<S>.retire(end) is some((laggard, keeps_copy)) {
+    help<S>(laggard, keeps_copy, helper)
+  }
 }
 
 // Replays the entries before a writer's own batch. That waits until its write is in the log, or
@@ -369,8 +375,10 @@ fn announce<S: Structure>(warned: Members, writer: tasks.UnitId, end: Size) {
 
 // Does whatever the laggard's own threads have left undone, and so never has to wait for them to
 // come back.
-fn help<S: Structure>(laggard: Laggard, has_write: Bool, helper: Size) {
+fn help<S: Structure>(laggard: Laggard, keeps_copy: Bool, helper: Size) {
   Laggard { replica, reported, tail } = laggard
+  if replica == spare_number { return help_spare<S>(laggard) }
+  do_chore<S>(replica)
 
   // If it has moved since it last reported, another replica may be further behind.
   if Slots<S>.applied(replica) == reported {
@@ -380,7 +388,8 @@ fn help<S: Structure>(laggard: Laggard, has_write: Bool, helper: Size) {
     if replica == helper {
       Slots<S>.replay(replica, batch)
     } else {
-      Slots<S>.help(replica, reported, has_write, batch)
+      // After a long list, a read has nothing left to replay, so only its notice hears of it.
+      Slots<S>.help(replica, reported, keeps_copy, Notices<S>.take_was_read(replica), batch)
     }
   }
 

@@ -180,7 +180,13 @@ fn on_last_lap(check: fn(Replica<Journal>, replayer.Snapshot<Journal>)) {
 }
 
 fn help_last_lap(replica: Replica<Journal>) {
-  Slots<Journal>.help(replica.number, 8, false, SharedLog<Journal>.fetch(replica.number, 8, 9))
+  Slots<Journal>.help(
+    replica.number,
+    8,
+    false,
+    false,
+    SharedLog<Journal>.fetch(replica.number, 8, 9),
+  )
 }
 
 test "a freed copy's successor starts no earlier, and a stalled reader can't mark it current" {
@@ -225,7 +231,7 @@ test "a replica keeps its copy for a writer that stalls after its append" {
     catch_up_spare<Journal>()
     for replica in [quick, slow] {
       laggard = Laggard { replica: replica.number, reported: earlier - 1, tail: earlier }
-      help<Journal>(laggard, has_write: false, helper: quick.number)
+      help<Journal>(laggard, keeps_copy: false, helper: quick.number)
     }
 
     batch = begin_write(slow, 7)
@@ -396,7 +402,7 @@ test "a read that's catching up leaves an unannounced write alone" {
 type WatchedLog { fetches: List<(Size, Size)> = [] }
 
 WatchedLog is SharedLog<Journal> {
-  forward overdue, chore_for, spare_report, tail
+  forward overdue, chore_for, capacity, spare_report, tail
 
   fn add_replica(self) -> (Size, Size)? { panic("a read added a replica") }
   fn make_lasting(self, _replica: Size) { panic("a read changed the log") }
@@ -408,6 +414,7 @@ WatchedLog is SharedLog<Journal> {
 
   fn close(self, _replica: Size) -> Size? { panic("a read changed the log") }
   fn remove_replica(self, _replica: Size) { panic("a read changed the log") }
+  fn retire(self, _end: Size) -> (Laggard, Bool)? { panic("a read changed the log") }
   fn report(self, _replica: Size, _applied: Size) { panic("a read changed the log") }
 
   fn append(
@@ -527,7 +534,7 @@ test "a write can't get into the log until a replica that has just joined is war
 type LeavingNotices { leaver: Replica<Journal> }
 
 LeavingNotices is Notices<Journal> {
-  forward admit, consult, make_up_for, unsubscribe, expects_alert, announce
+  forward admit, consult, take_was_read, make_up_for, unsubscribe, expects_alert, announce
 
   fn warn(self, replica: Int, writer: tasks.UnitId) -> Size? {
     _ = @leaver.leave()
@@ -606,7 +613,7 @@ test "threads that stall while their replica leaves can't touch the next one in 
     expect Slots<Journal>.applied(gone) is none and not Slots<Journal>.leave(gone)
     expect Slots<Journal>.vacate(gone, 0) is :vacated(none)
     Slots<Journal>.replay(gone, batch)
-    Slots<Journal>.help(gone, 0, false, batch)
+    Slots<Journal>.help(gone, 0, false, false, batch)
     Slots<Journal>.mark_current(gone, 0, subscription: 1)
     SharedLog<Journal>.remove_replica(gone)
     expect applied(next) == 0 and not is_current(next)
@@ -669,6 +676,31 @@ test "a list that has only got its blanks in is no side effect, and holds no rep
         if join<Journal>().read(0) == [] { panic("stopped") }
       }
     }) fails tasks.StopReport { had_side_effect: false, .. }
+  }
+}
+
+test "long lists count toward `idle_writes`, but not against a replica that's read between them" {
+  with Shared = new(Journal {}, log_size: 4, idle_writes: 8, batch_size: each(1, 4)) {
+    (writer, used, idle) = (join<Journal>(), join<Journal>(), join<Journal>())
+    for lists in 1..=6 {
+      _ = writer.write_all(List.filled(5, 7))
+      expect applied(used) == log_tail() and (applied(idle) is none) == (lists >= 3)
+      expect used.read(0).size == 5 * lists
+    }
+  }
+}
+
+test "a long list sees off a temporary replica whose job has ended, and leaves the log empty" {
+  with Shared = new(Journal {}, log_size: 4) {
+    (writer, idle) = (join<Journal>(), join<Journal>())
+    temporary = tasks.isolated(() => join<Journal>(temporary: true))
+    _ = writer.write_all(List.filled(5, 7))
+    expect temporary.read(0) fails HasLeft {}
+    with Spare = BusySpare {} {
+      for item in 0..4 { _ = writer.write(item) }
+    }
+
+    expect applied(idle) == 4
   }
 }
 

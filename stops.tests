@@ -5,7 +5,7 @@ import sim
 import tasks
 import ./journal { Journal, quiet_reads }
 import ./locks { SharedLog, Slots }
-import ./log { Batch }
+import ./log { Batch, Laggard }
 import ./notices { Advice, Notices }
 import ./replayer { Entry, OneOrList, Snapshot }
 import ./replicas { HasLeft, Replica, Shared, TooManyReplicas }
@@ -45,7 +45,7 @@ type Stoppable {}
 type StoppableSpare {}
 
 Stoppable is SharedLog<Journal> {
-  forward overdue, chore_for, fetch, spare_report, tail
+  forward overdue, chore_for, fetch, capacity, spare_report, tail
 
   fn add_replica(self) -> (Size, Size)? { step(() => SharedLog<Journal>.add_replica()) }
   fn make_lasting(self, replica: Size) { step(() => SharedLog<Journal>.make_lasting(replica)) }
@@ -70,6 +70,8 @@ Stoppable is SharedLog<Journal> {
     if appended is :added(_) { Request.add(entry.writes.value) }
     appended
   }
+
+  fn retire(self, end: Size) -> (Laggard, Bool)? { step(() => SharedLog<Journal>.retire(end)) }
 
   fn report(self, replica: Size, applied: Size) {
     step(() => SharedLog<Journal>.report(replica, applied))
@@ -101,8 +103,15 @@ Stoppable is Slots<Journal> {
     step(() => Slots<Journal>.replay(replica, batch))
   }
 
-  fn help(self, replica: Int, reported: Size, has_write: Bool, batch: Batch<Entry<Int>>) {
-    step(() => Slots<Journal>.help(replica, reported, has_write, batch))
+  fn help(
+    self,
+    replica: Int,
+    reported: Size,
+    keeps_copy: Bool,
+    was_read: Bool,
+    batch: Batch<Entry<Int>>,
+  ) {
+    step(() => Slots<Journal>.help(replica, reported, keeps_copy, was_read, batch))
   }
 
   fn replay_and_collect(self, replica: Int, batch: Batch<Entry<Int>>) -> (OneOrList<Int>, Bool) {
@@ -131,6 +140,10 @@ Stoppable is Notices<Journal> {
 
   fn admit(self, replica: Int, tail: Size, may_subscribe: Bool) {
     step(() => Notices<Journal>.admit(replica, tail, may_subscribe))
+  }
+
+  fn take_was_read(self, replica: Int) -> Bool {
+    step(() => Notices<Journal>.take_was_read(replica))
   }
 
   fn make_up_for(self, replica: Int, stops: Size, tail: Size) {
