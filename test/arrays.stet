@@ -1,12 +1,13 @@
 // A structure that holds a fixed array is only copied once for each replica, and never by a call.
 
-import replicas { Shared, Structure }
+import cores
+import replicas { Replica, Shared, Structure }
 import runtime
 import tasks
 
-data Flat { counts: [Int; 131_072] = [0; 131_072] }
+data Flat<n> { counts: [Int; n] }
 
-Flat is Structure {
+Flat<n> is Structure {
   fn apply(edit self, at: Int) -> Int {
     @counts[at] += 1
     @counts[at]
@@ -21,33 +22,52 @@ fn memory_in_use() -> Int {
   runtime.read(:resident) else panic("the runtime doesn't know its memory")
 }
 
-fn time_each<E>(call: fn(Int) -> Int fails E) -> Duration {
+fn time_each<E>(count: Int, call: fn(Int) -> Int fails E) -> Duration {
   start = Clock.monotonic()
   for at in 0..10_000 {
-    if call(at) != 1 { panic("a wrong outcome or answer") }
+    if call(at) != count { panic("a wrong outcome or answer") }
   }
 
   (Clock.monotonic() - start) / 10_000
 }
 
-fn is_quick() -> Bool {
-  with Shared = replicas.new(Flat {}) {
-    (a, b) = (replicas.join<Flat>(), replicas.join<Flat>())
-    (write_time, read_time) = (time_each(at => a.write(at)), time_each(at => b.read(at)))
-    if tasks.isolated(() => a.read(7)) != 1 { panic("a request got a wrong answer") }
-
-    memory = memory_in_use()
-    Log.line("a write took {write_time} and a read {read_time}, in {memory >> 20} MB")
-    if memory >= 30 << 20 { panic("there are too many copies") }
-    max(write_time, read_time) < 5us
-  }
+// Adds 1 to each of the first items twice, and returns the average time of the slowest kind of
+// call.
+fn time_calls<n>(a: Replica<Flat<n>>, b: Replica<Flat<n>>) -> Duration {
+  count = a.read(0) + 1
+  write_time = time_each(count, at => a.write(at))
+  read_time = time_each(count, at => b.read(at))
+  max(max(write_time, read_time), time_each(count + 1, at => a.write_all([at])[0]))
 }
 
 // A busy machine can make any call slow, but one that makes a copy is slow in every try.
-fn main() -> u8 {
+fn expect_quick<E>(time: fn() -> Duration fails E) {
   for _ in 0..10 {
-    if is_quick() { return 0 }
+    if time() < 5us { return }
   }
 
-  1
+  panic("a call takes as long as a copy")
+}
+
+fn share<n>(max_replicas: Size, most_memory: Int) {
+  with Shared = replicas.new(Flat<n> { counts: [0; n] }, max_replicas: max_replicas) {
+    (a, b) = (replicas.join<Flat<n>>(), replicas.join<Flat<n>>())
+    _ = time_each(1, at => a.write(at))
+    _ = time_each(1, at => b.read(at))
+    if tasks.isolated(() => a.read(7)) != 1 { panic("a request got a wrong answer") }
+
+    expect_quick(() => time_calls(a, b))
+    expect_quick(() => tasks.isolated(() => time_calls(a, b)))
+    expect_quick(() => cores.map([0, 1], core => if core == 1 { time_calls(a, b) } else { 0s })[1])
+
+    memory = memory_in_use()
+    Log.line("{n} items and {max_replicas} places took {memory >> 20} MB")
+    if memory >= most_memory { panic("there are too many copies") }
+  }
+}
+
+fn main() {
+  share<16_384>(max_replicas: 1000, most_memory: 30 << 20)
+  share<131_072>(max_replicas: 128, most_memory: 30 << 20)
+  share<524_288>(max_replicas: 128, most_memory: 60 << 20)
 }
