@@ -31,19 +31,22 @@ pub fn Entry.blank() -> Entry<Write> { Entry.new(:list([]), origin: nobody) }
 data Uncollected<Outcome: Copy + Owned> { outcome: OneOrList<Outcome>, writer: tasks.UnitId }
 
 pub type Snapshot<S: Structure> {
-  structure: Frozen<S>,
+  structure: Frozen<Box<S>>,
   pub readonly applied: Size,
   pub readonly past: ProofOnly<Past<S>>,
 }
   claim @past.entries.size == @applied
-  claim identical(some(@structure.value), @past.state())
+  claim identical(some(@structure.value.value), @past.state())
 
 pub type Replayer<S: Structure> {
   // The structure is in one of these two. Taking a snapshot copies nothing, and leaves it frozen
   // until a write has to change it. `Frozen.edit_value` won't do instead, since in a server's
   // request that may copy it for every write.
-  own: S? = none,
-  frozen: Frozen<S>? = none,
+  //
+  // It's boxed since it may be a large array. Otherwise every place would have room for one, in use
+  // or not, and moving it would copy it.
+  own: Box<S>? = none,
+  frozen: Frozen<Box<S>>? = none,
 
   pub readonly applied: Size = 0,
 
@@ -58,7 +61,7 @@ pub type Replayer<S: Structure> {
   claim @past.entries.size == @applied and (@own is none) != (@frozen is none)
 
   // The copy is just what a plain structure would be after the same writes.
-  claim identical(@own else @frozen?.value, @past.state())
+  claim identical((@own else @frozen?.value)?.value, @past.state())
 
   claim every position, waiting in @outcomes {
     position < @applied
@@ -90,7 +93,7 @@ pub fn Replayer.new(take structure: S) -> Replayer<S> {
   claim result.applied == 0 and identical(result.past.initial, structure)
 
   past: ProofOnly<Past<S>> = proof_only(Past { initial: structure, entries: [] })
-  Replayer { own: structure, past }
+  Replayer { own: Box.of(structure), past }
 }
 
 pub fn Replayer.from_snapshot(take snapshot: Snapshot<S>) -> Replayer<S> {
@@ -102,9 +105,9 @@ pub fn Replayer.from_snapshot(take snapshot: Snapshot<S>) -> Replayer<S> {
 pub fn Replayer.answer(self, query: S.Query) -> S.Answer {
   claim @past.is_answer(query, result)
 
-  if @own is some(structure) { return structure.answer(query) }
+  if @own is some(own) { return own.value.answer(query) }
   frozen = @frozen else no_structure()
-  frozen.read(structure => structure.answer(query))
+  frozen.read(boxed => boxed.value.answer(query))
 }
 
 // Applies the batch's entries in order. Several threads may have fetched the same ones, so it skips
@@ -177,7 +180,8 @@ inline fn Replayer.apply(edit self, entry: Entry<S.Write>, is_own: Bool) -> OneO
   claim identical(@outcomes, old @outcomes) and @abandoned == old @abandoned and @frozen is none
 
   @thaw()
-  edit structure = @own else no_structure()
+  edit own = @own else no_structure()
+  edit structure = own.value
   outcome: OneOrList<S.Outcome> = match entry.writes.value {
     :one(write) => :one(structure.apply(write))
     :list(writes) => :list(apply_list(edit structure, writes, keeps_outcomes: is_own))
