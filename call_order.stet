@@ -5,13 +5,12 @@
 //
 // Nothing checks that a rule here matches the `proved require` there, so change them together.
 
-import tasks { UnitId }
 import ./identity { Identity }
 import ./locks { SharedLog, Slots }
 import ./log { Laggard }
 import ./notices { Notices }
 import ./replayer { OneOrList }
-import ./replicas { Replica }
+import ./replicas { Replica, has_warned }
 import ./roster { Members }
 import ./spare { Spare, spare_number }
 import ./structure { Structure }
@@ -554,14 +553,5 @@ spec fn is_advised<S: Structure>(needed: Int) -> Bool {
       advice.needed == needed
     } else {
       SharedLog<S>.tail returned needed
-    }
-}
-
-spec fn has_warned<S: Structure>(replica: Int, writer: UnitId) -> Bool {
-  Notices<S>.warn(replica, writer) returned none
-    or any Notices<S>.warn(warned, by) returned some(subscription) {
-      warned == replica
-        and by == writer
-        and Notices<S>.unsubscribe(replica, writer, subscription) returned _
     }
 }

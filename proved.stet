@@ -46,7 +46,7 @@ pub type System<S: Structure> {
   collected: List<Size> = [],
 
   // The replicas that have joined without `slow_reads`.
-  ordinary: List<Size> = [],
+  ordinary: List<Int> = [],
 
   // The end of the latest write in the log, and of the latest that has finished.
   written: Size = 0,
@@ -141,14 +141,22 @@ pub type System<S: Structure> {
   // Whatever other threads do, a thread can go on relying on what it has learned.
   claim every method { @keeps_facts_of(old self) and @finished >= old @finished }
 
-  // It can rely on its own warning too, for as long as it's running and hasn't announced.
-  claim every method except [announce] {
+  // It can rely on its own warning too. These three steps say which warnings they end.
+  claim every method except [announce, consult, warn] {
     every replica: Size, writer: UnitId, subscription: Size? {
       if (old self).has_warned(replica, writer, subscription) {
-        @has_warned(replica, writer, subscription) or has_ended(writer) returned true
+        @has_warned(replica, writer, subscription)
       }
     }
   }
+
+spec fn System.keeps_running_warnings_of(self, before: System<S>) -> Bool {
+  every replica: Size, writer: UnitId, subscription: Size? {
+    if before.has_warned(replica, writer, subscription) {
+      @has_warned(replica, writer, subscription) or has_ended(writer) returned true
+    }
+  }
+}
 
 // The writer's warning is on the replica's notice, which has no subscription but the one given.
 spec fn System.has_warned(self, replica: Int, writer: UnitId, subscription: Size?) -> Bool {
@@ -503,6 +511,12 @@ pub fn System.append(
   claim if succeeds and result is :outdated { applied < @lowest(entry.origin) }
   claim if succeeds and result is :unwarned(members) { @holds(:members(members)) }
 
+  prove warned.latest < @log.roster.latest or every place, tenant in @log.roster.tenants {
+    notice = @notices[place]
+    @has_gone(tenant)
+      or (notice.tenant == tenant and notice.writers.has(entry.writer) and not notice.is_subscribed)
+  }
+
   attempt = @log.append(entry, applied, blanks, warned)
   if attempt is :added(_) { @written = @log.tail() }
   attempt
@@ -793,7 +807,7 @@ pub fn System.admit(edit self, replica: Size, tail: Size, may_subscribe: Bool) {
 
 pub fn System.warn(edit self, replica: Size, writer: UnitId) -> Size? {
   proved require @holds(:exists(replica))
-  claim @has_warned(replica, writer, result)
+  claim @has_warned(replica, writer, result) and @keeps_running_warnings_of(old self)
 
   // No writer is sent to the lock of a replica for slow reads, whoever had its place before.
   claim result is none or (@ordinary.has(replica) and @notice(replica).tenant == replica)
@@ -857,6 +871,7 @@ pub fn System.answer_if_current(self, replica: Size, query: S.Query) -> Attempt<
 pub fn System.consult(edit self, replica: Size) -> Advice {
   proved require @holds(:joined(replica))
   claim @holds(:shows(replica, result.needed, old @finished)) and @holds(:logged(result.needed))
+  claim @keeps_running_warnings_of(old self)
   claim if result.subscription is some(subscription) {
     @holds(:subscribed(replica, subscription, result.needed))
   }

@@ -259,6 +259,13 @@ inline fn Replica.append(
 ) -> (Size, Batch<Entry<S.Write>>) {
   var blanks_left = blanks, applied = prepare_to_write<S>(@number)
   loop {
+    invariant Slots<S>.applied_unless_left(@number) returned some(applied)
+      or Slots<S>.install(@number) returned some(applied)
+    invariant warned == old warned or SharedLog<S>.append returned :unwarned(warned)
+    invariant every number in warned.numbers {
+      (old warned).numbers.has(number) or has_warned<S>(number, entry.writer)
+    }
+
     match SharedLog<S>.append(entry, applied, blanks_left, warned) {
       :added(batch) => return (applied, batch)
       :unwarned(members) => {
@@ -367,6 +374,16 @@ fn warn<S: Structure>(replica: Size, writer: tasks.UnitId) {
   subscription = Notices<S>.warn(replica, writer) else return
   Slots<S>.alert(replica, subscription)
   Notices<S>.unsubscribe(replica, writer, subscription)
+}
+
+// Whether the call has taken all of those steps.
+internal spec fn has_warned<S: Structure>(replica: Int, writer: tasks.UnitId) -> Bool {
+  Notices<S>.warn(replica, writer) returned none
+    or any Notices<S>.warn(warned, by) returned some(subscription) {
+      warned == replica
+        and by == writer
+        and Notices<S>.unsubscribe(replica, writer, subscription) returned _
+    }
 }
 
 fn announce<S: Structure>(warned: Members, writer: tasks.UnitId, end: Size) {
