@@ -1,6 +1,7 @@
 // Real limits stop writes and lists. With no further write, every replica has to show what the
 // report says.
 
+import cores
 import replicas { Replica, Shared }
 import tasks { Limits }
 import ./table { Route, Table, join }
@@ -37,26 +38,43 @@ fn set_forever(replica: Replica<Table>, first_page: Int, paths: [Str]) {
   }
 }
 
-fn stop_writes(paths: [Str]) {
-  with Shared = replicas.new(Table {}) {
-    joined = List.filled_by(32, _ => join())
-    var page = 0
-    for _ in 0..400 {
-      first_page = page + 1
-      tasks.isolated(
-        Limits { cpu: :total(1ms) },
-        () => set_forever(joined[0], first_page, paths),
-      ) catch tasks.StopReport(report) {
-        if report.reason is not :cpu { panic("a request was stopped, but not by its limit") }
-      }
-
-      late = join()
-      page = late.read("/x")
-      _ = late.leave()
-      for replica in joined {
-        if paths.any(path => replica.read(path) != page) { panic("replicas differ after a stop") }
-      }
+// Only these requests set these paths.
+fn stop_writes(joined: [Replica<Table>], paths: [Str]) {
+  var page = 0
+  for _ in 0..400 {
+    first_page = page + 1
+    tasks.isolated(
+      Limits { cpu: :total(1ms) },
+      () => set_forever(joined[0], first_page, paths),
+    ) catch tasks.StopReport(report) {
+      if report.reason is not :cpu { panic("a request was stopped, but not by its limit") }
     }
+
+    late = join()
+    page = late.read(paths[0])
+    _ = late.leave()
+    for replica in joined {
+      if paths.any(path => replica.read(path) != page) { panic("replicas differ after a stop") }
+    }
+  }
+}
+
+fn stop_writes_alone(paths: [Str]) {
+  with Shared = replicas.new(Table {}) { stop_writes(List.filled_by(32, _ => join()), paths) }
+}
+
+// The readers keep subscribing, and race each other to find the stops.
+fn stop_writes_among_readers() {
+  with Shared = replicas.new(Table {}) {
+    joined = List.filled_by(3, _ => join())
+    cores.each(4, thread => {
+      if thread < 2 {
+        stop_writes(joined[thread..], ["/{thread}"])
+        _ = joined[0].write(Route { path: "/done/{thread}", page: 1 })
+      } else {
+        while joined.any(replica => replica.read("/done/{thread - 2}") == 0) {}
+      }
+    })
   }
 }
 
@@ -67,6 +85,7 @@ fn main() {
   }
 
   if late_stops == 0 { panic("no deploy was stopped after it had happened") }
-  stop_writes(["/x"])
-  stop_writes(["/x", "/y"])
+  stop_writes_alone(["/x"])
+  stop_writes_alone(["/x", "/y"])
+  stop_writes_among_readers()
 }
