@@ -70,7 +70,7 @@ For several kinds of write or query, use a variant, as demo/ does. Build that wi
 - **A write is a side effect of its request,** from the moment that it's in the log. So `backoff.retry` won't repeat it, and if a limit stops a write, the report's `had_side_effect` says whether it happened. Every read that begins after that report, on any replica, agrees with it. To retry writes that are safe to repeat, pass `should_retry: _ => true`. Inside `backoff.retry`, or any closure whose failures are fixed, catch `HasLeft` yourself.
 - **Structures of different types can be shared at once.** A call panics unless the nearest `with` for its replica's type is the one that it joined. So to share two of one type, wrap one in a type of its own.
 - **Join once for each group, and not for each request.** A join copies the whole structure.
-- **The log keeps its last `log_size` writes,** even once every replica has applied them. If writes are large, make it short. They count toward the memory limit of a `tasks.isolated` call that made them.
+- **The log keeps its last `log_size` writes,** even once every replica has applied them, except for a list that's longer than the log. If writes are large, make it short. They count toward the memory limit of a `tasks.isolated` call that made them.
 - **Give slow reads a replica of their own, and join it with `slow_reads: true`.** A write or list through another replica then never waits for a query on it, unless the log is full. That happens if a whole log is written between the starts of two of its queries. Each of its reads takes one more lock, and it's like any replica otherwise.
 - **Without `slow_reads`, slow queries can hold up every group's writes,** even on a replica of their own and with an empty log. If they come without a pause, one write may wait for about ten of them, and its thread can serve no reads meanwhile.
 - **Keep `max_replicas` at 128 or less if you can.** Past that, Stet may give two replicas the same lock, and then a slow read on one can hold up the other's.
@@ -136,42 +136,48 @@ bench/site.stet is a busy site with 20,000 routes. Each core makes 20 million ca
 
 | Replicas | A call, on each core | Peak memory |
 |-|-:|-:|
-| 1 core a replica | 670 ns | 29 MB |
-| 2 cores a replica | 690 ns | 24 MB |
+| 1 core a replica | 170 ns | 29 MB |
+| 2 cores a replica | 195 ns | 24 MB |
 
-Nearly nine tenths of that time is in the site's own Map, whose cache misses can't overlap from one lock to the next. If a request needs several paths, put them in one query.
+About two thirds of that time is in the site's own Map, whose cache misses can't overlap from one lock to the next. If a request needs several paths, put them in one query.
 
 test/waits.stet has 2,000,000 routes, and one copy of those takes about 75 ms. While ten replicas joined a busy site, the slowest read took under 0.5 ms. A read after 12,000 writes elsewhere took under 0.1 ms, and so did the slowest of 1,000 writes during a join. Freeing a copy takes about 30 ms, and meanwhile the other groups' slowest call took 0.2 ms.
 
 With 200,000 routes, two replicas needed 61 MB, and 100 more took that to 1,684 MB. Once those had left, a write was as quick as before they came, and within three seconds the process was back to 61 MB.
 
-With two replicas, a deploy of 20,000 routes took 1.6 ms as a list and 4 ms as single writes. After 1,000 of those lists, the process needed 10 MB, and an idle replica's read took 0.3 ms. A deploy of 2,000,000 routes took 0.6 s, and held up a replica's next read for 0.2 s.
+With two replicas, a deploy of 20,000 routes took 0.9 ms as a list and 4 ms as single writes. After 1,000 of those lists, the process needed 6 MB, and an idle replica's read took 0.03 ms. A deploy of 2,000,000 routes took 0.11 s for each copy, which is 0.35 s with two replicas and 1.1 s with nine. The slowest of the next 3,000 writes took 1 ms.
+
+A write to a counter took 0.4 µs with two replicas and 2.6 µs with 32. Beside queries of 0.1 s on another replica, a write took under 0.1 ms with `slow_reads`, and 0.85 s without. With two replicas, a structure that holds an array of 1 MB needed 7 MB, and each call took under a microsecond.
 
 bench/main.stet compares replicas with one lock, in millions of calls a second.
 
 | Routes | Load | One lock | 2 cores a replica | 1 core a replica |
 |-:|-|-:|-:|-:|
-| 1,000 | only reads | 58 | 46 | 51 |
-| 1,000 | 1% writes | 23 | 12 | 16 |
-| 100,000 | only reads | 5.6 | 5.3 | 5.3 |
-| 100,000 | 1% writes | 4.7 | 3.5 | 3.7 |
-| 100,000 | 10% writes | 1.4 | 1.5 | 2.1 |
-| 100,000 | 0.1% writes, while one core scans the table | 1.4 | 2.4 | 3.7 |
+| 1,000 | only reads | 114 | 95 | 103 |
+| 1,000 | 1% writes | 38 | 13 | 20 |
+| 100,000 | only reads | 23 | 17 | 16 |
+| 100,000 | 1% writes | 15 | 6.2 | 6.6 |
+| 100,000 | 10% writes | 4.1 | 2.5 | 2.9 |
+| 100,000 | 0.1% writes, while one core scans the table | 2.3 | 5.2 | 8.9 |
 
-Stet's own lock already lets readers run side by side, so measure before you switch. Replicas win where writers and slow readers hold everyone else up. Elsewhere one lock is somewhat faster, since a write has to tell every replica, and the copies need more cache. Start with a replica for each core. More than four cores haven't been timed.
+Stet's own lock already lets readers run side by side, so measure before you switch. Replicas win where writers and slow readers hold everyone else up. Elsewhere one lock is faster, since a write has to tell every replica twice, and the copies need more cache. Start with a replica for each core. More than four cores haven't been timed.
 
 ## What's proved, and what's tested
 These are proved for any structure, any size of log, any number of threads and of replicas that come and go, and any order of their steps, even if some threads stop for good partway:
 - **A read sees every write that finished before it began.** Its answer is what one plain structure would give after all the writes up to some point in the log, and no replica goes backward. That covers a replica that subscribes, joins late or gave up its copy.
+- **A read sees a stopped write too, if that happened.** The only writes in the log that a read can miss are those whose requests were still running when it looked at its notice. A replica whose reads skip the notice has every write in the log.
 - **Every replica applies the same writes in the same order, once each,** counting those already in the copy that it starts from. A write that's stopped is in that order for every replica or for none.
 - **A writer gets the outcome of its own write,** whichever thread applied it. Its replica keeps its copy, and the outcome, until then, even if it has left.
 - **No read sees some of a list's writes without the rest.** A list does just what its writes would do one after another, and a read that begins after `write_all` has returned sees all of it.
 - **A list happens nowhere, or once on every replica that stays,** in order and unbroken, even if its call is stopped or its replica leaves. Its writer gets one outcome for each write, which is what a plain structure would return at that point. One that fails with `HasLeft` isn't in the log.
+- **A list that's longer than the log doesn't return until every copy is past it,** including the spare and any that a replica gets later. No later call is handed that list to apply. A shorter list or a single write never does that work.
+- **No writer is sent to alert a replica with `slow_reads`,** whoever had its place before. A write takes no other replica's lock but for an alert, unless the log is full as far as it has been told, or the write is a list that's longer than the log.
+- **A join leaves nothing in its replica until the spare has been asked for its copy, and asked again.** Until then only its request holds the snapshot. That Stet stops it there if the copy doesn't fit, and frees the copy, is only tested.
 - **An empty list never reaches the log.** It returns an empty list, unless its replica has left.
 - **No entry is overwritten while a replica needs it.** The log never holds more than `log_size` entries, nor a batch more than `batch_size`. An entry is one write, one whole list or a blank, so that alone doesn't limit their memory.
-- **When the log is full, the furthest-behind replica is helped first,** counting the spare as one. The log is only full if, as far as it has been told, one of them is a whole log behind. Otherwise a writer only catches up its own replica, the spare if it needs a copy, or a replica that has left, as far as that one's last write.
+- **When the log is full, the furthest-behind replica is helped first,** counting the spare as one. The log is only full if, as far as it has been told, one of them is a whole log behind. Otherwise a writer only catches up its own replica, the spare if it needs a copy, a replica that has left, as far as that one's last write, or those that lack its own long list.
 - **A replica has a copy of its own from when `join` returns.** Until it leaves, it only gives that up if you passed `idle_writes`.
-- **A read on a replica with its own copy stays away from the spare,** and never changes the log. It only visits the log if its replica has been told of writes that it lacks, and doesn't chase those that come later.
+- **A read on a replica with its own copy stays away from the spare,** and never changes the log, except that one with `slow_reads` says how far it has got. It only visits the log if its replica has been told of writes that it lacks, or a writer was stopped, and doesn't chase those that come later.
 - **No read or `leave` takes the lock of any place but its own.** A join only takes another's to finish what a request that has ended, or a replica that has left, still needs done.
 - **Once `leave` has returned, every new read or write on that replica fails.** It's refused at its first step, before it has changed anything. No call is refused on a replica that hasn't left. A call that was still running on it never reads or changes the copy of the one in its place.
 - **A replica leaves in one step, and just one call can take it.** So `leave` returns true at most once, and a stopped one has done that or hasn't. No other replica leaves with it.
@@ -183,8 +189,8 @@ These are proved for any structure, any size of log, any number of threads and o
 The proof has two halves. proved.stet takes the real steps of the log, the spare, the slots and the notices in any order, where each step requires certain facts that an earlier one taught. call_order.stet proves that the real `join`, `read`, `write`, `write_all` and `leave` learn those facts first. past.stet has the plain structure that copies are compared with.
 
 **Where the proofs stop**
-- A write or list that's stopped hasn't finished, so no read has to see it yet. Even if its report says that it happened, any replica, its own included, may go on showing the old state until the next write.
-- Two things were only checked by reading: that the two halves' conditions match, and that only a write's own thread collects its outcome.
+- Three things were only checked by reading: that the two halves' conditions match, that only a write's own thread collects its outcome, and that a request makes one write at a time.
+- They assume that a request counts as ended by the time that its stop is reported. test/reports.stet tries that with real limits.
 - The proofs assume that Stet's locks make each step atomic and send it to the right replica.
 - An outcome is dropped once its writer's request has ended. Telling whose it is, which request made a join, and whether a request has ended, is only tested.
 - They assume that your `apply` and `answer` return, and that `tasks.Notify.new` never repeats a key.
@@ -195,6 +201,10 @@ The proof has two halves. proved.stet takes the real steps of the log, the spare
 
 **Only tested**
 - When a replica subscribes, pauses or gives up its copy. The proofs only say that doing so loses nothing.
+- That a join which doesn't fit in the process's memory stops nobody else. test/tight.stet tries tables on both sides of a limit.
+- That a replica with `slow_reads` keeps the log told, so that the log is only full on its account when it really is a whole log behind, and that its join knows of every alert that's on its way. queries.tests draws calls that mustn't take its lock, and test/slow_reads.stet times writes.
+- That a long list is freed by its own writer, and that later writes are quick. test/long_lists.stet limits their CPU time.
+- That a structure which holds an array isn't copied by a call, or once for each place. test/arrays.stet measures both.
 - That a list has as many blanks as it should, and so how many writes the log and a batch can hold. replicas.tests counts them, and test/deploys.stet measures memory.
 - That a temporary replica, a stopped join, a stopped `leave` or a last running write does give its place back, and in time. tests/leaving.tests and stops.tests check those deadlines.
 - That a copy is freed with no lock held, that memory doesn't grow as replicas come and go, and that writes are as quick afterward. test/waits.stet and test/turnover.stet measure those.

@@ -90,8 +90,8 @@ pub fn new<S: Structure>(
   State { badge: Badge.new(), log: locked_log, spare: LockedSpare.new(initial), slots, notices }
 }
 
-// Refers to one replica. It's tiny, so give a copy to each thread of the group. A call
-// panics unless the nearest `with` for its type is the one that it joined.
+// Refers to one replica. It's tiny, so give a copy to each thread of the group. A call panics
+// unless the nearest `with` for its type is the one that it joined.
 pub type Replica<S: Structure> {
   internal readonly key: tasks.Notify,
   internal readonly number: Size,
@@ -134,8 +134,7 @@ pub fn join<S: Structure>(temporary: Bool = false, slow_reads: Bool = false) -> 
   if slow_reads {
     report_position<S>(number)
 
-    // A writer that's on its way to alert this place's last replica would wait for this one's
-    // query.
+    // A writer on its way to alert this place's last replica could wait for this one's query.
     while Notices<S>.expects_alert(number) {}
   }
 
@@ -368,8 +367,7 @@ fn thaw<S: Structure>(replica: Size) {
   Slots<S>.thaw(replica)
 }
 
-// After this, the replica's reads consult its notice, which will show them if the writer is
-// stopped.
+// After this, the replica's reads consult its notice, and so will learn if the writer is stopped.
 fn warn<S: Structure>(replica: Size, writer: tasks.UnitId) {
   subscription = Notices<S>.warn(replica, writer) else return
   Slots<S>.alert(replica, subscription)
@@ -440,7 +438,7 @@ fn fill_new_slot<S: Structure>(replica: Size) {
   Spare<S>.thaw()
 
   if Slots<S>.install(replica, snapshot) is none {
-    // Writers have left that snapshot behind.
+    // Writers have left that snapshot behind, but a copy is now known to fit.
     _ = fill_slot<S>(replica)
   } else {
     Slots<S>.thaw(replica)
