@@ -107,6 +107,9 @@ pub Notice<S> is Notices<S> {
 
   internal fn consult(edit self, _replica: Int) -> Advice {
     claim result.needed == @needed and @needed == old @needed
+    claim if result.stops is none {
+      not old @is_unsure and every writer in old @writers { has_ended(writer) returned false }
+    }
 
     @was_read = true
     @count_stops()

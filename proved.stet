@@ -887,6 +887,14 @@ pub fn System.consult(edit self, replica: Size) -> Advice {
 
   place = @pick(replica)
   stops = @notices[place].stops
+
+  // The notice is watching for every write that it hasn't been told of.
+  prove @has_gone(replica)
+    or @notices[place].is_unsure
+    or every position in @notices[place].needed..@tail() {
+      @is_blank_at(position) or @notices[place].writers.has(@log.log.history[position].writer)
+    }
+
   advice = @notices[place].consult(replica)
   if @notices[place].stops > stops { @members[place].stopped_at = @log.tail() }
   advice
