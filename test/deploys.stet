@@ -1,36 +1,17 @@
 // Lists of writes on real threads, under real limits, and at the size of a whole table.
 
 import cores
-import replicas { HasLeft, Replica, Shared, Structure }
+import replicas { HasLeft, Replica, Shared }
 import runtime
 import tasks { Limits }
+import ../fixtures/counter { Counter }
+import ../fixtures/table { Table, deploy_of, join, look_up_both, path_of }
 
-data Table { pages: Map<Text, Int> = Map() }
-data Route { path: Text, page: Int }
-
-Table is Structure {
-  fn apply(edit self, route: Route) -> Int {
-    @pages[route.path] = route.page
-    @pages.size
-  }
-
-  // Returns the pages of /0 and of one other route.
-  fn answer(self, route: Int) -> (Int, Int) {
-    (@pages.get("/0") else 0, @pages.get("/{route}") else 0)
-  }
-}
-
-fn join() -> Replica<Table> { replicas.join<Table>() }
-
-fn deploy_of(routes: Size, page: Int) -> List<Route> {
-  List.filled_by(routes, route => Route { path: "/{route}", page })
-}
-
-// Returns the number of the deploy that the replica shows.
+// Returns the number of the deploy that the replica shows, or 0 before the first.
 fn read_deploy(replica: Replica<Table>, routes: Size) -> Int {
-  (first, last) = replica.read(routes - 1)
+  (first, last) = look_up_both(replica, path_of(0), path_of(routes - 1))
   if first != last { panic("a read saw half of a deploy") }
-  first
+  first else 0
 }
 
 fn read_during_deploys() {
@@ -63,17 +44,6 @@ fn visit(routes: Size) -> Int {
   deploy = read_deploy(replica, routes)
   _ = replica.leave()
   deploy
-}
-
-data Counter { count: Int = 0 }
-
-Counter is Structure {
-  fn apply(edit self, amount: Int) -> Int {
-    @count += amount
-    @count
-  }
-
-  fn answer(self, _query: Bool) -> Int { @count }
 }
 
 fn two_counters() -> [Replica<Counter>; 2] { [replicas.join<Counter>(), replicas.join<Counter>()] }

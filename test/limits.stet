@@ -4,6 +4,7 @@
 import cores
 import replicas { Replica, Shared, Structure }
 import tasks { Limits }
+import ../fixtures/machine { spin }
 
 // Counts each request's writes. The ballast makes a copy slow and large.
 data Ledger { counts: Map<Int, Int> = Map(), hash: u64 = 0, ballast: List<Text> = [] }
@@ -30,19 +31,9 @@ fn Ledger.reply(self, call: Call) -> Reply {
   reply = Reply { count: @counts.get(call.request) else 0, hash: @hash }
   match call.extra {
     :nothing | :carry(_) => reply
-    :spin(rounds) => Reply { ..reply, spun: spin(@hash | 1, rounds) }
+    :spin(rounds) => Reply { ..reply, spun: spin(rounds, seed: @hash | 1) }
     :return_ballast => Reply { ..reply, ballast: @ballast }
   }
-}
-
-fn spin(seed: u64, rounds: Int) -> u64 {
-  var state = seed
-  for _ in 0..rounds {
-    state ^= state <<% 13
-    state ^= state >> 7
-  }
-
-  state
 }
 
 fn ledger_of(lines: Size) -> Ledger { Ledger { ballast: List.filled_by(lines, n => "line {n}") } }

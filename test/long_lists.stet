@@ -3,7 +3,7 @@
 
 import replicas { Shared }
 import tasks { Limits }
-import ./table { Route, Table, join, visit }
+import ../fixtures/table { Table, deploy_of, join, look_up, visit }
 
 const routes = 2_000_000
 
@@ -11,10 +11,12 @@ fn main() {
   with Shared = replicas.new(Table.of(routes)) {
     a = join()
     idle = List.filled_by(8, _ => join())
-    _ = a.write_all(List.filled_by(routes, route => Route { path: "/page/{route}", page: 1 }))
+    _ = a.write_all(deploy_of(routes, page: 1))
     visit(a, 1, 3000, Limits { cpu: :total(50ms) })
     for replica in idle {
-      if replica.read("/page/0") != 1 or replica.read("/x") != 3000 { panic("a write was lost") }
+      if look_up(replica, "/page/0") != 1 or look_up(replica, "/x") != 3000 {
+        panic("a write was lost")
+      }
     }
   }
 }

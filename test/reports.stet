@@ -4,18 +4,18 @@
 import cores
 import replicas { Replica, Shared }
 import tasks { Limits }
-import ./table { Route, Table, join }
+import ../fixtures/table { Route, Table, deploy_of, join, look_up, set }
 
 // Returns whether the deploy was stopped after it had happened.
 fn stop_a_deploy(memory: Size) -> Bool {
   with Shared = replicas.new(Table.of(500)) {
     (a, b) = (join(), join())
     _ = tasks.isolated(Limits { memory }, () => {
-      a.write_all(List.filled_by(500, route => Route { path: "/page/{route}", page: 1 })).size
+      a.write_all(deploy_of(500, page: 1)).size
     }) catch tasks.StopReport(report) {
       page = if report.had_side_effect { 1 } else { 0 }
       for replica in [a, b, join()] {
-        if replica.read("/page/0") != page { panic("a read disagrees with a deploy's report") }
+        if look_up(replica, "/page/0") != page { panic("a read disagrees with a deploy's report") }
       }
 
       return report.had_side_effect
@@ -29,7 +29,7 @@ fn set_forever(replica: Replica<Table>, first_page: Int, paths: [Str]) {
   var page = first_page
   loop {
     if paths is [path] {
-      _ = replica.write(Route { path, page })
+      _ = set(replica, path, page)
     } else {
       _ = replica.write_all(paths.map(path => Route { path, page }))
     }
@@ -40,9 +40,9 @@ fn set_forever(replica: Replica<Table>, first_page: Int, paths: [Str]) {
 
 // Only these requests set these paths.
 fn stop_writes(joined: [Replica<Table>], paths: [Str]) {
-  var page = 0
+  var page: Int? = none
   for _ in 0..400 {
-    first_page = page + 1
+    first_page = (page else 0) + 1
     tasks.isolated(
       Limits { cpu: :total(1ms) },
       () => set_forever(joined[0], first_page, paths),
@@ -51,10 +51,10 @@ fn stop_writes(joined: [Replica<Table>], paths: [Str]) {
     }
 
     late = join()
-    page = late.read(paths[0])
+    page = look_up(late, paths[0])
     _ = late.leave()
     for replica in joined {
-      if paths.any(path => replica.read(path) != page) { panic("replicas differ after a stop") }
+      if paths.any(path => look_up(replica, path) != page) { panic("replicas differ after a stop") }
     }
   }
 }
@@ -70,9 +70,9 @@ fn stop_writes_among_readers() {
     cores.each(4, thread => {
       if thread < 2 {
         stop_writes(joined[thread..], ["/{thread}"])
-        _ = joined[0].write(Route { path: "/done/{thread}", page: 1 })
+        _ = set(joined[0], "/done/{thread}", 1)
       } else {
-        while joined.any(replica => replica.read("/done/{thread - 2}") == 0) {}
+        while joined.any(replica => look_up(replica, "/done/{thread - 2}") is none) {}
       }
     })
   }

@@ -3,6 +3,7 @@
 import cores
 import replicas { Replica, Shared, Structure }
 import tasks
+import ../fixtures/machine { spin }
 
 data Page { page: Int = 0 }
 
@@ -10,15 +11,7 @@ Page is Structure {
   fn apply(edit self, page: Int) -> Int { replace(edit @page, page) }
 
   // Spins for some rounds, and returns the page.
-  fn answer(self, rounds: Int) -> (Int, u64) {
-    var state: u64 = 1
-    for _ in 0..rounds {
-      state ^= state <<% 13
-      state ^= state >> 7
-    }
-
-    (@page, state)
-  }
+  fn answer(self, rounds: Int) -> (Int, u64) { (@page, spin(rounds)) }
 }
 
 // This takes about 0.1 s.

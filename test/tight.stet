@@ -3,13 +3,13 @@
 
 import replicas { Replica, Shared }
 import tasks
-import ./table { Table, join, visit }
+import ../fixtures/table { Table, join, look_up, visit }
 
 // Returns the replica, unless the request was stopped.
 fn try_to_join(temporary: Bool) -> Replica<Table>? {
   tasks.isolated(() => {
     replica = replicas.join<Table>(temporary)
-    if replica.read("/page/0") != 0 { panic("a new replica has a wrong page") }
+    if look_up(replica, "/page/0") != 0 { panic("a new replica has a wrong page") }
     some(replica)
   }) catch tasks.StopReport(report) {
     if report.reason is not :memory { panic("a join was stopped, but not for memory") }
@@ -22,7 +22,7 @@ fn carry_on_after_joins() {
     a = join()
     _ = try_to_join(temporary: true)
     visit(a, 1, 3000)
-    if tasks.isolated(() => a.read("/x")) != 3000 { panic("a write was lost") }
+    if tasks.isolated(() => look_up(a, "/x")) != 3000 { panic("a write was lost") }
 
     for _ in 0..5 { _ = try_to_join(temporary: true) }
     visit(a, 3001, 6000)

@@ -2,38 +2,11 @@
 // left anything behind.
 
 import cores
-import replicas { HasLeft, Replica, Shared, Structure, TooManyReplicas }
+import replicas { HasLeft, Replica, Shared, TooManyReplicas }
 import runtime
 import tasks { Limits }
-
-data Table { pages: Map<Text, Int> = Map() }
-data Route { path: Text, page: Int }
-
-Table is Structure {
-  fn apply(edit self, route: Route) -> Int {
-    @pages[route.path] = route.page
-    @pages.size
-  }
-
-  fn answer(self, path: Text) -> Int? { @pages.get(path) }
-}
-
-fn table_of(routes: Size) -> Table {
-  Table { pages: Map.of_pairs(List.filled_by(routes, page => ("/page/{page}", page))) }
-}
-
-fn join() -> Replica<Table> { replicas.join<Table>() }
-
-data Counter { count: Int = 0 }
-
-Counter is Structure {
-  fn apply(edit self, amount: Int) -> Int {
-    @count += amount
-    @count
-  }
-
-  fn answer(self, _query: Bool) -> Int { @count }
-}
+import ../fixtures/counter { Counter }
+import ../fixtures/table { Table, join, look_up, set }
 
 fn write_until_left(replica: Replica<Counter>) -> List<Int> {
   var outcomes = List<Int>()
@@ -103,7 +76,7 @@ fn visit_forever() {
 // CPU time is sampled, so a stop can come too late. Returns whether every join was stopped.
 fn stop_ten_joins(table: Table) -> Bool {
   with Shared = replicas.new<Table>(table, max_replicas: 2) {
-    _ = join().write(Route { path: "/x", page: 1 })
+    _ = set(join(), "/x", 1)
     for _ in 0..10 {
       _ = tasks.isolated(Limits { cpu: :total(5ms) }, join) catch tasks.StopReport(report) {
         if report.reason is not :cpu { panic("a join was stopped, but not by its limit") }
@@ -113,7 +86,7 @@ fn stop_ten_joins(table: Table) -> Bool {
       return false
     }
 
-    if join().read("/x") != 1 { panic("a write was lost") }
+    if look_up(join(), "/x") != 1 { panic("a write was lost") }
     _ = join() catch TooManyReplicas(_) { return true }
     panic("there are more replicas than places")
   }
@@ -125,7 +98,7 @@ fn write_past_an_ended_job(table: Table) {
     a = join()
     job = tasks.isolated(() => replicas.join<Table>(temporary: true))
     tasks.isolated(Limits { memory: 1 << 20 }, () => {
-      for page in 0..3 { _ = a.write(Route { path: "/page/0", page }) }
+      for page in 0..3 { _ = set(a, "/page/0", page) }
     })
 
     if job.leave() { panic("a temporary replica outstayed its job") }
@@ -134,7 +107,7 @@ fn write_past_an_ended_job(table: Table) {
 
 fn join_and_read() -> Replica<Table> {
   replica = join()
-  if replica.read("/page/7") != 7 { panic("a route went missing") }
+  if look_up(replica, "/page/7") != 7 { panic("a route went missing") }
   replica
 }
 
@@ -145,9 +118,7 @@ fn time_writes(table: Table, visitors: Size) -> Duration {
     for visitor in List.filled_by(visitors, _ => join_and_read()) { _ = visitor.leave() }
 
     start = Clock.monotonic()
-    for page in 0..200_000 {
-      _ = stayers[page % 2].write(Route { path: paths[page % paths.size], page })
-    }
+    for page in 0..200_000 { _ = set(stayers[page % 2], paths[page % paths.size], page) }
 
     Clock.monotonic() - start
   }
@@ -193,7 +164,7 @@ fn in_ten_tries<E>(failure: Str, passes: fn() -> Bool fails E) {
 }
 
 fn main() {
-  small = table_of(20_000)
+  small = Table.of(20_000)
   check_memory(small)
   in_ten_tries("replicas that have left slow the writers", () => {
     time_writes(small, visitors: 100) < time_writes(small, visitors: 0) * 2
@@ -202,7 +173,7 @@ fn main() {
   for round in 0..200 { leave_under_writers(writes_first: round) }
   stop_visitors()
 
-  large = table_of(2_000_000)
+  large = Table.of(2_000_000)
   in_ten_tries("no limit stopped ten joins in a row", () => stop_ten_joins(large))
   write_past_an_ended_job(large)
 }

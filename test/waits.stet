@@ -2,33 +2,9 @@
 // if it takes under a tenth of the time that one copy does.
 
 import cores
-import replicas { HasLeft, Replica, Shared, Structure }
+import replicas { HasLeft, Replica, Shared }
 import tasks { Limits }
-
-data Table { pages: Map<Text, Int> }
-data Route { path: Text, page: Int }
-type Query = page(Text) | spin(Int)
-
-Table is Structure {
-  fn apply(edit self, route: Route) -> Int? { @pages.put(route.path, route.page) }
-
-  fn answer(self, query: Query) -> Int? {
-    match query {
-      :page(path) => @pages.get(path)
-      :spin(rounds) => Int(spin(rounds) >> 1)
-    }
-  }
-}
-
-fn spin(rounds: Int) -> u64 {
-  var state: u64 = 1
-  for _ in 0..rounds {
-    state ^= state <<% 13
-    state ^= state >> 7
-  }
-
-  state
-}
+import ../fixtures/table { Table, join, look_up, set }
 
 // What one try's threads have found.
 type Findings { slowest: Duration = 0s, last_written: Int = 0, is_over: Bool = false }
@@ -42,9 +18,6 @@ fn Findings.has_ended(self) -> Bool { @is_over }
 
 locked port Found = Findings { add_time, slowest_call, set_written, written, end, has_ended }
 
-fn join() -> Replica<Table> { replicas.join<Table>() }
-fn set(replica: Replica<Table>, page: Int) { _ = replica.write(Route { path: "/x", page }) }
-
 fn timed<T, E>(call: fn() -> T fails E) -> T {
   start = Clock.monotonic()
   result = call()
@@ -52,7 +25,7 @@ fn timed<T, E>(call: fn() -> T fails E) -> T {
   result
 }
 
-fn timed_read(replica: Replica<Table>) -> Int? { timed(() => replica.read(:page("/x"))) }
+fn timed_read(replica: Replica<Table>) -> Int? { timed(() => look_up(replica, "/x")) }
 
 fn expect_quickly(replica: Replica<Table>, page: Int) {
   if timed_read(replica) != page { panic("a read found the wrong page") }
@@ -61,14 +34,14 @@ fn expect_quickly(replica: Replica<Table>, page: Int) {
 fn join_and_go_quiet(table: Table) {
   with Shared = replicas.new<Table>(table) {
     (a, b) = (join(), join())
-    set(b, 1)
+    _ = set(b, "/x", 1)
     expect_quickly(a, 1)
     c = join()
     expect_quickly(c, 1)
-    set(b, 2)
+    _ = set(b, "/x", 2)
     for replica in [a, c] { expect_quickly(replica, 2) }
 
-    for _ in 0..12_000 { set(b, 3) }
+    for _ in 0..12_000 { _ = set(b, "/x", 3) }
     for replica in [c, a] { expect_quickly(replica, 3) }
   }
 }
@@ -83,7 +56,7 @@ fn join_a_busy_site(table: Table) {
       2 => {
         while not Found.has_ended() and tasks.sleep(1ms) is :woke {
           page = Found.written() + 1
-          set(groups[2], page)
+          _ = set(groups[2], "/x", page)
           Found.set_written(page)
         }
       }
@@ -108,12 +81,12 @@ fn read_latest(replica: Replica<Table>) {
 fn write_during_a_join(table: Table) {
   with Shared = replicas.new<Table>(table) {
     a = join()
-    for page in 0..1023 { set(a, page) }
+    for page in 0..1023 { _ = set(a, "/x", page) }
     cores.each(2, thread => {
       if thread == 0 {
         _ = join()
       } else if tasks.sleep(10ms) is :woke {
-        for page in 0..1000 { timed(() => set(a, page)) }
+        for page in 0..1000 { _ = timed(() => set(a, "/x", page)) }
       }
     })
   }
@@ -122,15 +95,15 @@ fn write_during_a_join(table: Table) {
 fn give_up_a_copy(table: Table) {
   with Shared = replicas.new<Table>(table, log_size: 4, idle_writes: 8) {
     (a, b, c) = (join(), join(), join())
-    for replica in [a, b, c] { set(replica, 0) }
+    for replica in [a, b, c] { _ = set(replica, "/x", 0) }
     for page in 1..=100 {
-      set(if page % 2 == 1 { a } else { b }, page)
+      _ = set(if page % 2 == 1 { a } else { b }, "/x", page)
     }
 
-    if c.read(:page("/x")) != 100 { panic("a new copy missed a write") }
-    set(b, 101)
+    if look_up(c, "/x") != 100 { panic("a new copy missed a write") }
+    _ = set(b, "/x", 101)
     for replica in [a, b] { expect_quickly(replica, 101) }
-    if c.read(:page("/x")) != 101 { panic("a new copy missed a write") }
+    if look_up(c, "/x") != 101 { panic("a new copy missed a write") }
   }
 }
 
@@ -147,19 +120,19 @@ fn join_during_a_slow_read(table: Table, has_leaver: Bool) {
 
       if thread == 0 {
         // This takes about a second.
-        spun = a.read(:spin(600_000_000)) catch HasLeft(_) {
+        answer = a.read(:spin(600_000_000)) catch HasLeft(_) {
           // The leaver got there first, so this try shows nothing.
           Found.add_time(forever)
           return
         }
 
-        if spun is not none { Found.end() }
+        if answer is :spun(_) { Found.end() }
         return
       }
 
       _ = tasks.sleep(50ms)
       start = Clock.monotonic()
-      if join().read(:page("/page/7")) != 7 { panic("a route went missing") }
+      if look_up(join(), "/page/7") != 7 { panic("a route went missing") }
 
       // A join takes as long as a copy, so this only counts if it outlasted the slow read.
       if Found.has_ended() { Found.add_time(Clock.monotonic() - start) }
@@ -170,7 +143,7 @@ fn join_during_a_slow_read(table: Table, has_leaver: Bool) {
 fn stop_a_join(table: Table) {
   with Shared = replicas.new<Table>(table, log_size: 4) {
     a = join()
-    set(a, 1)
+    _ = set(a, "/x", 1)
     tasks.isolated(
       Limits { cpu: :total(5ms) },
       () => loop {
@@ -182,13 +155,13 @@ fn stop_a_join(table: Table) {
 
     expect_quickly(a, 1)
     timed(() => {
-      for page in 2..=4 { set(a, page) }
+      for page in 2..=4 { _ = set(a, "/x", page) }
     })
 
     // This write finds the log full, and so has to free the stopped join's copy.
-    set(a, 5)
+    _ = set(a, "/x", 5)
     timed(() => {
-      for page in 6..=50 { set(a, page) }
+      for page in 6..=50 { _ = set(a, "/x", page) }
     })
 
     expect_quickly(join(), 50)
@@ -199,7 +172,7 @@ fn stop_a_join(table: Table) {
 fn leave_a_busy_site(table: Table) {
   with Shared = replicas.new<Table>(table) {
     (reader, writer, leaver) = (join(), join(), join())
-    for _ in 0..10 { _ = leaver.read(:page("/x")) }
+    for _ in 0..10 { _ = look_up(leaver, "/x") }
 
     cores.each(2, thread => {
       if thread == 0 {
@@ -210,7 +183,7 @@ fn leave_a_busy_site(table: Table) {
 
       _ = tasks.sleep(11ms)
       for page in 0..1000 {
-        timed(() => set(writer, page))
+        _ = timed(() => set(writer, "/x", page))
         expect_quickly(reader, page)
         if Found.has_ended() { break }
         _ = tasks.sleep(100us)
@@ -267,7 +240,7 @@ fn Scene.is_quick(self, table: Table, copy_time: Duration) -> Bool {
 }
 
 fn main() -> u8 {
-  table = Table { pages: Map.of_pairs(List.filled_by(2_000_000, page => ("/page/{page}", page))) }
+  table = Table.of(2_000_000)
   copy_time = min(time_to_copy(table), time_to_copy(table))
   if Scene.all.count(scene => not scene.is_quick(table, copy_time)) == 0 { 0 } else { 1 }
 }

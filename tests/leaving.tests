@@ -1,25 +1,9 @@
 // What a caller sees of replicas that leave.
 
-import replicas { HasLeft, Replica, Shared, Structure, TooManyReplicas }
+import replicas { HasLeft, Replica, Shared, TooManyReplicas }
 import sim
 import tasks { Limits, StopReport }
-
-data Table { pages: Map<Text, Int> = Map() }
-data Route { path: Text, page: Int }
-
-Table is Structure {
-  // Returns the number of routes.
-  fn apply(edit self, route: Route) -> Int {
-    @pages[route.path] = route.page
-    @pages.size
-  }
-
-  fn answer(self, path: Text) -> Int? { @pages.get(path) }
-}
-
-fn join() -> Replica<Table> { replicas.join<Table>() }
-
-fn set(replica: Replica<Table>, path: Str, page: Int) -> Int { replica.write(Route { path, page }) }
+import ../fixtures/table { Table, join, look_up, set }
 
 test "a replica that has left refuses every call, and its writes outlast even the last one" {
   with Shared = replicas.new(Table {}) {
@@ -27,15 +11,15 @@ test "a replica that has left refuses every call, and its writes outlast even th
     copied = a
     expect set(a, "/x", 1) == 1
     expect a.leave()
-    expect b.read("/x") == 1
+    expect look_up(b, "/x") == 1
 
-    expect copied.read("/x") fails HasLeft {}
+    expect look_up(copied, "/x") fails HasLeft {}
     expect set(copied, "/x", 9) fails HasLeft {}
     expect not copied.leave()
-    expect b.read("/x") == 1
+    expect look_up(b, "/x") == 1
 
     expect b.leave()
-    expect join().read("/x") == 1
+    expect look_up(join(), "/x") == 1
   }
 }
 
@@ -48,10 +32,10 @@ test "an old handle doesn't reach the replica that took its place" {
 
     b = join()
     expect b != a
-    expect a.read("/x") fails HasLeft {}
+    expect look_up(a, "/x") fails HasLeft {}
     expect set(a, "/x", 9) fails HasLeft {}
     expect not a.leave()
-    expect b.read("/x") == 1
+    expect look_up(b, "/x") == 1
     expect set(b, "/y", 5) == 2
   }
 }
@@ -63,19 +47,19 @@ test "any number of replicas come and go through one place" {
     _ = set(a, "/n", 0)
     for round in 1..=10_000 {
       other = join()
-      expect other.read("/n") == round - 1
+      expect look_up(other, "/n") == round - 1
       _ = set(other, "/n", round)
       for page in 0..20 { _ = set(a, "/y", page) }
       expect other.leave()
     }
 
-    expect a.read("/n") == 10_000
+    expect look_up(a, "/n") == 10_000
   }
 }
 
 fn join_for_a_job() -> Replica<Table> {
   replica = replicas.join<Table>(temporary: true)
-  expect replica.read("/x") == 1
+  expect look_up(replica, "/x") == 1
   replica
 }
 
@@ -84,7 +68,7 @@ test "a temporary replica has left by the next join, however its job ended" {
   with Shared = replicas.new(Table {}, max_replicas: 2) {
     _ = set(join(), "/x", 1)
     first = tasks.isolated(join_for_a_job)
-    expect first.read("/x") == 1
+    expect look_up(first, "/x") == 1
 
     expect tasks.isolated(() => {
       if join_for_a_job() != first { panic("the job has a bug") }
@@ -92,7 +76,7 @@ test "a temporary replica has left by the next join, however its job ended" {
 
     expect tasks.isolated(Limits { cpu: :total(50ms) }, () => {
       replica = join_for_a_job()
-      while replica.read("/x") == 1 {}
+      while look_up(replica, "/x") == 1 {}
     }) fails StopReport { reason: :cpu, .. }
 
     expect tasks.isolated(() => {
@@ -100,8 +84,8 @@ test "a temporary replica has left by the next join, however its job ended" {
       join()
     }) fails TooManyReplicas {}
 
-    expect join().read("/x") == 1
-    expect first.read("/x") fails HasLeft {}
+    expect look_up(join(), "/x") == 1
+    expect look_up(first, "/x") fails HasLeft {}
   }
 }
 
@@ -112,12 +96,12 @@ test "a temporary replica stays for all of its job, and leaves before it would n
       replica = replicas.join<Table>(temporary: true)
       for page in 1..=50 { _ = set(a, "/x", page) }
       expect join() fails TooManyReplicas {}
-      expect replica.read("/x") == 50
+      expect look_up(replica, "/x") == 50
       replica
     })
 
     for page in 51..=100 { _ = set(a, "/x", page) }
-    expect temporary.read("/x") fails HasLeft {}
+    expect look_up(temporary, "/x") fails HasLeft {}
     expect not temporary.leave()
   }
 }
@@ -132,6 +116,6 @@ test "only a temporary replica goes with its job, and one can leave sooner" {
 
     for _ in 0..3 { _ = set(lasting, "/y", 2) }
     expect join() fails TooManyReplicas {}
-    expect lasting.read("/x") == 1
+    expect look_up(lasting, "/x") == 1
   }
 }

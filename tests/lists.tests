@@ -3,22 +3,8 @@
 import replicas { HasLeft, Replica, Shared, Structure }
 import sim
 import tasks { StopReport }
+import ../fixtures/table { Route, Table, join, look_up }
 import ../journal { Journal }
-
-data Table { pages: Map<Text, Int> = Map() }
-data Route { path: Text, page: Int }
-
-Table is Structure {
-  // Returns the number of routes.
-  fn apply(edit self, route: Route) -> Int {
-    @pages[route.path] = route.page
-    @pages.size
-  }
-
-  fn answer(self, path: Text) -> Int? { @pages.get(path) }
-}
-
-fn join() -> Replica<Table> { replicas.join<Table>() }
 
 fn deploy(replica: Replica<Table>, routes: List<(Text, Int)>) -> List<Int> {
   replica.write_all(routes.map(((path, page)) => Route { path, page }))
@@ -28,11 +14,11 @@ test "a list's writes happen in order, and each has its own outcome" {
   with Shared = replicas.new(Table {}) {
     (a, b) = (join(), join())
     expect deploy(a, [("/x", 1), ("/y", 2), ("/x", 3)]) == [1, 2, 2]
-    expect b.read("/x") == 3 and b.read("/y") == 2
+    expect look_up(b, "/x") == 3 and look_up(b, "/y") == 2
     expect deploy(b, [("/z", 4)]) == [3]
 
     c = join()
-    expect c.read("/x") == 3 and c.read("/z") == 4
+    expect look_up(c, "/x") == 3 and look_up(c, "/z") == 4
   }
 }
 
@@ -48,12 +34,12 @@ test "only a list with writes in it is a side effect, and a replica that has lef
       if deploy(a, [("/x", 1), ("/y", 2)]) == [1, 2] { panic("the job has a bug") }
     }) fails StopReport { reason: :panic, had_side_effect: true, .. }
 
-    expect b.read("/y") == 2
+    expect look_up(b, "/y") == 2
 
     expect a.leave()
     expect deploy(a, [("/x", 9), ("/y", 9)]) fails HasLeft {}
     expect deploy(a, []) fails HasLeft {}
-    expect b.read("/x") == 1 and b.read("/y") == 2
+    expect look_up(b, "/x") == 1 and look_up(b, "/y") == 2
   }
 }
 
