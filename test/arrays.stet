@@ -2,8 +2,11 @@
 
 import cores
 import replicas { Replica, Shared, Structure }
-import runtime
 import tasks
+import ../fixtures/machine { expect_quick, memory_in_use }
+
+// A call that makes a copy takes longer than this.
+const limit = 5us
 
 data Flat<n> { counts: [Int; n] }
 
@@ -14,12 +17,6 @@ Flat<n> is Structure {
   }
 
   fn answer(self, at: Int) -> Int { @counts[at] }
-}
-
-// The runtime's figure can be 10 ms old.
-fn memory_in_use() -> Int {
-  _ = tasks.sleep(20ms)
-  runtime.read(:resident) else panic("the runtime doesn't know its memory")
 }
 
 fn time_each<E>(count: Int, call: fn(Int) -> Int fails E) -> Duration {
@@ -40,15 +37,6 @@ fn time_calls<n>(a: Replica<Flat<n>>, b: Replica<Flat<n>>) -> Duration {
   max(max(write_time, read_time), time_each(count + 1, at => a.write_all([at])[0]))
 }
 
-// A busy machine can make any call slow, but one that makes a copy is slow in every try.
-fn expect_quick<E>(time: fn() -> Duration fails E) {
-  for _ in 0..10 {
-    if time() < 5us { return }
-  }
-
-  panic("a call takes as long as a copy")
-}
-
 fn share<n>(max_replicas: Size, most_memory: Int) {
   with Shared = replicas.new(Flat<n> { counts: [0; n] }, max_replicas: max_replicas) {
     (a, b) = (replicas.join<Flat<n>>(), replicas.join<Flat<n>>())
@@ -56,9 +44,11 @@ fn share<n>(max_replicas: Size, most_memory: Int) {
     _ = time_each(1, at => b.read(at))
     if tasks.isolated(() => a.read(7)) != 1 { panic("a request got a wrong answer") }
 
-    expect_quick(() => time_calls(a, b))
-    expect_quick(() => tasks.isolated(() => time_calls(a, b)))
-    expect_quick(() => cores.map([0, 1], core => if core == 1 { time_calls(a, b) } else { 0s })[1])
+    expect_quick("a call from main", limit, () => time_calls(a, b))
+    expect_quick("a request's call", limit, () => tasks.isolated(() => time_calls(a, b)))
+    expect_quick("another core's call", limit, () => {
+      cores.map([0, 1], core => if core == 1 { time_calls(a, b) } else { 0s })[1]
+    })
 
     memory = memory_in_use()
     Log.line("{n} items and {max_replicas} places took {memory >> 20} MB")

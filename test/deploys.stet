@@ -2,9 +2,9 @@
 
 import cores
 import replicas { HasLeft, Replica, Shared }
-import runtime
 import tasks { Limits }
 import ../fixtures/counter { Counter }
+import ../fixtures/machine { memory_in_use }
 import ../fixtures/table { Table, deploy_of, join, look_up_both, path_of }
 
 // Returns the number of the deploy that the replica shows, or 0 before the first.
@@ -155,12 +155,6 @@ fn stop_a_long_list(limits: Limits) {
 
     if a.read(true) != count { panic("the replicas differ after a stop") }
   }
-}
-
-// The runtime's figure can be 10 ms old.
-fn memory_in_use() -> Int {
-  _ = tasks.sleep(20ms)
-  runtime.read(:resident) else panic("the runtime doesn't know its memory")
 }
 
 // This has to run first, or it could reuse the memory that another scene had freed.

@@ -4,7 +4,7 @@
 import cores
 import replicas { Replica, Shared, Structure }
 import tasks { Limits }
-import ../fixtures/machine { spin }
+import ../fixtures/machine { expect_in_some_try, spin }
 
 // Counts each request's writes. The ballast makes a copy slow and large.
 data Ledger { counts: Map<Int, Int> = Map(), hash: u64 = 0, ballast: List<Text> = [] }
@@ -199,18 +199,14 @@ fn catch_up_on_a_long_log() {
 }
 
 // CPU time is sampled, so a stop can miss the place that it's meant for. Every try is checked.
-fn until_hit<E>(name: Str, play: fn() -> Bool fails E) {
-  for _ in 0..20 {
-    if play() { return }
-  }
-
-  Log.line("no limit stopped {name} where it should")
-  panic("a stop wasn't tested")
-}
+const tries = 20
 
 fn main() {
-  for scene in Scene.all { until_hit(scene.name, () => scene.play()) }
-  until_hit("join", join_until_stopped)
+  for scene in Scene.all {
+    expect_in_some_try("a limit stops {scene.name}", tries, () => scene.play())
+  }
+
+  expect_in_some_try("a limit stops a join", tries, join_until_stopped)
   storm()
   catch_up_on_a_long_log()
 }

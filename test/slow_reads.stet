@@ -3,7 +3,7 @@
 import cores
 import replicas { Replica, Shared, Structure }
 import tasks
-import ../fixtures/machine { spin }
+import ../fixtures/machine { expect_quick, spin }
 
 data Page { page: Int = 0 }
 
@@ -139,17 +139,6 @@ fn Scene.play(self) -> Duration {
   }
 }
 
-// A busy machine can make any write slow, but one that waits for a query does so in every try.
-fn Scene.is_quick(self) -> Bool {
-  for _ in 0..10 {
-    slowest = @play()
-    Log.line("{@name}: the slowest write took {slowest}")
-    if slowest < @limit { return true }
-  }
-
-  false
-}
-
-fn main() -> u8 {
-  if Scene.all.count(scene => not scene.is_quick()) == 0 { 0 } else { 1 }
+fn main() {
+  for scene in Scene.all { expect_quick(scene.name, scene.limit, () => scene.play()) }
 }

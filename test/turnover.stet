@@ -3,9 +3,9 @@
 
 import cores
 import replicas { HasLeft, Replica, Shared, TooManyReplicas }
-import runtime
 import tasks { Limits }
 import ../fixtures/counter { Counter }
+import ../fixtures/machine { expect_in_some_try, memory_in_use }
 import ../fixtures/table { Table, join, look_up, set }
 
 fn write_until_left(replica: Replica<Counter>) -> List<Int> {
@@ -124,12 +124,6 @@ fn time_writes(table: Table, visitors: Size) -> Duration {
   }
 }
 
-// The runtime's figure can be 10 ms old.
-fn memory_in_use() -> Int {
-  _ = tasks.sleep(20ms)
-  runtime.read(:resident) else panic("the runtime doesn't know its memory")
-}
-
 // This has to run first, or it could reuse the memory that another scene had freed.
 fn check_memory(table: Table) {
   with Shared = replicas.new<Table>(table) {
@@ -153,20 +147,10 @@ fn check_memory(table: Table) {
   }
 }
 
-// A busy machine can spoil any one try.
-fn in_ten_tries<E>(failure: Str, passes: fn() -> Bool fails E) {
-  for _ in 0..10 {
-    if passes() { return }
-  }
-
-  Log.line("{failure}")
-  panic("ten tries failed")
-}
-
 fn main() {
   small = Table.of(20_000)
   check_memory(small)
-  in_ten_tries("replicas that have left slow the writers", () => {
+  expect_in_some_try("replicas that have left don't slow the writers", () => {
     time_writes(small, visitors: 100) < time_writes(small, visitors: 0) * 2
   })
 
@@ -174,6 +158,6 @@ fn main() {
   stop_visitors()
 
   large = Table.of(2_000_000)
-  in_ten_tries("no limit stopped ten joins in a row", () => stop_ten_joins(large))
+  expect_in_some_try("a limit stops ten joins in a row", () => stop_ten_joins(large))
   write_past_an_ended_job(large)
 }

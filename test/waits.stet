@@ -4,6 +4,7 @@
 import cores
 import replicas { HasLeft, Replica, Shared }
 import tasks { Limits }
+import ../fixtures/machine { expect_quick }
 import ../fixtures/table { Table, join, look_up, set }
 
 // What one try's threads have found.
@@ -228,19 +229,10 @@ fn Scene.play(self, table: Table) -> Duration {
   }
 }
 
-// A busy machine can make any call slow, but one that waits for a copy does so in every try.
-fn Scene.is_quick(self, table: Table, copy_time: Duration) -> Bool {
-  for _ in 0..10 {
-    slowest = @play(table)
-    Log.line("{@name}: the slowest call took {slowest}, and a copy takes {copy_time}")
-    if slowest < copy_time / 10 { return true }
-  }
-
-  false
-}
-
-fn main() -> u8 {
+fn main() {
   table = Table.of(2_000_000)
   copy_time = min(time_to_copy(table), time_to_copy(table))
-  if Scene.all.count(scene => not scene.is_quick(table, copy_time)) == 0 { 0 } else { 1 }
+  for scene in Scene.all {
+    expect_quick(scene.name, copy_time / 10, () => scene.play(table))
+  }
 }
