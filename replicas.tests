@@ -1,6 +1,7 @@
 import backoff
 import error
 import sim
+import ./fixtures/table { Route, Table }
 import ./journal { Journal }
 
 fn applied(replica: Replica<Journal>) -> Int? { Slots<Journal>.applied(replica.number) }
@@ -566,6 +567,32 @@ test "a replica that leaves keeps its place for writers that stall after their a
     }
 
     expect join<Journal>().read(0).first_items(3) == [7, 8, 2]
+  }
+}
+
+// Stands in front of the slots, and makes a replica leave just before its write's last step.
+type LeavingSlots { leaver: Replica<Table> }
+
+LeavingSlots is Slots<Table> {
+  forward answer_if_current, answer_unless_behind, applied_unless_left, applied, is_frozen, has_left
+  forward mark_current, alert, thaw, install, position, replay, help, leave, vacate
+
+  fn replay_and_collect(self, replica: Int, batch: Batch<Entry<Route>>) -> (OneOrList<Int>, Bool) {
+    expect SharedLog<Table>.tail() == 1 and @leaver.leave()
+    expect Slots<Table>.applied(replica) is not none
+    Slots<Table>.replay_and_collect(replica, batch)
+  }
+}
+
+test "a write whose replica leaves under it frees the copy and the place before it returns" {
+  with Shared = new(Table {}) {
+    (a, b) = (table.join(), table.join())
+    with Slots = LeavingSlots { leaver: a } { expect table.set(a, "/x", 1) == 1 }
+
+    // A join would free them itself, so this asks the slot and the log.
+    expect Slots<Table>.applied(a.number) is none
+    expect not SharedLog<Table>.add_leaver(a.number)
+    expect table.look_up(b, "/x") == 1
   }
 }
 

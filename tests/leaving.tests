@@ -119,3 +119,34 @@ test "only a temporary replica goes with its job, and one can leave sooner" {
     expect look_up(lasting, "/x") == 1
   }
 }
+
+test "a temporary replica for slow reads outlasts its job, until another needs its place" {
+  with Shared = replicas.new(Table {}, max_replicas: 2) {
+    a = join()
+    b = tasks.isolated(() => {
+      replica = replicas.join<Table>(temporary: true, slow_reads: true)
+      _ = set(replica, "/x", 1)
+      replica
+    })
+
+    expect look_up(b, "/x") == 1
+    c = join()
+    expect look_up(b, "/x") fails HasLeft {}
+    expect look_up(a, "/x") == 1 and look_up(c, "/x") == 1
+  }
+}
+
+fn failure_of<T, E: Shown>(call: fn() -> T fails E) -> Text {
+  _ = call() catch failure { return "{failure}" }
+  panic("the call didn't fail")
+}
+
+test "a join that's refused and a read that's refused each say why" {
+  with Shared = replicas.new(Table {}, max_replicas: 1) {
+    a = join()
+    expect failure_of(join)
+      == "no more replicas can join: pass a larger max_replicas to replicas.new"
+    expect a.leave()
+    expect failure_of(() => look_up(a, "/x")) == "this replica has left"
+  }
+}

@@ -3,6 +3,8 @@
 import replicas { Replica, Shared }
 import sim
 import tasks
+import ../fixtures/counter { Counter }
+import ../fixtures/table { Table, join, look_up, set }
 import ../journal { Journal, quiet_reads }
 
 type Use = join | read(u8) | subscribe(u8) | write(u8)
@@ -48,5 +50,22 @@ test "a stray's call stops its request, and changes neither structure" (uses: Us
     }
 
     for item, replica in strays { expect replica.write(item) == item }
+  }
+}
+
+test "structures of different types are shared at once, and keep apart" {
+  with Shared = replicas.new(Table {}, log_size: 1, max_replicas: 1) {
+    a = join()
+    with Shared = replicas.new(Counter {}, log_size: 1, max_replicas: 1) {
+      c = replicas.join<Counter>()
+      expect set(a, "/x", 7) == 1
+      expect c.write(5) == 5
+      expect set(a, "/y", 8) == 2
+      expect c.write(5) == 10
+      expect c.leave()
+      expect look_up(a, "/x") == 7
+    }
+
+    expect look_up(a, "/y") == 8
   }
 }
