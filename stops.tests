@@ -12,12 +12,56 @@ import ./replicas { HasLeft, Replica, Shared, TooManyReplicas }
 import ./roster { Members }
 import ./spare { Spare }
 
-// How many more steps the request may take, and the items that have got into the log. Each item is
-// the number of the call that wrote it.
-type Progress { steps_left: Int = 0, logged: List<Int> = [] }
+// The steps that change something, each named for its port's operation.
+type Step =
+  | add_replica
+  | make_lasting
+  | add_leaver
+  | forget_leavers
+  | close
+  | remove_replica
+  | append
+  | retire
+  | report
+  | mark_current
+  | alert
+  | thaw
+  | install
+  | position
+  | replay
+  | help
+  | replay_and_collect
+  | leave
+  | vacate
+  | replay_spare
+  | snapshot_spare
+  | thaw_spare
+  | consult
+  | admit
+  | take_was_read
+  | make_up_for
+  | warn
+  | unsubscribe
+  | announce
 
-fn Progress.allow(edit self, steps: Int) { @steps_left = steps }
-fn Progress.has_run_out(self) -> Bool { @steps_left < 0 }
+// Where a request is stopped, if it gets that far.
+type Stop = before(Step) | after_steps(Int)
+
+// A call that gets this far is going around in circles.
+const unstopped: Stop = :after_steps(1000)
+
+// The latest request's steps, and the items that have got into the log. Each item is the number of
+// the call that wrote it.
+type Progress {
+  stop: Stop = unstopped,
+  taken: List<Step> = [],
+  is_stopped: Bool = false,
+  logged: List<Int> = [],
+}
+
+fn Progress.begin(edit self, stop: Stop) { self = Progress { stop, logged: @logged } }
+fn Progress.steps(self) -> List<Step> { @taken }
+fn Progress.was_stopped(self) -> Bool { @is_stopped }
 fn Progress.items(self) -> List<Int> { @logged }
 
 fn Progress.add(edit self, writes: OneOrList<Int>) {
@@ -27,15 +71,16 @@ fn Progress.add(edit self, writes: OneOrList<Int>) {
   }
 }
 
-fn Progress.may_step(edit self) -> Bool {
-  @steps_left -= 1
-  @steps_left >= 0
+fn Progress.may_take(edit self, step: Step) -> Bool {
+  if @stop == :before(step) or @stop == :after_steps(@taken.size) { @is_stopped = true }
+  if not @is_stopped { @taken.push(step) }
+  not @is_stopped
 }
 
-shared port Request = Progress { allow, has_run_out, add, items, may_step }
+shared port Request = Progress { begin, steps, was_stopped, add, items, may_take }
 
-fn step<T, E>(take_it: fn() -> T fails E) -> T {
-  if not Request.may_step() { panic("stopped") }
+fn step<T, E>(name: Step, take_it: fn() -> T fails E) -> T {
+  if not Request.may_take(name) { panic("stopped") }
   take_it()
 }
 
@@ -47,17 +92,27 @@ type StoppableSpare {}
 Stoppable is SharedLog<Journal> {
   forward overdue, chore_for, fetch, capacity, spare_report, tail
 
-  fn add_replica(self) -> (Size, Size)? { step(() => SharedLog<Journal>.add_replica()) }
-  fn make_lasting(self, replica: Size) { step(() => SharedLog<Journal>.make_lasting(replica)) }
-  fn add_leaver(self, replica: Size) -> Bool { step(() => SharedLog<Journal>.add_leaver(replica)) }
-
-  fn forget_leavers(self, replica: Size, stopped: [tasks.UnitId]) {
-    step(() => SharedLog<Journal>.forget_leavers(replica, stopped))
+  fn add_replica(self) -> (Size, Size)? {
+    step(:add_replica, () => SharedLog<Journal>.add_replica())
   }
 
-  fn close(self, replica: Size) -> Size? { step(() => SharedLog<Journal>.close(replica)) }
+  fn make_lasting(self, replica: Size) {
+    step(:make_lasting, () => SharedLog<Journal>.make_lasting(replica))
+  }
 
-  fn remove_replica(self, replica: Size) { step(() => SharedLog<Journal>.remove_replica(replica)) }
+  fn add_leaver(self, replica: Size) -> Bool {
+    step(:add_leaver, () => SharedLog<Journal>.add_leaver(replica))
+  }
+
+  fn forget_leavers(self, replica: Size, stopped: [tasks.UnitId]) {
+    step(:forget_leavers, () => SharedLog<Journal>.forget_leavers(replica, stopped))
+  }
+
+  fn close(self, replica: Size) -> Size? { step(:close, () => SharedLog<Journal>.close(replica)) }
+
+  fn remove_replica(self, replica: Size) {
+    step(:remove_replica, () => SharedLog<Journal>.remove_replica(replica))
+  }
 
   fn append(
     self,
@@ -66,15 +121,17 @@ Stoppable is SharedLog<Journal> {
     blanks: Size,
     warned: Members,
   ) -> SharedLog.append<Journal> {
-    appended = step(() => SharedLog<Journal>.append(entry, applied, blanks, warned))
+    appended = step(:append, () => SharedLog<Journal>.append(entry, applied, blanks, warned))
     if appended is :added(_) { Request.add(entry.writes.value) }
     appended
   }
 
-  fn retire(self, end: Size) -> (Laggard, Bool)? { step(() => SharedLog<Journal>.retire(end)) }
+  fn retire(self, end: Size) -> (Laggard, Bool)? {
+    step(:retire, () => SharedLog<Journal>.retire(end))
+  }
 
   fn report(self, replica: Size, applied: Size) {
-    step(() => SharedLog<Journal>.report(replica, applied))
+    step(:report, () => SharedLog<Journal>.report(replica, applied))
   }
 }
 
@@ -82,25 +139,25 @@ Stoppable is Slots<Journal> {
   forward answer_if_current, answer_unless_behind, applied, applied_unless_left, is_frozen, has_left
 
   fn mark_current(self, replica: Int, needed: Size, subscription: Size) {
-    step(() => Slots<Journal>.mark_current(replica, needed, subscription))
+    step(:mark_current, () => Slots<Journal>.mark_current(replica, needed, subscription))
   }
 
   fn alert(self, replica: Int, subscription: Size) {
-    step(() => Slots<Journal>.alert(replica, subscription))
+    step(:alert, () => Slots<Journal>.alert(replica, subscription))
   }
 
-  fn thaw(self, replica: Int) { step(() => Slots<Journal>.thaw(replica)) }
+  fn thaw(self, replica: Int) { step(:thaw, () => Slots<Journal>.thaw(replica)) }
 
   fn install(self, replica: Int, take snapshot: Snapshot<Journal>) -> Size? {
-    step(() => Slots<Journal>.install(replica, snapshot))
+    step(:install, () => Slots<Journal>.install(replica, snapshot))
   }
 
   fn position(self, replica: Int, spare: Size) -> Size {
-    step(() => Slots<Journal>.position(replica, spare))
+    step(:position, () => Slots<Journal>.position(replica, spare))
   }
 
   fn replay(self, replica: Int, batch: Batch<Entry<Int>>) {
-    step(() => Slots<Journal>.replay(replica, batch))
+    step(:replay, () => Slots<Journal>.replay(replica, batch))
   }
 
   fn help(
@@ -111,55 +168,60 @@ Stoppable is Slots<Journal> {
     was_read: Bool,
     batch: Batch<Entry<Int>>,
   ) {
-    step(() => Slots<Journal>.help(replica, reported, keeps_copy, was_read, batch))
+    step(:help, () => Slots<Journal>.help(replica, reported, keeps_copy, was_read, batch))
   }
 
   fn replay_and_collect(self, replica: Int, batch: Batch<Entry<Int>>) -> (OneOrList<Int>, Bool) {
-    step(() => Slots<Journal>.replay_and_collect(replica, batch))
+    step(:replay_and_collect, () => Slots<Journal>.replay_and_collect(replica, batch))
   }
 
-  fn leave(self, replica: Int) -> Bool { step(() => Slots<Journal>.leave(replica)) }
+  fn leave(self, replica: Int) -> Bool { step(:leave, () => Slots<Journal>.leave(replica)) }
 
   fn vacate(self, replica: Int, last_write: Size) -> Slots.vacate<Journal> {
-    step(() => Slots<Journal>.vacate(replica, last_write))
+    step(:vacate, () => Slots<Journal>.vacate(replica, last_write))
   }
 }
 
 StoppableSpare is Spare<Journal> {
   forward applied
 
-  fn replay(self, batch: Batch<Entry<Int>>) { step(() => Spare<Journal>.replay(batch)) }
-  fn snapshot(self) -> Snapshot<Journal> { step(() => Spare<Journal>.snapshot()) }
-  fn thaw(self) { step(() => Spare<Journal>.thaw()) }
+  fn replay(self, batch: Batch<Entry<Int>>) {
+    step(:replay_spare, () => Spare<Journal>.replay(batch))
+  }
+
+  fn snapshot(self) -> Snapshot<Journal> { step(:snapshot_spare, () => Spare<Journal>.snapshot()) }
+  fn thaw(self) { step(:thaw_spare, () => Spare<Journal>.thaw()) }
 }
 
 Stoppable is Notices<Journal> {
   forward expects_alert
 
-  fn consult(self, replica: Int) -> Advice { step(() => Notices<Journal>.consult(replica)) }
+  fn consult(self, replica: Int) -> Advice {
+    step(:consult, () => Notices<Journal>.consult(replica))
+  }
 
   fn admit(self, replica: Int, tail: Size, may_subscribe: Bool) {
-    step(() => Notices<Journal>.admit(replica, tail, may_subscribe))
+    step(:admit, () => Notices<Journal>.admit(replica, tail, may_subscribe))
   }
 
   fn take_was_read(self, replica: Int) -> Bool {
-    step(() => Notices<Journal>.take_was_read(replica))
+    step(:take_was_read, () => Notices<Journal>.take_was_read(replica))
   }
 
   fn make_up_for(self, replica: Int, stops: Size, tail: Size) {
-    step(() => Notices<Journal>.make_up_for(replica, stops, tail))
+    step(:make_up_for, () => Notices<Journal>.make_up_for(replica, stops, tail))
   }
 
   fn warn(self, replica: Int, writer: tasks.UnitId) -> Size? {
-    step(() => Notices<Journal>.warn(replica, writer))
+    step(:warn, () => Notices<Journal>.warn(replica, writer))
   }
 
   fn unsubscribe(self, replica: Int, writer: tasks.UnitId, subscription: Size) {
-    step(() => Notices<Journal>.unsubscribe(replica, writer, subscription))
+    step(:unsubscribe, () => Notices<Journal>.unsubscribe(replica, writer, subscription))
   }
 
   fn announce(self, replica: Int, writer: tasks.UnitId, end: Size) {
-    step(() => Notices<Journal>.announce(replica, writer, end))
+    step(:announce, () => Notices<Journal>.announce(replica, writer, end))
   }
 }
 
@@ -171,9 +233,9 @@ type Site { joined: List<Replica<Journal>>, left: List<Replica<Journal>> = [], c
 
 fn Site.new() -> Site { Site { joined: [replicas.join<Journal>()] } }
 
-// Makes a call in a request that's stopped after some steps, and returns whether it finished first.
-fn Site.call(edit self, call: Call, steps: Int = 1000) -> Bool {
-  Request.allow(steps)
+// Makes a call in a request that may be stopped, and returns whether it finished first.
+fn Site.call(edit self, call: Call, stop: Stop = unstopped) -> Bool {
+  Request.begin(stop)
   @calls += 1
   logged = Request.items().size
   with SharedLog, Slots, Notices = Stoppable {}, Spare = StoppableSpare {} {
@@ -204,7 +266,7 @@ fn Site.call(edit self, call: Call, steps: Int = 1000) -> Bool {
       }
     } catch tasks.StopReport(report) {
       // Nothing else may have stopped it.
-      expect Request.has_run_out()
+      expect Request.was_stopped()
       expect report.had_side_effect == (Request.items().size > logged)
       if call is :write_all(_, size) { expect [logged, logged + size].has(Request.items().size) }
       if call is :leave(pick) { @find_whether_left(pick % @joined.size) }
@@ -256,8 +318,15 @@ fn busy_site() -> Site {
   site
 }
 
-test "wherever a write, a read, a join or a leave is stopped, the others carry on" {
+// Plays a scene with a stop before its call's first step, then before its second, and so on, until
+// it returns that the call has finished.
+fn stop_at_each_step<E>(play: fn(Stop) -> Bool fails E) {
   sim.allow_panics(1000)
+  var steps = 0
+  while not play(:after_steps(steps)) { steps += 1 }
+}
+
+test "wherever a write, a read, a join or a leave is stopped, the others carry on" {
   call = each(
     Call.join,
     :join_for_slow_reads,
@@ -274,81 +343,96 @@ test "wherever a write, a read, a join or a leave is stopped, the others carry o
     :leave(2),
     :leave(3),
   )
-  var steps = 0, has_finished = false
-  while not has_finished {
+  stop_at_each_step(stop => {
     with Shared = replicas.new(Journal {}, log_size: 1, idle_writes: 1), Request = Progress {} {
       var site = busy_site()
-      has_finished = site.call(call, steps)
+      has_finished = site.call(call, stop)
+
+      // Otherwise no stop would have fallen between two steps.
+      if has_finished { expect Request.steps().size > 1 }
       site.carry_on()
+      has_finished
     }
-
-    steps += 1
-  }
-
-  expect steps > 2
+  })
 }
 
 test "wherever a write is stopped, a quiet replica's reads go back to taking one lock" {
-  sim.allow_panics(1000)
-  var steps = 0, has_finished = false
-  while not has_finished {
+  stop_at_each_step(stop => {
     with Shared = replicas.new(Journal {}), Request = Progress {} {
       var site = Site.new()
       expect site.call(:join)
       for _ in 0..=quiet_reads { expect site.call(:read(1)) }
-      has_finished = site.call(:write(0), steps)
+      has_finished = site.call(:write(0), stop)
       for _ in 0..=quiet_reads { expect site.call(:read(1)) }
       expect Slots<Journal>.answer_if_current(2, 0) is :answered(_)
+      has_finished
     }
-
-    steps += 1
-  }
+  })
 }
 
 test "wherever a list is stopped on its way through a full log, all of it happens or none" {
-  sim.allow_panics(1000)
   (size, batch_size) = (each(2, 5), each(1, 3))
-  var steps = 0, has_finished = false
-  while not has_finished {
+  stop_at_each_step(stop => {
     with Shared = replicas.new(Journal {}, log_size: 3, batch_size: batch_size),
         Request = Progress {} {
       var site = Site.new()
       for call in [Call.join, :write_all(0, 2)] { expect site.call(call) }
-      has_finished = site.call(:write_all(1, size), steps)
+      has_finished = site.call(:write_all(1, size), stop)
+      for name in [Step.warn, :report, :append, :announce, :replay_and_collect] {
+        if has_finished { expect Request.steps().has(name) }
+      }
+
       site.carry_on()
+      has_finished
     }
-
-    steps += 1
-  }
-
-  expect steps > 5
+  })
 }
 
+// The steps of a join that has no chores to do, and finds the spare behind.
+const join_steps: List<Step> = [
+  :add_replica,
+  :admit,
+  :replay_spare,
+  :report,
+  :snapshot_spare,
+  :thaw_spare,
+  :thaw_spare,
+  :install,
+  :thaw,
+  :make_lasting,
+]
+
 test "a join that's stopped anywhere leaves the other replicas their own copies" {
-  sim.allow_panics(1000)
-  (log_size, steps) = (each(1, 4), each(0..11))
-  with Shared = replicas.new(Journal {}, log_size), Request = Progress {} {
-    var site = Site.new()
-    for call in [Call.join, :write(0), :write(1)] { expect site.call(call) }
-    expect site.call(:join, steps) == (steps >= 10)
+  log_size = each(1, 4)
+  stop_at_each_step(stop => {
+    with Shared = replicas.new(Journal {}, log_size), Request = Progress {} {
+      var site = Site.new()
+      for call in [Call.join, :write(0), :write(1)] { expect site.call(call) }
+      has_finished = site.call(:join, stop)
+      expect has_finished == (Request.steps() == join_steps)
 
-    // A read that changes nothing but its own replica and its notice takes two steps.
-    for at in 0..site.joined.size {
-      expect site.call(:write(u8(at)))
-      for other in 0..site.joined.size { expect site.call(:read(u8(other)), steps: 2) }
+      // A read changes nothing but its own notice and its own replica.
+      for at in 0..site.joined.size {
+        expect site.call(:write(u8(at)))
+        for other in 0..site.joined.size {
+          expect site.call(:read(u8(other)))
+          expect Request.steps() is [:consult] | [:consult, :replay]
+        }
+      }
+
+      site.carry_on()
+      has_finished
     }
-
-    site.carry_on()
-  }
+  })
 }
 
 test "joins that are stopped anywhere, one after another, never use up a place" {
   sim.allow_panics(2)
-  (first, second) = (each(0..10), each(0..10))
+  (first, second) = (each(0..join_steps.size), each(0..join_steps.size))
   with Shared = replicas.new(Journal {}, log_size: 2, max_replicas: 2), Request = Progress {} {
     var site = Site.new()
     expect site.call(:write(0))
-    for steps in [first, second] { expect not site.call(:join, steps) }
+    for steps in [first, second] { expect not site.call(:join, :after_steps(steps)) }
     site.carry_on()
     expect site.call(:join) fails TooManyReplicas {}
   }
@@ -358,7 +442,7 @@ test "a stopped join's copy is freed before a writer would have to help it" {
   sim.allow_panics(1)
   with Shared = replicas.new(Journal {}, log_size: 2), Request = Progress {} {
     var site = Site.new()
-    expect not site.call(:join, steps: 8)
+    expect not site.call(:join, :before(:make_lasting))
     for _ in 0..3 {
       expect Slots<Journal>.applied(2) == 0
       expect site.call(:write(0))
@@ -368,29 +452,44 @@ test "a stopped join's copy is freed before a writer would have to help it" {
   }
 }
 
+// The steps of a `leave` whose replica has yet to apply a write of its own.
+const leave_steps: List<Step> = [
+  :add_leaver,
+  :leave,
+  :close,
+  :vacate,
+  :replay,
+  :vacate,
+  :remove_replica,
+]
+
 test "wherever a leave is stopped, the next join or a full log finds it done or not begun" {
-  sim.allow_panics(2)
-  (steps, next) = (each(0..=7), each(Call.join, :write(0)))
-  with Shared = replicas.new(Journal {}, log_size: 1, max_replicas: 2), Request = Progress {} {
-    var site = Site.new()
-    expect site.call(:join)
-    leaver = site.joined[1]
+  next = each(Call.join, :write(0))
+  stop_at_each_step(stop => {
+    with Shared = replicas.new(Journal {}, log_size: 1, max_replicas: 2), Request = Progress {} {
+      var site = Site.new()
+      expect site.call(:join)
+      leaver = site.joined[1]
 
-    // This write is in the log, and its replica has yet to apply it.
-    expect not site.call(:write(1), steps: 4) and Request.items().size == 1
-    expect site.call(:leave(1), steps) == (steps >= 7)
-    expect site.left.has(leaver) == (steps >= 2)
+      // This write is in the log, and its replica has yet to apply it.
+      expect not site.call(:write(1), :before(:announce)) and Request.items().size == 1
+      has_finished = site.call(:leave(1), stop)
+      expect has_finished == (Request.steps() == leave_steps)
+      has_left = Request.steps().has(:leave)
+      expect site.left.has(leaver) == has_left
 
-    if steps < 2 and next is :join {
-      expect site.call(next) fails TooManyReplicas {}
-    } else {
-      expect site.call(next)
+      if not has_left and next is :join {
+        expect site.call(next) fails TooManyReplicas {}
+      } else {
+        expect site.call(next)
+      }
+
+      expect (Slots<Journal>.applied(leaver.number) is none) == has_left
+      expect SharedLog<Journal>.overdue().is_empty()
+      expect leaver.leave() != has_left
+      has_finished
     }
-
-    expect (Slots<Journal>.applied(leaver.number) is none) == (steps >= 2)
-    expect SharedLog<Journal>.overdue().is_empty()
-    expect leaver.leave() == (steps < 2)
-  }
+  })
 }
 
 type Calls = List<(Call, u8)> where it.size <= 40
@@ -401,7 +500,7 @@ test "any calls, of which many are stopped, agree with one plain list" (calls: C
   with Shared = replicas.new(Journal {}, log_size, idle_writes: 1, batch_size: batch_size),
       Request = Progress {} {
     var site = Site.new()
-    for (call, steps) in calls { _ = site.call(call, steps % 32) }
+    for (call, steps) in calls { _ = site.call(call, :after_steps(steps % 32)) }
     site.carry_on()
   }
 }
