@@ -127,7 +127,7 @@ A join needs room for one more copy. **Choose a memory limit of at least 1.25 ti
 - **A leave** marks the replica's slot, which then refuses new calls, and closes the log to its writes. Once no writer is due an outcome, it empties the slot and frees the place. Any thread can repeat or finish those last steps. No two replicas ever have the same number, so a slot can tell an old handle from its new replica's.
 - **The log notes which request is joining or leaving,** or has a temporary replica. A join, or a writer who finds the log full, does what's left for one that has ended.
 
-replicas.stet has those steps, log.stet the ring, roster.stet the places, and replayer.stet one copy. locks.stet, spare.stet and notices.stet share them between threads, and identity.stet tells one shared structure from another.
+replicas.stet has those steps, log.stet the ring, roster.stet the places, and replayer.stet one copy. shared_log.stet, slots.stet, spare.stet and notices.stet share them between threads, and identity.stet tells one shared structure from another.
 
 ## Speed
 These were timed on a virtual machine with four cores, whose speed drifts by as much as a factor of two, so compare only within a table. Build a benchmark as in `stet build bench/site.stet -o tmp/site`.
@@ -184,7 +184,7 @@ These are proved for any structure, any size of log, any number of threads and o
 - **Leaving loses no write.** One that fails with `HasLeft` isn't in the log, and one that's in the log doesn't fail.
 - **`leave` gives the place back before it returns,** unless a writer is still due an outcome. The log then keeps nothing for that replica.
 - **A join is only refused if every place is taken.** Its handle equals no earlier one, and its count toward `idle_writes` starts afresh.
-- **A replica never leaves by itself while the request that joined it is running,** and never at all once an ordinary join has returned. That's proved of the record of who has joined, in roster.stet. The calls in locks.stet that fill in and consult that record are only tested.
+- **A replica never leaves by itself while the request that joined it is running,** and never at all once an ordinary join has returned. That's proved of the record of who has joined, in roster.stet. The calls in shared_log.stet that fill in and consult that record are only tested.
 
 The proof has two halves. proved.stet takes the real steps of the log, the spare, the slots and the notices in any order, where each step requires certain facts that an earlier one taught. call_order.stet proves that the real `join`, `read`, `write`, `write_all` and `leave` learn those facts first. past.stet has the plain structure that copies are compared with.
 

@@ -6,12 +6,13 @@
 // Nothing checks that a rule here matches the `proved require` there, so change them together.
 
 import ./identity { Identity }
-import ./locks { SharedLog, Slots }
 import ./log { Laggard }
 import ./notices { Notices }
 import ./replayer { OneOrList }
 import ./replicas { Replica, has_warned }
 import ./roster { Members }
+import ./shared_log { SharedLog }
+import ./slots { Slots }
 import ./spare { Spare, spare_number }
 import ./structure { Structure }
 

@@ -7,13 +7,14 @@
 // have stopped. call_order.stet proves that the real calls learn those facts first.
 
 import tasks { UnitId }
-import ./locks { Attempt, LockedLog, SharedLog, Slot, Slots }
 import ./log { Batch, Capacity, Laggard }
 import ./notices { Advice, Notice }
 import ./past { Past }
 import ./replayer { Entry, OneOrList, Snapshot, has_ended, nobody }
 import ./replicas
 import ./roster { Chore, Members, place_of }
+import ./shared_log { LockedLog, SharedLog }
+import ./slots { Attempt, Slot, Slots }
 import ./spare { LockedSpare, spare_number }
 import ./structure { Structure }
 

@@ -2,8 +2,9 @@
 // another's call, these tests show that the call never asks for that lock.
 
 import ./journal { Journal, quiet_reads }
-import ./locks { SharedLog, Slots }
 import ./replicas { Replica, Shared }
+import ./shared_log { SharedLog }
+import ./slots { Slots }
 
 const max_replicas = 3
 

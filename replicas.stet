@@ -14,11 +14,12 @@ pub module
 
 import tasks
 import ./identity { Badge, Identity }
-import ./locks { LockedLog, SharedLog, Slot, Slots }
 import ./log { Batch, Laggard }
 import ./notices { Notice, Notices }
 import ./replayer { Entry, OneOrList }
 import ./roster { Members }
+import ./shared_log { LockedLog, SharedLog }
+import ./slots { Slot, Slots }
 import ./spare { LockedSpare, Spare, spare_number }
 import ./structure
 

@@ -4,12 +4,13 @@
 import sim
 import tasks
 import ./journal { Journal, quiet_reads }
-import ./locks { SharedLog, Slots }
 import ./log { Batch, Laggard }
 import ./notices { Advice, Notices }
 import ./replayer { Entry, OneOrList, Snapshot }
 import ./replicas { HasLeft, Replica, Shared, TooManyReplicas }
 import ./roster { Members }
+import ./shared_log { SharedLog }
+import ./slots { Slots }
 import ./spare { Spare }
 
 // The steps that change something, each named for its port's operation.

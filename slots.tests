@@ -1,3 +1,4 @@
+import tasks
 import ./journal { Journal }
 
 test "a writer drops the outcomes of stopped writers, whoever applied its own entry" {
