@@ -6,14 +6,14 @@
 // Nothing checks that a rule here matches the `proved require` there, so change them together.
 
 import ./identity { Identity }
-import ./log { Laggard }
+import ./log { Laggard, spare_number }
 import ./notices { Notices }
 import ./replayer { OneOrList }
 import ./replicas { Replica, has_warned }
 import ./roster { Members }
 import ./shared_log { SharedLog }
 import ./slots { Slots }
-import ./spare { Spare, spare_number }
+import ./spare { Spare }
 import ./structure { Structure }
 
 pub type Call<S: Structure> =

@@ -5,6 +5,9 @@
 
 pub type Capacity = Size where it >= 1
 
+// To the log, the spare is one more replica. The others' numbers start after this.
+pub const spare_number = 0
+
 pub type Log<T: Copy + Owned> {
   pub readonly capacity: Capacity,
 
@@ -15,7 +18,7 @@ pub type Log<T: Copy + Owned> {
   pub readonly tail: Size = 0,
 
   // How many entries each replica is known to have applied, by its number. It may have applied
-  // more, since readers don't stop to tell the log.
+  // more, since a replica only tells the log that it has moved if it has `slow_reads`.
   pub readonly reported: Map<Size, Size> = Map(),
 
   // Every replica is known to be past the entries before this, so the ring may have dropped them.
@@ -45,13 +48,13 @@ pub data Laggard { replica: Size, reported: Size, tail: Size }
 
 pub fn Log.new(capacity: Capacity) -> Log<T> { Log { capacity } }
 
-// A new replica will start as a copy of replica 0, which is the spare, so until it reports, the log
-// keeps all that replica 0 may need now.
+// A new replica will start as a copy of the spare, so until it reports, the log keeps all that the
+// spare may need now.
 pub fn Log.add_replica(edit self, replica: Size) {
-  claim @reported.get(replica) == ((old @reported).get(0) else @tail)
+  claim @reported.get(replica) == ((old @reported).get(spare_number) else @tail)
   claim @changes_only(old self, replica)
 
-  start: Size = @reported.get(0) else @tail
+  start: Size = @reported.get(spare_number) else @tail
   @reported[replica] = start
 }
 

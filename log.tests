@@ -56,12 +56,12 @@ test "a fetch stops where it's asked to, and skips what has been reported since"
   expect log.fetch(0, 0, 1) == Batch { start: 1, entries: [] }
 }
 
-test "a new replica holds on to what replica 0 needed when it was added" {
+test "a new replica holds on to what the spare needed when it was added" {
   var log = new_log(2, replicas: 1)
   log.append_all([10, 11])
-  log.report(0, 1)
+  log.report(spare_number, 1)
   log.add_replica(1)
-  log.report(0, 2)
+  log.report(spare_number, 2)
   log.append_all([12])
   expect log.append(13) == Laggard { replica: 1, reported: 1, tail: 3 }
 }

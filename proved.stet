@@ -7,7 +7,7 @@
 // have stopped. call_order.stet proves that the real calls learn those facts first.
 
 import tasks { UnitId }
-import ./log { Batch, Capacity, Laggard }
+import ./log { Batch, Capacity, Laggard, spare_number }
 import ./notices { Advice, Notice }
 import ./past { Past }
 import ./replayer { Entry, OneOrList, Snapshot, has_ended, nobody }
@@ -15,11 +15,11 @@ import ./replicas
 import ./roster { Chore, Members, place_of }
 import ./shared_log { LockedLog, SharedLog }
 import ./slots { Attempt, Slot, Slots }
-import ./spare { LockedSpare, spare_number }
+import ./spare { LockedSpare }
 import ./structure { Structure }
 
 // What the proof remembers about the latest replica to have a place.
-data Member {
+data Tenancy {
   // What the log took as its first report.
   start: Size = 0,
 
@@ -41,7 +41,7 @@ pub type System<S: Structure> {
   // These go by place.
   slots: List<Slot<S>>,
   notices: List<Notice<S>>,
-  members: List<Member>,
+  tenancies: List<Tenancy>,
 
   // The positions whose writers have collected their outcomes.
   collected: List<Size> = [],
@@ -53,7 +53,7 @@ pub type System<S: Structure> {
   written: Size = 0,
   finished: Size = 0,
 }
-  claim @log.roster.max_replicas == @slots.size == @notices.size == @members.size
+  claim @log.roster.max_replicas == @slots.size == @notices.size == @tenancies.size
 
   // A replica leaves, is closed, vacates its slot and is removed, in that order. Only then can
   // another have its place, and that one finds the slot as good as new.
@@ -70,7 +70,7 @@ pub type System<S: Structure> {
 
   // Only a replica with a limit to its patience ever gives up a copy.
   claim every place, slot in @slots {
-    slot.patience is not none or not @members[place].has_given_up
+    slot.patience is not none or not @tenancies[place].has_given_up
   }
 
   // Every copy is the initial structure with the log's first entries applied, once each, in order.
@@ -85,9 +85,9 @@ pub type System<S: Structure> {
   }
 
   claim every place, slot in @slots {
-    @members[place].start <= @floor(spare_number)
+    @tenancies[place].start <= @floor(spare_number)
       and if slot.replayer is some(replayer) {
-        @members[place].start <= replayer.applied
+        @tenancies[place].start <= replayer.applied
       } else {
         // So a replica with no copy never refuses a fresh snapshot.
         slot.floor() <= @floor(spare_number)
@@ -107,7 +107,7 @@ pub type System<S: Structure> {
   claim every position in @written..@tail() { @is_blank_at(position) }
   claim every place, notice in @notices {
     notice.needed <= @tail()
-      and @members[place].stopped_at <= @tail()
+      and @tenancies[place].stopped_at <= @tail()
       and (notice.tenant <= @slots[place].last_gone
         or @log.roster.tenants.get(place) == notice.tenant)
   }
@@ -171,12 +171,12 @@ spec fn System.has_warned(self, replica: Int, writer: UnitId, subscription: Size
 
 // How much of the log a place's replica knows that it needs, or will once it has joined.
 spec fn System.told(self, place: Int) -> Int {
-  max(@notices[place].needed, @members[place].added_at)
+  max(@notices[place].needed, @tenancies[place].added_at)
 }
 
 spec fn System.is_watched(self, place: Int, position: Int) -> Bool {
   @notices[place].writers.has(@log.log.history[position].writer)
-    or (@notices[place].is_unsure and position < @members[place].stopped_at)
+    or (@notices[place].is_unsure and position < @tenancies[place].stopped_at)
 }
 
 spec fn System.is_blank_at(self, position: Int) -> Bool { is_blank<S>(@log.log.history[position]) }
@@ -243,12 +243,12 @@ pub spec fn System.holds(self, fact: Fact<S>) -> Bool {
         and (@has_gone(replica)
           or (position <= @floor(replica)
             and (@slot(replica).replayer is not none
-              or (@member(replica).has_given_up and position + @log.log.capacity <= @tail()))))
+              or (@tenancy(replica).has_given_up and position + @log.log.capacity <= @tail()))))
     }
     :owns_copy(replica) => {
       @is_replica(replica)
         and (@has_gone(replica)
-          or @member(replica).has_given_up
+          or @tenancy(replica).has_given_up
           or (@slot(replica).replayer is some(replayer) and not replayer.is_frozen()))
     }
     :batch_for(replica, batch) => {
@@ -259,7 +259,7 @@ pub spec fn System.holds(self, fact: Fact<S>) -> Bool {
     :snapshot_for(replica, snapshot) => {
       @is_replica(replica)
         and @begins_with(snapshot.past)
-        and (@has_gone(replica) or @member(replica).start <= snapshot.applied)
+        and (@has_gone(replica) or @tenancy(replica).start <= snapshot.applied)
     }
     :wrote(replica, position) => @log.log.history.get(position)?.origin == replica
     :has_no_write(replica, position) => {
@@ -270,7 +270,7 @@ pub spec fn System.holds(self, fact: Fact<S>) -> Bool {
           or (@log.last_writes.get(replica) is some(end) and end <= position))
     }
     :added_at(replica, tail) =>
-      @is_replica(replica) and (@has_gone(replica) or @member(replica).added_at == tail)
+      @is_replica(replica) and (@has_gone(replica) or @tenancy(replica).added_at == tail)
     :announced(replica, end) => @is_replica(replica) and end <= @notice(replica).needed
     :alerted(replica, subscription) =>
       @is_replica(replica) and subscription <= @slot(replica).alerted
@@ -278,7 +278,7 @@ pub spec fn System.holds(self, fact: Fact<S>) -> Bool {
       @is_replica(replica)
         and (@has_gone(replica)
           or (@notice(replica).tenant == replica
-            and @member(replica).added_at <= @notice(replica).needed))
+            and @tenancy(replica).added_at <= @notice(replica).needed))
     }
     :subscribed(replica, subscription, needed) => {
       notice = @notice(replica)
@@ -295,7 +295,7 @@ pub spec fn System.holds(self, fact: Fact<S>) -> Bool {
       @is_replica(replica)
         and stops <= @notice(replica).stops
         and tail <= @tail()
-        and (stops < @notice(replica).stops or @member(replica).stopped_at <= tail)
+        and (stops < @notice(replica).stops or @tenancy(replica).stopped_at <= tail)
     }
     :shows(replica, needed, end) =>
       @is_replica(replica) and (@has_gone(replica) or end <= max(needed, @floor(replica)))
@@ -316,7 +316,7 @@ pub spec fn System.holds(self, fact: Fact<S>) -> Bool {
     }
     :added_after(numbers, end) => {
       end <= @tail() and every place, tenant in @log.roster.tenants {
-        numbers.has(tenant) or end <= @members[place].added_at
+        numbers.has(tenant) or end <= @tenancies[place].added_at
       }
     }
     :logged(end) => end <= @tail()
@@ -342,7 +342,7 @@ fn System.pick(self, replica: Size) -> Size {
 spec fn System.place(self, replica: Int) -> Int { place_of(replica, @log.roster.max_replicas) }
 spec fn System.slot(self, replica: Int) -> Slot<S> { @slots[@place(replica)] }
 spec fn System.notice(self, replica: Int) -> Notice<S> { @notices[@place(replica)] }
-spec fn System.member(self, replica: Int) -> Member { @members[@place(replica)] }
+spec fn System.tenancy(self, replica: Int) -> Tenancy { @tenancies[@place(replica)] }
 
 spec fn System.has_gone(self, replica: Int) -> Bool {
   spare_number < replica <= @slot(replica).last_gone
@@ -362,7 +362,7 @@ spec fn System.lowest(self, replica: Int) -> Int {
   if replica == spare_number {
     @floor(replica)
   } else {
-    max(@floor(replica), @member(replica).start)
+    max(@floor(replica), @tenancy(replica).start)
   }
 }
 
@@ -396,7 +396,7 @@ pub fn System.new(
     spare: state.spare,
     slots: state.slots,
     notices: state.notices,
-    members: List.filled(max_replicas, Member {}),
+    tenancies: List.filled(max_replicas, Tenancy {}),
   }
 }
 
@@ -418,10 +418,10 @@ pub fn System.add_replica(edit self) -> (Size, Size)? {
 
   (replica, tail) = try @log.add_replica()
   place = @log.roster.place(replica)
-  @members[place] = Member {
+  @tenancies[place] = Tenancy {
     start: @log.log.reported[replica],
     added_at: tail,
-    stopped_at: @members[place].stopped_at,
+    stopped_at: @tenancies[place].stopped_at,
   }
 
   (replica, tail)
@@ -763,7 +763,7 @@ pub fn System.help(
   place = @pick(replica)
   had_copy = @slots[place].replayer is not none
   @slots[place].help(replica, reported, keeps_copy, was_read, batch)
-  if had_copy and @slots[place].replayer is none { @members[place].has_given_up = true }
+  if had_copy and @slots[place].replayer is none { @tenancies[place].has_given_up = true }
 }
 
 // A write's last step. Two of its conditions aren't facts. Nobody else has collected the outcome,
@@ -816,7 +816,7 @@ pub fn System.warn(edit self, replica: Size, writer: UnitId) -> Size? {
   place = @pick(replica)
   stops = @notices[place].stops
   subscription = @notices[place].warn(replica, writer)
-  if @notices[place].stops > stops { @members[place].stopped_at = @log.tail() }
+  if @notices[place].stops > stops { @tenancies[place].stopped_at = @log.tail() }
   subscription
 }
 
@@ -897,7 +897,7 @@ pub fn System.consult(edit self, replica: Size) -> Advice {
     }
 
   advice = @notices[place].consult(replica)
-  if @notices[place].stops > stops { @members[place].stopped_at = @log.tail() }
+  if @notices[place].stops > stops { @tenancies[place].stopped_at = @log.tail() }
   advice
 }
 
@@ -938,17 +938,17 @@ pub fn System.answer_unless_behind(
 }
 
 // An answer is what a plain structure would give after the log's first entries, which include every
-// write up to `finished`. A replica that doesn't answer says just where it is.
+// write before `at_least`. A replica that doesn't answer says just where it is.
 spec fn System.is_sound(
   self,
   attempt: Attempt<S.Answer>,
   replica: Int,
   query: S.Query,
-  finished: Int,
+  at_least: Int,
 ) -> Bool {
   match attempt {
     :answered(answer) =>
-      finished <= @floor(replica) <= @tail() and @past(@floor(replica)).is_answer(query, answer)
+      at_least <= @floor(replica) <= @tail() and @past(@floor(replica)).is_answer(query, answer)
     :unsure(some(applied)) => applied == @floor(replica) and @holds(:had_copy_at(replica, applied))
     :unsure(none) => @slot(replica).replayer is none
   }
@@ -1002,7 +1002,7 @@ pub proof fn a_waiting_writer_has_a_copy<S: Structure>(
 // So no read on such a replica makes a copy or waits for one, as call_order.stet goes on to show.
 pub proof fn a_replica_keeps_its_own_copy<S: Structure>(system: System<S>, replica: Size) {
   require system.holds(:owns_copy(replica)), not system.has_gone(replica)
-  claim if system.member(replica).has_given_up {
+  claim if system.tenancy(replica).has_given_up {
     system.slot(replica).patience is not none
   } else {
     system.slot(replica).replayer is some(replayer) and not replayer.is_frozen()

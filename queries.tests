@@ -30,14 +30,14 @@ fn BusySlots.unless_busy(self, replica: Int) -> Int {
   replica
 }
 
-data Member { replica: Replica<Journal>, has_slow_reads: Bool }
+data Group { replica: Replica<Journal>, has_slow_reads: Bool }
 
-fn Member.join(has_slow_reads: Bool) -> Member {
-  Member { replica: replicas.join<Journal>(slow_reads: has_slow_reads), has_slow_reads }
+fn Group.join(has_slow_reads: Bool) -> Group {
+  Group { replica: replicas.join<Journal>(slow_reads: has_slow_reads), has_slow_reads }
 }
 
 // Whether the log can take that many more entries without this replica having to move.
-fn Member.leaves_room(self, entries: Size, log_size: Size) -> Bool {
+fn Group.leaves_room(self, entries: Size, log_size: Size) -> Bool {
   applied = Slots<Journal>.applied(@replica.number) else panic("a replica has no copy")
   SharedLog<Journal>.tail() + entries - applied <= log_size
 }
@@ -51,22 +51,22 @@ test "while the log has room, no call needs the lock of another replica that has
 ) {
   log_size = 3 + Int(size) % 6
   with Shared = replicas.new(Journal {}, log_size, max_replicas) {
-    var members: List<Member> = [Member.join(false), Member.join(true)], items = List<Int>()
+    var groups: List<Group> = [Group.join(false), Group.join(true)], items = List<Int>()
     for item, step in steps {
       match step {
         :join(has_slow_reads) => {
-          if members.size < max_replicas { members.push(Member.join(has_slow_reads)) }
+          if groups.size < max_replicas { groups.push(Group.join(has_slow_reads)) }
         }
         :leave(pick) => {
-          if members.size > 1 { expect members.remove(pick % members.size).replica.leave() }
+          if groups.size > 1 { expect groups.remove(pick % groups.size).replica.leave() }
         }
-        :read(pick) => expect members[pick % members.size].replica.read(0) == items
+        :read(pick) => expect groups[pick % groups.size].replica.read(0) == items
         :read_often(pick) => {
-          for _ in 0..=quiet_reads { expect members[pick % members.size].replica.read(0) == items }
+          for _ in 0..=quiet_reads { expect groups[pick % groups.size].replica.read(0) == items }
         }
         :write(pick, writes) => {
-          writer = members[pick % members.size].replica
-          busy = members.filter(other => {
+          writer = groups[pick % groups.size].replica
+          busy = groups.filter(other => {
             other.has_slow_reads and other.replica != writer and other.leaves_room(writes, log_size)
           })
 

@@ -273,7 +273,8 @@ spec fn Replayer.is_writer_stopped(self, position: Int) -> Bool {
 // A claim can ask about the calls of this, but not of std's own function.
 pub fn has_ended(request: tasks.UnitId) -> Bool { request.has_ended() }
 
-// For a replica to start from.
+// Shares the structure without copying it. A replica starts from a snapshot of the spare, and a
+// slot that's vacated hands its copy over as one, to be freed once its lock is released.
 pub fn Replayer.snapshot(edit self) -> Snapshot<S> {
   claim identical(result.past, @past)
 

@@ -14,13 +14,13 @@ pub module
 
 import tasks
 import ./identity { Badge, Identity }
-import ./log { Batch, Laggard }
+import ./log { Batch, Laggard, spare_number }
 import ./notices { Notice, Notices }
 import ./replayer { Entry, OneOrList }
 import ./roster { Members }
 import ./shared_log { LockedLog, SharedLog }
 import ./slots { Slot, Slots }
-import ./spare { LockedSpare, Spare, spare_number }
+import ./spare { LockedSpare, Spare }
 import ./structure
 
 // call_order.stet proves the order of these five functions' steps, so nothing else takes any.

@@ -1,11 +1,10 @@
 // Puts the log and the roster behind one lock. Each operation here is one atomic step.
 
 import tasks
-import ./log { Batch, Capacity, Laggard, Log }
+import ./log { Batch, Capacity, Laggard, Log, spare_number }
 import ./replayer { Entry }
 import ./replicas { HasLeft }
 import ./roster { Chore, Members, Roster }
-import ./spare { spare_number }
 import ./structure { Structure }
 
 internal port SharedLog<S: Structure> {

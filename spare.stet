@@ -1,12 +1,9 @@
 // The one copy that isn't a replica's. Replicas get theirs from it, and nobody reads it, so its
 // lock can be held for as long as a copy takes. To the log, it's just one more idle replica.
 
-import ./log { Batch }
+import ./log { Batch, spare_number }
 import ./replayer { Entry, Replayer, Snapshot }
 import ./structure { Structure }
-
-// The log's number for it. The replicas' numbers start after this.
-internal const spare_number = 0
 
 // It isn't one of the slots, since with 128 replicas it might then share a lock with one of them.
 internal port Spare<S: Structure> {
