@@ -139,11 +139,13 @@ pub fn any_call<S: Structure>(handle: Replica<S>, call: Call<S>) {
       and identical(fetched, batch)
   }
 
-  claim before Slots<S>.help(replica, reported, keeps_copy, _, batch) {
+  claim before Slots<S>.help(replica, laggard, _, batch) {
     last SharedLog<S>.fetch(fetched_for, _, end) returned fetched
       and fetched_for == replica
       and replica != spare_number
-      and was_found_with<S>(Laggard { replica, reported, tail: end }, keeps_copy)
+      and was_found<S>(laggard)
+      and laggard.replica == replica
+      and laggard.tail == end
       and identical(fetched, batch)
   }
 
@@ -359,7 +361,8 @@ pub fn any_write<S: Structure>(
   // only fetches for its own replica, on the way to its own write, for the spare, to get a copy, or
   // for a replica that has left, up to that one's last write.
   claim before SharedLog<S>.fetch(replica, applied, end) {
-    was_found<S>(Laggard { replica, reported: applied, tail: end })
+    was_found<S>(Laggard { replica, reported: applied, tail: end, keeps_copy: true })
+      or was_found<S>(Laggard { replica, reported: applied, tail: end, keeps_copy: false })
       or (last SharedLog<S>.append returned :added(batch)
         and replica == handle.number
         and end == batch.start)
@@ -524,24 +527,18 @@ spec fn has_reached<S: Structure>(replica: Int, position: Int) -> Bool {
 
 spec fn is_laggard<S: Structure>(replica: Int) -> Bool {
   replica != spare_number
-    and ((last SharedLog<S>.append returned :full(laggard, _) and laggard.replica == replica)
-      or (last SharedLog<S>.retire returned some((laggard, _)) and laggard.replica == replica))
+    and ((last SharedLog<S>.append returned :full(laggard) and laggard.replica == replica)
+      or (last SharedLog<S>.retire returned some(laggard) and laggard.replica == replica))
 }
 
 spec fn was_found<S: Structure>(laggard: Laggard) -> Bool {
-  was_found_with<S>(laggard, true) or was_found_with<S>(laggard, false)
-}
-
-spec fn was_found_with<S: Structure>(laggard: Laggard, keeps_copy: Bool) -> Bool {
-  (last SharedLog<S>.append returned :full(found, keeps)
-      and found == laggard
-      and keeps == keeps_copy)
-    or (last SharedLog<S>.retire returned some(found) and found == (laggard, keeps_copy))
+  (last SharedLog<S>.append returned :full(found) and found == laggard)
+    or (last SharedLog<S>.retire returned some(found) and found == laggard)
 }
 
 spec fn is_logged<S: Structure>(end: Int) -> Bool {
-  (last SharedLog<S>.append returned :full(laggard, _) and laggard.tail == end)
-    or (last SharedLog<S>.retire returned some((laggard, _)) and laggard.tail == end)
+  (last SharedLog<S>.append returned :full(laggard) and laggard.tail == end)
+    or (last SharedLog<S>.retire returned some(laggard) and laggard.tail == end)
     or is_advised<S>(end)
     or (last SharedLog<S>.append returned :added(batch) and batch.start == end)
     or SharedLog<S>.close returned some(end)

@@ -44,7 +44,15 @@ pub data Batch<T> { start: Size, entries: List<T> }
 pub fn Batch.end(self) -> Size { @start + @entries.size }
 
 // The replica that's furthest behind, as far as the log knows, and how far it has to go.
-pub data Laggard { replica: Size, reported: Size, tail: Size }
+pub data Laggard {
+  replica: Size,
+  reported: Size,
+  tail: Size,
+
+  // Whether a helper has to leave it its copy, however idle it is. Only LockedLog knows enough to
+  // clear this.
+  keeps_copy: Bool = true,
+}
 
 pub fn Log.new(capacity: Capacity) -> Log<T> { Log { capacity } }
 

@@ -499,8 +499,8 @@ pub fn System.append(
     identical(@log.log.history, old @log.log.history)
   }
 
-  claim if succeeds and result is :full(laggard, keeps_copy) {
-    @is_laggard(laggard, keeps_copy) and laggard.reported + @log.log.capacity <= laggard.tail
+  claim if succeeds and result is :full(laggard) {
+    @is_laggard(laggard) and laggard.reported + @log.log.capacity <= laggard.tail
   }
 
   // Like `fetch`, it never hands a request more entries than a batch may have.
@@ -523,11 +523,11 @@ pub fn System.append(
   attempt
 }
 
-pub fn System.retire(edit self, end: Size) -> (Laggard, Bool)? {
+pub fn System.retire(edit self, end: Size) -> Laggard? {
   proved require end > 0, @holds(:logged(end))
   claim never panics
-  claim if result is some((laggard, keeps_copy)) {
-    @is_laggard(laggard, keeps_copy) and laggard.reported < end and laggard.tail == end
+  claim if result is some(laggard) {
+    @is_laggard(laggard) and laggard.reported < end and laggard.tail == end
   } else {
     @holds(:retired(end))
   }
@@ -535,12 +535,12 @@ pub fn System.retire(edit self, end: Size) -> (Laggard, Bool)? {
   @log.retire(end)
 }
 
-spec fn System.is_laggard(self, laggard: Laggard, keeps_copy: Bool) -> Bool {
+spec fn System.is_laggard(self, laggard: Laggard) -> Bool {
   @holds(:reached(spare_number, laggard.reported))
     and @holds(:logged(laggard.tail))
     and if laggard.replica != spare_number {
       @holds(:exists(laggard.replica))
-        and (keeps_copy or @holds(:has_no_write(laggard.replica, laggard.reported)))
+        and (laggard.keeps_copy or @holds(:has_no_write(laggard.replica, laggard.reported)))
     }
     // No replica is further behind than a laggard that's still at its report. The spare's report is
     // ahead of any other laggard, so one with no copy gets out of the way by following it.
@@ -750,19 +750,18 @@ pub fn System.replay(edit self, replica: Size, batch: Batch<Entry<S.Write>>) {
 pub fn System.help(
   edit self,
   replica: Size,
-  reported: Size,
-  keeps_copy: Bool,
+  laggard: Laggard,
   was_read: Bool,
   batch: Batch<Entry<S.Write>>,
 ) {
   proved require @holds(:exists(replica)), @holds(:batch_for(replica, batch))
-  proved require @holds(:reached(spare_number, reported))
-  proved require keeps_copy or @holds(:has_no_write(replica, reported))
+  proved require @holds(:reached(spare_number, laggard.reported))
+  proved require laggard.keeps_copy or @holds(:has_no_write(replica, laggard.reported))
   claim if @has_gone(replica) { identical(self, old self) }
 
   place = @pick(replica)
   had_copy = @slots[place].replayer is not none
-  @slots[place].help(replica, reported, keeps_copy, was_read, batch)
+  @slots[place].help(replica, laggard, was_read, batch)
   if had_copy and @slots[place].replayer is none { @tenancies[place].has_given_up = true }
 }
 

@@ -277,7 +277,7 @@ inline fn Replica.append(
         continue
       }
       :padded(left) => blanks_left = left
-      :full(laggard, keeps_copy) => help<S>(laggard, keeps_copy, helper: @number)
+      :full(laggard) => help<S>(laggard, helper: @number)
       :outdated => {}
     }
 
@@ -295,9 +295,7 @@ inline fn prepare_to_write<S: Structure>(replica: Size) -> Size {
 // Takes every replica past a list that's longer than the log, which the next writer would otherwise
 // have to do. The log then lets go of the list, so its own writer frees it too.
 fn retire<S: Structure>(end: Size, helper: Size) {
-  while SharedLog<S>.retire(end) is some((laggard, keeps_copy)) {
-    help<S>(laggard, keeps_copy, helper)
-  }
+  while SharedLog<S>.retire(end) is some(laggard) { help<S>(laggard, helper) }
 }
 
 // Replays the entries before a writer's own batch. That waits until its write is in the log, or
@@ -391,8 +389,8 @@ fn announce<S: Structure>(warned: Members, writer: tasks.UnitId, end: Size) {
 
 // Does whatever the laggard's own threads have left undone, and so never has to wait for them to
 // come back.
-fn help<S: Structure>(laggard: Laggard, keeps_copy: Bool, helper: Size) {
-  Laggard { replica, reported, tail } = laggard
+fn help<S: Structure>(laggard: Laggard, helper: Size) {
+  Laggard { replica, reported, tail, .. } = laggard
   if replica == spare_number { return help_spare<S>(laggard) }
   do_chore<S>(replica)
 
@@ -405,7 +403,7 @@ fn help<S: Structure>(laggard: Laggard, keeps_copy: Bool, helper: Size) {
       Slots<S>.replay(replica, batch)
     } else {
       // After a long list, a read has nothing left to replay, so only its notice hears of it.
-      Slots<S>.help(replica, reported, keeps_copy, Notices<S>.take_was_read(replica), batch)
+      Slots<S>.help(replica, laggard, Notices<S>.take_was_read(replica), batch)
     }
   }
 

@@ -181,13 +181,9 @@ fn on_last_lap(check: fn(Replica<Journal>, replayer.Snapshot<Journal>)) {
 }
 
 fn help_last_lap(replica: Replica<Journal>) {
-  Slots<Journal>.help(
-    replica.number,
-    8,
-    false,
-    false,
-    SharedLog<Journal>.fetch(replica.number, 8, 9),
-  )
+  laggard = Laggard { replica: replica.number, reported: 8, tail: 9, keeps_copy: false }
+  batch = SharedLog<Journal>.fetch(replica.number, 8, 9)
+  Slots<Journal>.help(replica.number, laggard, false, batch)
 }
 
 test "a freed copy's successor starts no earlier, and a stalled reader can't mark it current" {
@@ -231,8 +227,14 @@ test "a replica keeps its copy for a writer that stalls after its append" {
     for item in 0..earlier { _ = quick.write(item) }
     catch_up_spare<Journal>()
     for replica in [quick, slow] {
-      laggard = Laggard { replica: replica.number, reported: earlier - 1, tail: earlier }
-      help<Journal>(laggard, keeps_copy: false, helper: quick.number)
+      laggard = Laggard {
+        replica: replica.number,
+        reported: earlier - 1,
+        tail: earlier,
+        keeps_copy: false,
+      }
+
+      help<Journal>(laggard, helper: quick.number)
     }
 
     batch = begin_write(slow, 7)
@@ -415,7 +417,7 @@ WatchedLog is SharedLog<Journal> {
 
   fn close(self, _replica: Size) -> Size? { panic("a read changed the log") }
   fn remove_replica(self, _replica: Size) { panic("a read changed the log") }
-  fn retire(self, _end: Size) -> (Laggard, Bool)? { panic("a read changed the log") }
+  fn retire(self, _end: Size) -> Laggard? { panic("a read changed the log") }
   fn report(self, _replica: Size, _applied: Size) { panic("a read changed the log") }
 
   fn append(
@@ -640,7 +642,8 @@ test "threads that stall while their replica leaves can't touch the next one in 
     expect Slots<Journal>.applied(gone) is none and not Slots<Journal>.leave(gone)
     expect Slots<Journal>.vacate(gone, 0) is :vacated(none)
     Slots<Journal>.replay(gone, batch)
-    Slots<Journal>.help(gone, 0, false, false, batch)
+    laggard = Laggard { replica: gone, reported: 0, tail: 1, keeps_copy: false }
+    Slots<Journal>.help(gone, laggard, false, batch)
     Slots<Journal>.mark_current(gone, 0, subscription: 1)
     SharedLog<Journal>.remove_replica(gone)
     expect applied(next) == 0 and not is_current(next)

@@ -34,7 +34,7 @@ internal port SharedLog<S: Structure> {
   // - `unwarned` means that a replica has joined that isn't among those `warned`, and lists them
   //   anew.
   // - `padded` means that only blanks went in, and says how many more have to.
-  // - `full` also says whether the laggard has to keep its copy.
+  // - `full` has the replica that has to be helped first.
   // - `outdated` means that the replica has been helped since `applied` was read. It may have lost
   //   the copy that has to give the outcome, so the writer has to look again.
   append(
@@ -42,16 +42,12 @@ internal port SharedLog<S: Structure> {
     applied: Size,
     blanks: Size,
     warned: Members,
-  )
-    -> added(Batch<Entry<S.Write>>)
-      | unwarned(Members)
-      | padded(Size)
-      | full(Laggard, Bool)
-      | outdated fails HasLeft
+  ) -> added(Batch<Entry<S.Write>>) | unwarned(Members) | padded(Size) | full(Laggard) | outdated
+    fails HasLeft
 
   // Drops the entry that ends here, and returns none, once every replica is past it. Until then it
-  // returns the one that's furthest behind, and whether that has to keep its copy.
-  retire(end: Size) -> (Laggard, Bool)?
+  // returns the one that's furthest behind.
+  retire(end: Size) -> Laggard?
 
   report(replica: Size, applied: Size)
   capacity() -> Capacity
@@ -153,7 +149,7 @@ pub LockedLog<S> is SharedLog<S> {
     }
 
     if warned.latest < @roster.latest { return :unwarned(@roster.members()) }
-    if @log.append(entry) is some(laggard) { return :full(laggard, @keeps_copy(laggard)) }
+    if @log.append(entry) is some(laggard) { return :full(@decide_on_copy(laggard)) }
 
     // The write can't be taken back now, so its request mustn't be retried as if it did nothing.
     // No stop can come between the two while the lock is held.
@@ -163,9 +159,9 @@ pub LockedLog<S> is SharedLog<S> {
     :added(@log.fetch(origin, start, @log.tail))
   }
 
-  internal fn retire(edit self, end: Size) -> (Laggard, Bool)? {
+  internal fn retire(edit self, end: Size) -> Laggard? {
     laggard = try @log.retire(end, Entry.blank())
-    (laggard, @keeps_copy(laggard))
+    @decide_on_copy(laggard)
   }
 
   internal fn report(edit self, replica: Size, applied: Size) { @log.report(replica, applied) }
@@ -180,6 +176,8 @@ pub LockedLog<S> is SharedLog<S> {
 
 // A replica needs its copy for a write of its own that's still ahead of it. Unless it's a whole log
 // behind, such a write could also get in while the copy is being freed.
-fn LockedLog.keeps_copy(self, laggard: Laggard) -> Bool {
-  @last_writes[laggard.replica] > laggard.reported or @log.tail - laggard.reported < @log.capacity
+fn LockedLog.decide_on_copy(self, laggard: Laggard) -> Laggard {
+  has_write_ahead = @last_writes[laggard.replica] > laggard.reported
+  is_a_log_behind = @log.tail - laggard.reported >= @log.capacity
+  Laggard { ..laggard, keeps_copy: has_write_ahead or not is_a_log_behind }
 }

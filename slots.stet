@@ -1,6 +1,6 @@
 // Puts each replica's copy behind a lock of its own. Each operation here is one atomic step.
 
-import ./log { Batch }
+import ./log { Batch, Laggard }
 import ./replayer { Entry, OneOrList, Replayer, Snapshot }
 import ./replicas { HasLeft }
 import ./structure { Structure }
@@ -38,9 +38,9 @@ internal port Slots<S: Structure> {
 
   replay(replica: Int, batch: Batch<Entry<S.Write>>)
 
-  // Replays the batch for a replica that the log found at `reported`, or frees its copy if that's
-  // allowed. `was_read` says that it has been read since it was last helped.
-  help(replica: Int, reported: Size, keeps_copy: Bool, was_read: Bool, batch: Batch<Entry<S.Write>>)
+  // Replays the batch for a replica that's still where the log found it, or frees its copy if
+  // that's allowed. `was_read` says that it has been read since it was last helped.
+  help(replica: Int, laggard: Laggard, was_read: Bool, batch: Batch<Entry<S.Write>>)
 
   // Returns the outcome of the batch's last entry, which is the caller's own write, and whether the
   // replica has left meanwhile.
@@ -220,13 +220,12 @@ pub Slot<S> is Slots<S> {
   internal fn help(
     edit self,
     replica: Int,
-    reported: Size,
-    keeps_copy: Bool,
+    laggard: Laggard,
     was_read: Bool,
     batch: Batch<Entry<S.Write>>,
   ) {
     // The replica gets to the batch's end, unless it has moved, or has been idle for long enough.
-    claim if @has_gone(replica) or old @replayer?.applied != reported {
+    claim if @has_gone(replica) or old @replayer?.applied != laggard.reported {
       identical(self, old self)
     } else if @replayer is some(helped) {
       helped.applied >= batch.start + batch.entries.size
@@ -236,10 +235,10 @@ pub Slot<S> is Slots<S> {
 
     if @has_gone(replica) { return }
     edit replayer = @replayer else return
-    if replayer.applied != reported { return }
+    if replayer.applied != laggard.reported { return }
     if was_read { @idle_writes = 0 }
     has_run_out = @patience is some(patience) and @idle_writes >= patience
-    if not has_run_out or keeps_copy or replayer.owes_outcome() {
+    if not has_run_out or laggard.keeps_copy or replayer.owes_outcome() {
       replayer.replay(replica, batch)
       @idle_writes += batch.entries.size
       return
@@ -247,7 +246,7 @@ pub Slot<S> is Slots<S> {
 
     @abandoned = proof_only(@abandoned + replayer.abandoned)
     @replayer = none
-    @earliest_start = reported
+    @earliest_start = laggard.reported
     @idle_writes = 0
 
     // A replica that's used now and then soon keeps its copy, and so stops making new ones.

@@ -127,9 +127,7 @@ Stoppable is SharedLog<Journal> {
     appended
   }
 
-  fn retire(self, end: Size) -> (Laggard, Bool)? {
-    step(:retire, () => SharedLog<Journal>.retire(end))
-  }
+  fn retire(self, end: Size) -> Laggard? { step(:retire, () => SharedLog<Journal>.retire(end)) }
 
   fn report(self, replica: Size, applied: Size) {
     step(:report, () => SharedLog<Journal>.report(replica, applied))
@@ -161,15 +159,8 @@ Stoppable is Slots<Journal> {
     step(:replay, () => Slots<Journal>.replay(replica, batch))
   }
 
-  fn help(
-    self,
-    replica: Int,
-    reported: Size,
-    keeps_copy: Bool,
-    was_read: Bool,
-    batch: Batch<Entry<Int>>,
-  ) {
-    step(:help, () => Slots<Journal>.help(replica, reported, keeps_copy, was_read, batch))
+  fn help(self, replica: Int, laggard: Laggard, was_read: Bool, batch: Batch<Entry<Int>>) {
+    step(:help, () => Slots<Journal>.help(replica, laggard, was_read, batch))
   }
 
   fn replay_and_collect(self, replica: Int, batch: Batch<Entry<Int>>) -> (OneOrList<Int>, Bool) {
