@@ -7,7 +7,7 @@
 
 import ./identity { Identity }
 import ./log { Laggard, spare_number }
-import ./notices { Notices }
+import ./notices { Notices, nothing_appended }
 import ./replayer { OneOrList }
 import ./replicas { Replica, has_warned }
 import ./roster { Members }
@@ -195,7 +195,7 @@ pub fn any_call<S: Structure>(handle: Replica<S>, call: Call<S>) {
       and if last SharedLog<S>.append returned :added(batch) {
         end == batch.start + batch.entries.size
       } else {
-        end == 0
+        end == nothing_appended
       }
   }
 

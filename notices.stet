@@ -18,6 +18,9 @@ internal const quiet_reads = 4
 // The most writes that a replica sits out after its subscriptions have held writers up.
 const longest_pause = 4096
 
+// What a writer announces as its write's end if it was refused. It raises no notice.
+internal const nothing_appended = 0
+
 // The first argument picks the replica's place. A notice outlasts the replicas that have it, and
 // ignores their writers once it has heard of the next. The type parameter keeps different
 // structures apart.
@@ -39,7 +42,7 @@ internal port Notices<S: Structure> {
   // Whether a writer that's still running is between those two, even for an earlier replica.
   expects_alert(replica: Int) -> Bool
 
-  // Ends the writer's warning. If it has appended nothing, `end` is 0.
+  // Ends the writer's warning, and raises the notice to the end of its write.
   announce(replica: Int, writer: UnitId, end: Size)
 }
 

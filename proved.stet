@@ -8,7 +8,7 @@
 
 import tasks { UnitId }
 import ./log { Batch, Capacity, Laggard, spare_number }
-import ./notices { Advice, Notice }
+import ./notices { Advice, Notice, nothing_appended }
 import ./past { Past }
 import ./replayer { Entry, OneOrList, Snapshot, has_ended, nobody }
 import ./replicas
@@ -961,7 +961,7 @@ pub proof fn one_fact_gives_another<S: Structure>(system: System<S>, replica: Si
 
   claim if system.holds(:joined(replica)) { system.holds(:exists(replica)) }
   claim if system.holds(:gone(replica)) { system.holds(:left(replica)) }
-  claim system.holds(:members(Members {})) and system.holds(:logged(0))
+  claim system.holds(:members(Members {})) and system.holds(:logged(nothing_appended))
   claim every members: Members {
     if system.holds(:members(members)) and members.numbers.has(replica) {
       system.holds(:exists(replica))

@@ -19,8 +19,8 @@ part steps/copying, steps/helping, steps/entry_points
 import tasks
 import ./identity { Badge, Identity }
 import ./log { Batch, Laggard, spare_number }
-import ./notices { Notice, Notices }
-import ./replayer { Entry, OneOrList }
+import ./notices { Notice, Notices, nothing_appended }
+import ./replayer { Entry, OneOrList, Snapshot }
 import ./roster { Members }
 import ./shared_log { LockedLog, SharedLog }
 import ./slots { Slot, Slots }

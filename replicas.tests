@@ -372,7 +372,7 @@ fn try_append(entry: Entry<Int>, start: Size, blanks: Size = 0) -> SharedLog.app
 
 // Takes a write's steps up to its append, and returns the batch that its last step would replay.
 fn begin_write(replica: Replica<Journal>, item: Int) -> log.Batch<Entry<Int>> {
-  start = applied(replica) else fill_slot<Journal>(replica.number)
+  start = applied(replica) else install_then_copy<Journal>(replica.number)
   appended = try_append(Entry.new(:one(item), origin: replica.number), start)
   :added(batch) = appended else panic("the log is full")
   batch

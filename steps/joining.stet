@@ -11,7 +11,7 @@ fn add_replica<S: Structure>(temporary: Bool, slow_reads: Bool) -> Size {
 
   // Writers will announce the entries from `tail` on, but not the earlier ones.
   Notices<S>.admit(number, tail, may_subscribe: not slow_reads)
-  fill_new_slot<S>(number) catch HasLeft(_) { panic("a replica left before it had joined") }
+  give_first_copy<S>(number) catch HasLeft(_) { panic("a replica left before it had joined") }
 
   if slow_reads {
     report_position<S>(number)

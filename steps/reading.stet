@@ -25,7 +25,7 @@ fn read_by_notice<S: Structure>(
   // This goes around again if one batch wasn't enough, or a helper freed the replica's copy.
   var last_seen = applied
   loop {
-    start = last_seen else fill_slot<S>(replica)
+    start = last_seen else install_then_copy<S>(replica)
     if start < needed {
       prepare_to_replay<S>(replica)
       Slots<S>.replay(replica, SharedLog<S>.fetch(replica, start, needed))

@@ -6,13 +6,15 @@ part of replicas
 
 // Takes the steps of `write` and `write_all`. It's inline to keep a single write quick.
 inline fn Replica.submit(self, take writes: OneOrList<S.Write>) -> OneOrList<S.Outcome> {
-  // A list is one entry, with a blank before it for each of its other writes. Otherwise the log
-  // could keep `log_size` whole lists, and a read might have to replay them all.
-  blanks: Size = if writes is :list(list) { list.size - 1 } else { 0 }
+  count = if writes is :list(list) { list.size } else { 1 }
   entry = Entry.new(writes, origin: @number)
   var warned = Members {}
+
+  // A list is one entry, with a blank before it for each of its other writes. Otherwise the log
+  // could keep `log_size` whole lists, and a read might have to replay them all.
+  blanks: Size = count - 1
   (applied, batch) = @append(entry, blanks, edit warned) catch HasLeft(refusal) {
-    announce<S>(warned, entry.writer, end: 0)
+    announce<S>(warned, entry.writer, nothing_appended)
     fail refusal
   }
 
@@ -26,7 +28,7 @@ inline fn Replica.submit(self, take writes: OneOrList<S.Write>) -> OneOrList<S.O
     report_position<S>(@number)
   }
 
-  if blanks > 0 and blanks >= SharedLog<S>.capacity() { retire<S>(batch.end(), helper: @number) }
+  if is_longer_than_log<S>(count) { retire<S>(batch.end(), helper: @number) }
   outcome
 }
 
@@ -68,7 +70,7 @@ inline fn Replica.append(
 
 // Returns where the replica is.
 inline fn prepare_to_write<S: Structure>(replica: Size) -> Size {
-  applied = Slots<S>.applied_unless_left(replica) else fill_slot<S>(replica)
+  applied = Slots<S>.applied_unless_left(replica) else install_then_copy<S>(replica)
   prepare_to_replay<S>(replica)
   applied
 }
@@ -102,6 +104,11 @@ fn catch_up<S: Structure>(replica: Size, start: Size, end: Size) {
     Slots<S>.replay(replica, SharedLog<S>.fetch(replica, applied, end))
     applied = Slots<S>.applied(replica) else panic("a replica that owed an outcome lost its copy")
   }
+}
+
+// A single write never is, and so is spared the log's lock.
+inline fn is_longer_than_log<S: Structure>(writes: Size) -> Bool {
+  writes > 1 and writes > SharedLog<S>.capacity()
 }
 
 // Takes every replica past a list that's longer than the log, which the next writer would otherwise
