@@ -1,4 +1,4 @@
-import ./journal { Journal }
+import ./fixtures/journal { Journal }
 
 fn admitted() -> Notice<Journal> {
   var notice = Notice<Journal>.new()

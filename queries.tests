@@ -1,7 +1,7 @@
 // A query holds its replica's lock. So to show that none on a replica for slow reads can hold up
 // another's call, these tests show that the call never asks for that lock.
 
-import ./journal { Journal, quiet_reads }
+import ./fixtures/journal { Journal, quiet_reads }
 import ./replicas { Replica, Shared }
 import ./shared_log { SharedLog }
 import ./slots { Slots }

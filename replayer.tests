@@ -1,4 +1,4 @@
-import ./journal { Journal }
+import ./fixtures/journal { Journal }
 
 // The write at position p is 10 + p, and comes from replica p % 2.
 fn batch(start: Size, end: Size) -> Batch<Entry<Int>> {

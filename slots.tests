@@ -1,5 +1,5 @@
 import tasks
-import ./journal { Journal }
+import ./fixtures/journal { Journal }
 
 test "a writer drops the outcomes of stopped writers, whoever applied its own entry" {
   var slot = Slot<Journal>.empty(patience: none), source = Replayer.new(Journal {})

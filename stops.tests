@@ -3,7 +3,7 @@
 
 import sim
 import tasks
-import ./journal { Journal, quiet_reads }
+import ./fixtures/journal { Journal, quiet_reads }
 import ./log { Batch, Laggard }
 import ./notices { Advice, Notices }
 import ./replayer { Entry, OneOrList, Snapshot }

@@ -3,8 +3,8 @@
 import replicas { HasLeft, Replica, Shared, Structure }
 import sim
 import tasks { StopReport }
+import ../fixtures/journal { Journal }
 import ../fixtures/table { Route, Table, join, look_up }
-import ../journal { Journal }
 
 fn deploy(replica: Replica<Table>, routes: List<(Text, Int)>) -> List<Int> {
   replica.write_all(routes.map(((path, page)) => Route { path, page }))

@@ -4,7 +4,7 @@
 import cores
 import replicas { HasLeft, Replica, Shared, TooManyReplicas }
 import tasks
-import ../journal { Journal, quiet_reads }
+import ../fixtures/journal { Journal, quiet_reads }
 
 // What the calls that have finished say is in the journal, whichever replica they used.
 type Sightings {

@@ -4,8 +4,44 @@ import replicas { Replica, Shared }
 import sim
 import tasks
 import ../fixtures/counter { Counter }
+import ../fixtures/journal { Journal, quiet_reads }
 import ../fixtures/table { Table, join, look_up, set }
-import ../journal { Journal, quiet_reads }
+
+test "a replica is refused outside the `with` block that it joined" {
+  sim.allow_panics(1)
+  stray = with Shared = replicas.new(Journal {}) {
+    _ = replicas.join<Journal>()
+    replicas.join<Journal>()
+  }
+
+  with Shared = replicas.new(Journal {}) {
+    _ = replicas.join<Journal>()
+    expect tasks.isolated(() => stray.read(0)) fails tasks.StopReport { .. }
+  }
+}
+
+test "a replica's write never lands in an inner `with` block's structure" {
+  sim.allow_panics(1)
+  with Shared = replicas.new(Journal { items: [1] }) {
+    outer = replicas.join<Journal>()
+    with Shared = replicas.new(Journal { items: [2] }) {
+      inner = replicas.join<Journal>()
+      expect tasks.isolated(() => outer.write(9)) fails tasks.StopReport { .. }
+      expect inner.read(0) == [2]
+    }
+
+    expect outer.write(9) == 1
+  }
+}
+
+test "a stray replica's write stops only its request, where nobody has joined" {
+  sim.allow_panics(1)
+  stray = with Shared = replicas.new(Journal {}) { replicas.join<Journal>() }
+  with Shared = replicas.new(Journal {}) {
+    expect tasks.isolated(() => stray.write(9)) fails tasks.StopReport { .. }
+    expect replicas.join<Journal>().read(0) == []
+  }
+}
 
 type Use = join | read(u8) | subscribe(u8) | write(u8)
 type Uses = List<Use> where it.size <= 20
