@@ -1,16 +1,14 @@
 // Each replica's own note of how much of the log its reads have to see. It has a lock of its own,
 // apart from the replica's, so that a writer needn't wait for another group's slow read or replay.
 //
-// A writer *warns* every notice before it appends, and *announces* its write afterward. If it's
-// stopped in between, the next read finds that its request has ended, and asks the log instead.
-//
 // Taking both locks is slow, so a replica that's read much more often than it's written to
 // *subscribes*. Its reads then skip the notice, and the next writer has to alert the replica
 // itself. That means waiting for its queries, so a replica for slow reads never subscribes.
 
 import tasks { UnitId }
-import ./replayer { has_ended }
+import ./requests { forget_ended, has_ended, remove_one }
 import ./structure { Structure }
+import ./warnings { Warnings }
 
 // How many reads in a row have to find no new write before their replica subscribes.
 internal const quiet_reads = 4
@@ -59,13 +57,7 @@ internal locked type Notice<S: Structure> {
   reads_until_quiet: Size = quiet_reads,
   was_read: Bool = false,
 
-  // The requests that have warned it, and haven't announced yet.
-  internal readonly writers: List<UnitId> = [],
-
-  // How often it has found that some of those had ended, and whether `needed` may lack their
-  // writes.
-  internal readonly stops: Size = 0,
-  internal readonly is_unsure: Bool = false,
+  internal readonly warnings: Warnings = Warnings.new(),
 
   // The number of the latest subscription, and whether that's still on.
   internal readonly subscription: Size = 0,
@@ -89,13 +81,14 @@ internal locked type Notice<S: Structure> {
 
   // A warning stays until its writer announces or is found to have ended, or the replica has gone.
   claim every method except [announce] {
-    @tenant > old @tenant
-      or every writer in old @writers { @writers.has(writer) or has_ended(writer) returned true }
+    @tenant > old @tenant or every writer in old @warnings.writers {
+      @warnings.writers.has(writer) or has_ended(writer) returned true
+    }
   }
 
   // No subscription begins while there's a warning.
   claim every method {
-    @writers.size == 0
+    @warnings.writers.size == 0
       or (@subscription == old @subscription and (old @is_subscribed or not @is_subscribed))
   }
 
@@ -111,12 +104,13 @@ pub Notice<S> is Notices<S> {
   internal fn consult(edit self, _replica: Int) -> Advice {
     claim result.needed == @needed and @needed == old @needed
     claim if result.stops is none {
-      not old @is_unsure and every writer in old @writers { has_ended(writer) returned false }
+      not old @warnings.is_unsure
+        and every writer in old @warnings.writers { has_ended(writer) returned false }
     }
 
     @was_read = true
-    @count_stops()
-    is_settled = @writers.is_empty() and not @is_unsure
+    @warnings.count_stops()
+    is_settled = @warnings.are_settled()
     if @reads_until_quiet > 0 {
       @reads_until_quiet -= 1
     } else if @may_subscribe and is_settled and @needed >= @paused_until {
@@ -129,7 +123,7 @@ pub Notice<S> is Notices<S> {
     Advice {
       needed: @needed,
       subscription: if is_settled and @is_subscribed { @subscription } else { none },
-      stops: if @is_unsure { @stops } else { none },
+      stops: @warnings.stops_to_make_up(),
     }
   }
 
@@ -137,7 +131,7 @@ pub Notice<S> is Notices<S> {
 
   internal fn make_up_for(edit self, _replica: Int, stops: Size, tail: Size) {
     @needed = max(@needed, tail)
-    if stops == @stops { @is_unsure = false }
+    @warnings.make_up_for(stops)
   }
 
   // The subscription stays until a writer has alerted the replica, or a second writer could append
@@ -146,9 +140,7 @@ pub Notice<S> is Notices<S> {
     @hear_of(replica)
     if replica < @tenant { return none }
 
-    // Otherwise an idle replica's warnings would pile up.
-    @count_stops()
-    @writers.push(writer)
+    @warnings.add(writer)
     if not @is_subscribed { return none }
     @writers_sent += 1
     _ = forget_ended(edit @alerters)
@@ -162,7 +154,7 @@ pub Notice<S> is Notices<S> {
 
     // If writers queued up, a slow read may have been in their way, and there may be more of those.
     @pause = if @writers_sent > 1 { min(2 * @pause + 1, longest_pause) } else { @pause / 2 }
-    if @pause > 0 { @paused_until = @needed + @writers.size + @pause }
+    if @pause > 0 { @paused_until = @needed + @warnings.writers.size + @pause }
     @is_subscribed = false
   }
 
@@ -172,46 +164,20 @@ pub Notice<S> is Notices<S> {
 
   // Writers get here in any order.
   internal fn announce(edit self, replica: Int, writer: UnitId, end: Size) {
-    if replica == @tenant { remove_one(edit @writers, writer) }
+    if replica == @tenant { @warnings.remove(writer) }
     @needed = max(@needed, end)
     @reads_until_quiet = quiet_reads
   }
 }
 
-// A new replica starts afresh. Every writer that still has to append will warn it in turn.
+// A new replica starts afresh.
 fn Notice.hear_of(edit self, replica: Int) {
   if replica <= @tenant { return }
   self = Notice {
     tenant: replica,
     needed: @needed,
-    stops: @stops,
+    warnings: @warnings.for_next_replica(),
     subscription: @subscription,
     alerters: @alerters,
   }
-}
-
-fn Notice.count_stops(edit self) {
-  if not forget_ended(edit @writers) { return }
-  @stops += 1
-  @is_unsure = true
-}
-
-// Returns whether any of the requests had ended.
-fn forget_ended(edit requests: List<UnitId>) -> Bool {
-  claim every request in requests { has_ended(request) returned false }
-  claim every request in old requests { requests.has(request) or has_ended(request) returned true }
-  claim result or requests == old requests
-  claim requests.size <= old requests.size
-
-  count = requests.size
-  for at in reverse 0..count {
-    if has_ended(requests[at]) { _ = requests.remove(at) }
-  }
-
-  requests.size < count
-}
-
-// In a test, threads can share one id, and then each has its own item.
-fn remove_one(edit requests: List<UnitId>, request: UnitId) {
-  if requests.find(request) is some(at) { _ = requests.swap_remove(at) }
 }

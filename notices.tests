@@ -141,5 +141,5 @@ test "an idle replica's notice doesn't grow with the writers that are stopped" {
     _ = notice.warn(0, tasks.isolated(() => tasks.current_unit()))
   }
 
-  expect notice.writers.size == 1
+  expect notice.warnings.writers.size == 1
 }

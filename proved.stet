@@ -10,8 +10,9 @@ import tasks { UnitId }
 import ./log { Batch, Capacity, Laggard, spare_number }
 import ./notices { Advice, Notice, nothing_appended }
 import ./past { Past }
-import ./replayer { Entry, OneOrList, Snapshot, has_ended, nobody }
+import ./replayer { Entry, OneOrList, Snapshot, nobody }
 import ./replicas
+import ./requests { has_ended }
 import ./roster { Chore, Members, place_of }
 import ./shared_log { LockedLog, SharedLog }
 import ./slots { Attempt, Slot, Slots }
@@ -165,7 +166,7 @@ spec fn System.has_warned(self, replica: Int, writer: UnitId, subscription: Size
   @has_gone(replica)
     or (@is_replica(replica)
       and notice.tenant == replica
-      and notice.writers.has(writer)
+      and notice.warnings.writers.has(writer)
       and (not notice.is_subscribed or subscription == notice.subscription))
 }
 
@@ -175,8 +176,8 @@ spec fn System.told(self, place: Int) -> Int {
 }
 
 spec fn System.is_watched(self, place: Int, position: Int) -> Bool {
-  @notices[place].writers.has(@log.log.history[position].writer)
-    or (@notices[place].is_unsure and position < @tenancies[place].stopped_at)
+  @notices[place].warnings.writers.has(@log.log.history[position].writer)
+    or (@notices[place].warnings.is_unsure and position < @tenancies[place].stopped_at)
 }
 
 spec fn System.is_blank_at(self, position: Int) -> Bool { is_blank<S>(@log.log.history[position]) }
@@ -290,12 +291,12 @@ pub spec fn System.holds(self, fact: Fact<S>) -> Bool {
             and subscription <= notice.subscription
             and @written <= needed))
     }
-    :counted(replica, stops) => @is_replica(replica) and stops <= @notice(replica).stops
+    :counted(replica, stops) => @is_replica(replica) and stops <= @notice(replica).warnings.stops
     :covers(replica, stops, tail) => {
       @is_replica(replica)
-        and stops <= @notice(replica).stops
+        and stops <= @notice(replica).warnings.stops
         and tail <= @tail()
-        and (stops < @notice(replica).stops or @tenancy(replica).stopped_at <= tail)
+        and (stops < @notice(replica).warnings.stops or @tenancy(replica).stopped_at <= tail)
     }
     :shows(replica, needed, end) =>
       @is_replica(replica) and (@has_gone(replica) or end <= max(needed, @floor(replica)))
@@ -515,7 +516,9 @@ pub fn System.append(
   prove warned.latest < @log.roster.latest or every place, tenant in @log.roster.tenants {
     notice = @notices[place]
     @has_gone(tenant)
-      or (notice.tenant == tenant and notice.writers.has(entry.writer) and not notice.is_subscribed)
+      or (notice.tenant == tenant
+        and notice.warnings.writers.has(entry.writer)
+        and not notice.is_subscribed)
   }
 
   attempt = @log.append(entry, applied, blanks, warned)
@@ -813,9 +816,9 @@ pub fn System.warn(edit self, replica: Size, writer: UnitId) -> Size? {
   claim result is none or (@ordinary.has(replica) and @notice(replica).tenant == replica)
 
   place = @pick(replica)
-  stops = @notices[place].stops
+  stops = @notices[place].warnings.stops
   subscription = @notices[place].warn(replica, writer)
-  if @notices[place].stops > stops { @tenancies[place].stopped_at = @log.tail() }
+  if @notices[place].warnings.stops > stops { @tenancies[place].stopped_at = @log.tail() }
   subscription
 }
 
@@ -886,17 +889,18 @@ pub fn System.consult(edit self, replica: Size) -> Advice {
   }
 
   place = @pick(replica)
-  stops = @notices[place].stops
+  stops = @notices[place].warnings.stops
 
   // The notice is watching for every write that it hasn't been told of.
   prove @has_gone(replica)
-    or @notices[place].is_unsure
+    or @notices[place].warnings.is_unsure
     or every position in @notices[place].needed..@tail() {
-      @is_blank_at(position) or @notices[place].writers.has(@log.log.history[position].writer)
+      @is_blank_at(position)
+        or @notices[place].warnings.writers.has(@log.log.history[position].writer)
     }
 
   advice = @notices[place].consult(replica)
-  if @notices[place].stops > stops { @tenancies[place].stopped_at = @log.tail() }
+  if @notices[place].warnings.stops > stops { @tenancies[place].stopped_at = @log.tail() }
   advice
 }
 

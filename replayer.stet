@@ -4,6 +4,7 @@
 import tasks
 import ./log { Batch }
 import ./past { Past, after_writes, are_outcomes_of }
+import ./requests { has_ended }
 import ./structure { Structure }
 
 // One call's writes, or their outcomes. A single write has its own case, so that it needs no list.
@@ -269,9 +270,6 @@ spec fn Replayer.abandons_only_stopped(self, before: Replayer<S>) -> Bool {
 spec fn Replayer.is_writer_stopped(self, position: Int) -> Bool {
   @past.entries.get(position) is some(entry) and has_ended(entry.writer) returned true
 }
-
-// A claim can ask about the calls of this, but not of std's own function.
-pub fn has_ended(request: tasks.UnitId) -> Bool { request.has_ended() }
 
 // Shares the structure without copying it. A replica starts from a snapshot of the spare, and a
 // slot that's vacated hands its copy over as one, to be freed once its lock is released.

@@ -6,7 +6,7 @@
 
 import tasks { UnitId }
 import ./log { Capacity }
-import ./replayer { has_ended }
+import ./requests { has_ended }
 
 // What another thread has to do for a replica, since the request that should have may have ended.
 // - `see_off`: make it leave if it hasn't, and give its place back.
