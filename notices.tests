@@ -1,4 +1,4 @@
-import ./fixtures/journal { Journal }
+import ./fixtures/journal { Journal, quiet_reads }
 
 fn admitted() -> Notice<Journal> {
   var notice = Notice<Journal>.new()

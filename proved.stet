@@ -113,7 +113,9 @@ pub type System<S: Structure> {
         or @log.roster.tenants.get(place) == notice.tenant)
   }
 
-  claim every notice in @notices { not notice.may_subscribe or @ordinary.has(notice.tenant) }
+  claim every notice in @notices {
+    not notice.subscription.is_allowed or @ordinary.has(notice.tenant)
+  }
 
   // A replica has been told of every finished write, and its notice is watching for any other.
   claim every place, tenant in @log.roster.tenants {
@@ -131,10 +133,10 @@ pub type System<S: Structure> {
   claim every place, tenant in @log.roster.tenants {
     notice = @notices[place]
     slot = @slots[place]
-    is_subscribed = notice.tenant == tenant and notice.is_subscribed
+    is_subscribed = notice.tenant == tenant and notice.subscription.is_on()
     (@has_gone(tenant) or not is_subscribed or @written <= @told(place))
       and if slot.is_current {
-        is_subscribed and slot.alerted < notice.subscription and @written <= slot.floor()
+        is_subscribed and slot.alerted < notice.subscription.number and @written <= slot.floor()
       }
   }
 
@@ -167,7 +169,7 @@ spec fn System.has_warned(self, replica: Int, writer: UnitId, subscription: Size
     or (@is_replica(replica)
       and notice.tenant == replica
       and notice.warnings.writers.has(writer)
-      and (not notice.is_subscribed or subscription == notice.subscription))
+      and (not notice.subscription.is_on() or subscription == notice.subscription.number))
 }
 
 // How much of the log a place's replica knows that it needs, or will once it has joined.
@@ -287,8 +289,8 @@ pub spec fn System.holds(self, fact: Fact<S>) -> Bool {
         and (@has_gone(replica)
           or subscription <= @slot(replica).alerted
           or (notice.tenant == replica
-            and notice.is_subscribed
-            and subscription <= notice.subscription
+            and notice.subscription.is_on()
+            and subscription <= notice.subscription.number
             and @written <= needed))
     }
     :counted(replica, stops) => @is_replica(replica) and stops <= @notice(replica).warnings.stops
@@ -518,7 +520,7 @@ pub fn System.append(
     @has_gone(tenant)
       or (notice.tenant == tenant
         and notice.warnings.writers.has(entry.writer)
-        and not notice.is_subscribed)
+        and not notice.subscription.is_on())
   }
 
   attempt = @log.append(entry, applied, blanks, warned)

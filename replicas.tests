@@ -1,7 +1,7 @@
 // The helpers that the tests in steps/ share, and then the tests of all the steps together. A test
 // plays a thread that stalls by taking a call's first steps itself.
 
-import ./fixtures/journal { Journal }
+import ./fixtures/journal { Journal, quiet_reads }
 
 fn applied(replica: Replica<Journal>) -> Int? { Slots<Journal>.applied(replica.number) }
 
@@ -14,7 +14,7 @@ fn is_current(replica: Replica<Journal>) -> Bool {
 fn log_tail() -> Size { SharedLog<Journal>.tail() }
 
 fn subscribe(replica: Replica<Journal>) {
-  for _ in 0..=notices.quiet_reads { _ = replica.read(0) }
+  for _ in 0..=quiet_reads { _ = replica.read(0) }
   expect is_current(replica)
 }
 
