@@ -49,7 +49,7 @@ pub fn any_call<S: Structure>(handle: Replica<S>, call: Call<S>) {
   claim never uses Notices except [
     Notices.admit,
     Notices.consult,
-    Notices.take_was_read,
+    Notices.collect_usage,
     Notices.make_up_for,
     Notices.warn,
     Notices.unsubscribe,

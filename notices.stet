@@ -6,6 +6,7 @@ import ./pacing { Pacing }
 import ./requests { has_ended }
 import ./structure { Structure }
 import ./subscription { Subscription }
+import ./usage { Usage }
 import ./warnings { Warnings }
 
 // What a writer announces as its write's end if it was refused. It raises no notice.
@@ -20,7 +21,7 @@ internal port Notices<S: Structure> {
   consult(replica: Int) -> Advice
 
   // Whether it has been consulted since this was last asked.
-  take_was_read(replica: Int) -> Bool
+  collect_usage(replica: Int) -> Usage
 
   // Raises the notice to a tail that was read after `consult` had counted that many stops.
   make_up_for(replica: Int, stops: Size, tail: Size)
@@ -45,8 +46,7 @@ internal locked type Notice<S: Structure> {
   internal readonly tenant: Int = 0,
 
   internal readonly needed: Size = 0,
-  was_read: Bool = false,
-
+  usage: Usage = :unused,
   internal readonly warnings: Warnings = Warnings.new(),
   internal readonly subscription: Subscription = Subscription.new(),
   pacing: Pacing = Pacing.new(),
@@ -86,7 +86,7 @@ pub Notice<S> is Notices<S> {
         and every writer in old @warnings.writers { has_ended(writer) returned false }
     }
 
-    @was_read = true
+    @usage.note()
     @warnings.count_stops()
     is_settled = @warnings.are_settled()
     is_worthwhile = @pacing.count_read(@needed)
@@ -99,7 +99,7 @@ pub Notice<S> is Notices<S> {
     }
   }
 
-  internal fn take_was_read(edit self, _replica: Int) -> Bool { replace(edit @was_read, false) }
+  internal fn collect_usage(edit self, _replica: Int) -> Usage { @usage.collect() }
 
   internal fn make_up_for(edit self, _replica: Int, stops: Size, tail: Size) {
     @needed = max(@needed, tail)

@@ -18,6 +18,7 @@ import ./shared_log { LockedLog, SharedLog }
 import ./slots { Attempt, Slot, Slots }
 import ./spare { LockedSpare }
 import ./structure { Structure }
+import ./usage { Usage }
 
 // What the proof remembers about the latest replica to have a place.
 data Tenancy {
@@ -756,7 +757,7 @@ pub fn System.help(
   edit self,
   replica: Size,
   laggard: Laggard,
-  was_read: Bool,
+  notice_usage: Usage,
   batch: Batch<Entry<S.Write>>,
 ) {
   proved require @holds(:exists(replica)), @holds(:batch_for(replica, batch))
@@ -766,7 +767,7 @@ pub fn System.help(
 
   place = @pick(replica)
   had_copy = @slots[place].replayer is not none
-  @slots[place].help(replica, laggard, was_read, batch)
+  @slots[place].help(replica, laggard, notice_usage, batch)
   if had_copy and @slots[place].replayer is none { @tenancies[place].has_given_up = true }
 }
 
@@ -906,8 +907,8 @@ pub fn System.consult(edit self, replica: Size) -> Advice {
   advice
 }
 
-pub fn System.take_was_read(edit self, replica: Size) -> Bool {
-  @notices[@pick(replica)].take_was_read(replica)
+pub fn System.collect_usage(edit self, replica: Size) -> Usage {
+  @notices[@pick(replica)].collect_usage(replica)
 }
 
 pub fn System.make_up_for(edit self, replica: Size, stops: Size, tail: Size) {

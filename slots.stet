@@ -4,6 +4,7 @@ import ./log { Batch, Laggard }
 import ./replayer { Entry, OneOrList, Replayer, Snapshot }
 import ./replicas { HasLeft }
 import ./structure { Structure }
+import ./usage { Usage }
 
 // A replica that may be behind says how many entries it has applied, or none if it has no copy.
 internal type Attempt<Answer> = answered(Answer) | unsure(Size?)
@@ -39,8 +40,8 @@ internal port Slots<S: Structure> {
   replay(replica: Int, batch: Batch<Entry<S.Write>>)
 
   // Replays the batch for a replica that's still where the log found it, or frees its copy if
-  // that's allowed. `was_read` says that it has been read since it was last helped.
-  help(replica: Int, laggard: Laggard, was_read: Bool, batch: Batch<Entry<S.Write>>)
+  // that's allowed.
+  help(replica: Int, laggard: Laggard, notice_usage: Usage, batch: Batch<Entry<S.Write>>)
 
   // Returns the outcome of the batch's last entry, which is the caller's own write, and whether the
   // replica has left meanwhile.
@@ -69,8 +70,10 @@ internal locked type Slot<S: Structure> {
   // entries, and the last copy may have shown them.
   earliest_start: Size = 0,
 
-  // How many writes it has been helped through since it was last used. Once that reaches
-  // `patience`, the next help frees its copy.
+  usage: Usage = :unused,
+
+  // How many writes it has been helped through since a helper last found that it had been used.
+  // Once that reaches `patience`, the next help frees its copy.
   idle_writes: Size = 0,
   internal readonly patience: Size?,
   internal readonly first_patience: Size?,
@@ -118,6 +121,7 @@ internal spec fn Slot.is_vacant(self) -> Bool {
   @last_left == @last_gone
     and @replayer is none
     and @earliest_start == @idle_writes == 0
+    and @usage is :unused
     and @patience == @first_patience
     and not @is_current
 }
@@ -213,7 +217,7 @@ pub Slot<S> is Slots<S> {
 
   internal fn replay(edit self, replica: Int, batch: Batch<Entry<S.Write>>) {
     if @has_gone(replica) { return }
-    @idle_writes = 0
+    @usage.note()
     if edit @replayer is some(replayer) { replayer.replay(replica, batch) }
   }
 
@@ -221,22 +225,24 @@ pub Slot<S> is Slots<S> {
     edit self,
     replica: Int,
     laggard: Laggard,
-    was_read: Bool,
+    notice_usage: Usage,
     batch: Batch<Entry<S.Write>>,
   ) {
+    spec was_used = old @usage is :used or notice_usage is :used
+
     // The replica gets to the batch's end, unless it has moved, or has been idle for long enough.
     claim if @has_gone(replica) or old @replayer?.applied != laggard.reported {
       identical(self, old self)
     } else if @replayer is some(helped) {
       helped.applied >= batch.start + batch.entries.size
     } else {
-      old @patience is some(limit) and (if was_read { 0 } else { old @idle_writes }) >= limit
+      old @patience is some(limit) and (if was_used { 0 } else { old @idle_writes }) >= limit
     }
 
     if @has_gone(replica) { return }
     edit replayer = @replayer else return
     if replayer.applied != laggard.reported { return }
-    if was_read { @idle_writes = 0 }
+    if @usage.collect() is :used or notice_usage is :used { @idle_writes = 0 }
     has_run_out = @patience is some(patience) and @idle_writes >= patience
     if not has_run_out or laggard.keeps_copy or replayer.owes_outcome() {
       replayer.replay(replica, batch)
@@ -258,7 +264,7 @@ pub Slot<S> is Slots<S> {
     replica: Int,
     batch: Batch<Entry<S.Write>>,
   ) -> (OneOrList<S.Outcome>, Bool) {
-    @idle_writes = 0
+    @usage.note()
     edit replayer = @replayer else panic("a replica lost a copy that it had to keep")
     if replayer.applied >= batch.end() {
       outcome = replayer.collect(batch.end() - 1) else panic("a write lost its outcome")
@@ -290,6 +296,7 @@ pub Slot<S> is Slots<S> {
     @last_gone = replica
     @replayer = none
     @earliest_start = 0
+    @usage = :unused
     @idle_writes = 0
     @patience = @first_patience
     @is_current = false

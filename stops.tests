@@ -12,6 +12,7 @@ import ./roster { Members }
 import ./shared_log { SharedLog }
 import ./slots { Slots }
 import ./spare { Spare }
+import ./usage { Usage }
 
 // The steps that change something, each named for its port's operation.
 type Step =
@@ -39,7 +40,7 @@ type Step =
   | thaw_spare
   | consult
   | admit
-  | take_was_read
+  | collect_usage
   | make_up_for
   | warn
   | unsubscribe
@@ -159,8 +160,8 @@ Stoppable is Slots<Journal> {
     step(:replay, () => Slots<Journal>.replay(replica, batch))
   }
 
-  fn help(self, replica: Int, laggard: Laggard, was_read: Bool, batch: Batch<Entry<Int>>) {
-    step(:help, () => Slots<Journal>.help(replica, laggard, was_read, batch))
+  fn help(self, replica: Int, laggard: Laggard, notice_usage: Usage, batch: Batch<Entry<Int>>) {
+    step(:help, () => Slots<Journal>.help(replica, laggard, notice_usage, batch))
   }
 
   fn replay_and_collect(self, replica: Int, batch: Batch<Entry<Int>>) -> (OneOrList<Int>, Bool) {
@@ -196,8 +197,8 @@ Stoppable is Notices<Journal> {
     step(:admit, () => Notices<Journal>.admit(replica, tail, may_subscribe))
   }
 
-  fn take_was_read(self, replica: Int) -> Bool {
-    step(:take_was_read, () => Notices<Journal>.take_was_read(replica))
+  fn collect_usage(self, replica: Int) -> Usage {
+    step(:collect_usage, () => Notices<Journal>.collect_usage(replica))
   }
 
   fn make_up_for(self, replica: Int, stops: Size, tail: Size) {

@@ -20,8 +20,7 @@ fn help<S: Structure>(laggard: Laggard, helper: Size) {
     if replica == helper {
       Slots<S>.replay(replica, batch)
     } else {
-      // After a long list, a read has nothing left to replay, so only its notice hears of it.
-      Slots<S>.help(replica, laggard, Notices<S>.take_was_read(replica), batch)
+      Slots<S>.help(replica, laggard, Notices<S>.collect_usage(replica), batch)
     }
   }
 

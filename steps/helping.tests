@@ -90,7 +90,7 @@ fn on_last_lap(check: fn(Replica<Journal>, replayer.Snapshot<Journal>)) {
 fn help_last_lap(replica: Replica<Journal>) {
   laggard = Laggard { replica: replica.number, reported: 8, tail: 9, keeps_copy: false }
   batch = SharedLog<Journal>.fetch(replica.number, 8, 9)
-  Slots<Journal>.help(replica.number, laggard, false, batch)
+  Slots<Journal>.help(replica.number, laggard, :unused, batch)
 }
 
 test "a freed copy's successor starts no earlier, and a stalled reader can't mark it current" {

@@ -93,7 +93,7 @@ test "threads that stall while their replica leaves can't touch the next one in 
     expect Slots<Journal>.vacate(gone, 0) is :vacated(none)
     Slots<Journal>.replay(gone, batch)
     laggard = Laggard { replica: gone, reported: 0, tail: 1, keeps_copy: false }
-    Slots<Journal>.help(gone, laggard, false, batch)
+    Slots<Journal>.help(gone, laggard, :unused, batch)
     Slots<Journal>.mark_current(gone, 0, subscription: 1)
     SharedLog<Journal>.remove_replica(gone)
     expect applied(next) == 0 and not is_current(next)

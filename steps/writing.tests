@@ -30,7 +30,7 @@ test "a write can't get into the log until a replica that has just joined is war
 type LeavingNotices { leaver: Replica<Journal> }
 
 LeavingNotices is Notices<Journal> {
-  forward admit, consult, take_was_read, make_up_for, unsubscribe, expects_alert, announce
+  forward admit, consult, collect_usage, make_up_for, unsubscribe, expects_alert, announce
 
   fn warn(self, replica: Int, writer: tasks.UnitId) -> Size? {
     _ = @leaver.leave()
