@@ -136,10 +136,9 @@ pub Notice<S> is Notices<S> {
 // A new replica starts afresh.
 fn Notice.hear_of(edit self, replica: Int) {
   if replica <= @tenant { return }
-  self = Notice {
-    tenant: replica,
-    needed: @needed,
-    warnings: @warnings.for_next_replica(),
-    subscription: @subscription.for_next_replica(),
-  }
+  @tenant = replica
+  @usage = :unused
+  @warnings.start_afresh()
+  @subscription.start_afresh()
+  @pacing = Pacing.new()
 }

@@ -26,10 +26,11 @@ pub type Subscription {
 
 pub fn Subscription.new() -> Subscription { Subscription {} }
 
-// Alerts are for a place, so the numbers carry on, and the last replica's may still be on their
-// way.
-pub fn Subscription.for_next_replica(self) -> Subscription {
-  Subscription { number: @number, alerters: @alerters }
+// For the place's new replica. The numbers and the alerters carry on, since an alert for the last
+// one may still be on its way.
+pub fn Subscription.start_afresh(edit self) {
+  @is_allowed = false
+  @stage = :ended
 }
 
 pub fn Subscription.is_on(self) -> Bool { @stage is not :ended }

@@ -17,9 +17,9 @@ pub type Warnings {
 
 pub fn Warnings.new() -> Warnings { Warnings {} }
 
-// Every writer that still has to append will warn the new replica in turn. The count carries on, so
-// that a late reader of the last one can't make up for a stop that it hasn't seen.
-pub fn Warnings.for_next_replica(self) -> Warnings { Warnings { stops: @stops } }
+// Every writer that still has to append will warn the place's new replica in turn. The count
+// carries on, so that a late reader of the last one can't make up for a stop that it hasn't seen.
+pub fn Warnings.start_afresh(edit self) { self = Warnings { stops: @stops } }
 
 pub fn Warnings.add(edit self, writer: UnitId) {
   // Otherwise an idle replica's warnings would pile up.
