@@ -250,6 +250,9 @@ pub fn Replayer.forget_stopped_writers(edit self) {
   claim identical(@past, old @past) and @abandons_only_stopped(old self)
   claim every position: Size { @has_kept(old self, position) }
 
+  // Without this, the proof of `collect` takes a long search in every program that uses it.
+  claim every position, _ in @outcomes { (old self).has_outcome(position) }
+
   if @outcomes.is_empty() { return }
 
   var stopped = List<Size>()
