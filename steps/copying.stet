@@ -8,7 +8,7 @@
 
 part of replicas
 
-// If writers outrun the first try, a copy is at least known to fit.
+// For a join. If writers outrun its first try, a copy is at least known to fit.
 fn give_first_copy<S: Structure>(replica: Size) {
   if not copy_then_install<S>(replica) { _ = install_then_copy<S>(replica) }
 }
