@@ -1,24 +1,36 @@
 // What only real locks and real threads show. In a test, all of the cores count as main's request.
 
 import cores
-import replicas { HasLeft, Replica, Shared }
+import replicas { HasLeft, Replica, Shared, Structure }
 import tasks
-import ../fixtures/table { Table, join, look_up, set }
+import ../fixtures/table { Route, Table, join, look_up, set }
 
-fn ask_for_the_empty_path(replica: Replica<Table>) -> tasks.StopReport {
-  _ = tasks.isolated(() => look_up(replica, "")) catch tasks.StopReport(report) { return report }
+data BuggyTable { table: Table = Table {} }
+
+BuggyTable is Structure {
+  fn apply(edit self, route: Route) -> Int { @table.apply(route) }
+
+  fn answer(self, path: Text) -> Int? {
+    if path.is_empty() { panic("the query has a bug") }
+    @table.pages.get(path)
+  }
+}
+
+fn ask_for_the_empty_path(replica: Replica<BuggyTable>) -> tasks.StopReport {
+  _ = tasks.isolated(() => replica.read("")) catch tasks.StopReport(report) { return report }
   panic("a query that panics wasn't stopped")
 }
 
 // A has been read often enough to subscribe, so B's write needs the lock that the query held.
 fn carry_on_after_a_query_panics() {
-  with Shared = replicas.new(Table {}) {
-    (a, b) = (join(), join())
-    for _ in 0..100 { _ = look_up(a, "/x") }
+  with Shared = replicas.new(BuggyTable {}) {
+    (a, b) = (replicas.join<BuggyTable>(), replicas.join<BuggyTable>())
+    for _ in 0..100 { _ = a.read("/x") }
 
     report = ask_for_the_empty_path(a)
     if report.reason is not :panic or report.had_side_effect { panic("a read's report is wrong") }
-    if set(b, "/x", 1) != 1 or look_up(a, "/x") != 1 { panic("a write was lost") }
+    if b.write(Route { path: "/x", page: 1 }) != 1 { panic("a wrong outcome") }
+    if a.read("/x") != 1 { panic("a write was lost") }
     if not a.leave() { panic("a panic made a replica leave") }
   }
 }
